@@ -1,0 +1,20 @@
+# Notes
+
+## Open questions about the spec
+- **How few points are "too few"?** Taken as fewer than four, which a caller can lower to three, and
+  also as too few to rule out chance. Any four points fit somewhere in a large star catalog.
+- **Which points are "coincident"?** Taken as those within twice the tolerance of each other, since
+  two sightings of one point can be that far apart.
+- **Whose units is the tolerance in?** The observed set's. The transform maps reference to observed.
+- **Which set is the small one?** Either. So a reference that appears twice gives two matches, and
+  "paired at most once" holds within each match.
+- **What does "refused" look like?** The match is left out of the result. Only bad input fails.
+
+## Rules that must always hold
+1. No point of either set is paired twice in a match.
+2. Every pair lies within my tolerance under the transform that I'm given, and its error is true.
+3. I never get a mirror image unless I allowed it.
+4. I never get a match that rests on too few points, or on points that coincide.
+5. A pattern that's there is found, however it's turned, scaled or moved, and despite some missing
+   points and clutter. One that isn't there is not.
+6. If the pattern fits as well another way, I'm warned.
