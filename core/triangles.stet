@@ -1,0 +1,56 @@
+// Triangles of nearby points, grouped by their longest side, which is called their base.
+//
+// A base joins a point to one of its nearest neighbors. Which points are its apexes depends only on
+// where they are, so two sets that share a base agree on all the apexes that they both have,
+// whatever else is missing or added.
+
+import ./point_set { PointSet }
+import ./transform { Point, distance }
+
+// A side counts as longest if it nearly is, so that rounding doesn't decide between equal sides.
+const side_allowance = 1.02
+
+pub data Base { from: Size, to: Size }
+
+pub type Triangles { points: [Point], neighbors: List<List<Size>>, pub readonly bases: List<Base> }
+
+pub fn Triangles.new(set: PointSet, neighbor_count: Size) -> Triangles {
+  members = set.members()
+  var neighbors = List.filled(set.points.size, List<Size>())
+  for id in members {
+    nearest = set.nearest(set.points[id], min(neighbor_count, members.size) + 1)
+    neighbors[id] = nearest[1..].map(neighbor => neighbor.id)  // The first is the point itself.
+  }
+
+  var bases = List<Base>()
+  for from in members {
+    for to in neighbors[from] {
+      if from < to or not neighbors[to].has(from) { bases.push(Base { from, to }) }
+    }
+  }
+
+  Triangles { points: set.points, neighbors, bases }
+}
+
+// The shapes of the triangles on a base. Noise may have made their other sides longer by `slack`.
+pub fn Triangles.shapes(self, base: Base, slack: F64 = 0.0) -> List<Point> {
+  (from, to) = (@points[base.from], @points[base.to])
+  reach = distance(from, to) * side_allowance + slack
+
+  var shapes = List<Point>()
+  for id in @neighbors[base.from] {
+    apex = @points[id]
+    if id != base.to and distance(apex, from) <= reach and distance(apex, to) <= reach {
+      shapes.push(shape_of(from, to, apex))
+    }
+  }
+
+  shapes
+}
+
+// A triangle's shape is where its apex lands when its base is laid from (0, 0) to (1, 0). Unlike
+// the ratios of its sides, that tells it from its mirror image, and stays precise when it's flat.
+fn shape_of(from: Point, to: Point, apex: Point) -> Point {
+  base = to - from
+  Point { x: base.dot(apex - from), y: base.cross(apex - from) } / base.length_squared()
+}
