@@ -1,0 +1,126 @@
+// Looks up the references' triangles by shape, and counts their votes.
+//
+// Laying a reference's base on an observed one fixes a transform. So each observed triangle votes
+// for the bases that have a triangle of its shape, and the triangles that suggest the same
+// transform vote for the same base. There are no bins whose edges could split the vote.
+
+import ./transform { Point, mirror_if }
+import ./triangles { Base, Triangles }
+
+// The cells cover x from 0 to 1 and y from -1 to 1. Those at the edge also hold what's beyond it.
+const cells_per_unit = 96
+const columns = cells_per_unit
+const rows = 2 * cells_per_unit
+
+// More than a shape can lose by being stored in 32 bits.
+const rounding = 1e-6
+
+pub type ShapeTable { bases: List<StoredBase>, cells: List<List<Entry>> }
+
+// These two are most of an index's memory, so their fields are narrow.
+type StoredBase { reference: u32, from: u32, to: u32 }
+type Entry { x: F32, y: F32, base: u32 }
+
+// One way to lay a reference's base on the observed one.
+pub type Candidate {
+  base: u32,
+  is_reversed: Bool,
+  pub readonly is_mirrored: Bool,
+  pub readonly votes: F32,
+}
+
+// Room to count votes in. It's all zeros between polls, so a search needs only one.
+pub type Tally { counts: List<Count> }
+
+type Count { votes: F32 = 0.0, last_voter: u32 = 0 }
+
+pub fn ShapeTable.new() -> ShapeTable {
+  ShapeTable { bases: [], cells: List.filled(rows * columns, List<Entry>()) }
+}
+
+pub fn ShapeTable.add(edit self, reference: Size, triangles: Triangles) {
+  for base in triangles.bases {
+    shapes = triangles.shapes(base)
+    if shapes.is_empty() { continue }
+    for shape in shapes {
+      entry = Entry { x: F32(shape.x), y: F32(shape.y), base: u32(@bases.size) }
+      @cells[row_of(shape.y) * columns + column_of(shape.x)].push(entry)
+    }
+
+    @bases.push(StoredBase { reference: u32(reference), from: u32(base.from), to: u32(base.to) })
+  }
+}
+
+pub fn ShapeTable.new_tally(self) -> Tally { Tally { counts: List.filled(@bases.size, Count {}) } }
+
+pub fn ShapeTable.reference_of(self, candidate: Candidate) -> Size {
+  @bases[candidate.base].reference
+}
+
+// The reference's points that would be the observed base's `from` and `to`.
+pub fn ShapeTable.base_of(self, candidate: Candidate) -> Base {
+  StoredBase { from, to, .. } = @bases[candidate.base]
+  if candidate.is_reversed { Base { from: to, to: from } } else { Base { from, to } }
+}
+
+// Lets the triangles on one observed base vote, and returns the candidates that got any votes.
+// Noise may have moved each of their shapes by `blur`.
+pub fn ShapeTable.poll(
+  self,
+  shapes: [Point],
+  blur: F64,
+  allow_mirror: Bool,
+  edit tally: Tally,
+) -> List<Candidate> {
+  var candidates = List<Candidate>(), chosen = List<u32>()
+  for is_mirrored in [false, true] {
+    if is_mirrored and not allow_mirror { continue }
+    for is_reversed in [false, true] {
+      for at, shape in shapes {
+        turned = if is_reversed { Point { x: 1.0 - shape.x, y: -shape.y } } else { shape }
+        @vote(mirror_if(is_mirrored, turned), blur + rounding, u32(at + 1), edit tally, edit chosen)
+      }
+
+      for base in chosen {
+        votes = replace(edit tally.counts[base], Count {}).votes
+        candidates.push(Candidate { base, is_reversed, is_mirrored, votes })
+      }
+
+      chosen.clear()
+    }
+  }
+
+  candidates
+}
+
+// Gives a base one vote at most, which falls from 1 for the very same shape to a half at `radius`.
+// Voters are numbered from 1. Adds the bases that had no votes yet to `chosen`.
+fn ShapeTable.vote(
+  self,
+  shape: Point,
+  radius: F64,
+  voter: u32,
+  edit tally: Tally,
+  edit chosen: List<u32>,
+) {
+  (x, y, limit) = (F32(shape.x), F32(shape.y), F32(radius * radius))
+  for row in row_of(shape.y - radius)..=row_of(shape.y + radius) {
+    for column in column_of(shape.x - radius)..=column_of(shape.x + radius) {
+      for entry in @cells[row * columns + column] {
+        gap = (entry.x - x) * (entry.x - x) + (entry.y - y) * (entry.y - y)
+        if gap > limit { continue }
+
+        edit count = tally.counts[entry.base]
+        if count.last_voter == voter { continue }
+        if count.last_voter == 0 { chosen.push(entry.base) }
+        count = Count { votes: count.votes + 1.0 - 0.5 * gap / limit, last_voter: voter }
+      }
+    }
+  }
+}
+
+fn column_of(x: F64) -> Int { (x * F64(cells_per_unit)).to_int_clamped(0, columns - 1) }
+
+fn row_of(y: F64) -> Int {
+  ((y + 1.0) * F64(cells_per_unit)).to_int_clamped(0, rows - 1)
+}
