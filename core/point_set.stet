@@ -48,8 +48,12 @@ pub fn PointSet.nearest_where(
   radius: F64,
   is_wanted: fn(Size) -> Bool,
 ) -> Neighbor? {
+  claim if result is some(found) { is_wanted(found.id) }
+
   var best: Neighbor? = none, limit = radius * radius
   visit(@tree, center, edit limit, (neighbor, edit bound) => {
+    invariant if best is some(found) { is_wanted(found.id) }
+
     if is_wanted(neighbor.id) {
       best = neighbor
       bound = neighbor.distance_squared
@@ -100,22 +104,45 @@ fn ids_within(tree: [Node], center: Point, radius: F64) -> List<Size> {
   ids
 }
 
+// A node on the way down, and the range of its subtree that's on the far side from the center.
+type Detour { node: Size = 0, low: Size = 0, high: Size = 0 }
+
+// Each level halves the nodes, and no list has 2^48 items.
+const max_height = 48
+
 // Reports each node whose squared distance is at most `limit`, which `report` may lower.
 fn visit(tree: [Node], center: Point, edit limit: F64, report: fn(Neighbor, edit F64)) {
-  if tree.is_empty() { return }
-  middle = tree.size / 2
-  node = tree[middle]
-  offset = center - node.point
-  across = if node.splits_x { offset.x } else { offset.y }
-  (before, after) = (tree[..middle], tree[middle + 1..])
+  var detours = [Detour {}; max_height], depth = 0, low = 0, high = tree.size
+  while low < high or depth > 0 {
+    if low < high {
+      middle = low + (high - low) / 2
+      if tree[middle].offset_across(center) < 0.0 {
+        detours[depth] = Detour { node: middle, low: middle + 1, high }
+        high = middle
+      } else {
+        detours[depth] = Detour { node: middle, low, high: middle }
+        low = middle + 1
+      }
 
-  visit(if across < 0.0 { before } else { after }, center, edit limit, report)
-  if across * across > limit { return }
+      depth += 1
+    } else {
+      depth -= 1
+      detour = detours[depth]
+      node = tree[detour.node]
+      across = node.offset_across(center)
+      if across * across > limit { continue }
 
-  distance_squared = offset.length_squared()
-  if distance_squared <= limit {
-    report(Neighbor { id: node.id, distance_squared }, edit limit)
+      distance_squared = (center - node.point).length_squared()
+      if distance_squared <= limit {
+        report(Neighbor { id: node.id, distance_squared }, edit limit)
+      }
+
+      (low, high) = (detour.low, detour.high)
+    }
   }
+}
 
-  visit(if across < 0.0 { after } else { before }, center, edit limit, report)
+// How far a point is from the node's dividing line. It's negative on the side of the earlier nodes.
+fn Node.offset_across(self, point: Point) -> F64 {
+  if @splits_x { point.x - @point.x } else { point.y - @point.y }
 }

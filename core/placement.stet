@@ -1,0 +1,113 @@
+// Pairs the points of two sets under a transform, and fits a transform to the pairs.
+
+import ./point_set { PointSet }
+import ./rules
+import ./transform { Point, Transform, distance, fit }
+
+// Any two pairs fit some transform exactly, so it takes three to mean anything.
+pub const fewest_pairs = 3
+
+// The positions of two points in their lists, and how far apart the transform leaves them.
+pub data Pair { reference: Size, observed: Size, error: F64 }
+
+// One way to lay a reference over the observed points.
+pub data Placement { transform: Transform, pairs: List<Pair> }
+
+pub fn Placement.max_error(self) -> F64 {
+  var worst = 0.0
+  for pair in @pairs { worst = max(worst, pair.error) }
+  worst
+}
+
+// The root of the mean of the pairs' squared errors.
+pub fn Placement.rms_error(self) -> F64 {
+  (@pairs.sum(pair => pair.error * pair.error) / F64(@pairs.size)).sqrt()
+}
+
+// The two sets that are being compared. The tolerance is in the observed set's units.
+pub data Scene { reference: read PointSet, observed: read PointSet, tolerance: F64 }
+
+// Gives each of the observed points in `probes` the nearest free reference point within its
+// `reach`. The points that are closest to one choose first.
+pub fn Scene.pair_up(
+  self,
+  probes: [Size],
+  transform: Transform,
+  reach: fn(Point) -> F64,
+) -> List<Pair> {
+  claim rules.is_one_to_one(result)
+
+  inverse = transform.inverse()
+  var offers = probes.filter_map(id => @offer(id, inverse, reach, _ => true))
+  offers.sort_by(offer => offer.error)
+
+  var pairs = List<Pair>(), taken = Set<Size>(), served = Set<Size>()
+  for offer in offers {
+    invariant rules.is_one_to_one(pairs)
+    invariant every made in pairs { taken.has(made.reference) and served.has(made.observed) }
+
+    if served.has(offer.observed) { continue }
+    pair = if taken.has(offer.reference) {
+      @offer(offer.observed, inverse, reach, id => not taken.has(id)) else continue
+    } else {
+      offer
+    }
+
+    taken.add(pair.reference)
+    served.add(pair.observed)
+    pairs.push(pair)
+  }
+
+  pairs.sort_by_int(pair => pair.observed)
+  pairs
+}
+
+fn Scene.offer(
+  self,
+  observed: Size,
+  inverse: Transform,
+  reach: fn(Point) -> F64,
+  is_free: fn(Size) -> Bool,
+) -> Pair? {
+  claim if result is some(pair) { pair.observed == observed and is_free(pair.reference) }
+
+  point = @observed.points[observed]
+  scale = inverse.scale()
+  found = try @reference.nearest_where(inverse.apply(point), reach(point) * scale, is_free)
+  Pair { reference: found.id, observed, error: found.distance_squared.sqrt() / scale }
+}
+
+// Fits a transform to the pairs, and drops the worst until the rest are within tolerance of their
+// own fit. Returns none if too few are left.
+pub fn Scene.settle(self, take pairs: List<Pair>, is_mirrored: Bool) -> Placement? {
+  claim if result is some(placement) {
+    placement.transform.is_mirrored == is_mirrored
+      and rules.is_within_tolerance(placement, @reference.points, @observed.points, @tolerance)
+  }
+
+  claim if result is some(placement) and rules.is_one_to_one(old pairs) {
+    rules.is_one_to_one(placement.pairs)
+  }
+
+  while pairs.size >= fewest_pairs {
+    sources = pairs.map(pair => @reference.points[pair.reference])
+    targets = pairs.map(pair => @observed.points[pair.observed])
+    placement = @measure(pairs, try fit(sources, targets, is_mirrored))
+    if placement.pairs.all(pair => pair.error <= @tolerance) { return placement }
+
+    // A wrong pair pulls right ones out of tolerance too, so only those near the worst go.
+    cutoff = 0.8 * placement.max_error()
+    pairs = placement.pairs.filter(pair => pair.error <= @tolerance or pair.error < cutoff)
+  }
+
+  none
+}
+
+fn Scene.measure(self, pairs: [Pair], transform: Transform) -> Placement {
+  measured = pairs.map(pair => {
+    expected = transform.apply(@reference.points[pair.reference])
+    Pair { ..pair, error: distance(expected, @observed.points[pair.observed]) }
+  })
+
+  Placement { transform, pairs: measured }
+}
