@@ -23,6 +23,40 @@ pub spec fn is_within_tolerance(
   }
 }
 
+// At least `min_pairs` of the pairs are such that no two coincide.
+pub spec fn is_supported(
+  placement: Placement,
+  reference: [Point],
+  observed: [Point],
+  tolerance: F64,
+  min_pairs: Int,
+) -> Bool {
+  any chosen: List<Pair> {
+    chosen.size >= min_pairs and are_distinct(chosen, placement, reference, observed, tolerance)
+  }
+}
+
+// These are some of the placement's pairs, over twice the tolerance from each other in both sets.
+pub spec fn are_distinct(
+  chosen: [Pair],
+  placement: Placement,
+  reference: [Point],
+  observed: [Point],
+  tolerance: F64,
+) -> Bool {
+  transform = placement.transform
+  (every pair in chosen {
+    placement.pairs.has(pair) and pair.reference < reference.size and pair.observed < observed.size
+  })
+    and every i, a in chosen {
+      every b in chosen[..i] {
+        gap(observed[a.observed], observed[b.observed]) > 2.0 * tolerance
+          and gap(transform.apply(reference[a.reference]), transform.apply(reference[b.reference]))
+            > 2.0 * tolerance
+      }
+    }
+}
+
 spec fn gap(a: Point, b: Point) -> F64 {
   ((a.x - b.x) * (a.x - b.x) + (a.y - b.y) * (a.y - b.y)).sqrt()
 }

@@ -49,6 +49,16 @@ pub fn centroid(points: [Point]) -> Point {
   points[0] + total / F64(points.size)
 }
 
+pub data Circle { center: Point, radius: F64 }
+
+// The smallest circle about the points' centroid that holds them all.
+pub fn Circle.around(points: [Point]) -> Circle {
+  center = centroid(points)
+  var radius = 0.0
+  for point in points { radius = max(radius, distance(point, center)) }
+  Circle { center, radius }
+}
+
 // Returns the transform that takes each source to its target with the least sum of squared errors.
 // Returns none if the points don't determine one that can be undone, as when they all coincide.
 pub fn fit(sources: [Point], targets: [Point], is_mirrored: Bool) -> Transform? {

@@ -17,3 +17,8 @@ pub fn jitter(edit rng: Rng, points: [Point], noise: F64) -> List<Point> {
 }
 
 pub fn direction(angle: F64) -> Point { at(angle.cos(), angle.sin()) }
+
+// Points evenly spaced on a circle about the origin.
+pub fn ring(count: Size, radius: F64) -> List<Point> {
+  List.filled_by(count, i => direction(tau * F64(i) / F64(count)) * radius)
+}
