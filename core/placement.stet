@@ -90,9 +90,7 @@ pub fn Scene.settle(self, take pairs: List<Pair>, is_mirrored: Bool) -> Placemen
   }
 
   while pairs.size >= fewest_pairs {
-    sources = pairs.map(pair => @reference.points[pair.reference])
-    targets = pairs.map(pair => @observed.points[pair.observed])
-    placement = @measure(pairs, try fit(sources, targets, is_mirrored))
+    placement = try @fit_to(pairs, is_mirrored)
     if placement.pairs.all(pair => pair.error <= @tolerance) { return placement }
 
     // A wrong pair pulls right ones out of tolerance too, so only those near the worst go.
@@ -103,7 +101,11 @@ pub fn Scene.settle(self, take pairs: List<Pair>, is_mirrored: Bool) -> Placemen
   none
 }
 
-fn Scene.measure(self, pairs: [Pair], transform: Transform) -> Placement {
+// Fits a transform to all the pairs, and measures their errors under it.
+pub fn Scene.fit_to(self, pairs: [Pair], is_mirrored: Bool) -> Placement? {
+  sources = pairs.map(pair => @reference.points[pair.reference])
+  targets = pairs.map(pair => @observed.points[pair.observed])
+  transform = try fit(sources, targets, is_mirrored)
   measured = pairs.map(pair => {
     expected = transform.apply(@reference.points[pair.reference])
     Pair { ..pair, error: distance(expected, @observed.points[pair.observed]) }

@@ -1,11 +1,15 @@
 // A set of points, with a k-d tree to find those near a place.
 
 import sorted
-import ./transform { Point }
+import ./transform { Circle, Point }
 
 // A point's id is its position in `points`. Of points that are too close together, only the first
 // is a member, and searches find only members.
-pub type PointSet { pub readonly points: List<Point>, tree: List<Node> }
+pub type PointSet {
+  pub readonly points: List<Point>,
+  pub readonly bounds: Circle,
+  tree: List<Node>,
+}
 
 // The middle node of a tree splits the rest, which are trees again.
 type Node { point: Point, id: Size, splits_x: Bool = true }
@@ -29,7 +33,7 @@ pub fn PointSet.new(points: [Point], separation: F64 = 0.0) -> PointSet {
 
   tree.retain(node => is_member[node.id])
   if tree.size < points.size { arrange(edit tree) }
-  PointSet { points, tree }
+  PointSet { points, bounds: Circle.around(points), tree }
 }
 
 pub fn PointSet.member_count(self) -> Size { @tree.size }

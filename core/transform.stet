@@ -53,6 +53,7 @@ pub data Circle { center: Point, radius: F64 }
 
 // The smallest circle about the points' centroid that holds them all.
 pub fn Circle.around(points: [Point]) -> Circle {
+  if points.is_empty() { return Circle { center: Point.zero(), radius: 0.0 } }
   center = centroid(points)
   var radius = 0.0
   for point in points { radius = max(radius, distance(point, center)) }

@@ -1,0 +1,36 @@
+import random
+import ./point_set { PointSet }
+import /tests/samples { at, jitter, scatter }
+
+const truth = Transform(3.0, 2.0, at(-50.0, 70.0))
+
+// Refines a noisy copy of 400 points from the guess that observed point 0 and its fifth neighbor
+// are reference point `start` and its fifth neighbor.
+fn refined_from(start: Size, is_known: fn(Placement) -> Bool) -> Placement? {
+  var rng = random.new(4)
+  reference = PointSet(scatter(edit rng, 400, 1000.0))
+  observed = PointSet(jitter(edit rng, reference.points.map(point => truth.apply(point)), 0.8))
+  seed = [
+    Pair { reference: start, observed: 0, error: 0.0 },
+    Pair {
+      reference: reference.nearest(reference.points[start], 6)[5].id,
+      observed: observed.nearest(observed.points[0], 6)[5].id,
+      error: 0.0,
+    },
+  ]
+
+  refine(Scene { reference, observed, tolerance: 1.0 }, seed, false, is_known)
+}
+
+test "one short, noisy base grows to pair every point" {
+  placement = refined_from(0, _ => false) else panic("it was abandoned")
+  expect placement.pairs.size == 400
+  expect placement.pairs.all(pair => pair.reference == pair.observed)
+  expect distance(placement.transform.x_axis, truth.x_axis) < 2e-4
+}
+
+test "a wrong guess is abandoned" { expect refined_from(each(1..10), _ => false) is none }
+
+test "a guess is dropped once it's recognized" {
+  expect refined_from(0, placement => placement.pairs.size > 30) is none
+}
