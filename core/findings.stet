@@ -1,0 +1,104 @@
+// What a search has found so far, kept so that it needn't find anything twice.
+
+import ./placement { Pair, Placement }
+import ./triangles { Base }
+
+// Whatever rivals a finding gets votes from the same bases. So once this many have led back to the
+// finding, its rivals have had their chance, and its other bases can be passed over.
+const confirmations_to_settle = 8
+
+pub data Finding { reference: Size, placement: Placement, significance: F64 }
+
+// Lower is better. Symmetric findings differ only by rounding, and then the plainest comes first.
+pub fn Finding.rank(self) -> (Int, F64, Bool, F64) {
+  transform = @placement.transform
+  (
+    -@placement.pairs.size,
+    -@significance.round_to(1),
+    transform.is_mirrored,
+    transform.angle().abs(),
+  )
+}
+
+// A finding's id is its position in `all`.
+pub type Findings {
+  pub readonly all: List<Finding> = [],
+  confirmations: List<Size> = [],
+  by_link: Map<Link, List<Size>> = Map(),
+  // For each observed point, and each reference, the finding with the most pairs that uses it.
+  leaders: List<Map<Size, Size>>,
+}
+
+// Two links fix a transform, so different findings seldom share more than one.
+type Link { reference: Size, is_mirrored: Bool, reference_point: Size, observed_point: Size }
+
+fn Link.new(reference: Size, is_mirrored: Bool, pair: Pair) -> Link {
+  Link { reference, is_mirrored, reference_point: pair.reference, observed_point: pair.observed }
+}
+
+pub fn Findings.new(observed_count: Size) -> Findings {
+  Findings { leaders: List.filled(observed_count, Map<Size, Size>()) }
+}
+
+// The finding that already has most of these pairs, if there is one.
+pub fn Findings.holder_of(self, reference: Size, is_mirrored: Bool, pairs: [Pair]) -> Size? {
+  var holders = List<Size>()
+  for pair in pairs {
+    if @by_link.get(Link(reference, is_mirrored, pair)) is some(ids) { holders.extend(ids) }
+  }
+
+  (id, count) = try most_common(holders)
+  if 2 * count > pairs.size { id } else { none }
+}
+
+// How many pairs the leader of at least half of these pairs' observed points has, if there is one.
+pub fn Findings.pairs_to_beat(self, reference: Size, pairs: [Pair]) -> Size? {
+  (id, count) = try most_common(pairs.filter_map(pair => @leaders[pair.observed].get(reference)))
+  if 2 * count >= pairs.size { @all[id].placement.pairs.size } else { none }
+}
+
+// Of two versions of one finding, only the better is kept.
+pub fn Findings.add(edit self, finding: Finding) {
+  Finding { reference, placement, .. } = finding
+  is_mirrored = placement.transform.is_mirrored
+  id = @holder_of(reference, is_mirrored, placement.pairs) else @all.size
+  if id == @all.size {
+    @all.push(finding)
+    @confirmations.push(0)
+  } else if finding.rank() < @all[id].rank() {
+    @all[id] = finding
+  } else {
+    return
+  }
+
+  for pair in placement.pairs {
+    @by_link.get_or_insert(Link(reference, is_mirrored, pair), []).push_unique(id)
+    edit leader = @leaders[pair.observed].get_or_insert(reference, id)
+    if @all[leader].placement.pairs.size < placement.pairs.size { leader = id }
+  }
+}
+
+// Notes that another base has led to this finding.
+pub fn Findings.confirm(edit self, id: Size) { @confirmations[id] += 1 }
+
+// The references that this observed base has nothing more to tell about.
+pub fn Findings.settled_references(self, base: Base) -> Set<Size> {
+  var settled = Set<Size>()
+  for reference, first in @leaders[base.from] {
+    second = @leaders[base.to].get(reference) else continue
+    if min(@confirmations[first], @confirmations[second]) >= confirmations_to_settle {
+      settled.add(reference)
+    }
+  }
+
+  settled
+}
+
+// The id that's listed most often, and how often.
+pub fn most_common(ids: [Size]) -> (Size, Int)? {
+  var counts = Map<Size, Int>()
+  for id in ids { counts.increment(id) }
+  entries = counts.entry_list()
+  most = try entries.max_by(entry => entry.value)
+  (most.key, most.value)
+}

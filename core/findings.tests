@@ -1,0 +1,46 @@
+import ./transform { Transform }
+import /tests/samples { at }
+
+// Pairs each of these observed points with the reference point that's `offset` further on.
+fn pairs_of(observed: [Size], offset: Size = 0) -> List<Pair> {
+  observed.map(id => Pair { reference: id + offset, observed: id, error: 0.0 })
+}
+
+fn finding_of(observed: [Size], offset: Size = 0) -> Finding {
+  transform = Transform(1.0, 0.0, at(0.0, 0.0))
+  placement = Placement { transform, pairs: pairs_of(observed, offset) }
+  Finding { reference: 7, placement, significance: 5.0 }
+}
+
+test "a finding is known by most of its pairs, its reference and its handedness" {
+  var findings = Findings(9)
+  findings.add(finding_of([0, 1, 2, 3]))
+  expect findings.holder_of(7, false, pairs_of([1, 3])) == 0
+  expect findings.holder_of(7, false, pairs_of([1, 4])) is none
+  expect findings.holder_of(7, false, pairs_of([1, 3], 1)) is none
+  expect findings.holder_of(7, true, pairs_of([1, 3])) is none
+  expect findings.holder_of(6, false, pairs_of([1, 3])) is none
+}
+
+test "the better version of a finding is kept, and a rival is kept beside it" {
+  var findings = Findings(9)
+  findings.add(finding_of([0, 1, 2, 3], 1))
+  findings.add(finding_of([0, 1, 2, 3]))
+  findings.add(finding_of([0, 1, 2, 3, 4]))
+  findings.add(finding_of([1, 2, 3]))
+  expect findings.all == [finding_of([0, 1, 2, 3], 1), finding_of([0, 1, 2, 3, 4])]
+  expect findings.pairs_to_beat(7, pairs_of([2, 3, 7, 8], 2)) == 5
+  expect findings.pairs_to_beat(7, pairs_of([3, 6, 7, 8], 2)) is none
+}
+
+test "a base is settled once both its ends are in a finding that's well confirmed" {
+  var findings = Findings(9)
+  findings.add(finding_of([0, 1, 2, 3]))
+  for _ in 0..confirmations_to_settle {
+    expect findings.settled_references(Base { from: 0, to: 3 }).is_empty()
+    findings.confirm(0)
+  }
+
+  expect findings.settled_references(Base { from: 0, to: 3 }).keys() == [7]
+  expect findings.settled_references(Base { from: 0, to: 4 }).is_empty()
+}
