@@ -1,8 +1,6 @@
-import /tests/samples { at }
+import /tests/samples { at, ids }
 
 const unmoved = Transform { x_axis: at(1.0, 0.0), shift: at(0.0, 0.0), is_mirrored: false }
-
-fn ids(pairs: [Pair]) -> List<(Size, Size)> { pairs.map(pair => (pair.reference, pair.observed)) }
 
 test "the closer of two rivals gets a point, and the other takes the next that's in reach" {
   reference = PointSet([at(0.0, 0.0), at(1.2, 0.0)])

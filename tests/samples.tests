@@ -1,8 +1,8 @@
 // Sets of points for the tests to share.
 
 import math { tau }
+import pointmatch { Index, Match, Options, Pair, Point, Transform }
 import random { Rng }
-import /core/transform { Point }
 
 pub fn at(x: F64, y: F64) -> Point { Point { x, y } }
 
@@ -21,4 +21,25 @@ pub fn direction(angle: F64) -> Point { at(angle.cos(), angle.sin()) }
 // Points evenly spaced on a circle about the origin.
 pub fn ring(count: Size, radius: F64) -> List<Point> {
   List.filled_by(count, i => direction(tau * F64(i) / F64(count)) * radius)
+}
+
+// Searches for one reference.
+pub fn find(reference: [Point], observed: [Point], options: Options) -> List<Match> {
+  var index = Index()
+  _ = index.add("pattern", reference)
+  index.find(observed, options)
+}
+
+pub fn only(matches: [Match]) -> Match {
+  expect matches.size == 1
+  matches[0]
+}
+
+pub fn moved(points: [Point], transform: Transform) -> List<Point> {
+  points.map(point => transform.apply(point))
+}
+
+// Each pair as its reference point's position and its observed point's.
+pub fn ids(pairs: [Pair]) -> List<(Size, Size)> {
+  pairs.map(pair => (pair.reference, pair.observed))
 }

@@ -1,0 +1,23 @@
+// What a caller can choose about a search.
+
+import ./placement { fewest_pairs }
+
+pub type PairCount = Size where it >= fewest_pairs
+
+// A point needs two neighbors to make a triangle.
+pub type NeighborCount = Size where it >= 2
+pub type Patience = Size where it >= 1
+
+pub data Options {
+  // How far an observed point may be from its transformed reference point, in observed units.
+  tolerance: F64,
+  allow_mirror: Bool = false,
+  // The fewest pairs in a match. Pairs within twice the tolerance of each other count as one.
+  min_pairs: PairCount = 4,
+  // At n, about one search of unrelated points in 10^n finds a match by luck, or fewer.
+  min_significance: F64 = 2.0,
+  // How many of its nearest neighbors each observed point makes triangles with.
+  neighbors: NeighborCount = 16,
+  // How many transforms in a row may fail, best voted first, before a triangle side is given up.
+  patience: Patience = 4,
+}

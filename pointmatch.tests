@@ -1,0 +1,105 @@
+import ./tests/samples { at, find, ids, moved, only }
+
+const bracket = [
+  at(0.0, 0.0),
+  at(40.0, 0.0),
+  at(55.0, 20.0),
+  at(30.0, 45.0),
+  at(5.0, 30.0),
+  at(22.0, 14.0),
+]
+
+const hinge = [at(0.0, 0.0), at(70.0, 5.0), at(12.0, 18.0), at(45.0, 31.0), at(80.0, 60.0)]
+const view = Transform(2.5, 1.0, at(300.0, -40.0))
+const usual = Options { tolerance: 0.5 }
+
+test "the right reference is found, despite a missing point and clutter" {
+  var index = Index()
+  expect index.add("hinge", hinge) == 0 and index.add("bracket", bracket) == 1
+  expect index.size() == 2 and index.points(1) == bracket
+
+  found = only(index.find([at(310.0, 20.0), at(250.0, 90.0)] + moved(bracket[1..], view), usual))
+  expect found.reference == 1 and found.name == "bracket"
+  expect ids(found.placement.pairs) == [(1, 2), (2, 3), (3, 4), (4, 5), (5, 6)]
+  expect found.placement.transform.scale().is_near(2.5, 1e-9)
+  expect found.placement.transform.angle().is_near(1.0, 1e-9)
+  expect found.placement.max_error() < 1e-9
+}
+
+test "a mirror image matches only when that's allowed" {
+  mirrored = moved(bracket, Transform { ..view, is_mirrored: true })
+  either_way = Options { ..usual, allow_mirror: true }
+  expect find(bracket, mirrored, usual).is_empty()
+  expect only(find(bracket, mirrored, either_way)).placement.transform.is_mirrored
+  expect not only(find(bracket, bracket, either_way)).placement.transform.is_mirrored
+}
+
+test "a match needs min_pairs pairs" {
+  min_pairs = each(3..=7)
+  count = each(0..=6)
+  matches = find(bracket, moved(bracket[..count], view), Options { ..usual, min_pairs })
+  expect matches.size == if count >= min_pairs { 1 } else { 0 }
+}
+
+test "coincident points don't make up the numbers" {
+  gap = each(0.0, 0.01, 0.9)
+  doubled = bracket[..3].flat_map(point => [point, point + at(gap, 0.0)])
+  credulous = Options { ..usual, min_significance: -F64.infinity() }
+  expect find(doubled, doubled, credulous).is_empty()
+  expect not find(doubled, doubled, Options { ..credulous, min_pairs: 3 }).is_empty()
+}
+
+test "a reference isn't shrunk onto a speck" {
+  speck = moved(bracket, Transform(each(0.0, 0.001, 0.015), 1.0, at(5.0, 5.0)))
+  expect find(bracket, speck, Options { ..usual, min_significance: -F64.infinity() }).is_empty()
+}
+
+test "of many sightings of a point, one is paired" {
+  sightings = moved(bracket, view)
+    .flat_map(point => { List.filled_by(20, i => point + at(0.001 * F64(i), 0.0)) })
+
+  pairs = only(find(bracket, sightings, usual)).placement.pairs
+  expect pairs.size == 6 and pairs.all(pair => pair.reference == pair.observed / 20)
+}
+
+test "of exact copies of a point, the first is paired" {
+  found = only(find(bracket.repeat(20), moved(bracket, view).repeat(20), usual))
+  expect ids(found.placement.pairs) == [(0, 0), (1, 1), (2, 2), (3, 3), (4, 4), (5, 5)]
+}
+
+test "units and origins don't matter" {
+  reference = moved(
+    bracket,
+    each(
+      Transform(1e-55, 0.0, at(0.0, 0.0)),
+      Transform(1e55, 0.0, at(0.0, 0.0)),
+      Transform(1.0, 0.0, at(500_000.0, 6_000_000.0)),
+    ),
+  )
+
+  unit = each(1e-55, 1.0, 1e55)
+  observed = moved(bracket, Transform(unit, 2.0, at(0.0, 0.0)))
+  expect only(find(reference, observed, Options { tolerance: 1e-4 * unit })).placement.pairs.size
+    == 6
+}
+
+test "bad points are refused, and change nothing" {
+  bad = each(F64.nan(), F64.infinity(), -1e61)
+  points = bracket.list() + [each(at(bad, 0.0), at(0.0, bad))]
+  var index = Index()
+  expect index.add("bad", points) fails :bad_point(6)
+  expect index.add("short", bracket[..2].repeat(3)) fails :too_few_points
+  expect index.find(points, usual) fails :bad_point(6)
+  expect index.size() == 0 and index.find(bracket, usual).is_empty()
+}
+
+test "bad options are refused" {
+  for tolerance in [0.0, -1.0, F64.nan(), F64.infinity()] {
+    expect find(bracket, bracket, Options { tolerance }) fails :bad_tolerance
+  }
+
+  expect find(bracket, bracket, Options {
+    ..usual,
+    min_significance: F64.nan(),
+  }) fails :bad_significance
+}
