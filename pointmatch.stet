@@ -27,6 +27,8 @@ pub type Point = transform.Point
 pub type Transform = transform.Transform
 pub type Options = search_options.Options
 pub type Match = matches.Match
+pub type Alternative = matches.Alternative
+pub type Symmetry = matches.Symmetry
 pub type Placement = placement.Placement
 pub type Pair = placement.Pair
 
@@ -35,7 +37,7 @@ pub const max_length = 1e60
 pub const min_tolerance = 1e-60
 
 // A bad point comes with its position in its list.
-pub type Problem = bad_point(Size) | too_few_points | bad_tolerance | bad_significance
+pub type Problem = bad_point(Size) | too_few_points | bad_tolerance | bad_significance | bad_share
 
 Problem is Shown {
   fn text(self) -> Text {
@@ -44,6 +46,7 @@ Problem is Shown {
       :too_few_points => "a reference needs at least {fewest_pairs} different points"
       :bad_tolerance => "tolerance has to be from {min_tolerance} to {max_length}"
       :bad_significance => "min_significance isn't a number"
+      :bad_share => "alternative_share has to be from 0 to 1"
     }
   }
 }
@@ -103,7 +106,7 @@ pub fn Index.find(self, observed: [Point], options: Options) -> List<Match> fail
     options,
   }
 
-  matches.gather(search.run(), @names)
+  matches.gather(search.run(), @names, observed, options)
 }
 
 // These comparisons are written so that a NaN fails them.
@@ -116,4 +119,5 @@ fn check_points(points: [Point]) fails Problem {
 fn check_options(options: Options) fails Problem {
   if not (min_tolerance <= options.tolerance <= max_length) { fail :bad_tolerance }
   if options.min_significance.is_nan() { fail :bad_significance }
+  if not (0.0 <= options.alternative_share <= 1.0) { fail :bad_share }
 }

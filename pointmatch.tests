@@ -98,6 +98,10 @@ test "bad options are refused" {
     expect find(bracket, bracket, Options { tolerance }) fails :bad_tolerance
   }
 
+  for alternative_share in [-0.1, 1.1, F64.nan()] {
+    expect find(bracket, bracket, Options { ..usual, alternative_share }) fails :bad_share
+  }
+
   expect find(bracket, bracket, Options {
     ..usual,
     min_significance: F64.nan(),

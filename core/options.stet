@@ -16,6 +16,8 @@ pub data Options {
   min_pairs: PairCount = 4,
   // At n, about one search of unrelated points in 10^n finds a match by luck, or fewer.
   min_significance: F64 = 2.0,
+  // An alternative is reported if it has this share of its match's number of pairs, from 0 to 1.
+  alternative_share: F64 = 0.9,
   // How many of its nearest neighbors each observed point makes triangles with.
   neighbors: NeighborCount = 16,
   // How many transforms in a row may fail, best voted first, before a triangle side is given up.

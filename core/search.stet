@@ -2,6 +2,7 @@
 
 import random
 import ./findings { Finding, Findings }
+import ./matches { is_contender }
 import ./options { Options }
 import ./placement { Pair, Scene }
 import ./point_set { PointSet }
@@ -83,7 +84,7 @@ fn Search.follow_votes(self, base: Base, take ranking: Heap<Candidate>, edit fin
   }
 }
 
-// Returns whether the seed leads to a finding, new or old.
+// Returns whether the seed leads to a placement, even one that's known already or outdone.
 fn Search.explore(
   self,
   reference: Size,
@@ -108,6 +109,13 @@ fn Search.explore(
   }) else return false
 
   if not support.has_support(scene, placement, @options.min_pairs) { return false }
+
+  // Two grids overlap in a great many ways, so those that won't be reported aren't kept.
+  to_beat = findings.pairs_to_beat(reference, placement.pairs)
+  if to_beat is some(count) and not is_contender(placement.pairs.size, count, @options) {
+    return true
+  }
+
   choices = if @options.allow_mirror { 2 * @point_count } else { @point_count }
   significance = support.significance(scene, placement, choices)
   if significance < @options.min_significance { return false }

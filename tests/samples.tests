@@ -23,6 +23,11 @@ pub fn ring(count: Size, radius: F64) -> List<Point> {
   List.filled_by(count, i => direction(tau * F64(i) / F64(count)) * radius)
 }
 
+// Points 10 apart.
+pub fn grid(columns: Size, rows: Size) -> List<Point> {
+  List.filled_by(columns * rows, i => at(F64(i % columns), F64(i / columns)) * 10.0)
+}
+
 // Searches for one reference.
 pub fn find(reference: [Point], observed: [Point], options: Options) -> List<Match> {
   var index = Index()

@@ -1,0 +1,79 @@
+// Patterns that fit in more than one way, or in more than one place.
+
+import pointmatch { Index, Match, Options, Point, Symmetry, Transform }
+import random
+import ./samples { at, find, grid, jitter, moved, only, ring, scatter }
+
+const usual = Options { tolerance: 0.1 }
+
+fn seen(points: [Point]) -> List<Point> {
+  var rng = random.new(1)
+  jitter(edit rng, moved(points, Transform(2.0, 0.1, at(7.0, -3.0))), 0.05)
+}
+
+fn count(found: Match, symmetry: Symmetry) -> Int {
+  found.alternatives.count(alternative => alternative.symmetry == symmetry)
+}
+
+test "a bolt circle warns of every other turn, and of every flip if those are allowed" {
+  holes = each(4, 5, 6, 8, 12, 25)
+  allow_mirror = each(false, true)
+  found = only(find(ring(holes, 30.0), seen(ring(holes, 30.0)), Options { ..usual, allow_mirror }))
+  flips = if allow_mirror { holes } else { 0 }
+  expect found.is_ambiguous() and found.alternatives.size == holes - 1 + flips
+  expect count(found, :rotated) == holes - 1 and count(found, :mirrored) == flips
+
+  // Of equal fits, the plainest is the match.
+  expect not found.placement.transform.is_mirrored
+  expect found.placement.transform.angle().is_near(0.1, 0.01)
+}
+
+test "a keying hole settles the matter, unless it's missing" {
+  keyed = ring(6, 30.0) + [at(12.0, 5.0)]
+  expect not only(find(keyed, seen(keyed), usual)).is_ambiguous()
+  expect count(only(find(keyed, seen(keyed[..6]), usual)), :rotated) == 5
+  expect count(
+    only(find(keyed, seen(keyed), Options { ..usual, alternative_share: 0.8 })),
+    :rotated,
+  ) == 5
+}
+
+test "an uneven row is its own mirror image" {
+  row = [0.0, 7.0, 19.0, 23.0, 41.0, 70.0].map(x => at(x, 0.0))
+  expect not only(find(row, seen(row), usual)).is_ambiguous()
+
+  found = only(find(row, seen(row), Options { ..usual, allow_mirror: true }))
+  expect found.alternatives.size == 1 and count(found, :mirrored) == 1
+}
+
+test "a patch of a grid fits in every place and at every quarter turn" {
+  found = only(find(grid(5, 5), seen(grid(3, 3)), usual))
+  expect count(found, :shifted) == 8 and count(found, :rotated) == 27
+
+  // It fits the diagonals too.
+  expect count(found, :scaled) >= 4
+}
+
+test "a whole grid is matched whole" {
+  found = only(find(grid(7, 6), seen(grid(7, 6)), usual))
+  expect found.placement.pairs.size == 42
+  expect found.alternatives.size == 1 and count(found, :rotated) == 1
+}
+
+test "each copy of a pattern is a match of its own" {
+  var rng = random.new(2)
+  pattern = scatter(edit rng, 7, 40.0)
+  copies = List.filled_by(5, i => moved(pattern, Transform(1.0, F64(i), at(100.0 * F64(i), 0.0))))
+  matches = find(pattern, seen(copies.flatten()), usual)
+  expect matches.map(found => found.placement.pairs[0].observed).sorted() == [0, 7, 14, 21, 28]
+  expect matches.all(found => found.placement.pairs.size == 7 and not found.is_ambiguous())
+}
+
+test "every reference that fits is returned, with the fullest first" {
+  var rng = random.new(3), index = Index()
+  pattern = scatter(edit rng, 16, 100.0)
+  for size in 6..=16 { _ = index.add("first {size}", pattern[..size]) }
+  matches = index.find(seen(pattern), usual)
+  expect matches.map(found => found.placement.pairs.size) == List.filled_by(11, i => 16 - i)
+  expect matches.all(found => found.name == "first {found.placement.pairs.size}")
+}
