@@ -2,6 +2,7 @@
 
 import random
 import ./findings { Finding, Findings }
+import ./luck
 import ./matches { is_contender }
 import ./options { Options }
 import ./placement { Pair, Scene }
@@ -117,7 +118,7 @@ fn Search.explore(
   }
 
   choices = if @options.allow_mirror { 2 * @point_count } else { @point_count }
-  significance = support.significance(scene, placement, choices)
+  significance = luck.significance(scene, placement, choices)
   if significance < @options.min_significance { return false }
 
   findings.add(Finding { reference, placement, significance })

@@ -3,6 +3,8 @@
 import math { tau }
 import pointmatch { Index, Match, Options, Pair, Point, Transform }
 import random { Rng }
+import /core/placement { Placement, Scene }
+import /core/transform { distance }
 
 pub fn at(x: F64, y: F64) -> Point { Point { x, y } }
 
@@ -47,4 +49,14 @@ pub fn moved(points: [Point], transform: Transform) -> List<Point> {
 // Each pair as its reference point's position and its observed point's.
 pub fn ids(pairs: [Pair]) -> List<(Size, Size)> {
   pairs.map(pair => (pair.reference, pair.observed))
+}
+
+// Pairs the first `count` points of each set in order, without moving them.
+pub fn in_order(scene: Scene, count: Size) -> Placement {
+  pairs = List.filled_by(count, id => {
+    error = distance(scene.reference.points[id], scene.observed.points[id])
+    Pair { reference: id, observed: id, error }
+  })
+
+  Placement { transform: Transform(1.0, 0.0, at(0.0, 0.0)), pairs }
 }

@@ -1,0 +1,95 @@
+// Estimates how likely it is that unrelated points would fit as well as a placement's do.
+
+import ./placement { Placement, Scene }
+import ./point_set { PointSet }
+import ./support { coincidence_radius }
+import ./transform { Circle, Point, centroid, distance }
+
+// How many reference points are used to judge how crowded a place is.
+const density_sample = 8
+
+// Errors below this share of the tolerance earn no more credit, since they may be only rounding.
+const finest_error = 0.01
+
+// Along a row or a ring, a point only has to be right in one direction, so luck is far likelier.
+type Layout = area | row | ring
+
+// Estimates how many placements this good a search of unrelated points would find, and returns
+// minus its logarithm to base 10. `choices` is how many reference points the search could start
+// from.
+pub fn significance(scene: Scene, placement: Placement, choices: Size) -> F64 {
+  require not placement.pairs.is_empty()
+
+  paired = placement.pairs.map(pair => scene.observed.points[pair.observed])
+  extent = Circle.around(paired)
+  radius = extent.radius + scene.tolerance
+  inverse = placement.transform.inverse()
+  observed = scene.observed.within(extent.center, radius)
+  references = scene.reference.within(inverse.apply(extent.center), radius * inverse.scale())
+
+  layout = layout_of(paired, scene.tolerance)
+  error = max(placement.max_error(), finest_error * scene.tolerance) * inverse.scale()
+  lucky_pairs = observed.sum(id => {
+    chance_of_partner(scene.reference, inverse.apply(scene.observed.points[id]), error, layout)
+  })
+
+  // Two pairs need no luck, since they fix the transform: any first one, and a second near it. But
+  // one ring lies on another in only as many ways as there are first pairs.
+  first_pairs = F64(choices) * F64(scene.observed.member_count())
+  second_pairs = F64(observed.size) * F64(references.size) / 2.0
+  (free_pairs, transforms) = if layout is :ring {
+    (1, first_pairs)
+  } else {
+    (2, first_pairs * second_pairs)
+  }
+
+  // A search also gets to choose how far its pairs reach, and how the fit spreads their errors.
+  // This allowance for that was set by searching unrelated sets. It's 1 if no point is left over.
+  count = PointSet(paired, coincidence_radius(scene.tolerance)).member_count()
+  spare = F64(choices - count + 1) * F64(scene.observed.member_count() - count + 1)
+  var log_expected = (transforms * min(F64(count).powi(2), spare)).log10()
+
+  // Each further pair is drawn from the points that are left, and their order doesn't matter.
+  for used in free_pairs..count {
+    left = share_left(scene.reference, used) * share_left(scene.observed, used)
+    log_expected += (lucky_pairs * left / F64(used - free_pairs + 1)).log10()
+  }
+
+  -log_expected
+}
+
+fn share_left(set: PointSet, used: Int) -> F64 { 1.0 - F64(used) / F64(set.member_count()) }
+
+// The chance that a point near `place` has a member within `error` by luck.
+fn chance_of_partner(set: PointSet, place: Point, error: F64, layout: Layout) -> F64 {
+  nearest = set.nearest(place, density_sample)
+  farthest = nearest.last() else panic("a set that has pairs has members")
+  share = error * error / farthest.distance_squared
+  min(1.0, F64(nearest.size) * if layout is :area { share } else { share.sqrt() })
+}
+
+// Whether the points lie, in the root mean square, within tolerance of a line or else of a circle.
+fn layout_of(points: [Point], tolerance: F64) -> Layout {
+  middle = centroid(points)
+  offsets = points.map(point => (point - middle) / tolerance)
+
+  // Squaring an offset as a complex number doubles its angle, so opposite ones add up.
+  var squares = Point.zero()
+  for offset in offsets { squares += offset.rotate(offset) }
+  angle = squares.y.atan2(squares.x) / 2.0
+  level = offsets.map(offset => offset.rotate(Point { x: angle.cos(), y: -angle.sin() }))
+  if level.sum(p => p.y * p.y) <= F64(points.size) { return :row }
+
+  // With the best line along x, the least squares center can be found one coordinate at a time.
+  center = Point {
+    x: level.sum(p => p.x * p.length_squared()) / level.sum(p => 2.0 * p.x * p.x),
+    y: level.sum(p => p.y * p.length_squared()) / level.sum(p => 2.0 * p.y * p.y),
+  }
+
+  radius = level.sum(p => distance(p, center)) / F64(points.size)
+  if level.sum(p => (distance(p, center) - radius).powi(2)) <= F64(points.size) {
+    :ring
+  } else {
+    :area
+  }
+}

@@ -1,0 +1,28 @@
+import random
+import /tests/samples { at, in_order, ring, scatter }
+
+// The significance of `shared`, seen `error` away, if the reference also has `others`.
+fn significance_of(shared: [Point], others: [Point], error: F64, choices: Size) -> F64 {
+  reference = PointSet(shared + others)
+  observed = PointSet(shared.map(point => point + at(error, 0.0)))
+  scene = Scene { reference, observed, tolerance: 1.0 }
+  significance(scene, in_order(scene, shared.size), choices)
+}
+
+test "whatever makes luck likelier lowers significance" {
+  var rng = random.new(1)
+  hexagon = ring(6, 50.0).map(point => at(point.x + 50.0, 0.8 * point.y + 50.0))
+  usual = significance_of(hexagon, [], 0.5, 100)
+  expect significance_of(hexagon, [], 0.5, 1000).is_near(usual - 1.0, 1e-9)
+  expect significance_of(ring(6, 50.0), [], 0.5, 100) < usual - 2.0
+  expect significance_of(hexagon[..5], [], 0.5, 100) < usual - 2.0
+  expect significance_of(hexagon, [], 1.0, 100) < usual - 2.0
+  expect significance_of(hexagon, scatter(edit rng, 94, 100.0), 0.5, 100) < usual - 2.0
+  expect significance_of(List.filled_by(6, i => at(20.0 * F64(i), 0.0)), [], 0.5, 100) < usual - 2.0
+}
+
+test "rows and rings are told from areas" {
+  expect layout_of([at(0.0, 0.1), at(5.0, 5.0), at(20.0, 19.9), at(31.0, 31.0)], 0.1) == :row
+  expect layout_of(ring(12, 50.0)[..5].list() + [at(0.0, -50.1)], 0.1) == :ring
+  expect layout_of(ring(12, 50.0) + [at(0.0, -48.0)], 0.1) == :area
+}
