@@ -1,0 +1,101 @@
+// Patterns hidden in fields of random points.
+
+import math { tau }
+import pointmatch { Index, Options, Pair, Point, Transform }
+import random { Rng }
+import ./samples { at, find, ids, jitter, moved, only, scatter }
+
+// What a camera saw. `sources` has the reference point that each one came from, unless it's
+// clutter.
+type Picture { points: List<Point>, sources: List<Size?>, tolerance: F64 }
+
+fn photograph(
+  edit rng: Rng,
+  reference: [Point],
+  visible: [Size],
+  clutter: [Point],
+  is_mirrored: Bool = false,
+) -> Picture {
+  var seen = visible.map(id => (reference[id], some(id)))
+  for point in clutter { seen.push((point, none)) }
+  rng.shuffle(edit seen)
+
+  scale = F64(10).pow(4.0 * rng.float() - 2.0)
+  camera = Transform(scale, tau * rng.float(), at(900.0, -300.0), is_mirrored)
+  points = moved(jitter(edit rng, seen.map(item => item.0), 0.5), camera)
+  Picture { points, sources: seen.map(item => item.1), tolerance: scale }
+}
+
+fn Picture.true_pairs(self) -> List<(Size, Size)> {
+  var pairs = List<(Size, Size)>()
+  for observed, source in @sources {
+    if source is some(reference) { pairs.push((reference, observed)) }
+  }
+
+  pairs
+}
+
+fn all_ids(count: Size) -> List<Size> { List.filled_by(count, id => id) }
+
+test "a noisy view with a third of its stars missing is placed in a catalog" {
+  var rng = random.new(each(0..6))
+  stars = scatter(edit rng, 900, 3000.0)
+  corner = at(rng.float(), rng.float()) * 2400.0
+  visible = all_ids(900).filter(id => {
+    (stars[id] - corner - 300.0).max_abs_component() < 300.0 and rng.chance(0.67)
+  })
+
+  clutter = scatter(edit rng, 12, 600.0).map(point => corner + point)
+  is_mirrored = each(false, true)
+  picture = photograph(edit rng, stars, visible, clutter, is_mirrored)
+
+  found =
+    only(find(stars, picture.points, Options { tolerance: picture.tolerance, allow_mirror: true }))
+  expect ids(found.placement.pairs) == picture.true_pairs()
+  expect found.placement.transform.is_mirrored == is_mirrored and not found.is_ambiguous()
+}
+
+test "a small reference is found in a large observed set" {
+  var rng = random.new(each(0..6))
+  markers = scatter(edit rng, 10, 300.0).map(point => point + 700.0)
+  picture = photograph(edit rng, markers, all_ids(9), scatter(edit rng, 300, 1700.0))
+  found = only(find(markers, picture.points, Options { tolerance: picture.tolerance }))
+  expect ids(found.placement.pairs) == picture.true_pairs()
+}
+
+test "one part is picked out of hundreds" {
+  var rng = random.new(1), index = Index()
+  parts = List.filled_by(300, _ => scatter(edit rng, 9, 300.0))
+  for number, holes in parts { _ = index.add("part {number}", holes) }
+  for number in 0..300 by 30 {
+    picture = photograph(edit rng, parts[number], all_ids(7), scatter(edit rng, 3, 300.0))
+    found = only(index.find(picture.points, Options { tolerance: picture.tolerance }))
+    expect found.reference == number and ids(found.placement.pairs) == picture.true_pairs()
+  }
+}
+
+test "clusters that are far apart join in one match" {
+  var rng = random.new(each(0..6))
+  holes = [at(0.0, 0.0), at(3000.0, 0.0), at(500.0, 4000.0)].flat_map(corner => {
+    scatter(edit rng, 8, 200.0).map(point => corner + point)
+  })
+
+  picture = photograph(edit rng, holes, all_ids(24), scatter(edit rng, 50, 4000.0))
+  found = only(find(holes, picture.points, Options { tolerance: picture.tolerance }))
+  expect ids(found.placement.pairs) == picture.true_pairs()
+}
+
+test "more neighbors find a pattern that has many other points between its own" {
+  var rng = random.new(1)
+  corners = [
+    at(0.0, 0.0),
+    at(9000.0, 500.0),
+    at(8000.0, 7000.0),
+    at(400.0, 9000.0),
+    at(5000.0, 4000.0),
+  ]
+  picture = photograph(edit rng, corners, all_ids(5), scatter(edit rng, 70, 9000.0))
+  found =
+    only(find(corners, picture.points, Options { tolerance: picture.tolerance, neighbors: 74 }))
+  expect ids(found.placement.pairs) == picture.true_pairs()
+}

@@ -1,0 +1,113 @@
+// Generated sets on a small lattice, which are full of repeats, rows, ties and symmetry.
+
+import pointmatch { Options, Placement, Point }
+import ./samples { at, find }
+
+type Coordinate = Int where 0 <= it <= 4
+type Spot { x: Coordinate, y: Coordinate }
+type Spots = List<Spot> where it.size <= 8
+
+fn points_of(spots: [Spot]) -> List<Point> { spots.map(spot => at(F64(spot.x), F64(spot.y))) }
+
+// The model works in whole complex numbers, so it needs no tolerance.
+type Complex { re: Int, im: Int }
+
+fn minus(a: Complex, b: Complex) -> Complex { Complex { re: a.re - b.re, im: a.im - b.im } }
+
+fn times(a: Complex, b: Complex) -> Complex {
+  Complex { re: a.re * b.re - a.im * b.im, im: a.re * b.im + a.im * b.re }
+}
+
+fn different(spots: [Spot], y_sign: Int) -> List<Complex> {
+  Set.of(spots.map(spot => Complex { re: spot.x, im: y_sign * spot.y })).keys()
+}
+
+// Lays every two reference points on every two observed ones, and returns how many points each
+// transform pairs. A transform is counted only from the first two observed points that it pairs.
+fn exact_fits(reference: [Complex], observed: [Complex]) -> List<Int> {
+  var sizes = List<Int>()
+  for i, p in observed {
+    for q in observed[i + 1..] {
+      for a in reference {
+        for b in reference.filter(other => other != a) {
+          paired = observed.filter(r => {
+            reference.any(c => times(minus(r, p), minus(b, a)) == times(minus(c, a), minus(q, p)))
+          })
+
+          if paired.size >= 3 and paired.starts_with([p, q]) { sizes.push(paired.size) }
+        }
+      }
+    }
+  }
+
+  sizes
+}
+
+test "it agrees with trying every transform" (
+  reference: Spots,
+  observed: Spots,
+  allow_mirror: Bool,
+) {
+  options = Options { tolerance: 1e-6, allow_mirror, min_pairs: 3 }
+  if different(reference, 1).size < 3 {
+    expect find(points_of(reference), points_of(observed), options) fails :too_few_points
+    return
+  }
+
+  targets = different(observed, 1)
+  var sizes = exact_fits(different(reference, 1), targets)
+  if allow_mirror { sizes += exact_fits(different(reference, -1), targets) }
+
+  matches = find(points_of(reference), points_of(observed), options)
+  expect matches.first()?.placement.pairs.size == sizes.max()
+
+  // Every other way to pair all the observed points gets a warning.
+  if sizes.has(targets.size) {
+    expect matches.size == 1
+    expect 1 + matches[0].alternatives.size == sizes.count(size => size == targets.size)
+  }
+}
+
+type Tenths = Int where 1 <= it <= 12
+
+test "every placement keeps the rules, however loose the tolerance" (
+  reference: [Spot; 8],
+  observed: Spots,
+  tenths: Tenths,
+  allow_mirror: Bool,
+) {
+  options = Options {
+    tolerance: F64(tenths) / 10.0,
+    allow_mirror,
+    min_significance: -F64.infinity(),
+  }
+
+  (sources, targets) = (points_of(reference), points_of(observed))
+  for found in find(sources, targets, options) catch :too_few_points { return } {
+    expect not found.significance.is_nan()
+    expect_rules(found.placement, sources, targets, options)
+    for other in found.alternatives { expect_rules(other.placement, sources, targets, options) }
+  }
+}
+
+fn expect_rules(placement: Placement, reference: [Point], observed: [Point], options: Options) {
+  Placement { transform, pairs } = placement
+  expect pairs.size >= options.min_pairs
+  expect Set.of(pairs.map(pair => pair.reference)).size == pairs.size
+  expect Set.of(pairs.map(pair => pair.observed)).size == pairs.size
+  expect pairs.is_sorted_by(pair => pair.observed)
+  expect options.allow_mirror or not transform.is_mirrored
+
+  // At the least squares fit, the errors have no net pull to shift, scale or turn the points.
+  var shift = at(0.0, 0.0), stretch = 0.0, turn = 0.0
+  for pair in pairs {
+    expected = transform.apply(reference[pair.reference])
+    error = observed[pair.observed] - expected
+    expect pair.error.is_near(error.x.hypot(error.y), 1e-12) and pair.error <= options.tolerance
+    shift += error
+    stretch += expected.dot(error)
+    turn += expected.cross(error)
+  }
+
+  expect shift.length() + stretch.abs() + turn.abs() < 1e-9
+}
