@@ -3,6 +3,7 @@
 // A transform from one short base is only good near that base. So the points are paired in a circle
 // that keeps doubling, with a new fit each time.
 
+import random
 import ./placement { Pair, Placement, Scene }
 import ./rules
 import ./transform { Circle, Point, Transform, centroid, distance }
@@ -10,12 +11,17 @@ import ./transform { Circle, Point, Transform, centroid, distance }
 // A guess is abandoned once both sets have this many points in the circle for each pair.
 const max_points_per_pair = 8
 
-// Returns none if the guess leads nowhere, or as soon as `is_known` says that it leads to old news.
+// The number of a sample's points that find a partner has a standard deviation of 4 at most, and
+// the margin is three times that.
+const sample_size = 64
+const sample_margin = 12
+
+// Returns none if the guess leads nowhere, or if `should_stop` says so of what it has grown to.
 pub fn refine(
   scene: Scene,
   seed: [Pair],
   is_mirrored: Bool,
-  is_known: fn(Placement) -> Bool,
+  should_stop: fn(Placement) -> Bool,
 ) -> Placement? {
   claim if result is some(placement) {
     placement.transform.is_mirrored == is_mirrored
@@ -39,36 +45,52 @@ pub fn refine(
       return best
     }
 
-    if is_hopeless(scene, best, circle, probes.size) or is_known(best) { return none }
+    if is_hopeless(scene, best, circle, probes.size) or should_stop(best) { return none }
   }
 }
 
-// Pairs the probes afresh and fits them. A probe may reach farther than the tolerance, by as much
-// as the placement's transform could be off there, which grows with distance from its pairs.
+// The most pairs that a placement is at all likely to grow to, judging by a sample of the points.
+pub fn prospect(scene: Scene, placement: Placement) -> Size {
+  area = footprint(scene, placement.transform)
+  covered = scene.observed.within(area.center, area.radius)
+  if covered.size <= sample_size { return covered.size }
+
+  var rng = random.new(0)
+  sample = List.filled_by(sample_size, i => {
+    covered[rng.between(i * covered.size / sample_size, (i + 1) * covered.size / sample_size - 1)]
+  })
+
+  covered.size * (pair_loosely(scene, placement, sample).size + sample_margin) / sample_size
+}
+
 fn extend(scene: Scene, placement: Placement, probes: [Size]) -> Placement? {
+  scene.settle(pair_loosely(scene, placement, probes), placement.transform.is_mirrored)
+}
+
+// A probe may reach farther than the tolerance, by as much as the placement's transform could be
+// off there, which grows with distance from its pairs.
+fn pair_loosely(scene: Scene, placement: Placement, probes: [Size]) -> List<Pair> {
   anchors = placement.pairs.map(pair => scene.observed.points[pair.observed])
   center = centroid(anchors)
   spread = anchors.sum(anchor => (anchor - center).length_squared())
-  pairs = scene.pair_up(probes, placement.transform, point => {
+  scene.pair_up(probes, placement.transform, point => {
     leverage = 1.0 / F64(anchors.size) + (point - center).length_squared() / spread
     scene.tolerance * (1.0 + leverage.sqrt())
   })
+}
 
-  scene.settle(pairs, placement.transform.is_mirrored)
+// Where an observed point has to be, to have a partner.
+fn footprint(scene: Scene, transform: Transform) -> Circle {
+  Circle { center, radius } = scene.reference.bounds
+  Circle { center: transform.apply(center), radius: radius * transform.scale() + scene.tolerance }
 }
 
 fn holds_either_set(circle: Circle, scene: Scene, transform: Transform) -> Bool {
-  (reference, observed) = (scene.reference.bounds, scene.observed.bounds)
-  holds(circle, observed.center, observed.radius)
-    or holds(
-      circle,
-      transform.apply(reference.center),
-      reference.radius * transform.scale() + scene.tolerance,
-    )
+  holds(circle, scene.observed.bounds) or holds(circle, footprint(scene, transform))
 }
 
-fn holds(circle: Circle, center: Point, radius: F64) -> Bool {
-  distance(circle.center, center) + radius <= circle.radius
+fn holds(outer: Circle, inner: Circle) -> Bool {
+  distance(outer.center, inner.center) + inner.radius <= outer.radius
 }
 
 fn is_hopeless(scene: Scene, placement: Placement, circle: Circle, observed_count: Size) -> Bool {

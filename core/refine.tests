@@ -1,12 +1,12 @@
 import random
 import ./point_set { PointSet }
-import /tests/samples { at, jitter, scatter }
+import /tests/samples { at, grid, jitter, scatter }
 
 const truth = Transform(3.0, 2.0, at(-50.0, 70.0))
 
 // Refines a noisy copy of 400 points from the guess that observed point 0 and its fifth neighbor
 // are reference point `start` and its fifth neighbor.
-fn refined_from(start: Size, is_known: fn(Placement) -> Bool) -> Placement? {
+fn refined_from(start: Size, should_stop: fn(Placement) -> Bool) -> Placement? {
   var rng = random.new(4)
   reference = PointSet(scatter(edit rng, 400, 1000.0))
   observed = PointSet(jitter(edit rng, reference.points.map(point => truth.apply(point)), 0.8))
@@ -19,7 +19,7 @@ fn refined_from(start: Size, is_known: fn(Placement) -> Bool) -> Placement? {
     },
   ]
 
-  refine(Scene { reference, observed, tolerance: 1.0 }, seed, false, is_known)
+  refine(Scene { reference, observed, tolerance: 1.0 }, seed, false, should_stop)
 }
 
 test "one short, noisy base grows to pair every point" {
@@ -33,4 +33,15 @@ test "a wrong guess is abandoned" { expect refined_from(each(1..10), _ => false)
 
 test "a guess is dropped once it's recognized" {
   expect refined_from(0, placement => placement.pairs.size > 30) is none
+}
+
+test "the prospect of a shifted grid is a little over its overlap" {
+  shift = each(0, 3, 10, 20)
+  points = PointSet(grid(30, 30))
+  scene = Scene { reference: points, observed: points, tolerance: 0.1 }
+  pairs = [0, 5, 150, 155].map(id => Pair { reference: id, observed: id + shift, error: 0.0 })
+  start = scene.fit_to(pairs, false) else panic("no fit")
+
+  overlap = 30 * (30 - shift)
+  expect overlap <= prospect(scene, start) <= overlap + 200
 }

@@ -5,9 +5,9 @@ import ./findings { Finding, Findings }
 import ./luck
 import ./matches { is_contender }
 import ./options { Options }
-import ./placement { Pair, Scene }
+import ./placement { Pair, Placement, Scene }
 import ./point_set { PointSet }
-import ./refine { refine }
+import ./refine { prospect, refine }
 import ./shape_table { Candidate, ShapeTable }
 import ./support
 import ./transform { distance }
@@ -104,23 +104,37 @@ fn Search.explore(
     tolerance: @options.tolerance,
   }
 
-  placement = refine(scene, seed, is_mirrored, grown => {
-    grown.pairs.size > max_pairs_to_redo
-      and findings.holder_of(reference, is_mirrored, grown.pairs) is not none
-  }) else return false
+  var is_old_news = false
+  refined = refine(scene, seed, is_mirrored, grown => {
+    is_old_news = grown.pairs.size > max_pairs_to_redo
+      and (@is_outdone(reference, grown, prospect(scene, grown), findings)
+        or findings.holder_of(reference, is_mirrored, grown.pairs) is not none)
+    is_old_news
+  })
 
+  placement = refined else return is_old_news
   if not support.has_support(scene, placement, @options.min_pairs) { return false }
-
-  // Two grids overlap in a great many ways, so those that won't be reported aren't kept.
-  to_beat = findings.pairs_to_beat(reference, placement.pairs)
-  if to_beat is some(count) and not is_contender(placement.pairs.size, count, @options) {
-    return true
-  }
 
   choices = if @options.allow_mirror { 2 * @point_count } else { @point_count }
   significance = luck.significance(scene, placement, choices)
   if significance < @options.min_significance { return false }
 
-  findings.add(Finding { reference, placement, significance })
+  if not @is_outdone(reference, placement, placement.pairs.size, findings) {
+    findings.add(Finding { reference, placement, significance })
+  }
+
   true
+}
+
+// Whether a placement on these points would go unreported, if it had `pair_count` pairs. Two grids
+// overlap in a great many such ways, which would take minutes to refine and gigabytes to keep.
+fn Search.is_outdone(
+  self,
+  reference: Size,
+  placement: Placement,
+  pair_count: Size,
+  findings: Findings,
+) -> Bool {
+  findings.pairs_to_beat(reference, placement.pairs) is some(best_count)
+    and not is_contender(pair_count, best_count, @options)
 }
