@@ -14,6 +14,7 @@ import ./core/placement { fewest_pairs }
 import ./core/point_set { PointSet }
 import ./core/search { Search }
 import ./core/shape_table { ShapeTable }
+import ./core/support
 import ./core/transform
 import ./core/triangles { Triangles }
 
@@ -98,15 +99,17 @@ pub fn Index.find(self, observed: [Point], options: Options) -> List<Match> fail
   check_options(options)
   check_points(observed)
   set = PointSet(observed)
+  sites = support.sites_of(observed, options.tolerance)
   search = Search {
     references: @references,
     shapes: @shapes,
     point_count: @point_count,
     observed: set,
+    sites,
     options,
   }
 
-  matches.gather(search.run(), @names, observed, options)
+  matches.gather(search.run(), @names, @references, sites, options)
 }
 
 // These comparisons are written so that a NaN fails them.

@@ -1,4 +1,5 @@
-import ./tests/samples { at, find, ids, moved, only }
+import random
+import ./tests/samples { at, find, ids, jitter, moved, only }
 
 const bracket = [
   at(0.0, 0.0),
@@ -60,6 +61,22 @@ test "of many sightings of a point, one is paired" {
 
   pairs = only(find(bracket, sightings, usual)).placement.pairs
   expect pairs.size == 6 and pairs.all(pair => pair.reference == pair.observed / 20)
+}
+
+test "noisy repeats of each point, in either set, give one match and no warning" {
+  var rng = random.new(each(0..5))
+  reference = jitter(edit rng, bracket.repeat(each(1, 3)), 0.05)
+  observed = jitter(edit rng, moved(bracket, view).repeat(each(1, 5)), 0.3)
+  expect not only(find(reference, observed, usual)).is_ambiguous()
+}
+
+test "a crowded spot in both sets doesn't discredit the rest" {
+  var rng = random.new(1)
+  crowd = List.filled(30, at(40.0, 30.0))
+  reference = bracket.list() + jitter(edit rng, crowd, 0.05)
+  observed = moved(bracket.list() + jitter(edit rng, crowd, 0.05), view)
+  pairs = only(find(reference, observed, usual)).placement.pairs
+  expect ids(pairs[..6]) == [(0, 0), (1, 1), (2, 2), (3, 3), (4, 4), (5, 5)]
 }
 
 test "of exact copies of a point, the first is paired" {

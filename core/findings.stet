@@ -1,6 +1,7 @@
 // What a search has found so far, kept so that it needn't find anything twice.
 
 import ./placement { Pair, Placement }
+import ./point_set { PointSet }
 import ./triangles { Base }
 
 // Whatever rivals a finding gets votes from the same bases. So once this many have led back to the
@@ -20,31 +21,33 @@ pub fn Finding.rank(self) -> (Int, F64, Bool, F64) {
   )
 }
 
-// A finding's id is its position in `all`.
+// A finding's id is its position in `all`. Observed points go by their sites here, or each sighting
+// of the same points would seem to be a new finding.
 pub type Findings {
+  site_of: List<Size>,
   pub readonly all: List<Finding> = [],
   confirmations: List<Size> = [],
   by_link: Map<Link, List<Size>> = Map(),
-  // For each observed point, and each reference, the finding with the most pairs that uses it.
+  // For each site, and each reference, the finding with the most pairs that uses it.
   leaders: List<Map<Size, Size>>,
 }
 
 // Two links fix a transform, so different findings seldom share more than one.
-type Link { reference: Size, is_mirrored: Bool, reference_point: Size, observed_point: Size }
+type Link { reference: Size, is_mirrored: Bool, reference_point: Size, site: Size }
 
-fn Link.new(reference: Size, is_mirrored: Bool, pair: Pair) -> Link {
-  Link { reference, is_mirrored, reference_point: pair.reference, observed_point: pair.observed }
+fn Findings.link(self, reference: Size, is_mirrored: Bool, pair: Pair) -> Link {
+  Link { reference, is_mirrored, reference_point: pair.reference, site: @site_of[pair.observed] }
 }
 
-pub fn Findings.new(observed_count: Size) -> Findings {
-  Findings { leaders: List.filled(observed_count, Map<Size, Size>()) }
+pub fn Findings.new(sites: PointSet) -> Findings {
+  Findings { site_of: sites.member_of, leaders: List.filled(sites.points.size, Map<Size, Size>()) }
 }
 
 // The finding that already has most of these pairs, if there is one.
 pub fn Findings.holder_of(self, reference: Size, is_mirrored: Bool, pairs: [Pair]) -> Size? {
   var holders = List<Size>()
   for pair in pairs {
-    if @by_link.get(Link(reference, is_mirrored, pair)) is some(ids) { holders.extend(ids) }
+    if @by_link.get(@link(reference, is_mirrored, pair)) is some(ids) { holders.extend(ids) }
   }
 
   (id, count) = try most_common(holders)
@@ -53,7 +56,8 @@ pub fn Findings.holder_of(self, reference: Size, is_mirrored: Bool, pairs: [Pair
 
 // How many pairs the leader of at least half of these pairs' observed points has, if there is one.
 pub fn Findings.pairs_to_beat(self, reference: Size, pairs: [Pair]) -> Size? {
-  (id, count) = try most_common(pairs.filter_map(pair => @leaders[pair.observed].get(reference)))
+  (id, count) =
+    try most_common(pairs.filter_map(pair => @leaders[@site_of[pair.observed]].get(reference)))
   if 2 * count >= pairs.size { @all[id].placement.pairs.size } else { none }
 }
 
@@ -72,8 +76,8 @@ pub fn Findings.add(edit self, finding: Finding) {
   }
 
   for pair in placement.pairs {
-    @by_link.get_or_insert(Link(reference, is_mirrored, pair), []).push_unique(id)
-    edit leader = @leaders[pair.observed].get_or_insert(reference, id)
+    @by_link.get_or_insert(@link(reference, is_mirrored, pair), []).push_unique(id)
+    edit leader = @leaders[@site_of[pair.observed]].get_or_insert(reference, id)
     if @all[leader].placement.pairs.size < placement.pairs.size { leader = id }
   }
 }

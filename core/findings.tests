@@ -1,5 +1,5 @@
 import ./transform { Transform }
-import /tests/samples { at }
+import /tests/samples { at, grid }
 
 // Pairs each of these observed points with the reference point that's `offset` further on.
 fn pairs_of(observed: [Size], offset: Size = 0) -> List<Pair> {
@@ -13,7 +13,7 @@ fn finding_of(observed: [Size], offset: Size = 0) -> Finding {
 }
 
 test "a finding is known by most of its pairs, its reference and its handedness" {
-  var findings = Findings(9)
+  var findings = Findings(PointSet(grid(3, 3)))
   findings.add(finding_of([0, 1, 2, 3]))
   expect findings.holder_of(7, false, pairs_of([1, 3])) == 0
   expect findings.holder_of(7, false, pairs_of([1, 4])) is none
@@ -23,7 +23,7 @@ test "a finding is known by most of its pairs, its reference and its handedness"
 }
 
 test "the better version of a finding is kept, and a rival is kept beside it" {
-  var findings = Findings(9)
+  var findings = Findings(PointSet(grid(3, 3)))
   findings.add(finding_of([0, 1, 2, 3], 1))
   findings.add(finding_of([0, 1, 2, 3]))
   findings.add(finding_of([0, 1, 2, 3, 4]))
@@ -34,7 +34,7 @@ test "the better version of a finding is kept, and a rival is kept beside it" {
 }
 
 test "a base is settled once both its ends are in a finding that's well confirmed" {
-  var findings = Findings(9)
+  var findings = Findings(PointSet(grid(3, 3)))
   findings.add(finding_of([0, 1, 2, 3]))
   for _ in 0..confirmations_to_settle {
     expect findings.settled_references(Base { from: 0, to: 3 }).is_empty()

@@ -2,7 +2,6 @@
 
 import ./placement { Placement, Scene }
 import ./point_set { PointSet }
-import ./support { coincidence_radius }
 import ./transform { Circle, Point, centroid, distance }
 
 // How many reference points are used to judge how crowded a place is.
@@ -17,7 +16,7 @@ type Layout = area | row | ring
 // Estimates how many placements this good a search of unrelated points would find, and returns
 // minus its logarithm to base 10. `choices` is how many reference points the search could start
 // from.
-pub fn significance(scene: Scene, placement: Placement, choices: Size) -> F64 {
+pub fn significance(scene: Scene, sites: PointSet, placement: Placement, choices: Size) -> F64 {
   require not placement.pairs.is_empty()
 
   paired = placement.pairs.map(pair => scene.observed.points[pair.observed])
@@ -29,9 +28,12 @@ pub fn significance(scene: Scene, placement: Placement, choices: Size) -> F64 {
 
   layout = layout_of(paired, scene.tolerance)
   error = max(placement.max_error(), finest_error * scene.tolerance) * inverse.scale()
-  lucky_pairs = observed.sum(id => {
-    chance_of_partner(scene.reference, inverse.apply(scene.observed.points[id]), error, layout)
-  })
+  var chances = Map<Size, F64>()
+  for id in observed {
+    place = inverse.apply(scene.observed.points[id])
+    chance = chance_of_partner(scene.reference, place, error, layout)
+    chances.get_or_insert(sites.member_of[id], 0.0) += chance
+  }
 
   // Two pairs need no luck, since they fix the transform: any first one, and a second near it. But
   // one ring lies on another in only as many ways as there are first pairs.
@@ -45,17 +47,33 @@ pub fn significance(scene: Scene, placement: Placement, choices: Size) -> F64 {
 
   // A search also gets to choose how far its pairs reach, and how the fit spreads their errors.
   // This allowance for that was set by searching unrelated sets. It's 1 if no point is left over.
-  count = PointSet(paired, coincidence_radius(scene.tolerance)).member_count()
+  count = Set.of(placement.pairs.map(pair => sites.member_of[pair.observed])).size
   spare = F64(choices - count + 1) * F64(scene.observed.member_count() - count + 1)
-  var log_expected = (transforms * min(F64(count).powi(2), spare)).log10()
+  trials = transforms * min(F64(count).powi(2), spare)
+  -(trials.log10() + log_chance(scene, chances.values(), free_pairs, count))
+}
 
-  // Each further pair is drawn from the points that are left, and their order doesn't matter.
-  for used in free_pairs..count {
-    left = share_left(scene.reference, used) * share_left(scene.observed, used)
-    log_expected += (lucky_pairs * left / F64(used - free_pairs + 1)).log10()
+// The logarithm of a bound on the chance that luck takes `free_pairs` up to `count`, given each
+// site's chance of a partner. One crowded site can swamp the sum of those, so this also tries
+// granting the likeliest sites their pairs, and keeps the lowest bound.
+fn log_chance(scene: Scene, take chances: List<F64>, free_pairs: Size, count: Size) -> F64 {
+  require count <= chances.size
+
+  chances.sort_by(chance => chance)
+  needed = max(count - free_pairs, 0)
+  var total = chances[..chances.size - needed].sum(), log_ways = 0.0, lowest = 0.0
+  for at, chance in chances.last_items(needed) {
+    // Each pair is drawn from the points that are left, and their order doesn't matter.
+    used = free_pairs + at
+    drawn = F64(at + 1)
+    log_ways += (
+      share_left(scene.reference, used) * share_left(scene.observed, used) / drawn
+    ).log10()
+    total += chance
+    lowest = min(lowest, log_ways + drawn * total.log10())
   }
 
-  -log_expected
+  lowest
 }
 
 fn share_left(set: PointSet, used: Int) -> F64 { 1.0 - F64(used) / F64(set.member_count()) }

@@ -6,7 +6,7 @@ fn significance_of(shared: [Point], others: [Point], error: F64, choices: Size) 
   reference = PointSet(shared + others)
   observed = PointSet(shared.map(point => point + at(error, 0.0)))
   scene = Scene { reference, observed, tolerance: 1.0 }
-  significance(scene, in_order(scene, shared.size), choices)
+  significance(scene, observed, in_order(scene, shared.size), choices)
 }
 
 test "whatever makes luck likelier lowers significance" {

@@ -3,6 +3,7 @@
 import ./findings { Finding, most_common }
 import ./options { Options }
 import ./placement { Placement }
+import ./point_set { PointSet }
 import ./support { coincidence_radius }
 import ./transform { Circle, Point, Transform, distance }
 
@@ -37,52 +38,48 @@ pub fn is_contender(pair_count: Size, best_count: Size, options: Options) -> Boo
 pub fn gather(
   take findings: List<Finding>,
   names: [Text],
-  observed: [Point],
+  references: [PointSet],
+  sites: PointSet,
   options: Options,
 ) -> List<Match> {
   findings.sort_by(finding => finding.rank())
 
-  // For a reference and an observed point, the position of the first match that uses them.
+  // For a reference and a site, the position of the first match that uses them.
   var owners = Map<(Size, Size), Size>(), matches = List<Match>()
   for finding in findings {
     Finding { reference, placement, significance } = finding
-    rivals = placement.pairs.filter_map(pair => owners.get((reference, pair.observed)))
-    if 2 * rivals.size >= placement.pairs.size and most_common(rivals) is some((rival, _)) {
-      best = matches[rival].placement
-      if is_contender(placement.pairs.size, best.pairs.size, options) {
-        symmetry = symmetry_between(best, placement.transform, observed, options.tolerance)
-        matches[rival].alternatives.push(Alternative { symmetry, placement })
-      }
+    used = placement.pairs.map(pair => (reference, sites.member_of[pair.observed]))
+    rivals = used.filter_map(key => owners.get(key))
+    if 2 * rivals.size >= used.size and most_common(rivals) is some((rival, _)) {
+      matches[rival].consider(placement, references[reference].points, options)
     } else {
-      for pair in placement.pairs {
-        _ = owners.get_or_insert((reference, pair.observed), matches.size)
-      }
-
-      matches.push(Match {
-        reference,
-        name: names[reference],
-        placement,
-        significance,
-        alternatives: [],
-      })
+      for key in used { _ = owners.get_or_insert(key, matches.size) }
+      name = names[reference]
+      matches.push(Match { reference, name, placement, significance, alternatives: [] })
     }
   }
 
   matches
 }
 
-// A change of scale or angle counts if it moves the outermost pair by more than noise could.
-fn symmetry_between(
-  best: Placement,
-  other: Transform,
-  observed: [Point],
-  tolerance: F64,
-) -> Symmetry {
-  radius = Circle.around(best.pairs.map(pair => observed[pair.observed])).radius
-  noise = coincidence_radius(tolerance) / radius
-  if other.is_mirrored != best.transform.is_mirrored { return :mirrored }
-  if (other.scale() / best.transform.scale()).ln().abs() > noise { return :scaled }
+// Adds a rival as an alternative, unless it's much worse, or only swaps points that coincide.
+fn Match.consider(edit self, rival: Placement, reference: [Point], options: Options) {
+  if not is_contender(rival.pairs.size, @placement.pairs.size, options) { return }
 
-  turn = distance(other.x_axis / other.scale(), best.transform.x_axis / best.transform.scale())
-  if turn > noise { :rotated } else { :shifted }
+  (best, other) = (@placement.transform, rival.transform)
+  noise = coincidence_radius(options.tolerance)
+  points = rival.pairs.map(pair => reference[pair.reference])
+  is_same_place = points.all(point => distance(best.apply(point), other.apply(point)) <= noise)
+  if is_same_place and best.is_mirrored == other.is_mirrored { return }
+
+  radius = Circle.around(points).radius * other.scale()
+  symmetry = symmetry_between(best, other, noise / radius)
+  @alternatives.push(Alternative { symmetry, placement: rival })
+}
+
+// Noise alone could change the scale by the share `play`, or the angle by that many radians.
+fn symmetry_between(a: Transform, b: Transform, play: F64) -> Symmetry {
+  if a.is_mirrored != b.is_mirrored { return :mirrored }
+  if (a.scale() / b.scale()).ln().abs() > play { return :scaled }
+  if distance(a.x_axis / a.scale(), b.x_axis / b.scale()) > play { :rotated } else { :shifted }
 }

@@ -8,6 +8,8 @@ import ./transform { Circle, Point }
 pub type PointSet {
   pub readonly points: List<Point>,
   pub readonly bounds: Circle,
+  // For each point, the member that stands for it, which is itself if it's a member.
+  pub readonly member_of: List<Size>,
   tree: List<Node>,
 }
 
@@ -23,17 +25,17 @@ pub fn PointSet.new(points: [Point], separation: F64 = 0.0) -> PointSet {
   var tree = List.filled_by(points.size, id => Node { point: points[id], id })
   arrange(edit tree)
 
-  var is_member = List.filled(points.size, true)
+  var member_of: List<Size> = List.filled_by(points.size, id => id)
   for id, point in points {
-    if not is_member[id] { continue }
+    if member_of[id] != id { continue }
     for other in ids_within(tree, point, separation) {
-      if other > id { is_member[other] = false }
+      if other > id and member_of[other] == other { member_of[other] = id }
     }
   }
 
-  tree.retain(node => is_member[node.id])
+  tree.retain(node => member_of[node.id] == node.id)
   if tree.size < points.size { arrange(edit tree) }
-  PointSet { points, bounds: Circle.around(points), tree }
+  PointSet { points, bounds: Circle.around(points), member_of, tree }
 }
 
 pub fn PointSet.member_count(self) -> Size { @tree.size }

@@ -24,6 +24,11 @@ test "searches agree with a look at every point" (spots: List<Spot>, center: Spo
   members = plain_members(spots, separation)
   expect set.members().sorted() == members and set.member_count() == members.size
 
+  for id, spot in spots {
+    first = members.first_where(other => squared_gap(spots[other], spot) <= separation.pow(2))
+    expect first == set.member_of[id]
+  }
+
   close = members.filter(id => squared_gap(spots[id], center) <= n * n)
   expect set.within(center.point(), F64(n)).sorted() == close
 

@@ -27,25 +27,25 @@ pub data Search {
   // How many points the references have in all.
   point_count: Size,
   observed: read PointSet,
+  sites: read PointSet,
   options: Options,
 }
 
 pub fn Search.run(self) -> List<Finding> {
-  // Points that coincide would crowd each other's real neighbors out, so one stands for them all.
-  sites = PointSet(@observed.points, support.coincidence_radius(@options.tolerance))
-  triangles = Triangles(sites, @options.neighbors)
+  // Points that coincide would crowd each other's real neighbors out, so only sites are used.
+  triangles = Triangles(@sites, @options.neighbors)
 
   // This spreads a finding's confirmations over its points. A fixed seed keeps answers repeatable.
   var bases = copy triangles.bases, rng = random.new(0)
   rng.shuffle(edit bases)
 
   noise = apex_noise * @options.tolerance
-  var findings = Findings(@observed.points.size), tally = @shapes.new_tally()
+  var findings = Findings(@sites), tally = @shapes.new_tally()
   for base in bases {
     settled = findings.settled_references(base)
     if settled.size == @references.size { continue }
 
-    blur = noise / distance(sites.points[base.from], sites.points[base.to])
+    blur = noise / distance(@sites.points[base.from], @sites.points[base.to])
     var ranking = Heap<Candidate>()
     for candidate in @shapes.poll(
       triangles.shapes(base, noise),
@@ -116,7 +116,7 @@ fn Search.explore(
   if not support.has_support(scene, placement, @options.min_pairs) { return false }
 
   choices = if @options.allow_mirror { 2 * @point_count } else { @point_count }
-  significance = luck.significance(scene, placement, choices)
+  significance = luck.significance(scene, @sites, placement, choices)
   if significance < @options.min_significance { return false }
 
   if not @is_outdone(reference, placement, placement.pairs.size, findings) {

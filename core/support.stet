@@ -1,11 +1,17 @@
 // Judges whether a placement rests on enough distinct points.
 
 import ./placement { Pair, Placement, Scene }
+import ./point_set { PointSet }
 import ./rules
-import ./transform { distance }
+import ./transform { Point, distance }
 
 // Two sightings of one point can be this far apart.
 pub fn coincidence_radius(tolerance: F64) -> F64 { 2.0 * tolerance }
+
+// The observed points, with one member for each group that coincides. That member is called a site.
+pub fn sites_of(observed: [Point], tolerance: F64) -> PointSet {
+  PointSet(observed, coincidence_radius(tolerance))
+}
 
 // Looks for `min_pairs` pairs of which no two coincide, taking each that's clear of those before.
 pub fn has_support(scene: Scene, placement: Placement, min_pairs: Size) -> Bool {
