@@ -100,6 +100,12 @@ test "units and origins don't matter" {
     == 6
 }
 
+test "a tolerance that's finer than rounding still finds an exact copy" {
+  corner = [at(0.0, 0.0), at(1.0, 0.0), at(0.0, 3.0)]
+  observed = corner.map(point => point * 10_000.0)
+  expect find(corner, observed, Options { tolerance: 1e-12, min_pairs: 3 }).size == 1
+}
+
 test "bad points are refused, and change nothing" {
   bad = each(F64.nan(), F64.infinity(), -1e61)
   points = bracket.list() + [each(at(bad, 0.0), at(0.0, bad))]

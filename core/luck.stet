@@ -21,7 +21,9 @@ pub fn significance(scene: Scene, sites: PointSet, placement: Placement, choices
 
   paired = placement.pairs.map(pair => scene.observed.points[pair.observed])
   extent = Circle.around(paired)
-  radius = extent.radius + scene.tolerance
+
+  // The factor keeps the farthest pair inside, even if the tolerance is lost in rounding.
+  radius = extent.radius * (1.0 + 1e-12) + scene.tolerance
   inverse = placement.transform.inverse()
   observed = scene.observed.within(extent.center, radius)
   references = scene.reference.within(inverse.apply(extent.center), radius * inverse.scale())

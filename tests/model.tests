@@ -111,3 +111,29 @@ fn expect_rules(placement: Placement, reference: [Point], observed: [Point], opt
 
   expect shift.length() + stretch.abs() + turn.abs() < 1e-9
 }
+
+type Exponent = Int where -330 <= it <= 59
+type ToleranceExponent = Int where -59 <= it <= 59
+
+// The first point has its own size, so that it may be far from the rest.
+fn sized(spots: [Spot], exponents: (Exponent, Exponent)) -> List<Point> {
+  points = points_of(spots)
+  List.filled_by(
+    points.size,
+    i => points[i] * F64(10).pow(F64(if i == 0 { exponents.0 } else { exponents.1 })),
+  )
+}
+
+test "no sizes that are accepted upset the search" (
+  spots: [Spot; 6],
+  reference_size: (Exponent, Exponent),
+  observed_size: (Exponent, Exponent),
+  exponent: ToleranceExponent,
+) {
+  tolerance = F64(10).pow(F64(exponent))
+  options = Options { tolerance, min_pairs: 3, min_significance: -F64.infinity() }
+  (reference, observed) = (sized(spots, reference_size), sized(spots, observed_size))
+  for found in find(reference, observed, options) catch :too_few_points { return } {
+    expect not found.significance.is_nan() and found.placement.max_error() <= tolerance
+  }
+}
