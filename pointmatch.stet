@@ -12,6 +12,7 @@ import ./core/matches
 import ./core/options as search_options
 import ./core/placement { fewest_pairs }
 import ./core/point_set { PointSet }
+import ./core/rules
 import ./core/search { Search }
 import ./core/shape_table { ShapeTable }
 import ./core/support
@@ -79,6 +80,14 @@ pub fn Index.points(self, reference: Size) -> [Point] {
 
 // Adds a reference set, and returns its number. A failure leaves the index as it was.
 pub fn Index.add(edit self, name: Str, points: [Point]) -> Size fails Problem {
+  claim if fails { identical(self, old self) }
+  claim if succeeds {
+    result == (old self).size()
+      and @size() == result + 1
+      and identical(@points(result), points)
+      and identical(@references[..result], old @references)
+  }
+
   check_points(points)
   set = PointSet(points)
 
@@ -96,6 +105,10 @@ pub fn Index.add(edit self, name: Str, points: [Point]) -> Size fails Problem {
 // Returns a match for each appearance of a reference among the observed points, with those that
 // have the most pairs first. Either set may be the larger, and they need only overlap.
 pub fn Index.find(self, observed: [Point], options: Options) -> List<Match> fails Problem {
+  claim if succeeds {
+    every found in result { rules.is_sound_match(found, @references, observed, options) }
+  }
+
   check_options(options)
   check_points(observed)
   set = PointSet(observed)

@@ -63,6 +63,10 @@ pub fn Findings.pairs_to_beat(self, reference: Size, pairs: [Pair]) -> Size? {
 
 // Of two versions of one finding, only the better is kept.
 pub fn Findings.add(edit self, finding: Finding) {
+  claim every id, kept in @all {
+    identical(kept, finding) or (id < old @all.size and identical(kept, (old @all)[id]))
+  }
+
   Finding { reference, placement, .. } = finding
   is_mirrored = placement.transform.is_mirrored
   id = @holder_of(reference, is_mirrored, placement.pairs) else @all.size
@@ -100,6 +104,8 @@ pub fn Findings.settled_references(self, base: Base) -> Set<Size> {
 
 // The id that's listed most often, and how often.
 pub fn most_common(ids: [Size]) -> (Size, Int)? {
+  claim if result is some((id, _)) { ids.has(id) }
+
   var counts = Map<Size, Int>()
   for id in ids { counts.increment(id) }
   entries = counts.entry_list()

@@ -4,6 +4,7 @@ import ./findings { Finding, most_common }
 import ./options { Options }
 import ./placement { Placement }
 import ./point_set { PointSet }
+import ./rules
 import ./support { coincidence_radius }
 import ./transform { Circle, Point, Transform, distance }
 
@@ -42,20 +43,45 @@ pub fn gather(
   sites: PointSet,
   options: Options,
 ) -> List<Match> {
+  proved require rules.are_sound_findings(findings, references, sites.points, options)
+
+  claim every found in result {
+    rules.is_sound_match(found, references, sites.points, options)
+  }
+
   findings.sort_by(finding => finding.rank())
 
   // For a reference and a site, the position of the first match that uses them.
   var owners = Map<(Size, Size), Size>(), matches = List<Match>()
   for finding in findings {
+    invariant every key, owner in owners {
+      owner < matches.size and matches[owner].reference == key.0
+    }
+
+    invariant every found in matches {
+      rules.is_sound_match(found, references, sites.points, options)
+    }
+
     Finding { reference, placement, significance } = finding
-    used = placement.pairs.map(pair => (reference, sites.member_of[pair.observed]))
-    rivals = used.filter_map(key => owners.get(key))
+    prove rules.is_sound(placement, references[reference].points, sites.points, options)
+    used = placement.pairs.map(pair => sites.member_of[pair.observed])
+    rivals = used.filter_map(site => owners.get((reference, site)))
     if 2 * rivals.size >= used.size and most_common(rivals) is some((rival, _)) {
-      matches[rival].consider(placement, references[reference].points, options)
+      prove rivals.has(rival) and matches[rival].reference == reference
+      edit host = matches[rival]
+      prove rules.is_sound_match(host, references, sites.points, options)
+      host.consider(placement, references[reference].points, options)
+      prove rules.is_sound_match(host, references, sites.points, options)
     } else {
-      for key in used { _ = owners.get_or_insert(key, matches.size) }
       name = names[reference]
       matches.push(Match { reference, name, placement, significance, alternatives: [] })
+      for site in used {
+        invariant every key, owner in owners {
+          owner < matches.size and matches[owner].reference == key.0
+        }
+
+        _ = owners.get_or_insert((reference, site), matches.size - 1)
+      }
     }
   }
 
@@ -64,6 +90,12 @@ pub fn gather(
 
 // Adds a rival as an alternative, unless it's much worse, or only swaps points that coincide.
 fn Match.consider(edit self, rival: Placement, reference: [Point], options: Options) {
+  claim @reference == old @reference and identical(@placement, old @placement)
+  claim every at, other in @alternatives {
+    identical(other.placement, rival)
+      or (at < old @alternatives.size and identical(other, (old @alternatives)[at]))
+  }
+
   if not is_contender(rival.pairs.size, @placement.pairs.size, options) { return }
 
   (best, other) = (@placement.transform, rival.transform)

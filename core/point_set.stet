@@ -86,6 +86,8 @@ pub fn PointSet.nearest(self, center: Point, count: Size) -> List<Neighbor> {
 
 // Splitting across the longer side keeps searches fast when the points are in a row.
 fn arrange(edit tree: [Node]) {
+  claim terminates
+
   if tree.size < 2 { return }
   var low = tree[0].point, high = tree[0].point
   for node in tree {
@@ -100,6 +102,8 @@ fn arrange(edit tree: [Node]) {
   })
 
   tree[middle].splits_x = splits_x
+
+  // allow(deep-input): each level halves the nodes, so there are at most `max_height`.
   arrange(edit tree[..middle])
   arrange(edit tree[middle + 1..])
 }

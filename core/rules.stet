@@ -1,7 +1,48 @@
 // The rules that every returned placement obeys, in the terms that the claims use.
 
+import ./findings { Finding }
+import ./matches { Match }
+import ./options { Options }
+import ./point_set { PointSet }
 import ./placement { Pair, Placement }
 import ./transform { Point }
+
+pub spec fn is_sound_match(
+  found: Match,
+  references: [PointSet],
+  observed: [Point],
+  options: Options,
+) -> Bool {
+  found.reference < references.size
+    and is_sound(found.placement, references[found.reference].points, observed, options)
+    and every other in found.alternatives {
+      is_sound(other.placement, references[found.reference].points, observed, options)
+    }
+}
+
+pub spec fn are_sound_findings(
+  findings: [Finding],
+  references: [PointSet],
+  observed: [Point],
+  options: Options,
+) -> Bool {
+  every finding in findings {
+    finding.reference < references.size
+      and is_sound(finding.placement, references[finding.reference].points, observed, options)
+  }
+}
+
+pub spec fn is_sound(
+  placement: Placement,
+  reference: [Point],
+  observed: [Point],
+  options: Options,
+) -> Bool {
+  is_one_to_one(placement.pairs)
+    and is_within_tolerance(placement, reference, observed, options.tolerance)
+    and (options.allow_mirror or not placement.transform.is_mirrored)
+    and is_supported(placement, reference, observed, options.tolerance, options.min_pairs)
+}
 
 pub spec fn is_one_to_one(pairs: [Pair]) -> Bool {
   pairs.all_distinct(pair => pair.reference) and pairs.all_distinct(pair => pair.observed)

@@ -8,6 +8,7 @@ import ./options { Options }
 import ./placement { Pair, Placement, Scene }
 import ./point_set { PointSet }
 import ./refine { prospect, refine }
+import ./rules
 import ./shape_table { Candidate, ShapeTable }
 import ./support
 import ./transform { distance }
@@ -31,7 +32,13 @@ pub data Search {
   options: Options,
 }
 
+spec fn Search.are_sound(self, findings: [Finding]) -> Bool {
+  rules.are_sound_findings(findings, @references, @observed.points, @options)
+}
+
 pub fn Search.run(self) -> List<Finding> {
+  claim @are_sound(result)
+
   // Points that coincide would crowd each other's real neighbors out, so only sites are used.
   triangles = Triangles(@sites, @options.neighbors)
 
@@ -68,6 +75,13 @@ fn has_more_votes(a: Candidate, b: Candidate) -> Bool { a.votes > b.votes }
 
 // Tries a base's candidates in order of their votes, for as long as they keep leading somewhere.
 fn Search.follow_votes(self, base: Base, take ranking: Heap<Candidate>, edit findings: Findings) {
+  proved require @are_sound(findings.all)
+  proved require every candidate in ranking.items() {
+    @options.allow_mirror or not candidate.is_mirrored
+  }
+
+  claim @are_sound(findings.all)
+
   var misses = 0
   while misses < @options.patience and ranking.pop(has_more_votes) is some(candidate) {
     reference = @shapes.reference_of(candidate)
@@ -93,6 +107,10 @@ fn Search.explore(
   is_mirrored: Bool,
   edit findings: Findings,
 ) -> Bool {
+  proved require @are_sound(findings.all), @options.allow_mirror or not is_mirrored
+
+  claim @are_sound(findings.all)
+
   if findings.holder_of(reference, is_mirrored, seed) is some(id) {
     findings.confirm(id)
     return true

@@ -72,6 +72,8 @@ pub fn ShapeTable.poll(
   allow_mirror: Bool,
   edit tally: Tally,
 ) -> List<Candidate> {
+  claim every candidate in result { allow_mirror or not candidate.is_mirrored }
+
   var candidates = List<Candidate>(), chosen = List<u32>()
   for is_mirrored in [false, true] {
     if is_mirrored and not allow_mirror { continue }
