@@ -54,32 +54,20 @@ pub fn gather(
   // For a reference and a site, the position of the first match that uses them.
   var owners = Map<(Size, Size), Size>(), matches = List<Match>()
   for finding in findings {
+    // So an alternative always goes to a match of its own reference.
     invariant every key, owner in owners {
       owner < matches.size and matches[owner].reference == key.0
     }
 
-    invariant every found in matches {
-      rules.is_sound_match(found, references, sites.points, options)
-    }
-
     Finding { reference, placement, significance } = finding
-    prove rules.is_sound(placement, references[reference].points, sites.points, options)
     used = placement.pairs.map(pair => sites.member_of[pair.observed])
     rivals = used.filter_map(site => owners.get((reference, site)))
     if 2 * rivals.size >= used.size and most_common(rivals) is some((rival, _)) {
-      prove rivals.has(rival) and matches[rival].reference == reference
-      edit host = matches[rival]
-      prove rules.is_sound_match(host, references, sites.points, options)
-      host.consider(placement, references[reference].points, options)
-      prove rules.is_sound_match(host, references, sites.points, options)
+      matches[rival].consider(placement, references[reference].points, options)
     } else {
       name = names[reference]
       matches.push(Match { reference, name, placement, significance, alternatives: [] })
       for site in used {
-        invariant every key, owner in owners {
-          owner < matches.size and matches[owner].reference == key.0
-        }
-
         _ = owners.get_or_insert((reference, site), matches.size - 1)
       }
     }

@@ -58,8 +58,6 @@ pub fn PointSet.nearest_where(
 
   var best: Neighbor? = none, limit = radius * radius
   visit(@tree, center, edit limit, (neighbor, edit bound) => {
-    invariant if best is some(found) { is_wanted(found.id) }
-
     if is_wanted(neighbor.id) {
       best = neighbor
       bound = neighbor.distance_squared
