@@ -50,22 +50,10 @@ pub fn Search.run(self) -> List<Finding> {
   var findings = Findings(@sites), tally = @shapes.new_tally()
   for base in bases {
     settled = findings.settled_references(base)
-    if settled.size == @references.size { continue }
-
     blur = noise / distance(@sites.points[base.from], @sites.points[base.to])
-    var ranking = Heap<Candidate>()
-    for candidate in @shapes.poll(
-      triangles.shapes(base, noise),
-      blur,
-      @options.allow_mirror,
-      edit tally,
-    ) {
-      if settled.is_empty() or not settled.has(@shapes.reference_of(candidate)) {
-        ranking.push(candidate, has_more_votes)
-      }
-    }
-
-    @follow_votes(base, ranking, edit findings)
+    shapes = triangles.shapes(base, noise)
+    candidates = @shapes.poll(shapes, blur, @options.allow_mirror, settled, edit tally)
+    @follow_votes(base, candidates, edit findings)
   }
 
   findings.all
@@ -74,15 +62,16 @@ pub fn Search.run(self) -> List<Finding> {
 fn has_more_votes(a: Candidate, b: Candidate) -> Bool { a.votes > b.votes }
 
 // Tries a base's candidates in order of their votes, for as long as they keep leading somewhere.
-fn Search.follow_votes(self, base: Base, take ranking: Heap<Candidate>, edit findings: Findings) {
+fn Search.follow_votes(self, base: Base, candidates: [Candidate], edit findings: Findings) {
   proved require @are_sound(findings.all)
-  proved require every candidate in ranking.items() {
+  proved require every candidate in candidates {
     @options.allow_mirror or not candidate.is_mirrored
   }
 
   claim @are_sound(findings.all)
 
-  var misses = 0
+  var ranking = Heap<Candidate>(), misses = 0
+  for candidate in candidates { ranking.push(candidate, has_more_votes) }
   while misses < @options.patience and ranking.pop(has_more_votes) is some(candidate) {
     reference = @shapes.reference_of(candidate)
     partner = @shapes.base_of(candidate)

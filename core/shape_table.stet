@@ -15,11 +15,15 @@ const rows = 2 * cells_per_unit
 // More than a shape can lose by being stored in 32 bits.
 const rounding = 1e-6
 
+// The bases are in order of their references, and each cell's entries in order of their bases.
 pub type ShapeTable { bases: List<StoredBase>, cells: List<List<Entry>> }
 
 // These two are most of an index's memory, so their fields are narrow.
 type StoredBase { reference: u32, from: u32, to: u32 }
 type Entry { x: F32, y: F32, base: u32 }
+
+// The bases from `start` up to `end`.
+type Run { start: Size, end: Size }
 
 // One way to lay a reference's base on the observed one.
 pub type Candidate {
@@ -39,6 +43,8 @@ pub fn ShapeTable.new() -> ShapeTable {
 }
 
 pub fn ShapeTable.add(edit self, reference: Size, triangles: Triangles) {
+  require if @bases.last() is some(last) { last.reference < reference }
+
   for base in triangles.bases {
     shapes = triangles.shapes(base)
     if shapes.is_empty() { continue }
@@ -64,23 +70,33 @@ pub fn ShapeTable.base_of(self, candidate: Candidate) -> Base {
 }
 
 // Lets the triangles on one observed base vote, and returns the candidates that got any votes.
-// Noise may have moved each of their shapes by `blur`.
+// Noise may have moved each of their shapes by `blur`. The `skipped` references cost next to no
+// time.
 pub fn ShapeTable.poll(
   self,
   shapes: [Point],
   blur: F64,
   allow_mirror: Bool,
+  skipped: Set<Size>,
   edit tally: Tally,
 ) -> List<Candidate> {
   claim every candidate in result { allow_mirror or not candidate.is_mirrored }
 
+  runs = @runs_without(skipped)
   var candidates = List<Candidate>(), chosen = List<u32>()
   for is_mirrored in [false, true] {
     if is_mirrored and not allow_mirror { continue }
     for is_reversed in [false, true] {
       for at, shape in shapes {
         turned = if is_reversed { Point { x: 1.0 - shape.x, y: -shape.y } } else { shape }
-        @vote(mirror_if(is_mirrored, turned), blur + rounding, u32(at + 1), edit tally, edit chosen)
+        @vote(
+          runs,
+          mirror_if(is_mirrored, turned),
+          blur + rounding,
+          u32(at + 1),
+          edit tally,
+          edit chosen,
+        )
       }
 
       for base in chosen {
@@ -95,10 +111,22 @@ pub fn ShapeTable.poll(
   candidates
 }
 
+fn ShapeTable.runs_without(self, references: Set<Size>) -> List<Run> {
+  var runs = List<Run>(), start = 0
+  for reference in references.keys().sorted() {
+    runs.push(Run { start, end: @bases.partition_point(base => base.reference < reference) })
+    start = @bases.partition_point(base => base.reference <= reference)
+  }
+
+  runs.push(Run { start, end: @bases.size })
+  runs.filter(run => run.start < run.end)
+}
+
 // Gives a base one vote at most, which falls from 1 for the very same shape to a half at `radius`.
 // Voters are numbered from 1. Adds the bases that had no votes yet to `chosen`.
 fn ShapeTable.vote(
   self,
+  runs: [Run],
   shape: Point,
   radius: F64,
   voter: u32,
@@ -106,16 +134,28 @@ fn ShapeTable.vote(
   edit chosen: List<u32>,
 ) {
   (x, y, limit) = (F32(shape.x), F32(shape.y), F32(radius * radius))
+  for run in runs {
+    @each_entry_near(run, shape, radius, entry => {
+      gap = (entry.x - x) * (entry.x - x) + (entry.y - y) * (entry.y - y)
+      if gap > limit { return }
+
+      edit count = tally.counts[entry.base]
+      if count.last_voter == voter { return }
+      if count.last_voter == 0 { chosen.push(entry.base) }
+      count = Count { votes: count.votes + 1.0 - 0.5 * gap / limit, last_voter: voter }
+    })
+  }
+}
+
+// Visits the run's entries in each cell that could have one within `radius` of the shape.
+fn ShapeTable.each_entry_near(self, run: Run, shape: Point, radius: F64, visit: fn(Entry)) {
   for row in row_of(shape.y - radius)..=row_of(shape.y + radius) {
     for column in column_of(shape.x - radius)..=column_of(shape.x + radius) {
-      for entry in @cells[row * columns + column] {
-        gap = (entry.x - x) * (entry.x - x) + (entry.y - y) * (entry.y - y)
-        if gap > limit { continue }
-
-        edit count = tally.counts[entry.base]
-        if count.last_voter == voter { continue }
-        if count.last_voter == 0 { chosen.push(entry.base) }
-        count = Count { votes: count.votes + 1.0 - 0.5 * gap / limit, last_voter: voter }
+      cell = @cells[row * columns + column]
+      first = if run.start == 0 { 0 } else { cell.partition_point(entry => entry.base < run.start) }
+      for entry in cell[first..] {
+        if entry.base >= run.end { break }
+        visit(entry)
       }
     }
   }

@@ -9,7 +9,7 @@ fn polled(shapes: [Point], allow_mirror: Bool = false) -> List<(Base, Bool, F64)
   shape_table.add(7, Triangles(set, 3))
 
   var tally = shape_table.new_tally()
-  candidates = shape_table.poll(shapes, 0.02, allow_mirror, edit tally)
+  candidates = shape_table.poll(shapes, 0.02, allow_mirror, Set(), edit tally)
   expect tally == shape_table.new_tally()
   expect candidates.all(found => shape_table.reference_of(found) == 7)
   candidates.map(
@@ -38,4 +38,17 @@ test "a vote reaches into the next cell, and weakens with distance" {
   expect polled([at(0.216, 0.3)]) == [(forward, false, 0.68)]
   expect polled([at(0.2, 0.284)]) == [(forward, false, 0.68)]
   expect polled([at(0.216, 0.284)]).is_empty()
+}
+
+test "a skipped reference gets no votes, and the others get theirs" (is_skipped: [Bool; 4]) {
+  set = PointSet([at(0.0, 0.0), at(10.0, 0.0), at(2.0, 3.0)])
+  var shape_table = ShapeTable()
+  references: List<Size> = [0, 1, 2, 3]
+  for reference in references { shape_table.add(reference, Triangles(set, 2)) }
+
+  var tally = shape_table.new_tally()
+  skipped = Set.of(references.filter(reference => is_skipped[reference]))
+  candidates = shape_table.poll([at(0.2, 0.3)], 0.02, false, skipped, edit tally)
+  voted = candidates.map(found => shape_table.reference_of(found))
+  expect voted == references.filter(reference => not is_skipped[reference])
 }
