@@ -18,3 +18,17 @@
 5. A pattern that's there is found, however it's turned, scaled or moved, and despite some missing
    points and clutter. One that isn't there is not.
 6. If the pattern fits as well another way, I'm warned.
+
+## Other rules that a user would notice
+- Of exact copies of a point, only the first is ever paired.
+- Pairs are listed in the order of their observed points.
+- When two observed points want the same reference point, the closer gets it.
+- Distinct pairs are counted in order, skipping each that coincides with one already counted. Along a
+  chain of nearly coincident points, that can count fewer than the best choice would.
+- A placement is a match of its own if better matches of its reference use under half of its observed
+  points. Otherwise it's an alternative, or is dropped. Different references never compete.
+- Ties in the number of pairs go to the higher significance, then the unmirrored, then the smaller turn.
+- A placement is abandoned once both sets have over eight points for each pair in the area searched.
+- The tolerance has to be from 1e-60 to 1e60, so it can't be 0.
+- Two references may have the same name.
+- The same input always gives the same answer.

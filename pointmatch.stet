@@ -19,15 +19,12 @@ import ./core/support
 import ./core/transform
 import ./core/triangles { Triangles }
 
-pub type NeighborCount = search_options.NeighborCount
-
-pub type Patience = search_options.Patience
-
-pub type PairCount = search_options.PairCount
-
 pub type Point = transform.Point
 pub type Transform = transform.Transform
 pub type Options = search_options.Options
+pub type NeighborCount = search_options.NeighborCount
+pub type PairCount = search_options.PairCount
+pub type Patience = search_options.Patience
 pub type Match = matches.Match
 pub type Alternative = matches.Alternative
 pub type Symmetry = matches.Symmetry
