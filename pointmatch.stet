@@ -58,6 +58,7 @@ pub type Index {
   point_count: Size = 0,
   shapes: ShapeTable,
 }
+  claim @names.size == @references.size
 
 // Each reference point makes triangles with this many of its nearest neighbors. More of them cope
 // with more missing points, and take more time and memory.
@@ -83,6 +84,7 @@ pub fn Index.add(edit self, name: Str, points: [Point]) -> Size fails Problem {
       and @size() == result + 1
       and identical(@points(result), points)
       and identical(@references[..result], old @references)
+      and @names == old @names + [name]
   }
 
   check_points(points)
@@ -105,6 +107,12 @@ pub fn Index.find(self, observed: [Point], options: Options) -> List<Match> fail
   claim if succeeds {
     every found in result { rules.is_sound_match(found, @references, observed, options) }
   }
+
+  claim if succeeds {
+    every found in result { found.name == @names[found.reference] }
+  }
+
+  claim if succeeds { rules.has_fullest_first(result) }
 
   check_options(options)
   check_points(observed)

@@ -45,15 +45,28 @@ pub fn gather(
 ) -> List<Match> {
   proved require rules.are_sound_findings(findings, references, sites.points, options)
 
+  proved require names.size == references.size
+
   claim every found in result {
     rules.is_sound_match(found, references, sites.points, options)
   }
 
+  claim every found in result { found.name == names[found.reference] }
+  claim rules.has_fullest_first(result)
+
+  // A rank with a NaN would go last, so the pairs have a sort of their own, which keeps ties in
+  // order.
   findings.sort_by(finding => finding.rank())
+  findings.sort_by_int(finding => -finding.placement.pairs.size)
 
   // For a reference and a site, the position of the first match that uses them.
   var owners = Map<(Size, Size), Size>(), matches = List<Match>()
-  for finding in findings {
+  for at, finding in findings {
+    invariant rules.has_fullest_first(matches)
+    invariant every found in matches {
+      every later in findings[at..] { found.has_at_least(later.placement.pairs.size) }
+    }
+
     // So an alternative always goes to a match of its own reference.
     invariant every key, owner in owners {
       owner < matches.size and matches[owner].reference == key.0
@@ -76,12 +89,21 @@ pub fn gather(
   matches
 }
 
+spec fn Match.has_at_least(self, pair_count: Int) -> Bool {
+  @placement.pairs.size >= pair_count
+    and every other in @alternatives { other.placement.pairs.size >= pair_count }
+}
+
 // Adds a rival as an alternative, unless it's much worse, or only swaps points that coincide.
 fn Match.consider(edit self, rival: Placement, reference: [Point], options: Options) {
-  claim @reference == old @reference and identical(@placement, old @placement)
+  claim identical(self, Match { ..old self, alternatives: @alternatives })
+  claim @alternatives.size <= old @alternatives.size + 1
   claim every at, other in @alternatives {
-    identical(other.placement, rival)
-      or (at < old @alternatives.size and identical(other, (old @alternatives)[at]))
+    if at < old @alternatives.size {
+      identical(other, (old @alternatives)[at])
+    } else {
+      identical(other.placement, rival)
+    }
   }
 
   if not is_contender(rival.pairs.size, @placement.pairs.size, options) { return }

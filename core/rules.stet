@@ -14,10 +14,25 @@ pub spec fn is_sound_match(
   options: Options,
 ) -> Bool {
   found.reference < references.size
+    and found.significance >= options.min_significance
     and is_sound(found.placement, references[found.reference].points, observed, options)
     and every other in found.alternatives {
       is_sound(other.placement, references[found.reference].points, observed, options)
     }
+}
+
+// No match has more pairs than an earlier one, and no alternative has more than its match or than
+// an earlier alternative.
+pub spec fn has_fullest_first(matches: [Match]) -> Bool {
+  every at, found in matches {
+    (every earlier in matches[..at] { earlier.placement.pairs.size >= found.placement.pairs.size })
+      and every place, other in found.alternatives {
+        found.placement.pairs.size >= other.placement.pairs.size
+          and every earlier in found.alternatives[..place] {
+            earlier.placement.pairs.size >= other.placement.pairs.size
+          }
+      }
+  }
 }
 
 pub spec fn are_sound_findings(
@@ -28,6 +43,7 @@ pub spec fn are_sound_findings(
 ) -> Bool {
   every finding in findings {
     finding.reference < references.size
+      and finding.significance >= options.min_significance
       and is_sound(finding.placement, references[finding.reference].points, observed, options)
   }
 }

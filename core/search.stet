@@ -124,7 +124,7 @@ fn Search.explore(
 
   choices = if @options.allow_mirror { 2 * @point_count } else { @point_count }
   significance = luck.significance(scene, @sites, placement, choices)
-  if significance < @options.min_significance { return false }
+  if not (significance >= @options.min_significance) { return false }
 
   if not @is_outdone(reference, placement, placement.pairs.size, findings) {
     findings.add(Finding { reference, placement, significance })
