@@ -78,6 +78,7 @@ pub fn Index.points(self, reference: Size) -> [Point] {
 
 // Adds a reference set, and returns its number. A failure leaves the index as it was.
 pub fn Index.add(edit self, name: Str, points: [Point]) -> Size fails Problem {
+  claim succeeds == (rules.are_valid_points(points) and rules.has_three_different(points))
   claim if fails { identical(self, old self) }
   claim if succeeds {
     result == (old self).size()
@@ -88,11 +89,11 @@ pub fn Index.add(edit self, name: Str, points: [Point]) -> Size fails Problem {
   }
 
   check_points(points)
-  set = PointSet(points)
 
   // It could never be found, which would look as if it just wasn't there.
-  if set.member_count() < fewest_pairs { fail :too_few_points }
+  if not makes_a_triangle(points) { fail :too_few_points }
 
+  set = PointSet(points)
   reference = @references.size
   @shapes.add(reference, Triangles(set, @neighbors))
   @point_count += set.member_count()
@@ -104,6 +105,7 @@ pub fn Index.add(edit self, name: Str, points: [Point]) -> Size fails Problem {
 // Returns a match for each appearance of a reference among the observed points, with those that
 // have the most pairs first. Either set may be the larger, and they need only overlap.
 pub fn Index.find(self, observed: [Point], options: Options) -> List<Match> fails Problem {
+  claim succeeds == (rules.are_valid_points(observed) and rules.are_valid_options(options))
   claim if succeeds {
     every found in result { rules.is_sound_match(found, @references, observed, options) }
   }
@@ -135,6 +137,17 @@ fn check_points(points: [Point]) fails Problem {
   for at, point in points {
     if not (point.x.abs() <= max_length and point.y.abs() <= max_length) { fail :bad_point(at) }
   }
+}
+
+// Even a flat one will do.
+fn makes_a_triangle(points: [Point]) -> Bool {
+  proved require rules.are_valid_points(points)
+
+  claim result == rules.has_three_different(points)
+
+  first = points.first() else return false
+  second = points.first_where(point => point != first) else return false
+  points.any(point => point != first and point != second)
 }
 
 fn check_options(options: Options) fails Problem {

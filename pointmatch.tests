@@ -116,6 +116,16 @@ test "bad points are refused, and change nothing" {
   expect index.size() == 0 and index.find(bracket, usual).is_empty()
 }
 
+test "input at the very limits is accepted" {
+  var index = Index()
+  expect index.add("vast", [at(-1e60, -1e60), at(1e60, 0.0), at(0.0, 1e60)]) == 0
+  expect index.add("minute", [at(0.0, 0.0), at(1e-200, 0.0), at(0.0, 1e-200)]) == 1
+
+  options = Options { tolerance: each(1e-60, 1e60), alternative_share: each(0.0, 1.0) }
+  expect index.find(index.points(each(0, 1)), options) succeeds
+  expect index.find([], options).is_empty()
+}
+
 test "bad options are refused" {
   for tolerance in [0.0, -1.0, F64.nan(), F64.infinity()] {
     expect find(bracket, bracket, Options { tolerance }) fails :bad_tolerance

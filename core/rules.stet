@@ -1,4 +1,4 @@
-// The rules that every returned placement obeys, in the terms that the claims use.
+// The rules about what's accepted and what's returned, in the terms that the claims use.
 
 import ./findings { Finding }
 import ./matches { Match }
@@ -6,6 +6,25 @@ import ./options { Options }
 import ./point_set { PointSet }
 import ./placement { Pair, Placement }
 import ./transform { Point }
+
+// The limits are the README's, written out so that a slip in the code's own would be caught.
+pub spec fn are_valid_points(points: [Point]) -> Bool {
+  every point in points { -1e60 <= point.x <= 1e60 and -1e60 <= point.y <= 1e60 }
+}
+
+pub spec fn has_three_different(points: [Point]) -> Bool {
+  any a in points {
+    any b in points {
+      any c in points { a != b and a != c and b != c }
+    }
+  }
+}
+
+pub spec fn are_valid_options(options: Options) -> Bool {
+  1e-60 <= options.tolerance <= 1e60
+    and not options.min_significance.is_nan()
+    and 0.0 <= options.alternative_share <= 1.0
+}
 
 pub spec fn is_sound_match(
   found: Match,
