@@ -82,6 +82,7 @@ fn Scene.offer(
 pub fn Scene.settle(self, take pairs: List<Pair>, is_mirrored: Bool) -> Placement? {
   claim if result is some(placement) {
     placement.transform.is_mirrored == is_mirrored
+      and rules.is_fitted(placement, @reference.points, @observed.points)
       and rules.is_within_tolerance(placement, @reference.points, @observed.points, @tolerance)
   }
 

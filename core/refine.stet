@@ -25,6 +25,7 @@ pub fn refine(
 ) -> Placement? {
   claim if result is some(placement) {
     placement.transform.is_mirrored == is_mirrored
+      and rules.is_fitted(placement, scene.reference.points, scene.observed.points)
       and rules.is_one_to_one(placement.pairs)
       and rules.is_within_tolerance(
         placement, scene.reference.points, scene.observed.points, scene.tolerance,

@@ -5,7 +5,7 @@ import ./matches { Match }
 import ./options { Options }
 import ./point_set { PointSet }
 import ./placement { Pair, Placement }
-import ./transform { Point }
+import ./transform { Point, Transform, fit }
 
 // The limits are the README's, written out so that a slip in the code's own would be caught.
 pub spec fn are_valid_points(points: [Point]) -> Bool {
@@ -75,6 +75,7 @@ pub spec fn is_sound(
 ) -> Bool {
   is_one_to_one(placement.pairs)
     and is_within_tolerance(placement, reference, observed, options.tolerance)
+    and is_fitted(placement, reference, observed)
     and (options.allow_mirror or not placement.transform.is_mirrored)
     and is_supported(placement, reference, observed, options.tolerance, options.min_pairs)
 }
@@ -97,6 +98,48 @@ pub spec fn is_within_tolerance(
         == gap(placement.transform.apply(reference[pair.reference]), observed[pair.observed])
       and pair.error <= tolerance
   }
+}
+
+// The transform is what `fit` makes of just these pairs, and not of some that were later dropped.
+pub spec fn is_fitted(placement: Placement, reference: [Point], observed: [Point]) -> Bool {
+  Placement { transform, pairs } = placement
+  (every pair in pairs {
+    pair.reference < reference.size and pair.observed < observed.size
+  })
+    and has_usable_scale(transform)
+    and identical(
+      some(transform),
+      fit(
+        pairs.map(pair => reference[pair.reference]),
+        pairs.map(pair => observed[pair.observed]),
+        transform.is_mirrored,
+      ),
+    )
+}
+
+// The scale isn't 0, which would flatten the points, and isn't infinite.
+pub spec fn has_usable_scale(transform: Transform) -> Bool {
+  Point { x: cos, y: sin } = transform.x_axis
+  0.0 < cos * cos + sin * sin < F64.infinity()
+}
+
+// Rounding can flip a triangle that's nearly flat, but only the flag flips one of everyday sizes.
+pub proof fn only_a_mirror_reflects(transform: Transform, a: Point, b: Point, c: Point) {
+  require is_within(a, 1e3), is_within(b, 1e3), is_within(c, 1e3), turn(a, b, c) >= 1.0
+  require is_within(transform.shift, 1e3), is_within(transform.x_axis, 10.0)
+  require transform.x_axis.length_squared() >= 0.01
+
+  spec after = turn(transform.apply(a), transform.apply(b), transform.apply(c))
+  claim if transform.is_mirrored { after < 0.0 } else { after > 0.0 }
+}
+
+// Twice a triangle's area, which is negative if its corners go clockwise.
+spec fn turn(a: Point, b: Point, c: Point) -> F64 {
+  (b.x - a.x) * (c.y - a.y) - (b.y - a.y) * (c.x - a.x)
+}
+
+spec fn is_within(point: Point, limit: F64) -> Bool {
+  point.x.abs() <= limit and point.y.abs() <= limit
 }
 
 // At least `min_pairs` of the pairs are such that no two coincide.

@@ -1,6 +1,7 @@
 // Similarity transforms of the plane, and fitting one to pairs of points by least squares.
 
 import vectors { Vec2 }
+import ./rules
 
 pub type Point = Vec2<F64>
 
@@ -26,6 +27,14 @@ pub fn Transform.angle(self) -> F64 { @x_axis.y.atan2(@x_axis.x) }
 
 // Maps a reference point to where it would be observed.
 pub fn Transform.apply(self, point: Point) -> Point {
+  // Without the flag, its matrix is ((cos, -sin), (sin, cos)), whose determinant can't be negative.
+  spec cos = @x_axis.x
+  spec sin = @x_axis.y
+  spec y = if @is_mirrored { -point.y } else { point.y }
+
+  claim identical(result.x, point.x * cos - y * sin + @shift.x) by { cases @is_mirrored }
+  claim identical(result.y, point.x * sin + y * cos + @shift.y) by { cases @is_mirrored }
+
   mirror_if(@is_mirrored, point).rotate(@x_axis) + @shift
 }
 
@@ -65,7 +74,9 @@ pub fn Circle.around(points: [Point]) -> Circle {
 pub fn fit(sources: [Point], targets: [Point], is_mirrored: Bool) -> Transform? {
   require sources.size == targets.size
 
-  claim if result is some(fitted) { fitted.is_mirrored == is_mirrored }
+  claim if result is some(fitted) {
+    fitted.is_mirrored == is_mirrored and rules.has_usable_scale(fitted)
+  }
 
   if sources.is_empty() { return none }
   source_center = centroid(sources)
