@@ -14,6 +14,13 @@ pub data Pair { reference: Size, observed: Size, error: F64 }
 pub data Placement { transform: Transform, pairs: List<Pair> }
 
 pub fn Placement.max_error(self) -> F64 {
+  claim result.is_nan() or (result >= 0.0 and every pair in @pairs { pair.error <= result })
+  claim if result.is_nan() {
+    any pair in @pairs { pair.error.is_nan() }
+  } else {
+    result == 0.0 or any pair in @pairs { pair.error == result }
+  }
+
   var worst = 0.0
   for pair in @pairs { worst = max(worst, pair.error) }
   worst
@@ -80,6 +87,7 @@ fn Scene.offer(
 // Fits a transform to the pairs, and drops the worst until the rest are within tolerance of their
 // own fit. Returns none if too few are left.
 pub fn Scene.settle(self, take pairs: List<Pair>, is_mirrored: Bool) -> Placement? {
+  claim terminates
   claim if result is some(placement) {
     placement.transform.is_mirrored == is_mirrored
       and rules.is_fitted(placement, @reference.points, @observed.points)
@@ -91,12 +99,17 @@ pub fn Scene.settle(self, take pairs: List<Pair>, is_mirrored: Bool) -> Placemen
   }
 
   while pairs.size >= fewest_pairs {
+    decreases pairs.size
+
     placement = try @fit_to(pairs, is_mirrored)
     if placement.pairs.all(pair => pair.error <= @tolerance) { return placement }
 
     // A wrong pair pulls right ones out of tolerance too, so only those near the worst go.
     cutoff = 0.8 * placement.max_error()
     pairs = placement.pairs.filter(pair => pair.error <= @tolerance or pair.error < cutoff)
+
+    prove any pair in placement.pairs { not (pair.error <= @tolerance or pair.error < cutoff) }
+    prove pairs.size < placement.pairs.size
   }
 
   none

@@ -122,6 +122,13 @@ const max_height = 48
 fn visit(tree: [Node], center: Point, edit limit: F64, report: fn(Neighbor, edit F64)) {
   var detours = [Detour {}; max_height], depth = 0, low = 0, high = tree.size
   while low < high or depth > 0 {
+    invariant 0 <= low <= high and 0 <= depth <= max_height
+    invariant every detour in detours[..depth] { detour.low <= detour.high }
+    decreases (
+      high - low + detours[..depth].sum(detour => 1 + detour.high - detour.low),
+      high - low,
+    )
+
     if low < high {
       middle = low + (high - low) / 2
       if tree[middle].offset_across(center) < 0.0 {

@@ -11,6 +11,9 @@ import ./transform { Circle, Point, Transform, centroid, distance }
 // A guess is abandoned once both sets have this many points in the circle for each pair.
 const max_points_per_pair = 8
 
+// About 400 take a circle from the finest tolerance to one that holds any points that are accepted.
+const max_doublings = 1000
+
 // The number of a sample's points that find a partner has a standard deviation of 4 at most, and
 // the margin is three times that.
 const sample_size = 64
@@ -37,7 +40,7 @@ pub fn refine(
   circle.radius = 2.0 * (circle.radius + scene.tolerance)
   guess = try scene.fit_to(seed, is_mirrored)
   var best = try extend(scene, guess, scene.observed.within(circle.center, circle.radius))
-  loop {
+  for _ in 0..max_doublings {
     circle.radius *= 2.0
     probes = scene.observed.within(circle.center, circle.radius)
     if extend(scene, best, probes) is some(larger) and larger.pairs.size > best.pairs.size {
@@ -48,6 +51,8 @@ pub fn refine(
 
     if is_hopeless(scene, best, circle, probes.size) or should_stop(best) { return none }
   }
+
+  best
 }
 
 // The most pairs that a placement is at all likely to grow to, judging by a sample of the points.
