@@ -1,5 +1,7 @@
 // A set of points, with a k-d tree to find those near a place.
 
+must only panic explicitly
+
 import sorted
 import ./transform { Circle, Point }
 
@@ -12,6 +14,9 @@ pub type PointSet {
   pub readonly member_of: List<Size>,
   tree: List<Node>,
 }
+  claim @member_of.size == @points.size and @tree.size <= @points.size
+  claim every member in @member_of { member < @points.size }
+  claim has_ids_under(@tree, @points.size)
 
 // The middle node of a tree splits the rest, which are trees again.
 type Node { point: Point, id: Size, splits_x: Bool = true }
@@ -23,7 +28,7 @@ pub fn PointSet.new(points: [Point], separation: F64 = 0.0) -> PointSet {
   claim identical(result.points, points)
 
   var tree = List.filled_by(points.size, id => Node { point: points[id], id })
-  arrange(edit tree)
+  build_tree(edit tree, points.size)
 
   var member_of: List<Size> = List.filled_by(points.size, id => id)
   for id, point in points {
@@ -34,16 +39,26 @@ pub fn PointSet.new(points: [Point], separation: F64 = 0.0) -> PointSet {
   }
 
   tree.retain(node => member_of[node.id] == node.id)
-  if tree.size < points.size { arrange(edit tree) }
+  if tree.size < points.size { build_tree(edit tree, points.size) }
   PointSet { points, bounds: Circle.around(points), member_of, tree }
 }
 
 pub fn PointSet.member_count(self) -> Size { @tree.size }
 
 // The members' ids, in an order that keeps nearby points together.
-pub fn PointSet.members(self) -> List<Size> { @tree.map(node => node.id) }
+pub fn PointSet.members(self) -> List<Size> {
+  claim @has_ids(result)
+
+  @tree.map(node => node.id)
+}
+
+pub spec fn PointSet.has_ids(self, ids: [Size]) -> Bool {
+  every id in ids { id < @points.size }
+}
 
 pub fn PointSet.within(self, center: Point, radius: F64) -> List<Size> {
+  claim @has_ids(result)
+
   ids_within(@tree, center, radius)
 }
 
@@ -54,7 +69,7 @@ pub fn PointSet.nearest_where(
   radius: F64,
   is_wanted: fn(Size) -> Bool,
 ) -> Neighbor? {
-  claim if result is some(found) { is_wanted(found.id) }
+  claim if result is some(found) { found.id < @points.size and is_wanted(found.id) }
 
   var best: Neighbor? = none, limit = radius * radius
   visit(@tree, center, edit limit, (neighbor, edit bound) => {
@@ -71,6 +86,8 @@ pub fn PointSet.nearest_where(
 pub fn PointSet.nearest(self, center: Point, count: Size) -> List<Neighbor> {
   require count > 0
 
+  claim every neighbor in result { neighbor.id < @points.size }
+
   var found = List<Neighbor>(), limit = F64.infinity()
   visit(@tree, center, edit limit, (neighbor, edit bound) => {
     place = found.partition_point(other => other.distance_squared <= neighbor.distance_squared)
@@ -80,6 +97,18 @@ pub fn PointSet.nearest(self, center: Point, count: Size) -> List<Neighbor> {
   })
 
   found
+}
+
+spec fn has_ids_under(tree: [Node], limit: Int) -> Bool {
+  every node in tree { node.id < limit }
+}
+
+// Makes a tree of the nodes. The prover can't follow `select_nth`, so the ids are checked after it.
+fn build_tree(edit nodes: [Node], point_count: Size) {
+  claim has_ids_under(nodes, point_count)
+
+  arrange(edit nodes)
+  if nodes.any(node => node.id >= point_count) { panic("arranging nodes only reorders them") }
 }
 
 // Splitting across the longer side keeps searches fast when the points are in a row.
@@ -107,6 +136,10 @@ fn arrange(edit tree: [Node]) {
 }
 
 fn ids_within(tree: [Node], center: Point, radius: F64) -> List<Size> {
+  claim every id in result {
+    any node in tree { node.id == id }
+  }
+
   var ids = List<Size>(), limit = radius * radius
   visit(tree, center, edit limit, (neighbor, edit _) => ids.push(neighbor.id))
   ids
@@ -115,21 +148,38 @@ fn ids_within(tree: [Node], center: Point, radius: F64) -> List<Size> {
 // A node on the way down, and the range of its subtree that's on the far side from the center.
 type Detour { node: Size = 0, low: Size = 0, high: Size = 0 }
 
-// Each level halves the nodes, and no list has 2^48 items.
-const max_height = 48
+// Each level halves the nodes, and no list has more than 2^48 items.
+const max_height = 49
+
+spec fn most_nodes_at(depth: Int) -> Int {
+  claim result >= 0
+
+  if depth <= 0 { 1 << 48 } else { most_nodes_at(depth - 1) / 2 }
+}
+
+proof fn has_no_nodes_at_max_height() {
+  claim most_nodes_at(max_height) == 0 by { unfold most_nodes_at(max_height) 50 }
+}
 
 // Reports each node whose squared distance is at most `limit`, which `report` may lower.
 fn visit(tree: [Node], center: Point, edit limit: F64, report: fn(Neighbor, edit F64)) {
   var detours = [Detour {}; max_height], depth = 0, low = 0, high = tree.size
   while low < high or depth > 0 {
-    invariant 0 <= low <= high and 0 <= depth <= max_height
-    invariant every detour in detours[..depth] { detour.low <= detour.high }
+    invariant 0 <= low <= high <= tree.size and 0 <= depth <= max_height
+    invariant high - low <= most_nodes_at(depth)
+    invariant every level, detour in detours[..depth] {
+      detour.node < tree.size
+        and detour.low <= detour.high <= tree.size
+        and detour.high - detour.low <= most_nodes_at(level + 1)
+    }
+
     decreases (
       high - low + detours[..depth].sum(detour => 1 + detour.high - detour.low),
       high - low,
     )
 
     if low < high {
+      proof has_no_nodes_at_max_height()
       middle = low + (high - low) / 2
       if tree[middle].offset_across(center) < 0.0 {
         detours[depth] = Detour { node: middle, low: middle + 1, high }

@@ -4,6 +4,8 @@
 // where they are, so two sets that share a base agree on all the apexes that they both have,
 // whatever else is missing or added.
 
+must only panic explicitly
+
 import ./point_set { PointSet }
 import ./transform { Point, distance }
 
@@ -12,14 +14,29 @@ const side_allowance = 1.02
 
 pub data Base { from: Size, to: Size }
 
-pub type Triangles { points: [Point], neighbors: List<List<Size>>, pub readonly bases: List<Base> }
+pub spec fn Base.is_among(self, point_count: Int) -> Bool {
+  @from < point_count and @to < point_count
+}
+
+pub type Triangles {
+  pub readonly points: [Point],
+  neighbors: List<List<Size>>,
+  pub readonly bases: List<Base>,
+}
+  claim @neighbors.size == @points.size
+  claim every ids in @neighbors {
+    every id in ids { id < @points.size }
+  }
+  claim every base in @bases { base.is_among(@points.size) }
 
 pub fn Triangles.new(set: PointSet, neighbor_count: Size) -> Triangles {
+  claim result.points.size == set.points.size
+
   members = set.members()
   var neighbors = List.filled(set.points.size, List<Size>())
   for id in members {
     nearest = set.nearest(set.points[id], min(neighbor_count, members.size) + 1)
-    neighbors[id] = nearest[1..].map(neighbor => neighbor.id)  // The first is the point itself.
+    neighbors[id] = nearest.map(neighbor => neighbor.id).filter(other => other != id)
   }
 
   var bases = List<Base>()
@@ -34,6 +51,8 @@ pub fn Triangles.new(set: PointSet, neighbor_count: Size) -> Triangles {
 
 // The shapes of the triangles on a base. Noise may have made their other sides longer by `slack`.
 pub fn Triangles.shapes(self, base: Base, slack: F64 = 0.0) -> List<Point> {
+  proved require base.is_among(@points.size)
+
   (from, to) = (@points[base.from], @points[base.to])
   reach = distance(from, to) * side_allowance + slack
 
