@@ -59,6 +59,7 @@ pub type Index {
   shapes: ShapeTable,
 }
   claim @names.size == @references.size
+  claim @shapes.describes(@references)
 
 // Each reference point makes triangles with this many of its nearest neighbors. More of them cope
 // with more missing points, and take more time and memory.

@@ -65,7 +65,7 @@ fn has_more_votes(a: Candidate, b: Candidate) -> Bool { a.votes > b.votes }
 fn Search.follow_votes(self, base: Base, candidates: [Candidate], edit findings: Findings) {
   proved require @are_sound(findings.all)
   proved require every candidate in candidates {
-    @options.allow_mirror or not candidate.is_mirrored
+    @shapes.knows(candidate) and (@options.allow_mirror or not candidate.is_mirrored)
   }
 
   claim @are_sound(findings.all)

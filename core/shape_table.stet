@@ -4,6 +4,9 @@
 // for the bases that have a triangle of its shape, and the triangles that suggest the same
 // transform vote for the same base. There are no bins whose edges could split the vote.
 
+must only panic explicitly
+
+import ./point_set { PointSet }
 import ./transform { Point, mirror_if }
 import ./triangles { Base, Triangles }
 
@@ -17,6 +20,23 @@ const rounding = 1e-6
 
 // The bases are in order of their references, and each cell's entries in order of their bases.
 pub type ShapeTable { bases: List<StoredBase>, cells: List<List<Entry>> }
+  claim @cells.size == rows * columns
+  claim every cell in @cells {
+    every entry in cell { entry.base < @bases.size }
+  }
+
+// Each base joins two points of one of these references.
+pub spec fn ShapeTable.describes(self, references: [PointSet]) -> Bool {
+  every base in @bases {
+    base.reference < references.size
+      and base.from < references[base.reference].points.size
+      and base.to < references[base.reference].points.size
+  }
+}
+
+pub spec fn ShapeTable.knows(self, candidate: Candidate) -> Bool { candidate.base < @bases.size }
+
+pub spec fn Tally.is_for(self, shapes: ShapeTable) -> Bool { @counts.size == shapes.bases.size }
 
 // These two are most of an index's memory, so their fields are narrow.
 type StoredBase { reference: u32, from: u32, to: u32 }
@@ -39,32 +59,61 @@ pub type Tally { counts: List<Count> }
 type Count { votes: F32 = 0.0, last_voter: u32 = 0 }
 
 pub fn ShapeTable.new() -> ShapeTable {
+  claim result.bases.is_empty()
+
   ShapeTable { bases: [], cells: List.filled(rows * columns, List<Entry>()) }
 }
 
 pub fn ShapeTable.add(edit self, reference: Size, triangles: Triangles) {
-  require if @bases.last() is some(last) { last.reference < reference }
+  proved require every base in @bases { base.reference < reference }
+
+  claim every at, base in @bases {
+    if at < old @bases.size {
+      base == (old @bases)[at]
+    } else {
+      base.reference == reference and max(base.from, base.to) < triangles.points.size
+    }
+  }
 
   for base in triangles.bases {
     shapes = triangles.shapes(base)
     if shapes.is_empty() { continue }
+
+    id = narrow(@bases.size)
+    @bases.push(StoredBase {
+      reference: narrow(reference),
+      from: narrow(base.from),
+      to: narrow(base.to),
+    })
+
     for shape in shapes {
-      entry = Entry { x: F32(shape.x), y: F32(shape.y), base: u32(@bases.size) }
+      entry = Entry { x: F32(shape.x), y: F32(shape.y), base: id }
       @cells[row_of(shape.y) * columns + column_of(shape.x)].push(entry)
     }
-
-    @bases.push(StoredBase { reference: u32(reference), from: u32(base.from), to: u32(base.to) })
   }
 }
 
-pub fn ShapeTable.new_tally(self) -> Tally { Tally { counts: List.filled(@bases.size, Count {}) } }
+// It would take over 100 GB of memory to reach this limit.
+pub fn narrow(count: Int) -> u32 {
+  u32.of(count) else panic("there are fewer than 2^32 references, points and triangle sides")
+}
+
+pub fn ShapeTable.new_tally(self) -> Tally {
+  claim result.is_for(self)
+
+  Tally { counts: List.filled(@bases.size, Count {}) }
+}
 
 pub fn ShapeTable.reference_of(self, candidate: Candidate) -> Size {
+  proved require @knows(candidate)
+
   @bases[candidate.base].reference
 }
 
 // The reference's points that would be the observed base's `from` and `to`.
 pub fn ShapeTable.base_of(self, candidate: Candidate) -> Base {
+  proved require @knows(candidate)
+
   StoredBase { from, to, .. } = @bases[candidate.base]
   if candidate.is_reversed { Base { from: to, to: from } } else { Base { from, to } }
 }
@@ -80,7 +129,12 @@ pub fn ShapeTable.poll(
   skipped: Set<Size>,
   edit tally: Tally,
 ) -> List<Candidate> {
-  claim every candidate in result { allow_mirror or not candidate.is_mirrored }
+  proved require tally.is_for(self)
+
+  claim tally.is_for(self)
+  claim every candidate in result {
+    @knows(candidate) and (allow_mirror or not candidate.is_mirrored)
+  }
 
   runs = @runs_without(skipped)
   var candidates = List<Candidate>(), chosen = List<u32>()
@@ -93,7 +147,7 @@ pub fn ShapeTable.poll(
           runs,
           mirror_if(is_mirrored, turned),
           blur + rounding,
-          u32(at + 1),
+          narrow(at + 1),
           edit tally,
           edit chosen,
         )
@@ -133,6 +187,10 @@ fn ShapeTable.vote(
   edit tally: Tally,
   edit chosen: List<u32>,
 ) {
+  proved require tally.is_for(self), every base in chosen { base < @bases.size }
+
+  claim tally.is_for(self) and every base in chosen { base < @bases.size }
+
   (x, y, limit) = (F32(shape.x), F32(shape.y), F32(radius * radius))
   for run in runs {
     @each_entry_near(run, shape, radius, entry => {
@@ -161,8 +219,14 @@ fn ShapeTable.each_entry_near(self, run: Run, shape: Point, radius: F64, visit: 
   }
 }
 
-fn column_of(x: F64) -> Int { (x * F64(cells_per_unit)).to_int_clamped(0, columns - 1) }
+fn column_of(x: F64) -> Int {
+  claim 0 <= result < columns
+
+  (x * F64(cells_per_unit)).to_int_clamped(0, columns - 1)
+}
 
 fn row_of(y: F64) -> Int {
+  claim 0 <= result < rows
+
   ((y + 1.0) * F64(cells_per_unit)).to_int_clamped(0, rows - 1)
 }
