@@ -1,5 +1,7 @@
 // What a search has found so far, kept so that it needn't find anything twice.
 
+must only panic explicitly
+
 import ./placement { Pair, Placement }
 import ./point_set { PointSet }
 import ./triangles { Base }
@@ -31,20 +33,42 @@ pub type Findings {
   // For each site, and each reference, the finding with the most pairs that uses it.
   leaders: List<Map<Size, Size>>,
 }
+  claim @leaders.size == @site_of.size and every site in @site_of { site < @site_of.size }
+  claim @confirmations.size == @all.size
+  claim every _, ids in @by_link {
+    every id in ids { id < @all.size }
+  }
+  claim every at_site in @leaders {
+    every _, id in at_site { id < @all.size }
+  }
+
+pub spec fn Findings.observed_count(self) -> Int { @site_of.size }
+
+pub spec fn Findings.has_sites_of(self, pairs: [Pair]) -> Bool {
+  every pair in pairs { pair.observed < @site_of.size }
+}
 
 // Two links fix a transform, so different findings seldom share more than one.
 type Link { reference: Size, is_mirrored: Bool, reference_point: Size, site: Size }
 
 fn Findings.link(self, reference: Size, is_mirrored: Bool, pair: Pair) -> Link {
+  proved require pair.observed < @site_of.size
+
   Link { reference, is_mirrored, reference_point: pair.reference, site: @site_of[pair.observed] }
 }
 
 pub fn Findings.new(sites: PointSet) -> Findings {
+  claim result.observed_count() == sites.points.size
+
   Findings { site_of: sites.member_of, leaders: List.filled(sites.points.size, Map<Size, Size>()) }
 }
 
 // The finding that already has most of these pairs, if there is one.
 pub fn Findings.holder_of(self, reference: Size, is_mirrored: Bool, pairs: [Pair]) -> Size? {
+  proved require @has_sites_of(pairs)
+
+  claim if result is some(id) { id < @all.size }
+
   var holders = List<Size>()
   for pair in pairs {
     if @by_link.get(@link(reference, is_mirrored, pair)) is some(ids) { holders.extend(ids) }
@@ -56,6 +80,8 @@ pub fn Findings.holder_of(self, reference: Size, is_mirrored: Bool, pairs: [Pair
 
 // How many pairs the leader of at least half of these pairs' observed points has, if there is one.
 pub fn Findings.pairs_to_beat(self, reference: Size, pairs: [Pair]) -> Size? {
+  proved require @has_sites_of(pairs)
+
   (id, count) =
     try most_common(pairs.filter_map(pair => @leaders[@site_of[pair.observed]].get(reference)))
   if 2 * count >= pairs.size { @all[id].placement.pairs.size } else { none }
@@ -63,6 +89,9 @@ pub fn Findings.pairs_to_beat(self, reference: Size, pairs: [Pair]) -> Size? {
 
 // Of two versions of one finding, only the better is kept.
 pub fn Findings.add(edit self, finding: Finding) {
+  proved require @has_sites_of(finding.placement.pairs)
+
+  claim @observed_count() == (old self).observed_count()
   claim every id, kept in @all {
     identical(kept, finding) or (id < old @all.size and identical(kept, (old @all)[id]))
   }
@@ -87,10 +116,16 @@ pub fn Findings.add(edit self, finding: Finding) {
 }
 
 // Notes that another base has led to this finding.
-pub fn Findings.confirm(edit self, id: Size) { @confirmations[id] += 1 }
+pub fn Findings.confirm(edit self, id: Size) {
+  proved require id < @all.size
+
+  @confirmations[id] += 1
+}
 
 // The references that this observed base has nothing more to tell about.
 pub fn Findings.settled_references(self, base: Base) -> Set<Size> {
+  proved require base.is_among(@observed_count())
+
   var settled = Set<Size>()
   for reference, first in @leaders[base.from] {
     second = @leaders[base.to].get(reference) else continue
@@ -104,7 +139,7 @@ pub fn Findings.settled_references(self, base: Base) -> Set<Size> {
 
 // The id that's listed most often, and how often.
 pub fn most_common(ids: [Size]) -> (Size, Int)? {
-  claim if result is some((id, _)) { ids.has(id) }
+  claim if result is some((id, count)) { ids.has(id) and 0 <= count <= ids.size }
 
   var counts = Map<Size, Int>()
   for id in ids { counts.increment(id) }

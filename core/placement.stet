@@ -1,5 +1,7 @@
 // Pairs the points of two sets under a transform, and fits a transform to the pairs.
 
+must only panic explicitly
+
 import ./point_set { PointSet }
 import ./rules
 import ./transform { Point, Transform, distance, fit }
@@ -34,6 +36,19 @@ pub fn Placement.rms_error(self) -> F64 {
 // The two sets that are being compared. The tolerance is in the observed set's units.
 pub data Scene { reference: read PointSet, observed: read PointSet, tolerance: F64 }
 
+// Each pair names a point of each set.
+pub spec fn Scene.has_pairs(self, pairs: [Pair]) -> Bool {
+  every pair in pairs {
+    pair.reference < @reference.points.size and pair.observed < @observed.points.size
+  }
+}
+
+pub fn Scene.observed_points(self, pairs: [Pair]) -> List<Point> {
+  proved require @has_pairs(pairs)
+
+  pairs.map(pair => @observed.points[pair.observed])
+}
+
 // Gives each of the observed points in `probes` the nearest free reference point within its
 // `reach`. The points that are closest to one choose first.
 pub fn Scene.pair_up(
@@ -42,15 +57,19 @@ pub fn Scene.pair_up(
   transform: Transform,
   reach: fn(Point) -> F64,
 ) -> List<Pair> {
-  claim rules.is_one_to_one(result)
+  proved require @observed.has_ids(probes)
+
+  claim rules.is_one_to_one(result) and @has_pairs(result) and result.size <= probes.size
 
   inverse = transform.inverse()
   var offers = probes.filter_map(id => @offer(id, inverse, reach, _ => true))
+  prove @has_pairs(offers)
   offers.sort_by(offer => offer.error)
+  prove @has_pairs(offers)
 
   var pairs = List<Pair>(), taken = Set<Size>(), served = Set<Size>()
-  for offer in offers {
-    invariant rules.is_one_to_one(pairs)
+  for at, offer in offers {
+    invariant rules.is_one_to_one(pairs) and @has_pairs(pairs) and pairs.size <= at
     invariant every made in pairs { taken.has(made.reference) and served.has(made.observed) }
 
     if served.has(offer.observed) { continue }
@@ -76,7 +95,13 @@ fn Scene.offer(
   reach: fn(Point) -> F64,
   is_free: fn(Size) -> Bool,
 ) -> Pair? {
-  claim if result is some(pair) { pair.observed == observed and is_free(pair.reference) }
+  proved require observed < @observed.points.size
+
+  claim if result is some(pair) {
+    pair.observed == observed
+      and pair.reference < @reference.points.size
+      and is_free(pair.reference)
+  }
 
   point = @observed.points[observed]
   scale = inverse.scale()
@@ -87,9 +112,12 @@ fn Scene.offer(
 // Fits a transform to the pairs, and drops the worst until the rest are within tolerance of their
 // own fit. Returns none if too few are left.
 pub fn Scene.settle(self, take pairs: List<Pair>, is_mirrored: Bool) -> Placement? {
+  proved require @has_pairs(pairs)
+
   claim terminates
   claim if result is some(placement) {
     placement.transform.is_mirrored == is_mirrored
+      and placement.pairs.size >= fewest_pairs
       and rules.is_fitted(placement, @reference.points, @observed.points)
       and rules.is_within_tolerance(placement, @reference.points, @observed.points, @tolerance)
   }
@@ -117,8 +145,10 @@ pub fn Scene.settle(self, take pairs: List<Pair>, is_mirrored: Bool) -> Placemen
 
 // Fits a transform to all the pairs, and measures their errors under it.
 pub fn Scene.fit_to(self, pairs: [Pair], is_mirrored: Bool) -> Placement? {
+  proved require @has_pairs(pairs)
+
   sources = pairs.map(pair => @reference.points[pair.reference])
-  targets = pairs.map(pair => @observed.points[pair.observed])
+  targets = @observed_points(pairs)
   transform = try fit(sources, targets, is_mirrored)
   measured = pairs.map(pair => {
     expected = transform.apply(@reference.points[pair.reference])

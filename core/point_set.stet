@@ -163,6 +163,8 @@ proof fn has_no_nodes_at_max_height() {
 
 // Reports each node whose squared distance is at most `limit`, which `report` may lower.
 fn visit(tree: [Node], center: Point, edit limit: F64, report: fn(Neighbor, edit F64)) {
+  claim terminates
+
   var detours = [Detour {}; max_height], depth = 0, low = 0, high = tree.size
   while low < high or depth > 0 {
     invariant 0 <= low <= high <= tree.size and 0 <= depth <= max_height

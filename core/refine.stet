@@ -3,6 +3,8 @@
 // A transform from one short base is only good near that base. So the points are paired in a circle
 // that keeps doubling, with a new fit each time.
 
+must only panic explicitly
+
 import random
 import ./placement { Pair, Placement, Scene }
 import ./rules
@@ -19,24 +21,31 @@ const max_doublings = 1000
 const sample_size = 64
 const sample_margin = 12
 
+spec fn is_anchored(scene: Scene, placement: Placement) -> Bool {
+  not placement.pairs.is_empty() and scene.has_pairs(placement.pairs)
+}
+
+spec fn is_settled(scene: Scene, placement: Placement, is_mirrored: Bool) -> Bool {
+  (reference, observed) = (scene.reference.points, scene.observed.points)
+  is_anchored(scene, placement)
+    and placement.transform.is_mirrored == is_mirrored
+    and rules.is_one_to_one(placement.pairs)
+    and rules.is_fitted(placement, reference, observed)
+    and rules.is_within_tolerance(placement, reference, observed, scene.tolerance)
+}
+
 // Returns none if the guess leads nowhere, or if `should_stop` says so of what it has grown to.
+// It has no claims, since they'd be proved for any closure. Its caller's proof reads its body.
 pub fn refine(
   scene: Scene,
   seed: [Pair],
   is_mirrored: Bool,
   should_stop: fn(Placement) -> Bool,
 ) -> Placement? {
-  claim if result is some(placement) {
-    placement.transform.is_mirrored == is_mirrored
-      and rules.is_fitted(placement, scene.reference.points, scene.observed.points)
-      and rules.is_one_to_one(placement.pairs)
-      and rules.is_within_tolerance(
-        placement, scene.reference.points, scene.observed.points, scene.tolerance,
-      )
-  }
+  proved require scene.has_pairs(seed)
 
   // The first circle holds every triangle on the base.
-  var circle = Circle.around(seed.map(pair => scene.observed.points[pair.observed]))
+  var circle = Circle.around(scene.observed_points(seed))
   circle.radius = 2.0 * (circle.radius + scene.tolerance)
   guess = try scene.fit_to(seed, is_mirrored)
   var best = try extend(scene, guess, scene.observed.within(circle.center, circle.radius))
@@ -57,6 +66,8 @@ pub fn refine(
 
 // The most pairs that a placement is at all likely to grow to, judging by a sample of the points.
 pub fn prospect(scene: Scene, placement: Placement) -> Size {
+  proved require is_anchored(scene, placement)
+
   area = footprint(scene, placement.transform)
   covered = scene.observed.within(area.center, area.radius)
   if covered.size <= sample_size { return covered.size }
@@ -70,13 +81,21 @@ pub fn prospect(scene: Scene, placement: Placement) -> Size {
 }
 
 fn extend(scene: Scene, placement: Placement, probes: [Size]) -> Placement? {
+  proved require is_anchored(scene, placement), scene.observed.has_ids(probes)
+
+  claim if result is some(larger) { is_settled(scene, larger, placement.transform.is_mirrored) }
+
   scene.settle(pair_loosely(scene, placement, probes), placement.transform.is_mirrored)
 }
 
 // A probe may reach farther than the tolerance, by as much as the placement's transform could be
 // off there, which grows with distance from its pairs.
 fn pair_loosely(scene: Scene, placement: Placement, probes: [Size]) -> List<Pair> {
-  anchors = placement.pairs.map(pair => scene.observed.points[pair.observed])
+  proved require is_anchored(scene, placement), scene.observed.has_ids(probes)
+
+  claim rules.is_one_to_one(result) and scene.has_pairs(result) and result.size <= probes.size
+
+  anchors = scene.observed_points(placement.pairs)
   center = centroid(anchors)
   spread = anchors.sum(anchor => (anchor - center).length_squared())
   scene.pair_up(probes, placement.transform, point => {

@@ -36,7 +36,18 @@ spec fn Search.are_sound(self, findings: [Finding]) -> Bool {
   rules.are_sound_findings(findings, @references, @observed.points, @options)
 }
 
+// The parts of a search belong together, and so do the findings.
+spec fn Search.is_consistent(self) -> Bool {
+  @shapes.describes(@references) and @sites.points.size == @observed.points.size
+}
+
+spec fn Search.owns(self, findings: Findings) -> Bool {
+  findings.observed_count() == @observed.points.size and @are_sound(findings.all)
+}
+
 pub fn Search.run(self) -> List<Finding> {
+  proved require @is_consistent()
+
   claim @are_sound(result)
 
   // Points that coincide would crowd each other's real neighbors out, so only sites are used.
@@ -63,12 +74,12 @@ fn has_more_votes(a: Candidate, b: Candidate) -> Bool { a.votes > b.votes }
 
 // Tries a base's candidates in order of their votes, for as long as they keep leading somewhere.
 fn Search.follow_votes(self, base: Base, candidates: [Candidate], edit findings: Findings) {
-  proved require @are_sound(findings.all)
+  proved require @is_consistent(), @owns(findings), base.is_among(@observed.points.size)
   proved require every candidate in candidates {
     @shapes.knows(candidate) and (@options.allow_mirror or not candidate.is_mirrored)
   }
 
-  claim @are_sound(findings.all)
+  claim @owns(findings)
 
   var ranking = Heap<Candidate>(), misses = 0
   for candidate in candidates { ranking.push(candidate, has_more_votes) }
@@ -96,21 +107,17 @@ fn Search.explore(
   is_mirrored: Bool,
   edit findings: Findings,
 ) -> Bool {
-  proved require @are_sound(findings.all), @options.allow_mirror or not is_mirrored
+  proved require @is_consistent(), @owns(findings), @options.allow_mirror or not is_mirrored
+  proved require reference < @references.size, @scene(reference).has_pairs(seed)
 
-  claim @are_sound(findings.all)
+  claim @owns(findings)
 
   if findings.holder_of(reference, is_mirrored, seed) is some(id) {
     findings.confirm(id)
     return true
   }
 
-  scene = Scene {
-    reference: @references[reference],
-    observed: @observed,
-    tolerance: @options.tolerance,
-  }
-
+  scene = @scene(reference)
   var is_old_news = false
   refined = refine(scene, seed, is_mirrored, grown => {
     is_old_news = grown.pairs.size > max_pairs_to_redo
@@ -133,6 +140,12 @@ fn Search.explore(
   true
 }
 
+fn Search.scene(self, reference: Size) -> Scene {
+  require reference < @references.size
+
+  Scene { reference: @references[reference], observed: @observed, tolerance: @options.tolerance }
+}
+
 // Whether a placement on these points would go unreported, if it had `pair_count` pairs. Two grids
 // overlap in a great many such ways, which would take minutes to refine and gigabytes to keep.
 fn Search.is_outdone(
@@ -142,6 +155,8 @@ fn Search.is_outdone(
   pair_count: Size,
   findings: Findings,
 ) -> Bool {
+  proved require findings.has_sites_of(placement.pairs)
+
   findings.pairs_to_beat(reference, placement.pairs) is some(best_count)
     and not is_contender(pair_count, best_count, @options)
 }

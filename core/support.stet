@@ -1,5 +1,7 @@
 // Judges whether a placement rests on enough distinct points.
 
+must only panic explicitly
+
 import ./placement { Pair, Placement, Scene }
 import ./point_set { PointSet }
 import ./rules
@@ -39,6 +41,8 @@ pub fn has_support(scene: Scene, placement: Placement, min_pairs: Size) -> Bool 
 }
 
 fn are_apart(scene: Scene, placement: Placement, a: Pair, b: Pair) -> Bool {
+  proved require scene.has_pairs([a, b])
+
   radius = coincidence_radius(scene.tolerance)
   expected_a = placement.transform.apply(scene.reference.points[a.reference])
   expected_b = placement.transform.apply(scene.reference.points[b.reference])

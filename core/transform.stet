@@ -1,5 +1,7 @@
 // Similarity transforms of the plane, and fitting one to pairs of points by least squares.
 
+must only panic explicitly
+
 import vectors { Vec2 }
 import ./rules
 
