@@ -8,13 +8,15 @@
 
 pub module
 
+must only panic explicitly
+
 import ./core/matches
 import ./core/options as search_options
 import ./core/placement { fewest_pairs }
 import ./core/point_set { PointSet }
 import ./core/rules
 import ./core/search { Search }
-import ./core/shape_table { ShapeTable }
+import ./core/shape_table { ShapeTable, narrow }
 import ./core/support
 import ./core/transform
 import ./core/triangles { Triangles }
@@ -55,7 +57,7 @@ pub type Index {
   neighbors: NeighborCount,
   names: List<Text> = [],
   references: List<PointSet> = [],
-  point_count: Size = 0,
+  point_count: u32 = 0,
   shapes: ShapeTable,
 }
   claim @names.size == @references.size
@@ -98,7 +100,7 @@ pub fn Index.add(edit self, name: Str, points: [Point]) -> Size fails Problem {
   set = PointSet(points)
   reference = @references.size
   @shapes.add(reference, Triangles(set, @neighbors))
-  @point_count += set.member_count()
+  @point_count = narrow(@point_count + set.member_count())
   @names.push(name)
   @references.push(set)
   reference

@@ -1,7 +1,5 @@
 // What a search has found so far, kept so that it needn't find anything twice.
 
-must only panic explicitly
-
 import ./placement { Pair, Placement }
 import ./point_set { PointSet }
 import ./triangles { Base }

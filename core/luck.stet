@@ -18,8 +18,9 @@ type Layout = area | row | ring
 // from.
 pub fn significance(scene: Scene, sites: PointSet, placement: Placement, choices: Size) -> F64 {
   require not placement.pairs.is_empty()
+  proved require scene.has_pairs(placement.pairs), sites.points.size == scene.observed.points.size
 
-  paired = placement.pairs.map(pair => scene.observed.points[pair.observed])
+  paired = scene.observed_points(placement.pairs)
   extent = Circle.around(paired)
 
   // The factor keeps the farthest pair inside, even if the tolerance is lost in rounding.
@@ -50,6 +51,8 @@ pub fn significance(scene: Scene, sites: PointSet, placement: Placement, choices
   // A search also gets to choose how far its pairs reach, and how the fit spreads their errors.
   // This allowance for that was set by searching unrelated sets. It's 1 if no point is left over.
   count = Set.of(placement.pairs.map(pair => sites.member_of[pair.observed])).size
+  if count > chances.size { panic("the circle around the paired points holds them all") }
+
   spare = F64(choices - count + 1) * F64(scene.observed.member_count() - count + 1)
   trials = transforms * min(F64(count).powi(2), spare)
   -(trials.log10() + log_chance(scene, chances.values(), free_pairs, count))
@@ -90,6 +93,8 @@ fn chance_of_partner(set: PointSet, place: Point, error: F64, layout: Layout) ->
 
 // Whether the points lie, in the root mean square, within tolerance of a line or else of a circle.
 fn layout_of(points: [Point], tolerance: F64) -> Layout {
+  require not points.is_empty()
+
   middle = centroid(points)
   offsets = points.map(point => (point - middle) / tolerance)
 

@@ -96,6 +96,8 @@ spec fn Match.has_at_least(self, pair_count: Int) -> Bool {
 
 // Adds a rival as an alternative, unless it's much worse, or only swaps points that coincide.
 fn Match.consider(edit self, rival: Placement, reference: [Point], options: Options) {
+  proved require every pair in rival.pairs { pair.reference < reference.size }
+
   claim identical(self, Match { ..old self, alternatives: @alternatives })
   claim @alternatives.size <= old @alternatives.size + 1
   claim every at, other in @alternatives {

@@ -1,7 +1,5 @@
 // Pairs the points of two sets under a transform, and fits a transform to the pairs.
 
-must only panic explicitly
-
 import ./point_set { PointSet }
 import ./rules
 import ./transform { Point, Transform, distance, fit }

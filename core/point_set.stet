@@ -1,7 +1,5 @@
 // A set of points, with a k-d tree to find those near a place.
 
-must only panic explicitly
-
 import sorted
 import ./transform { Circle, Point }
 

@@ -3,8 +3,6 @@
 // A transform from one short base is only good near that base. So the points are paired in a circle
 // that keeps doubling, with a new fit each time.
 
-must only panic explicitly
-
 import random
 import ./placement { Pair, Placement, Scene }
 import ./rules

@@ -26,7 +26,7 @@ pub data Search {
   references: [PointSet],
   shapes: read ShapeTable,
   // How many points the references have in all.
-  point_count: Size,
+  point_count: u32,
   observed: read PointSet,
   sites: read PointSet,
   options: Options,
@@ -129,7 +129,7 @@ fn Search.explore(
   placement = refined else return is_old_news
   if not support.has_support(scene, placement, @options.min_pairs) { return false }
 
-  choices = if @options.allow_mirror { 2 * @point_count } else { @point_count }
+  choices = Int(@point_count) * if @options.allow_mirror { 2 } else { 1 }
   significance = luck.significance(scene, @sites, placement, choices)
   if not (significance >= @options.min_significance) { return false }
 

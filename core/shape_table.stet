@@ -4,8 +4,6 @@
 // for the bases that have a triangle of its shape, and the triangles that suggest the same
 // transform vote for the same base. There are no bins whose edges could split the vote.
 
-must only panic explicitly
-
 import ./point_set { PointSet }
 import ./transform { Point, mirror_if }
 import ./triangles { Base, Triangles }

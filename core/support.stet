@@ -1,7 +1,5 @@
 // Judges whether a placement rests on enough distinct points.
 
-must only panic explicitly
-
 import ./placement { Pair, Placement, Scene }
 import ./point_set { PointSet }
 import ./rules

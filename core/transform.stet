@@ -1,7 +1,5 @@
 // Similarity transforms of the plane, and fitting one to pairs of points by least squares.
 
-must only panic explicitly
-
 import vectors { Vec2 }
 import ./rules
 

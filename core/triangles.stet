@@ -4,8 +4,6 @@
 // where they are, so two sets that share a base agree on all the apexes that they both have,
 // whatever else is missing or added.
 
-must only panic explicitly
-
 import ./point_set { PointSet }
 import ./transform { Point, distance }
 
