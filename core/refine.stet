@@ -23,7 +23,9 @@ spec fn is_anchored(scene: Scene, placement: Placement) -> Bool {
   not placement.pairs.is_empty() and scene.has_pairs(placement.pairs)
 }
 
-spec fn is_settled(scene: Scene, placement: Placement, is_mirrored: Bool) -> Bool {
+pub spec fn is_settled(scene: Scene, placement: Placement, is_mirrored: Bool) -> Bool {
+  opaque
+
   (reference, observed) = (scene.reference.points, scene.observed.points)
   is_anchored(scene, placement)
     and placement.transform.is_mirrored == is_mirrored
@@ -33,7 +35,7 @@ spec fn is_settled(scene: Scene, placement: Placement, is_mirrored: Bool) -> Boo
 }
 
 // Returns none if the guess leads nowhere, or if `should_stop` says so of what it has grown to.
-// It has no claims, since they'd be proved for any closure. Its caller's proof reads its body.
+// Its claim is on `Search.grow`, since one here would have to hold for any closure.
 pub fn refine(
   scene: Scene,
   seed: [Pair],

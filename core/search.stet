@@ -7,7 +7,7 @@ import ./matches { is_contender }
 import ./options { Options }
 import ./placement { Pair, Placement, Scene }
 import ./point_set { PointSet }
-import ./refine { prospect, refine }
+import ./refine { is_settled, prospect, refine }
 import ./rules
 import ./shape_table { Candidate, ShapeTable }
 import ./support
@@ -118,14 +118,7 @@ fn Search.explore(
   }
 
   scene = @scene(reference)
-  var is_old_news = false
-  refined = refine(scene, seed, is_mirrored, grown => {
-    is_old_news = grown.pairs.size > max_pairs_to_redo
-      and (@is_outdone(reference, grown, prospect(scene, grown), findings)
-        or findings.holder_of(reference, is_mirrored, grown.pairs) is not none)
-    is_old_news
-  })
-
+  (refined, is_old_news) = @grow(reference, seed, is_mirrored, findings)
   placement = refined else return is_old_news
   if not support.has_support(scene, placement, @options.min_pairs) { return false }
 
@@ -138,6 +131,31 @@ fn Search.explore(
   }
 
   true
+}
+
+// Refines the seed, and says whether that stopped early because the result is known or outdone.
+fn Search.grow(
+  self,
+  reference: Size,
+  seed: [Pair],
+  is_mirrored: Bool,
+  findings: Findings,
+) -> (Placement?, Bool) {
+  proved require findings.observed_count() == @observed.points.size
+  proved require reference < @references.size, @scene(reference).has_pairs(seed)
+
+  claim if result.0 is some(placement) { is_settled(@scene(reference), placement, is_mirrored) }
+
+  scene = @scene(reference)
+  var is_old_news = false
+  refined = refine(scene, seed, is_mirrored, grown => {
+    is_old_news = grown.pairs.size > max_pairs_to_redo
+      and (@is_outdone(reference, grown, prospect(scene, grown), findings)
+        or findings.holder_of(reference, is_mirrored, grown.pairs) is not none)
+    is_old_news
+  })
+
+  (refined, is_old_news)
 }
 
 fn Search.scene(self, reference: Size) -> Scene {
