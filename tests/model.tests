@@ -10,11 +10,11 @@ type Spots = List<Spot> where it.size <= 8
 fn points_of(spots: [Spot]) -> List<Point> { spots.map(spot => at(F64(spot.x), F64(spot.y))) }
 
 // The model works in whole complex numbers, so it needs no tolerance.
-type Complex { re: Int, im: Int }
+pub data Complex { re: Int, im: Int }
 
-fn minus(a: Complex, b: Complex) -> Complex { Complex { re: a.re - b.re, im: a.im - b.im } }
+pub fn minus(a: Complex, b: Complex) -> Complex { Complex { re: a.re - b.re, im: a.im - b.im } }
 
-fn times(a: Complex, b: Complex) -> Complex {
+pub fn times(a: Complex, b: Complex) -> Complex {
   Complex { re: a.re * b.re - a.im * b.im, im: a.re * b.im + a.im * b.re }
 }
 

@@ -1,0 +1,150 @@
+// A model tries every transform on points of a lattice, in whole numbers. The search gets the same
+// points turned, scaled, moved and blurred, and has to come up with the same placements.
+
+import math { tau }
+import pointmatch { Match, Options, Placement, Symmetry, Transform }
+import random { Rng }
+import ./model { Complex, minus, times }
+import ./samples { at, find, ids, jitter, moved }
+
+fn conjugate(a: Complex) -> Complex { Complex { re: a.re, im: -a.im } }
+fn norm(a: Complex) -> Int { a.re * a.re + a.im * a.im }
+
+// A transform that takes the step `from` to the step `to`, and every pair that it makes.
+type Fit { pairs: List<(Size, Size)>, is_mirrored: Bool, from: Complex, to: Complex }
+
+// Lays every two reference points on every two observed ones. A transform is kept only from the
+// first two observed points that it pairs.
+fn every_fit(reference: [Complex], observed: [Complex], is_mirrored: Bool) -> List<Fit> {
+  sources = reference.map(point => if is_mirrored { conjugate(point) } else { point })
+  var fits = List<Fit>()
+  for i, p in observed {
+    for j in i + 1..observed.size {
+      to = minus(observed[j], p)
+      for a in sources {
+        images = sources.map(c => times(minus(c, a), to))
+        for b in sources.filter(other => other != a) {
+          from = minus(b, a)
+          var pairs = List<(Size, Size)>()
+          for k, r in observed {
+            if images.find(times(minus(r, p), from)) is some(id) { pairs.push((id, k)) }
+          }
+
+          if pairs.size >= 3 and pairs[1].1 == j and pairs[0].1 == i {
+            fits.push(Fit { pairs, is_mirrored, from, to })
+          }
+        }
+      }
+    }
+  }
+
+  fits
+}
+
+fn Fit.symmetry_with(self, other: Fit) -> Symmetry {
+  (mine, theirs) = (times(@to, other.from), times(other.to, @from))
+  if @is_mirrored != other.is_mirrored { return :mirrored }
+  if norm(mine) != norm(theirs) { return :scaled }
+  if mine != theirs { :rotated } else { :shifted }
+}
+
+fn Fit.is_same_as(self, placement: Placement) -> Bool {
+  @is_mirrored == placement.transform.is_mirrored and @pairs == ids(placement.pairs)
+}
+
+fn fit_of(placement: Placement, fits: [Fit]) -> Fit {
+  fits.first_where(fit => fit.is_same_as(placement))
+    else panic("no transform makes just the pairs {ids(placement.pairs)}")
+}
+
+fn points_used(matches: [Match]) -> Set<Size> {
+  Set.of(matches.flat_map(found => found.placement.pairs.map(pair => pair.observed)))
+}
+
+fn Fit.overlap(self, observed: Set<Size>) -> Int { @pairs.count(pair => observed.has(pair.1)) }
+
+// From 4 to 13 different points, which is as many as are all each other's neighbors.
+fn lattice_points(edit rng: Rng, side: Size) -> List<Complex> {
+  var all = List.filled_by(side * side, i => Complex { re: i % side, im: i / side })
+  rng.shuffle(edit all)
+  all.first_items(rng.between(4, 13)).list()
+}
+
+type Trial { fits: List<Fit>, matches: List<Match> }
+
+fn run_trial(seed: u32) -> Trial {
+  var rng = random.new(seed)
+  side = rng.between(3, 6)
+  (reference, observed) = (lattice_points(edit rng, side), lattice_points(edit rng, side))
+  allow_mirror = rng.chance(0.5)
+  var fits = every_fit(reference, observed, false)
+  if allow_mirror { fits += every_fit(reference, observed, true) }
+
+  // A wrong pair on these lattices is off by several times this tolerance.
+  scale = F64(10).pow(4.0 * rng.float() - 2.0)
+  tolerance = 0.01 * scale
+  camera = Transform(scale, tau * rng.float(), at(900.0, -300.0))
+  seen = moved(observed.map(p => at(F64(p.re), F64(p.im))), camera)
+  matches = find(
+    reference.map(p => at(F64(p.re), F64(p.im))),
+    jitter(edit rng, seen, 0.6 * tolerance),
+    Options { tolerance, allow_mirror, min_pairs: 3, min_significance: -F64.infinity() },
+  )
+
+  Trial { fits, matches }
+}
+
+// The fits that should have been matches, since those that are as full use under half their points.
+fn Trial.missed(self) -> List<Fit> {
+  @fits.filter(fit => {
+    as_full = @matches.filter(found => found.placement.pairs.size >= fit.pairs.size)
+    2 * fit.overlap(points_used(as_full)) < fit.pairs.size
+  })
+}
+
+test "under noise, each match and warning is one that the model has" (seed: u32) {
+  Trial { fits, matches } = run_trial(seed)
+  for rank, found in matches {
+    fit = fit_of(found.placement, fits)
+    expect 2 * fit.overlap(points_used(matches[..rank])) < fit.pairs.size
+    for other in found.alternatives {
+      expect other.symmetry == fit.symmetry_with(fit_of(other.placement, fits))
+      expect 2 * fit_of(other.placement, fits).overlap(points_used(matches))
+        >= other.placement.pairs.size
+      expect 10 * other.placement.pairs.size >= 9 * fit.pairs.size
+      expect found.alternatives.count(again => again.placement == other.placement) == 1
+    }
+  }
+}
+
+test "under noise, the model's fullest fit is found, with a warning of each rival" (seed: u32) {
+  Trial { fits, matches } = run_trial(seed)
+  expect matches.first()?.placement.pairs.size == fits.map(fit => fit.pairs.size).max()
+
+  best = matches.first() else return
+  for fit in fits.filter(fit => not fit.is_same_as(best.placement)) {
+    is_rival = 10 * fit.pairs.size >= 9 * best.placement.pairs.size
+      and 2 * fit.overlap(points_used([best])) > fit.pairs.size
+    if is_rival {
+      expect best.alternatives.any(other => fit.is_same_as(other.placement))
+    }
+  }
+}
+
+// To save time, the search passes over points that a fuller placement has, even one that it won't
+// return. That happens in about one of these trials in ten.
+test "a lesser match is seldom missed, and only where fuller fits use half its points" {
+  var incomplete = 0
+  for seed in 0..100 {
+    trial = run_trial(u32(seed))
+    missed = trial.missed()
+    if not missed.is_empty() { incomplete += 1 }
+    for fit in missed {
+      fuller = trial.fits.filter(other => other.pairs.size > fit.pairs.size)
+      used = Set.of(fuller.flat_map(other => other.pairs.map(pair => pair.1)))
+      expect 2 * fit.overlap(used) >= fit.pairs.size
+    }
+  }
+
+  expect incomplete <= 10
+}
