@@ -66,6 +66,15 @@ least squares, and kept if enough distinct points support them and luck doesn't 
   eight near copies of every point hide the pattern. An observed set may have any number.
 - **Shared structure is a real match.** Two different parts with holes on the same pitch, or along
   two parallel rails, match in part. Raise `min_pairs`, or check the scale if you know it.
+- **Significance is an estimate.** At the default of 3, up to three searches of unrelated points in
+  1,000 match, and not just one. At 4, every layout that was tried gave under one in 1,000.
+
+  | Unrelated points | Searches in 1,000 that match |
+  |-|-|
+  | 20 against 20, in clusters, a row or a ring | Under 1 |
+  | 20 against 20, scattered | 1 |
+  | 40 against a catalog of 10,000 | 1 to 2 |
+  | 300 against a part of 10 | 3 |
 - **Large regular grids are slow,** since they fit in so many ways. So is a loose tolerance.
 
 | Reference | Observed | To index | To search |

@@ -1,0 +1,18 @@
+// Makes thousands of searches of unrelated points, to check the odds that a significance gives.
+
+import ./unrelated { Field, check_luck }
+
+fn main() {
+  even = Field { count: 20, side: 400.0 }
+  check_luck(even, even, 5000)
+  check_luck(even, even, 3000, allow_mirror: true)
+
+  clustered = Field { ..even, layout: :clustered }
+  check_luck(clustered, clustered, 2000)
+
+  row = Field { layout: :row, count: 20, side: 2000.0 }
+  check_luck(row, row, 3000)
+
+  ring = Field { layout: :ring, count: 20, side: 300.0 }
+  check_luck(ring, ring, 5000)
+}

@@ -1,0 +1,59 @@
+// Counts how often unrelated points match, and holds that against what README.md says.
+
+import math { tau }
+import pointmatch { Index, Options, Point }
+import random { Rng }
+
+pub type Layout = even | clustered | row | ring
+
+// `side` is the size of the square, the row's length or the ring's radius.
+pub data Field { layout: Layout = :even, count: Size, side: F64 }
+
+pub data WrongRate { significance: Int, matched: Int, searches: Int }
+
+// Fails if searches match at over four times the rate that a significance stands for. It also fails
+// at under a tenth of it, since an estimate that's too wary drops real matches.
+pub fn check_luck(reference: Field, observed: Field, searches: Size, allow_mirror: Bool = false) {
+  options = Options { tolerance: 1.0, min_significance: 1.0, allow_mirror }
+  var rng = random.new(1), index = Index(), significances = List<F64>()
+  for search in 0..searches {
+    // A large reference is slow to index, and has enough variety to be used again.
+    if search % reference.count.ceil_div(100) == 0 {
+      index = Index()
+      _ = index.add("unrelated", reference.draw(edit rng))
+    }
+
+    matches = index.find(observed.draw(edit rng), options)
+    if matches.map(found => found.significance).max() is some(best) { significances.push(best) }
+  }
+
+  Console.print("{observed.count} points against {reference.count}, {reference.layout}:")
+  for significance in 1..=3 {
+    matched = significances.count(best => best >= F64(significance))
+    Console.print("  {matched} of {searches} searches matched at significance {significance}")
+
+    // Only at 1 are there enough matches to tell a low rate from none.
+    expected = F64(searches) / F64(10).powi(significance)
+    if F64(matched) > 4.0 * expected or (significance == 1 and F64(matched) < 0.1 * expected) {
+      fail WrongRate { significance, matched, searches }
+    }
+  }
+}
+
+fn Field.draw(self, edit rng: Rng) -> List<Point> {
+  match @layout {
+    :even => scatter(edit rng, @count, @side)
+    :clustered => scatter(edit rng, @count / 10, @side).flat_map(corner => {
+      scatter(edit rng, 10, 0.1 * @side).map(point => corner + point)
+    })
+    :row => List.filled_by(@count, _ => Point { x: @side * rng.float(), y: 0.0 })
+    :ring => List.filled_by(@count, _ => {
+      angle = tau * rng.float()
+      Point { x: angle.cos(), y: angle.sin() } * @side
+    })
+  }
+}
+
+fn scatter(edit rng: Rng, count: Size, side: F64) -> List<Point> {
+  List.filled_by(count, _ => Point { x: rng.float(), y: rng.float() } * side)
+}
