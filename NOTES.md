@@ -3,6 +3,9 @@
 ## Open questions about the spec
 - **How few points are "too few"?** Taken as fewer than four, which a caller can lower to three, and
   also as too few to rule out chance. Any four points fit somewhere in a large star catalog.
+- **Should many weak copies vouch for each other?** Taken as no, so the check for luck can drop most
+  copies of a four-hole part in a picture of hundreds. That falls short of rule 5. A caller can lower
+  `min_significance`.
 - **Which points are "coincident"?** Taken as those within twice the tolerance of each other, since
   two sightings of one point can be that far apart.
 - **Whose units is the tolerance in?** The observed set's. The transform maps reference to observed.

@@ -66,6 +66,10 @@ least squares, and kept if enough distinct points support them and luck doesn't 
   eight near copies of every point hide the pattern. An observed set may have any number.
 - **Shared structure is a real match.** Two different parts with holes on the same pitch, or along
   two parallel rails, match in part. Raise `min_pairs`, or check the scale if you know it.
+- **The check for luck drops real copies of a very small pattern in a large picture,** since each
+  copy is judged alone. Four holes on a circle, as a rectangle's are, count for least. With a
+  rectangle of 30 by 18, noise of 0.02 and a tolerance of 0.1, it finds all of 25 copies but only
+  about 120 of 400. A fifth hole, or a `min_significance` of 1, finds all 400.
 - **Significance is an estimate.** At the default of 3, up to three searches of unrelated points in
   1,000 match, and not just one. At 4, every layout that was tried gave under one in 1,000.
 

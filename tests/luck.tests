@@ -39,3 +39,25 @@ test "a few roughly measured holes are enough in a small index" {
   found = only(find(holes, jitter(edit rng, holes, 0.1), Options { tolerance: 0.5 }))
   expect found.placement.pairs.size == holes.size
 }
+
+// How many copies are found in a square layout of them. The README gives these as a limit.
+fn copies_found(holes: [Point], side: Size, options: Options) -> Int {
+  var rng = random.new(1)
+  picture = grid(side, side).flat_map(place => holes.map(hole => hole + place * 6.73))
+  seen = picture.map(point => point + at(rng.normal(), rng.normal()) * 0.02)
+  matches = find(holes, seen, options)
+  for found in matches {
+    expect Set.of(found.placement.pairs.map(pair => pair.observed / holes.size)).size == 1
+  }
+
+  matches.size
+}
+
+test "copies of four holes can pass for luck in a large picture, unless there's more to go on" {
+  rectangle = [at(0.0, 0.0), at(30.0, 0.0), at(30.0, 18.0), at(0.0, 18.0)]
+  options = Options { tolerance: 0.1 }
+  expect copies_found(rectangle, 5, options) == 25
+  expect 100 <= copies_found(rectangle, 20, options) <= 140
+  expect copies_found(rectangle, 20, Options { ..options, min_significance: 1.0 }) == 400
+  expect copies_found(rectangle.list() + [at(11.0, 6.0)], 20, options) == 400
+}
