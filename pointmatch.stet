@@ -80,7 +80,7 @@ pub fn Index.points(self, reference: Size) -> [Point] {
 }
 
 // Adds a reference set, and returns its number. A failure leaves the index as it was.
-pub fn Index.add(edit self, name: Str, points: [Point]) -> Size fails Problem {
+pub fn Index.add(edit self, name: Str, points: [Point]) -> Size fails Problem uses nothing {
   claim terminates
   claim succeeds == (rules.are_valid_points(points) and rules.has_three_different(points))
   claim if fails { identical(self, old self) }
@@ -108,7 +108,8 @@ pub fn Index.add(edit self, name: Str, points: [Point]) -> Size fails Problem {
 
 // Returns a match for each appearance of a reference among the observed points, with those that
 // have the most pairs first. Either set may be the larger, and they need only overlap.
-pub fn Index.find(self, observed: [Point], options: Options) -> List<Match> fails Problem {
+pub fn Index.find(self, observed: [Point], options: Options) -> List<Match> fails Problem
+    uses nothing {
   claim terminates
   claim succeeds == (rules.are_valid_points(observed) and rules.are_valid_options(options))
   claim if succeeds {

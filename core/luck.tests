@@ -26,3 +26,9 @@ test "rows and rings are told from areas" {
   expect layout_of(ring(12, 50.0)[..5].list() + [at(0.0, -50.1)], 0.1) == :ring
   expect layout_of(ring(12, 50.0) + [at(0.0, -48.0)], 0.1) == :area
 }
+
+test "errors that may be only rounding earn no more credit" {
+  kite = [at(0.0, 0.0), at(40.0, 0.0), at(55.0, 20.0), at(10.0, 14.0)]
+  expect significance_of(kite, [], 0.0, 100).is_near(significance_of(kite, [], 0.01, 100), 1e-2)
+  expect significance_of(kite, [], 0.02, 100) < significance_of(kite, [], 0.01, 100) - 1.0
+}

@@ -1,6 +1,6 @@
 import random
 import ./point_set { PointSet }
-import /tests/samples { at, grid, jitter, scatter }
+import /tests/samples { at, grid, in_order, jitter, scatter }
 
 const truth = Transform(3.0, 2.0, at(-50.0, 70.0))
 
@@ -44,4 +44,13 @@ test "the prospect of a shifted grid is a little over its overlap" {
 
   overlap = 30 * (30 - shift)
   expect overlap <= prospect(scene, start) <= overlap + 200
+}
+
+test "a guess is hopeless only once both sets have over eight points for each pair" {
+  (reference_count, observed_count) = (each(24, 25), each(24, 25))
+  (reference, observed) = (PointSet(grid(reference_count, 1)), PointSet(grid(observed_count, 1)))
+  scene = Scene { reference, observed, tolerance: 0.1 }
+  everywhere = Circle { center: at(0.0, 0.0), radius: 1000.0 }
+  expect is_hopeless(scene, in_order(scene, 3), everywhere, observed_count)
+    == (reference_count == 25 and observed_count == 25)
 }

@@ -40,3 +40,12 @@ test "turning, scaling and moving a set leaves its shapes alone" (seed: u16) {
     for i, shape in before.shapes(base) { expect distance(shape, after.shapes(base)[i]) < 1e-9 }
   }
 }
+
+test "a side that's nearly the longest is a base too, and noise widens that" {
+  base = Base { from: 0, to: 1 }
+  nearly = PointSet([at(0.0, 0.0), at(100.0, 0.0), at(101.0, 10.0)])
+  shorter = PointSet([at(0.0, 0.0), at(100.0, 0.0), at(104.0, 10.0)])
+  expect Triangles(nearly, 2).shapes(base).size == 1
+  expect Triangles(shorter, 2).shapes(base).is_empty()
+  expect Triangles(shorter, 2).shapes(base, slack: 3.0).size == 1
+}

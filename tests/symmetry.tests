@@ -77,3 +77,18 @@ test "every reference that fits is returned, with the fullest first" {
   expect matches.map(found => found.placement.pairs.size) == List.filled_by(11, i => 16 - i)
   expect matches.all(found => found.name == "first {found.placement.pairs.size}")
 }
+
+test "a turn gets a warning even if it moves each point only just out of coincidence" {
+  tight = ring(6, 0.25)
+  found = only(find(tight, tight, Options { ..usual, min_significance: -F64.infinity() }))
+  expect count(found, :rotated) == 5
+}
+
+test "references may share a name and their points, and each gets its match" {
+  var rng = random.new(3), index = Index()
+  pattern = scatter(edit rng, 7, 100.0)
+  expect index.add("twin", pattern) == 0 and index.add("twin", pattern) == 1
+  matches = index.find(seen(pattern), usual)
+  expect matches.map(found => found.reference).sorted() == [0, 1]
+  expect matches.all(found => found.name == "twin" and not found.is_ambiguous())
+}
