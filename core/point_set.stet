@@ -155,9 +155,7 @@ spec fn most_nodes_at(depth: Int) -> Int {
   if depth <= 0 { 1 << 48 } else { most_nodes_at(depth - 1) / 2 }
 }
 
-proof fn has_no_nodes_at_max_height() {
-  claim most_nodes_at(max_height) == 0 by { unfold most_nodes_at(max_height) 50 }
-}
+proof fn has_no_nodes_at_max_height() { claim most_nodes_at(max_height) == 0 }
 
 // Reports each node whose squared distance is at most `limit`, which `report` may lower.
 fn visit(tree: [Node], center: Point, edit limit: F64, report: fn(Neighbor, edit F64)) {

@@ -32,8 +32,8 @@ pub fn Transform.apply(self, point: Point) -> Point {
   spec sin = @x_axis.y
   spec y = if @is_mirrored { -point.y } else { point.y }
 
-  claim identical(result.x, point.x * cos - y * sin + @shift.x) by { cases @is_mirrored }
-  claim identical(result.y, point.x * sin + y * cos + @shift.y) by { cases @is_mirrored }
+  claim identical(result.x, point.x * cos - y * sin + @shift.x)
+  claim identical(result.y, point.x * sin + y * cos + @shift.y)
 
   mirror_if(@is_mirrored, point).rotate(@x_axis) + @shift
 }
