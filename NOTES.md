@@ -6,6 +6,8 @@
 - **Should many weak copies vouch for each other?** Taken as no, so the check for luck can drop most
   copies of a four-hole part in a picture of hundreds. That falls short of rule 5. A caller can lower
   `min_significance`.
+- **How often may unrelated points match?** Taken as a few searches in 1,000 by default. Holding that
+  to one would drop more real matches of small patterns.
 - **Which points are "coincident"?** Taken as those within twice the tolerance of each other, since
   two sightings of one point can be that far apart.
 - **Whose units is the tolerance in?** The observed set's. The transform maps reference to observed.
@@ -21,6 +23,8 @@
 5. A pattern that's there is found, however it's turned, scaled or moved, and despite some missing
    points and clutter. One that isn't there is not.
 6. If the pattern fits as well another way, I'm warned.
+7. A match has its reference's name, and the matches with the most pairs come first.
+8. Valid input is never refused, and a call always ends without a panic.
 
 ## Other rules that a user would notice
 - Of exact copies of a point, only the first is ever paired.

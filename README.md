@@ -76,9 +76,13 @@ least squares, and kept if enough distinct points support them and luck doesn't 
   | Unrelated points | Searches in 1,000 that match |
   |-|-|
   | 20 against 20, in clusters, a row or a ring | Under 1 |
-  | 20 against 20, scattered | 1 |
+  | 20 against 20, scattered | 1 to 2 |
   | 40 against a catalog of 10,000 | 1 to 2 |
   | 300 against a part of 10 | 3 |
+- **A lesser match can be hidden** by a fuller placement of the same reference on half of its points,
+  even one that isn't returned. That takes a pattern that fits in many ways, as on a lattice.
+- **Points under about 1e-160 apart count as copies** in a search, so a reference that small is
+  accepted and never found.
 - **Large regular grids are slow,** since they fit in so many ways. So is a loose tolerance.
 
 | Reference | Observed | To index | To search |
@@ -92,21 +96,59 @@ least squares, and kept if enough distinct points support them and luck doesn't 
 Those are rough times on one core, with a tolerance of 1% of the points' spacing.
 
 ## What's proved
-For every match and alternative that `find` returns, on any input ([core/rules.stet](core/rules.stet)):
+The claims are on `add` and `find` in [pointmatch.stet](pointmatch.stet), and their terms are in
+[core/rules.stet](core/rules.stet). Distances are as floats compute them.
+
+For every match and alternative that `find` returns, on any input:
 - No point of either set is in two of its pairs.
 - Each pair names real points. Its `error` is the distance from `transform.apply` of the reference
-  point to the observed one, as floats compute it, and that's within the tolerance.
-- Its transform has `is_mirrored` set only if you allowed that.
+  point to the observed one, and that's within the tolerance.
 - It has at least `min_pairs` pairs that are over twice the tolerance from each other, both as observed
   and as transformed.
+- Its transform has `is_mirrored` set only if you allowed that. Without that flag, `apply` computes
+  the formula for a rotation, a scaling and a shift, and the scale isn't 0 or infinite.
+- Its transform is what the fitting function makes of exactly its pairs. That this function finds the
+  least squares fit is only tested.
 
-`add` is proved to keep your points as given, to leave earlier references' points alone, and to change
-nothing when it fails.
+Rounding can flip a triangle that's nearly flat. It's proved that `apply` flips a counterclockwise one
+just when `is_mirrored` is set, if its area is at least 0.5, its coordinates and the shift's are within
+1,000 of 0, and the scale is from 0.1 to 10.
+
+Of the list that `find` returns:
+- Each match has the name that its reference was added with, and a `significance` of at least
+  `min_significance`. How well that number reflects luck is only tested.
+- No match has more pairs than an earlier one. No alternative has more than its match, or than an
+  earlier alternative. The order of ties is only tested.
+
+Of the calls themselves:
+- `add` and `find` fail exactly for the bad input that's listed above. Which `Problem` they give is
+  only tested.
+- `add` keeps your points and name as given, leaves those of earlier references alone, and changes
+  nothing when it fails.
+- Both always end, though the proof doesn't say how soon. They use no clock, file or other outside input.
+- No index, sum or conversion in this package's code can panic, apart from what's listed next. That
+  doesn't cover running out of memory, or the inside of Stet's own libraries.
+
+## What's checked at run time
+These aren't proved. Each would panic, and no test has made one do so.
+- There are fewer than 2^32 references, points and triangle sides.
+- Arranging the k-d tree leaves only real points in it, and its recursion of at most 49 levels fits
+  on the stack.
+- While luck is estimated, a circle drawn around the paired points holds them all, and a reference
+  has a nearest point to any place.
+- One counter, which goes up by 1 at a time, doesn't overflow.
+
+Adding the package also reports two loops that may not end. The claims rule those out.
 
 ## What's only tested
 The proofs don't say that anything is found. These are tested:
-- Patterns are found and ranked, and symmetric ones get their warnings. Small sets are compared with a
-  model that tries every transform. On larger ones the search can miss a match or an alternative.
-- Unrelated sets don't match.
-- `apply` mirrors, rotates, scales and shifts as described, and the transform is the least squares fit.
-- A search ends, and doesn't panic. Indexes and sums that aren't proved safe are checked at run time.
+- Patterns are found, and symmetric ones get their warnings. Sets of up to 13 points on a lattice are
+  compared, under noise, with a model that tries every transform. In each trial the fullest match and
+  all of its warnings have to be found, and nothing may be made up. About one trial in ten misses a
+  lesser match. On larger sets the search can miss any match or alternative.
+- Unrelated sets seldom match. `test/luck.stet` and `slow/luck.stet` make thousands of searches of
+  each layout in the table above, and allow up to four times the rate that a significance of 1, 2 or 3
+  stands for. The second takes minutes, so `stet test --scripts` leaves it out.
+- `neighbors`, `patience` and `alternative_share` do what's described.
+- The k-d tree finds the nearest points, and pairs are listed in order.
+- `inverse`, `scale`, `angle`, `rms_error` and each warning's `symmetry` are right.
