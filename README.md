@@ -126,8 +126,8 @@ Of the calls themselves:
 - `add` keeps your points and name as given, leaves those of earlier references alone, and changes
   nothing when it fails.
 - Both always end, though the proof doesn't say how soon. They use no clock, file or other outside input.
-- No index, sum or conversion in this package's code can panic, apart from what's listed next. That
-  doesn't cover running out of memory, or the inside of Stet's own libraries.
+- In either, no index, sum or conversion can panic, apart from what's listed next. That doesn't cover
+  running out of memory, or the inside of Stet's own libraries.
 
 ## What's checked at run time
 These aren't proved. Each would panic, and no test has made one do so.
@@ -137,6 +137,8 @@ These aren't proved. Each would panic, and no test has made one do so.
 - While luck is estimated, a circle drawn around the paired points holds them all, and a reference
   has a nearest point to any place.
 - One counter, which goes up by 1 at a time, doesn't overflow.
+
+`points` panics if you give it a number that `add` didn't return.
 
 Adding the package also reports two loops that may not end. The claims rule those out.
 
