@@ -1,7 +1,8 @@
 // Which points are paired, when there's more than one within the tolerance.
 
-import pointmatch { Options }
-import ./samples { at, find, ids, only }
+import pointmatch { Options, Placement }
+import random
+import ./samples { at, find, grid, ids, jitter, moved, only }
 
 const usual = Options { tolerance: 0.5 }
 
@@ -11,4 +12,21 @@ test "a speck beside a hole isn't paired in the hole's place" {
   placement = only(find(holes, [speck] + holes.list(), usual)).placement
   expect ids(placement.pairs) == [(0, 1), (1, 2), (2, 3), (3, 4), (4, 5)]
   expect placement.max_error() < 1e-9
+}
+
+test "no point that's left over is closer than one that's paired" (seed: u16) {
+  var rng = random.new(seed)
+  holes = jitter(edit rng, grid(3, rng.between(2, 4)), 4.0).map(hole => hole * 10.0)
+  var crowded = holes + jitter(edit rng, holes.filter(_ => rng.chance(0.4)), 0.35)
+  rng.shuffle(edit crowded)
+  plain = jitter(edit rng, holes, 0.05)
+  (reference, observed) = if rng.chance(0.5) { (plain, crowded) } else { (crowded, plain) }
+
+  Placement { transform, pairs } = only(find(reference, observed, usual)).placement
+  expected = moved(reference, transform)
+  expect pairs.size == holes.size
+  for pair in pairs {
+    expect observed.all(point => (point - expected[pair.reference]).length() > pair.error - 1e-9)
+    expect expected.all(point => (point - observed[pair.observed]).length() > pair.error - 1e-9)
+  }
 }
