@@ -52,8 +52,8 @@ pub fn refine(
   for _ in 0..max_doublings {
     circle.radius *= 2.0
     probes = scene.observed.within(circle.center, circle.radius)
-    if extend(scene, best, probes) is some(larger) and larger.pairs.size > best.pairs.size {
-      best = larger
+    if extend(scene, best, probes) is some(next) and is_better(next, best) {
+      best = next
     } else if holds_either_set(circle, scene, best.transform) {
       return best
     }
@@ -62,6 +62,11 @@ pub fn refine(
   }
 
   best
+}
+
+// With no more pairs, a placement can still improve by trading a point for a closer one.
+fn is_better(a: Placement, b: Placement) -> Bool {
+  (-a.pairs.size, a.rms_error()) < (-b.pairs.size, b.rms_error())
 }
 
 // The most pairs that a placement is at all likely to grow to, judging by a sample of the points.
