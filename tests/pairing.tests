@@ -2,7 +2,7 @@
 
 import pointmatch { Options, Placement }
 import random
-import ./samples { at, find, grid, ids, jitter, moved, only }
+import ./samples { at, find, ids, jitter, moved, only, part }
 
 const usual = Options { tolerance: 0.5 }
 
@@ -16,7 +16,7 @@ test "a speck beside a hole isn't paired in the hole's place" {
 
 test "no point that's left over is closer than one that's paired" (seed: u16) {
   var rng = random.new(seed)
-  holes = jitter(edit rng, grid(3, rng.between(2, 4)), 4.0).map(hole => hole * 10.0)
+  holes = part(edit rng, rng.between(6, 12))
   var crowded = holes + jitter(edit rng, holes.filter(_ => rng.chance(0.4)), 0.35)
   rng.shuffle(edit crowded)
   plain = jitter(edit rng, holes, 0.05)

@@ -30,6 +30,11 @@ pub fn grid(columns: Size, rows: Size) -> List<Point> {
   List.filled_by(columns * rows, i => at(F64(i % columns), F64(i / columns)) * 10.0)
 }
 
+// Holes in no pattern, about 100 apart and never under 20.
+pub fn part(edit rng: Rng, count: Size) -> List<Point> {
+  jitter(edit rng, grid(3, count)[..count], 4.0).map(hole => hole * 10.0)
+}
+
 // Searches for one reference.
 pub fn find(reference: [Point], observed: [Point], options: Options) -> List<Match> {
   var index = Index()
