@@ -26,22 +26,26 @@ pub fn significance(scene: Scene, sites: PointSet, placement: Placement, choices
   // The factor keeps the farthest pair inside, even if the tolerance is lost in rounding.
   radius = extent.radius * (1.0 + 1e-12) + scene.tolerance
   inverse = placement.transform.inverse()
-  observed = scene.observed.within(extent.center, radius)
+  by_site = scene.observed.within(extent.center, radius).group_by(id => sites.member_of[id])
   references = scene.reference.within(inverse.apply(extent.center), radius * inverse.scale())
 
   layout = layout_of(paired, scene.tolerance)
   error = max(placement.max_error(), finest_error * scene.tolerance) * inverse.scale()
-  var chances = Map<Size, F64>()
-  for id in observed {
-    place = inverse.apply(scene.observed.points[id])
-    chance = chance_of_partner(scene.reference, place, error, layout)
-    chances.get_or_insert(sites.member_of[id], 0.0) += chance
-  }
+  chances = by_site.map((site, sightings) => {
+    crowd = Crowd.around(scene.reference, inverse.apply(sites.points[site]))
+    spread = Circle.around(sightings.map(id => sites.points[id])).radius * inverse.scale()
+
+    // Each sighting is another chance, until they fill the spot that they're spread over.
+    min(
+      F64(sightings.size) * crowd.chance_of_partner(error, layout),
+      crowd.chance_of_partner(error + spread, layout),
+    )
+  })
 
   // Two pairs need no luck, since they fix the transform: any first one, and a second near it. But
   // one ring lies on another in only as many ways as there are first pairs.
-  first_pairs = F64(choices) * F64(scene.observed.member_count())
-  second_pairs = F64(observed.size) * F64(references.size) / 2.0
+  first_pairs = F64(choices) * F64(sites.member_count())
+  second_pairs = F64(by_site.size) * F64(references.size) / 2.0
   (free_pairs, transforms) = if layout is :ring {
     (1, first_pairs)
   } else {
@@ -53,15 +57,21 @@ pub fn significance(scene: Scene, sites: PointSet, placement: Placement, choices
   count = Set.of(placement.pairs.map(pair => sites.member_of[pair.observed])).size
   if count > chances.size { panic("the circle around the paired points holds them all") }
 
-  spare = F64(choices - count + 1) * F64(scene.observed.member_count() - count + 1)
+  spare = F64(choices - count + 1) * F64(sites.member_count() - count + 1)
   trials = transforms * min(F64(count).powi(2), spare)
-  -(trials.log10() + log_chance(scene, chances.values(), free_pairs, count))
+  -(trials.log10() + log_chance(scene.reference, sites, chances, free_pairs, count))
 }
 
 // The logarithm of a bound on the chance that luck takes `free_pairs` up to `count`, given each
 // site's chance of a partner. One crowded site can swamp the sum of those, so this also tries
 // granting the likeliest sites their pairs, and keeps the lowest bound.
-fn log_chance(scene: Scene, take chances: List<F64>, free_pairs: Size, count: Size) -> F64 {
+fn log_chance(
+  reference: PointSet,
+  sites: PointSet,
+  take chances: List<F64>,
+  free_pairs: Size,
+  count: Size,
+) -> F64 {
   require count <= chances.size
 
   chances.sort_by(chance => chance)
@@ -71,9 +81,7 @@ fn log_chance(scene: Scene, take chances: List<F64>, free_pairs: Size, count: Si
     // Each pair is drawn from the points that are left, and their order doesn't matter.
     used = free_pairs + at
     drawn = F64(at + 1)
-    log_ways += (
-      share_left(scene.reference, used) * share_left(scene.observed, used) / drawn
-    ).log10()
+    log_ways += (share_left(reference, used) * share_left(sites, used) / drawn).log10()
     total += chance
     lowest = min(lowest, log_ways + drawn * total.log10())
   }
@@ -83,12 +91,19 @@ fn log_chance(scene: Scene, take chances: List<F64>, free_pairs: Size, count: Si
 
 fn share_left(set: PointSet, used: Int) -> F64 { 1.0 - F64(used) / F64(set.member_count()) }
 
-// The chance that a point near `place` has a member within `error` by luck.
-fn chance_of_partner(set: PointSet, place: Point, error: F64, layout: Layout) -> F64 {
+// The reference points that are nearest to a place, and how far from it they reach.
+type Crowd { count: Size, radius: F64 }
+
+fn Crowd.around(set: PointSet, place: Point) -> Crowd {
   nearest = set.nearest(place, density_sample)
   farthest = nearest.last() else panic("a set that has pairs has members")
-  share = error * error / farthest.distance_squared
-  min(1.0, F64(nearest.size) * if layout is :area { share } else { share.sqrt() })
+  Crowd { count: nearest.size, radius: farthest.distance_squared.sqrt() }
+}
+
+// The chance that a point in the crowd has one of them within `error` by luck.
+fn Crowd.chance_of_partner(self, error: F64, layout: Layout) -> F64 {
+  share = error / @radius
+  min(1.0, F64(@count) * if layout is :area { share * share } else { share })
 }
 
 // Whether the points lie, in the root mean square, within tolerance of a line or else of a circle.

@@ -6,8 +6,15 @@ import random { Rng }
 
 pub type Layout = even | clustered | row | ring
 
-// `side` is the size of the square, the row's length or the ring's radius.
-pub data Field { layout: Layout = :even, count: Size, side: F64 }
+// `side` is the size of the square, the row's length or the ring's radius. Each point is seen
+// `sightings` times, anywhere in a square of size `blur`.
+pub data Field {
+  layout: Layout = :even,
+  count: Size,
+  side: F64,
+  sightings: Size = 1,
+  blur: F64 = 0.0,
+}
 
 pub data WrongRate { significance: Int, matched: Int, searches: Int }
 
@@ -41,6 +48,12 @@ pub fn check_luck(reference: Field, observed: Field, searches: Size, allow_mirro
 }
 
 fn Field.draw(self, edit rng: Rng) -> List<Point> {
+  points = @lay_out(edit rng).repeat(@sightings)
+  if @blur == 0.0 { return points }
+  points.map(point => point + Point { x: rng.float(), y: rng.float() } * @blur)
+}
+
+fn Field.lay_out(self, edit rng: Rng) -> List<Point> {
   match @layout {
     :even => scatter(edit rng, @count, @side)
     :clustered => scatter(edit rng, @count / 10, @side).flat_map(corner => {
