@@ -92,3 +92,25 @@ test "references may share a name and their points, and each gets its match" {
   expect matches.map(found => found.reference).sorted() == [0, 1]
   expect matches.all(found => found.name == "twin" and not found.is_ambiguous())
 }
+
+test "a match isn't hidden by a fuller placement that isn't returned" {
+  holes = [
+    at(0.0, 0.0),
+    at(0.0, 10.0),
+    at(0.0, 20.0),
+    at(20.0, 0.0),
+    at(20.0, 10.0),
+    at(20.0, 20.0),
+  ]
+  credulous = Options { ..usual, min_pairs: 3, min_significance: -F64.infinity() }
+
+  // The two rails take two sides of the grid, and one of them also fits between those.
+  expect find(holes, seen(grid(3, 3)), credulous).map(found => found.placement.pairs.size) == [6, 3]
+}
+
+test "a pattern that's in a reference twice gets a warning, though one copy is in a crowd" {
+  var rng = random.new(each(0..20))
+  pattern = scatter(edit rng, 20, 200.0)
+  crowded = moved(pattern + scatter(edit rng, 40, 200.0), Transform(1.0, 1.0, at(2000.0, 0.0)))
+  expect count(only(find(pattern + crowded, seen(pattern), usual)), :rotated) == 1
+}
