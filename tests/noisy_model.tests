@@ -131,20 +131,6 @@ test "under noise, the model's fullest fit is found, with a warning of each riva
   }
 }
 
-// To save time, the search passes over points that a fuller placement has, even one that it won't
-// return. That happens in about one of these trials in ten.
-test "a lesser match is seldom missed, and only where fuller fits use half its points" {
-  var incomplete = 0
-  for seed in 0..100 {
-    trial = run_trial(u32(seed))
-    missed = trial.missed()
-    if not missed.is_empty() { incomplete += 1 }
-    for fit in missed {
-      fuller = trial.fits.filter(other => other.pairs.size > fit.pairs.size)
-      used = Set.of(fuller.flat_map(other => other.pairs.map(pair => pair.1)))
-      expect 2 * fit.overlap(used) >= fit.pairs.size
-    }
-  }
-
-  expect incomplete <= 10
+test "under noise, no lesser match is missed" {
+  expect run_trial(u32(each(0..100))).missed().is_empty()
 }
