@@ -79,15 +79,17 @@ least squares, and kept if enough distinct points support them and luck doesn't 
   | 20 against 20, scattered | 1 to 2 |
   | 40 against a catalog of 10,000 | 1 to 2 |
   | 300 against a part of 10 | 3 |
-- **A lesser match can be hidden** by a fuller placement of the same reference on half of its points,
-  even one that isn't returned. That takes a pattern that fits in many ways, as on a lattice.
+- **Large searches take shortcuts,** around a placement of over 32 pairs or after 4,000 placements.
+  A lesser match can then be hidden by a fuller placement of the same reference on half of its points,
+  even one that isn't returned, as on a lattice. And a warning can be missed where the reference is
+  crowded: about one in seven, with two extra points for each shared one.
 - **Points under about 1e-160 apart count as copies** in a search, so a reference that small is
   accepted and never found.
 - **Large regular grids are slow,** since they fit in so many ways. So is a loose tolerance.
 
 | Reference | Observed | To index | To search |
 |-|-|-|-|
-| A million stars (under 1 GB) | 31 of them, and 12 others | 4 s | 0.3 s |
+| A million stars (under 1 GB) | 31 of them, and 12 others | 4 s | 0.5 s |
 | 20,000 parts of 10 holes | 8 holes | 0.2 s | 5 ms |
 | 100,000 points, and 10 markers | All of them | 0.3 s | 3 s |
 | A grid of 20 by 20 | All of it | 1 ms | 1.3 s |
@@ -145,9 +147,9 @@ Adding the package also reports two loops that may not end. The claims rule thos
 ## What's only tested
 The proofs don't say that anything is found. These are tested:
 - Patterns are found, and symmetric ones get their warnings. Sets of up to 13 points on a lattice are
-  compared, under noise, with a model that tries every transform. In each trial the fullest match and
-  all of its warnings have to be found, and nothing may be made up. About one trial in ten misses a
-  lesser match. On larger sets the search can miss any match or alternative.
+  compared, under noise, with a model that tries every transform. In each trial every match and all
+  of the fullest one's warnings have to be found, and nothing may be made up. On larger sets the
+  search can miss any match or alternative.
 - Unrelated sets seldom match. `test/luck.stet` and `slow/luck.stet` make thousands of searches of
   each layout in the table above, and allow up to four times the rate that a significance of 1, 2 or 3
   stands for. The second takes minutes, so `stet test --scripts` leaves it out.

@@ -8,6 +8,12 @@ import ./triangles { Base }
 // finding, its rivals have had their chance, and its other bases can be passed over.
 const confirmations_to_settle = 8
 
+// Passing over a finding's points can hide a lesser match there, or a rival that gets few votes. So
+// it's only done for a finding with more pairs than this, or once there are more findings than
+// this.
+const few_pairs = 32
+const few_findings = 4000
+
 pub data Finding { reference: Size, placement: Placement, significance: F64 }
 
 // Lower is better. Symmetric findings differ only by rounding, and then the plainest comes first.
@@ -76,13 +82,25 @@ pub fn Findings.holder_of(self, reference: Size, is_mirrored: Bool, pairs: [Pair
   if 2 * count > pairs.size { id } else { none }
 }
 
-// How many pairs the leader of at least half of these pairs' observed points has, if there is one.
+// Whether it would take too long to look at every other placement on this finding's points.
+fn Findings.needs_shortcuts(self, id: Size) -> Bool {
+  proved require id < @all.size
+
+  @all[id].placement.pairs.size > few_pairs or @all.size > few_findings
+}
+
+// How many pairs the leader of at least half of these pairs' observed points has, if there is one
+// and it needs shortcuts.
 pub fn Findings.pairs_to_beat(self, reference: Size, pairs: [Pair]) -> Size? {
   proved require @has_sites_of(pairs)
 
   (id, count) =
     try most_common(pairs.filter_map(pair => @leaders[@site_of[pair.observed]].get(reference)))
-  if 2 * count >= pairs.size { @all[id].placement.pairs.size } else { none }
+  if 2 * count >= pairs.size and @needs_shortcuts(id) {
+    @all[id].placement.pairs.size
+  } else {
+    none
+  }
 }
 
 // Of two versions of one finding, only the better is kept.
@@ -127,12 +145,16 @@ pub fn Findings.settled_references(self, base: Base) -> Set<Size> {
   var settled = Set<Size>()
   for reference, first in @leaders[base.from] {
     second = @leaders[base.to].get(reference) else continue
-    if min(@confirmations[first], @confirmations[second]) >= confirmations_to_settle {
-      settled.add(reference)
-    }
+    if @is_settled(first) and @is_settled(second) { settled.add(reference) }
   }
 
   settled
+}
+
+fn Findings.is_settled(self, id: Size) -> Bool {
+  proved require id < @all.size
+
+  @needs_shortcuts(id) and @confirmations[id] >= confirmations_to_settle
 }
 
 // The id that's listed most often, and how often.

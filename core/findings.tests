@@ -29,18 +29,39 @@ test "the better version of a finding is kept, and a rival is kept beside it" {
   findings.add(finding_of([0, 1, 2, 3, 4]))
   findings.add(finding_of([1, 2, 3]))
   expect findings.all == [finding_of([0, 1, 2, 3], 1), finding_of([0, 1, 2, 3, 4])]
-  expect findings.pairs_to_beat(7, pairs_of([2, 3, 7, 8], 2)) == 5
-  expect findings.pairs_to_beat(7, pairs_of([3, 6, 7, 8], 2)) is none
+}
+
+fn first_ids(count: Size) -> List<Size> { List.filled_by(count, id => id) }
+
+test "the fullest finding on half of a placement's points is the one to beat" {
+  var findings = Findings(PointSet(grid(7, 7)))
+  findings.add(finding_of(first_ids(39), 1))
+  findings.add(finding_of(first_ids(40)))
+  expect findings.pairs_to_beat(7, pairs_of([2, 3, 47, 48], 2)) == 40
+  expect findings.pairs_to_beat(7, pairs_of([3, 46, 47, 48], 2)) is none
 }
 
 test "a base is settled once both its ends are in a finding that's well confirmed" {
-  var findings = Findings(PointSet(grid(3, 3)))
-  findings.add(finding_of([0, 1, 2, 3]))
+  var findings = Findings(PointSet(grid(7, 7)))
+  findings.add(finding_of(first_ids(40)))
   for _ in 0..confirmations_to_settle {
     expect findings.settled_references(Base { from: 0, to: 3 }).is_empty()
     findings.confirm(0)
   }
 
   expect findings.settled_references(Base { from: 0, to: 3 }).keys() == [7]
-  expect findings.settled_references(Base { from: 0, to: 4 }).is_empty()
+  expect findings.settled_references(Base { from: 0, to: 40 }).is_empty()
+}
+
+test "shortcuts start once a finding is large, or there are many" {
+  pair_count = each(few_pairs, few_pairs + 1)
+  finding_count = each(few_findings, few_findings + 1)
+  var findings = Findings(PointSet(grid(7, 7)))
+  findings.add(finding_of(first_ids(pair_count)))
+  for offset in 1..finding_count { findings.add(finding_of([0, 1, 2], offset)) }
+  for _ in 0..confirmations_to_settle { findings.confirm(0) }
+
+  is_large = pair_count > few_pairs or finding_count > few_findings
+  expect findings.settled_references(Base { from: 0, to: 3 }).has(7) == is_large
+  expect (findings.pairs_to_beat(7, pairs_of([0, 1, 2])) is not none) == is_large
 }
