@@ -5,7 +5,7 @@ import pointmatch { Options, Point }
 import random { Rng }
 import ./samples { at, direction, find, grid, jitter, only, scatter }
 
-type Spread = even | clustered | row | ring
+type Spread = even | clustered | row | ring | strip
 
 fn unrelated(edit rng: Rng, spread: Spread) -> List<Point> {
   match spread {
@@ -14,6 +14,7 @@ fn unrelated(edit rng: Rng, spread: Spread) -> List<Point> {
       .flat_map(corner => { scatter(edit rng, 10, 40.0).map(point => corner + point) })
     :row => List.filled_by(20, _ => at(2000.0 * rng.float(), 0.0))
     :ring => List.filled_by(20, _ => direction(tau * rng.float()) * 300.0)
+    :strip => List.filled_by(20, _ => at(2000.0 * rng.float(), 8.0 * rng.float()))
   }
 }
 
