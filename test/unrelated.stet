@@ -18,9 +18,15 @@ pub data Field {
 
 pub data WrongRate { significance: Int, matched: Int, searches: Int }
 
-// Fails if searches match at over four times the rate that a significance stands for. It also fails
-// at under a tenth of it, since an estimate that's too wary drops real matches.
-pub fn check_luck(reference: Field, observed: Field, searches: Size, allow_mirror: Bool = false) {
+// Fails if searches match at over four times the rate that a significance stands for. Unless it
+// `may_be_wary`, it also fails at under a tenth of that, since a wary estimate drops real matches.
+pub fn check_luck(
+  reference: Field,
+  observed: Field,
+  searches: Size,
+  allow_mirror: Bool = false,
+  may_be_wary: Bool = false,
+) {
   options = Options { tolerance: 1.0, min_significance: 1.0, allow_mirror }
   var rng = random.new(1), index = Index(), significances = List<F64>()
   for search in 0..searches {
@@ -41,7 +47,8 @@ pub fn check_luck(reference: Field, observed: Field, searches: Size, allow_mirro
 
     // Only at 1 are there enough matches to tell a low rate from none.
     expected = F64(searches) / F64(10).powi(significance)
-    if F64(matched) > 4.0 * expected or (significance == 1 and F64(matched) < 0.1 * expected) {
+    is_wary = significance == 1 and F64(matched) < 0.1 * expected
+    if F64(matched) > 4.0 * expected or (is_wary and not may_be_wary) {
       fail WrongRate { significance, matched, searches }
     }
   }
