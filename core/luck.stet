@@ -10,8 +10,12 @@ const density_sample = 8
 // Errors below this share of the tolerance earn no more credit, since they may be only rounding.
 const finest_error = 0.01
 
+// An evenly filled strip is this many standard deviations wide.
+const width_per_deviation = 3.5
+
 // Along a row or a ring, a point only has to be right in one direction, so luck is far likelier.
-type Layout = area | row | ring
+// That fades as it widens into a strip or a band. A width that's only noise is 0.
+type Layout { width: F64, is_ring: Bool = false }
 
 // Estimates how many placements this good a search of unrelated points would find, and returns
 // minus its logarithm to base 10. `choices` is how many reference points the search could start
@@ -31,14 +35,15 @@ pub fn significance(scene: Scene, sites: PointSet, placement: Placement, choices
 
   layout = layout_of(paired, scene.tolerance)
   error = max(placement.max_error(), finest_error * scene.tolerance) * inverse.scale()
+  width = layout.width * inverse.scale()
   chances = by_site.map((site, sightings) => {
     crowd = Crowd.around(scene.reference, inverse.apply(sites.points[site]))
     spread = Circle.around(sightings.map(id => sites.points[id])).radius * inverse.scale()
 
     // Each sighting is another chance, until they fill the spot that they're spread over.
     min(
-      F64(sightings.size) * crowd.chance_of_partner(error, layout),
-      crowd.chance_of_partner(error + spread, layout),
+      F64(sightings.size) * crowd.chance_of_partner(error, width),
+      crowd.chance_of_partner(error + spread, width),
     )
   })
 
@@ -46,7 +51,7 @@ pub fn significance(scene: Scene, sites: PointSet, placement: Placement, choices
   // one ring lies on another in only as many ways as there are first pairs.
   first_pairs = F64(choices) * F64(sites.member_count())
   second_pairs = F64(by_site.size) * F64(references.size) / 2.0
-  (free_pairs, transforms) = if layout is :ring {
+  (free_pairs, transforms) = if layout.is_ring {
     (1, first_pairs)
   } else {
     (2, first_pairs * second_pairs)
@@ -100,13 +105,16 @@ fn Crowd.around(set: PointSet, place: Point) -> Crowd {
   Crowd { count: nearest.size, radius: farthest.distance_squared.sqrt() }
 }
 
-// The chance that a point in the crowd has one of them within `error` by luck.
-fn Crowd.chance_of_partner(self, error: F64, layout: Layout) -> F64 {
-  share = error / @radius
-  min(1.0, F64(@count) * if layout is :area { share * share } else { share })
+// The chance that a point in the crowd has one of them within `error` by luck, if they all keep to
+// a strip of this width.
+fn Crowd.chance_of_partner(self, error: F64, width: F64) -> F64 {
+  along = error / @radius
+  across = min(1.0, error / min(width, @radius))
+  min(1.0, F64(@count) * along * across)
 }
 
-// Whether the points lie, in the root mean square, within tolerance of a line or else of a circle.
+// How closely the points follow a line or a circle. Within the tolerance of one, in the root mean
+// square, they're a row or else a ring.
 fn layout_of(points: [Point], tolerance: F64) -> Layout {
   require not points.is_empty()
 
@@ -118,7 +126,9 @@ fn layout_of(points: [Point], tolerance: F64) -> Layout {
   for offset in offsets { squares += offset.rotate(offset) }
   angle = squares.y.atan2(squares.x) / 2.0
   level = offsets.map(offset => offset.rotate(Point { x: angle.cos(), y: -angle.sin() }))
-  if level.sum(p => p.y * p.y) <= F64(points.size) { return :row }
+  count = F64(points.size)
+  off_line = level.sum(p => p.y * p.y)
+  if off_line <= count { return Layout { width: 0.0 } }
 
   // With the best line along x, the least squares center can be found one coordinate at a time.
   center = Point {
@@ -126,10 +136,11 @@ fn layout_of(points: [Point], tolerance: F64) -> Layout {
     y: level.sum(p => p.y * p.length_squared()) / level.sum(p => 2.0 * p.y * p.y),
   }
 
-  radius = level.sum(p => distance(p, center)) / F64(points.size)
-  if level.sum(p => (distance(p, center) - radius).powi(2)) <= F64(points.size) {
-    :ring
-  } else {
-    :area
-  }
+  radius = level.sum(p => distance(p, center)) / count
+  off_circle = level.sum(p => (distance(p, center) - radius).powi(2))
+  if off_circle <= count { return Layout { width: 0.0, is_ring: true } }
+
+  // A line can go through any two points, and a circle through any three.
+  variance = min(off_line / (count - 2.0), off_circle / (count - 3.0))
+  Layout { width: width_per_deviation * variance.sqrt() * tolerance }
 }

@@ -21,10 +21,14 @@ test "whatever makes luck likelier lowers significance" {
   expect significance_of(List.filled_by(6, i => at(20.0 * F64(i), 0.0)), [], 0.5, 100) < usual - 2.0
 }
 
-test "rows and rings are told from areas" {
-  expect layout_of([at(0.0, 0.1), at(5.0, 5.0), at(20.0, 19.9), at(31.0, 31.0)], 0.1) == :row
-  expect layout_of(ring(12, 50.0)[..5].list() + [at(0.0, -50.1)], 0.1) == :ring
-  expect layout_of(ring(12, 50.0) + [at(0.0, -48.0)], 0.1) == :area
+test "rows and rings are told from wider bands" {
+  expect layout_of([at(0.0, 0.1), at(5.0, 5.0), at(20.0, 19.9), at(31.0, 31.0)], 0.1)
+    == Layout { width: 0.0 }
+  expect layout_of(ring(12, 50.0)[..5].list() + [at(0.0, -50.1)], 0.1)
+    == Layout { width: 0.0, is_ring: true }
+
+  band = layout_of(ring(12, 50.0) + [at(0.0, -48.0)], 0.1)
+  expect not band.is_ring and 1.5 < band.width < 2.5
 }
 
 test "errors that may be only rounding earn no more credit" {
