@@ -114,3 +114,12 @@ test "a pattern that's in a reference twice gets a warning, though one copy is i
   crowded = moved(pattern + scatter(edit rng, 40, 200.0), Transform(1.0, 1.0, at(2000.0, 0.0)))
   expect count(only(find(pattern + crowded, seen(pattern), usual)), :rotated) == 1
 }
+
+test "a roughly measured rectangle warns that it also fits after a half turn" {
+  var rng = random.new(each(0..20))
+  corners = [at(0.0, 0.0), at(30.0, 0.0), at(30.0, 18.0), at(0.0, 18.0)]
+  (reference, observed) = (jitter(edit rng, corners, 0.6), jitter(edit rng, corners, 0.6))
+  for found in find(reference, observed, Options { tolerance: 2.0 }) {
+    expect count(found, :rotated) == 1
+  }
+}
