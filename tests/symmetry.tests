@@ -123,3 +123,16 @@ test "a roughly measured rectangle warns that it also fits after a half turn" {
     expect count(found, :rotated) == 1
   }
 }
+
+test "a match keeps its warnings, however narrowly it rules out luck" (seed: u16) {
+  var rng = random.new(seed)
+  holes = rng.between(4, 9)
+  reference = jitter(edit rng, ring(holes, 30.0), 0.01)
+  observed = seen(ring(holes, 30.0))
+  options = Options { ..usual, allow_mirror: rng.chance(0.5) }
+
+  min_significance = only(find(reference, observed, options)).significance - rng.float()
+  found = only(find(reference, observed, Options { ..options, min_significance }))
+  expect count(found, :rotated) == holes - 1
+  expect count(found, :mirrored) == if options.allow_mirror { holes } else { 0 }
+}
