@@ -14,12 +14,19 @@ const confirmations_to_settle = 8
 const few_pairs = 32
 const few_findings = 4000
 
-pub data Finding { reference: Size, placement: Placement, significance: F64 }
+pub data Finding {
+  reference: Size,
+  placement: Placement,
+  significance: F64,
+  // It could be luck, so it can be a warning, but it's never a match and never hides one.
+  is_doubtful: Bool = false,
+}
 
 // Lower is better. Symmetric findings differ only by rounding, and then the plainest comes first.
-pub fn Finding.rank(self) -> (Int, F64, Bool, F64) {
+pub fn Finding.rank(self) -> (Bool, Int, F64, Bool, F64) {
   transform = @placement.transform
   (
+    @is_doubtful,
     -@placement.pairs.size,
     -@significance.round_to(1),
     transform.is_mirrored,
@@ -126,6 +133,8 @@ pub fn Findings.add(edit self, finding: Finding) {
 
   for pair in placement.pairs {
     @by_link.get_or_insert(@link(reference, is_mirrored, pair), []).push_unique(id)
+    if finding.is_doubtful { continue }
+
     edit leader = @leaders[@site_of[pair.observed]].get_or_insert(reference, id)
     if @all[leader].placement.pairs.size < placement.pairs.size { leader = id }
   }

@@ -34,8 +34,14 @@ pub fn is_contender(pair_count: Size, best_count: Size, options: Options) -> Boo
   F64(pair_count) / F64(best_count) >= options.alternative_share
 }
 
-// Returns the matches with the best first. A finding is a match unless better ones of its reference
-// use half of its observed points or more. `names` has each reference's name.
+// A rival of a match that only just rules out luck may itself fall short, so a warning needs far
+// less. It needs some, since a reference that's shrunk enough has a point near anything.
+pub fn could_be_a_warning(significance: F64, options: Options) -> Bool {
+  significance >= min(options.min_significance - 3.0, 0.0)
+}
+
+// Returns the matches with the best first. A finding is a match unless it's doubtful, or better
+// ones of its reference use half of its observed points or more. `names` has each reference's name.
 pub fn gather(
   take findings: List<Finding>,
   names: [Text],
@@ -72,12 +78,12 @@ pub fn gather(
       owner < matches.size and matches[owner].reference == key.0
     }
 
-    Finding { reference, placement, significance } = finding
+    Finding { reference, placement, significance, is_doubtful } = finding
     used = placement.pairs.map(pair => sites.member_of[pair.observed])
     rivals = used.filter_map(site => owners.get((reference, site)))
     if 2 * rivals.size >= used.size and most_common(rivals) is some((rival, _)) {
       matches[rival].consider(placement, references[reference].points, options)
-    } else {
+    } else if not is_doubtful {
       name = names[reference]
       matches.push(Match { reference, name, placement, significance, alternatives: [] })
       for site in used {

@@ -3,7 +3,7 @@
 import random
 import ./findings { Finding, Findings }
 import ./luck
-import ./matches { is_contender }
+import ./matches { could_be_a_warning, is_contender }
 import ./options { Options }
 import ./placement { Pair, Placement, Scene }
 import ./point_set { PointSet }
@@ -112,7 +112,9 @@ fn Search.explore(
 
   claim @owns(findings)
 
-  if findings.holder_of(reference, is_mirrored, seed) is some(id) {
+  // A doubtful finding may come out better from another seed.
+  if findings.holder_of(reference, is_mirrored, seed) is some(id)
+      and not findings.all[id].is_doubtful {
     findings.confirm(id)
     return true
   }
@@ -124,10 +126,11 @@ fn Search.explore(
 
   choices = Int(@point_count) * if @options.allow_mirror { 2 } else { 1 }
   significance = luck.significance(scene, @sites, placement, choices)
-  if not (significance >= @options.min_significance) { return false }
+  is_doubtful = not (significance >= @options.min_significance)
+  if is_doubtful and not could_be_a_warning(significance, @options) { return false }
 
   if not @is_outdone(reference, placement, placement.pairs.size, findings) {
-    findings.add(Finding { reference, placement, significance })
+    findings.add(Finding { reference, placement, significance, is_doubtful })
   }
 
   true
