@@ -2,7 +2,7 @@
 
 import pointmatch { Options }
 import random
-import ./samples { at, find, jitter, only, part }
+import ./samples { at, find, jitter, only, part, ring }
 
 const usual = Options { tolerance: 0.5 }
 
@@ -22,4 +22,10 @@ test "seeing points again in the same places changes neither a match nor its odd
   (plain, repeated) = (find(holes, once, usual)[0], find(holes, often, usual)[0])
   expect repeated.placement.pairs.size == plain.placement.pairs.size
   expect repeated.significance.is_near(plain.significance, 0.01)
+}
+
+test "a square warns of its other turns, though its center was measured five times" {
+  var rng = random.new(1)
+  holes = ring(4, 50.0) + jitter(edit rng, List.filled(5, at(0.0, 0.0)), 0.05)
+  expect only(find(holes, holes, usual)).alternatives.size == 3
 }
