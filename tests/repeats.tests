@@ -1,6 +1,7 @@
 // Points that coincide, as repeated measurements do, count as one.
 
-import pointmatch { Options }
+import math { tau }
+import pointmatch { Match, Options }
 import random
 import ./samples { at, find, jitter, only, part, ring }
 
@@ -28,4 +29,32 @@ test "a square warns of its other turns, though its center was measured five tim
   var rng = random.new(1)
   holes = ring(4, 50.0) + jitter(edit rng, List.filled(5, at(0.0, 0.0)), 0.05)
   expect only(find(holes, holes, usual)).alternatives.size == 3
+}
+
+// A ring about a center, of which one hole was measured up to 12 times. That's so in the reference,
+// and may be in the picture too.
+type Wheel { spokes: Size, found: Match }
+
+fn match_a_wheel(seed: u16) -> Wheel {
+  var rng = random.new(seed)
+  spokes = rng.between(7, 10)
+  holes = ring(spokes, 500.0) + [at(0.0, 0.0)]
+  repeated = holes[if rng.chance(0.5) { spokes } else { 0 }]
+  reference = jitter(edit rng, holes + List.filled(rng.below(12), repeated), 0.05)
+  observed = jitter(edit rng, holes + List.filled(rng.below(12), repeated), 0.1)
+  Wheel { spokes, found: only(find(reference, observed, usual)) }
+}
+
+// By how many spokes the match and each of its alternatives are turned.
+fn Wheel.turns(self) -> List<Int> {
+  placements = [@found.placement] + @found.alternatives.map(other => other.placement)
+  placements.map(placement => {
+    turn = (placement.transform.angle() / tau * F64(@spokes)).round()
+    (turn.to_int() else panic("an angle is finite")).floor_mod(@spokes)
+  })
+}
+
+test "repeats of a hole hide no turn of a wheel" (seed: u16) {
+  wheel = match_a_wheel(seed)
+  expect Set.of(wheel.turns()).size == wheel.spokes
 }
