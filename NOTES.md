@@ -33,7 +33,8 @@
 - Distinct pairs are counted in order, skipping each that coincides with one already counted. Along a
   chain of nearly coincident points, that can count fewer than the best choice would.
 - A placement is a match of its own if better matches of its reference use under half of its observed
-  points. Otherwise it's an alternative, or is dropped. Different references never compete.
+  points, with those that coincide counted once. Otherwise it's an alternative, or is dropped.
+  Different references never compete.
 - An alternative needs a significance of only 0, or 3 under `min_significance` if that's lower.
 - Ties in the number of pairs go to the higher significance, then the unmirrored, then the smaller turn.
 - A placement is abandoned once both sets have over eight points for each pair in the area searched.

@@ -47,7 +47,7 @@ may be the larger. If nothing matches, the list is empty.
 | `allow_mirror` | false | Whether mirror images match. You need it if only one set's y axis points down |
 | `min_pairs` | 4 | The fewest pairs, from 3 up. Pairs within twice the tolerance of each other count as one |
 | `min_significance` | 3 | Refuses matches that could be luck. `-F64.infinity()` turns that off |
-| `alternative_share` | 0.9 | How many pairs an alternative needs, as a share of its match's |
+| `alternative_share` | 0.9 | How many pairs an alternative needs, as a share of its match's. Pairs that coincide count as one here too |
 | `neighbors` | 16 | How many neighbors each observed point makes triangles with. `Index(neighbors: 12)` sets the same for references |
 | `patience` | 4 | How many of a triangle side's best voted transforms may fail in a row |
 

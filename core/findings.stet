@@ -2,6 +2,7 @@
 
 import ./placement { Pair, Placement }
 import ./point_set { PointSet }
+import ./support { one_per_site }
 import ./triangles { Base }
 
 // Whatever rivals a finding gets votes from the same bases. So once this many have led back to the
@@ -17,6 +18,7 @@ const few_findings = 4000
 pub data Finding {
   reference: Size,
   placement: Placement,
+  site_count: Size,
   significance: F64,
   // It could be luck, so it can be a warning, but it's never a match and never hides one.
   is_doubtful: Bool = false,
@@ -80,13 +82,14 @@ pub fn Findings.holder_of(self, reference: Size, is_mirrored: Bool, pairs: [Pair
 
   claim if result is some(id) { id < @all.size }
 
+  distinct = one_per_site(pairs, @site_of)
   var holders = List<Size>()
-  for pair in pairs {
+  for pair in distinct {
     if @by_link.get(@link(reference, is_mirrored, pair)) is some(ids) { holders.extend(ids) }
   }
 
   (id, count) = try most_common(holders)
-  if 2 * count > pairs.size { id } else { none }
+  if 2 * count > distinct.size { id } else { none }
 }
 
 // Whether it would take too long to look at every other placement on this finding's points.
@@ -96,18 +99,15 @@ fn Findings.needs_shortcuts(self, id: Size) -> Bool {
   @all[id].placement.pairs.size > few_pairs or @all.size > few_findings
 }
 
-// How many pairs the leader of at least half of these pairs' observed points has, if there is one
-// and it needs shortcuts.
-pub fn Findings.pairs_to_beat(self, reference: Size, pairs: [Pair]) -> Size? {
+// How many sites the leader of at least half of these pairs' sites has, if there is one and it
+// needs shortcuts.
+pub fn Findings.sites_to_beat(self, reference: Size, pairs: [Pair]) -> Size? {
   proved require @has_sites_of(pairs)
 
+  distinct = one_per_site(pairs, @site_of)
   (id, count) =
-    try most_common(pairs.filter_map(pair => @leaders[@site_of[pair.observed]].get(reference)))
-  if 2 * count >= pairs.size and @needs_shortcuts(id) {
-    @all[id].placement.pairs.size
-  } else {
-    none
-  }
+    try most_common(distinct.filter_map(pair => @leaders[@site_of[pair.observed]].get(reference)))
+  if 2 * count >= distinct.size and @needs_shortcuts(id) { @all[id].site_count } else { none }
 }
 
 // Of two versions of one finding, only the better is kept.

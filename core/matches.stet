@@ -5,7 +5,7 @@ import ./options { Options }
 import ./placement { Placement }
 import ./point_set { PointSet }
 import ./rules
-import ./support { coincidence_radius }
+import ./support { coincidence_radius, one_per_site }
 import ./transform { Circle, Point, Transform, distance }
 
 // One appearance of a reference among the observed points.
@@ -29,9 +29,9 @@ pub type Symmetry = mirrored | scaled | rotated | shifted
 
 pub fn Match.is_ambiguous(self) -> Bool { not @alternatives.is_empty() }
 
-// Whether a placement has enough pairs to be worth a warning, beside a better one on its points.
-pub fn is_contender(pair_count: Size, best_count: Size, options: Options) -> Bool {
-  F64(pair_count) / F64(best_count) >= options.alternative_share
+// Whether a placement has enough sites to be worth a warning, beside a better one on its points.
+pub fn is_contender(site_count: Size, best_count: Size, options: Options) -> Bool {
+  F64(site_count) / F64(best_count) >= options.alternative_share
 }
 
 // A rival of a match that only just rules out luck may itself fall short, so a warning needs far
@@ -66,7 +66,7 @@ pub fn gather(
   findings.sort_by_int(finding => -finding.placement.pairs.size)
 
   // For a reference and a site, the position of the first match that uses them.
-  var owners = Map<(Size, Size), Size>(), matches = List<Match>()
+  var owners = Map<(Size, Size), Size>(), matches = List<Match>(), site_counts = List<Size>()
   for at, finding in findings {
     invariant rules.has_fullest_first(matches)
     invariant every found in matches {
@@ -78,14 +78,18 @@ pub fn gather(
       owner < matches.size and matches[owner].reference == key.0
     }
 
-    Finding { reference, placement, significance, is_doubtful } = finding
-    used = placement.pairs.map(pair => sites.member_of[pair.observed])
+    Finding { reference, placement, significance, is_doubtful, .. } = finding
+    used =
+      one_per_site(placement.pairs, sites.member_of).map(pair => sites.member_of[pair.observed])
     rivals = used.filter_map(site => owners.get((reference, site)))
     if 2 * rivals.size >= used.size and most_common(rivals) is some((rival, _)) {
-      matches[rival].consider(placement, references[reference].points, options)
+      if is_contender(used.size, site_counts[rival], options) {
+        matches[rival].consider(placement, references[reference].points, options)
+      }
     } else if not is_doubtful {
       name = names[reference]
       matches.push(Match { reference, name, placement, significance, alternatives: [] })
+      site_counts.push(used.size)
       for site in used {
         _ = owners.get_or_insert((reference, site), matches.size - 1)
       }
@@ -100,7 +104,7 @@ spec fn Match.has_at_least(self, pair_count: Int) -> Bool {
     and every other in @alternatives { other.placement.pairs.size >= pair_count }
 }
 
-// Adds a rival as an alternative, unless it's much worse, or only swaps points that coincide.
+// Adds a rival as an alternative, unless it only swaps points that coincide.
 fn Match.consider(edit self, rival: Placement, reference: [Point], options: Options) {
   proved require every pair in rival.pairs { pair.reference < reference.size }
 
@@ -113,8 +117,6 @@ fn Match.consider(edit self, rival: Placement, reference: [Point], options: Opti
       identical(other.placement, rival)
     }
   }
-
-  if not is_contender(rival.pairs.size, @placement.pairs.size, options) { return }
 
   (best, other) = (@placement.transform, rival.transform)
   noise = coincidence_radius(options.tolerance)

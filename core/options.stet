@@ -16,7 +16,7 @@ pub data Options {
   min_pairs: PairCount = 4,
   // At n, about one search of unrelated points in 10^n finds a match by luck. It can be three.
   min_significance: F64 = 3.0,
-  // An alternative is reported if it has this share of its match's number of pairs, from 0 to 1.
+  // An alternative is reported if it has this share of its match's distinct pairs, from 0 to 1.
   alternative_share: F64 = 0.9,
   // How many of its nearest neighbors each observed point makes triangles with.
   neighbors: NeighborCount = 16,

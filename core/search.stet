@@ -129,8 +129,9 @@ fn Search.explore(
   is_doubtful = not (significance >= @options.min_significance)
   if is_doubtful and not could_be_a_warning(significance, @options) { return false }
 
-  if not @is_outdone(reference, placement, placement.pairs.size, findings) {
-    findings.add(Finding { reference, placement, significance, is_doubtful })
+  site_count = support.one_per_site(placement.pairs, @sites.member_of).size
+  if not @is_outdone(reference, placement, site_count, findings) {
+    findings.add(Finding { reference, placement, site_count, significance, is_doubtful })
   }
 
   true
@@ -167,17 +168,17 @@ fn Search.scene(self, reference: Size) -> Scene {
   Scene { reference: @references[reference], observed: @observed, tolerance: @options.tolerance }
 }
 
-// Whether a placement on these points would go unreported, if it had `pair_count` pairs. Two grids
+// Whether a placement on these points would go unreported, if it had `site_count` sites. Two grids
 // overlap in a great many such ways, which would take minutes to refine and gigabytes to keep.
 fn Search.is_outdone(
   self,
   reference: Size,
   placement: Placement,
-  pair_count: Size,
+  site_count: Size,
   findings: Findings,
 ) -> Bool {
   proved require findings.has_sites_of(placement.pairs)
 
-  findings.pairs_to_beat(reference, placement.pairs) is some(best_count)
-    and not is_contender(pair_count, best_count, @options)
+  findings.sites_to_beat(reference, placement.pairs) is some(best_count)
+    and not is_contender(site_count, best_count, @options)
 }

@@ -13,6 +13,21 @@ pub fn sites_of(observed: [Point], tolerance: F64) -> PointSet {
   PointSet(observed, coincidence_radius(tolerance))
 }
 
+// The first pair at each site. Placements are compared by these, or one spot that's crowded in both
+// sets would outweigh all the others.
+pub fn one_per_site(pairs: [Pair], site_of: [Size]) -> List<Pair> {
+  proved require every pair in pairs { pair.observed < site_of.size }
+
+  claim every pair in result { pair.observed < site_of.size }
+
+  var firsts = List<Pair>(), seen = Set<Size>()
+  for pair in pairs {
+    if seen.add(site_of[pair.observed]) { firsts.push(pair) }
+  }
+
+  firsts
+}
+
 // Looks for `min_pairs` pairs of which no two coincide, taking each that's clear of those before.
 pub fn has_support(scene: Scene, placement: Placement, min_pairs: Size) -> Bool {
   proved require rules.is_within_tolerance(
