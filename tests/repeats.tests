@@ -31,6 +31,13 @@ test "a square warns of its other turns, though its center was measured five tim
   expect only(find(holes, holes, usual)).alternatives.size == 3
 }
 
+test "a bolt circle that was measured twice warns once of each turn" {
+  var rng = random.new(each(0..10))
+  holes = ring(5, 50.0)
+  twice = jitter(edit rng, holes.repeat(2), 0.1)
+  expect only(find(twice, jitter(edit rng, holes, 0.2), usual)).alternatives.size == 4
+}
+
 // A ring about a center, of which one hole was measured up to 12 times. That's so in the reference,
 // and may be in the picture too.
 type Wheel { spokes: Size, found: Match }
