@@ -38,8 +38,8 @@ test "a bolt circle that was measured twice warns once of each turn" {
   expect only(find(twice, jitter(edit rng, holes, 0.2), usual)).alternatives.size == 4
 }
 
-// A ring about a center, of which one hole was measured up to 12 times. That's so in the reference,
-// and may be in the picture too.
+// A ring about a center. The reference may have every hole twice, and either set may have up to 11
+// more of one hole.
 type Wheel { spokes: Size, found: Match }
 
 fn match_a_wheel(seed: u16) -> Wheel {
@@ -47,7 +47,8 @@ fn match_a_wheel(seed: u16) -> Wheel {
   spokes = rng.between(7, 10)
   holes = ring(spokes, 500.0) + [at(0.0, 0.0)]
   repeated = holes[if rng.chance(0.5) { spokes } else { 0 }]
-  reference = jitter(edit rng, holes + List.filled(rng.below(12), repeated), 0.05)
+  drawn = holes.repeat(rng.between(1, 2))
+  reference = jitter(edit rng, drawn + List.filled(rng.below(12), repeated), 0.05)
   observed = jitter(edit rng, holes + List.filled(rng.below(12), repeated), 0.1)
   Wheel { spokes, found: only(find(reference, observed, usual)) }
 }
@@ -61,7 +62,7 @@ fn Wheel.turns(self) -> List<Int> {
   })
 }
 
-test "repeats of a hole hide no turn of a wheel" (seed: u16) {
+test "each turn of a wheel is reported once, despite repeats" (seed: u16) {
   wheel = match_a_wheel(seed)
-  expect Set.of(wheel.turns()).size == wheel.spokes
+  expect wheel.turns().sorted() == List.filled_by(wheel.spokes, turn => turn)
 }
