@@ -76,20 +76,23 @@ pub fn Findings.new(sites: PointSet) -> Findings {
   Findings { site_of: sites.member_of, leaders: List.filled(sites.points.size, Map<Size, Size>()) }
 }
 
-// The finding that already has most of these pairs, if there is one.
+// The finding that already has one of these pairs at over half of their sites, if there is one.
 pub fn Findings.holder_of(self, reference: Size, is_mirrored: Bool, pairs: [Pair]) -> Size? {
   proved require @has_sites_of(pairs)
 
   claim if result is some(id) { id < @all.size }
 
-  distinct = one_per_site(pairs, @site_of)
-  var holders = List<Size>()
-  for pair in distinct {
-    if @by_link.get(@link(reference, is_mirrored, pair)) is some(ids) { holders.extend(ids) }
+  var holders_by_site = Map<Size, List<Size>>()
+  for pair in pairs {
+    link = @link(reference, is_mirrored, pair)
+    edit holders = holders_by_site.get_or_insert(link.site, [])
+    if @by_link.get(link) is some(ids) {
+      for id in ids { holders.push_unique(id) }
+    }
   }
 
-  (id, count) = try most_common(holders)
-  if 2 * count > distinct.size { id } else { none }
+  (id, count) = try most_common(holders_by_site.values().flatten())
+  if 2 * count > holders_by_site.size { id } else { none }
 }
 
 // Whether it would take too long to look at every other placement on this finding's points.
@@ -110,9 +113,10 @@ pub fn Findings.sites_to_beat(self, reference: Size, pairs: [Pair]) -> Size? {
   if 2 * count >= distinct.size and @needs_shortcuts(id) { @all[id].site_count } else { none }
 }
 
-// Of two versions of one finding, only the better is kept.
-pub fn Findings.add(edit self, finding: Finding) {
-  proved require @has_sites_of(finding.placement.pairs)
+// Of two versions of one finding, only the better is kept. The other version may have
+// `stand_ins` in place of this one's pairs.
+pub fn Findings.add(edit self, finding: Finding, stand_ins: [Pair] = []) {
+  proved require @has_sites_of(finding.placement.pairs), @has_sites_of(stand_ins)
 
   claim @observed_count() == (old self).observed_count()
   claim every id, kept in @all {
@@ -121,7 +125,7 @@ pub fn Findings.add(edit self, finding: Finding) {
 
   Finding { reference, placement, .. } = finding
   is_mirrored = placement.transform.is_mirrored
-  id = @holder_of(reference, is_mirrored, placement.pairs) else @all.size
+  id = @holder_of(reference, is_mirrored, placement.pairs + stand_ins) else @all.size
   if id == @all.size {
     @all.push(finding)
     @confirmations.push(0)

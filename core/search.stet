@@ -129,9 +129,11 @@ fn Search.explore(
   is_doubtful = not (significance >= @options.min_significance)
   if is_doubtful and not could_be_a_warning(significance, @options) { return false }
 
-  site_count = support.one_per_site(placement.pairs, @sites.member_of).size
+  distinct = support.one_per_site(placement.pairs, @sites.member_of)
+  site_count = distinct.size
   if not @is_outdone(reference, placement, site_count, findings) {
-    findings.add(Finding { reference, placement, site_count, significance, is_doubtful })
+    stand_ins = support.stand_ins(scene, distinct, placement.transform.scale())
+    findings.add(Finding { reference, placement, site_count, significance, is_doubtful }, stand_ins)
   }
 
   true

@@ -28,6 +28,23 @@ pub fn one_per_site(pairs: [Pair], site_of: [Size]) -> List<Pair> {
   firsts
 }
 
+// The pairs that could stand in for these, since their reference points coincide at this scale.
+pub fn stand_ins(scene: Scene, pairs: [Pair], scale: F64) -> List<Pair> {
+  proved require scene.has_pairs(pairs)
+
+  claim scene.has_pairs(result)
+
+  radius = coincidence_radius(scene.tolerance) / scale
+  var others = List<Pair>()
+  for pair in pairs {
+    for reference in scene.reference.within(scene.reference.points[pair.reference], radius) {
+      if reference != pair.reference { others.push(Pair { ..pair, reference }) }
+    }
+  }
+
+  others
+}
+
 // Looks for `min_pairs` pairs of which no two coincide, taking each that's clear of those before.
 pub fn has_support(scene: Scene, placement: Placement, min_pairs: Size) -> Bool {
   proved require rules.is_within_tolerance(
