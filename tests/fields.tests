@@ -99,3 +99,11 @@ test "more neighbors find a pattern that has many other points between its own" 
     only(find(corners, picture.points, Options { tolerance: picture.tolerance, neighbors: 74 }))
   expect ids(found.placement.pairs) == picture.true_pairs()
 }
+
+test "two views of the sky match where they overlap by a twentieth" {
+  var rng = random.new(1)
+  stars = scatter(edit rng, 600, 2400.0)
+  (west, east) = (stars.filter(star => star.x < 1230.0), stars.filter(star => star.x > 1170.0))
+  found = only(find(west, east, Options { tolerance: 0.5 }))
+  expect found.placement.pairs.size == west.count(star => east.has(star))
+}
