@@ -3,7 +3,7 @@
 import math { tau }
 import pointmatch { Index, Options, Pair, Point, Transform }
 import random { Rng }
-import ./samples { at, find, ids, jitter, moved, only, scatter }
+import ./samples { at, find, ids, jitter, moved, only, part, scatter }
 
 // What a camera saw. `sources` has the reference point that each one came from, unless it's
 // clutter.
@@ -106,4 +106,20 @@ test "two views of the sky match where they overlap by a twentieth" {
   (west, east) = (stars.filter(star => star.x < 1230.0), stars.filter(star => star.x > 1170.0))
   found = only(find(west, east, Options { tolerance: 0.5 }))
   expect found.placement.pairs.size == west.count(star => east.has(star))
+}
+
+test "a shared patch is found whatever each set has around it" (seed: u16) {
+  var rng = random.new(seed)
+  patch = part(edit rng, rng.between(9, 12))
+  reference = patch + surroundings(edit rng)
+  picture = photograph(edit rng, reference, all_ids(patch.size), surroundings(edit rng))
+  matches = find(reference, picture.points, Options { tolerance: picture.tolerance })
+  expect not matches.is_empty()
+  expect picture.true_pairs().all(pair => ids(matches[0].placement.pairs).has(pair))
+}
+
+// Up to 200 points that leave room for a part at the origin.
+fn surroundings(edit rng: Rng) -> List<Point> {
+  points = scatter(edit rng, rng.below(200), 3000.0).map(point => point - 1500.0)
+  points.filter(point => point.length() > 450.0)
 }
