@@ -37,7 +37,8 @@
   Different references never compete.
 - An alternative needs a significance of only 0, or 3 under `min_significance` if that's lower.
 - Ties in the number of pairs go to the higher significance, then the unmirrored, then the smaller turn.
-- A placement is abandoned once both sets have over eight points for each pair in the area searched.
+- A placement is abandoned once both sets have over eight points for each pair in the area searched,
+  unless it already has four pairs and a significance of 3.
 - The tolerance has to be from 1e-60 to 1e60, so it can't be 0.
 - Two references may have the same name.
 - The same input always gives the same answer.

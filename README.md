@@ -30,7 +30,7 @@ example, which `stet build demo/main.stet -o tmp/demo` builds.
 
 ## What you get
 `find` returns a `Match` for each appearance of each reference, with the most pairs first. Either set
-may be the larger. If nothing matches, the list is empty.
+may be the larger, and they need only overlap. If nothing matches, the list is empty.
 
 | A match's | Is |
 |-|-|

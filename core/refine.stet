@@ -8,7 +8,8 @@ import ./placement { Pair, Placement, Scene }
 import ./rules
 import ./transform { Circle, Point, Transform, centroid, distance }
 
-// A guess is abandoned once both sets have this many points in the circle for each pair.
+// A guess is abandoned once both sets have this many points in the circle for each pair, unless
+// it already rules out luck. The sets may share only a corner.
 const max_points_per_pair = 8
 
 // About 400 take a circle from the finest tolerance to one that holds any points that are accepted.
@@ -40,6 +41,7 @@ pub fn refine(
   scene: Scene,
   seed: [Pair],
   is_mirrored: Bool,
+  rules_out_luck: fn(Placement) -> Bool,
   should_stop: fn(Placement) -> Bool,
 ) -> Placement? {
   proved require scene.has_pairs(seed)
@@ -58,7 +60,8 @@ pub fn refine(
       return best
     }
 
-    if is_hopeless(scene, best, circle, probes.size) or should_stop(best) { return none }
+    if is_hopeless(scene, best, circle, probes.size) and not rules_out_luck(best) { return none }
+    if should_stop(best) { return none }
   }
 
   best

@@ -19,7 +19,7 @@ fn refined_from(start: Size, should_stop: fn(Placement) -> Bool) -> Placement? {
     },
   ]
 
-  refine(Scene { reference, observed, tolerance: 1.0 }, seed, false, should_stop)
+  refine(Scene { reference, observed, tolerance: 1.0 }, seed, false, _ => false, should_stop)
 }
 
 test "one short, noisy base grows to pair every point" {

@@ -5,7 +5,7 @@ import ./findings { Finding, Findings }
 import ./luck
 import ./matches { could_be_a_warning, is_contender }
 import ./options { Options }
-import ./placement { Pair, Placement, Scene }
+import ./placement { Pair, Placement, Scene, fewest_pairs }
 import ./point_set { PointSet }
 import ./refine { is_settled, prospect, refine }
 import ./rules
@@ -20,6 +20,11 @@ const apex_noise = 2.0
 
 // A placement that's this small is cheap to refine again, and may come out better than before.
 const max_pairs_to_redo = 32
+
+// A placement that's this significant is grown to the end, however few points it pairs. This isn't
+// `min_significance`, since turning that off would then grow every wrong guess over both whole
+// sets.
+const significance_to_persist = 3.0
 
 // What one search works on. None of it changes as the search goes.
 pub data Search {
@@ -124,8 +129,7 @@ fn Search.explore(
   placement = refined else return is_old_news
   if not support.has_support(scene, placement, @options.min_pairs) { return false }
 
-  choices = Int(@point_count) * if @options.allow_mirror { 2 } else { 1 }
-  significance = luck.significance(scene, @sites, placement, choices)
+  significance = luck.significance(scene, @sites, placement, @choices())
   is_doubtful = not (significance >= @options.min_significance)
   if is_doubtful and not could_be_a_warning(significance, @options) { return false }
 
@@ -147,21 +151,39 @@ fn Search.grow(
   is_mirrored: Bool,
   findings: Findings,
 ) -> (Placement?, Bool) {
-  proved require findings.observed_count() == @observed.points.size
+  proved require @is_consistent(), findings.observed_count() == @observed.points.size
   proved require reference < @references.size, @scene(reference).has_pairs(seed)
 
   claim if result.0 is some(placement) { is_settled(@scene(reference), placement, is_mirrored) }
 
   scene = @scene(reference)
   var is_old_news = false
-  refined = refine(scene, seed, is_mirrored, grown => {
-    is_old_news = grown.pairs.size > max_pairs_to_redo
-      and (@is_outdone(reference, grown, prospect(scene, grown), findings)
-        or findings.holder_of(reference, is_mirrored, grown.pairs) is not none)
-    is_old_news
-  })
+  refined = refine(
+    scene,
+    seed,
+    is_mirrored,
+    grown => @rules_out_luck(scene, grown),
+    grown => {
+      is_old_news = grown.pairs.size > max_pairs_to_redo
+        and (@is_outdone(reference, grown, prospect(scene, grown), findings)
+          or findings.holder_of(reference, is_mirrored, grown.pairs) is not none)
+      is_old_news
+    },
+  )
 
   (refined, is_old_news)
+}
+
+fn Search.rules_out_luck(self, scene: Scene, placement: Placement) -> Bool {
+  proved require scene.has_pairs(placement.pairs), @sites.points.size == scene.observed.points.size
+
+  placement.pairs.size > fewest_pairs
+    and luck.significance(scene, @sites, placement, @choices()) >= significance_to_persist
+}
+
+// How many reference points a search could start from.
+fn Search.choices(self) -> Size {
+  Int(@point_count) * if @options.allow_mirror { 2 } else { 1 }
 }
 
 fn Search.scene(self, reference: Size) -> Scene {
