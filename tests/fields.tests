@@ -108,7 +108,11 @@ test "two views of the sky match where they overlap by a twentieth" {
   expect found.placement.pairs.size == west.count(star => east.has(star))
 }
 
-test "a shared patch is found whatever each set has around it" (seed: u16) {
+test "a shared patch is found whatever each set has around it" (seed: u16) { expect_patch(seed) }
+
+test "a real pair isn't traded for a distant one that fits by luck" { expect_patch(12_078) }
+
+fn expect_patch(seed: u16) {
   var rng = random.new(seed)
   patch = part(edit rng, rng.between(9, 12))
   reference = patch + surroundings(edit rng)
