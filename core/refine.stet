@@ -67,9 +67,15 @@ pub fn refine(
   best
 }
 
-// With no more pairs, a placement can still improve by trading a point for a closer one.
-fn is_better(a: Placement, b: Placement) -> Bool {
-  (-a.pairs.size, a.rms_error()) < (-b.pairs.size, b.rms_error())
+// With no more pairs, a placement can still improve by giving its points closer partners. Trading a
+// whole pair for another doesn't count, since a fit can bend to reach a distant speck.
+fn is_better(next: Placement, best: Placement) -> Bool {
+  if next.pairs.size != best.pairs.size { return next.pairs.size > best.pairs.size }
+  if next.rms_error() >= best.rms_error() { return false }
+
+  references = Set.of(best.pairs.map(pair => pair.reference))
+  observed = Set.of(best.pairs.map(pair => pair.observed))
+  next.pairs.all(pair => references.has(pair.reference) or observed.has(pair.observed))
 }
 
 // The most pairs that a placement is at all likely to grow to, judging by a sample of the points.
