@@ -64,6 +64,8 @@ least squares, and kept if enough distinct points support them and luck doesn't 
   two or three extra points for each shared one in the same area, raise that set's `neighbors`.
 - **Merge repeated measurements in a reference.** Exact copies and a few near ones do no harm, but
   eight near copies of every point hide the pattern. An observed set may have any number.
+- **A distant speck can be paired,** if the fit can bend to reach it within the tolerance. Very
+  rarely, it takes the place of a real pair.
 - **Shared structure is a real match.** Two different parts with holes on the same pitch, or along
   two parallel rails, match in part. Raise `min_pairs`, or check the scale if you know it.
 - **The check for luck drops real copies of a very small pattern in a large picture,** since each
