@@ -1,0 +1,43 @@
+// Checks that a search takes time in proportion to its input, and not to its square.
+
+import pointmatch { Index, Options, Point }
+import random { Rng }
+
+data TooSlow { search: Text, factor: Int }
+data NotFound { search: Text }
+
+fn main() {
+  var rng = random.new(1)
+  markers = scatter(edit rng, 10)
+  check_growth("one far marker", markers, [Point { x: 9000.0, y: 9000.0 }])
+}
+
+// Sixteen times the points should take about 16 times as long, where a square would take 256.
+fn check_growth(search: Str, markers: [Point], others: [Point]) {
+  var index = Index()
+  _ = index.add(search, markers + others)
+  var small = 0
+  for _ in 0..16 { small += micros_to_find(search, index, markers, 1000) }
+  large = micros_to_find(search, index, markers, 16_000)
+  factor = 16 * large / small
+  Console.print("{search}: {large / 1000} ms, which is {factor} times as long")
+  if factor > 64 { fail TooSlow { search, factor } }
+}
+
+fn micros_to_find(search: Str, index: Index, markers: [Point], clutter: Size) -> Int {
+  var rng = random.new(2)
+  picture = markers + scatter(edit rng, clutter)
+  start = Clock.monotonic()
+  matches = index.find(picture, Options { tolerance: 1.0 })
+  if not matches.any(found => found.placement.pairs.size >= markers.size) {
+    fail NotFound { search }
+  }
+
+  (Clock.monotonic() - start).micros()
+}
+
+// Points about 100 apart.
+fn scatter(edit rng: Rng, count: Size) -> List<Point> {
+  side = 100.0 * F64(count).sqrt()
+  List.filled_by(count, _ => Point { x: rng.float(), y: rng.float() } * side)
+}
