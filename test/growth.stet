@@ -9,7 +9,15 @@ data NotFound { search: Text }
 fn main() {
   var rng = random.new(1)
   markers = scatter(edit rng, 10)
+  check_growth("compact markers", markers, [])
   check_growth("one far marker", markers, [Point { x: 9000.0, y: 9000.0 }])
+  check_growth("a tight group", markers, scatter(edit rng, 4).map(point => point / 100.0))
+  for gap in [3000.0, 1e9] {
+    for count in [1, 10] {
+      others = scatter(edit rng, count).map(point => point + Point { x: gap, y: 0.0 })
+      check_growth("{count} more at {gap}", markers, others)
+    }
+  }
 }
 
 // Sixteen times the points should take about 16 times as long, where a square would take 256.
