@@ -7,6 +7,11 @@ import ./transform { Circle, Point, centroid, distance }
 // How many reference points are used to judge how crowded a place is.
 const density_sample = 8
 
+// With up to this many points for each pair, it's quick to look at them all. With more, the sites
+// within these shares of the placement's radius are tried first.
+const few_points_per_pair = 8
+const trial_radii = [0.001, 0.004, 0.016, 0.06, 0.25]
+
 // Errors below this share of the tolerance earn no more credit, since they may be only rounding.
 const finest_error = 0.01
 
@@ -19,21 +24,56 @@ type Layout { width: F64, is_ring: Bool = false }
 
 // Estimates how many placements this good a search of unrelated points would find, and returns
 // minus its logarithm to base 10. `choices` is how many reference points the search could start
-// from.
-pub fn significance(scene: Scene, sites: PointSet, placement: Placement, choices: Size) -> F64 {
+// from. An answer that's under `floor` may really be further under it.
+pub fn significance(
+  scene: Scene,
+  sites: PointSet,
+  placement: Placement,
+  choices: Size,
+  floor: F64,
+) -> F64 {
   require not placement.pairs.is_empty()
   proved require scene.has_pairs(placement.pairs), sites.points.size == scene.observed.points.size
 
-  paired = scene.observed_points(placement.pairs)
-  extent = Circle.around(paired)
-
   // The factor keeps the farthest pair inside, even if the tolerance is lost in rounding.
-  radius = extent.radius * (1.0 + 1e-12) + scene.tolerance
-  inverse = placement.transform.inverse()
-  by_site = scene.observed.within(extent.center, radius).group_by(id => sites.member_of[id])
-  references = scene.reference.within(inverse.apply(extent.center), radius * inverse.scale())
+  var extent = Circle.around(scene.observed_points(placement.pairs))
+  extent.radius = extent.radius * (1.0 + 1e-12) + scene.tolerance
 
-  layout = layout_of(paired, scene.tolerance)
+  most = few_points_per_pair * placement.pairs.size
+  observed = scene.observed.few_within(extent.center, extent.radius, most) else {
+    // Each site only makes luck likelier, so a few of them are enough to refuse most wrong guesses.
+    paired = placement.pairs.map(pair => pair.observed)
+    for share in trial_radii {
+      inner = scene.observed.within(extent.center, share * extent.radius)
+      sample = Set.of((inner + paired).map(id => sites.member_of[id])).keys()
+      at_best = significance_among(sample, extent, scene, sites, placement, choices)
+      if at_best < floor { return at_best }
+    }
+
+    scene.observed.within(extent.center, extent.radius)
+  }
+
+  significance_among(observed, extent, scene, sites, placement, choices)
+}
+
+// The significance if these were the only observed points in the placement's extent.
+fn significance_among(
+  observed: [Size],
+  extent: Circle,
+  scene: Scene,
+  sites: PointSet,
+  placement: Placement,
+  choices: Size,
+) -> F64 {
+  require not placement.pairs.is_empty()
+  proved require scene.has_pairs(placement.pairs), sites.points.size == scene.observed.points.size
+  proved require sites.has_ids(observed)
+
+  inverse = placement.transform.inverse()
+  by_site = observed.group_by(id => sites.member_of[id])
+  references = scene.reference.within(inverse.apply(extent.center), extent.radius * inverse.scale())
+
+  layout = layout_of(scene.observed_points(placement.pairs), scene.tolerance)
   error = max(placement.max_error(), finest_error * scene.tolerance) * inverse.scale()
   width = layout.width * inverse.scale()
   chances = by_site.map((site, sightings) => {

@@ -36,8 +36,8 @@ pub fn is_contender(site_count: Size, best_count: Size, options: Options) -> Boo
 
 // A rival of a match that only just rules out luck may itself fall short, so a warning needs far
 // less. It needs some, since a reference that's shrunk enough has a point near anything.
-pub fn could_be_a_warning(significance: F64, options: Options) -> Bool {
-  significance >= min(options.min_significance - 3.0, 0.0)
+pub fn min_warning_significance(options: Options) -> F64 {
+  min(options.min_significance - 3.0, 0.0)
 }
 
 // Returns the matches with the best first. A finding is a match unless it's doubtful, or better

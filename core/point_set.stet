@@ -60,6 +60,19 @@ pub fn PointSet.within(self, center: Point, radius: F64) -> List<Size> {
   ids_within(@tree, center, radius)
 }
 
+// Like `within`, but stops and returns none once there are more than `most`.
+pub fn PointSet.few_within(self, center: Point, radius: F64, most: Int) -> List<Size>? {
+  claim if result is some(ids) { @has_ids(ids) }
+
+  var ids = List<Size>(), limit = radius * radius
+  visit(@tree, center, edit limit, (neighbor, edit bound) => {
+    ids.push(neighbor.id)
+    if ids.size > most { bound = -1.0 }
+  })
+
+  if ids.size > most { none } else { ids }
+}
+
 // The nearest member within `radius` whose id passes the test.
 pub fn PointSet.nearest_where(
   self,

@@ -31,6 +31,8 @@ test "searches agree with a look at every point" (spots: List<Spot>, center: Spo
 
   close = members.filter(id => squared_gap(spots[id], center) <= n * n)
   expect set.within(center.point(), F64(n)).sorted() == close
+  expect set.few_within(center.point(), F64(n), close.size).map(ids => ids.sorted()) == close
+  expect set.few_within(center.point(), F64(n), close.size - 1) is none
 
   gaps = members.map(id => squared_gap(spots[id], center)).sorted()
   nearest = set.nearest(center.point(), n + 1)

@@ -53,14 +53,14 @@ pub fn refine(
   var best = try extend(scene, guess, scene.observed.within(circle.center, circle.radius))
   for _ in 0..max_doublings {
     circle.radius *= 2.0
-    probes = scene.observed.within(circle.center, circle.radius)
+    probes = probes_in(scene, best, circle)
     if extend(scene, best, probes) is some(next) and is_better(next, best) {
       best = next
     } else if holds_either_set(circle, scene, best.transform) {
       return best
     }
 
-    if is_hopeless(scene, best, circle, probes.size) and not rules_out_luck(best) { return none }
+    if is_hopeless(scene, best, circle) and not rules_out_luck(best) { return none }
     if should_stop(best) { return none }
   }
 
@@ -102,20 +102,55 @@ fn extend(scene: Scene, placement: Placement, probes: [Size]) -> Placement? {
   scene.settle(pair_loosely(scene, placement, probes), placement.transform.is_mirrored)
 }
 
-// A probe may reach farther than the tolerance, by as much as the placement's transform could be
-// off there, which grows with distance from its pairs.
+// The observed points in the circle that are worth pairing. If only they are many, the reference's
+// points pick them, or one far point in a reference would have each guess go through a whole
+// picture.
+fn probes_in(scene: Scene, placement: Placement, circle: Circle) -> List<Size> {
+  proved require is_anchored(scene, placement)
+
+  claim scene.observed.has_ids(result)
+
+  if few_observed(scene, placement, circle) is some(ids) { return ids }
+  references = few_references(scene, placement, circle)
+    else return scene.observed.within(circle.center, circle.radius)
+
+  reach = Reach(scene, placement)
+  var probes = List<Size>()
+  for id in references {
+    expected = placement.transform.apply(scene.reference.points[id])
+    probes.extend(scene.observed.within(expected, reach.at(expected)))
+  }
+
+  probes.sort()
+  probes.dedup()
+  probes
+}
+
 fn pair_loosely(scene: Scene, placement: Placement, probes: [Size]) -> List<Pair> {
   proved require is_anchored(scene, placement), scene.observed.has_ids(probes)
 
   claim rules.is_one_to_one(result) and scene.has_pairs(result) and result.size <= probes.size
 
+  reach = Reach(scene, placement)
+  scene.pair_up(probes, placement.transform, point => reach.at(point))
+}
+
+// A probe may reach farther than the tolerance, by as much as the placement's transform could be
+// off there, which grows with distance from its pairs.
+type Reach { tolerance: F64, pair_count: Size, center: Point, spread: F64 }
+
+fn Reach.new(scene: Scene, placement: Placement) -> Reach {
+  proved require is_anchored(scene, placement)
+
   anchors = scene.observed_points(placement.pairs)
   center = centroid(anchors)
   spread = anchors.sum(anchor => (anchor - center).length_squared())
-  scene.pair_up(probes, placement.transform, point => {
-    leverage = 1.0 / F64(anchors.size) + (point - center).length_squared() / spread
-    scene.tolerance * (1.0 + leverage.sqrt())
-  })
+  Reach { tolerance: scene.tolerance, pair_count: anchors.size, center, spread }
+}
+
+fn Reach.at(self, point: Point) -> F64 {
+  leverage = 1.0 / F64(@pair_count) + (point - @center).length_squared() / @spread
+  @tolerance * (1.0 + leverage.sqrt())
 }
 
 // Where an observed point has to be, to have a partner.
@@ -132,10 +167,19 @@ fn holds(outer: Circle, inner: Circle) -> Bool {
   distance(outer.center, inner.center) + inner.radius <= outer.radius
 }
 
-fn is_hopeless(scene: Scene, placement: Placement, circle: Circle, observed_count: Size) -> Bool {
-  most = max_points_per_pair * placement.pairs.size
-  if observed_count <= most { return false }
+fn is_hopeless(scene: Scene, placement: Placement, circle: Circle) -> Bool {
+  few_references(scene, placement, circle) is none
+    and few_observed(scene, placement, circle) is none
+}
 
+// These return a set's points in the circle, or none if it has too many for the placement's pairs.
+fn few_observed(scene: Scene, placement: Placement, circle: Circle) -> List<Size>? {
+  most = max_points_per_pair * placement.pairs.size
+  scene.observed.few_within(circle.center, circle.radius, most)
+}
+
+fn few_references(scene: Scene, placement: Placement, circle: Circle) -> List<Size>? {
+  most = max_points_per_pair * placement.pairs.size
   inverse = placement.transform.inverse()
-  scene.reference.within(inverse.apply(circle.center), circle.radius * inverse.scale()).size > most
+  scene.reference.few_within(inverse.apply(circle.center), circle.radius * inverse.scale(), most)
 }

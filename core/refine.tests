@@ -51,6 +51,6 @@ test "a guess is hopeless only once both sets have over eight points for each pa
   (reference, observed) = (PointSet(grid(reference_count, 1)), PointSet(grid(observed_count, 1)))
   scene = Scene { reference, observed, tolerance: 0.1 }
   everywhere = Circle { center: at(0.0, 0.0), radius: 1000.0 }
-  expect is_hopeless(scene, in_order(scene, 3), everywhere, observed_count)
+  expect is_hopeless(scene, in_order(scene, 3), everywhere)
     == (reference_count == 25 and observed_count == 25)
 }

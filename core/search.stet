@@ -3,7 +3,7 @@
 import random
 import ./findings { Finding, Findings }
 import ./luck
-import ./matches { could_be_a_warning, is_contender }
+import ./matches { is_contender, min_warning_significance }
 import ./options { Options }
 import ./placement { Pair, Placement, Scene, fewest_pairs }
 import ./point_set { PointSet }
@@ -129,10 +129,11 @@ fn Search.explore(
   placement = refined else return is_old_news
   if not support.has_support(scene, placement, @options.min_pairs) { return false }
 
-  significance = luck.significance(scene, @sites, placement, @choices())
-  is_doubtful = not (significance >= @options.min_significance)
-  if is_doubtful and not could_be_a_warning(significance, @options) { return false }
+  floor = min_warning_significance(@options)
+  significance = luck.significance(scene, @sites, placement, @choices(), floor)
+  if not (significance >= floor) { return false }
 
+  is_doubtful = not (significance >= @options.min_significance)
   distinct = support.one_per_site(placement.pairs, @sites.member_of)
   site_count = distinct.size
   if not @is_outdone(reference, placement, site_count, findings) {
@@ -178,7 +179,8 @@ fn Search.rules_out_luck(self, scene: Scene, placement: Placement) -> Bool {
   proved require scene.has_pairs(placement.pairs), @sites.points.size == scene.observed.points.size
 
   placement.pairs.size > fewest_pairs
-    and luck.significance(scene, @sites, placement, @choices()) >= significance_to_persist
+    and luck.significance(scene, @sites, placement, @choices(), significance_to_persist)
+      >= significance_to_persist
 }
 
 // How many reference points a search could start from.
