@@ -34,6 +34,16 @@ test "unrelated sets don't match, though four of their points often fit" {
   expect lucky >= 3
 }
 
+test "unrelated parts with tight groups of seven holes don't match" {
+  var rng = random.new(each(0..20))
+  expect find(tight_groups(edit rng), tight_groups(edit rng), Options { tolerance: 1.0 }).is_empty()
+}
+
+fn tight_groups(edit rng: Rng) -> List<Point> {
+  scatter(edit rng, 2, 4000.0)
+    .flat_map(corner => scatter(edit rng, 7, 60.0).map(point => corner + point))
+}
+
 test "a few roughly measured holes are enough in a small index" {
   var rng = random.new(each(0..10))
   holes = each(grid(2, 2), grid(5, 1))
