@@ -16,11 +16,4 @@ fn main() {
 
   ring = Field { layout: :ring, count: 20, side: 300.0 }
   check_luck(ring, ring, 5000)
-
-  // Rows and rings of every width, from about the tolerance up toward an area.
-  for blur in [4.0, 8.0, 20.0, 60.0] {
-    for field in [Field { ..row, blur }, Field { ..ring, blur }] {
-      check_luck(field, field, 1000, may_be_wary: true)
-    }
-  }
 }

@@ -1,0 +1,18 @@
+// Checks the odds of luck on layouts that lie between those of luck.stet.
+
+import ./unrelated { Field, check_luck }
+
+fn main() {
+  // Rows and rings of every width, from about the tolerance up toward an area.
+  for blur in [4.0, 8.0, 20.0, 60.0] {
+    check(Field { layout: :row, count: 20, side: 2000.0, blur })
+    check(Field { layout: :ring, count: 20, side: 300.0, blur })
+  }
+
+  // Tight groups of every size.
+  for sightings in 2..=9 {
+    check(Field { count: 20 / sightings, side: 4000.0, sightings, blur: 60.0 })
+  }
+}
+
+fn check(field: Field) { check_luck(field, field, 1000, may_be_wary: true) }
