@@ -2,10 +2,15 @@
 
 import ./placement { Placement, Scene }
 import ./point_set { PointSet }
+import ./support { coincidence_radius }
 import ./transform { Circle, Point, centroid, distance }
 
 // How many reference points are used to judge how crowded a place is.
 const density_sample = 8
+
+// A sample is taken to reach at most this many times as far as its nearest few would in a row. That
+// was set by searching unrelated sets of small, tight groups.
+const max_thinning = 4.0
 
 // With up to this many points for each pair, it's quick to look at them all. With more, the sites
 // within these shares of the placement's radius are tried first.
@@ -44,8 +49,9 @@ pub fn significance(
     // Each site only makes luck likelier, so a few of them are enough to refuse most wrong guesses.
     paired = placement.pairs.map(pair => pair.observed)
     for share in trial_radii {
-      inner = scene.observed.within(extent.center, share * extent.radius)
-      sample = Set.of((inner + paired).map(id => sites.member_of[id])).keys()
+      var ids = scene.observed.within(extent.center, share * extent.radius)
+      ids.extend(paired)
+      sample = Set.of(ids.map(id => sites.member_of[id])).keys()
       at_best = significance_among(sample, extent, scene, sites, placement, choices)
       if at_best < floor { return at_best }
     }
@@ -76,8 +82,9 @@ fn significance_among(
   layout = layout_of(scene.observed_points(placement.pairs), scene.tolerance)
   error = max(placement.max_error(), finest_error * scene.tolerance) * inverse.scale()
   width = layout.width * inverse.scale()
+  noise = coincidence_radius(scene.tolerance) * inverse.scale()
   chances = by_site.map((site, sightings) => {
-    crowd = Crowd.around(scene.reference, inverse.apply(sites.points[site]))
+    crowd = Crowd.around(scene.reference, inverse.apply(sites.points[site]), noise)
     spread = Circle.around(sightings.map(id => sites.points[id])).radius * inverse.scale()
 
     // Each sighting is another chance, until they fill the spot that they're spread over.
@@ -139,10 +146,21 @@ fn share_left(set: PointSet, used: Int) -> F64 { 1.0 - F64(used) / F64(set.membe
 // The reference points that are nearest to a place, and how far from it they reach.
 type Crowd { count: Size, radius: F64 }
 
-fn Crowd.around(set: PointSet, place: Point) -> Crowd {
+// If the nearest few are a tight group, this is the crowd that the group would be part of. Points
+// within `noise` of the place may be repeats of one point, so they make no group.
+fn Crowd.around(set: PointSet, place: Point, noise: F64) -> Crowd {
   nearest = set.nearest(place, density_sample)
   farthest = nearest.last() else panic("a set that has pairs has members")
-  Crowd { count: nearest.size, radius: farthest.distance_squared.sqrt() }
+  var radius = farthest.distance_squared.sqrt()
+  for at, neighbor in nearest {
+    gap = neighbor.distance_squared.sqrt()
+    if at < 2 or gap <= noise { continue }
+
+    as_a_row = gap * F64(nearest.size - 1) / F64(at)
+    radius = min(radius, max_thinning * as_a_row)
+  }
+
+  Crowd { count: nearest.size, radius }
 }
 
 // The chance that a point in the crowd has one of them within `error` by luck, if they all keep to
