@@ -84,6 +84,10 @@ pub fn Findings.holder_of(self, reference: Size, is_mirrored: Bool, pairs: [Pair
 
   var holders_by_site = Map<Size, List<Size>>()
   for pair in pairs {
+    invariant every _, holders in holders_by_site {
+      every id in holders { id < @all.size }
+    }
+
     link = @link(reference, is_mirrored, pair)
     edit holders = holders_by_site.get_or_insert(link.site, [])
     if @by_link.get(link) is some(ids) {

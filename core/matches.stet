@@ -68,7 +68,7 @@ pub fn gather(
   // For a reference and a site, the position of the first match that uses them.
   var owners = Map<(Size, Size), Size>(), matches = List<Match>(), site_counts = List<Size>()
   for at, finding in findings {
-    invariant rules.has_fullest_first(matches)
+    invariant rules.has_fullest_first(matches) and site_counts.size == matches.size
     invariant every found in matches {
       every later in findings[at..] { found.has_at_least(later.placement.pairs.size) }
     }
