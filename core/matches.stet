@@ -70,6 +70,10 @@ pub fn gather(
   for at, finding in findings {
     invariant rules.has_fullest_first(matches) and site_counts.size == matches.size
     invariant every found in matches {
+      rules.is_sound_match(found, references, sites.points, options)
+    }
+
+    invariant every found in matches {
       every later in findings[at..] { found.has_at_least(later.placement.pairs.size) }
     }
 

@@ -125,25 +125,41 @@ pub fn Scene.settle(self, take pairs: List<Pair>, is_mirrored: Bool) -> Placemen
   }
 
   while pairs.size >= fewest_pairs {
+    invariant if rules.is_one_to_one(old pairs) { rules.is_one_to_one(pairs) }
     decreases pairs.size
 
     placement = try @fit_to(pairs, is_mirrored)
     if placement.pairs.all(pair => pair.error <= @tolerance) { return placement }
-
-    // A wrong pair pulls right ones out of tolerance too, so only those near the worst go.
-    cutoff = 0.8 * placement.max_error()
-    pairs = placement.pairs.filter(pair => pair.error <= @tolerance or pair.error < cutoff)
-
-    prove any pair in placement.pairs { not (pair.error <= @tolerance or pair.error < cutoff) }
-    prove pairs.size < placement.pairs.size
+    pairs = placement.without_worst(@tolerance)
   }
 
   none
 }
 
+// A wrong pair pulls right ones out of tolerance too, so only those near the worst go.
+fn Placement.without_worst(self, tolerance: F64) -> List<Pair> {
+  proved require any pair in @pairs { not (pair.error <= tolerance) }
+  proved require every pair in @pairs { not (pair.error < 0.0) }
+
+  claim result.size < @pairs.size
+  claim every pair in result {
+    any kept in @pairs { identical(pair, kept) }
+  }
+
+  claim if rules.is_one_to_one(@pairs) { rules.is_one_to_one(result) }
+
+  cutoff = 0.8 * @max_error()
+  prove any pair in @pairs { not (pair.error <= tolerance or pair.error < cutoff) }
+  @pairs.filter(pair => pair.error <= tolerance or pair.error < cutoff)
+}
+
 // Fits a transform to all the pairs, and measures their errors under it.
 pub fn Scene.fit_to(self, pairs: [Pair], is_mirrored: Bool) -> Placement? {
   proved require @has_pairs(pairs)
+
+  claim if result is some(placement) and rules.is_one_to_one(pairs) {
+    rules.is_one_to_one(placement.pairs)
+  }
 
   sources = pairs.map(pair => @reference.points[pair.reference])
   targets = @observed_points(pairs)

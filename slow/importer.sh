@@ -1,7 +1,7 @@
 #!/bin/sh
 # Adds the package to a new project, and runs and proves the README's example there. An importer
 # doesn't get proofs/found, so a proof that needs the longer search can fail only for them.
-# It takes a few minutes. Run it from the project's top: slow/importer.sh
+# It takes about a minute. Run it from the project's top: slow/importer.sh
 set -e
 package=$PWD
 work=$(mktemp -d)
