@@ -13,7 +13,7 @@ import ./transform { Circle, Point, Transform, centroid, distance }
 const max_points_per_pair = 8
 
 // About 400 take a circle from the finest tolerance to one that holds any points that are accepted.
-const max_doublings = 1000
+pub const max_doublings = 1000
 
 // The number of a sample's points that find a partner has a standard deviation of 4 at most, and
 // the margin is three times that.
@@ -35,36 +35,37 @@ pub spec fn is_settled(scene: Scene, placement: Placement, is_mirrored: Bool) ->
     and rules.is_within_tolerance(placement, reference, observed, scene.tolerance)
 }
 
-// Returns none if the guess leads nowhere, or if `should_stop` says so of what it has grown to.
-// Its claim is on `Search.grow`, since one here would have to hold for any closure.
-pub fn refine(
-  scene: Scene,
-  seed: [Pair],
-  is_mirrored: Bool,
-  rules_out_luck: fn(Placement) -> Bool,
-  should_stop: fn(Placement) -> Bool,
-) -> Placement? {
+// A guess on its way outward: its best placement so far, and the circle that's been searched.
+pub type Growth { pub readonly best: Placement, circle: Circle }
+
+// Returns none if the guess leads nowhere.
+pub fn start_growth(scene: Scene, seed: [Pair], is_mirrored: Bool) -> Growth? {
   proved require scene.has_pairs(seed)
+
+  claim if result is some(growth) { is_settled(scene, growth.best, is_mirrored) }
 
   // The first circle holds every triangle on the base.
   var circle = Circle.around(scene.observed_points(seed))
   circle.radius = 2.0 * (circle.radius + scene.tolerance)
   guess = try scene.fit_to(seed, is_mirrored)
-  var best = try extend(scene, guess, scene.observed.within(circle.center, circle.radius))
-  for _ in 0..max_doublings {
-    circle.radius *= 2.0
-    probes = probes_in(scene, best, circle)
-    if extend(scene, best, probes) is some(next) and is_better(next, best) {
-      best = next
-    } else if holds_either_set(circle, scene, best.transform) {
-      return best
-    }
+  best = try extend(scene, guess, scene.observed.within(circle.center, circle.radius))
+  Growth { best, circle }
+}
 
-    if is_hopeless(scene, best, circle) and not rules_out_luck(best) { return none }
-    if should_stop(best) { return none }
+// Doubles the circle, and pairs its points afresh. Returns false once there's no more to gain.
+pub fn Growth.widen(edit self, scene: Scene) -> Bool {
+  proved require is_settled(scene, @best, @best.transform.is_mirrored)
+
+  claim is_settled(scene, @best, old @best.transform.is_mirrored)
+
+  @circle.radius *= 2.0
+  probes = probes_in(scene, @best, @circle)
+  if extend(scene, @best, probes) is some(next) and is_better(next, @best) {
+    @best = next
+    return true
   }
 
-  best
+  not holds_either_set(@circle, scene, @best.transform)
 }
 
 // With no more pairs, a placement can still improve by giving its points closer partners. Trading a
@@ -167,9 +168,8 @@ fn holds(outer: Circle, inner: Circle) -> Bool {
   distance(outer.center, inner.center) + inner.radius <= outer.radius
 }
 
-fn is_hopeless(scene: Scene, placement: Placement, circle: Circle) -> Bool {
-  few_references(scene, placement, circle) is none
-    and few_observed(scene, placement, circle) is none
+pub fn Growth.is_hopeless(self, scene: Scene) -> Bool {
+  few_references(scene, @best, @circle) is none and few_observed(scene, @best, @circle) is none
 }
 
 // These return a set's points in the circle, or none if it has too many for the placement's pairs.

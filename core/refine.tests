@@ -6,7 +6,7 @@ const truth = Transform(3.0, 2.0, at(-50.0, 70.0))
 
 // Refines a noisy copy of 400 points from the guess that observed point 0 and its fifth neighbor
 // are reference point `start` and its fifth neighbor.
-fn refined_from(start: Size, should_stop: fn(Placement) -> Bool) -> Placement? {
+fn refined_from(start: Size) -> Placement? {
   var rng = random.new(4)
   reference = PointSet(scatter(edit rng, 400, 1000.0))
   observed = PointSet(jitter(edit rng, reference.points.map(point => truth.apply(point)), 0.8))
@@ -19,21 +19,23 @@ fn refined_from(start: Size, should_stop: fn(Placement) -> Bool) -> Placement? {
     },
   ]
 
-  refine(Scene { reference, observed, tolerance: 1.0 }, seed, false, _ => false, should_stop)
+  scene = Scene { reference, observed, tolerance: 1.0 }
+  var growth = try start_growth(scene, seed, false)
+  while growth.widen(scene) {
+    if growth.is_hopeless(scene) { return none }
+  }
+
+  growth.best
 }
 
 test "one short, noisy base grows to pair every point" {
-  placement = refined_from(0, _ => false) else panic("it was abandoned")
+  placement = refined_from(0) else panic("it was abandoned")
   expect placement.pairs.size == 400
   expect placement.pairs.all(pair => pair.reference == pair.observed)
   expect distance(placement.transform.x_axis, truth.x_axis) < 2e-4
 }
 
-test "a wrong guess is abandoned" { expect refined_from(each(1..10), _ => false) is none }
-
-test "a guess is dropped once it's recognized" {
-  expect refined_from(0, placement => placement.pairs.size > 30) is none
-}
+test "a wrong guess is abandoned" { expect refined_from(each(1..10)) is none }
 
 test "the prospect of a shifted grid is a little over its overlap" {
   shift = each(0, 3, 10, 20)
@@ -51,6 +53,6 @@ test "a guess is hopeless only once both sets have over eight points for each pa
   (reference, observed) = (PointSet(grid(reference_count, 1)), PointSet(grid(observed_count, 1)))
   scene = Scene { reference, observed, tolerance: 0.1 }
   everywhere = Circle { center: at(0.0, 0.0), radius: 1000.0 }
-  expect is_hopeless(scene, in_order(scene, 3), everywhere)
+  expect Growth { best: in_order(scene, 3), circle: everywhere }.is_hopeless(scene)
     == (reference_count == 25 and observed_count == 25)
 }

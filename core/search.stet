@@ -7,7 +7,7 @@ import ./matches { is_contender, min_warning_significance }
 import ./options { Options }
 import ./placement { Pair, Placement, Scene, fewest_pairs }
 import ./point_set { PointSet }
-import ./refine { is_settled, prospect, refine }
+import ./refine { is_settled, max_doublings, prospect, start_growth }
 import ./rules
 import ./shape_table { Candidate, ShapeTable }
 import ./support
@@ -158,21 +158,22 @@ fn Search.grow(
   claim if result.0 is some(placement) { is_settled(@scene(reference), placement, is_mirrored) }
 
   scene = @scene(reference)
-  var is_old_news = false
-  refined = refine(
-    scene,
-    seed,
-    is_mirrored,
-    grown => @rules_out_luck(scene, grown),
-    grown => {
-      is_old_news = grown.pairs.size > max_pairs_to_redo
-        and (@is_outdone(reference, grown, prospect(scene, grown), findings)
-          or findings.holder_of(reference, is_mirrored, grown.pairs) is not none)
-      is_old_news
-    },
-  )
+  var growth = start_growth(scene, seed, is_mirrored) else return (none, false)
+  for _ in 0..max_doublings {
+    invariant is_settled(scene, growth.best, is_mirrored)
 
-  (refined, is_old_news)
+    if not growth.widen(scene) { break }
+
+    grown = growth.best
+    if growth.is_hopeless(scene) and not @rules_out_luck(scene, grown) { return (none, false) }
+
+    is_old_news = grown.pairs.size > max_pairs_to_redo
+      and (@is_outdone(reference, grown, prospect(scene, grown), findings)
+        or findings.holder_of(reference, is_mirrored, grown.pairs) is not none)
+    if is_old_news { return (none, true) }
+  }
+
+  (growth.best, false)
 }
 
 fn Search.rules_out_luck(self, scene: Scene, placement: Placement) -> Bool {
