@@ -62,8 +62,9 @@ least squares, and kept if enough distinct points support them and luck doesn't 
 
 - **A pattern's points have to be among each other's nearest neighbors.** If one set has more than
   two or three extra points for each shared one in the same area, raise that set's `neighbors`.
-- **Merge repeated measurements in a reference.** Exact copies and a few near ones do no harm, but
-  eight near copies of every point hide the pattern. An observed set may have any number.
+- **Merge repeated measurements in a reference.** Exact copies do no harm, but near ones make it look
+  crowded, so that a match can pass for luck. Two of every point can hide a part of four holes, four
+  usually do, and eight hide a part of six. An observed set may have any number.
 - **A distant speck can be paired,** if the fit can bend to reach it within the tolerance. Very
   rarely, it takes the place of a real pair.
 - **Shared structure is a real match.** Two different parts with holes on the same pitch, or along
@@ -72,21 +73,23 @@ least squares, and kept if enough distinct points support them and luck doesn't 
   copy is judged alone. Four holes on a circle, as a rectangle's are, count for least. With a
   rectangle of 30 by 18, noise of 0.02 and a tolerance of 0.1, it finds all of 25 copies but only
   about 120 of 400. A fifth hole, or a `min_significance` of 1, finds all 400.
-- **Significance is an estimate.** At the default of 3, up to three searches of unrelated points in
-  1,000 match, and not just one. At 4, every layout that was tried gave under one in 1,000.
+- **Significance is an estimate.** At the default of 3, about one search of unrelated points in 1,000
+  matches, but some layouts fool it more often. A row among other points does even at 4.
 
   | Unrelated points | Searches in 1,000 that match |
   |-|-|
-  | 20 against 20, in clusters, a row or a ring | Under 1 |
-  | 20 against 20, scattered | 1 to 2 |
+  | 20 against 20, scattered, or in a row or a ring of any width | Up to 1 |
+  | 20 against 20, in tight groups, or each seen ten times | Up to 2 |
   | 40 against a catalog of 10,000 | 1 to 2 |
-  | 300 against a part of 10 | 3 |
+  | 300 against a part of 10 | About 1 |
+  | 20 against 20, on a shallow arc or a winding road | About 5 |
+  | 30 against 30, of which 20 are in a row | About 20 |
 - **Large searches take shortcuts,** around a placement of over 32 pairs or after 4,000 placements.
   A lesser match can then be hidden by a fuller placement of the same reference on half of its points,
   even one that isn't returned, as on a lattice. And a warning can be missed where the reference is
   crowded: about one in seven, with two extra points for each shared one.
-- **Points under about 1e-160 apart count as copies** in a search, so a reference that small is
-  accepted and never found.
+- **A scale over about 1e154 can't be fitted,** and points under about 1e-160 apart count as copies.
+  So a reference that small is accepted and never found.
 - **Large regular grids are slow,** since they fit in so many ways. So is a loose tolerance.
 
 | Reference | Observed | To index | To search |
@@ -152,9 +155,15 @@ The proofs don't say that anything is found. These are tested:
   compared, under noise, with a model that tries every transform. In each trial every match and all
   of the fullest one's warnings have to be found, and nothing may be made up. On larger sets the
   search can miss any match or alternative.
-- Unrelated sets seldom match. `test/luck.stet` and `slow/luck.stet` make thousands of searches of
-  each layout in the table above, and allow up to four times the rate that a significance of 1, 2 or 3
-  stands for. The second takes minutes, so `stet test --scripts` leaves it out.
+- Unrelated sets seldom match. `test/luck.stet`, `test/uneven_luck.stet` and `slow/luck.stet` make a
+  thousand searches or more of each layout in the table's first four rows, and allow up to four times
+  the rate that a significance of 1, 2 or 3 stands for. Its last two rows were only measured by hand.
+- The closer of two points is paired, repeats neither hide nor repeat a warning, and sets that share
+  only a small patch match.
+- A search for a few markers takes time in proportion to the picture, however they're spread.
 - `neighbors`, `patience` and `alternative_share` do what's described.
 - The k-d tree finds the nearest points, and pairs are listed in order.
 - `inverse`, `scale`, `angle`, `rms_error` and each warning's `symmetry` are right.
+
+`stet test --scripts` leaves out the two scripts in slow/. One counts false matches in large sets, and
+`slow/importer.sh` checks that a project that adds the package can run the example and be proved.

@@ -14,7 +14,7 @@ pub data Match {
   reference: Size,
   name: Text,
   placement: Placement,
-  // At n, about one search of unrelated points in 10^n would do as well. It can be three.
+  // At n, about one search of unrelated points in 10^n would do as well. See README.md.
   significance: F64,
   // Warnings that the reference fits about as well in other ways, best first. If there are any, the
   // points alone don't say which way is right.

@@ -14,7 +14,7 @@ pub data Options {
   allow_mirror: Bool = false,
   // The fewest pairs in a match. Pairs within twice the tolerance of each other count as one.
   min_pairs: PairCount = 4,
-  // At n, about one search of unrelated points in 10^n finds a match by luck. It can be three.
+  // At n, about one search of unrelated points in 10^n finds a match by luck. See README.md.
   min_significance: F64 = 3.0,
   // An alternative is reported if it has this share of its match's distinct pairs, from 0 to 1.
   alternative_share: F64 = 0.9,
