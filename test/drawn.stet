@@ -1,0 +1,24 @@
+// Points from a generator that's simple enough to repeat in any language, as bug reports do.
+
+import pointmatch { Point }
+
+// Whole coordinates under 1,000.
+pub fn draw(seed: Int, count: Size) -> List<Point> {
+  var state = seed
+  List.filled_by(count, _ => Point { x: step(edit state), y: step(edit state) })
+}
+
+fn step(edit state: Int) -> F64 {
+  state = state * 48_271 % 2_147_483_647
+  F64(state % 1000)
+}
+
+// Two unrelated sets of `count` points, each with its first `in_row` on one line.
+pub fn draw_with_rows(seed: Int, count: Size, in_row: Size) -> (List<Point>, List<Point>) {
+  var points = draw(seed, 2 * count)
+  for at, edit point in points {
+    if at % count < in_row { point.y = 500.0 }
+  }
+
+  (points[..count].list(), points[count..].list())
+}

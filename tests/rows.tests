@@ -1,0 +1,34 @@
+// Sets that have a row among other points.
+
+import pointmatch { Options, Point }
+import /test/drawn { draw, draw_with_rows }
+import ./samples { at, find, only }
+
+const usual = Options { tolerance: 1.0 }
+
+expect draw(1, 2) == [at(271.0, 794.0), at(886.0, 637.0)]
+
+fn seen(point: Point) -> Point { at(100.0 - 2.0 * point.y, 50.0 + 2.0 * point.x) }
+
+test "unrelated sets don't match along their rows" {
+  (seed, count, in_row) = each((704, 30, 20), (754, 60, 30))
+  (reference, observed) = draw_with_rows(seed, count, in_row)
+  expect find(reference, observed, usual).size == 0
+}
+
+test "a view of two thirds of a set with a row is paired in full" {
+  (count, in_row) = each((30, 20), (60, 30))
+  (reference, _) = draw_with_rows(each(1..=100), count, in_row)
+  var view = List<Point>()
+  for id, point in reference {
+    if id % 3 != 0 { view.push(seen(point)) }
+  }
+
+  different = Set.of(view.map(point => (point.x.bits(), point.y.bits())))
+  expect find(reference, view, usual)[0].placement.pairs.size == different.size
+}
+
+test "a view of just the row is found" {
+  (reference, _) = draw_with_rows(704, 30, 20)
+  expect only(find(reference, reference[..20].map(seen), usual)).placement.pairs.size == 19
+}
