@@ -3,17 +3,19 @@
 import math { tau }
 import pointmatch { Index, Options, Point }
 import random { Rng }
+import /core/transform { Circle }
 
-pub type Layout = even | clustered | row | ring
+pub type Layout = even | clustered | row | ring | arc
 
-// `side` is the size of the square, the row's length or the ring's radius. Each point is seen
-// `sightings` times, anywhere in a square of size `blur`.
+// `side` is the size of the square, the row's or arc's length or the ring's radius. Each point is
+// seen `sightings` times, anywhere in a square of size `blur`. `others` more lie all around those.
 pub data Field {
   layout: Layout = :even,
   count: Size,
   side: F64,
   sightings: Size = 1,
   blur: F64 = 0.0,
+  others: Size = 0,
 }
 
 pub data WrongRate { significance: Int, matched: Int, searches: Int }
@@ -40,7 +42,7 @@ pub fn check_luck(
     if matches.map(found => found.significance).max() is some(best) { significances.push(best) }
   }
 
-  Console.print("{observed.count} points against {reference.count}, {reference.layout}:")
+  Console.print("{observed} against {reference}:")
   for significance in 1..=3 {
     matched = significances.count(best => best >= F64(significance))
     Console.print("  {matched} of {searches} searches matched at significance {significance}")
@@ -55,6 +57,16 @@ pub fn check_luck(
 }
 
 fn Field.draw(self, edit rng: Rng) -> List<Point> {
+  points = @sight(edit rng)
+  if @others == 0 { return points }
+
+  Circle { center, radius } = Circle.around(points)
+  around = scatter(edit rng, @others, 2.0).map(point => center + (point - 1.0) * radius)
+  turn = direction(tau * rng.float())
+  (points + around).map(point => point.rotate(turn))
+}
+
+fn Field.sight(self, edit rng: Rng) -> List<Point> {
   points = @lay_out(edit rng).repeat(@sightings)
   if @blur == 0.0 { return points }
   points.map(point => point + Point { x: rng.float(), y: rng.float() } * @blur)
@@ -67,12 +79,12 @@ fn Field.lay_out(self, edit rng: Rng) -> List<Point> {
       scatter(edit rng, 10, 0.1 * @side).map(point => corner + point)
     })
     :row => List.filled_by(@count, _ => Point { x: @side * rng.float(), y: 0.0 })
-    :ring => List.filled_by(@count, _ => {
-      angle = tau * rng.float()
-      Point { x: angle.cos(), y: angle.sin() } * @side
-    })
+    :ring => List.filled_by(@count, _ => direction(tau * rng.float()) * @side)
+    :arc => List.filled_by(@count, _ => direction(0.2 * rng.float()) * (5.0 * @side))
   }
 }
+
+fn direction(angle: F64) -> Point { Point { x: angle.cos(), y: angle.sin() } }
 
 fn scatter(edit rng: Rng, count: Size, side: F64) -> List<Point> {
   List.filled_by(count, _ => Point { x: rng.float(), y: rng.float() } * side)

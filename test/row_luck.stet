@@ -1,0 +1,21 @@
+// Checks the odds of luck where each set has a row among other points.
+
+import ./unrelated { Field, check_luck }
+
+fn main() {
+  // Rows with any share of the points, and of any width.
+  row = Field { layout: :row, count: 16, side: 1000.0, others: 8 }
+  for count in [6, 11, 16, 20, 23] { check(Field { ..row, count, others: 24 - count }) }
+  for blur in [2.0, 4.0, 8.0] { check(Field { ..row, blur }) }
+
+  check(Field { ..row, layout: :arc })
+  check(Field { layout: :ring, count: 30, side: 200.0, others: 8 })
+
+  // A short row lies on a long one in a great many ways.
+  short = Field { ..row, count: 5, others: 3 }
+  long = Field { ..row, count: 50, others: 50 }
+  check_luck(short, long, 1000, may_be_wary: true)
+  check_luck(long, short, 1000, may_be_wary: true)
+}
+
+fn check(field: Field) { check_luck(field, field, 1000, may_be_wary: true) }
