@@ -3,7 +3,8 @@
 import ./placement { Placement, Scene }
 import ./point_set { PointSet }
 import ./support { coincidence_radius }
-import ./transform { Circle, Point, centroid, distance }
+import ./track { Track, find_track }
+import ./transform { Circle, Point, Transform, centroid, distance }
 
 // How many reference points are used to judge how crowded a place is.
 const density_sample = 8
@@ -44,85 +45,146 @@ pub fn significance(
   var extent = Circle.around(scene.observed_points(placement.pairs))
   extent.radius = extent.radius * (1.0 + 1e-12) + scene.tolerance
 
+  fit = Fit(scene, sites, placement, extent, choices)
+  paired = placement.pairs.map(pair => pair.observed)
   most = few_points_per_pair * placement.pairs.size
   observed = scene.observed.few_within(extent.center, extent.radius, most) else {
     // Each site only makes luck likelier, so a few of them are enough to refuse most wrong guesses.
-    paired = placement.pairs.map(pair => pair.observed)
     for share in trial_radii {
       var ids = scene.observed.within(extent.center, share * extent.radius)
       ids.extend(paired)
       sample = Set.of(ids.map(id => sites.member_of[id])).keys()
-      at_best = significance_among(sample, extent, scene, sites, placement, choices)
+      at_best = fit.significance_among(group_by_site(sample, paired, sites))
       if at_best < floor { return at_best }
     }
 
     scene.observed.within(extent.center, extent.radius)
   }
 
-  significance_among(observed, extent, scene, sites, placement, choices)
+  nearby = group_by_site(observed, paired, sites)
+  as_a_whole = fit.significance_among(nearby)
+  if as_a_whole < floor { return as_a_whole }
+
+  along_track = fit.significance_along_track(nearby) else return as_a_whole
+  min(as_a_whole, along_track)
 }
 
-// The significance if these were the only observed points in the placement's extent.
-fn significance_among(
-  observed: [Size],
-  extent: Circle,
+// Observed points that coincide, and how far they're spread.
+type Site { point: Point, sightings: Size, spread: F64, is_paired: Bool }
+
+fn group_by_site(observed: [Size], paired: [Size], sites: PointSet) -> List<Site> {
+  proved require sites.has_ids(observed), sites.has_ids(paired)
+
+  paired_sites = Set.of(paired.map(id => sites.member_of[id]))
+  by_site = observed.group_by(id => sites.member_of[id])
+  if paired_sites.size > by_site.size {
+    panic("the circle around the paired points holds them all")
+  }
+
+  by_site.map((site, sightings) => Site {
+    point: sites.points[site],
+    sightings: sightings.size,
+    spread: Circle.around(sightings.map(id => sites.points[id])).radius,
+    is_paired: paired_sites.has(site),
+  })
+}
+
+// What luck would have to explain about a placement. Points and lengths are as observed.
+type Fit {
+  scene: Scene,
+  transform: Transform,
+  error: F64,
+  layout: Layout,
+  // The reference's points in the placement's extent.
+  references: List<Point>,
+  site_count: Size,
+  choices: Size,
+}
+
+fn Fit.new(
   scene: Scene,
   sites: PointSet,
   placement: Placement,
+  extent: Circle,
   choices: Size,
-) -> F64 {
+) -> Fit {
   require not placement.pairs.is_empty()
-  proved require scene.has_pairs(placement.pairs), sites.points.size == scene.observed.points.size
-  proved require sites.has_ids(observed)
+  proved require scene.has_pairs(placement.pairs)
 
-  inverse = placement.transform.inverse()
-  by_site = observed.group_by(id => sites.member_of[id])
-  references = scene.reference.within(inverse.apply(extent.center), extent.radius * inverse.scale())
-
-  layout = layout_of(scene.observed_points(placement.pairs), scene.tolerance)
-  error = max(placement.max_error(), finest_error * scene.tolerance) * inverse.scale()
-  width = layout.width * inverse.scale()
-  noise = coincidence_radius(scene.tolerance) * inverse.scale()
-  chances = by_site.map((site, sightings) => {
-    crowd = Crowd.around(scene.reference, inverse.apply(sites.points[site]), noise)
-    spread = Circle.around(sightings.map(id => sites.points[id])).radius * inverse.scale()
-
-    // Each sighting is another chance, until they fill the spot that they're spread over.
-    min(
-      F64(sightings.size) * crowd.chance_of_partner(error, width),
-      crowd.chance_of_partner(error + spread, width),
-    )
-  })
-
-  // Two pairs need no luck, since they fix the transform: any first one, and a second near it. But
-  // one ring lies on another in only as many ways as there are first pairs.
-  first_pairs = F64(choices) * F64(sites.member_count())
-  second_pairs = F64(by_site.size) * F64(references.size) / 2.0
-  (free_pairs, transforms) = if layout.is_ring {
-    (1, first_pairs)
-  } else {
-    (2, first_pairs * second_pairs)
+  transform = placement.transform
+  inverse = transform.inverse()
+  ids = scene.reference.within(inverse.apply(extent.center), extent.radius * inverse.scale())
+  Fit {
+    scene,
+    transform,
+    error: max(placement.max_error(), finest_error * scene.tolerance),
+    layout: layout_of(scene.observed_points(placement.pairs), scene.tolerance),
+    references: ids.map(id => transform.apply(scene.reference.points[id])),
+    site_count: sites.member_count(),
+    choices,
   }
+}
+
+// The significance if these were the only sites in the placement's extent, and all kept to the
+// layout of its pairs.
+fn Fit.significance_among(self, sites: [Site]) -> F64 {
+  chances = sites.map(site => @chance_of_partner(site, @crowd_around(site), @layout.width))
+  count = sites.count(site => site.is_paired)
+  -(@log_trials(sites, @layout) + @log_chance(chances, @layout.free_pairs(), count, @site_count))
+}
+
+// One lucky pair beside a row widens the layout, though the pairs along the row came as easily as
+// ever. So this judges the sites on and off a track apart. It's none if no track divides the pairs.
+fn Fit.significance_along_track(self, sites: [Site]) -> F64? {
+  paired = sites.filter(site => site.is_paired).map(site => site.point)
+  track = try find_track(paired, sites.map(site => site.point) + @references, @scene.tolerance)
+  along = paired.filter(point => track.has(point))
+  if along.size == paired.size { return none }
+
+  layout = layout_of(along, @scene.tolerance)
+  var on = List<F64>(), off = List<F64>()
+  for site in sites {
+    crowd = @crowd_around(site).on_same_side(track, site.point)
+    if track.has(site.point) {
+      on.push(@chance_of_partner(site, crowd, layout.width))
+    } else {
+      off.push(@chance_of_partner(site, crowd, F64.infinity()))
+    }
+  }
+
+  log_on = @log_chance(on, layout.free_pairs(), along.size, on.size)
+  log_off = @log_chance(off, 0, paired.size - along.size, off.size)
+  -(@log_trials(sites, layout) + log_on + log_off)
+}
+
+// Two pairs need no luck, since they fix the transform: any first one, and a second near it. But
+// one ring lies on another in only as many ways as there are first pairs.
+fn Layout.free_pairs(self) -> Size {
+  if @is_ring { 1 } else { 2 }
+}
+
+// The logarithm of how many tries a search gets at a placement among these sites.
+fn Fit.log_trials(self, sites: [Site], layout: Layout) -> F64 {
+  first_pairs = F64(@choices) * F64(@site_count)
+  second_pairs = F64(sites.size) * F64(@references.size) / 2.0
+  transforms = if layout.is_ring { first_pairs } else { first_pairs * second_pairs }
 
   // A search also gets to choose how far its pairs reach, and how the fit spreads their errors.
   // This allowance for that was set by searching unrelated sets. It's 1 if no point is left over.
-  count = Set.of(placement.pairs.map(pair => sites.member_of[pair.observed])).size
-  if count > chances.size { panic("the circle around the paired points holds them all") }
-
-  spare = F64(choices - count + 1) * F64(sites.member_count() - count + 1)
-  trials = transforms * min(F64(count).powi(2), spare)
-  -(trials.log10() + log_chance(scene.reference, sites, chances, free_pairs, count))
+  count = sites.count(site => site.is_paired)
+  spare = F64(@choices - count + 1) * F64(@site_count - count + 1)
+  (transforms * min(F64(count).powi(2), spare)).log10()
 }
 
-// The logarithm of a bound on the chance that luck takes `free_pairs` up to `count`, given each
-// site's chance of a partner. One crowded site can swamp the sum of those, so this also tries
-// granting the likeliest sites their pairs, and keeps the lowest bound.
-fn log_chance(
-  reference: PointSet,
-  sites: PointSet,
+// The logarithm of a bound on the chance that luck takes `free_pairs` up to `count`, given the
+// chance of a partner for some of `site_count` sites. One crowded site can swamp the sum of those,
+// so this also tries granting the likeliest sites their pairs, and keeps the lowest bound.
+fn Fit.log_chance(
+  self,
   take chances: List<F64>,
   free_pairs: Size,
   count: Size,
+  site_count: Size,
 ) -> F64 {
   require count <= chances.size
 
@@ -133,7 +195,8 @@ fn log_chance(
     // Each pair is drawn from the points that are left, and their order doesn't matter.
     used = free_pairs + at
     drawn = F64(at + 1)
-    log_ways += (share_left(reference, used) * share_left(sites, used) / drawn).log10()
+    left = share_left(@scene.reference.member_count(), used) * share_left(site_count, used)
+    log_ways += (left / drawn).log10()
     total += chance
     lowest = min(lowest, log_ways + drawn * total.log10())
   }
@@ -141,26 +204,47 @@ fn log_chance(
   lowest
 }
 
-fn share_left(set: PointSet, used: Int) -> F64 { 1.0 - F64(used) / F64(set.member_count()) }
+fn share_left(count: Size, used: Int) -> F64 { 1.0 - F64(used) / F64(count) }
 
-// The reference points that are nearest to a place, and how far from it they reach.
-type Crowd { count: Size, radius: F64 }
+// Each sighting is another chance, until they fill the spot that they're spread over.
+fn Fit.chance_of_partner(self, site: Site, crowd: Crowd, width: F64) -> F64 {
+  min(
+    F64(site.sightings) * crowd.chance_of_partner(@error, width),
+    crowd.chance_of_partner(@error + site.spread, width),
+  )
+}
+
+// The reference points that are nearest to a site, in order, and how far from it they reach.
+type Crowd { points: List<Point>, radius: F64 }
 
 // If the nearest few are a tight group, this is the crowd that the group would be part of. Points
-// within `noise` of the place may be repeats of one point, so they make no group.
-fn Crowd.around(set: PointSet, place: Point, noise: F64) -> Crowd {
-  nearest = set.nearest(place, density_sample)
-  farthest = nearest.last() else panic("a set that has pairs has members")
-  var radius = farthest.distance_squared.sqrt()
-  for at, neighbor in nearest {
-    gap = neighbor.distance_squared.sqrt()
-    if at < 2 or gap <= noise { continue }
+// that coincide with the site may be repeats of one point, so they make no group.
+fn Fit.crowd_around(self, site: Site) -> Crowd {
+  nearest = @scene.reference.nearest(@transform.inverse().apply(site.point), density_sample)
+  gaps = nearest.map(neighbor => neighbor.distance_squared.sqrt() * @transform.scale())
+  var radius = gaps.last() else panic("a set that has pairs has members")
+  for at, gap in gaps {
+    if at < 2 or gap <= coincidence_radius(@scene.tolerance) { continue }
 
-    as_a_row = gap * F64(nearest.size - 1) / F64(at)
+    as_a_row = gap * F64(gaps.size - 1) / F64(at)
     radius = min(radius, max_thinning * as_a_row)
   }
 
-  Crowd { count: nearest.size, radius }
+  points = nearest.map(neighbor => @transform.apply(@scene.reference.points[neighbor.id]))
+  Crowd { points, radius }
+}
+
+// Those that are on the track if `point` is, and off it if not. The nearest always stays, so that
+// there's some chance. The farthest goes, since it only marks how far the others reach.
+fn Crowd.on_same_side(self, track: Track, point: Point) -> Crowd {
+  var points = List<Point>()
+  for at, other in @points {
+    if at == 0 or (at < @points.size - 1 and track.has(other) == track.has(point)) {
+      points.push(other)
+    }
+  }
+
+  Crowd { points, radius: @radius }
 }
 
 // The chance that a point in the crowd has one of them within `error` by luck, if they all keep to
@@ -168,7 +252,7 @@ fn Crowd.around(set: PointSet, place: Point, noise: F64) -> Crowd {
 fn Crowd.chance_of_partner(self, error: F64, width: F64) -> F64 {
   along = error / @radius
   across = min(1.0, error / min(width, @radius))
-  min(1.0, F64(@count) * along * across)
+  min(1.0, F64(@points.size) * along * across)
 }
 
 // How closely the points follow a line or a circle. Within the tolerance of one, in the root mean

@@ -1,8 +1,10 @@
 // Sets that have a row among other points.
 
-import pointmatch { Options, Point }
+import math { tau }
+import pointmatch { Options, Point, Transform }
+import random
 import /test/drawn { draw, draw_with_rows }
-import ./samples { at, find, only }
+import ./samples { at, find, jitter, moved, only, scatter }
 
 const usual = Options { tolerance: 1.0 }
 
@@ -31,4 +33,14 @@ test "a view of two thirds of a set with a row is paired in full" {
 test "a view of just the row is found" {
   (reference, _) = draw_with_rows(704, 30, 20)
   expect only(find(reference, reference[..20].map(seen), usual)).placement.pairs.size == 19
+}
+
+test "a small, noisy view is found, whatever the row's width and direction and its share of the view" {
+  var rng = random.new(each(0..10))
+  (width, in_row) = (each(0.0, 4.0), each(3, 6, 9, 11, 12))
+  row = List.filled_by(20, _ => at(1000.0 * rng.float(), 500.0 + width * rng.float()))
+  others = scatter(edit rng, 10, 1000.0)
+  camera = Transform(1.0, tau * rng.float(), at(70.0, -30.0))
+  view = jitter(edit rng, moved(row[..in_row] + others[..12 - in_row], camera), 0.6)
+  expect only(find(row + others, view, usual)).placement.pairs.size == 12
 }

@@ -1,0 +1,25 @@
+import math { tau }
+import random
+import ./transform { Transform }
+import /tests/samples { at, direction, jitter, moved, scatter }
+
+test "a row or a ring is found among other points, wherever it lies" (seed: u16, is_ring: Bool) {
+  var rng = random.new(seed)
+  marks = List.filled_by(20, i => {
+    if is_ring { direction(0.3 * F64(i)) * 300.0 } else { at(50.0 * F64(i), 0.0) }
+  })
+
+  view = Transform(1.0, tau * rng.float(), at(rng.float(), rng.float()) * 1e6)
+  on = moved(jitter(edit rng, marks, 0.1), view)
+  off = moved(scatter(edit rng, 10, 100.0).map(point => point + 100.0), view)
+  paired = [off[0], on[0], on[6], on[13], on[19]]
+  track = find_track(paired, on + off, 1.0) else panic("there's no track")
+  expect on.all(point => track.has(point)) and not off.any(point => track.has(point))
+}
+
+test "paired points that line up are no row, unless others line up with them" {
+  tee = [at(0.0, 0.0), at(100.0, 0.0), at(300.0, 0.0), at(100.0, 200.0)]
+  expect find_track(tee, tee, 1.0) is none
+  expect find_track(tee, [at(50.0, 70.0), at(220.0, 30.0)], 1.0) is none
+  expect find_track(tee, [at(50.0, 0.0), at(220.0, 0.0)], 1.0) is not none
+}
