@@ -2,6 +2,7 @@
 
 import pointmatch { Index, Match, Options, Point, Symmetry, Transform }
 import random
+import /test/drawn { draw }
 import ./samples { at, find, grid, jitter, moved, only, ring, scatter }
 
 const usual = Options { tolerance: 0.1 }
@@ -135,4 +136,13 @@ test "a match keeps its warnings, however narrowly it rules out luck" (seed: u16
   found = only(find(reference, observed, Options { ..options, min_significance }))
   expect count(found, :rotated) == holes - 1
   expect count(found, :mirrored) == if options.allow_mirror { holes } else { 0 }
+}
+
+test "a pattern of 40 points gets a warning of its second copy, among 80 other points" {
+  points = draw(each(1..=100), 120)
+  reference = points[..40].list() + points.map(point => point + at(5000.0, 0.0))
+  found = only(find(reference, points[..40], Options { tolerance: 1.0 }))
+  expect found.placement.pairs.size == 40
+  expect found.alternatives.map(other => (other.symmetry, other.placement.pairs.size))
+    == [(Symmetry.shifted, 40)]
 }
