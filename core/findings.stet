@@ -9,9 +9,13 @@ import ./triangles { Base }
 // finding, its rivals have had their chance, and its other bases can be passed over.
 const confirmations_to_settle = 8
 
-// Passing over a finding's points can hide a lesser match there, or a rival that gets few votes. So
-// it's only done for a finding with more pairs than this, or once there are more findings than
-// this.
+// But a rival that has other points between its own shares few of its triangles with the finding.
+// Its votes fall by about this power of the crowding, so the confirmations have to rise by as much.
+// That was set by searching for crowded copies of patterns of up to 5,000 points.
+const crowding_power = 3
+
+// Passing over a finding's points can hide a lesser match there. So it's only done for a finding
+// with more pairs than this, or once there are more findings than this.
 const few_pairs = 32
 const few_findings = 4000
 
@@ -20,6 +24,8 @@ pub data Finding {
   placement: Placement,
   site_count: Size,
   significance: F64,
+  // How many points the reference has for each paired site. No rival is more crowded than that.
+  max_crowding: F64 = 1.0,
   // It could be luck, so it can be a warning, but it's never a match and never hides one.
   is_doubtful: Bool = false,
 }
@@ -171,7 +177,10 @@ pub fn Findings.settled_references(self, base: Base) -> Set<Size> {
 fn Findings.is_settled(self, id: Size) -> Bool {
   proved require id < @all.size
 
-  @needs_shortcuts(id) and @confirmations[id] >= confirmations_to_settle
+  // With this many findings, there's no time to wait for a crowded rival.
+  crowding = if @all.size > few_findings { 1.0 } else { @all[id].max_crowding }
+  needed = F64(confirmations_to_settle) * crowding.powi(crowding_power)
+  @needs_shortcuts(id) and F64(@confirmations[id]) >= needed
 }
 
 // The id that's listed most often, and how often.

@@ -65,3 +65,15 @@ test "shortcuts start once a finding is large, or there are many" {
   expect findings.settled_references(Base { from: 0, to: 3 }).has(7) == is_large
   expect (findings.sites_to_beat(7, pairs_of([0, 1, 2])) is not none) == is_large
 }
+
+test "settling takes longer if there's room for a crowded rival, unless there are many findings" {
+  (finding_count, needed) = each((few_findings, 27 * 8), (few_findings + 1, 8))
+  var findings = Findings(PointSet(grid(7, 7)))
+  findings.add(Finding { ..finding_of(first_ids(40)), max_crowding: 3.0 })
+  for offset in 1..finding_count { findings.add(finding_of([0, 1, 2], offset)) }
+  for _ in 1..needed { findings.confirm(0) }
+  expect findings.settled_references(Base { from: 0, to: 3 }).is_empty()
+
+  findings.confirm(0)
+  expect findings.settled_references(Base { from: 0, to: 3 }).has(7)
+}

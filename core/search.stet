@@ -138,7 +138,9 @@ fn Search.explore(
   site_count = distinct.size
   if not @is_outdone(reference, placement, site_count, findings) {
     stand_ins = support.stand_ins(scene, distinct, placement.transform.scale())
-    findings.add(Finding { reference, placement, site_count, significance, is_doubtful }, stand_ins)
+    max_crowding = F64(scene.reference.member_count()) / F64(site_count)
+    finding = Finding { reference, placement, site_count, significance, max_crowding, is_doubtful }
+    findings.add(finding, stand_ins)
   }
 
   true
