@@ -183,6 +183,27 @@ fn Findings.is_settled(self, id: Size) -> Bool {
   @needs_shortcuts(id) and F64(@confirmations[id]) >= needed
 }
 
+// Whether a leader of this site leaves room in its reference for a crowded rival.
+pub fn Findings.awaits_rival(self, site: Size) -> Bool {
+  proved require site < @observed_count()
+
+  @leaders[site].any((_, id) => @all[id].leaves_room())
+}
+
+// Whether the reference has such a leader, and it pairs either end of the `partner` base.
+pub fn Findings.is_in_first_place(self, site: Size, reference: Size, partner: Base) -> Bool {
+  proved require site < @observed_count()
+
+  id = @leaders[site].get(reference) else return false
+  @all[id].leaves_room()
+    and @all[id].placement.pairs.any(
+      pair => pair.reference == partner.from or pair.reference == partner.to
+    )
+}
+
+// It takes as many points again to hold a second place, and more to crowd it.
+fn Finding.leaves_room(self) -> Bool { @max_crowding > 2.0 }
+
 // The id that's listed most often, and how often.
 pub fn most_common(ids: [Size]) -> (Size, Int)? {
   claim if result is some((id, count)) { ids.has(id) and 0 <= count <= ids.size }

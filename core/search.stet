@@ -9,7 +9,7 @@ import ./placement { Pair, Placement, Scene, fewest_pairs }
 import ./point_set { PointSet }
 import ./refine { is_settled, max_doublings, prospect, start_growth }
 import ./rules
-import ./shape_table { Candidate, ShapeTable }
+import ./shape_table { Candidate, ShapeTable, Tally }
 import ./support
 import ./transform { distance }
 import ./triangles { Base, Triangles }
@@ -62,17 +62,39 @@ pub fn Search.run(self) -> List<Finding> {
   var bases = copy triangles.bases, rng = random.new(0)
   rng.shuffle(edit bases)
 
-  noise = apex_noise * @options.tolerance
-  var findings = Findings(@sites), tally = @shapes.new_tally()
+  var findings = Findings(@sites), tally = @shapes.new_tally(), early = List<Base>()
   for base in bases {
-    settled = findings.settled_references(base)
-    blur = noise / distance(@sites.points[base.from], @sites.points[base.to])
-    shapes = triangles.shapes(base, noise)
-    candidates = @shapes.poll(shapes, blur, @options.allow_mirror, settled, edit tally)
-    @follow_votes(base, candidates, edit findings)
+    @hold_vote(base, triangles, edit tally, edit findings)
+    if not findings.awaits_rival(base.from) { early.push(base) }
+  }
+
+  // A base that voted before a pattern's first place was known may have spent its patience there.
+  for base in early {
+    if findings.awaits_rival(base.from) { @hold_vote(base, triangles, edit tally, edit findings) }
   }
 
   findings.all
+}
+
+fn Search.hold_vote(
+  self,
+  base: Base,
+  triangles: Triangles,
+  edit tally: Tally,
+  edit findings: Findings,
+) {
+  proved require @is_consistent(), @owns(findings), tally.is_for(@shapes)
+  proved require base.is_among(@observed.points.size),
+    triangles.points.size == @observed.points.size
+
+  claim @owns(findings) and tally.is_for(@shapes)
+
+  noise = apex_noise * @options.tolerance
+  settled = findings.settled_references(base)
+  blur = noise / distance(@sites.points[base.from], @sites.points[base.to])
+  shapes = triangles.shapes(base, noise)
+  candidates = @shapes.poll(shapes, blur, @options.allow_mirror, settled, edit tally)
+  @follow_votes(base, candidates, edit findings)
 }
 
 fn has_more_votes(a: Candidate, b: Candidate) -> Bool { a.votes > b.votes }
@@ -96,10 +118,11 @@ fn Search.follow_votes(self, base: Base, candidates: [Candidate], edit findings:
       Pair { reference: partner.to, observed: base.to, error: 0.0 },
     ]
 
-    misses = if @explore(reference, seed, candidate.is_mirrored, edit findings) {
-      0
-    } else {
-      misses + 1
+    if @explore(reference, seed, candidate.is_mirrored, edit findings) {
+      misses = 0
+    } else if not findings.is_in_first_place(base.from, reference, partner) {
+      // Wrong guesses in a pattern's first place don't count, or they'd take its second one's turn.
+      misses += 1
     }
   }
 }
