@@ -1,7 +1,7 @@
 // Points that coincide, as repeated measurements do, count as one.
 
 import math { tau }
-import pointmatch { Match, Options }
+import pointmatch { Match, Options, Point }
 import random
 import ./samples { at, find, jitter, only, part, ring }
 
@@ -65,4 +65,22 @@ fn Wheel.turns(self) -> List<Int> {
 test "each turn of a wheel is reported once, despite repeats" (seed: u16) {
   wheel = match_a_wheel(seed)
   expect wheel.turns().sorted() == List.filled_by(wheel.spokes, turn => turn)
+}
+
+const four_holes = [at(0.0, 0.0), at(40.0, 0.0), at(55.0, 20.0), at(30.0, 45.0)]
+
+fn listed(times: Size) -> List<Point> {
+  hairs = [at(0.0, 0.0), at(0.001, 0.0), at(0.0, 0.001)]
+  four_holes.flat_map(hole => hairs[..times].map(hair => hole + hair))
+}
+
+test "a part of four holes is found when its reference lists each two or three times" {
+  observed = [at(0.3, 0.0), at(40.0, -0.3), at(54.7, 20.0), at(30.0, 45.3)]
+  found = only(find(listed(each(1..=3)), observed, usual))
+  expect found.placement.pairs.size == 4 and not found.is_ambiguous()
+  expect found.significance.is_near(5.4, 0.1)
+}
+
+test "three holes are too few, though both sets list each three times" {
+  expect find(listed(3), listed(3)[..9], usual).is_empty()
 }
