@@ -1,9 +1,9 @@
 // Points that coincide, as repeated measurements do, count as one.
 
 import math { tau }
-import pointmatch { Match, Options, Point }
-import random
-import ./samples { at, find, jitter, only, part, ring }
+import pointmatch { Match, Options, Point, Transform }
+import random { Rng }
+import ./samples { at, find, jitter, moved, only, part, ring, scatter }
 
 const usual = Options { tolerance: 0.5 }
 
@@ -83,4 +83,44 @@ test "a part of four holes is found when its reference lists each two or three t
 
 test "three holes are too few, though both sets list each three times" {
   expect find(listed(3), listed(3)[..9], usual).is_empty()
+}
+
+// Lists each point from `fewest` to three times, a hair apart and in any order.
+fn with_copies(edit rng: Rng, points: [Point], fewest: Size) -> List<Point> {
+  var copies = points.flat_map(point => {
+    jitter(edit rng, List.filled(rng.between(fewest, 3), point), 1e-5)
+  })
+
+  rng.shuffle(edit copies)
+  copies
+}
+
+test "listing holes up to three times changes neither a match nor its odds" (seed: u16) {
+  var rng = random.new(seed)
+  holes = part(edit rng, rng.between(4, 10))
+  view = jitter(edit rng, holes[..rng.between(4, holes.size)], 0.2)
+  observed = moved(view, Transform(1.0 + 0.5 * rng.float(), tau * rng.float(), at(7.0, -3.0)))
+
+  plain = only(find(holes, observed, usual))
+  repeated = only(find(with_copies(edit rng, holes, rng.between(1, 3)), observed, usual))
+  expect repeated.placement.pairs.size == plain.placement.pairs.size
+  expect repeated.significance.is_near(plain.significance, 0.01)
+}
+
+test "a small view of a large reference is found, though each point is listed three times" {
+  var rng = random.new(each(0..20))
+  stars = scatter(edit rng, 500, 1000.0)
+  view = jitter(edit rng, stars.sorted_by(star => (star - stars[0]).length())[..6], 0.2)
+
+  plain = only(find(stars, view, usual))
+  repeated = only(find(with_copies(edit rng, stars, 3), view, usual))
+  expect repeated.significance.is_near(plain.significance, 0.1)
+}
+
+test "copies in both sets are no more support, and no less" (seed: u16) {
+  var rng = random.new(seed)
+  holes = part(edit rng, rng.between(4, 10))
+  view = jitter(edit rng, holes, 0.2)
+  repeated = only(find(with_copies(edit rng, holes, 1), with_copies(edit rng, view, 1), usual))
+  expect repeated.significance.is_near(only(find(holes, view, usual)).significance, 0.01)
 }
