@@ -1,12 +1,13 @@
 // Estimates how likely it is that unrelated points would fit as well as a placement's do.
 
 import ./placement { Placement, Scene }
+import ./places { Place, count_all_places, count_places, nearest_places }
 import ./point_set { PointSet }
-import ./support { coincidence_radius }
+import ./support { finest_error, without_repeats }
 import ./track { Track, find_track }
 import ./transform { Circle, Point, Transform, centroid, distance }
 
-// How many reference points are used to judge how crowded a place is.
+// How many of the reference's places are used to judge how crowded it is around a site.
 const density_sample = 8
 
 // A sample is taken to reach at most this many times as far as its nearest few would in a row. That
@@ -17,9 +18,6 @@ const max_thinning = 4.0
 // within these shares of the placement's radius are tried first.
 const few_points_per_pair = 8
 const trial_radii = [0.001, 0.004, 0.016, 0.06, 0.25]
-
-// Errors below this share of the tolerance earn no more credit, since they may be only rounding.
-const finest_error = 0.01
 
 // An evenly filled strip is this many standard deviations wide.
 const width_per_deviation = 3.5
@@ -41,12 +39,14 @@ pub fn significance(
   require not placement.pairs.is_empty()
   proved require scene.has_pairs(placement.pairs), sites.points.size == scene.observed.points.size
 
+  distinct = without_repeats(scene, placement, sites.member_of)
+
   // The factor keeps the farthest pair inside, even if the tolerance is lost in rounding.
-  var extent = Circle.around(scene.observed_points(placement.pairs))
+  var extent = Circle.around(scene.observed_points(distinct.pairs))
   extent.radius = extent.radius * (1.0 + 1e-12) + scene.tolerance
 
-  fit = Fit(scene, sites, placement, extent, choices)
-  paired = placement.pairs.map(pair => pair.observed)
+  fit = Fit(scene, sites, distinct, extent, choices)
+  paired = distinct.pairs.map(pair => pair.observed)
   most = few_points_per_pair * placement.pairs.size
   observed = scene.observed.few_within(extent.center, extent.radius, most) else {
     // Each site only makes luck likelier, so a few of them are enough to refuse most wrong guesses.
@@ -96,10 +96,14 @@ type Fit {
   error: F64,
   layout: Layout,
   // The reference's points in the placement's extent.
-  references: List<Point>,
+  references: List<Size>,
+  // How many places those make, and the whole reference, and all that the search could start from.
+  places_nearby: F64,
+  place_count: F64,
+  choices: F64,
   site_count: Size,
-  choices: Size,
 }
+  claim @scene.reference.has_ids(@references)
 
 fn Fit.new(
   scene: Scene,
@@ -113,15 +117,20 @@ fn Fit.new(
 
   transform = placement.transform
   inverse = transform.inverse()
-  ids = scene.reference.within(inverse.apply(extent.center), extent.radius * inverse.scale())
+  references = scene.reference.within(inverse.apply(extent.center), extent.radius * inverse.scale())
+
+  // An estimate could come out under the number of places that are paired.
+  place_count = max(count_all_places(scene, transform), F64(placement.pairs.size))
   Fit {
     scene,
     transform,
-    error: max(placement.max_error(), finest_error * scene.tolerance),
+    error: placement.max_error(),
     layout: layout_of(scene.observed_points(placement.pairs), scene.tolerance),
-    references: ids.map(id => transform.apply(scene.reference.points[id])),
+    references,
+    places_nearby: count_places(scene, transform, references),
+    place_count,
+    choices: F64(choices - scene.reference.member_count()) + place_count,
     site_count: sites.member_count(),
-    choices,
   }
 }
 
@@ -137,7 +146,8 @@ fn Fit.significance_among(self, sites: [Site]) -> F64 {
 // ever. So this judges the sites on and off a track apart. It's none if no track divides the pairs.
 fn Fit.significance_along_track(self, sites: [Site]) -> F64? {
   paired = sites.filter(site => site.is_paired).map(site => site.point)
-  track = try find_track(paired, sites.map(site => site.point) + @references, @scene.tolerance)
+  references = @references.map(id => @transform.apply(@scene.reference.points[id]))
+  track = try find_track(paired, sites.map(site => site.point) + references, @scene.tolerance)
   along = paired.filter(point => track.has(point))
   if along.size == paired.size { return none }
 
@@ -165,14 +175,14 @@ fn Layout.free_pairs(self) -> Size {
 
 // The logarithm of how many tries a search gets at a placement among these sites.
 fn Fit.log_trials(self, sites: [Site], layout: Layout) -> F64 {
-  first_pairs = F64(@choices) * F64(@site_count)
-  second_pairs = F64(sites.size) * F64(@references.size) / 2.0
+  first_pairs = @choices * F64(@site_count)
+  second_pairs = F64(sites.size) * @places_nearby / 2.0
   transforms = if layout.is_ring { first_pairs } else { first_pairs * second_pairs }
 
   // A search also gets to choose how far its pairs reach, and how the fit spreads their errors.
   // This allowance for that was set by searching unrelated sets. It's 1 if no point is left over.
   count = sites.count(site => site.is_paired)
-  spare = F64(@choices - count + 1) * F64(@site_count - count + 1)
+  spare = (@choices - F64(count - 1)) * F64(@site_count - count + 1)
   (transforms * min(F64(count).powi(2), spare)).log10()
 }
 
@@ -195,7 +205,7 @@ fn Fit.log_chance(
     // Each pair is drawn from the points that are left, and their order doesn't matter.
     used = free_pairs + at
     drawn = F64(at + 1)
-    left = share_left(@scene.reference.member_count(), used) * share_left(site_count, used)
+    left = share_left(@place_count, used) * share_left(F64(site_count), used)
     log_ways += (left / drawn).log10()
     total += chance
     lowest = min(lowest, log_ways + drawn * total.log10())
@@ -204,55 +214,59 @@ fn Fit.log_chance(
   lowest
 }
 
-fn share_left(count: Size, used: Int) -> F64 { 1.0 - F64(used) / F64(count) }
+fn share_left(count: F64, used: Int) -> F64 { 1.0 - F64(used) / count }
 
-// Each sighting is another chance, until they fill the spot that they're spread over.
+// The chance that a site has a partner by luck, if its crowd keeps to a strip of this width. Each
+// sighting and each copy is another chance, until they fill the spot that they're spread over.
 fn Fit.chance_of_partner(self, site: Site, crowd: Crowd, width: F64) -> F64 {
-  min(
-    F64(site.sightings) * crowd.chance_of_partner(@error, width),
-    crowd.chance_of_partner(@error + site.spread, width),
-  )
+  finest = finest_error(@scene.tolerance)
+  single = crowd.share_within(max(@error, finest), width)
+  chance = crowd.places.sum(place => {
+    tries = F64(site.sightings) * F64(place.copies)
+    if tries == 1.0 { return single }
+
+    min(tries * single, crowd.share_within(max(@error + site.spread + place.spread, finest), width))
+  })
+
+  min(1.0, chance)
 }
 
-// The reference points that are nearest to a site, in order, and how far from it they reach.
-type Crowd { points: List<Point>, radius: F64 }
+// The reference's places that are nearest to a site, in order, and how far from it they reach.
+type Crowd { places: List<Place>, radius: F64 }
 
-// If the nearest few are a tight group, this is the crowd that the group would be part of. Points
-// that coincide with the site may be repeats of one point, so they make no group.
+// If the nearest few are a tight group, this is the crowd that the group would be part of.
 fn Fit.crowd_around(self, site: Site) -> Crowd {
-  nearest = @scene.reference.nearest(@transform.inverse().apply(site.point), density_sample)
-  gaps = nearest.map(neighbor => neighbor.distance_squared.sqrt() * @transform.scale())
-  var radius = gaps.last() else panic("a set that has pairs has members")
-  for at, gap in gaps {
-    if at < 2 or gap <= coincidence_radius(@scene.tolerance) { continue }
+  nearest = nearest_places(@scene, @transform, site.point, density_sample)
+  farthest = nearest.last() else panic("a set that has pairs has members")
+  var radius = distance(farthest.point, site.point)
+  for at, place in nearest {
+    if at < 2 { continue }
 
-    as_a_row = gap * F64(gaps.size - 1) / F64(at)
+    as_a_row = distance(place.point, site.point) * F64(nearest.size - 1) / F64(at)
     radius = min(radius, max_thinning * as_a_row)
   }
 
-  points = nearest.map(neighbor => @transform.apply(@scene.reference.points[neighbor.id]))
-  Crowd { points, radius }
+  Crowd { places: nearest, radius }
 }
 
 // Those that are on the track if `point` is, and off it if not. The nearest always stays, so that
 // there's some chance. The farthest goes, since it only marks how far the others reach.
 fn Crowd.on_same_side(self, track: Track, point: Point) -> Crowd {
-  var points = List<Point>()
-  for at, other in @points {
-    if at == 0 or (at < @points.size - 1 and track.has(other) == track.has(point)) {
-      points.push(other)
+  var kept = List<Place>()
+  for at, place in @places {
+    if at == 0 or (at < @places.size - 1 and track.has(place.point) == track.has(point)) {
+      kept.push(place)
     }
   }
 
-  Crowd { points, radius: @radius }
+  Crowd { places: kept, radius: @radius }
 }
 
-// The chance that a point in the crowd has one of them within `error` by luck, if they all keep to
-// a strip of this width.
-fn Crowd.chance_of_partner(self, error: F64, width: F64) -> F64 {
-  along = error / @radius
-  across = min(1.0, error / min(width, @radius))
-  min(1.0, F64(@points.size) * along * across)
+// How much of the crowd's strip is within `reach` of one point.
+fn Crowd.share_within(self, reach: F64, width: F64) -> F64 {
+  along = reach / @radius
+  across = min(1.0, reach / min(width, @radius))
+  along * across
 }
 
 // How closely the points follow a line or a circle. Within the tolerance of one, in the root mean

@@ -50,6 +50,23 @@ pub fn PointSet.members(self) -> List<Size> {
   @tree.map(node => node.id)
 }
 
+// The ids of up to `count` members, from all over the set.
+pub fn PointSet.sample(self, count: SampleSize) -> List<Size> {
+  claim @has_ids(result)
+
+  evenly_spaced(@tree.size, count).map(at => @tree[at].id)
+}
+
+pub type SampleSize = Size where it <= 64
+
+// Up to `count` positions that are spread over a list of this size.
+pub fn evenly_spaced(size: Size, count: SampleSize) -> List<Size> {
+  claim every at in result { at < size }
+
+  taken = min(size, count)
+  List.filled_by(taken, i => i * size / taken)
+}
+
 pub spec fn PointSet.has_ids(self, ids: [Size]) -> Bool {
   every id in ids { id < @points.size }
 }

@@ -8,6 +8,9 @@ import ./transform { Point, distance }
 // Two sightings of one point can be this far apart.
 pub fn coincidence_radius(tolerance: F64) -> F64 { 2.0 * tolerance }
 
+// Errors below this earn no more credit, since they may be only rounding.
+pub fn finest_error(tolerance: F64) -> F64 { 0.01 * tolerance }
+
 // The observed points, with one member for each group that coincides. That member is called a site.
 pub fn sites_of(observed: [Point], tolerance: F64) -> PointSet {
   PointSet(observed, coincidence_radius(tolerance))
@@ -19,6 +22,10 @@ pub fn one_per_site(pairs: [Pair], site_of: [Size]) -> List<Pair> {
   proved require every pair in pairs { pair.observed < site_of.size }
 
   claim every pair in result { pair.observed < site_of.size }
+  claim result.is_empty() == pairs.is_empty()
+  claim every pair in result {
+    any given in pairs { identical(pair, given) }
+  }
 
   var firsts = List<Pair>(), seen = Set<Size>()
   for pair in pairs {
@@ -26,6 +33,27 @@ pub fn one_per_site(pairs: [Pair], site_of: [Size]) -> List<Pair> {
   }
 
   firsts
+}
+
+// The placement as it would be with only the closest of any pairs that coincide, in either set.
+pub fn without_repeats(scene: Scene, placement: Placement, site_of: [Size]) -> Placement {
+  proved require scene.has_pairs(placement.pairs), site_of.size == scene.observed.points.size
+
+  claim scene.has_pairs(result.pairs) and result.pairs.is_empty() == placement.pairs.is_empty()
+
+  closest = one_per_site(placement.pairs.sorted_by(pair => pair.error), site_of)
+  expected = closest.map(pair => placement.transform.apply(scene.reference.points[pair.reference]))
+  place_of = sites_of(expected, scene.tolerance).member_of
+  var distinct = List<Pair>(), seen = Set<Size>()
+  for at, pair in closest {
+    if seen.add(place_of[at]) { distinct.push(pair) }
+  }
+
+  if distinct.size == placement.pairs.size { return placement }
+
+  // There's no fit if they all coincide.
+  transform = placement.transform
+  scene.fit_to(distinct, transform.is_mirrored) else Placement { transform, pairs: distinct }
 }
 
 // The pairs that could stand in for these, since their reference points coincide at this scale.

@@ -1,6 +1,7 @@
 // Finds the row or ring that a placement's pairs mostly lie on, if the sets have one.
 
 import math { pi }
+import ./point_set { evenly_spaced }
 import ./support { sites_of }
 import ./transform { Point, distance }
 
@@ -48,8 +49,7 @@ pub fn Track.has(self, point: Point) -> Bool {
 
 // The line through each two of a few of the points, and the circle through each three.
 fn curves_through(points: [Point]) -> List<Track> {
-  count = min(points.size, anchor_count)
-  anchors = List.filled_by(count, i => points[i * points.size / count])
+  anchors = evenly_spaced(points.size, anchor_count).map(at => points[at])
   var curves = List<Track>()
   for i, origin in anchors {
     // Inverting about the origin makes each circle through it a line.

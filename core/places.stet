@@ -1,0 +1,80 @@
+// Reference points that coincide at a transform's scale make one place. An index can't merge them,
+// since it doesn't know the scale.
+
+import ./placement { Scene }
+import ./point_set { evenly_spaced }
+import ./support { coincidence_radius, finest_error }
+import ./transform { Point, Transform, distance }
+
+// Up to this many copies of every point are allowed for in full.
+const max_copies = 3
+
+// Among more points than this, the share that are copies is judged by a sample.
+const sample_size = 32
+
+// Its point and the radius that its copies are spread over are as they would be observed. Copies
+// that are too close to tell apart count as one.
+pub data Place { point: Point, copies: Size = 1, spread: F64 = 0.0 }
+
+// Up to `count` of the places around an observed point, with the nearest first.
+pub fn nearest_places(scene: Scene, transform: Transform, point: Point, count: u8) -> List<Place> {
+  require count > 0
+
+  places = merge_nearest(scene, transform, point, count)
+  if places.size >= count { return places }
+
+  // The last place may have more copies, and so may each that's missing.
+  more = max_copies * (1 + count - places.size)
+  merge_nearest(scene, transform, point, count + more).first_items(count).list()
+}
+
+fn merge_nearest(
+  scene: Scene,
+  transform: Transform,
+  center: Point,
+  point_count: Size,
+) -> List<Place> {
+  require point_count > 0
+
+  limit = coincidence_radius(scene.tolerance).powi(2)
+  var places = List<Place>(), previous = center
+  places.reserve(point_count)
+  for neighbor in scene.reference.nearest(transform.inverse().apply(center), point_count) {
+    point = transform.apply(scene.reference.points[neighbor.id])
+    if edit places.first_where(other => (other.point - point).length_squared() <= limit)
+        is some(place) {
+      if distance(previous, point) > finest_error(scene.tolerance) { place.copies += 1 }
+      place.spread = max(place.spread, distance(place.point, point) / 2.0)
+    } else {
+      places.push(Place { point })
+    }
+
+    previous = point
+  }
+
+  places
+}
+
+// About how many places these reference points make.
+pub fn count_places(scene: Scene, transform: Transform, ids: [Size]) -> F64 {
+  proved require scene.reference.has_ids(ids)
+
+  sample = evenly_spaced(ids.size, sample_size).map(at => ids[at])
+  F64(ids.size) * places_per_point(scene, transform, sample)
+}
+
+// About how many places the whole reference has.
+pub fn count_all_places(scene: Scene, transform: Transform) -> F64 {
+  sample = scene.reference.sample(sample_size)
+  F64(scene.reference.member_count()) * places_per_point(scene, transform, sample)
+}
+
+fn places_per_point(scene: Scene, transform: Transform, sample: [Size]) -> F64 {
+  proved require scene.reference.has_ids(sample)
+
+  radius = coincidence_radius(scene.tolerance) / transform.scale()
+  sample.sum(id => {
+    copies = scene.reference.few_within(scene.reference.points[id], radius, max_copies)
+    1.0 / F64(copies?.size else max_copies) / F64(sample.size)
+  })
+}
