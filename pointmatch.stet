@@ -99,7 +99,7 @@ pub fn Index.add(edit self, name: Str, points: [Point]) -> Size fails Problem us
 
   set = PointSet(points)
   reference = @references.size
-  @shapes.add(reference, Triangles(set, @neighbors))
+  @shapes.add(reference, Triangles(set, @neighbors, may_have_copies: true))
   @point_count = narrow(@point_count + set.member_count())
   @names.push(name)
   @references.push(set)

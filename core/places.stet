@@ -7,7 +7,7 @@ import ./support { coincidence_radius, finest_error }
 import ./transform { Point, Transform, distance }
 
 // Up to this many copies of every point are allowed for in full.
-const max_copies = 3
+pub const max_copies = 3
 
 // Among more points than this, the share that are copies is judged by a sample.
 const sample_size = 32

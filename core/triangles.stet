@@ -4,11 +4,16 @@
 // where they are, so two sets that share a base agree on all the apexes that they both have,
 // whatever else is missing or added.
 
+import ./places { max_copies }
 import ./point_set { PointSet }
 import ./transform { Point, distance }
 
 // A side counts as longest if it nearly is, so that rounding doesn't decide between equal sides.
 const side_allowance = 1.02
+
+// A point is taken for a copy if an earlier one is within this share of the way to its farthest
+// neighbor.
+const hair = 0.02
 
 pub data Base { from: Size, to: Size }
 
@@ -27,15 +32,18 @@ pub type Triangles {
   }
   claim every base in @bases { base.is_among(@points.size) }
 
-pub fn Triangles.new(set: PointSet, neighbor_count: Size) -> Triangles {
+pub fn Triangles.new(
+  set: PointSet,
+  neighbor_count: Size,
+  may_have_copies: Bool = false,
+) -> Triangles {
   claim result.points.size == set.points.size
 
   members = set.members()
   var neighbors = List.filled(set.points.size, List<Size>())
-  for id in members {
-    nearest = set.nearest(set.points[id], min(neighbor_count, members.size) + 1)
-    neighbors[id] = nearest.map(neighbor => neighbor.id).filter(other => other != id)
-  }
+  count = min(neighbor_count, members.size)
+  for id in members { neighbors[id] = neighbors_of(set, id, count) }
+  if may_have_copies { reach_past_copies(set, edit neighbors) }
 
   var bases = List<Base>()
   for from in members {
@@ -45,6 +53,40 @@ pub fn Triangles.new(set: PointSet, neighbor_count: Size) -> Triangles {
   }
 
   Triangles { points: set.points, neighbors, bases }
+}
+
+fn neighbors_of(set: PointSet, id: Size, count: Size) -> List<Size> {
+  proved require id < set.points.size, count <= set.points.size
+
+  claim set.has_ids(result)
+
+  set.nearest(set.points[id], count + 1).map(neighbor => neighbor.id).filter(other => other != id)
+}
+
+// Copies would crowd a point's real neighbors out, so it gets another neighbor for each. They keep
+// their own triangles, since they may be distinct points at a match's scale.
+fn reach_past_copies(set: PointSet, edit neighbors: [List<Size>]) {
+  proved require neighbors.size == set.points.size, every ids in neighbors { set.has_ids(ids) }
+
+  claim every ids in neighbors { set.has_ids(ids) }
+
+  is_copy = List.filled_by(neighbors.size, id => seems_a_copy(set, id, neighbors[id]))
+  for id, edit ids in neighbors {
+    lost = ids.count(other => is_copy[other])
+    if lost == 0 or is_copy[id] { continue }
+
+    wider = neighbors_of(set, id, min(max_copies * (ids.size + 1), set.points.size))
+    others = wider.filter(other => not is_copy[other] and not ids.has(other))
+    ids.extend(others.first_items(lost))
+  }
+}
+
+fn seems_a_copy(set: PointSet, id: Size, neighbors: [Size]) -> Bool {
+  proved require id < set.points.size, set.has_ids(neighbors)
+
+  farthest = neighbors.last() else return false
+  gap = hair * distance(set.points[id], set.points[farthest])
+  neighbors.any(other => other < id and distance(set.points[id], set.points[other]) <= gap)
 }
 
 // The shapes of the triangles on a base. Noise may have made their other sides longer by `slack`.

@@ -1,6 +1,6 @@
 import random
 import ./transform { Transform }
-import /tests/samples { at, scatter }
+import /tests/samples { at, jitter, part, scatter }
 
 expect shape_of(at(1.0, 1.0), at(1.0, 5.0), at(-1.0, 2.0)) == at(0.25, 0.5)
 
@@ -48,4 +48,14 @@ test "a side that's nearly the longest is a base too, and noise widens that" {
   expect Triangles(nearly, 2).shapes(base).size == 1
   expect Triangles(shorter, 2).shapes(base).is_empty()
   expect Triangles(shorter, 2).shapes(base, slack: 3.0).size == 1
+}
+
+test "copies of each point take none of its bases away" (seed: u16) {
+  var rng = random.new(seed)
+  points = part(edit rng, 30)
+  (plain, tripled) = (PointSet(points), PointSet(points + jitter(edit rng, points.repeat(2), 0.01)))
+  bases = Triangles(tripled, 12, may_have_copies: true).bases
+  expect Triangles(plain, 12).bases.all(base => {
+    bases.has(base) or bases.has(Base { from: base.to, to: base.from })
+  })
 }

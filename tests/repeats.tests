@@ -96,6 +96,14 @@ fn with_copies(edit rng: Rng, points: [Point], fewest: Size) -> List<Point> {
 }
 
 test "listing holes up to three times changes neither a match nor its odds" (seed: u16) {
+  expect_copies_change_nothing(seed)
+}
+
+test "copies don't crowd a small view's holes out of each other's neighbors" {
+  expect_copies_change_nothing(20_670)
+}
+
+fn expect_copies_change_nothing(seed: u16) {
   var rng = random.new(seed)
   holes = part(edit rng, rng.between(4, 10))
   view = jitter(edit rng, holes[..rng.between(4, holes.size)], 0.2)
