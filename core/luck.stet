@@ -137,9 +137,11 @@ fn Fit.new(
 // The significance if these were the only sites in the placement's extent, and all kept to the
 // layout of its pairs.
 fn Fit.significance_among(self, sites: [Site]) -> F64 {
-  chances = sites.map(site => @chance_of_partner(site, @crowd_around(site), @layout.width))
-  count = sites.count(site => site.is_paired)
-  -(@log_trials(sites, @layout) + @log_chance(chances, @layout.free_pairs(), count, @site_count))
+  log_chance = @log_chance(sites, @layout.free_pairs(), @site_count, site => {
+    @chance_of_partner(site, @crowd_around(site), @layout.width)
+  })
+
+  -(@log_trials(sites, @layout) + log_chance)
 }
 
 // One lucky pair beside a row widens the layout, though the pairs along the row came as easily as
@@ -152,18 +154,16 @@ fn Fit.significance_along_track(self, sites: [Site]) -> F64? {
   if along.size == paired.size { return none }
 
   layout = layout_of(along, @scene.tolerance)
-  var on = List<F64>(), off = List<F64>()
-  for site in sites {
-    crowd = @crowd_around(site).on_same_side(track, site.point)
-    if track.has(site.point) {
-      on.push(@chance_of_partner(site, crowd, layout.width))
-    } else {
-      off.push(@chance_of_partner(site, crowd, F64.infinity()))
-    }
-  }
+  on = sites.filter(site => track.has(site.point))
+  log_on = @log_chance(on, layout.free_pairs(), on.size, site => {
+    @chance_of_partner(site, @crowd_around(site).on_same_side(track, site.point), layout.width)
+  })
 
-  log_on = @log_chance(on, layout.free_pairs(), along.size, on.size)
-  log_off = @log_chance(off, 0, paired.size - along.size, off.size)
+  off = sites.filter(site => not track.has(site.point))
+  log_off = @log_chance(off, 0, off.size, site => {
+    @chance_of_partner(site, @crowd_around(site).on_same_side(track, site.point), F64.infinity())
+  })
+
   -(@log_trials(sites, layout) + log_on + log_off)
 }
 
@@ -186,20 +186,19 @@ fn Fit.log_trials(self, sites: [Site], layout: Layout) -> F64 {
   (transforms * min(F64(count).powi(2), spare)).log10()
 }
 
-// The logarithm of a bound on the chance that luck takes `free_pairs` up to `count`, given the
-// chance of a partner for some of `site_count` sites. One crowded site can swamp the sum of those,
+// The logarithm of a bound on the chance that luck pairs as many of these sites, beyond
+// `free_pairs`. They're some of `site_count`. One crowded site can swamp the sum of their chances,
 // so this also tries granting the likeliest sites their pairs, and keeps the lowest bound.
 fn Fit.log_chance(
   self,
-  take chances: List<F64>,
+  sites: [Site],
   free_pairs: Size,
-  count: Size,
   site_count: Size,
+  chance_of: fn(Site) -> F64,
 ) -> F64 {
-  require count <= chances.size
-
+  var chances = sites.map(chance_of)
   chances.sort_by(chance => chance)
-  needed = max(count - free_pairs, 0)
+  needed = max(sites.count(site => site.is_paired) - free_pairs, 0)
   var total = chances[..chances.size - needed].sum(), log_ways = 0.0, lowest = 0.0
   for at, chance in chances.last_items(needed) {
     // Each pair is drawn from the points that are left, and their order doesn't matter.

@@ -24,7 +24,7 @@ pub fn nearest_places(scene: Scene, transform: Transform, point: Point, count: u
   if places.size >= count { return places }
 
   // The last place may have more copies, and so may each that's missing.
-  more = max_copies * (1 + count - places.size)
+  more = max_copies * (1 + Int(count) - places.size)
   merge_nearest(scene, transform, point, count + more).first_items(count).list()
 }
 

@@ -46,6 +46,8 @@ pub fn without_repeats(scene: Scene, placement: Placement, site_of: [Size]) -> P
   place_of = sites_of(expected, scene.tolerance).member_of
   var distinct = List<Pair>(), seen = Set<Size>()
   for at, pair in closest {
+    invariant distinct.is_empty() == (at == 0) and seen.is_empty() == (at == 0)
+
     if seen.add(place_of[at]) { distinct.push(pair) }
   }
 
