@@ -54,14 +54,14 @@ pub fn significance(
       var ids = scene.observed.within(extent.center, share * extent.radius)
       ids.extend(paired)
       sample = Set.of(ids.map(id => sites.member_of[id])).keys()
-      at_best = fit.significance_among(group_by_site(sample, paired, sites))
+      at_best = fit.significance_among(fit.group_by_site(sample, paired, sites))
       if at_best < floor { return at_best }
     }
 
     scene.observed.within(extent.center, extent.radius)
   }
 
-  nearby = group_by_site(observed, paired, sites)
+  nearby = fit.group_by_site(observed, paired, sites)
   as_a_whole = fit.significance_among(nearby)
   if as_a_whole < floor { return as_a_whole }
 
@@ -70,9 +70,9 @@ pub fn significance(
 }
 
 // Observed points that coincide, and how far they're spread.
-type Site { point: Point, sightings: Size, spread: F64, is_paired: Bool }
+type Site { point: Point, sightings: Size, spread: F64, is_paired: Bool, crowd: Crowd }
 
-fn group_by_site(observed: [Size], paired: [Size], sites: PointSet) -> List<Site> {
+fn Fit.group_by_site(self, observed: [Size], paired: [Size], sites: PointSet) -> List<Site> {
   proved require sites.has_ids(observed), sites.has_ids(paired)
 
   paired_sites = Set.of(paired.map(id => sites.member_of[id]))
@@ -86,6 +86,7 @@ fn group_by_site(observed: [Size], paired: [Size], sites: PointSet) -> List<Site
     sightings: sightings.size,
     spread: Circle.around(sightings.map(id => sites.points[id])).radius,
     is_paired: paired_sites.has(site),
+    crowd: @crowd_around(sites.points[site]),
   })
 }
 
@@ -138,7 +139,7 @@ fn Fit.new(
 // layout of its pairs.
 fn Fit.significance_among(self, sites: [Site]) -> F64 {
   log_chance = @log_chance(sites, @layout.free_pairs(), @site_count, site => {
-    @chance_of_partner(site, @crowd_around(site), @layout.width)
+    @chance_of_partner(site, site.crowd, @layout.width)
   })
 
   -(@log_trials(sites, @layout) + log_chance)
@@ -156,12 +157,12 @@ fn Fit.significance_along_track(self, sites: [Site]) -> F64? {
   layout = layout_of(along, @scene.tolerance)
   on = sites.filter(site => track.has(site.point))
   log_on = @log_chance(on, layout.free_pairs(), on.size, site => {
-    @chance_of_partner(site, @crowd_around(site).on_same_side(track, site.point), layout.width)
+    @chance_of_partner(site, site.crowd.on_same_side(track, site.point), layout.width)
   })
 
   off = sites.filter(site => not track.has(site.point))
   log_off = @log_chance(off, 0, off.size, site => {
-    @chance_of_partner(site, @crowd_around(site).on_same_side(track, site.point), F64.infinity())
+    @chance_of_partner(site, site.crowd.on_same_side(track, site.point), F64.infinity())
   })
 
   -(@log_trials(sites, layout) + log_on + log_off)
@@ -234,14 +235,14 @@ fn Fit.chance_of_partner(self, site: Site, crowd: Crowd, width: F64) -> F64 {
 type Crowd { places: List<Place>, radius: F64 }
 
 // If the nearest few are a tight group, this is the crowd that the group would be part of.
-fn Fit.crowd_around(self, site: Site) -> Crowd {
-  nearest = nearest_places(@scene, @transform, site.point, density_sample)
+fn Fit.crowd_around(self, point: Point) -> Crowd {
+  nearest = nearest_places(@scene, @transform, point, density_sample)
   farthest = nearest.last() else panic("a set that has pairs has members")
-  var radius = distance(farthest.point, site.point)
+  var radius = distance(farthest.point, point)
   for at, place in nearest {
     if at < 2 { continue }
 
-    as_a_row = distance(place.point, site.point) * F64(nearest.size - 1) / F64(at)
+    as_a_row = distance(place.point, point) * F64(nearest.size - 1) / F64(at)
     radius = min(radius, max_thinning * as_a_row)
   }
 

@@ -2,15 +2,18 @@
 // since it doesn't know the scale.
 
 import ./placement { Scene }
-import ./point_set { evenly_spaced }
+import ./point_set { SampleSize, evenly_spaced }
 import ./support { coincidence_radius, finest_error }
 import ./transform { Point, Transform, distance }
 
 // Up to this many copies of every point are allowed for in full.
 pub const max_copies = 3
 
-// Among more points than this, the share that are copies is judged by a sample.
-const sample_size = 32
+// How many of this many points are looked at for copies. Every guess pays for that, so it's all of
+// a small part's, where each one matters, and only a few of a larger set's.
+fn sample_size(count: Size) -> SampleSize {
+  if count <= 36 { count } else { 8 }
+}
 
 // Its point and the radius that its copies are spread over are as they would be observed. Copies
 // that are too close to tell apart count as one.
@@ -59,14 +62,14 @@ fn merge_nearest(
 pub fn count_places(scene: Scene, transform: Transform, ids: [Size]) -> F64 {
   proved require scene.reference.has_ids(ids)
 
-  sample = evenly_spaced(ids.size, sample_size).map(at => ids[at])
+  sample = evenly_spaced(ids.size, sample_size(ids.size)).map(at => ids[at])
   F64(ids.size) * places_per_point(scene, transform, sample)
 }
 
 // About how many places the whole reference has.
 pub fn count_all_places(scene: Scene, transform: Transform) -> F64 {
-  sample = scene.reference.sample(sample_size)
-  F64(scene.reference.member_count()) * places_per_point(scene, transform, sample)
+  count = scene.reference.member_count()
+  F64(count) * places_per_point(scene, transform, scene.reference.sample(sample_size(count)))
 }
 
 fn places_per_point(scene: Scene, transform: Transform, sample: [Size]) -> F64 {

@@ -8,8 +8,8 @@ import ./transform { Point, distance }
 // Lines and circles are tried through this many of the paired points.
 const anchor_count = 6
 
-// How far a track's points may be from its middle, in tolerances.
-const half_widths = [1.0, 2.0, 4.0, 8.0]
+// How far a track's points may be from its middle, in tolerances, with the widest first.
+const half_widths = [8.0, 4.0, 2.0, 1.0]
 
 // Scattered points would be on a track as often as these are only once in 10 to this power.
 const min_surprise = 2.0
@@ -24,22 +24,30 @@ pub type Track { origin: Point, normal: Point, curvature: F64, half_width: F64 =
 pub fn find_track(paired: [Point], nearby: [Point], tolerance: F64) -> Track? {
   claim if result is some(track) { paired.any(point => track.has(point)) }
 
+  tracks = tracks_through_half(paired, tolerance)
+  if tracks.is_empty() { return none }
+
   sites = sites_of(paired + nearby, tolerance)
   unpaired = sites.members().filter(id => id >= paired.size).map(id => sites.points[id])
-  var best: Track? = none, most_surprise = min_surprise
-  for curve in curves_through(paired) {
+  best = try tracks.max_by(track => track.surprise(unpaired))
+  if best.surprise(unpaired) > min_surprise { best } else { none }
+}
+
+fn tracks_through_half(points: [Point], tolerance: F64) -> List<Track> {
+  claim every track in result { points.any(point => track.has(point)) }
+
+  var tracks = List<Track>()
+  for curve in curves_through(points) {
     // It takes two points to fix a line, and three to fix a circle.
-    fewest = max(paired.size.ceil_div(2), if curve.curvature == 0.0 { 3 } else { 4 })
+    fewest = max(points.size.ceil_div(2), if curve.curvature == 0.0 { 3 } else { 4 })
     for half_width in half_widths {
       track = Track { ..curve, half_width: half_width * tolerance }
-      if paired.count(point => track.has(point)) < fewest { continue }
-
-      surprise = track.surprise(unpaired)
-      if surprise > most_surprise { (best, most_surprise) = (track, surprise) }
+      if points.count(point => track.has(point)) < fewest { break }
+      tracks.push(track)
     }
   }
 
-  best
+  tracks
 }
 
 pub fn Track.has(self, point: Point) -> Bool {
