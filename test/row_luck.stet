@@ -8,9 +8,6 @@ fn main() {
   for count in [6, 11, 16, 20, 23] { check(Field { ..row, count, others: 24 - count }) }
   for blur in [2.0, 4.0, 8.0] { check(Field { ..row, blur }) }
 
-  check(Field { ..row, layout: :arc })
-  check(Field { layout: :ring, count: 30, side: 200.0, others: 8 })
-
   // A short row lies on a long one in a great many ways.
   short = Field { ..row, count: 5, others: 3 }
   long = Field { ..row, count: 50, others: 50 }

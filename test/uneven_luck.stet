@@ -13,6 +13,12 @@ fn main() {
   for sightings in 2..=9 {
     check(Field { count: 20 / sightings, side: 4000.0, sightings, blur: 60.0 })
   }
+
+  // A reference that lists each point three times, from a hair to a tolerance apart.
+  even = Field { count: 20, side: 400.0 }
+  for blur in [0.001, 0.1, 1.0] {
+    check_luck(Field { ..even, sightings: 3, blur }, even, 1000, may_be_wary: true)
+  }
 }
 
 fn check(field: Field) { check_luck(field, field, 1000, may_be_wary: true) }

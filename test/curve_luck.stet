@@ -1,0 +1,11 @@
+// Checks the odds of luck where each set has an arc or a ring among other points.
+
+import ./unrelated { Field, check_luck }
+
+fn main() {
+  arc = Field { layout: :arc, count: 16, side: 1000.0, others: 8 }
+  check_luck(arc, arc, 1000, may_be_wary: true)
+
+  ring = Field { layout: :ring, count: 30, side: 200.0, others: 8 }
+  check_luck(ring, ring, 1000, may_be_wary: true)
+}
