@@ -201,8 +201,8 @@ pub fn Findings.is_in_first_place(self, site: Size, reference: Size, partner: Ba
     )
 }
 
-// It takes as many points again to hold a second place, and more to crowd it.
-fn Finding.leaves_room(self) -> Bool { @max_crowding > 2.0 }
+// With under two other points for each of its own, a second place has votes to spare.
+fn Finding.leaves_room(self) -> Bool { @max_crowding >= 4.0 }
 
 // The id that's listed most often, and how often.
 pub fn most_common(ids: [Size]) -> (Size, Int)? {
