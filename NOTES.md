@@ -1,25 +1,11 @@
 # Notes
 
 ## Open questions about the spec
-- **How few points are "too few"?** Taken as fewer than four, which a caller can lower to three, and
-  also as too few to rule out chance. Any four points fit somewhere in a large star catalog.
-- **Should many weak copies vouch for each other?** Taken as no, so the check for luck can drop most
-  copies of a four-hole part in a picture of hundreds. That falls short of rule 5. A caller can lower
-  `min_significance`.
-- **How often may unrelated points match?** Taken as about one search in 1,000 by default. Where both
-  sets have a long row among other points, it's about 20, which falls short of rule 5. Holding that to
-  one by a higher default would drop real matches of small patterns.
-- **Should near copies in a reference be merged for the caller?** Taken as no, since which points
-  coincide depends on a scale that `add` doesn't know. They can hide a small part, which falls short of
-  rule 5. The alternative is for `add` to take a distance to merge within.
-- **May a large search give up some completeness for time?** Taken as yes, so it can miss a lesser
-  match or a warning, which falls short of rules 5 and 6. Without that, large grids take minutes.
-- **Which points are "coincident"?** Taken as those within twice the tolerance of each other, since
-  two sightings of one point can be that far apart.
-- **Whose units is the tolerance in?** The observed set's. The transform maps reference to observed.
-- **Which set is the small one?** Either. So a reference that appears twice gives two matches, and
-  "paired at most once" holds within each match.
-- **What does "refused" look like?** The match is left out of the result. Only bad input fails.
+- **Is a warning worth a slow search for a large view of a far larger reference?** Taken as yes, by
+  rule 6. A view of 1,000 stars among a million takes about 20 s. Stopping at its first place would
+  take under 0.1 s, and could miss a crowded second one.
+- **May `add` index more triangles for a reference with copies?** Taken as yes, since rule 9 fails
+  without that. "`add` stays as it is" is read as: it takes, keeps and refuses the same, and merges nothing.
 
 ## Rules that must always hold
 1. No point of either set is paired twice in a match.
@@ -27,10 +13,23 @@
 3. I never get a mirror image unless I allowed it.
 4. I never get a match that rests on too few points, or on points that coincide.
 5. A pattern that's there is found, however it's turned, scaled or moved, and despite some missing
-   points and clutter. One that isn't there is not.
-6. If the pattern fits as well another way, I'm warned.
+   points and clutter. One that isn't there is not, but for a few searches in 1,000, even when both
+   sets have a row.
+6. If the pattern fits as well another way, or in another place that would be found on its own, I'm
+   warned, whatever its size.
 7. A match has its reference's name, and the matches with the most pairs come first.
 8. Valid input is never refused, and a call always ends without a panic.
+9. Listing a hole two or three times doesn't hide my part, and never counts as more support.
+
+The owner has decided how those are read:
+- Too few means under `min_pairs`, or too few to rule out luck.
+- Coincident means within twice the tolerance, which is in observed units.
+- Either set may be the small one. So a reference that appears twice gives two matches.
+- A refused match is left out. Only bad input fails.
+- Weak copies of a pattern needn't vouch for each other.
+- A few lucky matches in 1,000 searches will do, as on shallow arcs. For sets with a row, it's at most 5.
+- A large search may miss a lesser match. One with over 4,000 placements may miss some warnings too.
+- Large grids may be slow, a distant speck may be paired, and a scale over 1e154 needn't be found.
 
 ## Other rules that a user would notice
 - Of exact copies of a point, only the first is ever paired.
@@ -42,11 +41,14 @@
 - A placement is a match of its own if better matches of its reference use under half of its observed
   points, with those that coincide counted once. Otherwise it's an alternative, or is dropped.
   Different references never compete.
+- Of pairs that coincide in either set, only the closest counts toward significance, though all are listed.
 - An alternative needs a significance of only 0, or 3 under `min_significance` if that's lower.
 - Ties in the number of pairs go to the higher significance, to one decimal place, then the
   unmirrored, then the smaller turn.
 - A placement is abandoned once both sets have over eight points for each pair in the area searched,
   unless it already has four pairs and a significance of 3.
+- Once a match covers at most a quarter of its reference, wrong guesses on its own points don't count
+  against `patience`.
 - The tolerance has to be from 1e-60 to 1e60, so it can't be 0.
 - Two references may have the same name.
 - The same input always gives the same answer.

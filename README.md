@@ -62,32 +62,39 @@ least squares, and kept if enough distinct points support them and luck doesn't 
 
 - **A pattern's points have to be among each other's nearest neighbors.** If one set has more than
   two or three extra points for each shared one in the same area, raise that set's `neighbors`.
-- **Merge repeated measurements in a reference.** Exact copies do no harm, but near ones make it look
-  crowded, so that a match can pass for luck. Two of every point can hide a part of four holes, four
-  usually do, and eight hide a part of six. An observed set may have any number.
+- **A reference may list a point up to three times,** far closer together than the tolerance. Copies
+  count as one place, so a part is found as it is without them. Merge any more than that: six of every
+  point hide a part of four holes about one time in six. Copies in an index's other references still
+  count, which costs up to 0.5 of significance. An observed set may have any number.
 - **A distant speck can be paired,** if the fit can bend to reach it within the tolerance. Very
   rarely, it takes the place of a real pair.
 - **Shared structure is a real match.** Two different parts with holes on the same pitch, or along
-  two parallel rails, match in part. Raise `min_pairs`, or check the scale if you know it.
+  two parallel rails, match in part. Coordinates that are all whole numbers are a mild case of that.
+  Raise `min_pairs`, or check the scale if you know it.
 - **The check for luck drops real copies of a very small pattern in a large picture,** since each
   copy is judged alone. Four holes on a circle, as a rectangle's are, count for least. With a
   rectangle of 30 by 18, noise of 0.02 and a tolerance of 0.1, it finds all of 25 copies but only
   about 120 of 400. A fifth hole, or a `min_significance` of 1, finds all 400.
 - **Significance is an estimate.** At the default of 3, about one search of unrelated points in 1,000
-  matches, but some layouts fool it more often. A row among other points does even at 4.
+  matches, but some layouts fool it more often. Pairs along a row or a ring count for less than
+  others, since they only have to be right in one direction.
 
   | Unrelated points | Searches in 1,000 that match |
   |-|-|
   | 20 against 20, scattered, or in a row or a ring of any width | Up to 1 |
-  | 20 against 20, in tight groups, or each seen ten times | Up to 2 |
+  | 20 against 20, in tight groups, each seen ten times, or each listed three times | Up to 3 |
   | 40 against a catalog of 10,000 | 1 to 2 |
   | 300 against a part of 10 | About 1 |
-  | 20 against 20, on a shallow arc or a winding road | About 5 |
-  | 30 against 30, of which 20 are in a row | About 20 |
+  | 8 to 100 in each set, with any share in a row that's up to 8 tolerances wide | Up to 2 |
+  | 60 against 60 at whole numbers, of which 30 are in a row | About 4 |
+  | 24 to 60 in each set, with most on an arc or a ring | Up to 4 |
+  | 20 against 20, all on a shallow arc | 5 to 10 |
 - **Large searches take shortcuts,** around a placement of over 32 pairs or after 4,000 placements.
   A lesser match can then be hidden by a fuller placement of the same reference on half of its points,
-  even one that isn't returned, as on a lattice. And a warning can be missed where the reference is
-  crowded: about one in seven, with two extra points for each shared one.
+  even one that isn't returned, as on a lattice. After 4,000 placements, warnings can be missed too.
+- **A large view of a far larger reference is slow.** The pattern could be there again among other
+  points, so the search goes on after its first place is found. That can take as long as a view that
+  matches nothing. If you only need the transform, a few dozen of the view's points will do.
 - **A scale over about 1e154 can't be fitted,** and points under about 1e-160 apart count as copies.
   So a reference that small is accepted and never found.
 - **Large regular grids are slow,** since they fit in so many ways. So is a loose tolerance.
@@ -95,10 +102,11 @@ least squares, and kept if enough distinct points support them and luck doesn't 
 | Reference | Observed | To index | To search |
 |-|-|-|-|
 | A million stars (under 1 GB) | 31 of them, and 12 others | 4 s | 0.5 s |
+| The same | 1,000 of them | | 20 s |
 | 20,000 parts of 10 holes | 8 holes | 0.2 s | 5 ms |
 | 100,000 points, and 10 markers | All of them | 0.3 s | 3 s |
 | A grid of 20 by 20 | All of it | 1 ms | 1.3 s |
-| A grid of 100 by 100 | 5 by 5, which fits in 72,000 ways | 30 ms | 17 s |
+| A grid of 100 by 100 | 5 by 5, which fits in 72,000 ways | 30 ms | 23 s |
 
 Those are rough times on one core, with a tolerance of 1% of the points' spacing.
 
@@ -155,9 +163,14 @@ The proofs don't say that anything is found. These are tested:
   compared, under noise, with a model that tries every transform. In each trial every match and all
   of the fullest one's warnings have to be found, and nothing may be made up. On larger sets the
   search can miss any match or alternative.
-- Unrelated sets seldom match. `test/luck.stet`, `test/uneven_luck.stet` and `slow/luck.stet` make a
-  thousand searches or more of each layout in the table's first four rows, and allow up to four times
-  the rate that a significance of 1, 2 or 3 stands for. Its last two rows were only measured by hand.
+- Unrelated sets seldom match. The scripts in test/ and slow/ with `luck` in their names make a
+  thousand searches or more of each kind of layout in the table, and allow up to four times the rate
+  that a significance of 1, 2 or 3 stands for. `test/drawn_rows.stet` has the one at whole numbers, and
+  allows 5 in 1,000. The table's last row was only measured by hand.
+- Real views of a set with a row are found, and so are views of just the row.
+- A second place that's found on its own gets a warning, for patterns of 8 to 2,000 points with up to
+  eight others for each.
+- Up to three copies of each reference point change neither a match nor its significance.
 - The closer of two points is paired, repeats neither hide nor repeat a warning, and sets that share
   only a small patch match.
 - A search for a few markers takes time in proportion to the picture, however they're spread.
