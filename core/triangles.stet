@@ -75,7 +75,8 @@ fn reach_past_copies(set: PointSet, edit neighbors: [List<Size>]) {
     lost = ids.count(other => is_copy[other])
     if lost == 0 or is_copy[id] { continue }
 
-    wider = neighbors_of(set, id, min(max_copies * (ids.size + 1), set.points.size))
+    // There's room for the point's own copies, and for those of one that ties with the farthest.
+    wider = neighbors_of(set, id, min(max_copies * (ids.size + 2), set.points.size))
     others = wider.filter(other => not is_copy[other] and not ids.has(other))
     ids.extend(others.first_items(lost))
   }

@@ -50,7 +50,10 @@ test "a side that's nearly the longest is a base too, and noise widens that" {
   expect Triangles(shorter, 2).shapes(base, slack: 3.0).size == 1
 }
 
-test "copies of each point take none of its bases away" (seed: u16) {
+test "copies of each point take none of its bases away" (seed: u16) { expect_same_bases(seed) }
+test "copies take no base away where the farthest neighbors nearly tie" { expect_same_bases(2578) }
+
+fn expect_same_bases(seed: u16) {
   var rng = random.new(seed)
   points = part(edit rng, 30)
   (plain, tripled) = (PointSet(points), PointSet(points + jitter(edit rng, points.repeat(2), 0.01)))
