@@ -151,7 +151,7 @@ These aren't proved. Each would panic, and no test has made one do so.
   on the stack.
 - While luck is estimated, a circle drawn around the paired points holds them all, and a reference
   has a nearest point to any place.
-- One counter, which goes up by 1 at a time, doesn't overflow.
+- Two counters, which go up by 1 at a time, don't overflow.
 
 `points` panics if you give it a number that `add` didn't return.
 
@@ -165,8 +165,8 @@ The proofs don't say that anything is found. These are tested:
   search can miss any match or alternative.
 - Unrelated sets seldom match. The scripts in test/ and slow/ with `luck` in their names make a
   thousand searches or more of each kind of layout in the table, and allow up to four times the rate
-  that a significance of 1, 2 or 3 stands for. `test/drawn_rows.stet` has the one at whole numbers, and
-  allows 5 in 1,000. The table's last row was only measured by hand.
+  that a significance of 1, 2 or 3 stands for. The `drawn` scripts in test/ have rows at whole numbers,
+  and allow 5 in 1,000. The table's last row was only measured by hand.
 - Real views of a set with a row are found, and so are views of just the row.
 - A second place that's found on its own gets a warning, for patterns of 8 to 2,000 points with up to
   eight others for each.

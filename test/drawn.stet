@@ -1,6 +1,8 @@
 // Points from a generator that's simple enough to repeat in any language, as bug reports do.
 
-import pointmatch { Point }
+import pointmatch { Index, Options, Point }
+
+pub data TooManyMatched { in_row: Size, matched: Int }
 
 // Whole coordinates under 1,000.
 pub fn draw(seed: Int, count: Size) -> List<Point> {
@@ -21,4 +23,18 @@ pub fn draw_with_rows(seed: Int, count: Size, in_row: Size) -> (List<Point>, Lis
   }
 
   (points[..count].list(), points[count..].list())
+}
+
+// With the default options, such sets may match in at most 5 searches of 1,000.
+pub fn check_rows(count: Size, in_row: Size) {
+  var matched = 0
+  for seed in 1..=1000 {
+    (reference, observed) = draw_with_rows(seed, count, in_row)
+    var index = Index()
+    _ = index.add("unrelated", reference)
+    if not index.find(observed, Options { tolerance: 1.0 }).is_empty() { matched += 1 }
+  }
+
+  Console.print("{in_row} of {count} points in a row: {matched} of 1,000 searches matched")
+  if matched > 5 { fail TooManyMatched { in_row, matched } }
 }

@@ -10,10 +10,4 @@ fn main() {
 
   clustered = Field { ..even, layout: :clustered }
   check_luck(clustered, clustered, 2000)
-
-  row = Field { layout: :row, count: 20, side: 2000.0 }
-  check_luck(row, row, 3000)
-
-  ring = Field { layout: :ring, count: 20, side: 300.0 }
-  check_luck(ring, ring, 5000)
 }

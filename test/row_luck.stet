@@ -3,10 +3,9 @@
 import ./unrelated { Field, check_luck }
 
 fn main() {
-  // Rows with any share of the points, and of any width.
+  // Rows with any share of the points.
   row = Field { layout: :row, count: 16, side: 1000.0, others: 8 }
   for count in [6, 11, 16, 20, 23] { check(Field { ..row, count, others: 24 - count }) }
-  for blur in [2.0, 4.0, 8.0] { check(Field { ..row, blur }) }
 
   // A short row lies on a long one in a great many ways.
   short = Field { ..row, count: 5, others: 3 }

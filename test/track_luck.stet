@@ -1,8 +1,13 @@
-// Checks the odds of luck where each set has an arc or a ring among other points.
+// Checks the odds of luck where each set has a wide row, an arc or a ring among other points.
 
 import ./unrelated { Field, check_luck }
 
 fn main() {
+  for blur in [2.0, 4.0, 8.0] {
+    row = Field { layout: :row, count: 16, side: 1000.0, blur, others: 8 }
+    check_luck(row, row, 1000, may_be_wary: true)
+  }
+
   arc = Field { layout: :arc, count: 16, side: 1000.0, others: 8 }
   check_luck(arc, arc, 1000, may_be_wary: true)
 
