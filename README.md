@@ -165,7 +165,7 @@ The proofs don't say that anything is found. These are tested:
   search can miss any match or alternative.
 - Unrelated sets seldom match. The scripts in test/ and slow/ with `luck` in their names make a
   thousand searches or more of each kind of layout in the table, and allow up to four times the rate
-  that a significance of 1, 2 or 3 stands for. The `drawn` scripts in test/ have rows at whole numbers,
+  that a significance of 1, 2 or 3 stands for. The two `drawn` scripts have rows at whole numbers,
   and allow 5 in 1,000. The table's last row was only measured by hand.
 - Real views of a set with a row are found, and so are views of just the row.
 - A second place that's found on its own gets a warning, for patterns of 8 to 2,000 points with up to
@@ -178,5 +178,5 @@ The proofs don't say that anything is found. These are tested:
 - The k-d tree finds the nearest points, and pairs are listed in order.
 - `inverse`, `scale`, `angle`, `rms_error` and each warning's `symmetry` are right.
 
-`stet test --scripts` leaves out the two scripts in slow/. One counts false matches in large sets, and
+`stet test --scripts` leaves out the three scripts in slow/. Two count false matches in large sets, and
 `slow/importer.sh` checks that a project that adds the package can run the example and be proved.
