@@ -1,11 +1,9 @@
 # Notes
 
 ## Open questions about the spec
-- **Is a warning worth a slow search for a large view of a far larger reference?** Taken as yes, by
-  rule 6. A view of 1,000 stars among a million takes about 20 s. Stopping at its first place would
-  take under 0.1 s, and could miss a crowded second one.
-- **May `add` index more triangles for a reference with copies?** Taken as yes, since rule 9 fails
-  without that. "`add` stays as it is" is read as: it takes, keeps and refuses the same, and merges nothing.
+- **Is part of an oversize pattern a match, if that part alone fits within my range of scales?** Taken
+  as yes, by rule 11 and since sets need only overlap. The whole isn't found, but a plate of many holes
+  that's a little too large can match in patches, each with only some of its holes.
 
 ## Rules that must always hold
 1. No point of either set is paired twice in a match.
@@ -20,6 +18,10 @@
 7. A match has its reference's name, and the matches with the most pairs come first.
 8. Valid input is never refused, and a call always ends without a panic.
 9. Listing a hole two or three times doesn't hide my part, and never counts as more support.
+10. If I give a range of scales, every transform that I get keeps to it, and every pair lies within my
+    tolerance under that very transform.
+11. A pattern that's there at my scale is found, whatever fits at other scales.
+12. Giving a scale doesn't make lucky matches more common than their significance says.
 
 The owner has decided how those are read:
 - Too few means under `min_pairs`, or too few to rule out luck.
@@ -30,6 +32,12 @@ The owner has decided how those are read:
 - A few lucky matches in 1,000 searches will do, as on shallow arcs. For sets with a row, it's at most 5.
 - A large search may miss a lesser match. One with over 4,000 placements may miss some warnings too.
 - Large grids may be slow, a distant speck may be paired, and a scale over 1e154 needn't be found.
+- A warning is worth a slow search, even for a large view of a far larger reference.
+- `add` may index more triangles for a reference with copies.
+- Rounding may put a scale outside my range by one part in 10^12.
+- A placement that fits only outside my range is neither a match nor a warning.
+- Points that aren't neighbors have to be found only if the range is at most 1% wide, and one side has
+  at most 20 points and the other at most 2,000.
 
 ## Other rules that a user would notice
 - Of exact copies of a point, only the first is ever paired.
