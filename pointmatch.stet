@@ -15,6 +15,7 @@ import ./core/options as search_options
 import ./core/placement { fewest_pairs }
 import ./core/point_set { PointSet }
 import ./core/rules
+import ./core/scales
 import ./core/search { Search }
 import ./core/shape_table { ShapeTable, narrow }
 import ./core/support
@@ -27,6 +28,7 @@ pub type Options = search_options.Options
 pub type NeighborCount = search_options.NeighborCount
 pub type PairCount = search_options.PairCount
 pub type Patience = search_options.Patience
+pub type ScaleRange = scales.ScaleRange
 pub type Match = matches.Match
 pub type Alternative = matches.Alternative
 pub type Symmetry = matches.Symmetry
@@ -36,9 +38,17 @@ pub type Pair = placement.Pair
 // Lengths and their ratios get squared, and within these limits that stays in an F64's range.
 pub const max_length = 1e60
 pub const min_tolerance = 1e-60
+pub const min_scale = 1e-60
+pub const max_scale = 1e60
 
 // A bad point comes with its position in its list.
-pub type Problem = bad_point(Size) | too_few_points | bad_tolerance | bad_significance | bad_share
+pub type Problem =
+  | bad_point(Size)
+  | too_few_points
+  | bad_tolerance
+  | bad_significance
+  | bad_share
+  | bad_scales
 
 Problem is Shown {
   fn text(self) -> Text {
@@ -48,6 +58,8 @@ Problem is Shown {
       :bad_tolerance => "tolerance has to be from {min_tolerance} to {max_length}"
       :bad_significance => "min_significance isn't a number"
       :bad_share => "alternative_share has to be from 0 to 1"
+      :bad_scales => "each end of scales has to be a number from {min_scale} to {max_scale}, "
+        + "and the lowest can't be over the highest"
     }
   }
 }
@@ -160,4 +172,8 @@ fn check_options(options: Options) fails Problem {
   if not (min_tolerance <= options.tolerance <= max_length) { fail :bad_tolerance }
   if options.min_significance.is_nan() { fail :bad_significance }
   if not (0.0 <= options.alternative_share <= 1.0) { fail :bad_share }
+  if options.scales is some(range)
+      and not (min_scale <= range.lowest <= range.highest <= max_scale) {
+    fail :bad_scales
+  }
 }

@@ -1,6 +1,7 @@
 // What a caller can choose about a search.
 
 import ./placement { fewest_pairs }
+import ./scales { ScaleRange }
 
 pub type PairCount = Size where it >= fewest_pairs
 
@@ -22,4 +23,6 @@ pub data Options {
   neighbors: NeighborCount = 16,
   // How many transforms in a row may fail, best voted first, before a triangle side is given up.
   patience: Patience = 4,
+  // The scales that a transform may have, if you know them.
+  scales: ScaleRange? = none,
 }

@@ -2,6 +2,7 @@
 
 import ./point_set { PointSet }
 import ./rules
+import ./scales { ScaleRange }
 import ./transform { Point, Transform, distance, fit }
 
 // Any two pairs fit some transform exactly, so it takes three to mean anything.
@@ -32,7 +33,12 @@ pub fn Placement.rms_error(self) -> F64 {
 }
 
 // The two sets that are being compared. The tolerance is in the observed set's units.
-pub data Scene { reference: read PointSet, observed: read PointSet, tolerance: F64 }
+pub data Scene {
+  reference: read PointSet,
+  observed: read PointSet,
+  tolerance: F64,
+  scales: ScaleRange? = none,
+}
 
 // Each pair names a point of each set.
 pub spec fn Scene.has_pairs(self, pairs: [Pair]) -> Bool {
@@ -116,7 +122,7 @@ pub fn Scene.settle(self, take pairs: List<Pair>, is_mirrored: Bool) -> Placemen
   claim if result is some(placement) {
     placement.transform.is_mirrored == is_mirrored
       and placement.pairs.size >= fewest_pairs
-      and rules.is_fitted(placement, @reference.points, @observed.points)
+      and rules.is_fitted(placement, @reference.points, @observed.points, @scales)
       and rules.is_within_tolerance(placement, @reference.points, @observed.points, @tolerance)
   }
 
@@ -163,7 +169,7 @@ pub fn Scene.fit_to(self, pairs: [Pair], is_mirrored: Bool) -> Placement? {
 
   sources = pairs.map(pair => @reference.points[pair.reference])
   targets = @observed_points(pairs)
-  transform = try fit(sources, targets, is_mirrored)
+  transform = try fit(sources, targets, is_mirrored, @scales)
   measured = pairs.map(pair => {
     expected = transform.apply(@reference.points[pair.reference])
     Pair { ..pair, error: distance(expected, @observed.points[pair.observed]) }

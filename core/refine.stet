@@ -31,7 +31,7 @@ pub spec fn is_settled(scene: Scene, placement: Placement, is_mirrored: Bool) ->
   is_anchored(scene, placement)
     and placement.transform.is_mirrored == is_mirrored
     and rules.is_one_to_one(placement.pairs)
-    and rules.is_fitted(placement, reference, observed)
+    and rules.is_fitted(placement, reference, observed, scene.scales)
     and rules.is_within_tolerance(placement, reference, observed, scene.tolerance)
 }
 

@@ -5,6 +5,7 @@ import ./matches { Match }
 import ./options { Options }
 import ./point_set { PointSet }
 import ./placement { Pair, Placement }
+import ./scales { ScaleRange }
 import ./transform { Point, Transform, fit }
 
 // The limits are the README's, written out so that a slip in the code's own would be caught.
@@ -24,6 +25,7 @@ pub spec fn are_valid_options(options: Options) -> Bool {
   1e-60 <= options.tolerance <= 1e60
     and not options.min_significance.is_nan()
     and 0.0 <= options.alternative_share <= 1.0
+    and if options.scales is some(range) { 1e-60 <= range.lowest <= range.highest <= 1e60 }
 }
 
 pub spec fn is_sound_match(
@@ -75,7 +77,7 @@ pub spec fn is_sound(
 ) -> Bool {
   is_one_to_one(placement.pairs)
     and is_within_tolerance(placement, reference, observed, options.tolerance)
-    and is_fitted(placement, reference, observed)
+    and is_fitted(placement, reference, observed, options.scales)
     and (options.allow_mirror or not placement.transform.is_mirrored)
     and is_supported(placement, reference, observed, options.tolerance, options.min_pairs)
 }
@@ -101,18 +103,25 @@ pub spec fn is_within_tolerance(
 }
 
 // The transform is what `fit` makes of just these pairs, and not of some that were later dropped.
-pub spec fn is_fitted(placement: Placement, reference: [Point], observed: [Point]) -> Bool {
+pub spec fn is_fitted(
+  placement: Placement,
+  reference: [Point],
+  observed: [Point],
+  scales: ScaleRange?,
+) -> Bool {
   Placement { transform, pairs } = placement
   (every pair in pairs {
     pair.reference < reference.size and pair.observed < observed.size
   })
     and has_usable_scale(transform)
+    and keeps_to(transform, scales)
     and identical(
       some(transform),
       fit(
         pairs.map(pair => reference[pair.reference]),
         pairs.map(pair => observed[pair.observed]),
         transform.is_mirrored,
+        scales,
       ),
     )
 }
@@ -121,6 +130,16 @@ pub spec fn is_fitted(placement: Placement, reference: [Point], observed: [Point
 pub spec fn has_usable_scale(transform: Transform) -> Bool {
   Point { x: cos, y: sin } = transform.x_axis
   0.0 < cos * cos + sin * sin < F64.infinity()
+}
+
+pub spec fn keeps_to(transform: Transform, scales: ScaleRange?) -> Bool {
+  if scales is some(range) { is_in_range(transform.x_axis, range) }
+}
+
+// Rounding may put a scale outside by one part in 10^12.
+pub spec fn is_in_range(x_axis: Point, range: ScaleRange) -> Bool {
+  scale = (x_axis.x * x_axis.x + x_axis.y * x_axis.y).sqrt()
+  range.lowest * (1.0 - 1e-12) <= scale <= range.highest * (1.0 + 1e-12)
 }
 
 // Rounding can flip a triangle that's nearly flat, but only the flag flips one of everyday sizes.

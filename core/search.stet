@@ -217,7 +217,8 @@ fn Search.choices(self) -> Size {
 fn Search.scene(self, reference: Size) -> Scene {
   require reference < @references.size
 
-  Scene { reference: @references[reference], observed: @observed, tolerance: @options.tolerance }
+  Options { tolerance, scales, .. } = @options
+  Scene { reference: @references[reference], observed: @observed, tolerance, scales }
 }
 
 // Whether a placement on these points would go unreported, if it had `site_count` sites. Two grids

@@ -2,6 +2,7 @@
 
 import vectors { Vec2 }
 import ./rules
+import ./scales { ScaleRange }
 
 pub type Point = Vec2<F64>
 
@@ -69,13 +70,21 @@ pub fn Circle.around(points: [Point]) -> Circle {
   Circle { center, radius }
 }
 
-// Returns the transform that takes each source to its target with the least sum of squared errors.
-// Returns none if the points don't determine one that can be undone, as when they all coincide.
-pub fn fit(sources: [Point], targets: [Point], is_mirrored: Bool) -> Transform? {
+// Returns the transform that takes each source to its target with the least sum of squared errors,
+// of those whose scale is in `scales`. Returns none if the points don't determine one that can be
+// undone, as when they all coincide.
+pub fn fit(
+  sources: [Point],
+  targets: [Point],
+  is_mirrored: Bool,
+  scales: ScaleRange? = none,
+) -> Transform? {
   require sources.size == targets.size
 
   claim if result is some(fitted) {
-    fitted.is_mirrored == is_mirrored and rules.has_usable_scale(fitted)
+    fitted.is_mirrored == is_mirrored
+      and rules.has_usable_scale(fitted)
+      and rules.keeps_to(fitted, scales)
   }
 
   if sources.is_empty() { return none }
@@ -90,7 +99,10 @@ pub fn fit(sources: [Point], targets: [Point], is_mirrored: Bool) -> Transform? 
     spread += from.length_squared()
   }
 
-  x_axis = moment / spread
+  // The sum grows with the distance from the best `x_axis` of all, so the nearest one allowed is
+  // best.
+  var x_axis = moment / spread
+  if scales is some(range) { x_axis = try range.confine(x_axis) }
   if not (F64.smallest_normal() <= x_axis.length_squared() <= F64.max_value()) { return none }
   shift = target_center - mirror_if(is_mirrored, source_center).rotate(x_axis)
   Transform { x_axis, shift, is_mirrored }

@@ -50,3 +50,22 @@ test "coincident points determine no transform" {
   expect fit(apart, together, false) is none
   expect fit([], [], false) is none
 }
+
+test "no small change within its range improves a fit that has one" (seed: u16, is_mirrored: Bool) {
+  var rng = random.new(seed)
+  truth = Transform(3.0, 6.0 * rng.float(), at(40.0, -9.0), is_mirrored)
+  sources = scatter(edit rng, 7, 10.0)
+  targets = jitter(edit rng, sources.map(source => truth.apply(source)), 0.5)
+  for (lowest, highest) in [(1.0, 2.0), (2.9, 3.0), (3.0, 3.0), (2.0, 4.0), (3.1, 9.0)] {
+    fitted = fit(sources, targets, is_mirrored, ScaleRange { lowest, highest }) else panic("no fit")
+    expect lowest - 1e-12 <= fitted.scale() <= highest + 1e-12
+
+    least = squared_error(fitted, sources, targets)
+    for _ in 0..20 {
+      scale = (fitted.scale() + 1e-4 * rng.normal()).clamp(lowest, highest)
+      shift = fitted.shift + at(rng.normal(), rng.normal()) * 1e-4
+      nudged = Transform(scale, fitted.angle() + 1e-4 * rng.normal(), shift, is_mirrored)
+      expect least < squared_error(nudged, sources, targets)
+    }
+  }
+}

@@ -1,7 +1,7 @@
 // Sets of points for the tests to share.
 
 import math { tau }
-import pointmatch { Index, Match, Options, Pair, Point, Transform }
+import pointmatch { Index, Match, Options, Pair, Point, ScaleRange, Transform }
 import random { Rng }
 import /core/placement { Placement, Scene }
 import /core/transform { distance }
@@ -40,6 +40,11 @@ pub fn find(reference: [Point], observed: [Point], options: Options) -> List<Mat
   var index = Index()
   _ = index.add("pattern", reference)
   index.find(observed, options)
+}
+
+// The default options, with a range of scales.
+pub fn between(lowest: F64, highest: F64, tolerance: F64 = 0.1) -> Options {
+  Options { tolerance, scales: ScaleRange { lowest, highest } }
 }
 
 pub fn only(matches: [Match]) -> Match {
