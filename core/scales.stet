@@ -20,3 +20,8 @@ pub fn ScaleRange.confine(self, x_axis: Point) -> Point? {
   is_in_range = @lowest * (1.0 - rounding) <= confined.length() <= @highest * (1.0 + rounding)
   if is_in_range { confined } else { none }
 }
+
+// Whether a scale in the range brings a reference's length within `slack` of an observed one.
+pub fn ScaleRange.relates(self, reference: F64, observed: F64, slack: F64) -> Bool {
+  @lowest * reference - slack <= observed <= @highest * reference + slack
+}

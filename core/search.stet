@@ -7,11 +7,10 @@ import ./matches { is_contender, min_warning_significance }
 import ./options { Options }
 import ./placement { Pair, Placement, Scene, fewest_pairs }
 import ./point_set { PointSet }
-import ./refine { is_settled, max_doublings, prospect, start_growth }
+import ./refine { fits_other_scale, is_settled, max_doublings, prospect, start_growth }
 import ./rules
 import ./shape_table { Candidate, ShapeTable, Tally }
 import ./support
-import ./transform { distance }
 import ./triangles { Base, Triangles }
 
 // How far noise moves an apex against its base, in tolerances. It could be 3, but is hardly ever
@@ -91,7 +90,7 @@ fn Search.hold_vote(
 
   noise = apex_noise * @options.tolerance
   settled = findings.settled_references(base)
-  blur = noise / distance(@sites.points[base.from], @sites.points[base.to])
+  blur = noise / base.length(@sites.points)
   shapes = triangles.shapes(base, noise)
   candidates = @shapes.poll(shapes, blur, @options.allow_mirror, settled, edit tally)
   @follow_votes(base, candidates, edit findings)
@@ -109,7 +108,10 @@ fn Search.follow_votes(self, base: Base, candidates: [Candidate], edit findings:
   claim @owns(findings)
 
   var ranking = Heap<Candidate>(), misses = 0
-  for candidate in candidates { ranking.push(candidate, has_more_votes) }
+  for candidate in candidates {
+    if @allows_scale(base, candidate) { ranking.push(candidate, has_more_votes) }
+  }
+
   while misses < @options.patience and ranking.pop(has_more_votes) is some(candidate) {
     reference = @shapes.reference_of(candidate)
     partner = @shapes.base_of(candidate)
@@ -120,11 +122,27 @@ fn Search.follow_votes(self, base: Base, candidates: [Candidate], edit findings:
 
     if @explore(reference, seed, candidate.is_mirrored, edit findings) {
       misses = 0
-    } else if not findings.is_in_first_place(base.from, reference, partner) {
+    } else if not findings.is_in_first_place(base.from, reference, partner)
+        and not fits_other_scale(
+          @scene(reference),
+          seed,
+          candidate.is_mirrored,
+          @options.min_pairs,
+        ) {
       // Wrong guesses in a pattern's first place don't count, or they'd take its second one's turn.
+      // Nor do its copies at other scales.
       misses += 1
     }
   }
+}
+
+// Whether the two bases' lengths could agree at a scale that's allowed.
+fn Search.allows_scale(self, base: Base, candidate: Candidate) -> Bool {
+  proved require @is_consistent(), base.is_among(@observed.points.size), @shapes.knows(candidate)
+
+  scales = @options.scales else return true
+  partner = @shapes.base_of(candidate).length(@references[@shapes.reference_of(candidate)].points)
+  scales.relates(partner, base.length(@sites.points), support.side_slack(@options.tolerance))
 }
 
 // Returns whether the seed leads to a placement, even one that's known already or outdone.

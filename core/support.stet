@@ -8,6 +8,10 @@ import ./transform { Point, distance }
 // Two sightings of one point can be this far apart.
 pub fn coincidence_radius(tolerance: F64) -> F64 { 2.0 * tolerance }
 
+// How much the distance between two sites can differ from their partners'. Each pair has its error,
+// and a site may stand for another point that coincides with it.
+pub fn side_slack(tolerance: F64) -> F64 { 2.0 * tolerance + coincidence_radius(tolerance) }
+
 // Errors below this earn no more credit, since they may be only rounding.
 pub fn finest_error(tolerance: F64) -> F64 { 0.01 * tolerance }
 

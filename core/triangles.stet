@@ -21,6 +21,12 @@ pub spec fn Base.is_among(self, point_count: Int) -> Bool {
   @from < point_count and @to < point_count
 }
 
+pub fn Base.length(self, points: [Point]) -> F64 {
+  proved require @is_among(points.size)
+
+  distance(points[@from], points[@to])
+}
+
 pub type Triangles {
   pub readonly points: [Point],
   neighbors: List<List<Size>>,

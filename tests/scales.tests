@@ -1,7 +1,8 @@
 // A search that's held to a range of scales.
 
 import pointmatch { Index, Options, Point, Problem, Transform }
-import ./samples { at, between, find, moved, only }
+import random
+import ./samples { at, between, find, ids, jitter, moved, only, ring, scatter }
 
 const bracket = [at(0.0, 0.0), at(40.0, 0.0), at(55.0, 20.0), at(30.0, 45.0), at(5.0, 30.0)]
 const exactly_one = between(1.0, 1.0)
@@ -36,6 +37,41 @@ test "a range is kept at any size" {
   found = only(find(times(bracket, unit / scale), observed, between(scale, scale, 0.1 * unit)))
   expect found.placement.pairs.size == 5
   expect (found.placement.transform.scale() / scale - 1.0).abs() <= 1e-12
+}
+
+test "a flange matches only the sizes that the range allows" {
+  var index = Index()
+  for radius in [40.0, 50.0, 62.5, 80.0] { _ = index.add("flange", ring(8, radius)) }
+  observed = ring(8, 50.0)
+
+  found = only(index.find(observed, between(0.99, 1.01)))
+  expect found.reference == 1 and found.placement.pairs.size == 8
+  expect found.alternatives.map(other => other.symmetry) == [:rotated; 7]
+  expect index.find(observed, between(0.8, 1.0)).map(each => each.reference).sorted() == [1, 2]
+  expect index.find(observed, Options { tolerance: 0.1 }).size == 4
+}
+
+test "a fuller placement at another scale neither hides a match nor is a warning" {
+  seven = bracket.list() + [at(20.0, 15.0), at(47.0, 38.0)]
+  reference = bracket.list() + seven.map(point => point * 2.0 + at(500.0, 0.0))
+  free = only(find(reference, seven, Options { tolerance: 0.1 })).placement
+  expect free.pairs.size == 7 and free.transform.scale().is_near(0.5, 1e-12)
+
+  found = only(find(reference, seven, each(exactly_one, between(0.51, 5.0))))
+  expect ids(found.placement.pairs) == [(0, 0), (1, 1), (2, 2), (3, 3), (4, 4)]
+  expect found.alternatives.is_empty()
+}
+
+test "copies at other scales don't use up the patience, though their shape is closer" {
+  var rng = random.new(each(0..5)), index = Index()
+  corners = jitter(edit rng, ring(4, 30.0), 3.0)
+
+  // The first is so near the range that each of its sides could pass.
+  factor = each(0.995, 0.9, 3.0)
+  for _ in 0..20 { _ = index.add("other size", times(corners, factor)) }
+  _ = index.add("my size", jitter(edit rng, corners, 0.02))
+  options = Options { ..between(0.95, 1.0), min_significance: 1.0 }
+  expect only(index.find(corners, options)).name == "my size"
 }
 
 test "a bad range is refused, after the other options and before the points" {
