@@ -3,7 +3,7 @@
 import ./placement { Placement, Scene }
 import ./places { Place, count_all_places, count_places, nearest_places }
 import ./point_set { PointSet }
-import ./support { finest_error, without_repeats }
+import ./support { coincidence_radius, finest_error, sites_of, without_repeats }
 import ./track { Track, find_track }
 import ./transform { Circle, Point, Transform, centroid, distance }
 
@@ -22,9 +22,12 @@ const trial_radii = [0.001, 0.004, 0.016, 0.06, 0.25]
 // An evenly filled strip is this many standard deviations wide.
 const width_per_deviation = 3.5
 
+// A narrow range of scales keeps this many percent of the lucky fits for each percent of its width.
+const luck_per_width = 2.0
+
 // Along a row or a ring, a point only has to be right in one direction, so luck is far likelier.
 // That fades as it widens into a strip or a band. A width that's only noise is 0.
-type Layout { width: F64, is_ring: Bool = false }
+type Layout { width: F64, ring: Circle? = none }
 
 // Estimates how many placements this good a search of unrelated points would find, and returns
 // minus its logarithm to base 10. `choices` is how many reference points the search could start
@@ -95,6 +98,7 @@ type Fit {
   scene: Scene,
   transform: Transform,
   error: F64,
+  radius: F64,
   layout: Layout,
   // The reference's points in the placement's extent.
   references: List<Size>,
@@ -126,6 +130,7 @@ fn Fit.new(
     scene,
     transform,
     error: placement.max_error(),
+    radius: extent.radius,
     layout: layout_of(scene.observed_points(placement.pairs), scene.tolerance),
     references,
     places_nearby: count_places(scene, transform, references),
@@ -149,8 +154,7 @@ fn Fit.significance_among(self, sites: [Site]) -> F64 {
 // ever. So this judges the sites on and off a track apart. It's none if no track divides the pairs.
 fn Fit.significance_along_track(self, sites: [Site]) -> F64? {
   paired = sites.filter(site => site.is_paired).map(site => site.point)
-  references = @references.map(id => @transform.apply(@scene.reference.points[id]))
-  track = try find_track(paired, sites.map(site => site.point) + references, @scene.tolerance)
+  track = try find_track(paired, @points_nearby(sites), @scene.tolerance)
   along = paired.filter(point => track.has(point))
   if along.size == paired.size { return none }
 
@@ -168,23 +172,49 @@ fn Fit.significance_along_track(self, sites: [Site]) -> F64? {
   -(@log_trials(sites, layout) + log_on + log_off)
 }
 
+// These sites, and the reference's points in the placement's extent.
+fn Fit.points_nearby(self, sites: [Site]) -> List<Point> {
+  sites.map(site => site.point)
+    + @references.map(id => @transform.apply(@scene.reference.points[id]))
+}
+
 // Two pairs need no luck, since they fix the transform: any first one, and a second near it. But
 // one ring lies on another in only as many ways as there are first pairs.
 fn Layout.free_pairs(self) -> Size {
-  if @is_ring { 1 } else { 2 }
+  if @ring is none { 2 } else { 1 }
 }
 
 // The logarithm of how many tries a search gets at a placement among these sites.
 fn Fit.log_trials(self, sites: [Site], layout: Layout) -> F64 {
   first_pairs = @choices * F64(@site_count)
   second_pairs = F64(sites.size) * @places_nearby / 2.0
-  transforms = if layout.is_ring { first_pairs } else { first_pairs * second_pairs }
+  transforms = if layout.ring is none { first_pairs * second_pairs } else { first_pairs }
 
   // A search also gets to choose how far its pairs reach, and how the fit spreads their errors.
   // This allowance for that was set by searching unrelated sets. It's 1 if no point is left over.
   count = sites.count(site => site.is_paired)
   spare = (@choices - F64(count - 1)) * F64(@site_count - count + 1)
-  (transforms * min(F64(count).powi(2), spare)).log10()
+  (transforms * min(F64(count).powi(2), spare) * @share_in_range(sites, layout)).log10()
+}
+
+// The share of lucky fits like this one that the range of scales lets through.
+fn Fit.share_in_range(self, sites: [Site], layout: Layout) -> F64 {
+  scales = @scene.scales else return 1.0
+
+  // A fit from just beyond either end gets in too, with larger errors.
+  play = max(@error, finest_error(@scene.tolerance)) / @radius
+  width = (scales.highest / scales.lowest).ln() + 2.0 * play
+  share = (luck_per_width * width).tanh()
+
+  // If the sets have a ring, it may be a standard size, and then all its lucky fits are in range.
+  // It's the unpaired points that show a ring, since any rectangle's corners are on a circle.
+  Circle { center, radius } = layout.ring else return share
+  on_ring = @points_nearby(sites).filter(point => {
+    (distance(point, center) - radius).abs() <= coincidence_radius(@scene.tolerance)
+  })
+
+  spots = sites_of(on_ring, @scene.tolerance).member_count()
+  max(share, share_left(F64(spots), sites.count(site => site.is_paired)))
 }
 
 // The logarithm of a bound on the chance that luck pairs as many of these sites, beyond
@@ -294,7 +324,13 @@ fn layout_of(points: [Point], tolerance: F64) -> Layout {
 
   radius = level.sum(p => distance(p, center)) / count
   off_circle = level.sum(p => (distance(p, center) - radius).powi(2))
-  if off_circle <= count { return Layout { width: 0.0, is_ring: true } }
+  if off_circle <= count {
+    offset = center.rotate(Point { x: angle.cos(), y: angle.sin() }) * tolerance
+    return Layout {
+      width: 0.0,
+      ring: Circle { center: middle + offset, radius: radius * tolerance },
+    }
+  }
 
   // A line can go through any two points, and a circle through any three.
   variance = min(off_line / (count - 2.0), off_circle / (count - 3.0))

@@ -24,11 +24,14 @@ test "whatever makes luck likelier lowers significance" {
 test "rows and rings are told from wider bands" {
   expect layout_of([at(0.0, 0.1), at(5.0, 5.0), at(20.0, 19.9), at(31.0, 31.0)], 0.1)
     == Layout { width: 0.0 }
-  expect layout_of(ring(12, 50.0)[..5].list() + [at(0.0, -50.1)], 0.1)
-    == Layout { width: 0.0, is_ring: true }
+
+  arc = (ring(12, 50.0)[..5].list() + [at(0.0, -50.1)]).map(point => point + at(7.0, -3.0))
+  thin = layout_of(arc, 0.1)
+  Circle { center, radius } = thin.ring else panic("it isn't a ring")
+  expect thin.width == 0.0 and distance(center, at(7.0, -3.0)) < 0.1 and (radius - 50.0).abs() < 0.1
 
   band = layout_of(ring(12, 50.0) + [at(0.0, -48.0)], 0.1)
-  expect not band.is_ring and 1.5 < band.width < 2.5
+  expect band.ring is none and 1.5 < band.width < 2.5
 }
 
 test "errors that may be only rounding earn no more credit" {

@@ -1,7 +1,7 @@
 // Counts how often unrelated points match, and holds that against what README.md says.
 
 import math { tau }
-import pointmatch { Index, Options, Point }
+import pointmatch { Index, Options, Point, ScaleRange }
 import random { Rng }
 import /core/transform { Circle }
 
@@ -28,8 +28,9 @@ pub fn check_luck(
   searches: Size,
   allow_mirror: Bool = false,
   may_be_wary: Bool = false,
+  scales: ScaleRange? = none,
 ) {
-  options = Options { tolerance: 1.0, min_significance: 1.0, allow_mirror }
+  options = Options { tolerance: 1.0, min_significance: 1.0, allow_mirror, scales }
   var rng = random.new(1), index = Index(), significances = List<F64>()
   for search in 0..searches {
     // A large reference is slow to index, and has enough variety to be used again.
@@ -43,6 +44,7 @@ pub fn check_luck(
   }
 
   Console.print("{observed} against {reference}:")
+  if scales is some(range) { Console.print("  at scales from {range.lowest} to {range.highest},") }
   for significance in 1..=3 {
     matched = significances.count(best => best >= F64(significance))
     Console.print("  {matched} of {searches} searches matched at significance {significance}")

@@ -2,7 +2,7 @@
 
 import pointmatch { Index, Options, Point, Problem, Transform }
 import random
-import ./samples { at, between, find, ids, jitter, moved, only, ring, scatter }
+import ./samples { at, between, find, grid, ids, jitter, moved, only, ring, scatter }
 
 const bracket = [at(0.0, 0.0), at(40.0, 0.0), at(55.0, 20.0), at(30.0, 45.0), at(5.0, 30.0)]
 const exactly_one = between(1.0, 1.0)
@@ -98,3 +98,37 @@ test "a bad range is refused, after the other options and before the points" {
 
 expect "{Problem.bad_scales}"
   == "each end of scales has to be a number from 1e-60 to 1e+60, and the lowest can't be over the highest"
+
+test "the narrower the range, the more the same pairs count for" {
+  var rng = random.new(1)
+  holes = each(bracket.list(), ring(8, 50.0), grid(2, 2), grid(6, 1), scatter(edit rng, 40, 200.0))
+  noisy = jitter(edit rng, holes, each(0.0, 0.05))
+
+  // With a best scale of 1, every range leaves the same errors.
+  fitted = only(find(holes, noisy, Options { tolerance: 0.1 })).placement.transform
+  observed = times(noisy, 1.0 / fitted.scale())
+  significance = [
+    exactly_one,
+    between(0.996, 1.004),
+    between(0.9, 1.1),
+    between(1e-60, 1e60),
+    Options { tolerance: 0.1 },
+  ].map(options => only(find(holes, observed, options)).significance)
+
+  expect significance[0] > significance[1] > significance[2] > significance[3]
+  expect significance[0] > significance[3] + 1.0 and significance[3] == significance[4]
+}
+
+test "at a known scale, each of 400 covers rules out luck" {
+  cover = [at(0.0, 0.0), at(30.0, 0.0), at(30.0, 18.0), at(0.0, 18.0)]
+  seen = [at(0.04, 0.0), at(30.0, -0.04), at(29.96, 18.0), at(0.0, 18.04)]
+  picture = grid(20, 20).flat_map(place => seen.map(hole => hole + place * 6.73))
+  expect find(cover, picture, Options { tolerance: 0.1 }).is_empty()
+
+  matches = find(cover, picture, exactly_one)
+  expect matches.size == 400
+  for found in matches {
+    expect found.placement.pairs.size == 4
+    expect found.alternatives.map(other => other.symmetry) == [:rotated]
+  }
+}
