@@ -52,17 +52,6 @@ pub fn start_growth(scene: Scene, seed: [Pair], is_mirrored: Bool) -> Growth? {
   Growth { best, circle }
 }
 
-// Whether the guess leads to `min_pairs` pairs that fit, but only outside the scene's scales.
-pub fn fits_other_scale(scene: Scene, seed: [Pair], is_mirrored: Bool, min_pairs: Size) -> Bool {
-  proved require scene.has_pairs(seed)
-
-  if scene.scales is none { return false }
-  free = start_growth(Scene { ..scene, scales: none }, seed, is_mirrored) else return false
-  free.best.pairs.size >= min_pairs
-    and scene.fit_to(free.best.pairs, is_mirrored) is some(confined)
-    and confined.max_error() > scene.tolerance
-}
-
 // Doubles the circle, and pairs its points afresh. Returns false once there's no more to gain.
 pub fn Growth.widen(edit self, scene: Scene) -> Bool {
   proved require is_settled(scene, @best, @best.transform.is_mirrored)

@@ -7,10 +7,11 @@ import ./matches { is_contender, min_warning_significance }
 import ./options { Options }
 import ./placement { Pair, Placement, Scene, fewest_pairs }
 import ./point_set { PointSet }
-import ./refine { fits_other_scale, is_settled, max_doublings, prospect, start_growth }
+import ./refine { is_settled, max_doublings, prospect, start_growth }
 import ./rules
 import ./shape_table { Candidate, ShapeTable, Tally }
 import ./support
+import ./sweep { Guess, Sweep, places_to_sweep }
 import ./triangles { Base, Triangles }
 
 // How far noise moves an apex against its base, in tolerances. It could be 3, but is hardly ever
@@ -24,6 +25,10 @@ const max_pairs_to_redo = 32
 // `min_significance`, since turning that off would then grow every wrong guess over both whole
 // sets.
 const significance_to_persist = 3.0
+
+// How many of a sweep's guesses may fail in a row if each pairs half of the smaller set. It takes a
+// loose tolerance for so many to do better than a real pattern.
+const sweep_patience = 100
 
 // What one search works on. None of it changes as the search goes.
 pub data Search {
@@ -62,6 +67,7 @@ pub fn Search.run(self) -> List<Finding> {
   rng.shuffle(edit bases)
 
   var findings = Findings(@sites), tally = @shapes.new_tally(), early = List<Base>()
+  @sweep(edit findings)
   for base in bases {
     @hold_vote(base, triangles, edit tally, edit findings)
     if not findings.awaits_rival(base.from) { early.push(base) }
@@ -73,6 +79,55 @@ pub fn Search.run(self) -> List<Finding> {
   }
 
   findings.all
+}
+
+// Looks for patterns whose points aren't neighbors, if the scale is known and the sets are small.
+fn Search.sweep(self, edit findings: Findings) {
+  proved require @is_consistent(), @owns(findings)
+
+  claim @owns(findings)
+
+  scales = @options.scales else return
+  places =
+    places_to_sweep(@references, @point_count, @sites, scales, @options.tolerance) else return
+  for reference, set in places {
+    sweep = Sweep(set, @sites, scales, @options.tolerance)
+
+    // Any three of many points fit somewhere, so those are left to the vote among neighbors.
+    min_pairs = max(@options.min_pairs, min(sweep.half(), fewest_pairs + 1))
+    for base in sweep.bases() {
+      guesses = sweep.guesses(base, min_pairs, @options.allow_mirror)
+      @follow_guesses(reference, guesses, sweep.half(), edit findings)
+    }
+  }
+}
+
+// Tries a sweep's guesses in order, for as long as they keep leading somewhere.
+fn Search.follow_guesses(
+  self,
+  reference: Size,
+  guesses: [Guess],
+  half: Size,
+  edit findings: Findings,
+) {
+  proved require @is_consistent(), @owns(findings), reference < @references.size
+
+  claim @owns(findings)
+
+  var misses = 0
+  for guess in guesses {
+    Guess { pairs, is_mirrored, .. } = guess
+    if misses >= @options.patience and (pairs.size < half or misses >= sweep_patience) { return }
+
+    // If it's part of a fuller placement, a longer base has found that already.
+    if @is_outdone(reference, pairs, pairs.size, findings) { continue }
+
+    if @explore(reference, pairs, is_mirrored, edit findings) {
+      misses = 0
+    } else if not @fits_other_scale(reference, pairs, is_mirrored) {
+      misses += 1
+    }
+  }
 }
 
 fn Search.hold_vote(
@@ -123,12 +178,7 @@ fn Search.follow_votes(self, base: Base, candidates: [Candidate], edit findings:
     if @explore(reference, seed, candidate.is_mirrored, edit findings) {
       misses = 0
     } else if not findings.is_in_first_place(base.from, reference, partner)
-        and not fits_other_scale(
-          @scene(reference),
-          seed,
-          candidate.is_mirrored,
-          @options.min_pairs,
-        ) {
+        and not @fits_other_scale(reference, seed, candidate.is_mirrored) {
       // Wrong guesses in a pattern's first place don't count, or they'd take its second one's turn.
       // Nor do its copies at other scales.
       misses += 1
@@ -145,6 +195,18 @@ fn Search.allows_scale(self, base: Base, candidate: Candidate) -> Bool {
   scales.relates(partner, base.length(@sites.points), support.side_slack(@options.tolerance))
 }
 
+// Whether the seed leads to enough pairs that fit, but only outside the range of scales.
+fn Search.fits_other_scale(self, reference: Size, seed: [Pair], is_mirrored: Bool) -> Bool {
+  proved require reference < @references.size, @scene(reference).has_pairs(seed)
+
+  if @options.scales is none { return false }
+  scene = @scene(reference)
+  free = start_growth(Scene { ..scene, scales: none }, seed, is_mirrored) else return false
+  free.best.pairs.size >= @options.min_pairs
+    and scene.fit_to(free.best.pairs, is_mirrored) is some(confined)
+    and confined.max_error() > scene.tolerance
+}
+
 // Returns whether the seed leads to a placement, even one that's known already or outdone.
 fn Search.explore(
   self,
@@ -158,9 +220,10 @@ fn Search.explore(
 
   claim @owns(findings)
 
-  // A doubtful finding may come out better from another seed.
+  // A doubtful finding may come out better from another seed, and so may any from a fuller one.
   if findings.holder_of(reference, is_mirrored, seed) is some(id)
-      and not findings.all[id].is_doubtful {
+      and not findings.all[id].is_doubtful
+      and findings.all[id].placement.pairs.size >= seed.size {
     findings.confirm(id)
     return true
   }
@@ -177,7 +240,7 @@ fn Search.explore(
   is_doubtful = not (significance >= @options.min_significance)
   distinct = support.one_per_site(placement.pairs, @sites.member_of)
   site_count = distinct.size
-  if not @is_outdone(reference, placement, site_count, findings) {
+  if not @is_outdone(reference, placement.pairs, site_count, findings) {
     stand_ins = support.stand_ins(scene, distinct, placement.transform.scale())
     max_crowding = F64(scene.reference.member_count()) / F64(site_count)
     finding = Finding { reference, placement, site_count, significance, max_crowding, is_doubtful }
@@ -211,7 +274,7 @@ fn Search.grow(
     if growth.is_hopeless(scene) and not @rules_out_luck(scene, grown) { return (none, false) }
 
     is_old_news = grown.pairs.size > max_pairs_to_redo
-      and (@is_outdone(reference, grown, prospect(scene, grown), findings)
+      and (@is_outdone(reference, grown.pairs, prospect(scene, grown), findings)
         or findings.holder_of(reference, is_mirrored, grown.pairs) is not none)
     if is_old_news { return (none, true) }
   }
@@ -244,12 +307,12 @@ fn Search.scene(self, reference: Size) -> Scene {
 fn Search.is_outdone(
   self,
   reference: Size,
-  placement: Placement,
+  pairs: [Pair],
   site_count: Size,
   findings: Findings,
 ) -> Bool {
-  proved require findings.has_sites_of(placement.pairs)
+  proved require findings.has_sites_of(pairs)
 
-  findings.sites_to_beat(reference, placement.pairs) is some(best_count)
+  findings.sites_to_beat(reference, pairs) is some(best_count)
     and not is_contender(site_count, best_count, @options)
 }

@@ -116,7 +116,7 @@ pub fn Triangles.shapes(self, base: Base, slack: F64 = 0.0) -> List<Point> {
 
 // A triangle's shape is where its apex lands when its base is laid from (0, 0) to (1, 0). Unlike
 // the ratios of its sides, that tells it from its mirror image, and stays precise when it's flat.
-fn shape_of(from: Point, to: Point, apex: Point) -> Point {
+pub fn shape_of(from: Point, to: Point, apex: Point) -> Point {
   base = to - from
   Point { x: base.dot(apex - from), y: base.cross(apex - from) } / base.length_squared()
 }

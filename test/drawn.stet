@@ -15,6 +15,16 @@ fn step(edit state: Int) -> F64 {
   F64(state % 1000)
 }
 
+pub fn turned(points: [Point]) -> List<Point> {
+  points.map(point => Point { x: 0.6 * point.x - 0.8 * point.y, y: 0.8 * point.x + 0.6 * point.y })
+}
+
+// A thousand marks, and a view of the first six with two strays.
+pub fn draw_survey(seed: Int) -> (List<Point>, List<Point>) {
+  points = draw(seed, 1002)
+  (points[..1000].list(), turned(points[..6] + points[1000..]))
+}
+
 // Two unrelated sets of `count` points, each with its first `in_row` on one line.
 pub fn draw_with_rows(seed: Int, count: Size, in_row: Size) -> (List<Point>, List<Point>) {
   var points = draw(seed, 2 * count)

@@ -44,7 +44,10 @@ pub fn check_luck(
   }
 
   Console.print("{observed} against {reference}:")
-  if scales is some(range) { Console.print("  at scales from {range.lowest} to {range.highest},") }
+  if scales is some(range) {
+    Console.print("  at scales from {range.lowest} to {range.highest},")
+  }
+
   for significance in 1..=3 {
     matched = significances.count(best => best >= F64(significance))
     Console.print("  {matched} of {searches} searches matched at significance {significance}")

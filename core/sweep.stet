@@ -1,0 +1,172 @@
+// Finds a pattern whose points aren't neighbors, which a known scale makes affordable.
+//
+// Every two points of the smaller set are a base. It's laid on every two of the larger set that are
+// about as far apart, and the apexes that then land on a point make it a guess.
+
+import ./placement { Pair }
+import ./places { max_copies }
+import ./point_set { PointSet }
+import ./scales { ScaleRange }
+import ./sieve { Sieve }
+import ./support { coincidence_radius, side_slack }
+import ./transform { Point, distance, mirror_if }
+import ./triangles { Base, shape_of }
+
+// The work grows as the cube of the small side, the square of the large one, and the range's width.
+// The ratio has room for rounding.
+const max_small_side = 20
+const max_large_side = 2000
+const max_scale_ratio = 1.010_000_001
+
+// How far an apex can be from its partner, in tolerances: its own error, and that of each end.
+const apex_reach = 3.0
+
+// Returns each reference with one member for each of its places, or none if a sweep would take too
+// long. `point_count` is how many points the references have in all.
+pub fn places_to_sweep(
+  references: [PointSet],
+  point_count: Size,
+  sites: PointSet,
+  scales: ScaleRange,
+  tolerance: F64,
+) -> List<PointSet>? {
+  if scales.highest > max_scale_ratio * scales.lowest { return none }
+  if not are_few_enough(point_count / max_copies, sites.member_count()) { return none }
+
+  radius = coincidence_radius(tolerance) / scales.highest
+  places = references.map(set => PointSet(set.points, radius))
+  count = places.sum(set => set.member_count())
+  if are_few_enough(count, sites.member_count()) { places } else { none }
+}
+
+fn are_few_enough(a: Int, b: Int) -> Bool {
+  min(a, b) <= max_small_side and max(a, b) <= max_large_side
+}
+
+// Its pairs' errors aren't measured yet. `misfit` is the sum of the apexes' squared distances.
+pub data Guess { pairs: List<Pair>, is_mirrored: Bool, misfit: F64 }
+
+// One reference and the observed set, of which `few` is the smaller. The scales take it to `many`,
+// whose units the tolerance is in.
+pub type Sweep {
+  few: read PointSet,
+  many: read PointSet,
+  is_reference_few: Bool,
+  scales: ScaleRange,
+  tolerance: F64,
+  // Every two of `many` that a base could lie on, with the closest first.
+  sides: List<Base>,
+  sieve: Sieve,
+}
+
+type Apex { id: Size, shape: Point }
+
+pub fn Sweep.new(places: PointSet, sites: PointSet, scales: ScaleRange, tolerance: F64) -> Sweep {
+  if places.member_count() <= sites.member_count() {
+    return sweep_of(places, sites, true, scales, tolerance)
+  }
+
+  inverse = ScaleRange { lowest: 1.0 / scales.highest, highest: 1.0 / scales.lowest }
+  sweep_of(sites, places, false, inverse, tolerance * inverse.highest)
+}
+
+fn sweep_of(
+  few: PointSet,
+  many: PointSet,
+  is_reference_few: Bool,
+  scales: ScaleRange,
+  tolerance: F64,
+) -> Sweep {
+  longest = 2.0 * few.bounds.radius * scales.highest + side_slack(tolerance)
+  sieve = Sieve(many.members().map(id => many.points[id]), apex_reach * tolerance)
+  Sweep { few, many, is_reference_few, scales, tolerance, sides: sides_of(many, longest), sieve }
+}
+
+// Every two members that are at most `longest` apart, with the closest first.
+fn sides_of(set: PointSet, longest: F64) -> List<Base> {
+  members = set.members()
+  var sides = List<Base>()
+  for at, from in members {
+    for to in members[..at] {
+      side = Base { from, to }
+      if side.length(set.points) <= longest { sides.push(side) }
+    }
+  }
+
+  sides.sort_by(side => side.length(set.points))
+  sides
+}
+
+// The longest come first, since a pattern's longest side is the one that finds all of it.
+pub fn Sweep.bases(self) -> List<Base> { sides_of(@few, F64.infinity()).reversed() }
+
+// How many pairs a pattern has if half of the smaller set is strays.
+pub fn Sweep.half(self) -> Size { @few.member_count().ceil_div(2) }
+
+// The guesses of at least `min_pairs` pairs whose longest side is this base, with the best first.
+pub fn Sweep.guesses(self, base: Base, min_pairs: Size, allow_mirror: Bool) -> List<Guess> {
+  apexes = @apexes_on(base)
+  if 2 + apexes.size < min_pairs { return [] }
+
+  var guesses = List<Guess>()
+  for is_mirrored in [false, true] {
+    if is_mirrored and not allow_mirror { continue }
+
+    laid = apexes.map(apex => Apex { ..apex, shape: mirror_if(is_mirrored, apex.shape) })
+    for side in @sides_like(base) {
+      for under in [side, Base { from: side.to, to: side.from }] {
+        (from, to) = (@many.points[under.from], @many.points[under.to])
+        if 2 + laid.count(apex => @sieve.may_have(apex.place(from, to))) < min_pairs { continue }
+
+        guess = @lay(base, laid, under, is_mirrored)
+        if guess.pairs.size >= min_pairs { guesses.push(guess) }
+      }
+    }
+  }
+
+  guesses.sort_by(guess => (-guess.pairs.size, guess.misfit))
+  guesses
+}
+
+fn Sweep.apexes_on(self, base: Base) -> List<Apex> {
+  (from, to) = (@few.points[base.from], @few.points[base.to])
+  @few.members().filter_map(id => {
+    apex = @few.points[id]
+    if id == base.from or id == base.to { return none }
+    if max(distance(apex, from), distance(apex, to)) > distance(from, to) { return none }
+
+    Apex { id, shape: shape_of(from, to, apex) }
+  })
+}
+
+// Where it lands when its base is laid on these points.
+fn Apex.place(self, from: Point, to: Point) -> Point { from + @shape.rotate(to - from) }
+
+fn Sweep.sides_like(self, base: Base) -> [Base] {
+  (length, slack) = (base.length(@few.points), side_slack(@tolerance))
+  (shortest, longest) = (@scales.lowest * length - slack, @scales.highest * length + slack)
+  long_enough = @sides[@sides.partition_point(side => side.length(@many.points) < shortest)..]
+  long_enough[..long_enough.partition_point(side => side.length(@many.points) <= longest)]
+}
+
+fn Sweep.lay(self, base: Base, apexes: [Apex], under: Base, is_mirrored: Bool) -> Guess {
+  var pairs: List<Pair> = [@pair(base.from, under.from), @pair(base.to, under.to)], misfit = 0.0
+  for apex in apexes {
+    place = apex.place(@many.points[under.from], @many.points[under.to])
+    if not @sieve.may_have(place) { continue }
+
+    partner = @many.nearest_where(place, apex_reach * @tolerance, id => {
+      id != under.from and id != under.to
+    }) else continue
+
+    pairs.push(@pair(apex.id, partner.id))
+    misfit += partner.distance_squared
+  }
+
+  Guess { pairs, is_mirrored, misfit }
+}
+
+fn Sweep.pair(self, of_few: Size, of_many: Size) -> Pair {
+  (reference, observed) = if @is_reference_few { (of_few, of_many) } else { (of_many, of_few) }
+  Pair { reference, observed, error: 0.0 }
+}
