@@ -3,6 +3,7 @@
 import ./placement { Placement, Scene }
 import ./places { Place, count_all_places, count_places, nearest_places }
 import ./point_set { PointSet }
+import ./rounding { rounding_step }
 import ./support { coincidence_radius, finest_error, sites_of, without_repeats }
 import ./track { Track, find_track }
 import ./transform { Circle, Point, Transform, centroid, distance }
@@ -24,6 +25,12 @@ const width_per_deviation = 3.5
 
 // A narrow range of scales keeps this many percent of the lucky fits for each percent of its width.
 const luck_per_width = 2.0
+
+// A range whose ends are further apart than this says no more of the scale than none does.
+const vague_ratio = 100.0
+
+// Rounding is ignored where it would explain a fit in under one search of 10 to this power.
+const beyond_rounding = 6.0
 
 // Along a row or a ring, a point only has to be right in one direction, so luck is far likelier.
 // That fades as it widens into a strip or a band. A width that's only noise is 0.
@@ -65,15 +72,19 @@ pub fn significance(
   }
 
   nearby = fit.group_by_site(observed, paired, sites)
-  as_a_whole = fit.significance_among(nearby)
-  if as_a_whole < floor { return as_a_whole }
+  estimate = fit.significance_in_any_layout(nearby, floor)
+  if estimate < floor { return estimate }
 
-  along_track = fit.significance_along_track(nearby) else return as_a_whole
-  min(as_a_whole, along_track)
+  if_rounded = fit.significance_if_rounded(nearby) else return estimate
+  min(estimate, if_rounded)
 }
 
 // Observed points that coincide, and how far they're spread.
 type Site { point: Point, sightings: Size, spread: F64, is_paired: Bool, crowd: Crowd }
+
+fn paired_points(sites: [Site]) -> List<Point> {
+  sites.filter(site => site.is_paired).map(site => site.point)
+}
 
 fn Fit.group_by_site(self, observed: [Size], paired: [Size], sites: PointSet) -> List<Site> {
   proved require sites.has_ids(observed), sites.has_ids(paired)
@@ -140,6 +151,14 @@ fn Fit.new(
   }
 }
 
+fn Fit.significance_in_any_layout(self, sites: [Site], floor: F64) -> F64 {
+  as_a_whole = @significance_among(sites)
+  if as_a_whole < floor { return as_a_whole }
+
+  along_track = @significance_along_track(sites) else return as_a_whole
+  min(as_a_whole, along_track)
+}
+
 // The significance if these were the only sites in the placement's extent, and all kept to the
 // layout of its pairs.
 fn Fit.significance_among(self, sites: [Site]) -> F64 {
@@ -153,15 +172,27 @@ fn Fit.significance_among(self, sites: [Site]) -> F64 {
 // One lucky pair beside a row widens the layout, though the pairs along the row came as easily as
 // ever. So this judges the sites on and off a track apart. It's none if no track divides the pairs.
 fn Fit.significance_along_track(self, sites: [Site]) -> F64? {
-  paired = sites.filter(site => site.is_paired).map(site => site.point)
+  paired = paired_points(sites)
   track = try find_track(paired, @points_nearby(sites), @scene.tolerance)
   along = paired.filter(point => track.has(point))
   if along.size == paired.size { return none }
 
   layout = layout_of(along, @scene.tolerance)
+  (log_on, log_off) = @log_chances_by(track, sites, layout.free_pairs(), layout.width)
+  -(@log_trials(sites, layout) + log_on + log_off)
+}
+
+// Their `log_chance` on the track, where they keep to a strip of this width, and off it.
+fn Fit.log_chances_by(
+  self,
+  track: Track,
+  sites: [Site],
+  free_pairs: Size,
+  width: F64,
+) -> (F64, F64) {
   on = sites.filter(site => track.has(site.point))
-  log_on = @log_chance(on, layout.free_pairs(), on.size, site => {
-    @chance_of_partner(site, site.crowd.on_same_side(track, site.point), layout.width)
+  log_on = @log_chance(on, free_pairs, on.size, site => {
+    @chance_of_partner(site, site.crowd.on_same_side(track, site.point), width)
   })
 
   off = sites.filter(site => not track.has(site.point))
@@ -169,7 +200,57 @@ fn Fit.significance_along_track(self, sites: [Site]) -> F64? {
     @chance_of_partner(site, site.crowd.on_same_side(track, site.point), F64.infinity())
   })
 
-  -(@log_trials(sites, layout) + log_on + log_off)
+  (log_on, log_off)
+}
+
+// Rounded coordinates lie on a grid. At a known scale one set's grid lies on the other's, and an
+// exact fit needs no more luck than one within half a step. It's none if that's no concern.
+fn Fit.significance_if_rounded(self, sites: [Site]) -> F64? {
+  scales = try @scene.scales
+  if scales.highest > vague_ratio * scales.lowest { return none }
+  if @error > finest_error(@scene.tolerance) { return none }
+
+  step = try @rounding_step(sites)
+  on_grid = Fit { ..self, error: step / 2.0 }.significance_on_grid(sites)
+  if on_grid >= beyond_rounding { return none }
+  if not @is_clear_view(sites) { return on_grid }
+
+  // Luck seldom gives a clear view, so one counts for no less than it does without a range.
+  free = Fit { ..self, scene: Scene { ..@scene, scales: none } }
+  max(on_grid, free.significance_in_any_layout(sites, -F64.infinity()))
+}
+
+// Whether it pairs at least half of the smaller set, and half of each set's points in its extent.
+fn Fit.is_clear_view(self, sites: [Site]) -> Bool {
+  most = 2.0 * F64(sites.count(site => site.is_paired))
+  min(@place_count, F64(@site_count)) <= most and max(@places_nearby, F64(sites.size)) <= most
+}
+
+// As observed. It's that of the more crowded set, whose points the other's have to land on.
+fn Fit.rounding_step(self, sites: [Site]) -> F64? {
+  Scene { reference, observed, tolerance, .. } = @scene
+  scale = @transform.scale()
+  if F64(sites.size) > @places_nearby { return rounding_step(observed, tolerance, scale) }
+  rounding_step(reference, tolerance / scale, 1.0 / scale).map(step => step * scale)
+}
+
+fn Fit.significance_on_grid(self, sites: [Site]) -> F64 {
+  // One grid lies on another in about as many ways as there are first pairs.
+  log_trials = (@choices * F64(@site_count)).log10()
+
+  // A short run of pairs may have the rest of its row outside their extent.
+  crowds = sites.filter(site => site.is_paired).flat_map(site => site.crowd.places)
+  around = @points_nearby(sites) + crowds.map(place => place.point)
+  if find_track(paired_points(sites), around, @scene.tolerance) is some(track) {
+    (log_on, log_off) = @log_chances_by(track, sites, 1, 0.0)
+    return -(log_trials + log_on + log_off)
+  }
+
+  log_chance = @log_chance(sites, 1, @site_count, site => {
+    @chance_of_partner(site, site.crowd, F64.infinity())
+  })
+
+  -(log_trials + log_chance)
 }
 
 // These sites, and the reference's points in the placement's extent.

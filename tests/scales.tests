@@ -2,6 +2,7 @@
 
 import pointmatch { Index, Options, Point, Problem, Transform }
 import random
+import /test/drawn { draw_with_rows, turned }
 import ./samples { at, between, find, grid, ids, jitter, moved, only, ring, scatter }
 
 const bracket = [at(0.0, 0.0), at(40.0, 0.0), at(55.0, 20.0), at(30.0, 45.0), at(5.0, 30.0)]
@@ -131,4 +132,18 @@ test "at a known scale, each of 400 covers rules out luck" {
     expect found.placement.pairs.size == 4
     expect found.alternatives.map(other => other.symmetry) == [:rotated]
   }
+}
+
+test "unrelated rows at whole numbers don't match, though many of their points fit exactly" {
+  (reference, observed) = draw_with_rows(each(1..=10), 60, 30)
+  expect find(reference, observed, exactly_one).is_empty()
+}
+
+test "a real view of a row at whole numbers is found" {
+  (reference, _) = draw_with_rows(each(1..=10), 60, 30)
+  row = Set.of(reference[..30].map(point => point.x.to_int_clamped())).keys()
+  view = each(row.sorted()[..6].list(), row[..9].list()).map(x => at(F64(x), 500.0))
+  expect only(find(reference, turned(view), exactly_one)).placement.pairs.size == view.size
+  expect find(reference, view, between(1e-60, 1e60))
+    == find(reference, view, Options { tolerance: 0.1 })
 }
