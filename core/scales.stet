@@ -10,7 +10,7 @@ pub data ScaleRange { lowest: F64, highest: F64 }
 const rounding = 1e-12
 
 // Gives a transform's `x_axis` the nearest length in the range, and keeps its direction.
-pub fn ScaleRange.confine(self, x_axis: Point) -> Point? {
+internal fn ScaleRange.confine(self, x_axis: Point) -> Point? {
   claim if result is some(confined) { rules.is_in_range(confined, self) }
 
   scale = x_axis.length()
@@ -21,7 +21,14 @@ pub fn ScaleRange.confine(self, x_axis: Point) -> Point? {
   if is_in_range { confined } else { none }
 }
 
-// Whether a scale in the range brings a reference's length within `slack` of an observed one.
-pub fn ScaleRange.relates(self, reference: F64, observed: F64, slack: F64) -> Bool {
-  @lowest * reference - slack <= observed <= @highest * reference + slack
+// The scales that undo these.
+internal fn ScaleRange.inverse(self) -> ScaleRange {
+  ScaleRange { lowest: 1.0 / @highest, highest: 1.0 / @lowest }
+}
+
+pub data Lengths { shortest: F64, longest: F64 }
+
+// What these scales can make of a length that may be off by `slack`.
+internal fn ScaleRange.stretch(self, length: F64, slack: F64) -> Lengths {
+  Lengths { shortest: @lowest * max(length - slack, 0.0), longest: @highest * (length + slack) }
 }

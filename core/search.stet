@@ -145,9 +145,12 @@ fn Search.hold_vote(
 
   noise = apex_noise * @options.tolerance
   settled = findings.settled_references(base)
-  blur = noise / base.length(@sites.points)
+  length = base.length(@sites.points)
+  slack = support.side_slack(@options.tolerance)
+  lengths = @options.scales.map(scales => scales.inverse().stretch(length, slack))
   shapes = triangles.shapes(base, noise)
-  candidates = @shapes.poll(shapes, blur, @options.allow_mirror, settled, edit tally)
+  candidates =
+    @shapes.poll(shapes, noise / length, @options.allow_mirror, settled, edit tally, lengths)
   @follow_votes(base, candidates, edit findings)
 }
 
@@ -163,10 +166,7 @@ fn Search.follow_votes(self, base: Base, candidates: [Candidate], edit findings:
   claim @owns(findings)
 
   var ranking = Heap<Candidate>(), misses = 0
-  for candidate in candidates {
-    if @allows_scale(base, candidate) { ranking.push(candidate, has_more_votes) }
-  }
-
+  for candidate in candidates { ranking.push(candidate, has_more_votes) }
   while misses < @options.patience and ranking.pop(has_more_votes) is some(candidate) {
     reference = @shapes.reference_of(candidate)
     partner = @shapes.base_of(candidate)
@@ -184,15 +184,6 @@ fn Search.follow_votes(self, base: Base, candidates: [Candidate], edit findings:
       misses += 1
     }
   }
-}
-
-// Whether the two bases' lengths could agree at a scale that's allowed.
-fn Search.allows_scale(self, base: Base, candidate: Candidate) -> Bool {
-  proved require @is_consistent(), base.is_among(@observed.points.size), @shapes.knows(candidate)
-
-  scales = @options.scales else return true
-  partner = @shapes.base_of(candidate).length(@references[@shapes.reference_of(candidate)].points)
-  scales.relates(partner, base.length(@sites.points), support.side_slack(@options.tolerance))
 }
 
 // Whether the seed leads to enough pairs that fit, but only outside the range of scales.

@@ -5,6 +5,7 @@
 // transform vote for the same base. There are no bins whose edges could split the vote.
 
 import ./point_set { PointSet }
+import ./scales { Lengths }
 import ./transform { Point, mirror_if }
 import ./triangles { Base, Triangles }
 
@@ -37,7 +38,7 @@ pub spec fn ShapeTable.knows(self, candidate: Candidate) -> Bool { candidate.bas
 pub spec fn Tally.is_for(self, shapes: ShapeTable) -> Bool { @counts.size == shapes.bases.size }
 
 // These two are most of an index's memory, so their fields are narrow.
-type StoredBase { reference: u32, from: u32, to: u32 }
+type StoredBase { reference: u32, from: u32, to: u32, length_key: u32 }
 type Entry { x: F32, y: F32, base: u32 }
 
 // The bases from `start` up to `end`.
@@ -82,6 +83,7 @@ pub fn ShapeTable.add(edit self, reference: Size, triangles: Triangles) {
       reference: narrow(reference),
       from: narrow(base.from),
       to: narrow(base.to),
+      length_key: key_of(base.length(triangles.points)),
     })
 
     for shape in shapes {
@@ -95,6 +97,9 @@ pub fn ShapeTable.add(edit self, reference: Size, triangles: Triangles) {
 pub fn narrow(count: Int) -> u32 {
   u32.of(count) else panic("there are fewer than 2^32 references, points and triangle sides")
 }
+
+// A length's leading bits. They keep its order at any size, which an F32 wouldn't.
+fn key_of(length: F64) -> u32 { u32(length.bits() >> 32) }
 
 pub fn ShapeTable.new_tally(self) -> Tally {
   claim result.is_for(self)
@@ -118,7 +123,7 @@ pub fn ShapeTable.base_of(self, candidate: Candidate) -> Base {
 
 // Lets the triangles on one observed base vote, and returns the candidates that got any votes.
 // Noise may have moved each of their shapes by `blur`. The `skipped` references cost next to no
-// time.
+// time. Bases that can't have one of the `lengths` are left out.
 pub fn ShapeTable.poll(
   self,
   shapes: [Point],
@@ -126,6 +131,7 @@ pub fn ShapeTable.poll(
   allow_mirror: Bool,
   skipped: Set<Size>,
   edit tally: Tally,
+  lengths: Lengths? = none,
 ) -> List<Candidate> {
   proved require tally.is_for(self)
 
@@ -158,6 +164,11 @@ pub fn ShapeTable.poll(
 
       chosen.clear()
     }
+  }
+
+  if lengths is some(Lengths { shortest, longest }) {
+    (first, last) = (key_of(shortest), key_of(longest))
+    candidates.retain(candidate => first <= @bases[candidate.base].length_key <= last)
   }
 
   candidates

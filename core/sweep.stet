@@ -6,7 +6,7 @@
 import ./placement { Pair }
 import ./places { max_copies }
 import ./point_set { PointSet }
-import ./scales { ScaleRange }
+import ./scales { Lengths, ScaleRange }
 import ./sieve { Sieve }
 import ./support { coincidence_radius, side_slack }
 import ./transform { Point, distance, mirror_if }
@@ -66,8 +66,7 @@ pub fn Sweep.new(places: PointSet, sites: PointSet, scales: ScaleRange, toleranc
     return sweep_of(places, sites, true, scales, tolerance)
   }
 
-  inverse = ScaleRange { lowest: 1.0 / scales.highest, highest: 1.0 / scales.lowest }
-  sweep_of(sites, places, false, inverse, tolerance * inverse.highest)
+  sweep_of(sites, places, false, scales.inverse(), tolerance / scales.lowest)
 }
 
 fn sweep_of(
@@ -143,8 +142,8 @@ fn Sweep.apexes_on(self, base: Base) -> List<Apex> {
 fn Apex.place(self, from: Point, to: Point) -> Point { from + @shape.rotate(to - from) }
 
 fn Sweep.sides_like(self, base: Base) -> [Base] {
-  (length, slack) = (base.length(@few.points), side_slack(@tolerance))
-  (shortest, longest) = (@scales.lowest * length - slack, @scales.highest * length + slack)
+  slack = side_slack(@tolerance) / @scales.lowest
+  Lengths { shortest, longest } = @scales.stretch(base.length(@few.points), slack)
   long_enough = @sides[@sides.partition_point(side => side.length(@many.points) < shortest)..]
   long_enough[..long_enough.partition_point(side => side.length(@many.points) <= longest)]
 }
