@@ -1,5 +1,6 @@
 // What a search has found so far, kept so that it needn't find anything twice.
 
+import ./misfits { Misfits }
 import ./placement { Pair, Placement }
 import ./point_set { PointSet }
 import ./support { one_per_site }
@@ -51,6 +52,7 @@ pub type Findings {
   by_link: Map<Link, List<Size>> = Map(),
   // For each site, and each reference, the finding with the most pairs that uses it.
   leaders: List<Map<Size, Size>>,
+  pub readonly misfits: Misfits = Misfits(),
 }
   claim @leaders.size == @site_of.size and every site in @site_of { site < @site_of.size }
   claim @confirmations.size == @all.size
@@ -124,9 +126,11 @@ pub fn Findings.sites_to_beat(self, reference: Size, pairs: [Pair]) -> Size? {
 }
 
 // Of two versions of one finding, only the better is kept. The other version may have
-// `stand_ins` in place of this one's pairs.
-pub fn Findings.add(edit self, finding: Finding, stand_ins: [Pair] = []) {
-  proved require @has_sites_of(finding.placement.pairs), @has_sites_of(stand_ins)
+// `stand_ins` in place of this one's pairs. The `fringe` is pairs that lead to it, but don't fit.
+pub fn Findings.add(edit self, finding: Finding, stand_ins: [Pair] = [], fringe: [Pair] = []) {
+  proved require @has_sites_of(finding.placement.pairs),
+    @has_sites_of(stand_ins),
+    @has_sites_of(fringe)
 
   claim @observed_count() == (old self).observed_count()
   claim every id, kept in @all {
@@ -145,13 +149,20 @@ pub fn Findings.add(edit self, finding: Finding, stand_ins: [Pair] = []) {
     return
   }
 
-  for pair in placement.pairs {
+  for pair in placement.pairs + fringe {
     @by_link.get_or_insert(@link(reference, is_mirrored, pair), []).push_unique(id)
     if finding.is_doubtful { continue }
 
     edit leader = @leaders[@site_of[pair.observed]].get_or_insert(reference, id)
     if @all[leader].placement.pairs.size < placement.pairs.size { leader = id }
   }
+}
+
+pub fn Findings.add_misfit(edit self, reference: Size, is_mirrored: Bool, pairs: [Pair]) {
+  proved require @has_sites_of(pairs)
+
+  by_site = pairs.map(pair => Pair { ..pair, observed: @site_of[pair.observed] })
+  @misfits.add(reference, is_mirrored, by_site)
 }
 
 // Notes that another base has led to this finding.

@@ -20,6 +20,10 @@ pub const max_doublings = 1000
 const sample_size = 64
 const sample_margin = 12
 
+// A placement is taken to be at a scale in the range unless a free scale would move its outermost
+// point by this many tolerances.
+const min_strain = 0.25
+
 spec fn is_anchored(scene: Scene, placement: Placement) -> Bool {
   not placement.pairs.is_empty() and scene.has_pairs(placement.pairs)
 }
@@ -66,6 +70,35 @@ pub fn Growth.widen(edit self, scene: Scene) -> Bool {
   }
 
   not holds_either_set(@circle, scene, @best.transform)
+}
+
+// If the range of scales holds a placement back, this is the fuller one that it's a patch of.
+pub fn whole_of(scene: Scene, patch: Placement) -> Placement? {
+  proved require scene.has_pairs(patch.pairs)
+
+  claim if result is some(whole) { scene.has_pairs(whole.pairs) }
+
+  if scene.scales is none { return none }
+  free = Scene { ..scene, scales: none }
+  is_mirrored = patch.transform.is_mirrored
+  relaxed = try free.fit_to(patch.pairs, is_mirrored)
+  strain = (relaxed.transform.scale() / patch.transform.scale() - 1.0).abs()
+  radius = Circle.around(scene.observed_points(patch.pairs)).radius
+  if strain * radius < min_strain * scene.tolerance { return none }
+
+  var growth = try start_growth(free, patch.pairs, is_mirrored)
+  for _ in 0..max_doublings {
+    invariant is_settled(free, growth.best, is_mirrored)
+
+    if growth.is_hopeless(free) or not growth.widen(free) { break }
+  }
+
+  whole = try scene.fit_to(growth.best.pairs, is_mirrored)
+  if whole.pairs.size > patch.pairs.size and whole.max_error() > scene.tolerance {
+    whole
+  } else {
+    none
+  }
 }
 
 // With no more pairs, a placement can still improve by giving its points closer partners. Trading a

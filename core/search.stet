@@ -7,7 +7,7 @@ import ./matches { is_contender, min_warning_significance }
 import ./options { Options }
 import ./placement { Pair, Placement, Scene, fewest_pairs }
 import ./point_set { PointSet }
-import ./refine { is_settled, max_doublings, prospect, start_growth }
+import ./refine { is_settled, max_doublings, prospect, start_growth, whole_of }
 import ./rules
 import ./shape_table { Candidate, ShapeTable, Tally }
 import ./support
@@ -78,7 +78,11 @@ pub fn Search.run(self) -> List<Finding> {
     if findings.awaits_rival(base.from) { @hold_vote(base, triangles, edit tally, edit findings) }
   }
 
-  findings.all
+  // A patch with a distant speck among its pairs can pass for a placement of the right size.
+  findings.all.filter(found => {
+    Placement { transform, pairs } = found.placement
+    not findings.misfits.hold(found.reference, transform.is_mirrored, pairs)
+  })
 }
 
 // Looks for patterns whose points aren't neighbors, if the scale is known and the sets are small.
@@ -219,9 +223,49 @@ fn Search.explore(
     return true
   }
 
+  if findings.misfits.cover(reference, is_mirrored, seed) { return true }
+
   scene = @scene(reference)
   (refined, is_old_news) = @grow(reference, seed, is_mirrored, findings)
   placement = refined else return is_old_news
+  if placement.pairs.size < @options.min_pairs { return false }
+
+  whole = whole_of(scene, placement) else return @judge(reference, placement, [], edit findings)
+
+  // A part of the wrong size fits in many patches. Only one counts, and only if it's half the part.
+  var patch = placement
+  if start_growth(scene, whole.pairs, is_mirrored) is some(middle)
+      and middle.best.pairs.size > patch.pairs.size {
+    patch = middle.best
+  }
+
+  if 2 * patch.pairs.size >= whole.pairs.size {
+    _ = @judge(reference, patch, whole.pairs, edit findings)
+  } else {
+    stand_ins = support.stand_ins(scene, whole.pairs, whole.transform.scale())
+    findings.add_misfit(reference, is_mirrored, whole.pairs + stand_ins)
+  }
+
+  true
+}
+
+// Returns whether the placement has enough support and significance, and keeps it if it could be
+// reported.
+fn Search.judge(
+  self,
+  reference: Size,
+  placement: Placement,
+  fringe: [Pair],
+  edit findings: Findings,
+) -> Bool {
+  proved require @is_consistent(), @owns(findings), reference < @references.size
+  proved require @options.allow_mirror or not placement.transform.is_mirrored
+  proved require is_settled(@scene(reference), placement, placement.transform.is_mirrored)
+  proved require @scene(reference).has_pairs(fringe)
+
+  claim @owns(findings)
+
+  scene = @scene(reference)
   if not support.has_support(scene, placement, @options.min_pairs) { return false }
 
   floor = min_warning_significance(@options)
@@ -235,7 +279,7 @@ fn Search.explore(
     stand_ins = support.stand_ins(scene, distinct, placement.transform.scale())
     max_crowding = F64(scene.reference.member_count()) / F64(site_count)
     finding = Finding { reference, placement, site_count, significance, max_crowding, is_doubtful }
-    findings.add(finding, stand_ins)
+    findings.add(finding, stand_ins, fringe)
   }
 
   true

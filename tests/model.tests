@@ -1,6 +1,6 @@
 // Generated sets on a small lattice, which are full of repeats, rows, ties and symmetry.
 
-import pointmatch { Options, Placement, Point }
+import pointmatch { Options, Placement, Point, ScaleRange }
 import ./samples { at, find }
 
 type Coordinate = Int where 0 <= it <= 4
@@ -90,6 +90,31 @@ test "every placement keeps the rules, however loose the tolerance" (
   }
 }
 
+test "every placement keeps the rules and the range of scales" (
+  reference: [Spot; 8],
+  observed: Spots,
+  tenths: Tenths,
+  ends: (Tenths, Tenths),
+  allow_mirror: Bool,
+) {
+  (a, b) = (F64(ends.0) / 5.0, F64(ends.1) / 5.0)
+  (sources, targets) = (points_of(reference), points_of(observed))
+  for (lowest, highest) in [(a, a), (min(a, b), max(a, b))] {
+    options = Options {
+      tolerance: F64(tenths) / 20.0,
+      allow_mirror,
+      min_significance: -F64.infinity(),
+      scales: ScaleRange { lowest, highest },
+    }
+
+    for found in find(sources, targets, options) catch :too_few_points { return } {
+      expect not found.significance.is_nan()
+      expect_rules(found.placement, sources, targets, options)
+      for other in found.alternatives { expect_rules(other.placement, sources, targets, options) }
+    }
+  }
+}
+
 fn expect_rules(placement: Placement, reference: [Point], observed: [Point], options: Options) {
   Placement { transform, pairs } = placement
   expect pairs.size >= options.min_pairs
@@ -107,6 +132,13 @@ fn expect_rules(placement: Placement, reference: [Point], observed: [Point], opt
     shift += error
     stretch += expected.dot(error)
     turn += expected.cross(error)
+  }
+
+  // At an end of the range, they may pull beyond it.
+  if options.scales is some(ScaleRange { lowest, highest }) {
+    scale = transform.scale()
+    expect lowest * (1.0 - 1e-12) <= scale <= highest * (1.0 + 1e-12)
+    if scale.is_near(if stretch > 0.0 { highest } else { lowest }, 1e-12) { stretch = 0.0 }
   }
 
   expect shift.length() + stretch.abs() + turn.abs() < 1e-9
@@ -135,5 +167,23 @@ test "no sizes that are accepted upset the search" (
   (reference, observed) = (sized(spots, reference_size), sized(spots, observed_size))
   for found in find(reference, observed, options) catch :too_few_points { return } {
     expect not found.significance.is_nan() and found.placement.max_error() <= tolerance
+  }
+}
+
+test "nor do they with a range of scales" (
+  spots: [Spot; 6],
+  reference_size: (Exponent, Exponent),
+  observed_size: (Exponent, Exponent),
+  exponent: ToleranceExponent,
+) {
+  tolerance = F64(10).pow(F64(exponent))
+  scale = F64(10).pow(F64(observed_size.1 - reference_size.1)).clamp(1e-60, 1e60)
+  (reference, observed) = (sized(spots, reference_size), sized(spots, observed_size))
+  for (lowest, highest) in [(scale, scale), (1e-60, 1e-60), (1e60, 1e60), (1e-60, 1e60)] {
+    scales = ScaleRange { lowest, highest }
+    options = Options { tolerance, min_pairs: 3, min_significance: -F64.infinity(), scales }
+    for found in find(reference, observed, options) catch :too_few_points { return } {
+      expect not found.significance.is_nan() and found.placement.max_error() <= tolerance
+    }
   }
 }

@@ -2,7 +2,7 @@
 // points turned, scaled, moved and blurred, and has to come up with the same placements.
 
 import math { tau }
-import pointmatch { Match, Options, Placement, Symmetry, Transform }
+import pointmatch { Match, Options, Placement, ScaleRange, Symmetry, Transform }
 import random { Rng }
 import ./model { Complex, minus, times }
 import ./samples { at, find, ids, jitter, moved }
@@ -72,23 +72,40 @@ fn lattice_points(edit rng: Rng, side: Size) -> List<Complex> {
 
 type Trial { fits: List<Fit>, matches: List<Match> }
 
-fn run_trial(seed: u32) -> Trial {
+// What the search is told of the scale from one lattice to the other.
+table Known   | range: ScaleRange? {
+  unknown     | none
+  same        | ScaleRange { lowest: 1.0, highest: 1.0 }
+  nearly_same | ScaleRange { lowest: 0.996, highest: 1.004 }
+  larger      | ScaleRange { lowest: 1.9, highest: 10.0 }
+}
+
+fn Fit.scale(self) -> F64 { (F64(norm(@to)) / F64(norm(@from))).sqrt() }
+
+fn run_trial(seed: u32, known: Known) -> Trial {
   var rng = random.new(seed)
   side = rng.between(3, 6)
   (reference, observed) = (lattice_points(edit rng, side), lattice_points(edit rng, side))
   allow_mirror = rng.chance(0.5)
   var fits = every_fit(reference, observed, false)
   if allow_mirror { fits += every_fit(reference, observed, true) }
+  if known.range is some(range) {
+    fits.retain(fit => range.lowest <= fit.scale() <= range.highest)
+  }
 
   // A wrong pair on these lattices is off by several times this tolerance.
   scale = F64(10).pow(4.0 * rng.float() - 2.0)
   tolerance = 0.01 * scale
   camera = Transform(scale, tau * rng.float(), at(900.0, -300.0))
   seen = moved(observed.map(p => at(F64(p.re), F64(p.im))), camera)
+  scales = known.range.map(range => {
+    ScaleRange { lowest: range.lowest * scale, highest: range.highest * scale }
+  })
+
   matches = find(
     reference.map(p => at(F64(p.re), F64(p.im))),
     jitter(edit rng, seen, 0.6 * tolerance),
-    Options { tolerance, allow_mirror, min_pairs: 3, min_significance: -F64.infinity() },
+    Options { tolerance, allow_mirror, min_pairs: 3, min_significance: -F64.infinity(), scales },
   )
 
   Trial { fits, matches }
@@ -103,7 +120,7 @@ fn Trial.missed(self) -> List<Fit> {
 }
 
 test "under noise, each match and warning is one that the model has" (seed: u32) {
-  Trial { fits, matches } = run_trial(seed)
+  Trial { fits, matches } = run_trial(seed, each(Known.all))
   for rank, found in matches {
     fit = fit_of(found.placement, fits)
     expect 2 * fit.overlap(points_used(matches[..rank])) < fit.pairs.size
@@ -118,7 +135,7 @@ test "under noise, each match and warning is one that the model has" (seed: u32)
 }
 
 test "under noise, the model's fullest fit is found, with a warning of each rival" (seed: u32) {
-  Trial { fits, matches } = run_trial(seed)
+  Trial { fits, matches } = run_trial(seed, each(Known.all))
   expect matches.first()?.placement.pairs.size == fits.map(fit => fit.pairs.size).max()
 
   best = matches.first() else return
@@ -132,5 +149,5 @@ test "under noise, the model's fullest fit is found, with a warning of each riva
 }
 
 test "under noise, no lesser match is missed" {
-  expect run_trial(u32(each(0..100))).missed().is_empty()
+  expect run_trial(u32(each(0..100)), each(Known.all)).missed().is_empty()
 }

@@ -32,6 +32,30 @@ test "a part that can't be brought within the tolerance isn't found" {
   expect find(bracket, times(bracket, each(0.98, 1.02)), exactly_one).is_empty()
 }
 
+test "an oversize plate matches once if half of its holes fit, and otherwise not at all" {
+  var rng = random.new(each(0..5))
+  plate = scatter(edit rng, 300, 200.0)
+  expect 150 <= only(find(plate, times(plate, 1.0011), exactly_one)).placement.pairs.size < 300
+  for factor in [0.997, 1.002, 1.005, 1.02] {
+    expect find(plate, times(plate, factor), exactly_one).is_empty()
+  }
+}
+
+test "the patches of an oversize plate take no points from a match of the right size" {
+  var rng = random.new(each(0..5))
+  plate = each(scatter(edit rng, 150, 140.0), grid(12, 12))
+  middle = plate.sorted_by(hole => (hole - at(61.0, 62.0)).length())[..8].list()
+  reference = middle + times(plate, 1.01).map(hole => hole + at(1000.0, 0.0))
+  expect find(reference, plate, exactly_one)
+    .any(found => { found.placement.pairs.count(pair => pair.reference < 8) == 8 })
+}
+
+test "a part of the right size is found, though it fits another scale with many more points" {
+  around = ring(12, 400.0)
+  found = only(find(bracket.list() + around, bracket.list() + times(around, 1.001), exactly_one))
+  expect found.placement.pairs.size == 5
+}
+
 test "a range is kept at any size" {
   (scale, unit) = each((1e-60, 1e-55), (1e-60, 1e-2), (1e60, 1e-55), (1e60, 1e55), (1.0, 1e-55))
   observed = moved(bracket, Transform(unit * each(0.999, 1.0, 1.001), 2.0, at(0.0, 0.0)))
