@@ -115,6 +115,9 @@ fn Search.follow_guesses(
   edit findings: Findings,
 ) {
   proved require @is_consistent(), @owns(findings), reference < @references.size
+  proved require every guess in guesses {
+    @scene(reference).has_pairs(guess.pairs) and (@options.allow_mirror or not guess.is_mirrored)
+  }
 
   claim @owns(findings)
 

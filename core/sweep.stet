@@ -30,13 +30,27 @@ pub fn places_to_sweep(
   scales: ScaleRange,
   tolerance: F64,
 ) -> List<PointSet>? {
+  claim if result is some(sets) {
+    sets.size == references.size
+      and every at, set in sets { set.points.size == references[at].points.size }
+  }
+
   if scales.highest > max_scale_ratio * scales.lowest { return none }
   if not are_few_enough(point_count / max_copies, sites.member_count()) { return none }
 
   radius = coincidence_radius(tolerance) / scales.highest
-  places = references.map(set => PointSet(set.points, radius))
-  count = places.sum(set => set.member_count())
-  if are_few_enough(count, sites.member_count()) { places } else { none }
+  var places = List<PointSet>(), count = 0
+  for done, reference in references {
+    invariant places.size == done and 0 <= count <= max_large_side
+    invariant every at, set in places { set.points.size == references[at].points.size }
+
+    merged = PointSet(reference.points, radius)
+    count += merged.member_count()
+    if not are_few_enough(count, sites.member_count()) { return none }
+    places.push(merged)
+  }
+
+  places
 }
 
 fn are_few_enough(a: Int, b: Int) -> Bool {
@@ -58,10 +72,33 @@ pub type Sweep {
   sides: List<Base>,
   sieve: Sieve,
 }
+  claim every side in @sides { side.is_among(@many.points.size) }
+
+pub spec fn Sweep.is_of(self, reference_count: Int, observed_count: Int) -> Bool {
+  @reference_count() == reference_count and @observed_count() == observed_count
+}
+
+spec fn Sweep.reference_count(self) -> Int {
+  if @is_reference_few { @few.points.size } else { @many.points.size }
+}
+
+spec fn Sweep.observed_count(self) -> Int {
+  if @is_reference_few { @many.points.size } else { @few.points.size }
+}
+
+pub spec fn Sweep.has_base(self, base: Base) -> Bool { base.is_among(@few.points.size) }
+
+pub spec fn Sweep.has_pairs(self, pairs: [Pair]) -> Bool {
+  every pair in pairs {
+    pair.reference < @reference_count() and pair.observed < @observed_count()
+  }
+}
 
 type Apex { id: Size, shape: Point }
 
 pub fn Sweep.new(places: PointSet, sites: PointSet, scales: ScaleRange, tolerance: F64) -> Sweep {
+  claim result.is_of(places.points.size, sites.points.size)
+
   if places.member_count() <= sites.member_count() {
     return sweep_of(places, sites, true, scales, tolerance)
   }
@@ -83,6 +120,8 @@ fn sweep_of(
 
 // Every two members that are at most `longest` apart, with the closest first.
 fn sides_of(set: PointSet, longest: F64) -> List<Base> {
+  claim every side in result { side.is_among(set.points.size) }
+
   members = set.members()
   var sides = List<Base>()
   for at, from in members {
@@ -97,13 +136,23 @@ fn sides_of(set: PointSet, longest: F64) -> List<Base> {
 }
 
 // The longest come first, since a pattern's longest side is the one that finds all of it.
-pub fn Sweep.bases(self) -> List<Base> { sides_of(@few, F64.infinity()).reversed() }
+pub fn Sweep.bases(self) -> List<Base> {
+  claim every base in result { @has_base(base) }
+
+  sides_of(@few, F64.infinity()).reversed()
+}
 
 // How many pairs a pattern has if half of the smaller set is strays.
 pub fn Sweep.half(self) -> Size { @few.member_count().ceil_div(2) }
 
 // The guesses of at least `min_pairs` pairs whose longest side is this base, with the best first.
 pub fn Sweep.guesses(self, base: Base, min_pairs: Size, allow_mirror: Bool) -> List<Guess> {
+  proved require @has_base(base)
+
+  claim every guess in result {
+    @has_pairs(guess.pairs) and (allow_mirror or not guess.is_mirrored)
+  }
+
   apexes = @apexes_on(base)
   if 2 + apexes.size < min_pairs { return [] }
 
@@ -128,6 +177,10 @@ pub fn Sweep.guesses(self, base: Base, min_pairs: Size, allow_mirror: Bool) -> L
 }
 
 fn Sweep.apexes_on(self, base: Base) -> List<Apex> {
+  proved require @has_base(base)
+
+  claim every apex in result { apex.id < @few.points.size }
+
   (from, to) = (@few.points[base.from], @few.points[base.to])
   @few.members().filter_map(id => {
     apex = @few.points[id]
@@ -142,6 +195,10 @@ fn Sweep.apexes_on(self, base: Base) -> List<Apex> {
 fn Apex.place(self, from: Point, to: Point) -> Point { from + @shape.rotate(to - from) }
 
 fn Sweep.sides_like(self, base: Base) -> [Base] {
+  proved require @has_base(base)
+
+  claim every side in result { side.is_among(@many.points.size) }
+
   slack = side_slack(@tolerance) / @scales.lowest
   Lengths { shortest, longest } = @scales.stretch(base.length(@few.points), slack)
   long_enough = @sides[@sides.partition_point(side => side.length(@many.points) < shortest)..]
@@ -149,6 +206,11 @@ fn Sweep.sides_like(self, base: Base) -> [Base] {
 }
 
 fn Sweep.lay(self, base: Base, apexes: [Apex], under: Base, is_mirrored: Bool) -> Guess {
+  proved require @has_base(base), under.is_among(@many.points.size)
+  proved require every apex in apexes { apex.id < @few.points.size }
+
+  claim @has_pairs(result.pairs) and result.is_mirrored == is_mirrored
+
   var pairs: List<Pair> = [@pair(base.from, under.from), @pair(base.to, under.to)], misfit = 0.0
   for apex in apexes {
     place = apex.place(@many.points[under.from], @many.points[under.to])
