@@ -5,7 +5,8 @@ import ./places { Place, count_all_places, count_places, nearest_places }
 import ./point_set { PointSet }
 import ./rounding { rounding_step }
 import ./support { coincidence_radius, finest_error, sites_of, without_repeats }
-import ./track { Track, find_track }
+import ./sweep { max_large_side }
+import ./track { Track, find_track, track_through }
 import ./transform { Circle, Point, Transform, centroid, distance }
 
 // How many of the reference's places are used to judge how crowded it is around a site.
@@ -26,6 +27,9 @@ const width_per_deviation = 3.5
 // A narrow range of scales keeps this many percent of the lucky fits for each percent of its width.
 const luck_per_width = 2.0
 
+// The sets don't keep to a track that has under this share of the points in a placement's extent.
+const max_lone_share = 0.25
+
 // A range whose ends are further apart than this says no more of the scale than none does.
 const vague_ratio = 100.0
 
@@ -35,6 +39,8 @@ const beyond_rounding = 6.0
 // Along a row or a ring, a point only has to be right in one direction, so luck is far likelier.
 // That fades as it widens into a strip or a band. A width that's only noise is 0.
 type Layout { width: F64, ring: Circle? = none }
+
+const scattered = Layout { width: F64.infinity() }
 
 // Estimates how many placements this good a search of unrelated points would find, and returns
 // minus its logarithm to base 10. `choices` is how many reference points the search could start
@@ -137,18 +143,33 @@ fn Fit.new(
 
   // An estimate could come out under the number of places that are paired.
   place_count = max(count_all_places(scene, transform), F64(placement.pairs.size))
-  Fit {
+  paired = scene.observed_points(placement.pairs)
+  var fit = Fit {
     scene,
     transform,
     error: placement.max_error(),
     radius: extent.radius,
-    layout: layout_of(scene.observed_points(placement.pairs), scene.tolerance),
+    layout: layout_of(paired, scene.tolerance),
     references,
     places_nearby: count_places(scene, transform, references),
     place_count,
     choices: F64(choices - scene.reference.member_count()) + place_count,
     site_count: sites.member_count(),
   }
+
+  if fit.is_alone_on_track(paired, sites, extent) { fit.layout = scattered }
+  fit
+}
+
+// Whether the pairs are in a row or a ring, but few of the points between them are. Only a sweep is
+// likely to find such pairs.
+fn Fit.is_alone_on_track(self, paired: [Point], sites: PointSet, extent: Circle) -> Bool {
+  if not (@scene.scales is some(scales) and scales.is_narrow()) { return false }
+
+  track = track_through(paired, @scene.tolerance) else return false
+  ids = sites.few_within(extent.center, extent.radius, max_large_side) else return false
+  between = ids.map(id => sites.points[id]) + @references_nearby()
+  F64(between.count(point => track.has(point))) < max_lone_share * F64(between.size)
 }
 
 fn Fit.significance_in_any_layout(self, sites: [Site], floor: F64) -> F64 {
@@ -170,12 +191,13 @@ fn Fit.significance_among(self, sites: [Site]) -> F64 {
 }
 
 // One lucky pair beside a row widens the layout, though the pairs along the row came as easily as
-// ever. So this judges the sites on and off a track apart. It's none if no track divides the pairs.
+// ever. So this judges the sites on and off a track apart. It's none if a track adds nothing to
+// that.
 fn Fit.significance_along_track(self, sites: [Site]) -> F64? {
   paired = paired_points(sites)
   track = try find_track(paired, @points_nearby(sites), @scene.tolerance)
   along = paired.filter(point => track.has(point))
-  if along.size == paired.size { return none }
+  if along.size == paired.size and @layout != scattered { return none }
 
   layout = layout_of(along, @scene.tolerance)
   (log_on, log_off) = @log_chances_by(track, sites, layout.free_pairs(), layout.width)
@@ -255,8 +277,11 @@ fn Fit.significance_on_grid(self, sites: [Site]) -> F64 {
 
 // These sites, and the reference's points in the placement's extent.
 fn Fit.points_nearby(self, sites: [Site]) -> List<Point> {
-  sites.map(site => site.point)
-    + @references.map(id => @transform.apply(@scene.reference.points[id]))
+  sites.map(site => site.point) + @references_nearby()
+}
+
+fn Fit.references_nearby(self) -> List<Point> {
+  @references.map(id => @transform.apply(@scene.reference.points[id]))
 }
 
 // Two pairs need no luck, since they fix the transform: any first one, and a second near it. But

@@ -9,6 +9,9 @@ pub data ScaleRange { lowest: F64, highest: F64 }
 // Rounding may put a scale outside its range by this share.
 const rounding = 1e-12
 
+// A narrow range is at most 1% wide, with room for rounding.
+internal fn ScaleRange.is_narrow(self) -> Bool { @highest <= 1.01 * @lowest * (1.0 + rounding) }
+
 // Gives a transform's `x_axis` the nearest length in the range, and keeps its direction.
 internal fn ScaleRange.confine(self, x_axis: Point) -> Point? {
   claim if result is some(confined) { rules.is_in_range(confined, self) }

@@ -13,10 +13,8 @@ import ./transform { Point, distance, mirror_if }
 import ./triangles { Base, shape_of }
 
 // The work grows as the cube of the small side, the square of the large one, and the range's width.
-// The ratio has room for rounding.
 const max_small_side = 20
-const max_large_side = 2000
-const max_scale_ratio = 1.010_000_001
+pub const max_large_side = 2000
 
 // How far an apex can be from its partner, in tolerances: its own error, and that of each end.
 const apex_reach = 3.0
@@ -35,7 +33,7 @@ pub fn places_to_sweep(
       and every at, set in sets { set.points.size == references[at].points.size }
   }
 
-  if scales.highest > max_scale_ratio * scales.lowest { return none }
+  if not scales.is_narrow() { return none }
   if not are_few_enough(point_count / max_copies, sites.member_count()) { return none }
 
   radius = coincidence_radius(tolerance) / scales.highest

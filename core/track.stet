@@ -33,6 +33,13 @@ pub fn find_track(paired: [Point], nearby: [Point], tolerance: F64) -> Track? {
   if best.surprise(unpaired) > min_surprise { best } else { none }
 }
 
+// The narrowest track that has all the points, if any does.
+pub fn track_through(points: [Point], tolerance: F64) -> Track? {
+  tracks =
+    tracks_through_half(points, tolerance).filter(track => points.all(point => track.has(point)))
+  try tracks.min_by(track => track.half_width)
+}
+
 fn tracks_through_half(points: [Point], tolerance: F64) -> List<Track> {
   claim every track in result { points.any(point => track.has(point)) }
 

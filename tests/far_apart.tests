@@ -58,3 +58,17 @@ test "a speck that's listed before a mark, and coincides with it, doesn't hide i
   expect only(find(speck + marks, marks[..4], between(1.0, 1.0))).placement.pairs.size == 4
   expect only(find(marks[..4], speck + marks, between(1.0, 1.0))).placement.pairs.size == 4
 }
+
+test "noisy marks along a row or a ring are found among scattered points" {
+  var rng = random.new(each(0..3))
+  marks = each(
+    ring(7, 400.0).map(hole => hole + at(500.0, 500.0)),
+    scatter(edit rng, 7, 1000.0).map(mark => at(mark.x, 500.0)),
+  )
+
+  (few, many) = (marks + scatter(edit rng, 7, 1000.0), marks + scatter(edit rng, 400, 1000.0))
+  for (reference, observed) in [(few, many), (many, few)] {
+    seen = jitter(edit rng, moved(observed, view), 1.0)
+    expect only(find(reference, seen, between(2.99, 3.01, 1.5))).placement.pairs.size == 7
+  }
+}
