@@ -2,6 +2,7 @@
 
 import pointmatch { Index, Options, Transform }
 import random
+import /core/transform { Circle }
 import /test/drawn { draw_survey }
 import ./samples { at, between, find, ids, jitter, moved, only, ring, scatter }
 
@@ -71,4 +72,12 @@ test "noisy marks along a row or a ring are found among scattered points" {
     seen = jitter(edit rng, moved(observed, view), 1.0)
     expect only(find(reference, seen, between(2.99, 3.01, 1.5))).placement.pairs.size == 7
   }
+}
+
+test "far apart marks that are slightly oversize are found at the range's end" {
+  var rng = random.new(each(0..5))
+  marks = scatter(edit rng, 200, 1000.0)
+  factor = 1.0 + each(-0.099, 0.099) / Circle.around(marks[..6]).radius
+  placement = only(find(marks, marks[..6].map(mark => mark * factor), between(1.0, 1.0))).placement
+  expect ids(placement.pairs) == first_six and placement.max_error().is_near(0.099, 1e-9)
 }
