@@ -1,9 +1,11 @@
 # Notes
 
 ## Open questions about the spec
-- **Is part of an oversize pattern a match, if that part alone fits within my range of scales?** Taken
-  as yes, by rule 11 and since sets need only overlap. The whole isn't found, but a plate of many holes
-  that's a little too large can match in patches, each with only some of its holes.
+- **Is an oversize part a match if only some of its holes can be brought within the tolerance?** Taken
+  as yes if they're at least half, since points may be missing. It then matches once, with just those.
+  With fewer it isn't found, or a large plate would match in dozens of patches.
+- **May a range lower the significance of an exact fit of rounded coordinates?** Taken as yes, by rule
+  12. Otherwise unrelated rows at whole numbers match in up to 9 searches of 10 at exactly 1.
 
 ## Rules that must always hold
 1. No point of either set is paired twice in a match.
@@ -60,3 +62,8 @@ The owner has decided how those are read:
 - The tolerance has to be from 1e-60 to 1e60, so it can't be 0.
 - Two references may have the same name.
 - The same input always gives the same answer.
+- Coordinates count as rounded if most of the more crowded set is on a grid of 1, 0.1 and so on to 1e-6,
+  whose step is at most 100 tolerances. That never takes a match under its significance without a range
+  if it pairs half of the smaller set, and half of each set's points in its area.
+- Three far apart pairs are looked for only if `min_pairs` is 3 and the smaller set has at most six points.
+- On a regular grid of nearly the right pitch, a corner that fits within the range is a match.

@@ -5,7 +5,7 @@ scaling, missing points and clutter. Use it to recognize star fields, survey mar
 Add it to your project with `stet add DIR geometry/pointmatch`, where DIR is this folder.
 
 ```stet
-import geometry/pointmatch { Index, Options, Point }
+import geometry/pointmatch { Index, Options, Point, ScaleRange }
 
 fn points(coordinates: [(F64, F64)]) -> List<Point> { coordinates.map(((x, y)) => Point { x, y }) }
 
@@ -22,11 +22,15 @@ fn main() {
       Console.print("hole {pair.reference} is point {pair.observed}")
     }
   }
+
+  // If you know the scale, say so. At about 3, those holes aren't this bracket's.
+  known = Options { tolerance: 0.5, scales: ScaleRange { lowest: 2.99, highest: 3.01 } }
+  Console.print("{index.find(observed, known).size} matches at scale 3")
 }
 ```
 
-That prints `bracket at scale 2.0` and four pairs. [demo/main.stet](demo/main.stet) is a longer
-example, which `stet build demo/main.stet -o tmp/demo` builds.
+That prints `bracket at scale 2.0` and four pairs, and then `0 matches at scale 3`.
+[demo/main.stet](demo/main.stet) is a longer example, which `stet build demo/main.stet -o tmp/demo` builds.
 
 ## What you get
 `find` returns a `Match` for each appearance of each reference, with the most pairs first. Either set
@@ -50,10 +54,55 @@ may be the larger, and they need only overlap. If nothing matches, the list is e
 | `alternative_share` | 0.9 | How many pairs an alternative needs, as a share of its match's. Pairs that coincide count as one here too |
 | `neighbors` | 16 | How many neighbors each observed point makes triangles with. `Index(neighbors: 12)` sets the same for references |
 | `patience` | 4 | How many of a triangle side's best voted transforms may fail in a row |
+| `scales` | none | The `lowest` and `highest` scale, in observed units per reference unit. Both are included, and each is from 1e-60 to 1e60. They may be equal, but the lowest can't be over the highest |
 
 `add` and `find` fail with a `Problem` for a coordinate that isn't a number within 1e60 of 0, a
-reference with fewer than three different points, or a bad `tolerance`, `min_significance` or
-`alternative_share`.
+reference with fewer than three different points, or a bad `tolerance`, `min_significance`,
+`alternative_share` or `scales`.
+
+## At a known scale
+With `scales`, a search changes in four ways.
+
+- **The fit keeps to the range.** It's the least squares fit among those scales. So a part that's
+  slightly oversize is found at the range's end, and its errors show it. If only some of its holes can
+  be brought within the tolerance, it matches with just those, and not at all if they're under half.
+- **Other scales don't compete.** What fits only outside the range is neither a match nor a warning.
+- **The same pairs count for more.** Significance rises by about 0.4 for 0.9 to 1.1, by up to 1.7 for a
+  range that's 1% wide, and usually by 2 or more for an exact scale. A ring with many unpaired points
+  gains little, since unrelated rings may be the same size.
+- **Far apart points are found,** however many others lie between them. For that, the highest scale has
+  to be at most 1% over the lowest. Of the observed set and the whole index, one may have up to 20 points
+  and the other up to 2,000, where a hole that's listed up to three times counts once. Up to half of the
+  small side may be strays, and a pattern is usually found with more. It still has to rule out luck:
+  with noise of half the tolerance, six marks among 2,000 nearly always do, five often, and four seldom.
+
+| Unrelated points, at ranges from an exact scale up to 0.5 to 2 | Searches in 1,000 that match |
+|-|-|
+| 20 against 20, scattered, or in a row or a ring | Up to 1 |
+| 8 to 20 far apart, against 200 to 2,000 | Up to 2 |
+| 8 to 230 in each set, with a row in both, even at whole numbers | Up to 3 |
+| In tight groups, or with an arc or a ring among other points in both | Up to 3 |
+| 20 against 20, all on a shallow arc | Up to 4 for a range of 1%, and about 8 for a wider one |
+
+Rounded coordinates, such as whole numbers, often fit exactly by luck once the scale is right. So an
+exact fit that rounding explains gets no credit for that, and can count for less than it would without
+a range. That's left out if the highest scale is over 100 times the lowest.
+
+| Search with a range | Time |
+|-|-|
+| 8 far apart points among 1,000 | 40 ms |
+| 20 among 2,000, at an exact scale | 0.2 s |
+| The same, with a range of 1% and mirror images, as in the next four rows | 0.6 s, and 100 MB |
+| All on one ring, or in two fields that are 10 times their width apart | 1 to 1.5 s |
+| In two fields that are 100 times their width apart, with some of the 20 in each | 7 s |
+| With five times the tolerance | 6 s |
+| 20 holes of a regular grid of 2,000, which fit in thousands of ways | 3 s, or 35 s if the grid is observed |
+| 35 stars among a million | 0.6 s |
+
+Those are rough times on one core, with a tolerance of 1% of the points' spacing. Beyond the limits for
+far apart points, a search takes from a quarter of the time that it does without a range to a quarter
+more. But a large set that's there only at another scale takes as long as one that matches nothing, and
+a regular grid that's slightly oversize can take four times as long as it would without a range.
 
 ## How it works, and where it doesn't
 Triangles of nearby points are indexed by shape. The observed triangles that share a longest side
@@ -61,7 +110,8 @@ vote on which reference side that is, which fixes a transform. The best voted ar
 least squares, and kept if enough distinct points support them and luck doesn't explain them.
 
 - **A pattern's points have to be among each other's nearest neighbors.** If one set has more than
-  two or three extra points for each shared one in the same area, raise that set's `neighbors`.
+  two or three extra points for each shared one in the same area, raise that set's `neighbors`, or
+  give a narrow range of `scales`.
 - **A reference may list a point up to three times,** far closer together than the tolerance. Copies
   count as one place, so a part is found as it is without them. Merge any more than that: six of every
   point hide a part of four holes about one time in six. Copies in an index's other references still
@@ -70,11 +120,11 @@ least squares, and kept if enough distinct points support them and luck doesn't 
   rarely, it takes the place of a real pair.
 - **Shared structure is a real match.** Two different parts with holes on the same pitch, or along
   two parallel rails, match in part. Coordinates that are all whole numbers are a mild case of that.
-  Raise `min_pairs`, or check the scale if you know it.
+  Raise `min_pairs`, or give `scales` if you know them.
 - **The check for luck drops real copies of a very small pattern in a large picture,** since each
   copy is judged alone. Four holes on a circle, as a rectangle's are, count for least. With a
   rectangle of 30 by 18, noise of 0.02 and a tolerance of 0.1, it finds all of 25 copies but only
-  about 120 of 400. A fifth hole, or a `min_significance` of 1, finds all 400.
+  about 120 of 400. A fifth hole, an exact scale or a `min_significance` of 1, finds all 400.
 - **Significance is an estimate.** At the default of 3, about one search of unrelated points in 1,000
   matches, but some layouts fool it more often. Pairs along a row or a ring count for less than
   others, since they only have to be right in one direction.
@@ -92,6 +142,8 @@ least squares, and kept if enough distinct points support them and luck doesn't 
 - **Large searches take shortcuts,** around a placement of over 32 pairs or after 4,000 placements.
   A lesser match can then be hidden by a fuller placement of the same reference on half of its points,
   even one that isn't returned, as on a lattice. After 4,000 placements, warnings can be missed too.
+  With a range, a part of nearly the right size that's refused can hide a match that's mostly made of
+  its own pairs, if it has over 32. After 100 such parts, it's enough that both sets' points are theirs.
 - **A large view of a far larger reference is slow.** The pattern could be there again among other
   points, so the search goes on after its first place is found. That can take as long as a view that
   matches nothing. If you only need the transform, a few dozen of the view's points will do.
@@ -122,8 +174,10 @@ For every match and alternative that `find` returns, on any input:
   and as transformed.
 - Its transform has `is_mirrored` set only if you allowed that. Without that flag, `apply` computes
   the formula for a rotation, a scaling and a shift, and the scale isn't 0 or infinite.
-- Its transform is what the fitting function makes of exactly its pairs. That this function finds the
-  least squares fit is only tested.
+- Its transform is what the fitting function makes of exactly its pairs and your `scales`. That this
+  function finds the least squares fit is only tested.
+- If you gave `scales`, its scale is within them, to one part in 10^12. That holds because every fit is
+  checked, on every call, and dropped if it's outside. That no good fit is dropped is only tested.
 
 Rounding can flip a triangle that's nearly flat. It's proved that `apply` flips a counterclockwise one
 just when `is_mirrored` is set, if its area is at least 0.5, its coordinates and the shift's are within
@@ -164,9 +218,12 @@ The proofs don't say that anything is found. These are tested:
   of the fullest one's warnings have to be found, and nothing may be made up. On larger sets the
   search can miss any match or alternative.
 - Unrelated sets seldom match. The scripts in test/ and slow/ with `luck` in their names make a
-  thousand searches or more of each kind of layout in the table, and allow up to four times the rate
-  that a significance of 1, 2 or 3 stands for. The two `drawn` scripts have rows at whole numbers,
-  and allow 5 in 1,000. The table's last row was only measured by hand.
+  thousand searches or more of each kind of layout in the tables, and allow up to four times the rate
+  that a significance of 1, 2 or 3 stands for. The `drawn` scripts have points at whole numbers,
+  and allow 5 in 1,000. Shallow arcs were only measured by hand.
+- With a range, the same model is tried at an exact scale, a narrow range and a wide one. Far apart
+  patterns are found among 2,000 points, and copies at other scales hide nothing. The rates of luck for
+  tight groups and arcs with a range were only measured by hand, and so were its times.
 - Real views of a set with a row are found, and so are views of just the row.
 - A second place that's found on its own gets a warning, for patterns of 8 to 2,000 points with up to
   eight others for each.
@@ -178,5 +235,5 @@ The proofs don't say that anything is found. These are tested:
 - The k-d tree finds the nearest points, and pairs are listed in order.
 - `inverse`, `scale`, `angle`, `rms_error` and each warning's `symmetry` are right.
 
-`stet test --scripts` leaves out the three scripts in slow/. Two count false matches in large sets, and
+`stet test --scripts` leaves out the four scripts in slow/. Three count false matches in large sets, and
 `slow/importer.sh` checks that a project that adds the package can run the example and be proved.
