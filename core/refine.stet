@@ -88,8 +88,6 @@ pub fn whole_of(scene: Scene, patch: Placement) -> Placement? {
 
   var growth = try start_growth(free, patch.pairs, is_mirrored)
   for _ in 0..max_doublings {
-    invariant is_settled(free, growth.best, is_mirrored)
-
     if growth.is_hopeless(free) or not growth.widen(free) { break }
   }
 

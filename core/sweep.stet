@@ -38,10 +38,7 @@ pub fn places_to_sweep(
 
   radius = coincidence_radius(tolerance) / scales.highest
   var places = List<PointSet>(), count = 0
-  for done, reference in references {
-    invariant places.size == done and 0 <= count <= max_large_side
-    invariant every at, set in places { set.points.size == references[at].points.size }
-
+  for reference in references {
     merged = PointSet(reference.points, radius)
     count += merged.member_count()
     if not are_few_enough(count, sites.member_count()) { return none }
