@@ -3,7 +3,8 @@
 ## Open questions about the spec
 - **Is an oversize part a match if only some of its holes can be brought within the tolerance?** Taken
   as yes if they're at least half, since points may be missing. It then matches once, with just those.
-  With fewer it isn't found, or a large plate would match in dozens of patches.
+  With fewer it isn't found, or a large plate would match in dozens of patches. Rule 11 is read as
+  not covering such a patch, since it's a piece of a pattern at another scale.
 - **May a range lower the significance of an exact fit of rounded coordinates?** Taken as yes, by rule
   12. Otherwise unrelated rows at whole numbers match in up to 9 searches of 10 at exactly 1.
 

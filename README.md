@@ -95,7 +95,7 @@ a range. That's left out if the highest scale is over 100 times the lowest.
 | The same, with a range of 1% and mirror images, as in the next four rows | 0.6 s, and 100 MB |
 | All on one ring, or in two fields that are 10 times their width apart | 1 to 1.5 s |
 | In two fields that are 100 times their width apart, with some of the 20 in each | 7 s |
-| With five times the tolerance | 6 s |
+| With 5 or 15 times the tolerance | 6 s or 70 s |
 | 20 holes of a regular grid of 2,000, which fit in thousands of ways | 3 s, or 35 s if the grid is observed |
 | 35 stars among a million | 0.6 s |
 
