@@ -1,12 +1,9 @@
 # Notes
 
 ## Open questions about the spec
-- **Is an oversize part a match if only some of its holes can be brought within the tolerance?** Taken
-  as yes if they're at least half, since points may be missing. It then matches once, with just those.
-  With fewer it isn't found, or a large plate would match in dozens of patches. Rule 11 is read as
-  not covering such a patch, since it's a piece of a pattern at another scale.
-- **May a range lower the significance of an exact fit of rounded coordinates?** Taken as yes, by rule
-  12. Otherwise unrelated rows at whole numbers match in up to 9 searches of 10 at exactly 1.
+- **Do a reference's points that coincide count as one hole in its coverage?** Taken as yes, by rule 9.
+  Otherwise a part that lists each hole twice could never cover over 0.5, and a least coverage would hide
+  it. So two real holes within twice the tolerance, at the match's scale, are found if either is.
 
 ## Rules that must always hold
 1. No point of either set is paired twice in a match.
@@ -25,6 +22,8 @@
     tolerance under that very transform.
 11. A pattern that's there at my scale is found, whatever fits at other scales.
 12. Giving a scale doesn't make lucky matches more common than their significance says.
+13. I never get a match that covers less of its part than I asked for.
+14. A match that covers enough comes back just as it would without a least coverage.
 
 The owner has decided how those are read:
 - Too few means under `min_pairs`, or too few to rule out luck.
@@ -41,6 +40,10 @@ The owner has decided how those are read:
 - A placement that fits only outside my range is neither a match nor a warning.
 - Points that aren't neighbors have to be found only if the range is at most 1% wide, and one side has
   at most 20 points and the other at most 2,000.
+- If only some of an oversize part's holes can be brought within the tolerance, it matches once, with
+  just those, if they're at least half. With fewer it isn't found, and rule 11 doesn't cover such a patch.
+- A range may lower the significance of an exact fit of rounded coordinates, by rule 12.
+- An alternative needn't reach the least coverage.
 
 ## Other rules that a user would notice
 - Of exact copies of a point, only the first is ever paired.
@@ -68,3 +71,7 @@ The owner has decided how those are read:
   if it pairs half of the smaller set, and half of each set's points in its area.
 - Three far apart pairs are looked for only if `min_pairs` is 3 and the smaller set has at most six points.
 - On a regular grid of nearly the right pitch, a corner that fits within the range is a match.
+- For coverage, a reference's holes are counted in order too. A point that coincides with holes already
+  counted belongs to the first of them, and a hole is found if any of its points is paired.
+- A match that's left out for its coverage takes its alternatives with it, and no other placement on its
+  points becomes a match instead.
