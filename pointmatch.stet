@@ -10,6 +10,7 @@ pub module
 
 must only panic explicitly
 
+import ./core/holes { Holes }
 import ./core/matches
 import ./core/options as search_options
 import ./core/placement { fewest_pairs }
@@ -69,10 +70,12 @@ pub type Index {
   neighbors: NeighborCount,
   names: List<Text> = [],
   references: List<PointSet> = [],
+  holes: List<Holes> = [],
   point_count: u32 = 0,
   shapes: ShapeTable,
 }
   claim @names.size == @references.size
+  claim @holes.size == @references.size and every at, set in @references { @holes[at].are_for(set) }
   claim @shapes.describes(@references)
 
 // Each reference point makes triangles with this many of its nearest neighbors. More of them cope
@@ -114,6 +117,7 @@ pub fn Index.add(edit self, name: Str, points: [Point]) -> Size fails Problem us
   @shapes.add(reference, Triangles(set, @neighbors, may_have_copies: true))
   @point_count = narrow(@point_count + set.member_count())
   @names.push(name)
+  @holes.push(Holes(set))
   @references.push(set)
   reference
 }
@@ -147,7 +151,7 @@ pub fn Index.find(self, observed: [Point], options: Options) -> List<Match> fail
     options,
   }
 
-  matches.gather(search.run(), @names, @references, sites, options)
+  matches.gather(search.run(), @names, @references, @holes, sites, options)
 }
 
 // These comparisons are written so that a NaN fails them.

@@ -9,7 +9,7 @@ fn coverage_of(points: [Point], paired: [Size], radius: F64) -> F64 {
 }
 
 // Compares each point with every hole so far.
-pub fn plain_coverage(points: [Point], paired: [Size], radius: F64) -> F64 {
+fn plain_coverage(points: [Point], paired: [Size], radius: F64) -> F64 {
   var holes = List<Point>(), found = Set<Size>()
   for id, point in points {
     hole =

@@ -1,6 +1,7 @@
 // Turns a search's findings into the matches that a caller gets.
 
 import ./findings { Finding, most_common }
+import ./holes { Holes }
 import ./options { Options }
 import ./placement { Placement }
 import ./point_set { PointSet }
@@ -16,6 +17,9 @@ pub data Match {
   placement: Placement,
   // At n, about one search of unrelated points in 10^n would do as well. See README.md.
   significance: F64,
+  // The share of the reference's points that were found, from 0 to 1. Those that coincide at this
+  // match's scale count as one.
+  coverage: F64,
   // Warnings that the reference fits about as well in other ways, best first. If there are any, the
   // points alone don't say which way is right.
   alternatives: List<Alternative>,
@@ -41,17 +45,20 @@ pub fn min_warning_significance(options: Options) -> F64 {
 }
 
 // Returns the matches with the best first. A finding is a match unless it's doubtful, or better
-// ones of its reference use half of its observed points or more. `names` has each reference's name.
+// ones of its reference use half of its observed points or more. `names` and `holes` have an item
+// for each reference.
 pub fn gather(
   take findings: List<Finding>,
   names: [Text],
   references: [PointSet],
+  holes: [Holes],
   sites: PointSet,
   options: Options,
 ) -> List<Match> {
   proved require rules.are_sound_findings(findings, references, sites.points, options)
 
-  proved require names.size == references.size
+  proved require names.size == references.size, holes.size == references.size
+  proved require every at, set in references { holes[at].are_for(set) }
 
   claim every found in result {
     rules.is_sound_match(found, references, sites.points, options)
@@ -92,7 +99,9 @@ pub fn gather(
       }
     } else if not is_doubtful {
       name = names[reference]
-      matches.push(Match { reference, name, placement, significance, alternatives: [] })
+      radius = coincidence_radius(options.tolerance) / placement.transform.scale()
+      coverage = holes[reference].coverage(references[reference], placement.pairs, radius)
+      matches.push(Match { reference, name, placement, significance, coverage, alternatives: [] })
       site_counts.push(used.size)
       for site in used {
         _ = owners.get_or_insert((reference, site), matches.size - 1)
