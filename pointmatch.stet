@@ -50,6 +50,7 @@ pub type Problem =
   | bad_significance
   | bad_share
   | bad_scales
+  | bad_coverage
 
 Problem is Shown {
   fn text(self) -> Text {
@@ -61,6 +62,7 @@ Problem is Shown {
       :bad_share => "alternative_share has to be from 0 to 1"
       :bad_scales => "each end of scales has to be a number from {min_scale} to {max_scale}, "
         + "and the lowest can't be over the highest"
+      :bad_coverage => "min_coverage has to be a number from 0 to 1"
     }
   }
 }
@@ -136,6 +138,10 @@ pub fn Index.find(self, observed: [Point], options: Options) -> List<Match> fail
     every found in result { found.name == @names[found.reference] }
   }
 
+  claim if succeeds {
+    every found in result { found.coverage >= options.min_coverage }
+  }
+
   claim if succeeds { rules.has_fullest_first(result) }
 
   check_options(options)
@@ -151,7 +157,10 @@ pub fn Index.find(self, observed: [Point], options: Options) -> List<Match> fail
     options,
   }
 
-  matches.gather(search.run(), @names, @references, @holes, sites, options)
+  // This comes last, or a match that's left out could give its points to one of its alternatives.
+  var all = matches.gather(search.run(), @names, @references, @holes, sites, options)
+  all.retain(found => found.coverage >= options.min_coverage)
+  all
 }
 
 // These comparisons are written so that a NaN fails them.
@@ -180,4 +189,6 @@ fn check_options(options: Options) fails Problem {
       and not (min_scale <= range.lowest <= range.highest <= max_scale) {
     fail :bad_scales
   }
+
+  if not (0.0 <= options.min_coverage <= 1.0) { fail :bad_coverage }
 }

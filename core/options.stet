@@ -25,4 +25,6 @@ pub data Options {
   patience: Patience = 4,
   // The scales that a transform may have, if you know them.
   scales: ScaleRange? = none,
+  // A match is left out if its coverage is less than this, from 0 to 1.
+  min_coverage: F64 = 0.0,
 }

@@ -25,6 +25,7 @@ pub spec fn are_valid_options(options: Options) -> Bool {
   1e-60 <= options.tolerance <= 1e60
     and not options.min_significance.is_nan()
     and 0.0 <= options.alternative_share <= 1.0
+    and 0.0 <= options.min_coverage <= 1.0
     and if options.scales is some(range) { 1e-60 <= range.lowest <= range.highest <= 1e60 }
 }
 
