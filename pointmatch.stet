@@ -146,6 +146,27 @@ pub fn Index.find(self, observed: [Point], options: Options) -> List<Match> fail
 
   check_options(options)
   check_points(observed)
+
+  // The search doesn't see the least coverage, or a match that's left out could give its points to
+  // one of its alternatives.
+  var all = @find_all(observed, Options { ..options, min_coverage: 0.0 })
+  all.retain(found => found.coverage >= options.min_coverage)
+  all
+}
+
+// The matches that cover enough come back just as they would without a least coverage.
+pub proof fn min_coverage_only_filters(index: Index, observed: [Point], options: Options) {
+  claim if index.find(observed, Options { ..options, min_coverage: 0.0 }) returns all {
+    if index.find(observed, options) returns kept {
+      identical(kept, all.filter(found => found.coverage >= options.min_coverage))
+    }
+  }
+}
+
+fn Index.find_all(self, observed: [Point], options: Options) -> List<Match> {
+  // So the default least coverage leaves nothing out.
+  claim every found in result { found.coverage >= 0.0 }
+
   set = PointSet(observed)
   sites = support.sites_of(observed, options.tolerance)
   search = Search {
@@ -157,10 +178,7 @@ pub fn Index.find(self, observed: [Point], options: Options) -> List<Match> fail
     options,
   }
 
-  // This comes last, or a match that's left out could give its points to one of its alternatives.
-  var all = matches.gather(search.run(), @names, @references, @holes, sites, options)
-  all.retain(found => found.coverage >= options.min_coverage)
-  all
+  matches.gather(search.run(), @names, @references, @holes, sites, options)
 }
 
 // These comparisons are written so that a NaN fails them.

@@ -65,6 +65,7 @@ pub fn gather(
   }
 
   claim every found in result { found.name == names[found.reference] }
+  claim every found in result { found.coverage >= 0.0 }
   claim rules.has_fullest_first(result)
 
   // A rank with a NaN would go last, so the pairs have a sort of their own, which keeps ties in
