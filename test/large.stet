@@ -2,6 +2,7 @@
 
 import pointmatch { Index, Match, Options, Point, Transform }
 import random { Rng }
+import /core/point_set { PointSet }
 
 data WrongAnswer { search: Text }
 
@@ -26,7 +27,10 @@ fn search_a_catalog(edit rng: Rng) {
     stars.filter(star => (star - corner - 350.0).max_abs_component() < 350.0 and rng.chance(0.7))
   clutter = scatter(edit rng, 49)[..12].map(point => corner + point)
   check("a view of {visible.size} stars", index, observe(edit rng, visible + clutter), matches => {
-    matches.size == 1 and matches[0].placement.pairs.map(pair => stars[pair.reference]) == visible
+    [found] = matches else return false
+    merged = PointSet(stars, 2.0 * options.tolerance / found.placement.transform.scale())
+    found.placement.pairs.map(pair => stars[pair.reference]) == visible
+      and found.coverage == F64(visible.size) / F64(merged.member_count())
   })
 
   check(
@@ -41,7 +45,7 @@ fn search_many_parts(edit rng: Rng) {
   parts = List.filled_by(20_000, _ => scatter(edit rng, 10))
   index = timed_index("20,000 parts", parts)
   check("8 holes of one part", index, observe(edit rng, parts[12_345][..8]), matches => {
-    matches.map(found => found.reference) == [12_345]
+    matches.map(found => (found.reference, found.coverage)) == [(12_345, 0.8)]
   })
 }
 
@@ -51,6 +55,7 @@ fn search_a_large_picture(edit rng: Rng) {
   index = timed_index("10 markers, and 100,000 points around them", [markers, picture])
   check("all those points", index, observe(edit rng, picture), matches => {
     matches.map(found => found.placement.pairs.size) == [100_010, 10]
+      and matches.all(found => found.coverage == 1.0)
   })
 }
 
