@@ -61,7 +61,7 @@ The owner has decided how those are read:
   unmirrored, then the smaller turn.
 - A placement is abandoned once both sets have over eight points for each pair in the area searched,
   unless it already has four pairs and a significance of 3.
-- Once a match covers at most a quarter of its reference, wrong guesses on its own points don't count
+- Once a match pairs at most a quarter of its reference, wrong guesses on its own points don't count
   against `patience`.
 - The tolerance has to be from 1e-60 to 1e60, so it can't be 0.
 - Two references may have the same name.

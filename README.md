@@ -26,10 +26,15 @@ fn main() {
   // If you know the scale, say so. At about 3, those holes aren't this bracket's.
   known = Options { tolerance: 0.5, scales: ScaleRange { lowest: 2.99, highest: 3.01 } }
   Console.print("{index.find(observed, known).size} matches at scale 3")
+
+  // Ask for at least three quarters of a part.
+  for found in index.find(observed, Options { tolerance: 0.5, min_coverage: 0.75 }) {
+    Console.print("{found.coverage} of the {found.name}")
+  }
 }
 ```
 
-That prints `bracket at scale 2.0` and four pairs, and then `0 matches at scale 3`.
+That prints `bracket at scale 2.0` and four pairs, then `0 matches at scale 3` and `0.8 of the bracket`.
 [demo/main.stet](demo/main.stet) is a longer example, which `stet build demo/main.stet -o tmp/demo` builds.
 
 ## What you get
@@ -44,6 +49,7 @@ may be the larger, and they need only overlap. If nothing matches, the list is e
 | `placement.rms_error()`, `placement.max_error()` | Summaries of those errors |
 | `alternatives` | Warnings: other placements on mostly the same observed points that fit about as well. Each has a `symmetry`, which is `mirrored`, `scaled`, `rotated` or `shifted` |
 | `significance` | An estimate. At n, about one search of unrelated points in 10^n would do as well |
+| `coverage` | The share of its reference's holes, stars or marks that were found, from 0 to 1 |
 
 | Option | Default | Meaning |
 |-|-|-|
@@ -55,10 +61,21 @@ may be the larger, and they need only overlap. If nothing matches, the list is e
 | `neighbors` | 16 | How many neighbors each observed point makes triangles with. `Index(neighbors: 12)` sets the same for references |
 | `patience` | 4 | How many of a triangle side's best voted transforms may fail in a row |
 | `scales` | none | The `lowest` and `highest` scale, in observed units per reference unit. Both are included, and each is from 1e-60 to 1e60. They may be equal, but the lowest can't be over the highest |
+| `min_coverage` | 0 | Leaves out any match whose `coverage` is less than this, which is from 0 to 1 |
 
 `add` and `find` fail with a `Problem` for a coordinate that isn't a number within 1e60 of 0, a
 reference with fewer than three different points, or a bad `tolerance`, `min_significance`,
-`alternative_share` or `scales`.
+`alternative_share`, `scales` or `min_coverage`.
+
+## Asking for most of a part
+A part of five holes with one hidden has a `coverage` of 0.8. Clutter doesn't lower it, and each
+appearance has its own. Reference points within twice the tolerance of each other, at the match's scale,
+count as one hole, which is found if any of them is paired. So listing a hole twice changes nothing.
+
+`min_coverage: 0.75` asks for three quarters of each part, whatever its size, and a match with exactly
+that much stays. The matches that stay keep their order, pairs, significance and alternatives, and an
+alternative needn't cover that much itself. It works with every other option, and doesn't make a search
+faster. Leave it at 0 for a small view of a large reference, such as a star catalog.
 
 ## At a known scale
 With `scales`, a search changes in four ways.
@@ -120,7 +137,8 @@ least squares, and kept if enough distinct points support them and luck doesn't 
   rarely, it takes the place of a real pair.
 - **Shared structure is a real match.** Two different parts with holes on the same pitch, or along
   two parallel rails, match in part. Coordinates that are all whole numbers are a mild case of that.
-  Raise `min_pairs`, or give `scales` if you know them.
+  Ask for most of the part with `min_coverage`. Among 300 parts of 12 holes on one pitch, a part matches
+  about a dozen wrong ones even at an exact scale, and a `min_coverage` of 0.75 leaves just its own.
 - **The check for luck drops real copies of a very small pattern in a large picture,** since each
   copy is judged alone. Four holes on a circle, as a rectangle's are, count for least. With a
   rectangle of 30 by 18, noise of 0.02 and a tolerance of 0.1, it finds all of 25 copies but only
@@ -150,6 +168,8 @@ least squares, and kept if enough distinct points support them and luck doesn't 
 - **A scale over about 1e154 can't be fitted,** and points under about 1e-160 apart count as copies.
   So a reference that small is accepted and never found.
 - **Large regular grids are slow,** since they fit in so many ways. So is a loose tolerance.
+- **A huge crowd of reference points that coincide takes time to count** for `coverage`. For 100,000 of
+  them within a few tolerances, that's about 30 ms a match. Listing each hole up to three times costs little.
 
 | Reference | Observed | To index | To search |
 |-|-|-|-|
@@ -163,7 +183,7 @@ least squares, and kept if enough distinct points support them and luck doesn't 
 Those are rough times on one core, with a tolerance of 1% of the points' spacing.
 
 ## What's proved
-The claims are on `add` and `find` in [pointmatch.stet](pointmatch.stet), and their terms are in
+The claims about `add` and `find` are in [pointmatch.stet](pointmatch.stet), and their terms are in
 [core/rules.stet](core/rules.stet). Distances are as floats compute them.
 
 For every match and alternative that `find` returns, on any input:
@@ -186,6 +206,10 @@ just when `is_mirrored` is set, if its area is at least 0.5, its coordinates and
 Of the list that `find` returns:
 - Each match has the name that its reference was added with, and a `significance` of at least
   `min_significance`. How well that number reflects luck is only tested.
+- Each match's `coverage` is at least `min_coverage`. That this number is the true share, and so at
+  most 1, is only tested.
+- The list is just what a `min_coverage` of 0 gives, without the matches whose `coverage` is less than
+  yours. Nothing else in it changes, and at 0 nothing is left out.
 - No match has more pairs than an earlier one. No alternative has more than its match, or than an
   earlier alternative. The order of ties is only tested.
 
@@ -205,6 +229,7 @@ These aren't proved. Each would panic, and no test has made one do so.
   on the stack.
 - While luck is estimated, a circle drawn around the paired points holds them all, and a reference
   has a nearest point to any place.
+- Each of a reference's points but the first has a nearest earlier one.
 - Two counters, which go up by 1 at a time, don't overflow.
 
 `points` panics if you give it a number that `add` didn't return.
@@ -227,7 +252,9 @@ The proofs don't say that anything is found. These are tested:
 - Real views of a set with a row are found, and so are views of just the row.
 - A second place that's found on its own gets a warning, for patterns of 8 to 2,000 points with up to
   eight others for each.
-- Up to three copies of each reference point change neither a match nor its significance.
+- Up to three copies of each reference point change neither a match, its significance nor its coverage.
+- The count of holes behind `coverage` agrees with one that compares each point with every hole, for
+  copies, chains and ties.
 - The closer of two points is paired, repeats neither hide nor repeat a warning, and sets that share
   only a small patch match.
 - A search for a few markers takes time in proportion to the picture, however they're spread.
