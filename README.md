@@ -186,6 +186,10 @@ Those are rough times on one core, with a tolerance of 1% of the points' spacing
 The claims about `add` and `find` are in [pointmatch.stet](pointmatch.stet), and their terms are in
 [core/rules.stet](core/rules.stet). Distances are as floats compute them.
 
+The proofs cover what's returned. They don't say that a part is found, that its match is the best
+placement, or that every hole that's there is paired. So a part that's all there can still get a low
+`coverage`, and be left out by `min_coverage`. [REVIEWS.md](REVIEWS.md) has cases where that happens.
+
 For every match and alternative that `find` returns, on any input:
 - No point of either set is in two of its pairs.
 - Each pair names real points. Its `error` is the distance from `transform.apply` of the reference
@@ -194,24 +198,25 @@ For every match and alternative that `find` returns, on any input:
   and as transformed.
 - Its transform has `is_mirrored` set only if you allowed that. Without that flag, `apply` computes
   the formula for a rotation, a scaling and a shift, and the scale isn't 0 or infinite.
-- Its transform is what the fitting function makes of exactly its pairs and your `scales`. That this
-  function finds the least squares fit is only tested.
+- Its transform is fitted to just the pairs that it lists. That this is the least squares fit is only
+  tested.
 - If you gave `scales`, its scale is within them, to one part in 10^12. That holds because every fit is
   checked, on every call, and dropped if it's outside. That no good fit is dropped is only tested.
 
-Rounding can flip a triangle that's nearly flat. It's proved that `apply` flips a counterclockwise one
-just when `is_mirrored` is set, if its area is at least 0.5, its coordinates and the shift's are within
-1,000 of 0, and the scale is from 0.1 to 10.
+At everyday sizes, rounding can't make a mirror image: `apply` makes a counterclockwise triangle clockwise
+just when `is_mirrored` is set. That's proved for an area of at least 0.5, coordinates and a shift within
+1,000 of 0, and a scale from 0.1 to 10. Rounding can flip a triangle that's nearly flat.
 
 Of the list that `find` returns:
 - Each match has the name that its reference was added with, and a `significance` of at least
   `min_significance`. How well that number reflects luck is only tested.
-- Each match's `coverage` is at least `min_coverage`. That this number is the true share, and so at
-  most 1, is only tested.
-- The list is just what a `min_coverage` of 0 gives, without the matches whose `coverage` is less than
-  yours. Nothing else in it changes, and at 0 nothing is left out.
+- Each match's `coverage` is at least `min_coverage`. That this number is the share of the
+  reference's holes that the match pairs, and so at most 1, is only tested.
+- `min_coverage` only leaves matches out. You get the list that 0 gives, without the matches whose
+  `coverage` is less than you asked for, and nothing else in it changes.
 - No match has more pairs than an earlier one. No alternative has more than its match, or than an
-  earlier alternative. The order of ties is only tested.
+  earlier alternative. Pairs that coincide are all counted here, so an alternative can have more distinct
+  holes than its match. The order of ties is only tested.
 
 Of the calls themselves:
 - `add` and `find` fail exactly for the bad input that's listed above. Which `Problem` they give is
@@ -232,12 +237,12 @@ These aren't proved. Each would panic, and no test has made one do so.
 - Each of a reference's points but the first has a nearest earlier one.
 - Two counters, which go up by 1 at a time, don't overflow.
 
-`points` panics if you give it a number that `add` didn't return.
+`points` panics if you give it a number that `add` didn't return. Setting `min_pairs` under 3, `neighbors`
+under 2 or `patience` under 1 panics too.
 
 Adding the package also reports two loops that may not end. The claims rule those out.
 
 ## What's only tested
-The proofs don't say that anything is found. These are tested:
 - Patterns are found, and symmetric ones get their warnings. Sets of up to 13 points on a lattice are
   compared, under noise, with a model that tries every transform. In each trial every match and all
   of the fullest one's warnings have to be found, and nothing may be made up. On larger sets the
