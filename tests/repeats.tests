@@ -1,7 +1,7 @@
 // Points that coincide, as repeated measurements do, count as one.
 
 import math { tau }
-import pointmatch { Match, Options, Point, Transform }
+import pointmatch { Index, Match, Options, Point, Transform }
 import random { Rng }
 import ./samples { at, find, jitter, moved, only, part, ring, scatter }
 
@@ -131,4 +131,42 @@ test "copies in both sets are no more support, and no less" (seed: u16) {
   view = jitter(edit rng, holes, 0.2)
   repeated = only(find(with_copies(edit rng, holes, 1), with_copies(edit rng, view, 1), usual))
   expect repeated.significance.is_near(only(find(holes, view, usual)).significance, 0.01)
+}
+
+const fine = Options { tolerance: 0.1 }
+
+const plate = [
+  at(0.0, 0.0),
+  at(60.0, 0.0),
+  at(60.0, 35.0),
+  at(0.0, 35.0),
+  at(20.0, 10.0),
+  at(45.0, 8.0),
+]
+
+test "a plate isn't turned to lay one set's repeats on the other's" {
+  reference = plate.list() + [at(0.001, 0.0), at(0.002, 0.0), at(60.001, 0.0)]
+  observed = plate.list() + [at(60.001, 35.0), at(60.002, 35.0), at(0.001, 35.0)]
+  found = only(find(reference, observed, Options { ..fine, min_coverage: each(0.0, 0.75) }))
+  expect found.placement.transform.angle().abs() < 1e-3 and found.placement.pairs.size == 6
+  expect found.coverage == 1.0 and found.alternatives.is_empty()
+}
+
+test "nor is a keyed ring" {
+  keyed = ring(12, 50.0) + [at(20.0, 5.0)]
+  reference = keyed + [at(50.01, 0.0), at(50.0, 0.01)]
+  found = only(find(reference, keyed + [at(0.01, 50.0), at(0.0, 50.01)], fine))
+  expect found.placement.transform.angle().abs() < 1e-3 and found.placement.pairs.size == 13
+  expect found.coverage == 1.0
+  expect found.alternatives.map(other => other.symmetry) == [:rotated; 11]
+}
+
+test "six holes come before five that are each paired twice" {
+  five = four_holes.list() + [at(5.0, 30.0)]
+  doubled = five + five.map(hole => hole + at(0.001, 0.0))
+  var index = Index()
+  _ = index.add("doubled", doubled)
+  _ = index.add("plate", plate)
+  matches = index.find(doubled + plate.map(hole => hole + at(200.0, 0.0)), fine)
+  expect matches.map(found => (found.reference, found.placement.pairs.size)) == [(1, 6), (0, 10)]
 }
