@@ -1,6 +1,6 @@
 // Generated sets on a small lattice, which are full of repeats, rows, ties and symmetry.
 
-import pointmatch { Options, Placement, Point, ScaleRange }
+import pointmatch { Index, Options, Placement, Point, ScaleRange }
 import ./samples { at, find }
 
 type Coordinate = Int where 0 <= it <= 4
@@ -113,6 +113,46 @@ test "every placement keeps the rules and the range of scales" (
       for other in found.alternatives { expect_rules(other.placement, sources, targets, options) }
     }
   }
+}
+
+// Counts in order, and skips each pair that coincides in either set with one that's been counted.
+fn distinct_pairs(placement: Placement, reference: [Point], observed: [Point], gap: F64) -> Int {
+  var counted = List<(Point, Point)>()
+  for pair in placement.pairs {
+    (a, b) = (placement.transform.apply(reference[pair.reference]), observed[pair.observed])
+    if counted.all(((c, d)) => (a - c).length() > gap and (b - d).length() > gap) {
+      counted.push((a, b))
+    }
+  }
+
+  counted.size
+}
+
+test "matches and alternatives are in order of their distinct pairs" (
+  references: [[Spot; 8]; 2],
+  observed: [Spot; 12],
+  tenths: Tenths,
+) {
+  var index = Index()
+  for spots in references {
+    _ = index.add("spots", points_of(spots)) catch :too_few_points { return }
+  }
+
+  (targets, tolerance) = (points_of(observed), F64(tenths) / 15.0)
+  options = Options { tolerance, min_pairs: 3, min_significance: -F64.infinity() }
+  var of_matches = List<Int>()
+  for found in index.find(targets, options) {
+    counts = ([found.placement] + found.alternatives.map(other => other.placement)).map(
+      placement => {
+        distinct_pairs(placement, index.points(found.reference), targets, 2.0 * tolerance)
+      }
+    )
+
+    expect counts.reversed().is_sorted() and counts.all(count => 10 * count >= 9 * counts[0])
+    of_matches.push(counts[0])
+  }
+
+  expect of_matches.reversed().is_sorted()
 }
 
 fn expect_rules(placement: Placement, reference: [Point], observed: [Point], options: Options) {

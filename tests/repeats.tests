@@ -3,7 +3,7 @@
 import math { tau }
 import pointmatch { Index, Match, Options, Point, Transform }
 import random { Rng }
-import ./samples { at, find, jitter, moved, only, part, ring, scatter }
+import ./samples { at, between, find, grid, jitter, moved, only, part, ring, scatter }
 
 const usual = Options { tolerance: 0.5 }
 
@@ -169,4 +169,31 @@ test "six holes come before five that are each paired twice" {
   _ = index.add("plate", plate)
   matches = index.find(doubled + plate.map(hole => hole + at(200.0, 0.0)), fine)
   expect matches.map(found => (found.reference, found.placement.pairs.size)) == [(1, 6), (0, 10)]
+}
+
+// Holes that fit in other ways too, apart from the last one.
+fn keyed_part(edit rng: Rng) -> List<Point> {
+  body = if rng.chance(0.5) { ring(rng.between(4, 12), 50.0) } else { grid(2, rng.between(2, 4)) }
+  body + [at(3.0, 4.5)]
+}
+
+test "a keyed part comes back whole and rightly paired, whichever holes are repeated" (seed: u16) {
+  var rng = random.new(seed)
+  holes = keyed_part(edit rng)
+  reference = with_copies(edit rng, holes, 1)
+  seen = with_copies(edit rng, holes, 1)
+  observed = moved(seen, Transform(1.0, tau * rng.float(), at(7.0, -3.0)))
+  found = only(find(reference, observed, if rng.chance(0.5) { fine } else { between(1.0, 1.0) }))
+  expect found.coverage == 1.0
+  expect found.placement.pairs.all(pair => {
+    (reference[pair.reference] - seen[pair.observed]).length() < 1e-3
+  })
+
+  // Every repeat that has a partner is still listed.
+  expect found.placement.pairs.size
+    == holes.sum(hole => { min(copies_of(hole, reference), copies_of(hole, seen)) })
+}
+
+fn copies_of(hole: Point, points: [Point]) -> Int {
+  points.count(point => (point - hole).length() < 1e-3)
 }
