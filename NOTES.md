@@ -1,9 +1,7 @@
 # Notes
 
 ## Open questions about the spec
-- **Do a reference's points that coincide count as one hole in its coverage?** Taken as yes, by rule 9.
-  Otherwise a part that lists each hole twice could never cover over 0.5, and a least coverage would hide
-  it. So two real holes within twice the tolerance, at the match's scale, are found if either is.
+None.
 
 ## Rules that must always hold
 1. No point of either set is paired twice in a match.
@@ -15,7 +13,7 @@
    sets have a row.
 6. If the pattern fits as well another way, or in another place that would be found on its own, I'm
    warned, whatever its size.
-7. A match has its reference's name, and the matches with the most pairs come first.
+7. A match has its reference's name, and the matches with the most distinct pairs come first.
 8. Valid input is never refused, and a call always ends without a panic.
 9. Listing a hole two or three times doesn't hide my part, and never counts as more support.
 10. If I give a range of scales, every transform that I get keeps to it, and every pair lies within my
@@ -28,6 +26,9 @@
 The owner has decided how those are read:
 - Too few means under `min_pairs`, or too few to rule out luck.
 - Coincident means within twice the tolerance, which is in observed units.
+- Wherever placements are compared or put in order, pairs that coincide in either set count as one.
+  They're all still listed.
+- Reference points that coincide are one hole, which is found if any of them is.
 - Either set may be the small one. So a reference that appears twice gives two matches.
 - A refused match is left out. Only bad input fails.
 - Weak copies of a pattern needn't vouch for each other.
@@ -57,7 +58,7 @@ The owner has decided how those are read:
   Different references never compete.
 - Of pairs that coincide in either set, only the closest counts toward significance, though all are listed.
 - An alternative needs a significance of only 0, or 3 under `min_significance` if that's lower.
-- Ties in the number of pairs go to the higher significance, to one decimal place, then the
+- Ties in the number of distinct pairs go to the higher significance, to one decimal place, then the
   unmirrored, then the smaller turn.
 - A placement is abandoned once both sets have over eight points for each pair in the area searched,
   unless it already has four pairs and a significance of 3.

@@ -38,8 +38,9 @@ That prints `bracket at scale 2.0` and four pairs, then `0 matches at scale 3` a
 [demo/main.stet](demo/main.stet) is a longer example, which `stet build demo/main.stet -o tmp/demo` builds.
 
 ## What you get
-`find` returns a `Match` for each appearance of each reference, with the most pairs first. Either set
-may be the larger, and they need only overlap. If nothing matches, the list is empty.
+`find` returns a `Match` for each appearance of each reference, with the most pairs first. Wherever
+placements are compared, pairs that coincide in either set count as one, though they're all listed. Either
+set may be the larger, and they need only overlap. If nothing matches, the list is empty.
 
 | A match's | Is |
 |-|-|
@@ -214,9 +215,9 @@ Of the list that `find` returns:
   reference's holes that the match pairs, and so at most 1, is only tested.
 - `min_coverage` only leaves matches out. You get the list that 0 gives, without the matches whose
   `coverage` is less than you asked for, and nothing else in it changes.
-- No match has more pairs than an earlier one. No alternative has more than its match, or than an
-  earlier alternative. Pairs that coincide are all counted here, so an alternative can have more distinct
-  holes than its match. The order of ties is only tested.
+- No match has more distinct pairs than an earlier one. No alternative has more than its match, or than
+  an earlier alternative. That the count takes pairs that coincide as one is only tested, and so is the
+  order of ties.
 
 Of the calls themselves:
 - `add` and `find` fail exactly for the bad input that's listed above. Which `Problem` they give is

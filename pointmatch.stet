@@ -125,7 +125,7 @@ pub fn Index.add(edit self, name: Str, points: [Point]) -> Size fails Problem us
 }
 
 // Returns a match for each appearance of a reference among the observed points, with those that
-// have the most pairs first. Either set may be the larger, and they need only overlap.
+// have the most distinct pairs first. Either set may be the larger, and they need only overlap.
 pub fn Index.find(self, observed: [Point], options: Options) -> List<Match> fails Problem
     uses nothing {
   claim terminates
@@ -142,7 +142,9 @@ pub fn Index.find(self, observed: [Point], options: Options) -> List<Match> fail
     every found in result { found.coverage >= options.min_coverage }
   }
 
-  claim if succeeds { rules.has_fullest_first(result) }
+  claim if succeeds {
+    rules.has_fullest_first(result, @references, observed, options.tolerance)
+  }
 
   check_options(options)
   check_points(observed)

@@ -16,16 +16,17 @@ const confirmations_to_settle = 8
 const crowding_power = 3
 
 // Passing over a finding's points can hide a lesser match there. So it's only done for a finding
-// with more pairs than this, or once there are more findings than this.
+// with more distinct pairs than this, or once there are more findings than this.
 const few_pairs = 32
 const few_findings = 4000
 
 pub data Finding {
   reference: Size,
   placement: Placement,
-  site_count: Size,
+  // How many pairs it has, if those that coincide count as one.
+  distinct_count: Size,
   significance: F64,
-  // How many points the reference has for each paired site. No rival is more crowded than that.
+  // How many points the reference has for each distinct pair. No rival is more crowded than that.
   max_crowding: F64 = 1.0,
   // It could be luck, so it can be a warning, but it's never a match and never hides one.
   is_doubtful: Bool = false,
@@ -36,11 +37,22 @@ pub fn Finding.rank(self) -> (Bool, Int, F64, Bool, F64) {
   transform = @placement.transform
   (
     @is_doubtful,
-    -@placement.pairs.size,
+    -@distinct_count,
     -@significance.round_to(1),
     transform.is_mirrored,
     transform.angle().abs(),
   )
+}
+
+// Of two versions of a finding with the same distinct pairs, the better one lists more repeats.
+fn Finding.improves_on(self, other: Finding) -> Bool {
+  if @is_doubtful == other.is_doubtful
+      and @distinct_count == other.distinct_count
+      and @placement.pairs.size != other.placement.pairs.size {
+    return @placement.pairs.size > other.placement.pairs.size
+  }
+
+  @rank() < other.rank()
 }
 
 // A finding's id is its position in `all`. Observed points go by their sites here, or each sighting
@@ -50,7 +62,7 @@ pub type Findings {
   pub readonly all: List<Finding> = [],
   confirmations: List<Size> = [],
   by_link: Map<Link, List<Size>> = Map(),
-  // For each site, and each reference, the finding with the most pairs that uses it.
+  // For each site, and each reference, the finding with the most distinct pairs that uses it.
   leaders: List<Map<Size, Size>>,
   pub readonly misfits: Misfits = Misfits(),
 }
@@ -111,18 +123,18 @@ pub fn Findings.holder_of(self, reference: Size, is_mirrored: Bool, pairs: [Pair
 fn Findings.needs_shortcuts(self, id: Size) -> Bool {
   proved require id < @all.size
 
-  @all[id].placement.pairs.size > few_pairs or @all.size > few_findings
+  @all[id].distinct_count > few_pairs or @all.size > few_findings
 }
 
-// How many sites the leader of at least half of these pairs' sites has, if there is one and it
-// needs shortcuts.
-pub fn Findings.sites_to_beat(self, reference: Size, pairs: [Pair]) -> Size? {
+// How many distinct pairs the leader of at least half of these pairs' sites has, if there is one
+// and it needs shortcuts.
+pub fn Findings.count_to_beat(self, reference: Size, pairs: [Pair]) -> Size? {
   proved require @has_sites_of(pairs)
 
   distinct = one_per_site(pairs, @site_of)
   (id, count) =
     try most_common(distinct.filter_map(pair => @leaders[@site_of[pair.observed]].get(reference)))
-  if 2 * count >= distinct.size and @needs_shortcuts(id) { @all[id].site_count } else { none }
+  if 2 * count >= distinct.size and @needs_shortcuts(id) { @all[id].distinct_count } else { none }
 }
 
 // Of two versions of one finding, only the better is kept. The other version may have
@@ -143,7 +155,7 @@ pub fn Findings.add(edit self, finding: Finding, stand_ins: [Pair] = [], fringe:
   if id == @all.size {
     @all.push(finding)
     @confirmations.push(0)
-  } else if finding.rank() < @all[id].rank() {
+  } else if finding.improves_on(@all[id]) {
     @all[id] = finding
   } else {
     return
@@ -154,7 +166,7 @@ pub fn Findings.add(edit self, finding: Finding, stand_ins: [Pair] = [], fringe:
     if finding.is_doubtful { continue }
 
     edit leader = @leaders[@site_of[pair.observed]].get_or_insert(reference, id)
-    if @all[leader].placement.pairs.size < placement.pairs.size { leader = id }
+    if @all[leader].distinct_count < finding.distinct_count { leader = id }
   }
 }
 

@@ -9,7 +9,7 @@ fn pairs_of(observed: [Size], offset: Size = 0) -> List<Pair> {
 fn finding_of(observed: [Size], offset: Size = 0) -> Finding {
   transform = Transform(1.0, 0.0, at(0.0, 0.0))
   placement = Placement { transform, pairs: pairs_of(observed, offset) }
-  Finding { reference: 7, placement, site_count: observed.size, significance: 5.0 }
+  Finding { reference: 7, placement, distinct_count: observed.size, significance: 5.0 }
 }
 
 test "a finding is known by most of its pairs, its reference and its handedness" {
@@ -37,8 +37,8 @@ test "the fullest finding on half of a placement's points is the one to beat" {
   var findings = Findings(PointSet(grid(7, 7)))
   findings.add(finding_of(first_ids(39), 1))
   findings.add(finding_of(first_ids(40)))
-  expect findings.sites_to_beat(7, pairs_of([2, 3, 47, 48], 2)) == 40
-  expect findings.sites_to_beat(7, pairs_of([3, 46, 47, 48], 2)) is none
+  expect findings.count_to_beat(7, pairs_of([2, 3, 47, 48], 2)) == 40
+  expect findings.count_to_beat(7, pairs_of([3, 46, 47, 48], 2)) is none
 }
 
 test "a base is settled once both its ends are in a finding that's well confirmed" {
@@ -63,7 +63,7 @@ test "shortcuts start once a finding is large, or there are many" {
 
   is_large = pair_count > few_pairs or finding_count > few_findings
   expect findings.settled_references(Base { from: 0, to: 3 }).has(7) == is_large
-  expect (findings.sites_to_beat(7, pairs_of([0, 1, 2])) is not none) == is_large
+  expect (findings.count_to_beat(7, pairs_of([0, 1, 2])) is not none) == is_large
 }
 
 test "settling takes longer if there's room for a crowded rival, unless there are many findings" {

@@ -33,9 +33,10 @@ pub type Symmetry = mirrored | scaled | rotated | shifted
 
 pub fn Match.is_ambiguous(self) -> Bool { not @alternatives.is_empty() }
 
-// Whether a placement has enough sites to be worth a warning, beside a better one on its points.
-pub fn is_contender(site_count: Size, best_count: Size, options: Options) -> Bool {
-  F64(site_count) / F64(best_count) >= options.alternative_share
+// Whether a placement has enough distinct pairs to be worth a warning, beside a better one on its
+// points.
+pub fn is_contender(count: Size, best_count: Size, options: Options) -> Bool {
+  F64(count) / F64(best_count) >= options.alternative_share
 }
 
 // A rival of a match that only just rules out luck may itself fall short, so a warning needs far
@@ -66,23 +67,31 @@ pub fn gather(
 
   claim every found in result { found.name == names[found.reference] }
   claim every found in result { found.coverage >= 0.0 }
-  claim rules.has_fullest_first(result)
+  claim rules.has_fullest_first(result, references, sites.points, options.tolerance)
 
   // A rank with a NaN would go last, so the pairs have a sort of their own, which keeps ties in
   // order.
   findings.sort_by(finding => finding.rank())
-  findings.sort_by_int(finding => -finding.placement.pairs.size)
+  findings.sort_by_int(finding => -finding.distinct_count)
 
   // For a reference and a site, the position of the first match that uses them.
-  var owners = Map<(Size, Size), Size>(), matches = List<Match>(), site_counts = List<Size>()
+  var owners = Map<(Size, Size), Size>(), matches = List<Match>(), counts = List<Size>()
   for at, finding in findings {
-    invariant rules.has_fullest_first(matches) and site_counts.size == matches.size
+    invariant rules.has_fullest_first(matches, references, sites.points, options.tolerance)
+    invariant counts.size == matches.size
     invariant every found in matches {
       rules.is_sound_match(found, references, sites.points, options)
     }
 
     invariant every found in matches {
-      every later in findings[at..] { found.has_at_least(later.placement.pairs.size) }
+      every later in findings[at..] {
+        found.has_at_least(
+          later.distinct_count,
+          references[found.reference].points,
+          sites.points,
+          options.tolerance,
+        )
+      }
     }
 
     // So an alternative always goes to a match of its own reference.
@@ -90,12 +99,12 @@ pub fn gather(
       owner < matches.size and matches[owner].reference == key.0
     }
 
-    Finding { reference, placement, significance, is_doubtful, .. } = finding
+    Finding { reference, placement, distinct_count, significance, is_doubtful, .. } = finding
     used =
       one_per_site(placement.pairs, sites.member_of).map(pair => sites.member_of[pair.observed])
     rivals = used.filter_map(site => owners.get((reference, site)))
     if 2 * rivals.size >= used.size and most_common(rivals) is some((rival, _)) {
-      if is_contender(used.size, site_counts[rival], options) {
+      if is_contender(distinct_count, counts[rival], options) {
         matches[rival].consider(placement, references[reference].points, options)
       }
     } else if not is_doubtful {
@@ -103,7 +112,7 @@ pub fn gather(
       radius = coincidence_radius(options.tolerance) / placement.transform.scale()
       coverage = holes[reference].coverage(references[reference], placement.pairs, radius)
       matches.push(Match { reference, name, placement, significance, coverage, alternatives: [] })
-      site_counts.push(used.size)
+      counts.push(distinct_count)
       for site in used {
         _ = owners.get_or_insert((reference, site), matches.size - 1)
       }
@@ -113,9 +122,17 @@ pub fn gather(
   matches
 }
 
-spec fn Match.has_at_least(self, pair_count: Int) -> Bool {
-  @placement.pairs.size >= pair_count
-    and every other in @alternatives { other.placement.pairs.size >= pair_count }
+spec fn Match.has_at_least(
+  self,
+  count: Int,
+  reference: [Point],
+  observed: [Point],
+  tolerance: F64,
+) -> Bool {
+  rules.fullness(@placement, reference, observed, tolerance) >= count
+    and every other in @alternatives {
+      rules.fullness(other.placement, reference, observed, tolerance) >= count
+    }
 }
 
 // Adds a rival as an alternative, unless it only swaps points that coincide.

@@ -6,6 +6,7 @@
 import random
 import ./placement { Pair, Placement, Scene }
 import ./rules
+import ./support { distinct_pairs }
 import ./transform { Circle, Point, Transform, centroid, distance }
 
 // A guess is abandoned once both sets have this many points in the circle for each pair, unless
@@ -64,7 +65,7 @@ pub fn Growth.widen(edit self, scene: Scene) -> Bool {
 
   @circle.radius *= 2.0
   probes = probes_in(scene, @best, @circle)
-  if extend(scene, @best, probes) is some(next) and is_better(next, @best) {
+  if extend(scene, @best, probes) is some(next) and is_better(scene, next, @best) {
     @best = next
     return true
   }
@@ -92,7 +93,8 @@ pub fn whole_of(scene: Scene, patch: Placement) -> Placement? {
   }
 
   whole = try scene.fit_to(growth.best.pairs, is_mirrored)
-  if whole.pairs.size > patch.pairs.size and whole.max_error() > scene.tolerance {
+  if whole.max_error() > scene.tolerance
+      and distinct_pairs(scene, whole) > distinct_pairs(scene, patch) {
     whole
   } else {
     none
@@ -101,7 +103,13 @@ pub fn whole_of(scene: Scene, patch: Placement) -> Placement? {
 
 // With no more pairs, a placement can still improve by giving its points closer partners. Trading a
 // whole pair for another doesn't count, since a fit can bend to reach a distant speck.
-fn is_better(next: Placement, best: Placement) -> Bool {
+fn is_better(scene: Scene, next: Placement, best: Placement) -> Bool {
+  proved require scene.has_pairs(next.pairs), scene.has_pairs(best.pairs)
+
+  if next.pairs == best.pairs { return false }
+
+  gain = distinct_pairs(scene, next) - distinct_pairs(scene, best)
+  if gain != 0 { return gain > 0 }
   if next.pairs.size != best.pairs.size { return next.pairs.size > best.pairs.size }
   if next.rms_error() >= best.rms_error() { return false }
 

@@ -6,6 +6,7 @@ import ./options { Options }
 import ./point_set { PointSet }
 import ./placement { Pair, Placement }
 import ./scales { ScaleRange }
+import ./support { count_distinct }
 import ./transform { Point, Transform, fit }
 
 // The limits are the README's, written out so that a slip in the code's own would be caught.
@@ -43,17 +44,56 @@ pub spec fn is_sound_match(
     }
 }
 
-// No match has more pairs than an earlier one, and no alternative has more than its match or than
-// an earlier alternative.
-pub spec fn has_fullest_first(matches: [Match]) -> Bool {
+// No match has more distinct pairs than an earlier one, and no alternative has more than its match
+// or than an earlier alternative.
+pub spec fn has_fullest_first(
+  matches: [Match],
+  references: [PointSet],
+  observed: [Point],
+  tolerance: F64,
+) -> Bool {
   every at, found in matches {
-    (every earlier in matches[..at] { earlier.placement.pairs.size >= found.placement.pairs.size })
-      and every place, other in found.alternatives {
-        found.placement.pairs.size >= other.placement.pairs.size
-          and every earlier in found.alternatives[..place] {
-            earlier.placement.pairs.size >= other.placement.pairs.size
-          }
+    found.reference < references.size
+      and has_fullest_warning_first(found, references[found.reference].points, observed, tolerance)
+      and every earlier in matches[..at] {
+        earlier.reference < references.size
+          and fullness(earlier.placement, references[earlier.reference].points, observed, tolerance)
+            >= fullness(found.placement, references[found.reference].points, observed, tolerance)
       }
+  }
+}
+
+pub spec fn has_fullest_warning_first(
+  found: Match,
+  reference: [Point],
+  observed: [Point],
+  tolerance: F64,
+) -> Bool {
+  every at, other in found.alternatives {
+    fullness(found.placement, reference, observed, tolerance)
+        >= fullness(other.placement, reference, observed, tolerance)
+      and every earlier in found.alternatives[..at] {
+        fullness(earlier.placement, reference, observed, tolerance)
+          >= fullness(other.placement, reference, observed, tolerance)
+      }
+  }
+}
+
+// How many pairs a placement has, if those that coincide in either set count as one.
+pub spec fn fullness(
+  placement: Placement,
+  reference: [Point],
+  observed: [Point],
+  tolerance: F64,
+) -> Int {
+  opaque
+
+  if every pair in placement.pairs {
+    pair.reference < reference.size and pair.observed < observed.size
+  } {
+    count_distinct(placement, reference, observed, tolerance)
+  } else {
+    0
   }
 }
 
@@ -67,6 +107,12 @@ pub spec fn are_sound_findings(
     finding.reference < references.size
       and (finding.is_doubtful or finding.significance >= options.min_significance)
       and is_sound(finding.placement, references[finding.reference].points, observed, options)
+      and finding.distinct_count == fullness(
+        finding.placement,
+        references[finding.reference].points,
+        observed,
+        options.tolerance,
+      )
   }
 }
 

@@ -10,7 +10,7 @@ import ./point_set { PointSet }
 import ./refine { is_settled, max_doublings, prospect, start_growth, whole_of }
 import ./rules
 import ./shape_table { Candidate, ShapeTable, Tally }
-import ./support
+import ./support { distinct_pairs }
 import ./sweep { Guess, Sweep, places_to_sweep }
 import ./triangles { Base, Triangles }
 
@@ -221,7 +221,7 @@ fn Search.explore(
   // A doubtful finding may come out better from another seed, and so may any from a fuller one.
   if findings.holder_of(reference, is_mirrored, seed) is some(id)
       and not findings.all[id].is_doubtful
-      and findings.all[id].placement.pairs.size >= seed.size {
+      and findings.all[id].distinct_count >= seed.size {
     findings.confirm(id)
     return true
   }
@@ -238,11 +238,11 @@ fn Search.explore(
   // A part of the wrong size fits in many patches. Only one counts, and only if it's half the part.
   var patch = placement
   if start_growth(scene, whole.pairs, is_mirrored) is some(middle)
-      and middle.best.pairs.size > patch.pairs.size {
+      and distinct_pairs(scene, middle.best) > distinct_pairs(scene, patch) {
     patch = middle.best
   }
 
-  if 2 * patch.pairs.size >= whole.pairs.size {
+  if 2 * distinct_pairs(scene, patch) >= distinct_pairs(scene, whole) {
     _ = @judge(reference, patch, whole.pairs, edit findings)
   } else {
     stand_ins = support.stand_ins(scene, whole.pairs, whole.transform.scale())
@@ -276,12 +276,20 @@ fn Search.judge(
   if not (significance >= floor) { return false }
 
   is_doubtful = not (significance >= @options.min_significance)
-  distinct = support.one_per_site(placement.pairs, @sites.member_of)
-  site_count = distinct.size
-  if not @is_outdone(reference, placement.pairs, site_count, findings) {
-    stand_ins = support.stand_ins(scene, distinct, placement.transform.scale())
-    max_crowding = F64(scene.reference.member_count()) / F64(site_count)
-    finding = Finding { reference, placement, site_count, significance, max_crowding, is_doubtful }
+  distinct_count = distinct_pairs(scene, placement)
+  if not @is_outdone(reference, placement.pairs, distinct_count, findings) {
+    firsts = support.one_per_site(placement.pairs, @sites.member_of)
+    stand_ins = support.stand_ins(scene, firsts, placement.transform.scale())
+    max_crowding = F64(scene.reference.member_count()) / F64(distinct_count)
+    finding = Finding {
+      reference,
+      placement,
+      distinct_count,
+      significance,
+      max_crowding,
+      is_doubtful,
+    }
+
     findings.add(finding, stand_ins, fringe)
   }
 
@@ -340,17 +348,18 @@ fn Search.scene(self, reference: Size) -> Scene {
   Scene { reference: @references[reference], observed: @observed, tolerance, scales }
 }
 
-// Whether a placement on these points would go unreported, if it had `site_count` sites. Two grids
-// overlap in a great many such ways, which would take minutes to refine and gigabytes to keep.
+// Whether a placement on these points would go unreported, if it had so many distinct pairs. Two
+// grids overlap in a great many such ways, which would take minutes to refine and gigabytes to
+// keep.
 fn Search.is_outdone(
   self,
   reference: Size,
   pairs: [Pair],
-  site_count: Size,
+  distinct_count: Size,
   findings: Findings,
 ) -> Bool {
   proved require findings.has_sites_of(pairs)
 
-  findings.sites_to_beat(reference, pairs) is some(best_count)
-    and not is_contender(site_count, best_count, @options)
+  findings.count_to_beat(reference, pairs) is some(best_count)
+    and not is_contender(distinct_count, best_count, @options)
 }

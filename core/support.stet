@@ -20,8 +20,41 @@ pub fn sites_of(observed: [Point], tolerance: F64) -> PointSet {
   PointSet(observed, coincidence_radius(tolerance))
 }
 
-// The first pair at each site. Placements are compared by these, or one spot that's crowded in both
-// sets would outweigh all the others.
+// Counts the pairs in order, skipping each that coincides in either set with one that's counted.
+// Placements are compared by this, or a spot that's crowded in both sets would outweigh the others.
+pub fn count_distinct(
+  placement: Placement,
+  reference: [Point],
+  observed: [Point],
+  tolerance: F64,
+) -> Size {
+  proved require every pair in placement.pairs {
+    pair.reference < reference.size and pair.observed < observed.size
+  }
+
+  Placement { transform, pairs } = placement
+  seen = PointSet(pairs.map(pair => observed[pair.observed]))
+  expected = pairs.map(pair => transform.apply(reference[pair.reference]))
+  radius = coincidence_radius(tolerance)
+  var is_repeat = List.filled(pairs.size, false)
+  for at, point in seen.points {
+    if is_repeat[at] { continue }
+    for other in seen.within(point, side_slack(tolerance)) {
+      gap = min(distance(point, seen.points[other]), distance(expected[at], expected[other]))
+      if other > at and gap <= radius { is_repeat[other] = true }
+    }
+  }
+
+  is_repeat.count(skipped => not skipped)
+}
+
+pub fn distinct_pairs(scene: Scene, placement: Placement) -> Size {
+  proved require scene.has_pairs(placement.pairs)
+
+  count_distinct(placement, scene.reference.points, scene.observed.points, scene.tolerance)
+}
+
+// The first pair at each site.
 pub fn one_per_site(pairs: [Pair], site_of: [Size]) -> List<Pair> {
   proved require every pair in pairs { pair.observed < site_of.size }
 
