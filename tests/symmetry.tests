@@ -3,7 +3,7 @@
 import pointmatch { Index, Match, Options, Point, Symmetry, Transform }
 import random
 import /test/drawn { draw }
-import ./samples { at, find, grid, jitter, moved, only, ring, scatter }
+import ./samples { at, between, find, grid, jitter, moved, only, ring, scatter }
 
 const usual = Options { tolerance: 0.1 }
 
@@ -145,4 +145,35 @@ test "a pattern of 40 points gets a warning of its second copy, among 80 other p
   expect found.placement.pairs.size == 40
   expect found.alternatives.map(other => (other.symmetry, other.placement.pairs.size))
     == [(Symmetry.shifted, 40)]
+}
+
+// Three holes, repeated every 20 along x.
+fn strip(groups: Size) -> List<Point> {
+  grid(groups, 1).flat_map(start => {
+    [at(0.0, 0.0), at(7.0, 2.0), at(3.0, 11.0)].map(hole => hole + start * 2.0)
+  })
+}
+
+fn has_whole_shifted_warning(found: Match, holes: Size) -> Bool {
+  found.placement.pairs.size == holes and found.alternatives.any(other => {
+    other.symmetry == :shifted and other.placement.pairs.size == holes
+  })
+}
+
+test "a placement between two matches on a strip is a warning for both" {
+  matches = find(strip(3), strip(5), each(usual, between(1.0, 1.0)))
+  expect matches.all(found => has_whole_shifted_warning(found, 9))
+
+  returned = matches.flat_map(found => {
+    [found.placement] + found.alternatives.map(other => other.placement)
+  })
+
+  for shift in [0.0, 20.0, 40.0] {
+    expect returned.any(placement => (placement.transform.shift - at(shift, 0.0)).length() < 1e-9)
+  }
+}
+
+test "the end of a strip is no match of its own, if a fuller warning has its points" {
+  matches = find(strip(4), strip(7), each(usual, between(1.0, 1.0)))
+  expect not matches.is_empty() and matches.all(found => has_whole_shifted_warning(found, 12))
 }
