@@ -52,6 +52,10 @@ fn Fit.is_same_as(self, placement: Placement) -> Bool {
   @is_mirrored == placement.transform.is_mirrored and @pairs == ids(placement.pairs)
 }
 
+fn Fit.is_warning_of(self, found: Match) -> Bool {
+  found.alternatives.any(other => @is_same_as(other.placement))
+}
+
 fn fit_of(placement: Placement, fits: [Fit]) -> Fit {
   fits.first_where(fit => fit.is_same_as(placement))
     else panic("no transform makes just the pairs {ids(placement.pairs)}")
@@ -134,16 +138,22 @@ test "under noise, each match and warning is one that the model has" (seed: u32)
   }
 }
 
-test "under noise, the model's fullest fit is found, with a warning of each rival" (seed: u32) {
+test "under noise, the model's fullest fit is found, and every match warns of each rival" (
+  seed: u32,
+) {
   Trial { fits, matches } = run_trial(seed, each(Known.all))
   expect matches.first()?.placement.pairs.size == fits.map(fit => fit.pairs.size).max()
 
-  best = matches.first() else return
-  for fit in fits.filter(fit => not fit.is_same_as(best.placement)) {
-    is_rival = 10 * fit.pairs.size >= 9 * best.placement.pairs.size
-      and 2 * fit.overlap(points_used([best])) > fit.pairs.size
-    if is_rival {
-      expect best.alternatives.any(other => fit.is_same_as(other.placement))
+  for found in matches {
+    (size, points) = (found.placement.pairs.size, points_used([found]))
+    for fit in fits.filter(fit => not fit.is_same_as(found.placement)) {
+      if 10 * fit.pairs.size < 9 * size or 2 * fit.overlap(points) < size { continue }
+
+      if fit.pairs.size <= size {
+        expect fit.is_warning_of(found)
+      } else {
+        expect found.is_ambiguous() and not matches.any(other => fit.is_warning_of(other))
+      }
     }
   }
 }
