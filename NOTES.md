@@ -1,7 +1,9 @@
 # Notes
 
 ## Open questions about the spec
-None.
+- **What if a lesser match's only rivals are fuller placements that aren't returned?** No alternative has
+  more pairs than its match, so it can't be warned of them. It's left out, since by rule 6 it mustn't pass
+  as certain. If it has any other warning it stays, and a part that's all there is never affected.
 
 ## Rules that must always hold
 1. No point of either set is paired twice in a match.
@@ -12,7 +14,7 @@ None.
    points and clutter. One that isn't there is not, but for a few searches in 1,000, even when both
    sets have a row.
 6. If the pattern fits as well another way, or in another place that would be found on its own, I'm
-   warned, whatever its size.
+   warned, whatever its size. That goes for every match.
 7. A match has its reference's name, and the matches with the most distinct pairs come first.
 8. Valid input is never refused, and a call always ends without a panic.
 9. Listing a hole two or three times doesn't hide my part, and never counts as more support.
@@ -33,6 +35,9 @@ The owner has decided how those are read:
 - A refused match is left out. Only bad input fails.
 - Weak copies of a pattern needn't vouch for each other.
 - A few lucky matches in 1,000 searches will do, as on shallow arcs. For sets with a row, it's at most 5.
+- A placement that fits about as well, on at least half of a match's observed points, is that match's
+  alternative, even if it's another match's too.
+- A placement with at least half of its points in a fuller alternative isn't a match of its own.
 - A large search may miss a lesser match. One with over 4,000 placements may miss some warnings too.
 - Large grids may be slow, a distant speck may be paired, and a scale over 1e154 needn't be found.
 - A warning is worth a slow search, even for a large view of a far larger reference.
@@ -53,11 +58,12 @@ The owner has decided how those are read:
   the fit, which a speck beside an outlying point can pull toward itself.
 - Distinct pairs are counted in order, skipping each that coincides with one already counted. Along a
   chain of nearly coincident points, that can count fewer than the best choice would.
-- A placement is a match of its own if better matches of its reference use under half of its observed
-  points, with those that coincide counted once. Otherwise it's an alternative, or is dropped.
-  Different references never compete.
+- A placement isn't a match of its own if better matches of its reference use half of its observed points
+  between them, with those that coincide counted once. If it fits about as well as the one that uses the
+  most, it's an alternative of that one. Different references never compete.
 - Of pairs that coincide in either set, only the closest counts toward significance, though all are listed.
-- An alternative needs a significance of only 0, or 3 under `min_significance` if that's lower.
+- An alternative needs a significance of only 0, or 3 under `min_significance` if that's lower. A placement
+  that could be luck is no warning for a match with fewer pairs, and only hides one if it's returned.
 - Ties in the number of distinct pairs go to the higher significance, to one decimal place, then the
   unmirrored, then the smaller turn.
 - A placement is abandoned once both sets have over eight points for each pair in the area searched,

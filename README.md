@@ -48,7 +48,7 @@ set may be the larger, and they need only overlap. If nothing matches, the list 
 | `placement.transform` | The least squares fit of the pairs, from reference to observed. It has `apply(point)`, `inverse()`, `scale()`, `angle()`, `shift` and `is_mirrored` |
 | `placement.pairs` | For each pair, its positions in the `reference` and `observed` lists, and its leftover `error` |
 | `placement.rms_error()`, `placement.max_error()` | Summaries of those errors |
-| `alternatives` | Warnings: other placements on mostly the same observed points that fit about as well. Each has a `symmetry`, which is `mirrored`, `scaled`, `rotated` or `shifted` |
+| `alternatives` | Warnings: other placements that fit about as well, on at least half of its observed points. One may belong to several matches. Each has a `symmetry`, which is `mirrored`, `scaled`, `rotated` or `shifted` |
 | `significance` | An estimate. At n, about one search of unrelated points in 10^n would do as well |
 | `coverage` | The share of its reference's holes, stars or marks that were found, from 0 to 1 |
 
@@ -67,6 +67,9 @@ set may be the larger, and they need only overlap. If nothing matches, the list 
 `add` and `find` fail with a `Problem` for a coordinate that isn't a number within 1e60 of 0, a
 reference with fewer than three different points, or a bad `tolerance`, `min_significance`,
 `alternative_share`, `scales` or `min_coverage`.
+
+A placement isn't a match of its own if half of its points are in better matches of its reference, or in
+a fuller alternative. Nor is it if it would have no warning, though a fuller placement has half of its points.
 
 ## Asking for most of a part
 A part of five holes with one hidden has a `coverage` of 0.8. Clutter doesn't lower it, and each
@@ -246,8 +249,9 @@ Adding the package also reports two loops that may not end. The claims rule thos
 ## What's only tested
 - Patterns are found, and symmetric ones get their warnings. Sets of up to 13 points on a lattice are
   compared, under noise, with a model that tries every transform. In each trial every match and all
-  of the fullest one's warnings have to be found, and nothing may be made up. On larger sets the
-  search can miss any match or alternative.
+  of its warnings have to be found, and nothing may be made up. On repeating strips with hidden holes,
+  every match has all its warnings too, for parts of up to 48 holes. On other large sets the search can
+  miss any match or alternative.
 - Unrelated sets seldom match. The scripts in test/ and slow/ with `luck` in their names make a
   thousand searches or more of each kind of layout in the tables, and allow up to four times the rate
   that a significance of 1, 2 or 3 stands for. The `drawn` scripts have points at whole numbers,

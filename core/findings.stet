@@ -18,7 +18,7 @@ const crowding_power = 3
 // Passing over a finding's points can hide a lesser match there. So it's only done for a finding
 // with more distinct pairs than this, or once there are more findings than this.
 const few_pairs = 32
-const few_findings = 4000
+pub const few_findings = 4000
 
 pub data Finding {
   reference: Size,
@@ -64,6 +64,8 @@ pub type Findings {
   by_link: Map<Link, List<Size>> = Map(),
   // For each site, and each reference, the finding with the most distinct pairs that uses it.
   leaders: List<Map<Size, Size>>,
+  // Lesser matches that lead their sites all the same.
+  promoted: Set<Size> = Set(),
   pub readonly misfits: Misfits = Misfits(),
 }
   claim @leaders.size == @site_of.size and every site in @site_of { site < @site_of.size }
@@ -126,15 +128,17 @@ fn Findings.needs_shortcuts(self, id: Size) -> Bool {
   @all[id].distinct_count > few_pairs or @all.size > few_findings
 }
 
-// How many distinct pairs the leader of at least half of these pairs' sites has, if there is one
-// and it needs shortcuts.
+// If one finding leads at least half of these pairs' sites and needs shortcuts, this is the fewest
+// distinct pairs of any that leads one. They may be a warning for that one, if not for the first.
 pub fn Findings.count_to_beat(self, reference: Size, pairs: [Pair]) -> Size? {
   proved require @has_sites_of(pairs)
 
   distinct = one_per_site(pairs, @site_of)
-  (id, count) =
-    try most_common(distinct.filter_map(pair => @leaders[@site_of[pair.observed]].get(reference)))
-  if 2 * count >= distinct.size and @needs_shortcuts(id) { @all[id].distinct_count } else { none }
+  leaders = distinct.filter_map(pair => @leaders[@site_of[pair.observed]].get(reference))
+  (id, count) = try most_common(leaders)
+  if 2 * count < distinct.size or not @needs_shortcuts(id) { return none }
+
+  leaders.map(leader => @all[leader].distinct_count).min()
 }
 
 // Of two versions of one finding, only the better is kept. The other version may have
@@ -166,8 +170,28 @@ pub fn Findings.add(edit self, finding: Finding, stand_ins: [Pair] = [], fringe:
     if finding.is_doubtful { continue }
 
     edit leader = @leaders[@site_of[pair.observed]].get_or_insert(reference, id)
-    if @all[leader].distinct_count < finding.distinct_count { leader = id }
+    if @all[leader].distinct_count < finding.distinct_count and not @promoted.has(leader) {
+      leader = id
+    }
   }
+}
+
+// The shortcuts around a fuller finding may have passed over this match's warnings. If so, this
+// lets it lead its sites, and returns them to be voted on again.
+pub fn Findings.promote(edit self, id: Size) -> List<Size> {
+  Finding { reference, placement, distinct_count, .. } = @all[id]
+  sites = placement.pairs.map(pair => @site_of[pair.observed])
+  is_overshadowed = sites.any(site => {
+    @leaders[site].get(reference) is some(leader)
+      and @all[leader].distinct_count > distinct_count
+      and @needs_shortcuts(leader)
+  })
+
+  if not is_overshadowed or not @promoted.add(id) { return [] }
+
+  @confirmations[id] = 0
+  for site in sites { @leaders[site][reference] = id }
+  sites
 }
 
 pub fn Findings.add_misfit(edit self, reference: Size, is_mirrored: Bool, pairs: [Pair]) {

@@ -1,13 +1,14 @@
 // The search: each observed base holds a vote, and the transforms that do best are refined.
 
 import random
-import ./findings { Finding, Findings }
+import ./findings { Finding, Findings, few_findings }
 import ./luck
-import ./matches { is_contender, min_warning_significance }
+import ./matches { min_warning_significance }
 import ./options { Options }
 import ./placement { Pair, Placement, Scene, fewest_pairs }
 import ./point_set { PointSet }
 import ./refine { is_settled, max_doublings, prospect, start_growth, whole_of }
+import ./rivals { is_contender, pick_matches }
 import ./rules
 import ./shape_table { Candidate, ShapeTable, Tally }
 import ./support { distinct_pairs }
@@ -76,6 +77,21 @@ pub fn Search.run(self) -> List<Finding> {
   // A base that voted before a pattern's first place was known may have spent its patience there.
   for base in early {
     if findings.awaits_rival(base.from) { @hold_vote(base, triangles, edit tally, edit findings) }
+  }
+
+  // Each round looks again for a lesser match's warnings, and may turn up other lesser matches.
+  for _ in 0..few_findings {
+    if findings.all.size > few_findings { break }
+
+    var reopened = Set<Size>()
+    for pick in pick_matches(findings.all, @references, @sites, @options) {
+      reopened.extend(findings.promote(pick.best))
+    }
+
+    if reopened.is_empty() { break }
+    for base in bases {
+      if reopened.has(base.from) { @hold_vote(base, triangles, edit tally, edit findings) }
+    }
   }
 
   // A patch with a distant speck among its pairs can pass for a placement of the right size.

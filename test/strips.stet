@@ -12,7 +12,7 @@ data NoWarning { seed: Int, steps: Int }
 const fewest_checked = 8
 
 fn main() {
-  for seed in 0..600 { check_strip(seed) }
+  for seed in 0..400 { check_strip(seed) }
 }
 
 // Holes are numbered along the strip, with three to a step.

@@ -119,8 +119,20 @@ fn run_trial(seed: u32, known: Known) -> Trial {
 fn Trial.missed(self) -> List<Fit> {
   @fits.filter(fit => {
     as_full = @matches.filter(found => found.placement.pairs.size >= fit.pairs.size)
-    2 * fit.overlap(points_used(as_full)) < fit.pairs.size
+    2 * fit.overlap(points_used(as_full)) < fit.pairs.size and not @gives_way(fit)
   })
+}
+
+// Whether a fuller fit has half of its points, and is either a warning or its only kind of rival.
+fn Trial.gives_way(self, fit: Fit) -> Bool {
+  (size, points) = (fit.pairs.size, Set.of(fit.pairs.map(pair => pair.1)))
+  rivals = @fits.filter(other => {
+    other != fit and 10 * other.pairs.size >= 9 * size and 2 * other.overlap(points) >= size
+  })
+
+  fuller = rivals.filter(other => other.pairs.size > size)
+  fuller.any(other => @matches.any(found => other.is_warning_of(found)))
+    or 0 < fuller.size == rivals.size
 }
 
 test "under noise, each match and warning is one that the model has" (seed: u32) {

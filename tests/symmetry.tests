@@ -94,19 +94,16 @@ test "references may share a name and their points, and each gets its match" {
   expect matches.all(found => found.name == "twin" and not found.is_ambiguous())
 }
 
-test "a match isn't hidden by a fuller placement that isn't returned" {
-  holes = [
-    at(0.0, 0.0),
-    at(0.0, 10.0),
-    at(0.0, 20.0),
-    at(20.0, 0.0),
-    at(20.0, 10.0),
-    at(20.0, 20.0),
-  ]
+test "a lesser match is hidden by a fuller warning, but not by a placement that isn't returned" {
+  (length, sizes) = each((3, [6].list()), (4, [8, 4].list()))
+  rails = grid(3, length).filter(hole => hole.x != 10.0)
   credulous = Options { ..usual, min_pairs: 3, min_significance: -F64.infinity() }
 
-  // The two rails take two sides of the grid, and one of them also fits between those.
-  expect find(holes, seen(grid(3, 3)), credulous).map(found => found.placement.pairs.size) == [6, 3]
+  // The two rails take two sides of the grid, and one of them also fits between those. A quarter
+  // turn has half of that one's points, but is only full enough for a warning if the grid is
+  // square.
+  matches = find(rails, seen(grid(3, length)), credulous)
+  expect matches.map(found => found.placement.pairs.size) == sizes
 }
 
 test "a pattern that's in a reference twice gets a warning, though one copy is in a crowd" {

@@ -1,0 +1,141 @@
+// Decides which findings are matches, and which are warnings about those.
+
+import ./findings { Finding, most_common }
+import ./options { Options }
+import ./placement { Placement }
+import ./point_set { PointSet }
+import ./support { coincidence_radius, one_per_site }
+import ./transform { Point, distance }
+
+// A match and its alternatives, by their positions among the findings.
+pub data Pick { best: Size, warnings: List<Size> }
+
+// Whether a placement has enough distinct pairs to be worth a warning, beside one on its points.
+pub fn is_contender(count: Size, best_count: Size, options: Options) -> Bool {
+  F64(count) / F64(best_count) >= options.alternative_share
+}
+
+// The picks have the best first, and so do their warnings. A finding is a match unless it's
+// doubtful, or half of its sites are in better matches of its reference, or in one fuller warning.
+pub fn pick_matches(
+  findings: [Finding],
+  references: [PointSet],
+  sites: PointSet,
+  options: Options,
+) -> List<Pick> {
+  contest = Contest(findings, references, sites, options)
+
+  // For a reference and a site, the first pick that uses them.
+  var owners = Map<(Size, Size), Size>(), picks = List<Pick>(), warned = Set<Size>()
+  for id in best_first(findings, List.filled_by(findings.size, id => id)) {
+    finding = findings[id]
+    used = contest.sites_of(id)
+    taken = used.filter_map(site => owners.get((finding.reference, site)))
+    if 2 * taken.size >= used.size and most_common(taken) is some((owner, _)) {
+      if contest.is_warning(id, picks[owner].best) {
+        picks[owner].warnings.push(id)
+        warned.add(id)
+      }
+    } else if contest.warnings_as_a_match(id, warned) is some(warnings) {
+      warned.extend(warnings)
+      picks.push(Pick { best: id, warnings })
+      for site in used {
+        _ = owners.get_or_insert((finding.reference, site), picks.size - 1)
+      }
+    }
+  }
+
+  picks.map(pick => Pick { ..pick, warnings: best_first(findings, pick.warnings) })
+}
+
+// Lists each id once. A rank with a NaN would go last, so the counts have a sort of their own,
+// which keeps ties in order.
+fn best_first(findings: [Finding], ids: [Size]) -> List<Size> {
+  var ranked = ids.sorted()
+  ranked.dedup()
+  ranked.sort_by(id => findings[id].rank())
+  ranked.sort_by_int(id => -findings[id].distinct_count)
+  ranked
+}
+
+type Contest {
+  findings: [Finding],
+  references: [PointSet],
+  sites: read PointSet,
+  options: Options,
+  // For a reference and a site, every finding that uses them.
+  users: Map<(Size, Size), List<Size>> = Map(),
+}
+
+fn Contest.new(
+  findings: [Finding],
+  references: [PointSet],
+  sites: PointSet,
+  options: Options,
+) -> Contest {
+  var contest = Contest { findings, references, sites, options }
+  for id, finding in findings {
+    for site in contest.sites_of(id) {
+      contest.users.get_or_insert((finding.reference, site), []).push(id)
+    }
+  }
+
+  contest
+}
+
+fn Contest.sites_of(self, id: Size) -> List<Size> {
+  site_of = @sites.member_of
+  one_per_site(@findings[id].placement.pairs, site_of).map(pair => site_of[pair.observed])
+}
+
+// Returns none if the finding can't be a match. `warned` has the better matches' warnings.
+fn Contest.warnings_as_a_match(self, id: Size, warned: Set<Size>) -> List<Size>? {
+  if @findings[id].is_doubtful { return none }
+
+  rivals = @rivals_of(id)
+  fuller = rivals.filter(rival => @findings[rival].distinct_count > @findings[id].distinct_count)
+  if fuller.any(rival => warned.has(rival)) { return none }
+
+  // No warning is fuller than its match, so one with only such rivals would pass as certain.
+  warnings = rivals.filter(rival => @is_warning(rival, id))
+  if warnings.is_empty() and fuller.any(rival => not @findings[rival].is_doubtful) { return none }
+
+  warnings
+}
+
+// The other findings of its reference that use at least half of this one's sites.
+fn Contest.rivals_of(self, id: Size) -> List<Size> {
+  used = @sites_of(id)
+  var shared = Map<Size, Int>()
+  for site in used {
+    users = @users.get((@findings[id].reference, site)) else continue
+    for user in users { shared.increment(user) }
+  }
+
+  shared.filter_map((user, count) => if user != id and 2 * count >= used.size {
+    user
+  } else {
+    none
+  })
+}
+
+// Whether the rival fits about as well, and does more than swap points that coincide.
+fn Contest.is_warning(self, rival: Size, best: Size) -> Bool {
+  (other, found) = (@findings[rival], @findings[best])
+  other.distinct_count <= found.distinct_count
+    and is_contender(other.distinct_count, found.distinct_count, @options)
+    and not is_same_place(
+      found.placement,
+      other.placement,
+      @references[other.reference].points,
+      @options.tolerance,
+    )
+}
+
+fn is_same_place(best: Placement, rival: Placement, reference: [Point], tolerance: F64) -> Bool {
+  best.transform.is_mirrored == rival.transform.is_mirrored and rival.pairs.all(pair => {
+    point = reference[pair.reference]
+    distance(best.transform.apply(point), rival.transform.apply(point))
+      <= coincidence_radius(tolerance)
+  })
+}
