@@ -1,18 +1,27 @@
 // Points from a generator that's simple enough to repeat in any language, as bug reports do.
 
-import pointmatch { Index, Options, Point, ScaleRange }
+import pointmatch { Index, Options, Point, ScaleRange, Transform }
 
 pub data TooManyMatched { in_row: Size, matched: Int }
 
-// Whole coordinates under 1,000.
-pub fn draw(seed: Int, count: Size) -> List<Point> {
+// Whole coordinates under `side`.
+pub fn draw(seed: Int, count: Size, side: Int = 1000) -> List<Point> {
   var state = seed
-  List.filled_by(count, _ => Point { x: step(edit state), y: step(edit state) })
+  List.filled_by(count, _ => Point { x: step(edit state, side), y: step(edit state, side) })
 }
 
-fn step(edit state: Int) -> F64 {
+fn step(edit state: Int, limit: Int) -> F64 {
   state = state * 48_271 % 2_147_483_647
-  F64(state % 1000)
+  F64(state % limit)
+}
+
+// Turns the points counterclockwise, and rounds them to one decimal place.
+pub fn photograph(points: [Point], degrees: Int) -> List<Point> {
+  camera = Transform(1.0, F64(degrees).to_radians(), Point.zero())
+  points.map(point => {
+    Point { x, y } = camera.apply(point)
+    Point { x: x.round_to(1), y: y.round_to(1) }
+  })
 }
 
 pub fn turned(points: [Point]) -> List<Point> {
