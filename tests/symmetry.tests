@@ -174,3 +174,15 @@ test "the end of a strip is no match of its own, if a fuller warning has its poi
   matches = find(strip(4), strip(7), each(usual, between(1.0, 1.0)))
   expect not matches.is_empty() and matches.all(found => has_whole_shifted_warning(found, 12))
 }
+
+test "a far connector with its last pins hidden warns that it also fits one pitch along" {
+  var rng = random.new(each(0..10))
+  near = jitter(edit rng, grid(each(3, 10), 4), 3.0).map(hole => hole * 0.1)
+  pins = grid(2, 10).map(pin => pin * 0.1 + at(1000.0, 0.0))
+  observed = jitter(edit rng, near + pins[..18], 0.05)
+  found = only(find(near + pins, observed, each(usual, between(1.0, 1.0))))
+  whole = ([found.placement] + found.alternatives.map(other => other.placement)).filter(
+    placement => placement.pairs.size == observed.size
+  )
+  expect whole.map(placement => placement.pairs[near.size].reference - near.size).sorted() == [0, 2]
+}
