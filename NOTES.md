@@ -24,6 +24,8 @@
 12. Giving a scale doesn't make lucky matches more common than their significance says.
 13. I never get a match that covers less of its part than I asked for.
 14. A match that covers enough comes back just as it would without a least coverage.
+15. A part that's all there comes back once, whole and rightly paired, however far apart its groups of
+    holes are, and whichever holes are repeated.
 
 The owner has decided how those are read:
 - Too few means under `min_pairs`, or too few to rule out luck.
@@ -66,6 +68,8 @@ The owner has decided how those are read:
   that could be luck is no warning for a match with fewer pairs, and only hides one if it's returned.
 - Ties in the number of distinct pairs go to the higher significance, to one decimal place, then the
   unmirrored, then the smaller turn.
+- Placements that share most of their pairs are one, unless they give at least three observed points
+  different partners. So a far group that also fits a pitch along gets a warning.
 - A placement is abandoned once both sets have over eight points for each pair in the area searched,
   unless it already has four pairs and a significance of 3.
 - Once a match pairs at most a quarter of its reference, wrong guesses on its own points don't count

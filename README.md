@@ -129,6 +129,7 @@ a regular grid that's slightly oversize can take four times as long as it would 
 Triangles of nearby points are indexed by shape. The observed triangles that share a longest side
 vote on which reference side that is, which fixes a transform. The best voted are grown outward by
 least squares, and kept if enough distinct points support them and luck doesn't explain them.
+Across a wide gap, a group of points votes again on which partners are its own.
 
 - **A pattern's points have to be among each other's nearest neighbors.** If one set has more than
   two or three extra points for each shared one in the same area, raise that set's `neighbors`, or
@@ -165,7 +166,7 @@ least squares, and kept if enough distinct points support them and luck doesn't 
   A lesser match can then be hidden by a fuller placement of the same reference on half of its points,
   even one that isn't returned, as on a lattice. After 4,000 placements, warnings can be missed too.
   With a range, a part of nearly the right size that's refused can hide a match that's mostly made of
-  its own pairs, if it has over 32. After 100 such parts, it's enough that both sets' points are theirs.
+  its own pairs, if it has over 32, and over twice as many. After 100 such parts, it's enough that both sets' points are theirs.
 - **A large view of a far larger reference is slow.** The pattern could be there again among other
   points, so the search goes on after its first place is found. That can take as long as a view that
   matches nothing. If you only need the transform, a few dozen of the view's points will do.
@@ -192,7 +193,7 @@ The claims about `add` and `find` are in [pointmatch.stet](pointmatch.stet), and
 
 The proofs cover what's returned. They don't say that a part is found, that its match is the best
 placement, or that every hole that's there is paired. So a part that's all there can still get a low
-`coverage`, and be left out by `min_coverage`. [REVIEWS.md](REVIEWS.md) has cases where that happens.
+`coverage`, and be left out by `min_coverage`, for all that they say.
 
 For every match and alternative that `find` returns, on any input:
 - No point of either set is in two of its pairs.
@@ -259,6 +260,8 @@ Adding the package also reports two loops that may not end. The claims rule thos
 - With a range, the same model is tried at an exact scale, a narrow range and a wide one. Far apart
   patterns are found among 2,000 points, and copies at other scales hide nothing. The rates of luck for
   tight groups and arcs with a range were only measured by hand, and so were its times.
+- A part with far apart groups of holes comes back whole and rightly paired, with noise, repeats and
+  any range. So does a keyed ring or connector, whichever of its holes are repeated.
 - Real views of a set with a row are found, and so are views of just the row.
 - A second place that's found on its own gets a warning, for patterns of 8 to 2,000 points with up to
   eight others for each.

@@ -1,7 +1,7 @@
 // What a search has found so far, kept so that it needn't find anything twice.
 
 import ./misfits { Misfits }
-import ./placement { Pair, Placement }
+import ./placement { Pair, Placement, fewest_pairs }
 import ./point_set { PointSet }
 import ./support { one_per_site }
 import ./triangles { Base }
@@ -60,6 +60,8 @@ fn Finding.improves_on(self, other: Finding) -> Bool {
 pub type Findings {
   site_of: List<Size>,
   pub readonly all: List<Finding> = [],
+  // It changes whenever `all` does.
+  pub readonly revision: u64 = 0,
   confirmations: List<Size> = [],
   by_link: Map<Link, List<Size>> = Map(),
   // For each site, and each reference, the finding with the most distinct pairs that uses it.
@@ -121,6 +123,22 @@ pub fn Findings.holder_of(self, reference: Size, is_mirrored: Bool, pairs: [Pair
   if 2 * count > holders_by_site.size { id } else { none }
 }
 
+// The holder of these pairs, unless it gives several of their sites other partners. Two placements
+// that share one group of holes may be a pitch apart on another.
+pub fn Findings.version_of(self, reference: Size, is_mirrored: Bool, pairs: [Pair]) -> Size? {
+  proved require @has_sites_of(pairs)
+
+  claim if result is some(id) { id < @all.size }
+
+  id = try @holder_of(reference, is_mirrored, pairs)
+  sites = Set.of(pairs.map(pair => @site_of[pair.observed]))
+  links = Set.of(pairs.map(pair => @link(reference, is_mirrored, pair)))
+  held = one_per_site(@all[id].placement.pairs, @site_of)
+    .map(pair => @link(reference, is_mirrored, pair))
+  disputed = held.count(link => sites.has(link.site) and not links.has(link))
+  if disputed < fewest_pairs { id } else { none }
+}
+
 // Whether it would take too long to look at every other placement on this finding's points.
 fn Findings.needs_shortcuts(self, id: Size) -> Bool {
   proved require id < @all.size
@@ -155,7 +173,7 @@ pub fn Findings.add(edit self, finding: Finding, stand_ins: [Pair] = [], fringe:
 
   Finding { reference, placement, .. } = finding
   is_mirrored = placement.transform.is_mirrored
-  id = @holder_of(reference, is_mirrored, placement.pairs + stand_ins) else @all.size
+  id = @version_of(reference, is_mirrored, placement.pairs + stand_ins) else @all.size
   if id == @all.size {
     @all.push(finding)
     @confirmations.push(0)
@@ -165,6 +183,7 @@ pub fn Findings.add(edit self, finding: Finding, stand_ins: [Pair] = [], fringe:
     return
   }
 
+  @revision = @revision +% 1
   for pair in placement.pairs + fringe {
     @by_link.get_or_insert(@link(reference, is_mirrored, pair), []).push_unique(id)
     if finding.is_doubtful { continue }
@@ -194,11 +213,17 @@ pub fn Findings.promote(edit self, id: Size) -> List<Size> {
   sites
 }
 
-pub fn Findings.add_misfit(edit self, reference: Size, is_mirrored: Bool, pairs: [Pair]) {
+pub fn Findings.add_misfit(
+  edit self,
+  reference: Size,
+  is_mirrored: Bool,
+  pairs: [Pair],
+  count: Size,
+) {
   proved require @has_sites_of(pairs)
 
   by_site = pairs.map(pair => Pair { ..pair, observed: @site_of[pair.observed] })
-  @misfits.add(reference, is_mirrored, by_site)
+  @misfits.add(reference, is_mirrored, by_site, count)
 }
 
 // Notes that another base has led to this finding.

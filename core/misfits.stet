@@ -9,9 +9,10 @@ const few_pairs = 32
 // Two grids of nearly the same pitch overlap in too many ways to try them all.
 const few_misfits = 100
 
-// Each is a reference's number, and then one of its points, a site, or both.
+// Each key is a reference's number, and then one of its points, a site, or both. A link comes with
+// its misfit's count of distinct pairs.
 pub type Misfits {
-  links: Set<(Size, Bool, Size, Size)> = Set(),
+  links: Map<(Size, Bool, Size, Size), Size> = Map(),
   points: Set<(Size, Size)> = Set(),
   sites: Set<(Size, Size)> = Set(),
   until_shortcuts: Size = few_misfits,
@@ -20,26 +21,32 @@ pub type Misfits {
 pub fn Misfits.new() -> Misfits { Misfits {} }
 
 // Observed points go by their sites in these pairs.
-pub fn Misfits.add(edit self, reference: Size, is_mirrored: Bool, pairs: [Pair]) {
+pub fn Misfits.add(edit self, reference: Size, is_mirrored: Bool, pairs: [Pair], count: Size) {
   if @until_shortcuts > 0 { @until_shortcuts -= 1 }
   for pair in pairs {
     @points.add((reference, pair.reference))
     @sites.add((reference, pair.observed))
-    if pairs.size > few_pairs {
-      @links.add((reference, is_mirrored, pair.reference, pair.observed))
+    if count > few_pairs {
+      @links[(reference, is_mirrored, pair.reference, pair.observed)] = count
     }
   }
 }
 
-// Whether over half of the pairs are a large misfit's.
-pub fn Misfits.hold(self, reference: Size, is_mirrored: Bool, pairs: [Pair]) -> Bool {
-  held = pairs.count(pair => @links.has((reference, is_mirrored, pair.reference, pair.observed)))
+// Whether over half of the pairs are a large misfit's, that has over twice their `count` of
+// distinct ones. A part with one group of holes paired a pitch off is a misfit too, and mustn't
+// hide the part.
+pub fn Misfits.hold(self, reference: Size, is_mirrored: Bool, pairs: [Pair], count: Size) -> Bool {
+  held = pairs.count(pair => {
+    @links.get((reference, is_mirrored, pair.reference, pair.observed)) is some(whole)
+      and whole > 2 * count
+  })
+
   2 * held > pairs.size
 }
 
 // Whether the seed can be passed over. Once there are many misfits, any on their points can.
 pub fn Misfits.cover(self, reference: Size, is_mirrored: Bool, seed: [Pair]) -> Bool {
-  if @until_shortcuts > 0 { return @hold(reference, is_mirrored, seed) }
+  if @until_shortcuts > 0 { return @hold(reference, is_mirrored, seed, seed.size) }
 
   seed.all(pair => {
     @points.has((reference, pair.reference)) and @sites.has((reference, pair.observed))

@@ -2,12 +2,13 @@
 
 import random
 import ./findings { Finding, Findings, few_findings }
+import ./landings { groups_of }
 import ./luck
 import ./matches { min_warning_significance }
 import ./options { Options }
 import ./placement { Pair, Placement, Scene, fewest_pairs }
 import ./point_set { PointSet }
-import ./refine { is_settled, max_doublings, prospect, start_growth, whole_of }
+import ./refine { Growth, is_settled, max_doublings, prospect, start_growth, whole_of }
 import ./rivals { is_contender, pick_matches }
 import ./rules
 import ./shape_table { Candidate, ShapeTable, Tally }
@@ -26,6 +27,13 @@ const max_pairs_to_redo = 32
 // `min_significance`, since turning that off would then grow every wrong guess over both whole
 // sets.
 const significance_to_persist = 3.0
+
+// It takes this much to try every way across a gap, which is too slow for each wrong guess.
+const significance_to_leap = 0.0
+
+// One round of forks mends a group that's paired wrongly, and the next finds the mended one's
+// rivals.
+const fork_rounds = 2
 
 // How many of a sweep's guesses may fail in a row if each pairs half of the smaller set. It takes a
 // loose tolerance for so many to do better than a real pattern.
@@ -97,7 +105,7 @@ pub fn Search.run(self) -> List<Finding> {
   // A patch with a distant speck among its pairs can pass for a placement of the right size.
   findings.all.filter(found => {
     Placement { transform, pairs } = found.placement
-    not findings.misfits.hold(found.reference, transform.is_mirrored, pairs)
+    not findings.misfits.hold(found.reference, transform.is_mirrored, pairs, found.distinct_count)
   })
 }
 
@@ -244,11 +252,52 @@ fn Search.explore(
 
   if findings.misfits.cover(reference, is_mirrored, seed) { return true }
 
-  scene = @scene(reference)
-  (refined, is_old_news) = @grow(reference, seed, is_mirrored, findings)
-  placement = refined else return is_old_news
+  var forks = List<List<Pair>>()
+  leads_somewhere = @follow(reference, seed, is_mirrored, edit findings, edit forks)
+  for _ in 0..fork_rounds {
+    for fork in replace(edit forks, []) {
+      _ = @follow(reference, fork, is_mirrored, edit findings, edit forks)
+    }
+  }
+
+  leads_somewhere
+}
+
+// Grows the seed and judges it. A new finding with far apart groups adds seeds to `forks`, since it
+// will keep any vote from leading to them: its other ways across a gap, and each group by itself,
+// in case the rest are paired a pitch off.
+fn Search.follow(
+  self,
+  reference: Size,
+  seed: [Pair],
+  is_mirrored: Bool,
+  edit findings: Findings,
+  edit forks: List<List<Pair>>,
+) -> Bool {
+  (grown, is_old_news) = @grow(reference, seed, is_mirrored, findings)
+  growth = grown else return is_old_news
+  revision = findings.revision
+  leads_somewhere = @keep(reference, growth.best, edit findings)
+  if findings.revision != revision {
+    forks.extend(growth.forks)
+    forks.append(groups_of(@scene(reference), growth.best.pairs))
+  }
+
+  leads_somewhere
+}
+
+// Judges a placement that's fully grown, or the part that it's a patch of.
+fn Search.keep(self, reference: Size, placement: Placement, edit findings: Findings) -> Bool {
+  proved require @is_consistent(), @owns(findings), reference < @references.size
+  proved require @options.allow_mirror or not placement.transform.is_mirrored
+  proved require is_settled(@scene(reference), placement, placement.transform.is_mirrored)
+
+  claim @owns(findings)
+
   if placement.pairs.size < @options.min_pairs { return false }
 
+  scene = @scene(reference)
+  is_mirrored = placement.transform.is_mirrored
   whole = whole_of(scene, placement) else return @judge(reference, placement, [], edit findings)
 
   // A part of the wrong size fits in many patches. Only one counts, and only if it's half the part.
@@ -258,11 +307,12 @@ fn Search.explore(
     patch = middle.best
   }
 
-  if 2 * distinct_pairs(scene, patch) >= distinct_pairs(scene, whole) {
+  whole_count = distinct_pairs(scene, whole)
+  if 2 * distinct_pairs(scene, patch) >= whole_count {
     _ = @judge(reference, patch, whole.pairs, edit findings)
   } else {
     stand_ins = support.stand_ins(scene, whole.pairs, whole.transform.scale())
-    findings.add_misfit(reference, is_mirrored, whole.pairs + stand_ins)
+    findings.add_misfit(reference, is_mirrored, whole.pairs + stand_ins, whole_count)
   }
 
   true
@@ -319,37 +369,44 @@ fn Search.grow(
   seed: [Pair],
   is_mirrored: Bool,
   findings: Findings,
-) -> (Placement?, Bool) {
+) -> (Growth?, Bool) {
   proved require @is_consistent(), findings.observed_count() == @observed.points.size
   proved require reference < @references.size, @scene(reference).has_pairs(seed)
 
-  claim if result.0 is some(placement) { is_settled(@scene(reference), placement, is_mirrored) }
+  claim if result.0 is some(growth) { is_settled(@scene(reference), growth.best, is_mirrored) }
 
   scene = @scene(reference)
   var growth = start_growth(scene, seed, is_mirrored) else return (none, false)
   for _ in 0..max_doublings {
     invariant is_settled(scene, growth.best, is_mirrored)
 
+    if growth.faces_gap(scene) and @rules_out_luck(scene, growth.best, significance_to_leap) {
+      growth.leap(scene, @options.alternative_share)
+    }
+
     if not growth.widen(scene) { break }
 
     grown = growth.best
-    if growth.is_hopeless(scene) and not @rules_out_luck(scene, grown) { return (none, false) }
+    if growth.is_hopeless(scene) and not @rules_out_luck(scene, grown, significance_to_persist) {
+      return (none, false)
+    }
 
     is_old_news = grown.pairs.size > max_pairs_to_redo
+      and not growth.stands_apart(scene)
       and (@is_outdone(reference, grown.pairs, prospect(scene, grown), findings)
-        or findings.holder_of(reference, is_mirrored, grown.pairs) is not none)
+        or (findings.version_of(reference, is_mirrored, grown.pairs) is some(id)
+          and findings.all[id].distinct_count >= distinct_pairs(scene, grown)))
     if is_old_news { return (none, true) }
   }
 
-  (growth.best, false)
+  (growth, false)
 }
 
-fn Search.rules_out_luck(self, scene: Scene, placement: Placement) -> Bool {
+fn Search.rules_out_luck(self, scene: Scene, placement: Placement, needed: F64) -> Bool {
   proved require scene.has_pairs(placement.pairs), @sites.points.size == scene.observed.points.size
 
   placement.pairs.size > fewest_pairs
-    and luck.significance(scene, @sites, placement, @choices(), significance_to_persist)
-      >= significance_to_persist
+    and luck.significance(scene, @sites, placement, @choices(), needed) >= needed
 }
 
 // How many reference points a search could start from.

@@ -9,12 +9,12 @@ data NotWhole { seeds: List<Int> }
 
 const tolerance = 0.1
 
-fn main() {
-  var seeds = List<Int>()
-  for seed in 0..120 {
-    if not comes_back_whole(seed) { seeds.push(seed) }
-  }
+// In these, a wrong placement that shares a group with the right one is found first.
+const hard_seeds = [551, 560, 573, 721, 750, 1445, 1926, 2429, 2800]
 
+fn main() {
+  seeds =
+    (List.filled_by(120, seed => Int(seed)) + hard_seeds).filter(seed => not comes_back_whole(seed))
   if not seeds.is_empty() { fail NotWhole { seeds } }
 }
 

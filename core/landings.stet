@@ -1,0 +1,160 @@
+// Works out where a placement lands on a group of points across a wide gap.
+//
+// So far from its pairs, a transform may be off by more than the group's spacing, and then the
+// nearest point is the wrong partner. But it's off by the same for the whole group. So every
+// partner that a point could have votes for the turn and stretch that would make the pair fit.
+
+import random
+import ./placement { Pair, Scene, fewest_pairs }
+import ./point_set { PointSet }
+import ./support { coincidence_radius, side_slack, sites_of }
+import ./transform { Circle, Point, Transform, distance }
+import ./triangles { shape_of }
+
+// In large groups, only enough points vote to pass both of these.
+const enough_voters = 16
+const enough_votes = 20_000
+
+// A lone pair is left to the nearest point.
+const fewest_votes = 2
+
+// A placement is cut into groups where this share of its width has no pairs. It's only a group if
+// that width is this many times its radius.
+const gap_share = 0.25
+const width_per_radius = 6.0
+
+type Vote { pair: Pair, correction: Point }
+
+// Returns the pairs of the best voted landing, and of each that has `share` of its votes. The
+// transform is right at `center`, and may be off by its `reach` at each of the `probes`.
+pub fn find_landings(
+  scene: Scene,
+  transform: Transform,
+  center: Point,
+  probes: [Size],
+  share: F64,
+  reach: fn(Point) -> F64,
+) -> List<List<Pair>> {
+  proved require scene.observed.has_ids(probes)
+
+  claim every pairs in result { scene.has_pairs(pairs) }
+
+  votes = cast_votes(scene, transform, center, probes, reach)
+  corrections = PointSet(votes.map(vote => vote.correction))
+  var ties = List.filled(votes.size, List<Size>())
+  for at, member in corrections.member_of { ties[member].push(at) }
+
+  // Each vote, with those that agree with it, by their positions.
+  var blocs = corrections.members().map(at => {
+    length = distance(scene.observed.points[votes[at].pair.observed], center)
+    radius = coincidence_radius(scene.tolerance) / length
+    agreeing = corrections.within(votes[at].correction, radius).flat_map(member => ties[member])
+    (agreeing, Set.of(agreeing.map(other => votes[other].pair.observed)).size)
+  })
+
+  blocs.sort_by_int(bloc => -bloc.1)
+  most = blocs.first()?.1 else return []
+  var landings = List<List<Pair>>(), used = Set<Size>()
+  for (agreeing, voters) in blocs {
+    if voters < fewest_votes or F64(voters) < share * F64(most) { break }
+    if agreeing.any(at => used.has(at)) { continue }
+
+    used.extend(agreeing)
+    landings.push(agreeing.map(at => votes[at].pair))
+  }
+
+  landings
+}
+
+fn cast_votes(
+  scene: Scene,
+  transform: Transform,
+  center: Point,
+  probes: [Size],
+  reach: fn(Point) -> F64,
+) -> List<Vote> {
+  proved require scene.observed.has_ids(probes)
+
+  claim every vote in result { scene.has_pairs([vote.pair]) }
+
+  // Repeats get no more say.
+  var voters = sites_of(probes.map(id => scene.observed.points[id]), scene.tolerance).members()
+  var rng = random.new(0)
+  rng.shuffle(edit voters)
+
+  inverse = transform.inverse()
+  var votes = List<Vote>()
+  for count, voter in voters {
+    if count >= enough_voters and votes.size >= enough_votes { break }
+
+    observed = probes[voter]
+    point = scene.observed.points[observed]
+    lengths = scene.scales.map(scales => {
+      scales.inverse().stretch(distance(point, center), side_slack(scene.tolerance))
+    })
+
+    for reference in scene.reference.within(inverse.apply(point), reach(point) * inverse.scale()) {
+      expected = transform.apply(scene.reference.points[reference])
+      length = distance(expected, center) * inverse.scale()
+      if lengths is some(range) and not (range.shortest <= length <= range.longest) { continue }
+
+      pair = Pair { reference, observed, error: 0.0 }
+      votes.push(Vote { pair, correction: shape_of(center, point, expected) })
+    }
+  }
+
+  votes
+}
+
+// The groups that a placement's pairs fall into, and the groups within those, if there are any.
+pub fn groups_of(scene: Scene, pairs: [Pair]) -> List<List<Pair>> {
+  proved require scene.has_pairs(pairs)
+
+  claim every group in result { scene.has_pairs(group) }
+
+  var groups = List<List<Pair>>(), pieces: List<List<Pair>> = [pairs.list()]
+  for _ in pairs {
+    var smaller = List<List<Pair>>()
+    for whole in pieces {
+      width = 2.0 * radius_of(scene, whole)
+      for piece in cut_at_gaps(scene, whole) {
+        if width_per_radius * radius_of(scene, piece) < width { groups.push(piece) }
+        smaller.push(piece)
+      }
+    }
+
+    if smaller.is_empty() { break }
+    pieces = smaller
+  }
+
+  groups
+}
+
+fn radius_of(scene: Scene, pairs: [Pair]) -> F64 {
+  proved require scene.has_pairs(pairs)
+
+  Circle.around(scene.observed_points(pairs)).radius
+}
+
+// Leaves out the whole, and any piece that's too small to grow from.
+fn cut_at_gaps(scene: Scene, pairs: [Pair]) -> List<List<Pair>> {
+  proved require scene.has_pairs(pairs)
+
+  claim every piece in result { scene.has_pairs(piece) }
+
+  points = scene.observed_points(pairs)
+  center = Circle.around(points).center
+  end = points.max_by(point => distance(point, center)) else return []
+  gap = gap_share * (points.map(point => distance(point, end)).max() else 0.0)
+
+  var pieces = List<List<Pair>>(), piece = List<Pair>(), previous = 0.0
+  for pair in pairs.sorted_by(pair => distance(scene.observed.points[pair.observed], end)) {
+    along = distance(scene.observed.points[pair.observed], end)
+    if along - previous > gap { pieces.push(replace(edit piece, [])) }
+    piece.push(pair)
+    previous = along
+  }
+
+  pieces.push(piece)
+  pieces.filter(part => fewest_pairs <= part.size < pairs.size)
+}
