@@ -42,6 +42,8 @@ The owner has decided how those are read:
 - A placement with at least half of its points in a fuller alternative isn't a match of its own.
 - A large search may miss a lesser match. One with over 4,000 placements may miss some warnings too.
 - Large grids may be slow, a distant speck may be paired, and a scale over 1e154 needn't be found.
+- A streak or clump of clutter takes at most three times as long as that many scattered specks, and gives
+  the same match. A pattern made only of such close points needn't be found in a very large index.
 - A warning is worth a slow search, even for a large view of a far larger reference.
 - `add` may index more triangles for a reference with copies.
 - Rounding may put a scale outside my range by one part in 10^12.
@@ -74,6 +76,8 @@ The owner has decided how those are read:
   unless it already has four pairs and a significance of 3.
 - Once a match pairs at most a quarter of its reference, wrong guesses on its own points don't count
   against `patience`.
+- In a large index, a triangle side gets only close votes and a quarter of `patience` if its points are
+  far more crowded than the view as a whole, or under about 12 tolerances apart.
 - The tolerance has to be from 1e-60 to 1e60, so it can't be 0.
 - Two references may have the same name.
 - The same input always gives the same answer.

@@ -170,6 +170,11 @@ Across a wide gap, a group of points votes again on which partners are its own.
 - **A large view of a far larger reference is slow.** The pattern could be there again among other
   points, so the search goes on after its first place is found. That can take as long as a view that
   matches nothing. If you only need the transform, a few dozen of the view's points will do.
+- **A pattern made only of close points can be missed in a very large index.** Close means far closer
+  than the rest of the view's points, or under about 12 tolerances apart. They get less of the search, so
+  that a streak or a clump of clutter takes at most three times as long as that many scattered specks.
+  With noise of half the tolerance, holes 5 tolerances apart are nearly always found among 2,000
+  indexed points, and two times in three among 20,000.
 - **A scale over about 1e154 can't be fitted,** and points under about 1e-160 apart count as copies.
   So a reference that small is accepted and never found.
 - **Large regular grids are slow,** since they fit in so many ways. So is a loose tolerance.
@@ -271,6 +276,8 @@ Adding the package also reports two loops that may not end. The claims rule thos
 - The closer of two points is paired, repeats neither hide nor repeat a warning, and sets that share
   only a small patch match.
 - A search for a few markers takes time in proportion to the picture, however they're spread.
+- A streak or a clump of up to 100 specks leaves a view's match alone, and takes at most three times as
+  long as scattered ones, in catalogs of 10,000 to 200,000 stars.
 - `neighbors`, `patience` and `alternative_share` do what's described.
 - The k-d tree finds the nearest points, and pairs are listed in order.
 - `inverse`, `scale`, `angle`, `rms_error` and each warning's `symmetry` are right.

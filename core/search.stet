@@ -1,6 +1,7 @@
 // The search: each observed base holds a vote, and the transforms that do best are refined.
 
 import random
+import ./effort { Effort, apex_noise, effort_for }
 import ./findings { Finding, Findings, few_findings }
 import ./landings { groups_of }
 import ./luck
@@ -15,10 +16,6 @@ import ./shape_table { Candidate, ShapeTable, Tally }
 import ./support { distinct_pairs }
 import ./sweep { Guess, Sweep, places_to_sweep }
 import ./triangles { Base, Triangles }
-
-// How far noise moves an apex against its base, in tolerances. It could be 3, but is hardly ever
-// over 2, and the votes to count grow as its square.
-const apex_noise = 2.0
 
 // A placement that's this small is cheap to refine again, and may come out better than before.
 const max_pairs_to_redo = 32
@@ -174,21 +171,27 @@ fn Search.hold_vote(
 
   claim @owns(findings) and tally.is_for(@shapes)
 
-  noise = apex_noise * @options.tolerance
   settled = findings.settled_references(base)
   length = base.length(@sites.points)
   slack = support.side_slack(@options.tolerance)
   lengths = @options.scales.map(scales => scales.inverse().stretch(length, slack))
-  shapes = triangles.shapes(base, noise)
-  candidates =
-    @shapes.poll(shapes, noise / length, @options.allow_mirror, settled, edit tally, lengths)
-  @follow_votes(base, candidates, edit findings)
+  shapes = triangles.shapes(base, apex_noise * @options.tolerance)
+  Effort { blur, patience } =
+    effort_for(length, shapes.size, triangles.area_per_point, @shapes.base_count(), @options)
+  candidates = @shapes.poll(shapes, blur, @options.allow_mirror, settled, edit tally, lengths)
+  @follow_votes(base, candidates, patience, edit findings)
 }
 
 fn has_more_votes(a: Candidate, b: Candidate) -> Bool { a.votes > b.votes }
 
 // Tries a base's candidates in order of their votes, for as long as they keep leading somewhere.
-fn Search.follow_votes(self, base: Base, candidates: [Candidate], edit findings: Findings) {
+fn Search.follow_votes(
+  self,
+  base: Base,
+  candidates: [Candidate],
+  patience: Size,
+  edit findings: Findings,
+) {
   proved require @is_consistent(), @owns(findings), base.is_among(@observed.points.size)
   proved require every candidate in candidates {
     @shapes.knows(candidate) and (@options.allow_mirror or not candidate.is_mirrored)
@@ -198,7 +201,7 @@ fn Search.follow_votes(self, base: Base, candidates: [Candidate], edit findings:
 
   var ranking = Heap<Candidate>(), misses = 0
   for candidate in candidates { ranking.push(candidate, has_more_votes) }
-  while misses < @options.patience and ranking.pop(has_more_votes) is some(candidate) {
+  while misses < patience and ranking.pop(has_more_votes) is some(candidate) {
     reference = @shapes.reference_of(candidate)
     partner = @shapes.base_of(candidate)
     seed = [

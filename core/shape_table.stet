@@ -107,6 +107,8 @@ pub fn ShapeTable.new_tally(self) -> Tally {
   Tally { counts: List.filled(@bases.size, Count {}) }
 }
 
+pub fn ShapeTable.base_count(self) -> Size { @bases.size }
+
 pub fn ShapeTable.reference_of(self, candidate: Candidate) -> Size {
   proved require @knows(candidate)
 

@@ -4,6 +4,7 @@
 // where they are, so two sets that share a base agree on all the apexes that they both have,
 // whatever else is missing or added.
 
+import math { pi }
 import ./places { max_copies }
 import ./point_set { PointSet }
 import ./transform { Point, distance }
@@ -14,6 +15,9 @@ const side_allowance = 1.02
 // A point is taken for a copy if an earlier one is within this share of the way to its farthest
 // neighbor.
 const hair = 0.02
+
+// This many distant points count for no more area than the others do.
+const max_strays = 3
 
 pub data Base { from: Size, to: Size }
 
@@ -31,6 +35,9 @@ pub type Triangles {
   pub readonly points: [Point],
   neighbors: List<List<Size>>,
   pub readonly bases: List<Base>,
+  // A crowd adds points but hardly any area, so this is about what it would be if that were
+  // scattered.
+  pub readonly area_per_point: F64,
 }
   claim @neighbors.size == @points.size
   claim every ids in @neighbors {
@@ -58,7 +65,8 @@ pub fn Triangles.new(
     }
   }
 
-  Triangles { points: set.points, neighbors, bases }
+  area_per_point = mean_area(set.points, neighbors)
+  Triangles { points: set.points, neighbors, bases, area_per_point }
 }
 
 fn neighbors_of(set: PointSet, id: Size, count: Size) -> List<Size> {
@@ -94,6 +102,23 @@ fn seems_a_copy(set: PointSet, id: Size, neighbors: [Size]) -> Bool {
   farthest = neighbors.last() else return false
   gap = hair * distance(set.points[id], set.points[farthest])
   neighbors.any(other => other < id and distance(set.points[id], set.points[other]) <= gap)
+}
+
+fn mean_area(points: [Point], neighbors: [List<Size>]) -> F64 {
+  proved require neighbors.size == points.size
+  proved require every ids in neighbors {
+    every id in ids { id < points.size }
+  }
+
+  var areas = List<F64>()
+  for id, ids in neighbors {
+    farthest = ids.last() else continue
+    areas.push(pi * (points[id] - points[farthest]).length_squared() / F64(ids.size))
+  }
+
+  areas.sort_by(area => area)
+  most = areas.last_items(max_strays + 1).first() else return 0.0
+  areas.sum(area => min(area, most)) / F64(areas.size)
 }
 
 // The shapes of the triangles on a base. Noise may have made their other sides longer by `slack`.

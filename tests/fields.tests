@@ -133,3 +133,13 @@ fn surroundings(edit rng: Rng) -> List<Point> {
   points = scatter(edit rng, rng.below(200), 3000.0).map(point => point - 1500.0)
   points.filter(point => point.length() > 450.0)
 }
+
+test "a part made only of close holes is found among scattered specks, beside a catalog" {
+  var rng = random.new(each(0..5)), index = Index()
+  holes = scatter(edit rng, 30, 28.0)
+  _ = index.add("connector", holes)
+  _ = index.add("stars", scatter(edit rng, 2000, 4500.0))
+  picture = photograph(edit rng, holes, all_ids(30), scatter(edit rng, 10, 3000.0))
+  found = only(index.find(picture.points, Options { tolerance: picture.tolerance }))
+  expect found.reference == 0 and found.coverage == 1.0
+}
