@@ -10,7 +10,7 @@ pub fn draw(seed: Int, count: Size, side: Int = 1000) -> List<Point> {
   List.filled_by(count, _ => Point { x: step(edit state, side), y: step(edit state, side) })
 }
 
-fn step(edit state: Int, limit: Int) -> F64 {
+pub fn step(edit state: Int, limit: Int) -> F64 {
   state = state * 48_271 % 2_147_483_647
   F64(state % limit)
 }

@@ -2,4 +2,6 @@
 
 import ./drawn { check_rows }
 
-fn main() { check_rows(30, 20) }
+fn main() {
+  for tolerance in [1.0, 0.1] { check_rows(30, 20, tolerance: tolerance) }
+}

@@ -18,6 +18,11 @@ test "unrelated sets don't match along their rows" {
   expect find(reference, observed, usual).size == 0
 }
 
+test "nor do four of their whole numbers, that fit exactly by luck" {
+  (reference, observed) = draw_with_rows(701, 30, 20)
+  expect find(reference, observed, Options { tolerance: 0.1 }).is_empty()
+}
+
 test "a view of two thirds of a set with a row is paired in full" {
   (count, in_row) = each((30, 20), (60, 30))
   (reference, _) = draw_with_rows(each(1..=100), count, in_row)
