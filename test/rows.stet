@@ -1,0 +1,82 @@
+// Sets with up to four rows, which cross, meet or run side by side.
+
+import math { pi, tau }
+import pointmatch { Index, Match, Options, Point, ScaleRange, Transform }
+import random { Rng }
+
+pub type Plan = one | cross | corner | rails | three_rails | ladder | edges | triangle | star | any_four
+
+// A set has `count` points on rows that are 1,000 long and `width` wide, and `others` around them.
+pub data Rows { plan: Plan, count: Size, others: Size = 0, width: F64 = 0.0, is_whole: Bool = false }
+
+type Line { from: Point, to: Point }
+
+fn line(x0: F64, y0: F64, x1: F64, y1: F64) -> Line {
+  Line { from: Point { x: x0, y: y0 }, to: Point { x: x1, y: y1 } }
+}
+
+fn across(y: F64) -> Line { line(0.0, y, 1000.0, y) }
+fn down(x: F64) -> Line { line(x, 0.0, x, 1000.0) }
+
+fn through(middle: Point, angle: F64) -> Line {
+  half = Point { x: angle.cos(), y: angle.sin() } * 500.0
+  Line { from: middle - half, to: middle + half }
+}
+
+fn Plan.lines(self, edit rng: Rng) -> List<Line> {
+  match self {
+    :one => [across(500.0)]
+    :cross => [across(500.0), down(500.0)]
+    :corner => [across(0.0), down(0.0)]
+    :rails => [across(0.0), across(400.0)]
+    :three_rails => [across(0.0), across(30.0), across(300.0)]
+    :ladder => [across(0.0), across(200.0), across(400.0), across(600.0)]
+    :edges => [across(0.0), down(0.0), across(1000.0), down(1000.0)]
+    :triangle => [across(0.0), line(0.0, 0.0, 500.0, 866.0), line(1000.0, 0.0, 500.0, 866.0)]
+    :star => List.filled_by(4, at => through(Point { x: 500.0, y: 500.0 }, pi * F64(at) / 4.0))
+    :any_four => List.filled_by(4, _ => through(within(edit rng, 300.0) + 350.0, pi * rng.float()))
+  }
+}
+
+pub fn Rows.draw(self, edit rng: Rng, lines_seed: Int) -> List<Point> {
+  var lines_rng = random.new(lines_seed)
+  lines = @plan.lines(edit lines_rng)
+  on_rows = List.filled_by(@count, _ => {
+    Line { from, to } = lines[rng.below(lines.size)]
+    from + (to - from) * rng.float() + within(edit rng, @width)
+  })
+
+  points = on_rows + List.filled_by(@others, _ => within(edit rng, 1000.0))
+  if @is_whole { points.map(point => Point { x: point.x.round(), y: point.y.round() }) } else { points }
+}
+
+fn within(edit rng: Rng, side: F64) -> Point { Point { x: rng.float(), y: rng.float() } * side }
+
+// Searches two unrelated sets that have the same rows.
+pub fn match_unrelated(edit rng: Rng, reference: Rows, observed: Rows, options: Options) -> List<Match> {
+  lines_seed = rng.below(1_000_000)
+  var index = Index()
+  _ = index.add("unrelated", reference.draw(edit rng, lines_seed))
+  index.find(seen(edit rng, observed.draw(edit rng, lines_seed), 0.0), options)
+}
+
+// Whether a view of `count` of a set's points, with noise of up to half the tolerance, is found.
+pub fn finds_view(edit rng: Rng, rows: Rows, count: Size, options: Options) -> Bool {
+  var index = Index(), points = rows.draw(edit rng, rng.below(1_000_000))
+  _ = index.add("real", points)
+  rng.shuffle(edit points)
+  matches = index.find(seen(edit rng, points[..count], 0.7 * options.tolerance), options)
+  matches.any(found => 10 * found.placement.pairs.size >= 8 * count)
+}
+
+fn seen(edit rng: Rng, points: [Point], noise: F64) -> List<Point> {
+  camera = Transform(1.0, tau * rng.float(), Point { x: 70.0, y: -30.0 })
+  points.map(point => camera.apply(point) + within(edit rng, noise))
+}
+
+pub const ranges: List<ScaleRange?> = [
+  none,
+  ScaleRange { lowest: 1.0, highest: 1.0 },
+  ScaleRange { lowest: 0.996, highest: 1.004 },
+  ScaleRange { lowest: 0.5, highest: 2.0 },
+]
