@@ -12,7 +12,7 @@
 4. I never get a match that rests on too few points, or on points that coincide.
 5. A pattern that's there is found, however it's turned, scaled or moved, and despite some missing
    points and clutter. One that isn't there is not, but for a few searches in 1,000, even when both
-   sets have a row.
+   sets have up to four rows, which may cross, meet or run side by side.
 6. If the pattern fits as well another way, or in another place that would be found on its own, I'm
    warned, whatever its size. That goes for every match.
 7. A match has its reference's name, and the matches with the most distinct pairs come first.
@@ -36,7 +36,8 @@ The owner has decided how those are read:
 - Either set may be the small one. So a reference that appears twice gives two matches.
 - A refused match is left out. Only bad input fails.
 - Weak copies of a pattern needn't vouch for each other.
-- A few lucky matches in 1,000 searches will do, as on shallow arcs. For sets with a row, it's at most 5.
+- A few lucky matches in 1,000 searches will do, as on shallow arcs. For sets with up to four rows, it's at
+  most 5, with or without a range. The two sets having the same rows is no evidence.
 - A placement that fits about as well, on at least half of a match's observed points, is that match's
   alternative, even if it's another match's too.
 - A placement with at least half of its points in a fuller alternative isn't a match of its own.
@@ -83,7 +84,10 @@ The owner has decided how those are read:
 - The same input always gives the same answer.
 - Coordinates count as rounded if most of the more crowded set is on a grid of 1, 0.1 and so on to 1e-6,
   whose step is at most 100 tolerances. That never takes a match under its significance without a range
-  if it pairs half of the smaller set, and half of each set's points in its area.
+  if it pairs half of the smaller set, and half of each set's points in its area. Without a range, rounding
+  only counts against a match along rows, and not if it pairs all of the smaller set.
+- Rounding, or several rows, only lower a significance if they would take it under 6.
+- A row counts as one of several only if it has unpaired points among the pairs, or in both sets.
 - Three far apart pairs are looked for only if `min_pairs` is 3 and the smaller set has at most six points.
 - On a regular grid of nearly the right pitch, a corner that fits within the range is a match.
 - For coverage, a reference's holes are counted in order too. A point that coincides with holes already

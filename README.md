@@ -90,7 +90,7 @@ With `scales`, a search changes in four ways.
 - **Other scales don't compete.** What fits only outside the range is neither a match nor a warning.
 - **The same pairs count for more.** Significance rises by about 0.4 for 0.9 to 1.1, by up to 1.7 for a
   range that's 1% wide, and usually by 2 or more for an exact scale. A ring with many unpaired points
-  gains little, since unrelated rings may be the same size.
+  gains little, since unrelated rings may be the same size, and so does a weak match on several rows.
 - **Far apart points are found,** however many others lie between them. For that, the highest scale has
   to be at most 1% over the lowest. Of the observed set and the whole index, one may have up to 20 points
   and the other up to 2,000, where a hole that's listed up to three times counts once. Up to half of the
@@ -102,12 +102,13 @@ With `scales`, a search changes in four ways.
 | 20 against 20, scattered, or in a row or a ring | Up to 1 |
 | 8 to 20 far apart, against 200 to 2,000 | Up to 2 |
 | 8 to 230 in each set, with a row in both, even at whole numbers | Up to 3 |
+| 5 to 100 in each set, on up to four rows, even at whole numbers | Up to 3 |
 | In tight groups, or with an arc or a ring among other points in both | Up to 3 |
 | 20 against 20, all on a shallow arc | Up to 4 for a range of 1%, and about 8 for a wider one |
 
 Rounded coordinates, such as whole numbers, often fit exactly by luck once the scale is right. So an
 exact fit that rounding explains gets no credit for that, and can count for less than it would without
-a range. That's left out if the highest scale is over 100 times the lowest.
+a range. With no range, or if the highest scale is over 100 times the lowest, that only goes for rows.
 
 | Search with a range | Time |
 |-|-|
@@ -140,8 +141,9 @@ Across a wide gap, a group of points votes again on which partners are its own.
   count, which costs up to 0.5 of significance. An observed set may have any number.
 - **A distant speck can be paired,** if the fit can bend to reach it within the tolerance. Very
   rarely, it takes the place of a real pair.
-- **Shared structure is a real match.** Two different parts with holes on the same pitch, or along
-  two parallel rails, match in part. Coordinates that are all whole numbers are a mild case of that.
+- **Shared structure is a real match.** Two different parts with holes on the same pitch
+  match in part. Coordinates that are all whole numbers are a mild case of that. Up to four rows are
+  allowed for, whether they cross, meet or run side by side, but other shared shapes aren't.
   Ask for most of the part with `min_coverage`. Among 300 parts of 12 holes on one pitch, a part matches
   about a dozen wrong ones even at an exact scale, and a `min_coverage` of 0.75 leaves just its own.
 - **The check for luck drops real copies of a very small pattern in a large picture,** since each
@@ -150,7 +152,8 @@ Across a wide gap, a group of points votes again on which partners are its own.
   about 120 of 400. A fifth hole, an exact scale or a `min_significance` of 1, finds all 400.
 - **Significance is an estimate.** At the default of 3, about one search of unrelated points in 1,000
   matches, but some layouts fool it more often. Pairs along a row or a ring count for less than
-  others, since they only have to be right in one direction.
+  others, since they only have to be right in one direction. So a view of only five or six marks on
+  rows, with as many strays on the same rows, is often refused.
 
   | Unrelated points | Searches in 1,000 that match |
   |-|-|
@@ -159,6 +162,7 @@ Across a wide gap, a group of points votes again on which partners are its own.
   | 40 against a catalog of 10,000 | 1 to 2 |
   | 300 against a part of 10 | About 1 |
   | 8 to 100 in each set, with any share in a row that's up to 8 tolerances wide | Up to 2 |
+  | 4 to 100 in each set, on up to four rows, even at whole numbers | Up to 4 |
   | 60 against 60 at whole numbers, of which 30 are in a row | About 4 |
   | 24 to 60 in each set, with most on an arc or a ring | Up to 4 |
   | 20 against 20, all on a shallow arc | 5 to 10 |
@@ -261,13 +265,13 @@ Adding the package also reports two loops that may not end. The claims rule thos
 - Unrelated sets seldom match. The scripts in test/ and slow/ with `luck` in their names make a
   thousand searches or more of each kind of layout in the tables, and allow up to four times the rate
   that a significance of 1, 2 or 3 stands for. The `drawn` scripts have points at whole numbers,
-  and allow 5 in 1,000. Shallow arcs were only measured by hand.
+  or along several rows, and allow 5 in 1,000, as `rows_luck` does for a mix of rows. Shallow arcs were only measured by hand.
 - With a range, the same model is tried at an exact scale, a narrow range and a wide one. Far apart
   patterns are found among 2,000 points, and copies at other scales hide nothing. The rates of luck for
   tight groups and arcs with a range were only measured by hand, and so were its times.
 - A part with far apart groups of holes comes back whole and rightly paired, with noise, repeats and
   any range. So does a keyed ring or connector, whichever of its holes are repeated.
-- Real views of a set with a row are found, and so are views of just the row.
+- Real views of a set with up to four rows are found, and so are views of just one row.
 - A second place that's found on its own gets a warning, for patterns of 8 to 2,000 points with up to
   eight others for each.
 - Up to three copies of each reference point change neither a match, its significance nor its coverage.

@@ -6,7 +6,7 @@ import ./point_set { PointSet }
 import ./rounding { rounding_step }
 import ./support { coincidence_radius, finest_error, sites_of, without_repeats }
 import ./sweep { max_large_side }
-import ./track { Track, find_track, track_through }
+import ./track { Track, find_rows, find_track, track_through }
 import ./transform { Circle, Point, Transform, centroid, distance }
 
 // How many of the reference's places are used to judge how crowded it is around a site.
@@ -21,6 +21,13 @@ const max_thinning = 4.0
 const few_points_per_pair = 8
 const trial_radii = [0.001, 0.004, 0.016, 0.06, 0.25]
 
+// How many of each set's points around a placement can show its rows, beside those in its extent.
+const row_sample = 64
+
+// Rows that got no pair aren't seen, though luck could have used them. This allowance for that was
+// set by searching unrelated sets with four rails.
+const unseen_rows_allowance = 4.0
+
 // An evenly filled strip is this many standard deviations wide.
 const width_per_deviation = 3.5
 
@@ -33,8 +40,9 @@ const max_lone_share = 0.25
 // A range whose ends are further apart than this says no more of the scale than none does.
 const vague_ratio = 100.0
 
-// Rounding is ignored where it would explain a fit in under one search of 10 to this power.
-const beyond_rounding = 6.0
+// Rounding and several rows are ignored where they would explain a fit in under one search of 10 to
+// this power.
+const beyond_doubt = 6.0
 
 // Along a row or a ring, a point only has to be right in one direction, so luck is far likelier.
 // That fades as it widens into a strip or a band. A width that's only noise is 0.
@@ -176,8 +184,10 @@ fn Fit.significance_in_any_layout(self, sites: [Site], floor: F64) -> F64 {
   as_a_whole = @significance_among(sites)
   if as_a_whole < floor { return as_a_whole }
 
-  along_track = @significance_along_track(sites) else return as_a_whole
-  min(as_a_whole, along_track)
+  along_track = min(as_a_whole, @significance_along_track(sites) else as_a_whole)
+  if along_track < floor { return along_track }
+
+  min(along_track, @significance_along_rows(sites, @allowance(sites)) else along_track)
 }
 
 // The significance if these were the only sites in the placement's extent, and all kept to the
@@ -225,21 +235,85 @@ fn Fit.log_chances_by(
   (log_on, log_off)
 }
 
+// Once two of one set's rows lie on the other's, one pair fixes the transform, and the rest only
+// have to be right in one direction. A search gets so many `tries` with each first pair. It's none
+// unless the pairs are on several rows.
+fn Fit.significance_along_rows(self, sites: [Site], tries: F64) -> F64? {
+  // A range of scales is no help, since rows may be a standard distance apart.
+  log_trials = (@first_pairs() * tries * unseen_rows_allowance).log10()
+  log_at_worst =
+    @log_chance(sites, 1, sites.size, site => @chance_of_partner(site, site.crowd, 0.0))
+  if -(log_trials + log_at_worst) >= beyond_doubt { return none }
+
+  rows = @rows_through_pairs(sites)
+  if rows.size < 2 { return none }
+
+  on = sites.filter(site => rows.any(row => row.track.has(site.point)))
+  log_on = @log_chance(on, 1, on.size, site => {
+    rows.filter(row => row.track.has(site.point)).sum(row => {
+      @chance_of_partner(site, site.crowd.on_same_side(row.track, site.point), row.width)
+    })
+  })
+
+  off = sites.filter(site => not rows.any(row => row.track.has(site.point)))
+  log_off =
+    @log_chance(off, 0, off.size, site => @chance_of_partner(site, site.crowd, F64.infinity()))
+  -(log_trials + log_on + log_off)
+}
+
+type Row { track: Track, width: F64 }
+
+// A row has to show between the pairs, or else in both sets, since any rectangle lines up with its
+// copies in a tray of parts.
+fn Fit.rows_through_pairs(self, sites: [Site]) -> List<Row> {
+  Scene { reference, observed, tolerance, .. } = @scene
+  paired = paired_points(sites)
+  center = Circle.around(paired).center
+  between = @points_nearby(sites)
+  seen = observed.nearest(center, row_sample).map(near => observed.points[near.id])
+  known = reference.nearest(@transform.inverse().apply(center), row_sample)
+    .map(near => @transform.apply(reference.points[near.id]))
+
+  around = between + seen + known
+  find_rows(paired, around, tolerance).filter_map(track => {
+    is_shown = track.has_unpaired(between, paired, tolerance)
+      or (track.has_unpaired(seen, paired, tolerance)
+        and track.has_unpaired(known, paired, tolerance))
+    on = around.filter(point => track.has(point))
+    if not is_shown or on.is_empty() { return none }
+
+    Row { track, width: layout_of(on, tolerance).width }
+  })
+}
+
 // Rounded coordinates lie on a grid. At a known scale one set's grid lies on the other's, and an
 // exact fit needs no more luck than one within half a step. It's none if that's no concern.
 fn Fit.significance_if_rounded(self, sites: [Site]) -> F64? {
-  scales = try @scene.scales
-  if scales.highest > vague_ratio * scales.lowest { return none }
-  if @error > finest_error(@scene.tolerance) { return none }
+  scales = @scene.scales else return @significance_of_rounded_rows(sites)
+  if scales.highest > vague_ratio * scales.lowest { return @significance_of_rounded_rows(sites) }
 
-  step = try @rounding_step(sites)
-  on_grid = Fit { ..self, error: step / 2.0 }.significance_on_grid(sites)
-  if on_grid >= beyond_rounding { return none }
+  coarse = try @coarsened(sites)
+
+  // One grid lies on another in about as many ways as there are first pairs, at each simple ratio.
+  ratios = if scales.is_narrow() { 1.0 } else { @allowance(sites) }
+  on_grid = coarse.significance_on_grid_rows(sites, ratios)
+    else if @is_exact() { coarse.significance_on_grid(sites) } else { return none }
+  if on_grid >= beyond_doubt { return none }
   if not @is_clear_view(sites) { return on_grid }
 
   // Luck seldom gives a clear view, so one counts for no less than it does without a range.
   free = Fit { ..self, scene: Scene { ..@scene, scales: none } }
-  max(on_grid, free.significance_in_any_layout(sites, -F64.infinity()))
+  estimate = free.significance_in_any_layout(sites, -F64.infinity())
+  max(on_grid, min(estimate, free.significance_of_rounded_rows(sites) else estimate))
+}
+
+// With no range, it's only along rows that grids agree often, and luck hardly ever pairs a whole
+// set.
+fn Fit.significance_of_rounded_rows(self, sites: [Site]) -> F64? {
+  if min(@place_count, F64(@site_count)) <= F64(sites.count(site => site.is_paired)) { return none }
+
+  on_grid = try (try @coarsened(sites)).significance_on_grid_rows(sites, @allowance(sites))
+  if on_grid >= beyond_doubt { none } else { on_grid }
 }
 
 // Whether it pairs at least half of the smaller set, and half of each set's points in its extent.
@@ -248,36 +322,55 @@ fn Fit.is_clear_view(self, sites: [Site]) -> Bool {
   min(@place_count, F64(@site_count)) <= most and max(@places_nearby, F64(sites.size)) <= most
 }
 
-// As observed. It's that of the more crowded set, whose points the other's have to land on.
-fn Fit.rounding_step(self, sites: [Site]) -> F64? {
+fn Fit.is_exact(self) -> Bool { @error <= finest_error(@scene.tolerance) }
+
+// This fit with an error of half a step, if its own is less and may be owed to rounding.
+fn Fit.coarsened(self, sites: [Site]) -> Fit? {
   Scene { reference, observed, tolerance, .. } = @scene
   scale = @transform.scale()
-  if F64(sites.size) > @places_nearby { return rounding_step(observed, tolerance, scale) }
-  rounding_step(reference, tolerance / scale, 1.0 / scale).map(step => step * scale)
+  of_observed = rounding_step(observed, tolerance, scale)
+  of_reference = rounding_step(reference, tolerance / scale, 1.0 / scale).map(step => step * scale)
+
+  // It's the more crowded set whose points the other's have to land on.
+  if @is_exact() {
+    step = try if F64(sites.size) > @places_nearby { of_observed } else { of_reference }
+    return Fit { ..self, error: step / 2.0 }
+  }
+
+  // If both are rounded, each row may fit exactly though the whole doesn't.
+  error = min(try of_observed, try of_reference) / 2.0
+  if error > @error { Fit { ..self, error } } else { none }
 }
 
 fn Fit.significance_on_grid(self, sites: [Site]) -> F64 {
-  // One grid lies on another in about as many ways as there are first pairs.
-  log_trials = (@choices * F64(@site_count)).log10()
-
-  // A short run of pairs may have the rest of its row outside their extent.
-  crowds = sites.filter(site => site.is_paired).flat_map(site => site.crowd.places)
-  around = @points_nearby(sites) + crowds.map(place => place.point)
-  if find_track(paired_points(sites), around, @scene.tolerance) is some(track) {
-    (log_on, log_off) = @log_chances_by(track, sites, 1, 0.0)
-    return -(log_trials + log_on + log_off)
-  }
-
   log_chance = @log_chance(sites, 1, @site_count, site => {
     @chance_of_partner(site, site.crowd, F64.infinity())
   })
 
-  -(log_trials + log_chance)
+  -(@first_pairs().log10() + log_chance)
 }
+
+// It's none unless the pairs are on a track or on several rows.
+fn Fit.significance_on_grid_rows(self, sites: [Site], ratios: F64) -> F64? {
+  along_rows = @significance_along_rows(sites, ratios)
+  track =
+    find_track(paired_points(sites), @points_around(sites), @scene.tolerance) else return along_rows
+  (log_on, log_off) = @log_chances_by(track, sites, 1, 0.0)
+  along_track = -((@first_pairs() * ratios).log10() + log_on + log_off)
+  min(along_track, along_rows else along_track)
+}
+
+fn Fit.first_pairs(self) -> F64 { @choices * F64(@site_count) }
 
 // These sites, and the reference's points in the placement's extent.
 fn Fit.points_nearby(self, sites: [Site]) -> List<Point> {
   sites.map(site => site.point) + @references_nearby()
+}
+
+// A short run of pairs may have the rest of its row outside their extent.
+fn Fit.points_around(self, sites: [Site]) -> List<Point> {
+  crowds = sites.filter(site => site.is_paired).flat_map(site => site.crowd.places)
+  @points_nearby(sites) + crowds.map(place => place.point)
 }
 
 fn Fit.references_nearby(self) -> List<Point> {
@@ -292,15 +385,18 @@ fn Layout.free_pairs(self) -> Size {
 
 // The logarithm of how many tries a search gets at a placement among these sites.
 fn Fit.log_trials(self, sites: [Site], layout: Layout) -> F64 {
-  first_pairs = @choices * F64(@site_count)
+  first_pairs = @first_pairs()
   second_pairs = F64(sites.size) * @places_nearby / 2.0
   transforms = if layout.ring is none { first_pairs * second_pairs } else { first_pairs }
+  (transforms * @allowance(sites) * @share_in_range(sites, layout)).log10()
+}
 
-  // A search also gets to choose how far its pairs reach, and how the fit spreads their errors.
-  // This allowance for that was set by searching unrelated sets. It's 1 if no point is left over.
+// A search also gets to choose how far its pairs reach, and how the fit spreads their errors. This
+// allowance for that was set by searching unrelated sets. It's 1 if no point is left over.
+fn Fit.allowance(self, sites: [Site]) -> F64 {
   count = sites.count(site => site.is_paired)
   spare = (@choices - F64(count - 1)) * F64(@site_count - count + 1)
-  (transforms * min(F64(count).powi(2), spare) * @share_in_range(sites, layout)).log10()
+  min(F64(count).powi(2), spare)
 }
 
 // The share of lucky fits like this one that the range of scales lets through.

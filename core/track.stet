@@ -1,12 +1,16 @@
-// Finds the row or ring that a placement's pairs mostly lie on, if the sets have one.
+// Finds the rows or the ring that a placement's pairs lie on, if the sets have any.
 
 import math { pi }
 import ./point_set { evenly_spaced }
-import ./support { sites_of }
+import ./support { coincidence_radius, sites_of }
 import ./transform { Point, distance }
 
 // Lines and circles are tried through this many of the paired points.
 const anchor_count = 6
+
+// Rows are looked for through this many of the paired points, toward this many of the others.
+const row_anchor_count = 16
+const row_aim_count = 48
 
 // How far a track's points may be from its middle, in tolerances, with the widest first.
 const half_widths = [8.0, 4.0, 2.0, 1.0]
@@ -27,10 +31,62 @@ pub fn find_track(paired: [Point], nearby: [Point], tolerance: F64) -> Track? {
   tracks = tracks_through_half(paired, tolerance)
   if tracks.is_empty() { return none }
 
-  sites = sites_of(paired + nearby, tolerance)
-  unpaired = sites.members().filter(id => id >= paired.size).map(id => sites.points[id])
+  unpaired = unpaired_sites(paired, nearby, tolerance)
   best = try tracks.max_by(track => track.surprise(unpaired))
   if best.surprise(unpaired) > min_surprise { best } else { none }
+}
+
+// Returns the straight tracks that have a `paired` point, and too many other `nearby` ones for
+// chance.
+pub fn find_rows(paired: [Point], nearby: [Point], tolerance: F64) -> List<Track> {
+  anchors = evenly_spaced(paired.size, row_anchor_count).map(at => paired[at])
+  var rows = List<Track>(), unpaired = unpaired_sites(paired, nearby, tolerance)
+  for anchor in anchors {
+    if rows.any(row => row.has(anchor)) { continue }
+
+    row = row_through(anchor, anchors, unpaired, tolerance) else continue
+    unpaired.retain(point => not row.has(point))
+    rows.push(row)
+  }
+
+  rows
+}
+
+fn row_through(origin: Point, anchors: [Point], unpaired: [Point], tolerance: F64) -> Track? {
+  others = anchors.filter(anchor => anchor != origin)
+  aims = evenly_spaced(unpaired.size, row_aim_count).map(at => unpaired[at])
+  targets = others + aims
+  var best: Track? = none, most = min_surprise
+  for half_width in half_widths {
+    strip = Track {
+      origin,
+      normal: Point.zero(),
+      curvature: 0.0,
+      half_width: half_width * tolerance,
+    }
+
+    expected = strip.expected_count(unpaired)
+    for at, aim in targets {
+      row = Track { ..strip, normal: normal_to(aim - origin) }
+      found = unpaired.count(point => row.has(point))
+
+      // A line that's aimed at an unpaired point has that one for nothing, and is one of many.
+      surprise = if at < others.size {
+        surprise_at(found, expected)
+      } else {
+        surprise_at(found - 1, expected) - F64(aims.size).log10()
+      }
+
+      if surprise > most { (best, most) = (some(row), surprise) }
+    }
+  }
+
+  best
+}
+
+fn unpaired_sites(paired: [Point], nearby: [Point], tolerance: F64) -> List<Point> {
+  sites = sites_of(paired + nearby, tolerance)
+  sites.members().filter(id => id >= paired.size).map(id => sites.points[id])
 }
 
 // The narrowest track that has all the points, if any does.
@@ -62,6 +118,12 @@ pub fn Track.has(self, point: Point) -> Bool {
   (@normal.dot(offset) - 0.5 * @curvature * offset.length_squared()).abs() <= @half_width
 }
 
+pub fn Track.has_unpaired(self, points: [Point], paired: [Point], tolerance: F64) -> Bool {
+  points.any(point => {
+    @has(point) and paired.all(other => distance(point, other) > coincidence_radius(tolerance))
+  })
+}
+
 // The line through each two of a few of the points, and the circle through each three.
 fn curves_through(points: [Point]) -> List<Track> {
   anchors = evenly_spaced(points.size, anchor_count).map(at => points[at])
@@ -88,8 +150,15 @@ fn normal_to(direction: Point) -> Point {
 // Minus the logarithm to base 10 of a bound on the chance that so many of the points would be on
 // the track, if each lay in any direction from its origin.
 fn Track.surprise(self, points: [Point]) -> F64 {
-  found = F64(points.count(point => @has(point)))
-  expected = points.sum(point => min(1.0, 2.0 / pi * @half_width / distance(point, @origin)))
+  surprise_at(points.count(point => @has(point)), @expected_count(points))
+}
+
+fn Track.expected_count(self, points: [Point]) -> F64 {
+  points.sum(point => min(1.0, 2.0 / pi * @half_width / distance(point, @origin)))
+}
+
+fn surprise_at(count: Int, expected: F64) -> F64 {
+  found = F64(count)
   if found <= expected { return 0.0 }
 
   (found * (found / expected).ln() - found + expected) / F64(10).ln()

@@ -23,3 +23,23 @@ test "paired points that line up are no row, unless others line up with them" {
   expect find_track(tee, [at(50.0, 70.0), at(220.0, 30.0)], 1.0) is none
   expect find_track(tee, [at(50.0, 0.0), at(220.0, 0.0)], 1.0) is not none
 }
+
+test "each row that has a pair is found, whether the rows cross or run side by side" (seed: u16) {
+  var rng = random.new(seed)
+  view = Transform(1.0, tau * rng.float(), at(rng.float(), rng.float()) * 1e6)
+  rows = [(at(0.0, 0.0), 0.0), (at(0.0, 300.0), 0.0), (at(475.0, -225.0), 1.5)].map(
+    ((start, angle)) => {
+      marks = List.filled_by(15, i => start + direction(angle) * (50.0 * F64(i)))
+      moved(jitter(edit rng, marks, 0.1), view)
+    }
+  )
+
+  found = find_rows([rows[0][2], rows[0][7], rows[1][4], rows[2][13]], rows.flatten(), 1.0)
+  expect found.size == 3
+  for number, row in rows { expect row.all(point => found[number].has(point)) }
+}
+
+test "a rectangle's sides are no rows" {
+  corners = [at(0.0, 0.0), at(300.0, 0.0), at(300.0, 180.0), at(0.0, 180.0)]
+  expect find_rows(corners, corners.list() + [at(50.0, 70.0), at(220.0, 30.0)], 1.0).is_empty()
+}

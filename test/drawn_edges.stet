@@ -2,4 +2,6 @@
 
 import ./roads { check_roads }
 
-fn main() { check_roads([:across(0.0), :down(0.0), :across(100.0), :down(100.0)]) }
+fn main() {
+  check_roads([:across(0.0), :down(0.0), :across(100.0), :down(100.0)])
+}

@@ -4,10 +4,26 @@ import math { pi, tau }
 import pointmatch { Index, Match, Options, Point, ScaleRange, Transform }
 import random { Rng }
 
-pub type Plan = one | cross | corner | rails | three_rails | ladder | edges | triangle | star | any_four
+pub type Plan =
+  | one
+  | cross
+  | corner
+  | rails
+  | three_rails
+  | ladder
+  | edges
+  | triangle
+  | star
+  | any_four
 
 // A set has `count` points on rows that are 1,000 long and `width` wide, and `others` around them.
-pub data Rows { plan: Plan, count: Size, others: Size = 0, width: F64 = 0.0, is_whole: Bool = false }
+pub data Rows {
+  plan: Plan,
+  count: Size,
+  others: Size = 0,
+  width: F64 = 0.0,
+  is_whole: Bool = false,
+}
 
 type Line { from: Point, to: Point }
 
@@ -47,13 +63,22 @@ pub fn Rows.draw(self, edit rng: Rng, lines_seed: Int) -> List<Point> {
   })
 
   points = on_rows + List.filled_by(@others, _ => within(edit rng, 1000.0))
-  if @is_whole { points.map(point => Point { x: point.x.round(), y: point.y.round() }) } else { points }
+  if @is_whole {
+    points.map(point => Point { x: point.x.round(), y: point.y.round() })
+  } else {
+    points
+  }
 }
 
 fn within(edit rng: Rng, side: F64) -> Point { Point { x: rng.float(), y: rng.float() } * side }
 
 // Searches two unrelated sets that have the same rows.
-pub fn match_unrelated(edit rng: Rng, reference: Rows, observed: Rows, options: Options) -> List<Match> {
+pub fn match_unrelated(
+  edit rng: Rng,
+  reference: Rows,
+  observed: Rows,
+  options: Options,
+) -> List<Match> {
   lines_seed = rng.below(1_000_000)
   var index = Index()
   _ = index.add("unrelated", reference.draw(edit rng, lines_seed))
