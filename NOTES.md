@@ -88,6 +88,7 @@ The owner has decided how those are read:
   only counts against a match along rows, and not if it pairs all of the smaller set.
 - Rounding, or several rows, only lower a significance if they would take it under 6.
 - A row counts as one of several only if it has unpaired points among the pairs, or in both sets.
+  The rows of a regular grid or connector don't count.
 - Three far apart pairs are looked for only if `min_pairs` is 3 and the smaller set has at most six points.
 - On a regular grid of nearly the right pitch, a corner that fits within the range is a match.
 - For coverage, a reference's holes are counted in order too. A point that coincides with holes already

@@ -6,7 +6,7 @@ import ./point_set { PointSet }
 import ./rounding { rounding_step }
 import ./support { coincidence_radius, finest_error, sites_of, without_repeats }
 import ./sweep { max_large_side }
-import ./track { Track, find_rows, find_track, track_through }
+import ./track { Track, find_rows, find_track, is_on_grid, track_through }
 import ./transform { Circle, Point, Transform, centroid, distance }
 
 // How many of the reference's places are used to judge how crowded it is around a site.
@@ -244,6 +244,12 @@ fn Fit.significance_along_rows(self, sites: [Site], tries: F64) -> F64? {
   log_at_worst =
     @log_chance(sites, 1, sites.size, site => @chance_of_partner(site, site.crowd, 0.0))
   if -(log_trials + log_at_worst) >= beyond_doubt { return none }
+
+  // A grid has rows every way, and its luck is of another kind.
+  paired = sites.filter(site => site.is_paired)
+  on_grid =
+    paired.count(site => is_on_grid(site.crowd.places.map(place => place.point), @scene.tolerance))
+  if 2 * on_grid > paired.size { return none }
 
   rows = @rows_through_pairs(sites)
   if rows.size < 2 { return none }

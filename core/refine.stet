@@ -182,16 +182,26 @@ pub fn whole_of(scene: Scene, patch: Placement) -> Placement? {
 fn is_better(scene: Scene, next: Placement, best: Placement) -> Bool {
   proved require scene.has_pairs(next.pairs), scene.has_pairs(best.pairs)
 
-  if next.pairs == best.pairs { return false }
+  // Counting takes time, and can only matter if points are given up.
+  if not has_points_of(next, best) {
+    gain = distinct_pairs(scene, next) - distinct_pairs(scene, best)
+    if gain != 0 { return gain > 0 }
+  }
 
-  gain = distinct_pairs(scene, next) - distinct_pairs(scene, best)
-  if gain != 0 { return gain > 0 }
   if next.pairs.size != best.pairs.size { return next.pairs.size > best.pairs.size }
   if next.rms_error() >= best.rms_error() { return false }
 
   references = Set.of(best.pairs.map(pair => pair.reference))
   observed = Set.of(best.pairs.map(pair => pair.observed))
   next.pairs.all(pair => references.has(pair.reference) or observed.has(pair.observed))
+}
+
+// Pairs are in the order of their observed points.
+fn has_points_of(placement: Placement, other: Placement) -> Bool {
+  other.pairs.all(wanted => {
+    at = placement.pairs.partition_point(pair => pair.observed < wanted.observed)
+    placement.pairs.get(at)?.observed == wanted.observed
+  })
 }
 
 // The most pairs that a placement is at all likely to grow to, judging by a sample of the points.

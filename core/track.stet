@@ -15,6 +15,9 @@ const row_aim_count = 48
 // How far a track's points may be from its middle, in tolerances, with the widest first.
 const half_widths = [8.0, 4.0, 2.0, 1.0]
 
+// How far a grid's points may be off its pitch, in tolerances.
+const grid_play = 0.25
+
 // Scattered points would be on a track as often as these are only once in 10 to this power.
 const min_surprise = 2.0
 
@@ -55,29 +58,22 @@ pub fn find_rows(paired: [Point], nearby: [Point], tolerance: F64) -> List<Track
 fn row_through(origin: Point, anchors: [Point], unpaired: [Point], tolerance: F64) -> Track? {
   others = anchors.filter(anchor => anchor != origin)
   aims = evenly_spaced(unpaired.size, row_aim_count).map(at => unpaired[at])
-  targets = others + aims
+  strips = half_widths.map(half_width => {
+    Track { origin, normal: Point.zero(), curvature: 0.0, half_width: half_width * tolerance }
+  })
+
+  expected = strips.map(strip => strip.expected_count(unpaired))
   var best: Track? = none, most = min_surprise
-  for half_width in half_widths {
-    strip = Track {
-      origin,
-      normal: Point.zero(),
-      curvature: 0.0,
-      half_width: half_width * tolerance,
-    }
+  for at, aim in others + aims {
+    // A line that's aimed at an unpaired point has that one for nothing, and is one of many.
+    (free, penalty) = if at < others.size { (0, 0.0) } else { (1, F64(aims.size).log10()) }
+    normal = normal_to(aim - origin)
+    for level, strip in strips {
+      found = unpaired.count(point => normal.dot(point - origin).abs() <= strip.half_width)
+      if found <= free { break }
 
-    expected = strip.expected_count(unpaired)
-    for at, aim in targets {
-      row = Track { ..strip, normal: normal_to(aim - origin) }
-      found = unpaired.count(point => row.has(point))
-
-      // A line that's aimed at an unpaired point has that one for nothing, and is one of many.
-      surprise = if at < others.size {
-        surprise_at(found, expected)
-      } else {
-        surprise_at(found - 1, expected) - F64(aims.size).log10()
-      }
-
-      if surprise > most { (best, most) = (some(row), surprise) }
+      surprise = surprise_at(found - free, expected[level]) - penalty
+      if surprise > most { (best, most) = (some(Track { ..strip, normal }), surprise) }
     }
   }
 
@@ -87,6 +83,23 @@ fn row_through(origin: Point, anchors: [Point], unpaired: [Point], tolerance: F6
 fn unpaired_sites(paired: [Point], nearby: [Point], tolerance: F64) -> List<Point> {
   sites = sites_of(paired + nearby, tolerance)
   sites.members().filter(id => id >= paired.size).map(id => sites.points[id])
+}
+
+// Whether the first point is a corner of several parallelograms, so exact that chance seldom makes
+// them.
+pub fn is_on_grid(points: [Point], tolerance: F64) -> Bool {
+  corner = points.first() else return false
+  sides = points[1..].map(point => point - corner)
+  var diagonals = List<Point>()
+  for at, a in sides {
+    for b in sides[..at] {
+      is_flat = a.cross(b).abs() <= coincidence_radius(tolerance) * max(a.length(), b.length())
+      if not is_flat { diagonals.push(a + b) }
+    }
+  }
+
+  limit = (grid_play * tolerance).powi(2)
+  diagonals.count(diagonal => sides.any(side => (side - diagonal).length_squared() <= limit)) >= 2
 }
 
 // The narrowest track that has all the points, if any does.

@@ -1,7 +1,7 @@
 import math { tau }
 import random
 import ./transform { Transform }
-import /tests/samples { at, direction, jitter, moved, scatter }
+import /tests/samples { at, direction, grid, jitter, moved, scatter }
 
 test "a row or a ring is found among other points, wherever it lies" (seed: u16, is_ring: Bool) {
   var rng = random.new(seed)
@@ -42,4 +42,13 @@ test "each row that has a pair is found, whether the rows cross or run side by s
 test "a rectangle's sides are no rows" {
   corners = [at(0.0, 0.0), at(300.0, 0.0), at(300.0, 180.0), at(0.0, 180.0)]
   expect find_rows(corners, corners.list() + [at(50.0, 70.0), at(220.0, 30.0)], 1.0).is_empty()
+}
+
+test "a grid is told from two rails, even from its corner" {
+  var rng = random.new(each(0..10))
+  expect is_on_grid(jitter(edit rng, grid(each(2, 3), 3), 0.05), 1.0)
+
+  rails =
+    scatter(edit rng, 8, 1000.0).map(point => at(point.x, if point.y < 500.0 { 0.0 } else { 30.0 }))
+  expect not is_on_grid(rails, 1.0) and not is_on_grid(grid(8, 1), 1.0)
 }
