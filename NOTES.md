@@ -55,6 +55,8 @@ The owner has decided how those are read:
   just those, if they're at least half. With fewer it isn't found, and rule 11 doesn't cover such a patch.
 - A range may lower the significance of an exact fit of rounded coordinates, by rule 12.
 - An alternative needn't reach the least coverage.
+- Other shared shapes than rows, and holes on one pitch, may match. The limits in README.md are accepted,
+  and so are the times to index and to count a huge crowd.
 
 ## Other rules that a user would notice
 - Of exact copies of a point, only the first is ever paired.

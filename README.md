@@ -140,7 +140,8 @@ Across a wide gap, a group of points votes again on which partners are its own.
   point hide a part of four holes about one time in six. Copies in an index's other references still
   count, which costs up to 0.5 of significance. An observed set may have any number.
 - **A distant speck can be paired,** if the fit can bend to reach it within the tolerance. Very
-  rarely, it takes the place of a real pair.
+  rarely, it takes the place of a real pair. It can also stand in for a missing hole, and count toward
+  `coverage`.
 - **Shared structure is a real match.** Two different parts with holes on the same pitch
   match in part. Coordinates that are all whole numbers are a mild case of that. Up to four rows are
   allowed for, whether they cross, meet or run side by side, but other shared shapes aren't.
@@ -181,7 +182,13 @@ Across a wide gap, a group of points votes again on which partners are its own.
   indexed points, and two times in three among 20,000.
 - **A scale over about 1e154 can't be fitted,** and points under about 1e-160 apart count as copies.
   So a reference that small is accepted and never found.
-- **Large regular grids are slow,** since they fit in so many ways. So is a loose tolerance.
+- **Large regular grids are slow,** since they fit in so many ways. A view of 10 by 10 in a grid of 30 by
+  30 takes minutes. A loose tolerance is slow too.
+- **A `min_pairs` that a large match falls short of can take minutes.** A `min_coverage` doesn't.
+- **Parts that touch on one pitch can be miscounted.**
+- **Four holes in a row usually need a known scale,** or they pass for luck.
+- **About one oversize part in 60 is missed** at a known scale, though half of its holes fit. Others
+  match on fewer holes than fit.
 - **A huge crowd of reference points that coincide takes time to count** for `coverage`. For 100,000 of
   them within a few tolerances, that's about 30 ms a match. Listing each hole up to three times costs little.
 

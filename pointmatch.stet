@@ -166,6 +166,10 @@ pub proof fn min_coverage_only_filters(index: Index, observed: [Point], options:
 }
 
 fn Index.find_all(self, observed: [Point], options: Options) -> List<Match> {
+  claim every found in result { rules.is_sound_match(found, @references, observed, options) }
+  claim every found in result { found.name == @names[found.reference] }
+  claim rules.has_fullest_first(result, @references, observed, options.tolerance)
+
   // So the default least coverage leaves nothing out.
   claim every found in result { found.coverage >= 0.0 }
 

@@ -72,6 +72,9 @@ pub type Findings {
 }
   claim @leaders.size == @site_of.size and every site in @site_of { site < @site_of.size }
   claim @confirmations.size == @all.size
+  claim every finding in @all {
+    every pair in finding.placement.pairs { pair.observed < @site_of.size }
+  }
   claim every _, ids in @by_link {
     every id in ids { id < @all.size }
   }
@@ -198,6 +201,10 @@ pub fn Findings.add(edit self, finding: Finding, stand_ins: [Pair] = [], fringe:
 // The shortcuts around a fuller finding may have passed over this match's warnings. If so, this
 // lets it lead its sites, and returns them to be voted on again.
 pub fn Findings.promote(edit self, id: Size) -> List<Size> {
+  proved require id < @all.size
+
+  claim @observed_count() == (old self).observed_count() and identical(@all, old @all)
+
   Finding { reference, placement, distinct_count, .. } = @all[id]
   sites = placement.pairs.map(pair => @site_of[pair.observed])
   is_overshadowed = sites.any(site => {

@@ -41,26 +41,34 @@ pub fn find_landings(
 
   votes = cast_votes(scene, transform, center, probes, reach)
   corrections = PointSet(votes.map(vote => vote.correction))
-  var ties = List.filled(votes.size, List<Size>())
-  for at, member in corrections.member_of { ties[member].push(at) }
+  var ties = List.filled(votes.size, List<Pair>())
+  for at, member in corrections.member_of {
+    invariant ties.size == votes.size and every pairs in ties { scene.has_pairs(pairs) }
 
-  // Each vote, with those that agree with it, by their positions.
+    ties[member].push(votes[at].pair)
+  }
+
+  // Each vote's pair with those that agree with it, and how many points cast them.
   var blocs = corrections.members().map(at => {
     length = distance(scene.observed.points[votes[at].pair.observed], center)
     radius = coincidence_radius(scene.tolerance) / length
     agreeing = corrections.within(votes[at].correction, radius).flat_map(member => ties[member])
-    (agreeing, Set.of(agreeing.map(other => votes[other].pair.observed)).size)
+    (agreeing, Set.of(agreeing.map(pair => pair.observed)).size)
   })
 
+  prove every bloc in blocs { scene.has_pairs(bloc.0) }
   blocs.sort_by_int(bloc => -bloc.1)
+  prove every bloc in blocs { scene.has_pairs(bloc.0) }
   most = blocs.first()?.1 else return []
-  var landings = List<List<Pair>>(), used = Set<Size>()
+  var landings = List<List<Pair>>(), used = Set<(Size, Size)>()
   for (agreeing, voters) in blocs {
-    if voters < fewest_votes or F64(voters) < share * F64(most) { break }
-    if agreeing.any(at => used.has(at)) { continue }
+    invariant every pairs in landings { scene.has_pairs(pairs) }
 
-    used.extend(agreeing)
-    landings.push(agreeing.map(at => votes[at].pair))
+    if voters < fewest_votes or F64(voters) < share * F64(most) { break }
+    if agreeing.any(pair => used.has((pair.reference, pair.observed))) { continue }
+
+    used.extend(agreeing.map(pair => (pair.reference, pair.observed)))
+    landings.push(agreeing)
   }
 
   landings

@@ -5,7 +5,7 @@ import ./holes { Holes }
 import ./options { Options }
 import ./placement { Placement }
 import ./point_set { PointSet }
-import ./rivals { pick_matches }
+import ./rivals { Pick, are_fullest_first, pick_matches }
 import ./rules
 import ./support { coincidence_radius }
 import ./transform { Circle, Point, Transform, distance }
@@ -62,16 +62,48 @@ pub fn gather(
   claim every found in result { found.coverage >= 0.0 }
   claim rules.has_fullest_first(result, references, sites.points, options.tolerance)
 
-  pick_matches(findings, references, sites, options).map(pick => {
-    Finding { reference, placement, significance, .. } = findings[pick.best]
-    alternatives = pick.warnings.map(id => {
-      alternative_to(placement, findings[id].placement, references[reference].points, options)
-    })
+  picks = pick_matches(findings, references, sites, options)
+  picks.map(pick => match_for(pick, findings, names, references, holes, sites.points, options))
+}
 
-    radius = coincidence_radius(options.tolerance) / placement.transform.scale()
-    coverage = holes[reference].coverage(references[reference], placement.pairs, radius)
-    Match { reference, name: names[reference], placement, significance, coverage, alternatives }
+fn match_for(
+  pick: Pick,
+  findings: [Finding],
+  names: [Text],
+  references: [PointSet],
+  holes: [Holes],
+  observed: [Point],
+  options: Options,
+) -> Match {
+  proved require rules.are_sound_findings(findings, references, observed, options)
+  proved require pick.is_fair(findings), are_fullest_first(findings, pick.warnings)
+  proved require names.size == references.size, holes.size == references.size
+  proved require every at, set in references { holes[at].are_for(set) }
+
+  claim rules.is_sound_match(result, references, observed, options)
+  claim result.name == names[result.reference] and result.coverage >= 0.0
+  claim result.reference == findings[pick.best].reference
+  claim identical(result.placement, findings[pick.best].placement)
+  claim rules.has_fullest_warning_first(
+    result,
+    references[result.reference].points,
+    observed,
+    options.tolerance,
+  )
+
+  Finding { reference, placement, significance, .. } = findings[pick.best]
+  alternatives = pick.warnings.map(id => {
+    alternative_to(placement, findings[id].placement, references[reference].points, options)
   })
+
+  prove every at, other in alternatives {
+    rules.fullness(other.placement, references[reference].points, observed, options.tolerance)
+      == findings[pick.warnings[at]].distinct_count
+  }
+
+  radius = coincidence_radius(options.tolerance) / placement.transform.scale()
+  coverage = holes[reference].coverage(references[reference], placement.pairs, radius)
+  Match { reference, name: names[reference], placement, significance, coverage, alternatives }
 }
 
 fn alternative_to(
@@ -81,6 +113,8 @@ fn alternative_to(
   options: Options,
 ) -> Alternative {
   proved require every pair in rival.pairs { pair.reference < reference.size }
+
+  claim identical(result.placement, rival)
 
   points = rival.pairs.map(pair => reference[pair.reference])
   radius = Circle.around(points).radius * rival.transform.scale()

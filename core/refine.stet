@@ -55,11 +55,17 @@ pub type Growth {
   pub readonly forks: List<List<Pair>> = [],
 }
 
+pub spec fn Growth.has_forks_in(self, scene: Scene) -> Bool {
+  every fork in @forks { scene.has_pairs(fork) }
+}
+
 // Returns none if the guess leads nowhere.
 pub fn start_growth(scene: Scene, seed: [Pair], is_mirrored: Bool) -> Growth? {
   proved require scene.has_pairs(seed)
 
-  claim if result is some(growth) { is_settled(scene, growth.best, is_mirrored) }
+  claim if result is some(growth) {
+    is_settled(scene, growth.best, is_mirrored) and growth.forks.is_empty()
+  }
 
   // The first circle holds every triangle on the base.
   var circle = Circle.around(scene.observed_points(seed))
@@ -74,6 +80,7 @@ pub fn Growth.widen(edit self, scene: Scene) -> Bool {
   proved require is_settled(scene, @best, @best.transform.is_mirrored)
 
   claim is_settled(scene, @best, old @best.transform.is_mirrored)
+  claim identical(@forks, old @forks)
 
   @circle.radius *= 2.0
   probes = probes_in(scene, @best, @circle, Reach(scene, @best))
@@ -115,9 +122,9 @@ pub fn Growth.faces_gap(self, scene: Scene) -> Bool {
 // Pairs the points across the gap in the way that fits best. The other ways that have `share` of
 // its votes become forks.
 pub fn Growth.leap(edit self, scene: Scene, share: F64) {
-  proved require is_settled(scene, @best, @best.transform.is_mirrored)
+  proved require is_settled(scene, @best, @best.transform.is_mirrored), @has_forks_in(scene)
 
-  claim is_settled(scene, @best, old @best.transform.is_mirrored)
+  claim is_settled(scene, @best, old @best.transform.is_mirrored) and @has_forks_in(scene)
 
   // The next circle may cut a group in two, so this looks as far as the one after.
   ahead = Circle { ..@circle, radius: 4.0 * @circle.radius }
@@ -128,6 +135,9 @@ pub fn Growth.leap(edit self, scene: Scene, share: F64) {
 
   var best = copy @best, others = List<List<Pair>>()
   for landing in landings {
+    invariant is_settled(scene, best, transform.is_mirrored)
+    invariant every other in others { scene.has_pairs(other) }
+
     guess = scene.fit_to(landing + copy pairs, transform.is_mirrored) else continue
     landed = extend(scene, guess, probes_in(scene, guess, ahead, Reach(scene, guess))) else continue
     if landed.pairs.size >= pairs.size + fewest_pairs { others.push(landed.pairs) }

@@ -277,6 +277,13 @@ fn Search.follow(
   edit findings: Findings,
   edit forks: List<List<Pair>>,
 ) -> Bool {
+  proved require @is_consistent(), @owns(findings), @options.allow_mirror or not is_mirrored
+  proved require reference < @references.size, @scene(reference).has_pairs(seed)
+  proved require every fork in forks { @scene(reference).has_pairs(fork) }
+
+  claim @owns(findings)
+  claim every fork in forks { @scene(reference).has_pairs(fork) }
+
   (grown, is_old_news) = @grow(reference, seed, is_mirrored, findings)
   growth = grown else return is_old_news
   revision = findings.revision
@@ -376,12 +383,15 @@ fn Search.grow(
   proved require @is_consistent(), findings.observed_count() == @observed.points.size
   proved require reference < @references.size, @scene(reference).has_pairs(seed)
 
-  claim if result.0 is some(growth) { is_settled(@scene(reference), growth.best, is_mirrored) }
+  claim if result.0 is some(growth) {
+    is_settled(@scene(reference), growth.best, is_mirrored)
+      and growth.has_forks_in(@scene(reference))
+  }
 
   scene = @scene(reference)
   var growth = start_growth(scene, seed, is_mirrored) else return (none, false)
   for _ in 0..max_doublings {
-    invariant is_settled(scene, growth.best, is_mirrored)
+    invariant is_settled(scene, growth.best, is_mirrored) and growth.has_forks_in(scene)
 
     if growth.faces_gap(scene) and @rules_out_luck(scene, growth.best, significance_to_leap) {
       growth.leap(scene, @options.alternative_share)

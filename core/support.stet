@@ -32,20 +32,42 @@ pub fn count_distinct(
     pair.reference < reference.size and pair.observed < observed.size
   }
 
-  Placement { transform, pairs } = placement
-  seen = PointSet(pairs.map(pair => observed[pair.observed]))
-  expected = pairs.map(pair => transform.apply(reference[pair.reference]))
-  radius = coincidence_radius(tolerance)
-  var is_repeat = List.filled(pairs.size, false)
-  for at, point in seen.points {
-    if is_repeat[at] { continue }
-    for other in seen.within(point, side_slack(tolerance)) {
-      gap = min(distance(point, seen.points[other]), distance(expected[at], expected[other]))
-      if other > at and gap <= radius { is_repeat[other] = true }
-    }
+  // The claims about order call this, so it does without a k-d tree, which has a check that can
+  // panic.
+  claim never panics
+  claim terminates
+
+  // If either of a pair's points coincides with another's, their observed points are within
+  // `reach`.
+  (radius, reach) = (coincidence_radius(tolerance), side_slack(tolerance))
+  side = 2.5 * reach
+  var cells = Map<(u64, u64), List<(Point, Point)>>(), counted = List<Pair>()
+  for pair in placement.pairs {
+    seen = observed[pair.observed]
+    expected = placement.transform.apply(reference[pair.reference])
+    is_repeat = corners.any(corner => {
+      cells.get(cell_of(seen + corner * reach, side)) is some(others)
+        and others.any(other => min(distance(seen, other.0), distance(expected, other.1)) <= radius)
+    })
+
+    if is_repeat { continue }
+    cells.get_or_insert(cell_of(seen, side), []).push((seen, expected))
+    counted.push(pair)
   }
 
-  is_repeat.count(skipped => not skipped)
+  counted.size
+}
+
+const corners = [
+  Point { x: -1.0, y: -1.0 },
+  Point { x: -1.0, y: 1.0 },
+  Point { x: 1.0, y: -1.0 },
+  Point { x: 1.0, y: 1.0 },
+]
+
+// Adding 0 makes -0 the same as 0.
+fn cell_of(point: Point, side: F64) -> (u64, u64) {
+  (((point.x / side).floor() + 0.0).bits(), ((point.y / side).floor() + 0.0).bits())
 }
 
 pub fn distinct_pairs(scene: Scene, placement: Placement) -> Size {
