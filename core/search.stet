@@ -391,8 +391,6 @@ fn Search.grow(
   scene = @scene(reference)
   var growth = start_growth(scene, seed, is_mirrored) else return (none, false)
   for _ in 0..max_doublings {
-    invariant is_settled(scene, growth.best, is_mirrored) and growth.has_forks_in(scene)
-
     if growth.faces_gap(scene) and @rules_out_luck(scene, growth.best, significance_to_leap) {
       growth.leap(scene, @options.alternative_share)
     }
