@@ -87,8 +87,9 @@ The owner has decided how those are read:
 - Coordinates count as rounded if most of the more crowded set is on a grid of 1, 0.1 and so on to 1e-6,
   whose step is at most 100 tolerances. That never takes a match under its significance without a range
   if it pairs half of the smaller set, and half of each set's points in its area. Without a range, rounding
-  only counts against a match along rows, and not if it pairs all of the smaller set.
-- Rounding, or several rows, only lower a significance if they would take it under 6.
+  only counts against a match along rows. It doesn't if the match pairs all of a set, or those halves with
+  at least seven pairs.
+- Rounding, or several rows, only lower a significance if at worst they could take it under 6.
 - A row counts as one of several only if it has unpaired points among the pairs, or in both sets.
   The rows of a regular grid or connector don't count.
 - Three far apart pairs are looked for only if `min_pairs` is 3 and the smaller set has at most six points.

@@ -40,6 +40,9 @@ const max_lone_share = 0.25
 // A range whose ends are further apart than this says no more of the scale than none does.
 const vague_ratio = 100.0
 
+// With no range, a clear view of fewer pairs of whole numbers is often luck.
+const many_clear_pairs = 7
+
 // Rounding and several rows are ignored where they would explain a fit in under one search of 10 to
 // this power.
 const beyond_doubt = 6.0
@@ -313,10 +316,12 @@ fn Fit.significance_if_rounded(self, sites: [Site]) -> F64? {
   max(on_grid, min(estimate, free.significance_of_rounded_rows(sites) else estimate))
 }
 
-// With no range, it's only along rows that grids agree often, and luck hardly ever pairs a whole
-// set.
+// With no range, it's only along rows that grids agree often. Luck hardly ever pairs a whole set,
+// or gives a clear view of many pairs.
 fn Fit.significance_of_rounded_rows(self, sites: [Site]) -> F64? {
-  if min(@place_count, F64(@site_count)) <= F64(sites.count(site => site.is_paired)) { return none }
+  count = sites.count(site => site.is_paired)
+  if min(@place_count, F64(@site_count)) <= F64(count) { return none }
+  if count >= many_clear_pairs and @is_clear_view(sites) { return none }
 
   on_grid = try (try @coarsened(sites)).significance_on_grid_rows(sites, @allowance(sites))
   if on_grid >= beyond_doubt { none } else { on_grid }

@@ -49,3 +49,10 @@ test "a small, noisy view is found, whatever the row's width and direction and i
   view = jitter(edit rng, moved(row[..in_row] + others[..12 - in_row], camera), 0.6)
   expect only(find(row + others, view, usual)).placement.pairs.size == 12
 }
+
+test "a run of seven from a crowded row at whole numbers is found, with a speck beside it" {
+  row = Set.of(draw(each(1..=10), 100).map(point => point.x.to_int_clamped())).keys().sorted()
+  marks = row.map(x => at(F64(x), 0.0))
+  view = marks[40..47] + [at(9.3, -200.6)]
+  expect only(find(marks, view.map(seen), Options { tolerance: 0.1 })).placement.pairs.size == 7
+}
