@@ -102,7 +102,7 @@ With `scales`, a search changes in four ways.
 | 20 against 20, scattered, or in a row or a ring | Up to 1 |
 | 8 to 20 far apart, against 200 to 2,000 | Up to 2 |
 | 8 to 230 in each set, with a row in both, even at whole numbers | Up to 3 |
-| 5 to 100 in each set, on up to four rows, even at whole numbers | Up to 3 |
+| 5 to 100 in each set, on up to four rows, even at whole numbers | Up to 4 |
 | In tight groups, or with an arc or a ring among other points in both | Up to 3 |
 | 20 against 20, all on a shallow arc | Up to 4 for a range of 1%, and about 8 for a wider one |
 
@@ -171,7 +171,8 @@ Across a wide gap, a group of points votes again on which partners are its own.
   A lesser match can then be hidden by a fuller placement of the same reference on half of its points,
   even one that isn't returned, as on a lattice. After 4,000 placements, warnings can be missed too.
   With a range, a part of nearly the right size that's refused can hide a match that's mostly made of
-  its own pairs, if it has over 32, and over twice as many. After 100 such parts, it's enough that both sets' points are theirs.
+  its own pairs, if it has over 32, and over twice as many. After 100 such parts, it's enough that both
+  sets' points are theirs.
 - **A large view of a far larger reference is slow.** The pattern could be there again among other
   points, so the search goes on after its first place is found. That can take as long as a view that
   matches nothing. If you only need the transform, a few dozen of the view's points will do.
@@ -208,8 +209,8 @@ The claims about `add` and `find` are in [pointmatch.stet](pointmatch.stet), and
 [core/rules.stet](core/rules.stet). Distances are as floats compute them.
 
 The proofs cover what's returned. They don't say that a part is found, that its match is the best
-placement, or that every hole that's there is paired. So a part that's all there can still get a low
-`coverage`, and be left out by `min_coverage`, for all that they say.
+placement, or that every hole that's there is paired. So they allow a part that's all there to get a low
+`coverage`, and be left out by `min_coverage`. That it doesn't is only tested.
 
 For every match and alternative that `find` returns, on any input:
 - No point of either set is in two of its pairs.
@@ -272,7 +273,8 @@ Adding the package also reports two loops that may not end. The claims rule thos
 - Unrelated sets seldom match. The scripts in test/ and slow/ with `luck` in their names make a
   thousand searches or more of each kind of layout in the tables, and allow up to four times the rate
   that a significance of 1, 2 or 3 stands for. The `drawn` scripts have points at whole numbers,
-  or along several rows, and allow 5 in 1,000, as `rows_luck` does for a mix of rows. Shallow arcs were only measured by hand.
+  or along several rows, and allow 5 in 1,000, as `rows_luck` does for a mix of rows. Shallow arcs were
+  only measured by hand, and so were the tables' figures for each kind of several rows.
 - With a range, the same model is tried at an exact scale, a narrow range and a wide one. Far apart
   patterns are found among 2,000 points, and copies at other scales hide nothing. The rates of luck for
   tight groups and arcs with a range were only measured by hand, and so were its times.
@@ -281,6 +283,8 @@ Adding the package also reports two loops that may not end. The claims rule thos
 - Real views of a set with up to four rows are found, and so are views of just one row.
 - A second place that's found on its own gets a warning, for patterns of 8 to 2,000 points with up to
   eight others for each.
+- Repeats never decide between placements: a plain count of distinct pairs agrees with the order of what's
+  returned, and with each alternative's share.
 - Up to three copies of each reference point change neither a match, its significance nor its coverage.
 - The count of holes behind `coverage` agrees with one that compares each point with every hole, for
   copies, chains and ties.
