@@ -68,7 +68,7 @@ pub type Findings {
   leaders: List<Map<Size, Size>>,
   // Lesser matches that lead their sites all the same.
   promoted: Set<Size> = Set(),
-  pub readonly misfits: Misfits = Misfits(),
+  misfits: Misfits = Misfits(),
 }
   claim @leaders.size == @site_of.size and every site in @site_of { site < @site_of.size }
   claim @confirmations.size == @all.size
@@ -89,12 +89,18 @@ pub spec fn Findings.has_sites_of(self, pairs: [Pair]) -> Bool {
 }
 
 // Two links fix a transform, so different findings seldom share more than one.
-type Link { reference: Size, is_mirrored: Bool, reference_point: Size, site: Size }
+pub data Link { reference: Size, is_mirrored: Bool, reference_point: Size, site: Size }
 
 fn Findings.link(self, reference: Size, is_mirrored: Bool, pair: Pair) -> Link {
   proved require pair.observed < @site_of.size
 
   Link { reference, is_mirrored, reference_point: pair.reference, site: @site_of[pair.observed] }
+}
+
+fn Findings.links(self, reference: Size, is_mirrored: Bool, pairs: [Pair]) -> List<Link> {
+  proved require @has_sites_of(pairs)
+
+  pairs.map(pair => @link(reference, is_mirrored, pair))
 }
 
 pub fn Findings.new(sites: PointSet) -> Findings {
@@ -135,9 +141,8 @@ pub fn Findings.version_of(self, reference: Size, is_mirrored: Bool, pairs: [Pai
 
   id = try @holder_of(reference, is_mirrored, pairs)
   sites = Set.of(pairs.map(pair => @site_of[pair.observed]))
-  links = Set.of(pairs.map(pair => @link(reference, is_mirrored, pair)))
-  held = one_per_site(@all[id].placement.pairs, @site_of)
-    .map(pair => @link(reference, is_mirrored, pair))
+  links = Set.of(@links(reference, is_mirrored, pairs))
+  held = @links(reference, is_mirrored, one_per_site(@all[id].placement.pairs, @site_of))
   disputed = held.count(link => sites.has(link.site) and not links.has(link))
   if disputed < fewest_pairs { id } else { none }
 }
@@ -229,8 +234,22 @@ pub fn Findings.add_misfit(
 ) {
   proved require @has_sites_of(pairs)
 
-  by_site = pairs.map(pair => Pair { ..pair, observed: @site_of[pair.observed] })
-  @misfits.add(reference, is_mirrored, by_site, count)
+  @misfits.add(@links(reference, is_mirrored, pairs), count)
+}
+
+// Whether the finding is mostly made of a far fuller misfit's pairs.
+pub fn Findings.is_in_misfit(self, finding: Finding) -> Bool {
+  proved require @has_sites_of(finding.placement.pairs)
+
+  Finding { reference, placement, distinct_count, .. } = finding
+  pairs = one_per_site(placement.pairs, @site_of)
+  @misfits.hold(@links(reference, placement.transform.is_mirrored, pairs), distinct_count)
+}
+
+pub fn Findings.misfits_cover(self, reference: Size, is_mirrored: Bool, seed: [Pair]) -> Bool {
+  proved require @has_sites_of(seed)
+
+  @misfits.cover(@links(reference, is_mirrored, seed))
 }
 
 // Notes that another base has led to this finding.

@@ -100,10 +100,7 @@ pub fn Search.run(self) -> List<Finding> {
   }
 
   // A patch with a distant speck among its pairs can pass for a placement of the right size.
-  findings.all.filter(found => {
-    Placement { transform, pairs } = found.placement
-    not findings.misfits.hold(found.reference, transform.is_mirrored, pairs, found.distinct_count)
-  })
+  findings.all.filter(found => not findings.is_in_misfit(found))
 }
 
 // Looks for patterns whose points aren't neighbors, if the scale is known and the sets are small.
@@ -253,7 +250,7 @@ fn Search.explore(
     return true
   }
 
-  if findings.misfits.cover(reference, is_mirrored, seed) { return true }
+  if findings.misfits_cover(reference, is_mirrored, seed) { return true }
 
   var forks = List<List<Pair>>()
   leads_somewhere = @follow(reference, seed, is_mirrored, edit findings, edit forks)
