@@ -1,9 +1,7 @@
 # Notes
 
 ## Open questions about the spec
-- **What if a lesser match's only rivals are fuller placements that aren't returned?** No alternative has
-  more pairs than its match, so it can't be warned of them. It's left out, since by rule 6 it mustn't pass
-  as certain. If it has any other warning it stays, and a part that's all there is never affected.
+None.
 
 ## Rules that must always hold
 1. No point of either set is paired twice in a match.
@@ -26,6 +24,8 @@
 14. A match that covers enough comes back just as it would without a least coverage.
 15. A part that's all there comes back once, whole and rightly paired, however far apart its groups of
     holes are, and whichever holes are repeated.
+16. Measuring a hole again, or listing it again in either set, never makes a part of the wrong size match.
+17. A part of the right size is still found whole, however often its holes are measured.
 
 The owner has decided how those are read:
 - Too few means under `min_pairs`, or too few to rule out luck.
@@ -41,10 +41,13 @@ The owner has decided how those are read:
 - A placement that fits about as well, on at least half of a match's observed points, is that match's
   alternative, even if it's another match's too.
 - A placement with at least half of its points in a fuller alternative isn't a match of its own.
+- Nor is a lesser match whose only rivals are fuller placements that aren't returned, since it can't be
+  warned of them.
 - A large search may miss a lesser match. One with over 4,000 placements may miss some warnings too.
 - Large grids may be slow, a distant speck may be paired, and a scale over 1e154 needn't be found.
 - A streak or clump of clutter takes at most three times as long as that many scattered specks, and gives
-  the same match. A pattern made only of such close points needn't be found in a very large index.
+  the same match. That factor goes only for a view that has other points around it. A pattern made only of
+  such close points needn't be found in a very large index.
 - A warning is worth a slow search, even for a large view of a far larger reference.
 - `add` may index more triangles for a reference with copies.
 - Rounding may put a scale outside my range by one part in 10^12.
@@ -53,6 +56,7 @@ The owner has decided how those are read:
   at most 20 points and the other at most 2,000.
 - If only some of an oversize part's holes can be brought within the tolerance, it matches once, with
   just those, if they're at least half. With fewer it isn't found, and rule 11 doesn't cover such a patch.
+  About one in 100 parts of 20 holes that are 0.5% oversize may match on four or five holes all the same.
 - A range may lower the significance of an exact fit of rounded coordinates, by rule 12.
 - An alternative needn't reach the least coverage.
 - Other shared shapes than rows, and holes on one pitch, may match. The limits in README.md are accepted,

@@ -179,6 +179,8 @@ Across a wide gap, a group of points votes again on which partners are its own.
 - **A pattern made only of close points can be missed in a very large index.** Close means far closer
   than the rest of the view's points, or under about 12 tolerances apart. They get less of the search, so
   that a streak or a clump of clutter takes at most three times as long as that many scattered specks.
+  That goes only for a view with other points around it. Among 200,000 stars, a view that's only a trail
+  of 20 takes about a second, against 0.1 s for 20 scattered specks.
   With noise of half the tolerance, holes 5 tolerances apart are nearly always found among 2,000
   indexed points, and two times in three among 20,000.
 - **A scale over about 1e154 can't be fitted,** and points under about 1e-160 apart count as copies.
@@ -190,6 +192,8 @@ Across a wide gap, a group of points votes again on which partners are its own.
 - **Four holes in a row usually need a known scale,** or they pass for luck.
 - **About one oversize part in 60 is missed** at a known scale, though half of its holes fit. Others
   match on fewer holes than fit.
+- **About one in 100 parts of 20 holes that are 0.5% oversize matches** on four or five holes, though
+  that's under half. A `min_coverage` leaves it out.
 - **A huge crowd of reference points that coincide takes time to count** for `coverage`. For 100,000 of
   them within a few tolerances, that's about 30 ms a match. Listing each hole up to three times costs little.
 
