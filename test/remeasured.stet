@@ -24,6 +24,10 @@ const kinds = [
   Kind { trials: 40, holes: 150, side: 80.0, excess: 0.01 },
   Kind { trials: 12, holes: 500, side: 150.0, excess: 0.008 },
   Kind { trials: 20, holes: 100, side: 100.0, excess: 0.0, noise: 0.05 },
+  Kind { trials: 400, holes: 20, side: 100.0, excess: 0.008, spread: 0.04 },
+  Kind { trials: 50, holes: 100, side: 100.0, excess: 0.025, spread: 0.04 },
+  Kind { trials: 15, holes: 300, side: 160.0, excess: 0.003, spread: 0.04 },
+  Kind { trials: 300, holes: 10, side: 100.0, excess: 0.0, spread: 0.04, noise: 0.05 },
 ]
 
 fn main() {
