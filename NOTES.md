@@ -1,7 +1,10 @@
 # Notes
 
 ## Open questions about the spec
-None.
+- **What if half of an oversize part's holes fit only by taking the best of each one's measurements?** By
+  rule 16 it's refused, since each hole's first listing decides whether half fit. So the order of a hole's
+  measurements can matter for a part that's near the half. A part that fits with no strain on the range is
+  found by whichever measurements fit.
 
 ## Rules that must always hold
 1. No point of either set is paired twice in a match.
@@ -97,6 +100,8 @@ The owner has decided how those are read:
 - A row counts as one of several only if it has unpaired points among the pairs, or in both sets.
   The rows of a regular grid or connector don't count.
 - Three far apart pairs are looked for only if `min_pairs` is 3 and the smaller set has at most six points.
+- With a range, a small placement on the points of a far fuller part of the wrong size that has repeats is
+  left out, unless the first listings alone would pass.
 - On a regular grid of nearly the right pitch, a corner that fits within the range is a match.
 - For coverage, a reference's holes are counted in order too. A point that coincides with holes already
   counted belongs to the first of them, and a hole is found if any of its points is paired.

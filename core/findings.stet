@@ -103,6 +103,14 @@ fn Findings.links(self, reference: Size, is_mirrored: Bool, pairs: [Pair]) -> Li
   pairs.map(pair => @link(reference, is_mirrored, pair))
 }
 
+// One for each of the finding's sites.
+fn Findings.links_of(self, finding: Finding) -> List<Link> {
+  proved require @has_sites_of(finding.placement.pairs)
+
+  Placement { transform, pairs } = finding.placement
+  @links(finding.reference, transform.is_mirrored, one_per_site(pairs, @site_of))
+}
+
 pub fn Findings.new(sites: PointSet) -> Findings {
   claim result.observed_count() == sites.points.size
 
@@ -241,15 +249,46 @@ pub fn Findings.add_misfit(
 pub fn Findings.is_in_misfit(self, finding: Finding) -> Bool {
   proved require @has_sites_of(finding.placement.pairs)
 
-  Finding { reference, placement, distinct_count, .. } = finding
-  pairs = one_per_site(placement.pairs, @site_of)
-  @misfits.hold(@links(reference, placement.transform.is_mirrored, pairs), distinct_count)
+  @misfits.hold(@links_of(finding), finding.distinct_count)
 }
 
 pub fn Findings.misfits_cover(self, reference: Size, is_mirrored: Bool, seed: [Pair]) -> Bool {
   proved require @has_sites_of(seed)
 
   @misfits.cover(@links(reference, is_mirrored, seed))
+}
+
+pub fn Findings.add_repeated_misfit(
+  edit self,
+  reference: Size,
+  is_mirrored: Bool,
+  pairs: [Pair],
+  count: Size,
+) {
+  proved require @has_sites_of(pairs)
+
+  @misfits.add_repeated(@links(reference, is_mirrored, pairs), count)
+}
+
+// Whether the finding is mostly on the sites of a far fuller misfit that has repeats.
+pub fn Findings.is_on_repeated_misfit(self, finding: Finding) -> Bool {
+  proved require @has_sites_of(finding.placement.pairs)
+
+  @misfits.repeated_ones_surround(@links_of(finding), finding.distinct_count)
+}
+
+// Those of a placement's pairs that such a misfit has too.
+pub fn Findings.in_repeated_misfits(self, reference: Size, placement: Placement) -> List<Pair> {
+  proved require @has_sites_of(placement.pairs)
+
+  claim every pair in result {
+    any given in placement.pairs { identical(pair, given) }
+  }
+
+  Placement { transform, pairs } = placement
+  pairs.filter(pair => {
+    @misfits.repeated_ones_have(@link(reference, transform.is_mirrored, pair), pairs.size)
+  })
 }
 
 // Notes that another base has led to this finding.

@@ -16,6 +16,9 @@ pub type Misfits {
   points: Set<(Size, Size)> = Set(),
   sites: Set<(Size, Size)> = Set(),
   until_shortcuts: Size = few_misfits,
+  // Those that have repeats, even if they're small or half fit. A key has its fullest one's count.
+  repeated_links: Map<Link, Size> = Map(),
+  repeated_sites: Map<(Size, Size), Size> = Map(),
 }
 
 pub fn Misfits.new() -> Misfits { Misfits {} }
@@ -33,7 +36,7 @@ pub fn Misfits.add(edit self, links: [Link], count: Size) {
 // distinct pairs. A part with one group of holes paired a pitch off is a misfit too, and mustn't
 // hide the part.
 pub fn Misfits.hold(self, links: [Link], count: Size) -> Bool {
-  2 * links.count(link => @links.get(link) is some(whole) and whole > 2 * count) > links.size
+  2 * links.count(link => dwarfs(@links.get(link), count)) > links.size
 }
 
 // Whether the seed can be passed over. Once there are many misfits, any on their points can.
@@ -44,3 +47,25 @@ pub fn Misfits.cover(self, seed: [Link]) -> Bool {
     @points.has((link.reference, link.reference_point)) and @sites.has((link.reference, link.site))
   })
 }
+
+pub fn Misfits.add_repeated(edit self, links: [Link], count: Size) {
+  for link in links {
+    edit at_link = @repeated_links.get_or_insert(link, 0)
+    at_link = max(at_link, count)
+    edit at_site = @repeated_sites.get_or_insert((link.reference, link.site), 0)
+    at_site = max(at_site, count)
+  }
+}
+
+// Whether the link is in a misfit that has repeats, and over twice this `count`.
+pub fn Misfits.repeated_ones_have(self, link: Link, count: Size) -> Bool {
+  dwarfs(@repeated_links.get(link), count)
+}
+
+// Whether over half of the links' sites are in such a misfit, whatever their partners.
+pub fn Misfits.repeated_ones_surround(self, links: [Link], count: Size) -> Bool {
+  2 * links.count(link => dwarfs(@repeated_sites.get((link.reference, link.site)), count))
+    > links.size
+}
+
+fn dwarfs(whole: Size?, count: Size) -> Bool { whole is some(most) and most > 2 * count }

@@ -3,6 +3,7 @@
 import ./point_set { PointSet }
 import ./rules
 import ./scales { ScaleRange }
+import ./support { coincidence_radius }
 import ./transform { Point, Transform, distance, fit }
 
 // Any two pairs fit some transform exactly, so it takes three to mean anything.
@@ -38,6 +39,8 @@ pub data Scene {
   observed: read PointSet,
   tolerance: F64,
   scales: ScaleRange? = none,
+  // If so, a reference point is never paired if it coincides with an earlier one.
+  skips_copies: Bool = false,
 }
 
 // Each pair names a point of each set.
@@ -109,7 +112,11 @@ fn Scene.offer(
 
   point = @observed.points[observed]
   scale = inverse.scale()
-  found = try @reference.nearest_where(inverse.apply(point), reach(point) * scale, is_free)
+  found = try @reference.nearest_where(inverse.apply(point), reach(point) * scale, id => {
+    is_free(id)
+      and not (@skips_copies and @reference.has_earlier(id, coincidence_radius(@tolerance) * scale))
+  })
+
   Pair { reference: found.id, observed, error: found.distance_squared.sqrt() / scale }
 }
 

@@ -110,6 +110,13 @@ pub fn PointSet.nearest_where(
   best
 }
 
+// Whether an earlier member is within `radius` of this point.
+pub fn PointSet.has_earlier(self, id: Size, radius: F64) -> Bool {
+  require id < @points.size
+
+  @nearest_where(@points[id], radius, other => other < id) is not none
+}
+
 // The `count` nearest members, or all if there are fewer, with the nearest first.
 pub fn PointSet.nearest(self, center: Point, count: Size) -> List<Neighbor> {
   require count > 0

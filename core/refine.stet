@@ -159,20 +159,28 @@ fn far_probes(scene: Scene, placement: Placement, circle: Circle) -> List<Size> 
     .filter(id => distance(scene.observed.points[id], center) > radius)
 }
 
-// If the range of scales holds a placement back, this is the fuller one that it's a patch of.
+// Whether the range of scales holds a placement back.
+pub fn is_strained(scene: Scene, placement: Placement) -> Bool {
+  proved require scene.has_pairs(placement.pairs)
+
+  if scene.scales is none { return false }
+  Placement { transform, pairs } = placement
+  free = Scene { ..scene, scales: none }
+  relaxed = free.fit_to(pairs, transform.is_mirrored) else return false
+  strain = (relaxed.transform.scale() / transform.scale() - 1.0).abs()
+  strain * Circle.around(scene.observed_points(pairs)).radius >= min_strain * scene.tolerance
+}
+
+// The fuller placement that this one is a patch of, if it fits only outside the range of scales.
 pub fn whole_of(scene: Scene, patch: Placement) -> Placement? {
   proved require scene.has_pairs(patch.pairs)
 
-  claim if result is some(whole) { scene.has_pairs(whole.pairs) }
+  claim if result is some(whole) {
+    scene.has_pairs(whole.pairs) and whole.transform.is_mirrored == patch.transform.is_mirrored
+  }
 
-  if scene.scales is none { return none }
   free = Scene { ..scene, scales: none }
   is_mirrored = patch.transform.is_mirrored
-  relaxed = try free.fit_to(patch.pairs, is_mirrored)
-  strain = (relaxed.transform.scale() / patch.transform.scale() - 1.0).abs()
-  radius = Circle.around(scene.observed_points(patch.pairs)).radius
-  if strain * radius < min_strain * scene.tolerance { return none }
-
   var growth = try start_growth(free, patch.pairs, is_mirrored)
   for _ in 0..max_doublings {
     if growth.is_hopeless(free) or not growth.widen(free) { break }
@@ -185,6 +193,36 @@ pub fn whole_of(scene: Scene, patch: Placement) -> Placement? {
   } else {
     none
   }
+}
+
+// A part of the wrong size fits in many patches. Only one counts, and only if it's half the part.
+// That's the fuller of this `patch` and the one in the middle.
+pub fn half_of(scene: Scene, whole: Placement, patch: Placement?) -> Placement? {
+  proved require scene.has_pairs(whole.pairs)
+  proved require if patch is some(given) { is_settled(scene, given, whole.transform.is_mirrored) }
+
+  claim if result is some(half) { is_settled(scene, half, whole.transform.is_mirrored) }
+
+  var best = patch, most = patch.map(given => distinct_pairs(scene, given)) else 0
+  if start_growth(scene, whole.pairs, whole.transform.is_mirrored) is some(middle)
+      and distinct_pairs(scene, middle.best) > most {
+    (best, most) = (middle.best, distinct_pairs(scene, middle.best))
+  }
+
+  if 2 * most >= distinct_pairs(scene, whole) { best } else { none }
+}
+
+// The few pairs that are nearest to the center of these.
+pub fn middle_of(scene: Scene, pairs: [Pair]) -> List<Pair> {
+  proved require scene.has_pairs(pairs)
+
+  claim scene.has_pairs(result)
+
+  center = Circle.around(scene.observed_points(pairs)).center
+  pairs
+    .sorted_by(pair => distance(scene.observed.points[pair.observed], center))
+    .first_items(fewest_pairs)
+    .list()
 }
 
 // With no more pairs, a placement can still improve by giving its points closer partners. Trading a

@@ -9,7 +9,10 @@ import ./matches { min_warning_significance }
 import ./options { Options }
 import ./placement { Pair, Placement, Scene, fewest_pairs }
 import ./point_set { PointSet }
-import ./refine { Growth, is_settled, max_doublings, prospect, start_growth, whole_of }
+import ./refine {
+  Growth, half_of, is_settled, is_strained, max_doublings, middle_of, prospect, start_growth,
+  whole_of,
+}
 import ./rivals { is_contender, pick_matches }
 import ./rules
 import ./shape_table { Candidate, ShapeTable, Tally }
@@ -45,6 +48,8 @@ pub data Search {
   observed: read PointSet,
   sites: read PointSet,
   options: Options,
+  // See `as_first_listed`.
+  skips_copies: Bool = false,
 }
 
 spec fn Search.are_sound(self, findings: [Finding]) -> Bool {
@@ -53,7 +58,7 @@ spec fn Search.are_sound(self, findings: [Finding]) -> Bool {
 
 // The parts of a search belong together, and so do the findings.
 spec fn Search.is_consistent(self) -> Bool {
-  @shapes.describes(@references) and @sites.points.size == @observed.points.size
+  @shapes.describes(@references) and identical(@sites.points, @observed.points)
 }
 
 spec fn Search.owns(self, findings: Findings) -> Bool {
@@ -99,8 +104,60 @@ pub fn Search.run(self) -> List<Finding> {
     }
   }
 
+  @find_hidden_misfits(edit findings)
+
   // A patch with a distant speck among its pairs can pass for a placement of the right size.
-  findings.all.filter(found => not findings.is_in_misfit(found))
+  // Repeats offer more such specks, and closer fits by luck, so it has to stand without them.
+  findings.all.filter(found => {
+    not findings.is_in_misfit(found)
+      and (not findings.is_on_repeated_misfit(found)
+        or @as_first_listed().bears_out(found, findings))
+  })
+}
+
+// A few holes and a distant speck can fit so well that the rest of their part is never looked at.
+// So a small finding that has repeats is grown again from its middle, at any scale.
+fn Search.find_hidden_misfits(self, edit findings: Findings) {
+  proved require @is_consistent(), @owns(findings)
+
+  claim @owns(findings)
+
+  if @options.scales is none { return }
+  for finding in copy findings.all {
+    Finding { reference, placement, distinct_count, .. } = finding
+    if distinct_count > max_pairs_to_redo or not support.has_repeats(@scene(reference), placement) {
+      continue
+    }
+
+    scene = @as_first_listed().scene(reference)
+    pairs = middle_of(scene, support.one_per_site(placement.pairs, @sites.member_of))
+    whole = whole_of(scene, Placement { ..placement, pairs }) else continue
+    findings.add_repeated_misfit(
+      reference, whole.transform.is_mirrored, whole.pairs, whole.pairs.size,
+    )
+  }
+}
+
+// Whether a finding that's paired afresh is still enough, and isn't a patch of a misfit.
+fn Search.bears_out(self, finding: Finding, findings: Findings) -> Bool {
+  proved require @is_consistent(), findings.observed_count() == @observed.points.size
+  proved require finding.reference < @references.size
+  proved require @scene(finding.reference).has_pairs(finding.placement.pairs)
+
+  Finding { reference, placement, is_doubtful, .. } = finding
+  scene = @scene(reference)
+  is_mirrored = placement.transform.is_mirrored
+  fresh = start_growth(scene, placement.pairs, is_mirrored)?.best else return false
+  needed = if is_doubtful { min_warning_significance(@options) } else { @options.min_significance }
+  if not (support.has_support(scene, fresh, @options.min_pairs)
+      and luck.significance(scene, @sites, fresh, @choices(), needed) >= needed) {
+    return false
+  }
+
+  shared = findings.in_repeated_misfits(reference, fresh)
+  not (2 * shared.size > fresh.pairs.size
+    and scene.fit_to(shared, is_mirrored) is some(patch)
+    and is_strained(scene, patch))
 }
 
 // Looks for patterns whose points aren't neighbors, if the scale is known and the sets are small.
@@ -284,7 +341,7 @@ fn Search.follow(
   (grown, is_old_news) = @grow(reference, seed, is_mirrored, findings)
   growth = grown else return is_old_news
   revision = findings.revision
-  leads_somewhere = @keep(reference, growth.best, edit findings)
+  leads_somewhere = @keep(reference, seed, growth.best, edit findings)
   if findings.revision != revision {
     forks.extend(growth.forks)
     forks.append(groups_of(@scene(reference), growth.best.pairs))
@@ -293,11 +350,18 @@ fn Search.follow(
   leads_somewhere
 }
 
-// Judges a placement that's fully grown, or the part that it's a patch of.
-fn Search.keep(self, reference: Size, placement: Placement, edit findings: Findings) -> Bool {
+// Judges a placement that's fully grown from the seed, or the part that it's a patch of.
+fn Search.keep(
+  self,
+  reference: Size,
+  seed: [Pair],
+  placement: Placement,
+  edit findings: Findings,
+) -> Bool {
   proved require @is_consistent(), @owns(findings), reference < @references.size
   proved require @options.allow_mirror or not placement.transform.is_mirrored
   proved require is_settled(@scene(reference), placement, placement.transform.is_mirrored)
+  proved require @scene(reference).has_pairs(seed)
 
   claim @owns(findings)
 
@@ -305,24 +369,50 @@ fn Search.keep(self, reference: Size, placement: Placement, edit findings: Findi
 
   scene = @scene(reference)
   is_mirrored = placement.transform.is_mirrored
-  whole = whole_of(scene, placement) else return @judge(reference, placement, [], edit findings)
+  fuller = if is_strained(scene, placement) { whole_of(scene, placement) } else { none }
+  whole = fuller else return @judge(reference, placement, [], edit findings)
 
-  // A part of the wrong size fits in many patches. Only one counts, and only if it's half the part.
-  var patch = placement
-  if start_growth(scene, whole.pairs, is_mirrored) is some(middle)
-      and distinct_pairs(scene, middle.best) > distinct_pairs(scene, patch) {
-    patch = middle.best
+  count = distinct_pairs(scene, whole)
+  pairs = whole.pairs + support.stand_ins(scene, whole.pairs, whole.transform.scale())
+  var half = half_of(scene, whole, placement)
+
+  // The first listings say whether half of it fits, though a match may then pair any of them.
+  if support.has_repeats(scene, whole) {
+    findings.add_repeated_misfit(reference, is_mirrored, pairs, count)
+    first = @as_first_listed().half_from(reference, seed, whole, findings)
+    if first is none or half is none { half = first }
   }
 
-  whole_count = distinct_pairs(scene, whole)
-  if 2 * distinct_pairs(scene, patch) >= whole_count {
-    _ = @judge(reference, patch, whole.pairs, edit findings)
+  if half is some(patch) {
+    _ = @judge(reference, patch, pairs, edit findings)
   } else {
-    stand_ins = support.stand_ins(scene, whole.pairs, whole.transform.scale())
-    findings.add_misfit(reference, is_mirrored, whole.pairs + stand_ins, whole_count)
+    findings.add_misfit(reference, is_mirrored, pairs, count)
   }
 
   true
+}
+
+// Pairs a part of the wrong size afresh, and returns the half of it that fits, if there is one.
+fn Search.half_from(
+  self,
+  reference: Size,
+  seed: [Pair],
+  whole: Placement,
+  findings: Findings,
+) -> Placement? {
+  proved require @is_consistent(), findings.observed_count() == @observed.points.size
+  proved require reference < @references.size
+  proved require @scene(reference).has_pairs(seed), @scene(reference).has_pairs(whole.pairs)
+
+  claim if result is some(half) {
+    is_settled(@scene(reference), half, whole.transform.is_mirrored)
+  }
+
+  scene = @scene(reference)
+  is_mirrored = whole.transform.is_mirrored
+  free = try start_growth(Scene { ..scene, scales: none }, whole.pairs, is_mirrored)
+  (grown, _) = @grow(reference, seed, is_mirrored, findings)
+  half_of(scene, free.best, grown?.best)
 }
 
 // Returns whether the placement has enough support and significance, and keeps it if it could be
@@ -426,7 +516,19 @@ fn Search.scene(self, reference: Size) -> Scene {
   require reference < @references.size
 
   Options { tolerance, scales, .. } = @options
-  Scene { reference: @references[reference], observed: @observed, tolerance, scales }
+  Scene {
+    reference: @references[reference],
+    observed: @observed,
+    tolerance,
+    scales,
+    skips_copies: @skips_copies,
+  }
+}
+
+// The search as it would be if each hole were listed only once, in both sets. A part's size is
+// judged by this, or every new measurement would give a hole another try at the tolerance.
+fn Search.as_first_listed(self) -> Search {
+  Search { ..self, observed: @sites, skips_copies: true }
 }
 
 // Whether a placement on these points would go unreported, if it had so many distinct pairs. Two

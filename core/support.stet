@@ -134,6 +134,19 @@ pub fn stand_ins(scene: Scene, pairs: [Pair], scale: F64) -> List<Pair> {
   others
 }
 
+// Whether any of the placement's points coincides with another of its set.
+pub fn has_repeats(scene: Scene, placement: Placement) -> Bool {
+  proved require scene.has_pairs(placement.pairs)
+
+  Scene { reference, observed, .. } = scene
+  radius = coincidence_radius(scene.tolerance)
+  scale = placement.transform.scale()
+  placement.pairs.any(pair => {
+    observed.few_within(observed.points[pair.observed], radius, 1) is none
+      or reference.few_within(reference.points[pair.reference], radius / scale, 1) is none
+  })
+}
+
 // Looks for `min_pairs` pairs of which no two coincide, taking each that's clear of those before.
 pub fn has_support(scene: Scene, placement: Placement, min_pairs: Size) -> Bool {
   proved require rules.is_within_tolerance(

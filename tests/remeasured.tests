@@ -1,8 +1,9 @@
 // More measurements of a part's holes change no verdict on its size.
 
 import pointmatch { Point }
+import random
 import /test/drawn { draw }
-import ./samples { at, between, find }
+import ./samples { at, between, find, only, ring, scatter }
 
 const exactly_one = between(1.0, 1.0)
 
@@ -31,4 +32,36 @@ test "nor do they pass a few close holes off as the right size, with a distant s
 
 test "nor do they if no other patch of the part fits" {
   expect_still_refused(plate(each(102, 293, 430, 452), 100), 1.02)
+}
+
+test "an oversize plate that half fits still matches once" {
+  holes = plate(each(1..=3), 150)
+  seen = holes.map(hole => hole * 1.0022)
+  (reference, observed) =
+    each((holes, thrice(seen)), (thrice(holes), seen), (thrice(holes), thrice(seen)))
+  found = only(find(reference, observed, exactly_one))
+  expect 0.5 <= found.coverage < 1.0 and not found.is_ambiguous()
+}
+
+const bracket = [at(0.0, 0.0), at(40.0, 0.0), at(55.0, 20.0), at(30.0, 45.0), at(5.0, 30.0)]
+
+test "a part of the right size is still found, though it fits another scale with many more points" {
+  around = ring(12, 400.0)
+  holes = bracket.list() + around
+  observed = thrice(bracket.list() + around.map(hole => hole * 1.001))
+  expect only(find(each(holes, thrice(holes)), observed, exactly_one)).coverage == 5.0 / 17.0
+}
+
+test "and so is one that's among the holes of an oversize plate" {
+  var rng = random.new(each(0..3))
+  seen = scatter(edit rng, 150, 140.0)
+  middle = seen.sorted_by(hole => (hole - at(61.0, 62.0)).length())[..8].list()
+  reference = middle + seen.map(hole => hole * 1.01 + at(1000.0, 0.0))
+  found = only(find(reference, thrice(seen), exactly_one))
+  expect found.placement.pairs.map(pair => pair.reference).sorted() == List.filled_by(8, id => id)
+}
+
+test "a part of the right size is found whole, though only its second measurements are good" {
+  first = bracket.map(hole => hole * 1.005 - at(0.13, 0.1))
+  expect only(find(bracket, first + bracket.list(), exactly_one)).placement.max_error() < 1e-9
 }
