@@ -65,3 +65,16 @@ test "a part of the right size is found whole, though only its second measuremen
   first = bracket.map(hole => hole * 1.005 - at(0.13, 0.1))
   expect only(find(bracket, first + bracket.list(), exactly_one)).placement.max_error() < 1e-9
 }
+
+test "a hole that's paired three times doesn't pull the fit away from another" {
+  other = each(1..5)
+  var seen = bracket.list()
+  seen[0] += at(0.095, 0.0)
+  seen[other] -= at(0.095, 0.0)
+  expect only(find(bracket, seen, exactly_one)).coverage == 1.0
+
+  hairs = [at(0.001, 0.0), at(0.0, 0.001)]
+  reference = bracket.list() + hairs
+  observed = seen + hairs.map(hair => seen[0] + hair)
+  expect only(find(reference, observed, exactly_one)).coverage == 1.0
+}
