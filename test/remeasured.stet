@@ -28,6 +28,7 @@ const kinds = [
   Kind { trials: 50, holes: 100, side: 100.0, excess: 0.025, spread: 0.04 },
   Kind { trials: 15, holes: 300, side: 160.0, excess: 0.003, spread: 0.04 },
   Kind { trials: 300, holes: 10, side: 100.0, excess: 0.0, spread: 0.04, noise: 0.05 },
+  Kind { trials: 500, holes: 15, side: 100.0, excess: 0.0, noise: 0.085 },
 ]
 
 fn main() {
