@@ -67,6 +67,7 @@ The owner has decided how those are read:
 
 ## Other rules that a user would notice
 - Of exact copies of a point, only the first is ever paired.
+- If holes that are paired several times would pull the fit away from others, a match pairs each hole once.
 - Pairs are listed in the order of their observed points.
 - When two observed points want the same reference point, the closer gets it. That's judged under
   the fit, which a speck beside an outlying point can pull toward itself.

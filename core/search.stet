@@ -370,7 +370,7 @@ fn Search.keep(
   scene = @scene(reference)
   is_mirrored = placement.transform.is_mirrored
   fuller = if is_strained(scene, placement) { whole_of(scene, placement) } else { none }
-  whole = fuller else return @judge(reference, placement, [], edit findings)
+  whole = fuller else return @judge(reference, @evened(reference, placement), [], edit findings)
 
   count = distinct_pairs(scene, whole)
   pairs = whole.pairs + support.stand_ins(scene, whole.pairs, whole.transform.scale())
@@ -380,7 +380,8 @@ fn Search.keep(
   if support.has_repeats(scene, whole) {
     findings.add_repeated_misfit(reference, is_mirrored, pairs, count)
     first = @as_first_listed().half_from(reference, seed, whole, findings)
-    if first is none or half is none { half = first }
+    is_all_in = first is some(fit) and distinct_pairs(scene, fit) >= count
+    if first is none or half is none or is_all_in { half = first }
   }
 
   if half is some(patch) {
@@ -390,6 +391,23 @@ fn Search.keep(
   }
 
   true
+}
+
+// A hole that's paired several times pulls the fit toward itself. If that costs other holes their
+// pairs, this pairs each only once.
+fn Search.evened(self, reference: Size, placement: Placement) -> Placement {
+  proved require @is_consistent(), reference < @references.size
+  proved require is_settled(@scene(reference), placement, placement.transform.is_mirrored)
+
+  claim is_settled(@scene(reference), result, placement.transform.is_mirrored)
+
+  Placement { transform, pairs } = placement
+  firsts = support.one_per_site(pairs, @sites.member_of)
+  if firsts.size == pairs.size { return placement }
+
+  scene = @as_first_listed().scene(reference)
+  even = start_growth(scene, firsts, transform.is_mirrored)?.best else return placement
+  if distinct_pairs(scene, even) > distinct_pairs(scene, placement) { even } else { placement }
 }
 
 // Pairs a part of the wrong size afresh, and returns the half of it that fits, if there is one.
