@@ -112,11 +112,9 @@ fn Scene.offer(
 
   point = @observed.points[observed]
   scale = inverse.scale()
-  found = try @reference.nearest_where(inverse.apply(point), reach(point) * scale, id => {
-    is_free(id)
-      and not (@skips_copies and @reference.has_earlier(id, coincidence_radius(@tolerance) * scale))
-  })
-
+  separation = if @skips_copies { some(coincidence_radius(@tolerance) * scale) } else { none }
+  found =
+    try @reference.nearest_where(inverse.apply(point), reach(point) * scale, is_free, separation)
   Pair { reference: found.id, observed, error: found.distance_squared.sqrt() / scale }
 }
 

@@ -90,18 +90,20 @@ pub fn PointSet.few_within(self, center: Point, radius: F64, most: Int) -> List<
   if ids.size > most { none } else { ids }
 }
 
-// The nearest member within `radius` whose id passes the test.
+// The nearest member within `radius` whose id passes the test. Given a `separation`, it passes over
+// any that's so close to an earlier member.
 pub fn PointSet.nearest_where(
   self,
   center: Point,
   radius: F64,
   is_wanted: fn(Size) -> Bool,
+  separation: F64? = none,
 ) -> Neighbor? {
   claim if result is some(found) { found.id < @points.size and is_wanted(found.id) }
 
   var best: Neighbor? = none, limit = radius * radius
   visit(@tree, center, edit limit, (neighbor, edit bound) => {
-    if is_wanted(neighbor.id) {
+    if is_wanted(neighbor.id) and not (separation is some(gap) and @has_earlier(neighbor.id, gap)) {
       best = neighbor
       bound = neighbor.distance_squared
     }
@@ -111,10 +113,15 @@ pub fn PointSet.nearest_where(
 }
 
 // Whether an earlier member is within `radius` of this point.
-pub fn PointSet.has_earlier(self, id: Size, radius: F64) -> Bool {
+fn PointSet.has_earlier(self, id: Size, radius: F64) -> Bool {
   require id < @points.size
 
-  @nearest_where(@points[id], radius, other => other < id) is not none
+  var is_found = false, limit = radius * radius
+  visit(@tree, @points[id], edit limit, (neighbor, edit bound) => {
+    if neighbor.id < id { (is_found, bound) = (true, -1.0) }
+  })
+
+  is_found
 }
 
 // The `count` nearest members, or all if there are fewer, with the nearest first.
