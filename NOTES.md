@@ -102,8 +102,9 @@ The owner has decided how those are read:
   The rows of a regular grid or connector don't count.
 - Three far apart pairs are looked for only if `min_pairs` is 3 and the smaller set has at most six points.
 - With a range, a small placement on the points of a far fuller part of the wrong size that has repeats is
-  left out, unless the first listings alone would pass.
-- On a regular grid of nearly the right pitch, a corner that fits within the range is a match.
+  at most a warning, unless the first listings alone would pass. So repeats can take away a false match.
+- On a regular grid of nearly the right pitch, a corner that fits within the range is a match. With
+  repeats it may not be.
 - For coverage, a reference's holes are counted in order too. A point that coincides with holes already
   counted belongs to the first of them, and a hole is found if any of its points is paired.
 - A match that's left out for its coverage takes its alternatives with it, and no other placement on its

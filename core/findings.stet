@@ -277,17 +277,18 @@ pub fn Findings.is_on_repeated_misfit(self, finding: Finding) -> Bool {
   @misfits.repeated_ones_surround(@links_of(finding), finding.distinct_count)
 }
 
-// Those of a placement's pairs that such a misfit has too.
-pub fn Findings.in_repeated_misfits(self, reference: Size, placement: Placement) -> List<Pair> {
-  proved require @has_sites_of(placement.pairs)
+// Those of these pairs that are in such a misfit, if they're taken as the finding's.
+pub fn Findings.in_repeated_misfits(self, finding: Finding, pairs: [Pair]) -> List<Pair> {
+  proved require @has_sites_of(pairs)
 
   claim every pair in result {
-    any given in placement.pairs { identical(pair, given) }
+    any given in pairs { identical(pair, given) }
   }
 
-  Placement { transform, pairs } = placement
+  Finding { reference, placement, distinct_count, .. } = finding
   pairs.filter(pair => {
-    @misfits.repeated_ones_have(@link(reference, transform.is_mirrored, pair), pairs.size)
+    link = @link(reference, placement.transform.is_mirrored, pair)
+    @misfits.repeated_ones_have(link, distinct_count)
   })
 }
 

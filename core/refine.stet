@@ -268,7 +268,8 @@ pub fn prospect(scene: Scene, placement: Placement) -> Size {
   covered.size * (pair_loosely(scene, placement, sample).size + sample_margin) / sample_size
 }
 
-fn extend(scene: Scene, placement: Placement, probes: [Size]) -> Placement? {
+// Pairs the probes under the placement's transform, and fits a new one.
+pub fn extend(scene: Scene, placement: Placement, probes: [Size]) -> Placement? {
   proved require is_anchored(scene, placement), scene.observed.has_ids(probes)
 
   claim if result is some(larger) { is_settled(scene, larger, placement.transform.is_mirrored) }

@@ -10,8 +10,8 @@ import ./options { Options }
 import ./placement { Pair, Placement, Scene, fewest_pairs }
 import ./point_set { PointSet }
 import ./refine {
-  Growth, half_of, is_settled, is_strained, max_doublings, middle_of, prospect, start_growth,
-  whole_of,
+  Growth, extend, half_of, is_settled, is_strained, max_doublings, middle_of, prospect,
+  start_growth, whole_of,
 }
 import ./rivals { is_contender, pick_matches }
 import ./rules
@@ -104,38 +104,56 @@ pub fn Search.run(self) -> List<Finding> {
     }
   }
 
-  @find_hidden_misfits(edit findings)
-
-  // A patch with a distant speck among its pairs can pass for a placement of the right size.
-  // Repeats offer more such specks, and closer fits by luck, so it has to stand without them.
-  findings.all.filter(found => {
-    not findings.is_in_misfit(found)
-      and (not findings.is_on_repeated_misfit(found)
-        or @as_first_listed().bears_out(found, findings))
-  })
-}
-
-// A few holes and a distant speck can fit so well that the rest of their part is never looked at.
-// So a small finding that has repeats is grown again from its middle, at any scale.
-fn Search.find_hidden_misfits(self, edit findings: Findings) {
-  proved require @is_consistent(), @owns(findings)
-
-  claim @owns(findings)
-
-  if @options.scales is none { return }
-  for finding in copy findings.all {
-    Finding { reference, placement, distinct_count, .. } = finding
-    if distinct_count > max_pairs_to_redo or not support.has_repeats(@scene(reference), placement) {
-      continue
-    }
-
-    scene = @as_first_listed().scene(reference)
-    pairs = middle_of(scene, support.one_per_site(placement.pairs, @sites.member_of))
-    whole = whole_of(scene, Placement { ..placement, pairs }) else continue
+  for (reference, whole) in findings.all.filter_map(found => @hidden_misfit(found)) {
     findings.add_repeated_misfit(
       reference, whole.transform.is_mirrored, whole.pairs, whole.pairs.size,
     )
   }
+
+  @without_patches(findings)
+}
+
+// A few holes and a distant speck can fit so well that the rest of their part is never looked at.
+// So a small finding that has repeats is grown again from its middle, at any scale.
+fn Search.hidden_misfit(self, finding: Finding) -> (Size, Placement)? {
+  proved require @is_consistent(), finding.reference < @references.size
+  proved require @scene(finding.reference).has_pairs(finding.placement.pairs)
+
+  claim if result is some((_, whole)) {
+    every pair in whole.pairs { pair.observed < @observed.points.size }
+  }
+
+  Finding { reference, placement, distinct_count, .. } = finding
+  if @options.scales is none
+      or distinct_count > max_pairs_to_redo
+      or not support.has_repeats(@scene(reference), placement) {
+    return none
+  }
+
+  scene = @as_first_listed().scene(reference)
+  pairs = middle_of(scene, support.one_per_site(placement.pairs, @sites.member_of))
+  (reference, try whole_of(scene, Placement { ..placement, pairs }))
+}
+
+// A patch with a distant speck among its pairs can pass for a placement of the right size. Repeats
+// offer more such specks, and closer fits by luck, so a match has to stand without them.
+fn Search.without_patches(self, findings: Findings) -> List<Finding> {
+  proved require @is_consistent(), @owns(findings)
+
+  claim @are_sound(result)
+
+  var kept = List<Finding>()
+  for found in findings.all {
+    invariant @are_sound(kept)
+
+    if findings.is_in_misfit(found) { continue }
+    is_doubtful = found.is_doubtful
+      or (findings.is_on_repeated_misfit(found)
+        and not @as_first_listed().bears_out(found, findings))
+    kept.push(Finding { ..found, is_doubtful })
+  }
+
+  kept
 }
 
 // Whether a finding that's paired afresh is still enough, and isn't a patch of a misfit.
@@ -143,20 +161,22 @@ fn Search.bears_out(self, finding: Finding, findings: Findings) -> Bool {
   proved require @is_consistent(), findings.observed_count() == @observed.points.size
   proved require finding.reference < @references.size
   proved require @scene(finding.reference).has_pairs(finding.placement.pairs)
+  proved require not finding.placement.pairs.is_empty()
 
-  Finding { reference, placement, is_doubtful, .. } = finding
+  Finding { reference, placement, .. } = finding
   scene = @scene(reference)
-  is_mirrored = placement.transform.is_mirrored
-  fresh = start_growth(scene, placement.pairs, is_mirrored)?.best else return false
-  needed = if is_doubtful { min_warning_significance(@options) } else { @options.min_significance }
+  sites = support.one_per_site(placement.pairs, @sites.member_of)
+    .map(pair => @sites.member_of[pair.observed])
+  fresh = extend(scene, placement, sites) else return false
+  needed = @options.min_significance
   if not (support.has_support(scene, fresh, @options.min_pairs)
       and luck.significance(scene, @sites, fresh, @choices(), needed) >= needed) {
     return false
   }
 
-  shared = findings.in_repeated_misfits(reference, fresh)
+  shared = findings.in_repeated_misfits(finding, fresh.pairs)
   not (2 * shared.size > fresh.pairs.size
-    and scene.fit_to(shared, is_mirrored) is some(patch)
+    and scene.fit_to(shared, placement.transform.is_mirrored) is some(patch)
     and is_strained(scene, patch))
 }
 

@@ -3,7 +3,7 @@
 import pointmatch { Point }
 import random
 import /test/drawn { draw }
-import ./samples { at, between, find, only, ring, scatter }
+import ./samples { at, between, find, grid, only, ring, scatter }
 
 const exactly_one = between(1.0, 1.0)
 
@@ -77,4 +77,11 @@ test "a hole that's paired three times doesn't pull the fit away from another" {
   reference = bracket.list() + hairs
   observed = seen + hairs.map(hair => seen[0] + hair)
   expect only(find(reference, observed, exactly_one)).coverage == 1.0
+}
+
+test "a corner of an oversize grid keeps its warnings, though those rivals can't be matches" {
+  (holes, factor) = each((grid(5, 5), 1.008), (grid(6, 6), 1.006))
+  seen = holes.map(hole => hole * factor)
+  matches = find(holes, seen + seen.map(hole => hole + at(0.001, 0.0)), exactly_one)
+  expect not matches.is_empty() and matches.all(found => found.is_ambiguous())
 }
