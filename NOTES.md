@@ -5,6 +5,8 @@
   rule 16 it's refused, since each hole's first listing decides whether half fit. So the order of a hole's
   measurements can matter for a part that's near the half. A part that fits with no strain on the range is
   found by whichever measurements fit.
+- **Does a set have repeats if two different holes happen to coincide?** It counts as having them, since
+  nothing tells them apart. So its answer for a part of the wrong size goes by the rules for repeats.
 
 ## Rules that must always hold
 1. No point of either set is paired twice in a match.
@@ -34,7 +36,7 @@ The owner has decided how those are read:
 - Too few means under `min_pairs`, or too few to rule out luck.
 - Coincident means within twice the tolerance, which is in observed units.
 - Wherever placements are compared or put in order, pairs that coincide in either set count as one.
-  They're all still listed.
+  They're all still listed, unless that would break rule 17.
 - Reference points that coincide are one hole, which is found if any of them is.
 - Either set may be the small one. So a reference that appears twice gives two matches.
 - A refused match is left out. Only bad input fails.

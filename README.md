@@ -39,8 +39,9 @@ That prints `bracket at scale 2.0` and four pairs, then `0 matches at scale 3` a
 
 ## What you get
 `find` returns a `Match` for each appearance of each reference, with the most pairs first. Wherever
-placements are compared, pairs that coincide in either set count as one, though they're all listed. Either
-set may be the larger, and they need only overlap. If nothing matches, the list is empty.
+placements are compared, pairs that coincide in either set count as one. They're all listed, unless they'd
+pull the fit away from other holes. Either set may be the larger, and they need only overlap. If nothing
+matches, the list is empty.
 
 | A match's | Is |
 |-|-|
@@ -87,6 +88,8 @@ With `scales`, a search changes in four ways.
 - **The fit keeps to the range.** It's the least squares fit among those scales. So a part that's
   slightly oversize is found at the range's end, and its errors show it. If only some of its holes can
   be brought within the tolerance, it matches with just those, and not at all if they're under half.
+  Whether half fit goes by each hole's first listing in each set, so measuring holes again doesn't pass a
+  part of the wrong size.
 - **Other scales don't compete.** What fits only outside the range is neither a match nor a warning.
 - **The same pairs count for more.** Significance rises by about 0.4 for 0.9 to 1.1, by up to 1.7 for a
   range that's 1% wide, and usually by 2 or more for an exact scale. A ring with many unpaired points
@@ -191,9 +194,12 @@ Across a wide gap, a group of points votes again on which partners are its own.
 - **Parts that touch on one pitch can be miscounted.**
 - **Four holes in a row usually need a known scale,** or they pass for luck.
 - **About one oversize part in 60 is missed** at a known scale, though half of its holes fit. Others
-  match on fewer holes than fit.
+  match on fewer holes than fit. Repeats can change which are missed, of those that barely have half.
 - **About one in 100 parts of 20 holes that are 0.5% oversize matches** on four or five holes, though
-  that's under half. A `min_coverage` leaves it out.
+  that's under half. A `min_coverage` leaves it out. A few in 100 larger parts that are 2% oversize match
+  on a few holes too.
+- **With noise near the tolerance, repeats can cost a part a hole.** That's a few parts in 1,000, if a
+  hole's measurements are half a tolerance apart.
 - **A huge crowd of reference points that coincide takes time to count** for `coverage`. For 100,000 of
   them within a few tolerances, that's about 30 ms a match. Listing each hole up to three times costs little.
 
@@ -289,6 +295,9 @@ Adding the package also reports two loops that may not end. The claims rule thos
   eight others for each.
 - Repeats never decide between placements: a plain count of distinct pairs agrees with the order of what's
   returned, and with each alternative's share.
+- Repeats in either set don't make a part of the wrong size match, and a part of the right size stays
+  whole. Over 1,300 drawn parts of 10 to 500 holes are searched for with repeats and without. A part that's
+  refused may only match with them if half of its holes can fit as first listed.
 - Up to three copies of each reference point change neither a match, its significance nor its coverage.
 - The count of holes behind `coverage` agrees with one that compares each point with every hole, for
   copies, chains and ties.
@@ -301,5 +310,5 @@ Adding the package also reports two loops that may not end. The claims rule thos
 - The k-d tree finds the nearest points, and pairs are listed in order.
 - `inverse`, `scale`, `angle`, `rms_error` and each warning's `symmetry` are right.
 
-`stet test --scripts` leaves out the four scripts in slow/. Three count false matches in large sets, and
+`stet test --scripts` leaves out the five scripts in slow/. Four count false matches in large sets, and
 `slow/importer.sh` checks that a project that adds the package can run the example and be proved.
