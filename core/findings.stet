@@ -274,6 +274,8 @@ pub fn Findings.add_repeated_misfit(
 pub fn Findings.is_on_repeated_misfit(self, finding: Finding) -> Bool {
   proved require @has_sites_of(finding.placement.pairs)
 
+  claim if result { not finding.placement.pairs.is_empty() }
+
   @misfits.repeated_ones_surround(@links_of(finding), finding.distinct_count)
 }
 
