@@ -41,7 +41,8 @@ That prints `bracket at scale 2.0` and four pairs, then `0 matches at scale 3` a
 `find` returns a `Match` for each appearance of each reference, with the most pairs first. Wherever
 placements are compared, pairs that coincide in either set count as one. They're all listed, unless they'd
 pull the fit away from other holes. Either set may be the larger, and they need only overlap. If nothing
-matches, the list is empty.
+matches, the list is empty. Two references may have the same name, and the same input always gives the
+same answer.
 
 | A match's | Is |
 |-|-|
@@ -55,7 +56,7 @@ matches, the list is empty.
 
 | Option | Default | Meaning |
 |-|-|-|
-| `tolerance` | | How far a point may be off, in observed units. Three standard deviations of the noise is about right |
+| `tolerance` | | How far a point may be off, in observed units, from 1e-60 to 1e60. Three standard deviations of the noise is about right |
 | `allow_mirror` | false | Whether mirror images match. You need it if only one set's y axis points down |
 | `min_pairs` | 4 | The fewest pairs, from 3 up. Pairs within twice the tolerance of each other count as one |
 | `min_significance` | 3 | Refuses matches that could be luck. `-F64.infinity()` turns that off |
@@ -137,11 +138,15 @@ Across a wide gap, a group of points votes again on which partners are its own.
 
 - **A pattern's points have to be among each other's nearest neighbors.** If one set has more than
   two or three extra points for each shared one in the same area, raise that set's `neighbors`, or
-  give a narrow range of `scales`.
+  give a narrow range of `scales`. Eight holes among 160 specks were missed in 19 of 30 searches, and
+  that answer looks just like "not there".
+- **Adding a reference can lose a far apart pattern, with no sign,** if it takes the index over 2,000 points.
+- **Different holes that coincide count as repeats of one hole.**
 - **A reference may list a point up to three times,** far closer together than the tolerance. Copies
   count as one place, so a part is found as it is without them. Merge any more than that: six of every
   point hide a part of four holes about one time in six. Copies in an index's other references still
-  count, which costs up to 0.5 of significance. An observed set may have any number.
+  count, which costs up to 0.5 of significance. `add` may index more triangles for a reference with copies.
+  An observed set may have any number.
 - **A distant speck can be paired,** if the fit can bend to reach it within the tolerance. Very
   rarely, it takes the place of a real pair. It can also stand in for a missing hole, and count toward
   `coverage`.
