@@ -140,3 +140,18 @@ test "bad options are refused" {
     min_significance: F64.nan(),
   }) fails :bad_significance
 }
+
+fn refusal(reference: [Point], options: Options) -> Text {
+  _ = find(reference, bracket, options) catch problem { return "{problem}" }
+  "nothing was refused"
+}
+
+test "a refusal says what's wrong" {
+  expect refusal([at(0.0, 0.0), at(1.0, 0.0), at(1.0, 0.0)], usual)
+    == "a reference needs at least 3 different points"
+  expect refusal([at(0.0, 0.0), at(1.0, 0.0), at(F64.nan(), 0.0)], usual)
+    == "point 2 has a coordinate that isn't a number within 1e+60 of 0"
+  expect refusal(bracket, Options { tolerance: 0.0 }) == "tolerance has to be from 1e-60 to 1e+60"
+  expect refusal(bracket, Options { ..usual, alternative_share: 2.0 })
+    == "alternative_share has to be from 0 to 1"
+}

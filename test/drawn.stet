@@ -28,6 +28,17 @@ pub fn turned(points: [Point]) -> List<Point> {
   points.map(point => Point { x: 0.6 * point.x - 0.8 * point.y, y: 0.8 * point.x + 0.6 * point.y })
 }
 
+// A board with two groups of 20 holes, which are `gap` apart.
+pub fn two_groups(gap: F64) -> List<Point> {
+  var groups = List<List<Point>>(), holes = List<Point>()
+  for point in draw(1, 100, 10) {
+    holes.push_unique(point)
+    if holes.size == 20 { groups.push(replace(edit holes, [])) }
+  }
+
+  groups[0] + groups[1].map(hole => hole + Point { x: gap, y: 0.0 })
+}
+
 // A thousand marks, and a view of the first six with two strays.
 pub fn draw_survey(seed: Int) -> (List<Point>, List<Point>) {
   points = draw(seed, 1002)

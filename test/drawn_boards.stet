@@ -1,7 +1,7 @@
 // Two boards with far apart groups of holes come back whole, at every turn.
 
 import pointmatch { Index, Options, Point, ScaleRange }
-import ./drawn { draw, photograph }
+import ./drawn { photograph, two_groups }
 
 data WrongTurns { board: Text, turns: List<Int> }
 
@@ -10,16 +10,6 @@ fn main() {
     for gap in [500.0, 1000.0] { check("groups {gap} apart", two_groups(gap), scales) }
     check("two connectors", two_connectors(), scales)
   }
-}
-
-fn two_groups(gap: F64) -> List<Point> {
-  var groups = List<List<Point>>(), holes = List<Point>()
-  for point in draw(1, 100, 10) {
-    holes.push_unique(point)
-    if holes.size == 20 { groups.push(replace(edit holes, [])) }
-  }
-
-  groups[0] + groups[1].map(hole => hole + Point { x: gap, y: 0.0 })
 }
 
 fn two_connectors() -> List<Point> {

@@ -25,6 +25,18 @@ fn main() {
     check("at its own scale", matches, found => found.placement.pairs.size == 1000)
   }
 
+  check_first_listing(plate(1))
+
   // slow/drawn_plates.stet goes on from here.
   for number in 1..=3 { refuse_oversize(number) }
+}
+
+// Half of the holes fit at the smaller size but not at the larger, so whichever comes first
+// decides.
+fn check_first_listing(holes: [Point]) {
+  (larger, smaller) = (times(holes, 1.001), times(holes, 1.0007))
+  expect_none("the larger first", find(holes, larger + smaller))
+  check("the smaller first", find(holes, smaller + larger), found => {
+    found.placement.pairs.size == 719 and not found.is_ambiguous()
+  })
 }

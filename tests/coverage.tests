@@ -79,6 +79,14 @@ test "an oversize part covers just the holes that are within the tolerance" {
   expect only(find(holes, beside(holes, 1.002), exactly_one)).coverage == 5.0 / 6.0
 }
 
+test "a distant speck can stand in for a missing hole" {
+  holes = bracket.list() + [at(2000.0, 0.0)]
+  expect only(find(holes, bracket, exactly_one)).coverage == 5.0 / 6.0
+
+  found = only(find(holes, bracket.list() + [at(2000.0, 5.0)], exactly_one))
+  expect found.placement.pairs.size == 6 and found.coverage == 1.0
+}
+
 test "an alternative needn't reach the least coverage" {
   keyed = ring(12, 50.0) + [at(20.0, 5.0)]
   found = only(find(keyed, keyed, at_least(1.0)))

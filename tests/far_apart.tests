@@ -3,7 +3,7 @@
 import pointmatch { Index, Options, Transform }
 import random
 import /core/transform { Circle }
-import /test/drawn { draw_survey }
+import /test/drawn { draw, draw_survey }
 import ./samples { at, between, find, ids, jitter, moved, only, ring, scatter }
 
 const first_six: List<(Size, Size)> = [(0, 0), (1, 1), (2, 2), (3, 3), (4, 4), (5, 5)]
@@ -50,6 +50,17 @@ test "each reference of an index is searched" {
   matches = index.find(jitter(edit rng, observed, 0.05), between(3.0, 3.0))
   expect matches.map(found => (found.reference, found.placement.pairs.size))
     == [(3, 7), (0, 6), (2, 5)]
+}
+
+test "far apart marks are looked for only while the whole index has at most 2,000 points" {
+  marks = draw(1, 2100)
+  var index = Index()
+  _ = index.add("first", marks[..1000])
+  _ = index.add("second", marks[1000..2000])
+  expect only(index.find(marks[..8], between(1.0, 1.0))).placement.pairs.size == 8
+
+  _ = index.add("third", marks[2000..])
+  expect index.find(marks[..8], between(1.0, 1.0)).is_empty()
 }
 
 test "a speck that's listed before a mark, and coincides with it, doesn't hide it" {

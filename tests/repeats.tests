@@ -161,6 +161,22 @@ test "nor is a keyed ring" {
   expect found.alternatives.map(other => other.symmetry) == [:rotated; 11]
 }
 
+test "an alternative's share goes by its distinct pairs, though it lists more than its match" {
+  keyed = ring(12, 50.0) + [at(20.0, 5.0)]
+  reference = keyed + [at(50.01, 0.0), at(50.0, 0.01)]
+  observed = keyed + [at(0.01, 50.0), at(0.0, 50.01)]
+  found = only(find(reference, observed, Options { ..fine, alternative_share: 0.92 }))
+  expect found.placement.pairs.size == 13 and found.alternatives.size == 11
+
+  quarter_turns = found.alternatives.filter(other => {
+    (other.placement.transform.angle() - tau / 4.0).abs() < 1e-3
+  })
+
+  expect quarter_turns.map(other => other.placement.pairs.size) == [14]
+  expect not only(find(reference, observed, Options { ..fine, alternative_share: 0.93 }))
+    .is_ambiguous()
+}
+
 test "six holes come before five that are each paired twice" {
   five = four_holes.list() + [at(5.0, 30.0)]
   doubled = five + five.map(hole => hole + at(0.001, 0.0))
