@@ -10,6 +10,7 @@ pub module
 
 must only panic explicitly
 
+import ./core/coincidence { sites_of }
 import ./core/holes { Holes }
 import ./core/matches
 import ./core/options as search_options
@@ -19,7 +20,6 @@ import ./core/rules
 import ./core/scales
 import ./core/search { Search }
 import ./core/shape_table { ShapeTable, narrow }
-import ./core/support
 import ./core/transform
 import ./core/triangles { Triangles }
 
@@ -174,7 +174,7 @@ fn Index.find_all(self, observed: [Point], options: Options) -> List<Match> {
   claim every found in result { found.coverage >= 0.0 }
 
   set = PointSet(observed)
-  sites = support.sites_of(observed, options.tolerance)
+  sites = sites_of(observed, options.tolerance)
   search = Search {
     references: @references,
     shapes: @shapes,

@@ -3,7 +3,7 @@
 import ./misfits { Misfits }
 import ./placement { Pair, Placement, fewest_pairs }
 import ./point_set { PointSet }
-import ./support { one_per_site }
+import ./thinning { first_per_site }
 import ./triangles { Base }
 
 // Whatever rivals a finding gets votes from the same bases. So once this many have led back to the
@@ -108,7 +108,7 @@ fn Findings.links_of(self, finding: Finding) -> List<Link> {
   proved require @has_sites_of(finding.placement.pairs)
 
   Placement { transform, pairs } = finding.placement
-  @links(finding.reference, transform.is_mirrored, one_per_site(pairs, @site_of))
+  @links(finding.reference, transform.is_mirrored, first_per_site(pairs, @site_of))
 }
 
 pub fn Findings.new(sites: PointSet) -> Findings {
@@ -150,7 +150,7 @@ pub fn Findings.version_of(self, reference: Size, is_mirrored: Bool, pairs: [Pai
   id = try @holder_of(reference, is_mirrored, pairs)
   sites = Set.of(pairs.map(pair => @site_of[pair.observed]))
   links = Set.of(@links(reference, is_mirrored, pairs))
-  held = @links(reference, is_mirrored, one_per_site(@all[id].placement.pairs, @site_of))
+  held = @links(reference, is_mirrored, first_per_site(@all[id].placement.pairs, @site_of))
   disputed = held.count(link => sites.has(link.site) and not links.has(link))
   if disputed < fewest_pairs { id } else { none }
 }
@@ -167,10 +167,10 @@ fn Findings.needs_shortcuts(self, id: Size) -> Bool {
 pub fn Findings.count_to_beat(self, reference: Size, pairs: [Pair]) -> Size? {
   proved require @has_sites_of(pairs)
 
-  distinct = one_per_site(pairs, @site_of)
-  leaders = distinct.filter_map(pair => @leaders[@site_of[pair.observed]].get(reference))
+  firsts = first_per_site(pairs, @site_of)
+  leaders = firsts.filter_map(pair => @leaders[@site_of[pair.observed]].get(reference))
   (id, count) = try most_common(leaders)
-  if 2 * count < distinct.size or not @needs_shortcuts(id) { return none }
+  if 2 * count < firsts.size or not @needs_shortcuts(id) { return none }
 
   leaders.map(leader => @all[leader].distinct_count).min()
 }

@@ -5,9 +5,9 @@
 // partner that a point could have votes for the turn and stretch that would make the pair fit.
 
 import random
+import ./coincidence { coincidence_radius, side_slack, sites_of }
 import ./placement { Pair, Scene, fewest_pairs }
 import ./point_set { PointSet }
-import ./support { coincidence_radius, side_slack, sites_of }
 import ./transform { Circle, Point, Transform, distance }
 import ./triangles { shape_of }
 

@@ -1,11 +1,12 @@
 // Estimates how likely it is that unrelated points would fit as well as a placement's do.
 
+import ./coincidence { coincidence_radius, finest_error, sites_of }
 import ./placement { Placement, Scene }
 import ./places { Place, count_all_places, count_places, nearest_places }
 import ./point_set { PointSet }
 import ./rounding { rounding_step }
-import ./support { coincidence_radius, finest_error, sites_of, without_repeats }
 import ./sweep { max_large_side }
+import ./thinning { closest_of_repeats }
 import ./track { Track, find_rows, find_track, is_on_grid, track_through }
 import ./transform { Circle, Point, Transform, centroid, distance }
 
@@ -66,14 +67,14 @@ pub fn significance(
   require not placement.pairs.is_empty()
   proved require scene.has_pairs(placement.pairs), sites.points.size == scene.observed.points.size
 
-  distinct = without_repeats(scene, placement, sites.member_of)
+  closest = closest_of_repeats(scene, placement, sites.member_of)
 
   // The factor keeps the farthest pair inside, even if the tolerance is lost in rounding.
-  var extent = Circle.around(scene.observed_points(distinct.pairs))
+  var extent = Circle.around(scene.observed_points(closest.pairs))
   extent.radius = extent.radius * (1.0 + 1e-12) + scene.tolerance
 
-  fit = Fit(scene, sites, distinct, extent, choices)
-  paired = distinct.pairs.map(pair => pair.observed)
+  fit = Fit(scene, sites, closest, extent, choices)
+  paired = closest.pairs.map(pair => pair.observed)
   most = few_points_per_pair * placement.pairs.size
   observed = scene.observed.few_within(extent.center, extent.radius, most) else {
     // Each site only makes luck likelier, so a few of them are enough to refuse most wrong guesses.

@@ -1,5 +1,6 @@
 // Turns a search's findings into the matches that a caller gets.
 
+import ./coincidence { coincidence_radius }
 import ./findings { Finding }
 import ./holes { Holes }
 import ./options { Options }
@@ -7,7 +8,6 @@ import ./placement { Placement }
 import ./point_set { PointSet }
 import ./rivals { Pick, are_fullest_first, pick_matches }
 import ./rules
-import ./support { coincidence_radius }
 import ./transform { Circle, Point, Transform, distance }
 
 // One appearance of a reference among the observed points.
@@ -97,7 +97,7 @@ fn match_for(
   })
 
   prove every at, other in alternatives {
-    rules.fullness(other.placement, references[reference].points, observed, options.tolerance)
+    rules.distinct_count(other.placement, references[reference].points, observed, options.tolerance)
       == findings[pick.warnings[at]].distinct_count
   }
 

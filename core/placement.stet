@@ -1,9 +1,10 @@
 // Pairs the points of two sets under a transform, and fits a transform to the pairs.
 
+import ./coincidence { coincidence_radius }
 import ./point_set { PointSet }
 import ./rules
 import ./scales { ScaleRange }
-import ./support { coincidence_radius }
+import ./thinning
 import ./transform { Point, Transform, distance, fit }
 
 // Any two pairs fit some transform exactly, so it takes three to mean anything.
@@ -54,6 +55,12 @@ pub fn Scene.observed_points(self, pairs: [Pair]) -> List<Point> {
   proved require @has_pairs(pairs)
 
   pairs.map(pair => @observed.points[pair.observed])
+}
+
+pub fn Scene.distinct_count(self, placement: Placement) -> Size {
+  proved require @has_pairs(placement.pairs)
+
+  thinning.distinct_count(placement, @reference.points, @observed.points, @tolerance)
 }
 
 // Gives each of the observed points in `probes` the nearest free reference point within its

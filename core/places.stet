@@ -1,13 +1,10 @@
-// Reference points that coincide at a transform's scale make one place. An index can't merge them,
-// since it doesn't know the scale.
+// Merges the reference points that coincide at a transform's scale into places. An index can't do
+// that, since it doesn't know the scale.
 
+import ./coincidence { coincidence_radius, finest_error, max_copies }
 import ./placement { Scene }
 import ./point_set { SampleSize, evenly_spaced }
-import ./support { coincidence_radius, finest_error }
 import ./transform { Point, Transform, distance }
-
-// Up to this many copies of every point are allowed for in full.
-pub const max_copies = 3
 
 // How many of this many points are looked at for copies. Every guess pays for that, so it's all of
 // a small part's, where each one matters, and only a few of a larger set's.

@@ -7,7 +7,6 @@ import random
 import ./landings { find_landings }
 import ./placement { Pair, Placement, Scene, fewest_pairs }
 import ./rules
-import ./support { distinct_pairs }
 import ./transform { Circle, Point, Transform, centroid, distance }
 
 // A guess is abandoned once both sets have this many points in the circle for each pair, unless
@@ -188,7 +187,7 @@ pub fn whole_of(scene: Scene, patch: Placement) -> Placement? {
 
   whole = try scene.fit_to(growth.best.pairs, is_mirrored)
   if whole.max_error() > scene.tolerance
-      and distinct_pairs(scene, whole) > distinct_pairs(scene, patch) {
+      and scene.distinct_count(whole) > scene.distinct_count(patch) {
     whole
   } else {
     none
@@ -203,13 +202,13 @@ pub fn half_of(scene: Scene, whole: Placement, patch: Placement?) -> Placement? 
 
   claim if result is some(half) { is_settled(scene, half, whole.transform.is_mirrored) }
 
-  var best = patch, most = patch.map(given => distinct_pairs(scene, given)) else 0
+  var best = patch, most = patch.map(given => scene.distinct_count(given)) else 0
   if start_growth(scene, whole.pairs, whole.transform.is_mirrored) is some(middle)
-      and distinct_pairs(scene, middle.best) > most {
-    (best, most) = (middle.best, distinct_pairs(scene, middle.best))
+      and scene.distinct_count(middle.best) > most {
+    (best, most) = (middle.best, scene.distinct_count(middle.best))
   }
 
-  if 2 * most >= distinct_pairs(scene, whole) { best } else { none }
+  if 2 * most >= scene.distinct_count(whole) { best } else { none }
 }
 
 // The few pairs that are nearest to the center of these.
@@ -232,7 +231,7 @@ fn is_better(scene: Scene, next: Placement, best: Placement) -> Bool {
 
   // Counting takes time, and can only matter if points are given up.
   if not has_points_of(next, best) {
-    gain = distinct_pairs(scene, next) - distinct_pairs(scene, best)
+    gain = scene.distinct_count(next) - scene.distinct_count(best)
     if gain != 0 { return gain > 0 }
   }
 

@@ -1,10 +1,11 @@
 // Decides which findings are matches, and which are warnings about those.
 
+import ./coincidence { coincidence_radius }
 import ./findings { Finding, most_common }
 import ./options { Options }
 import ./placement { Placement }
 import ./point_set { PointSet }
-import ./support { coincidence_radius, one_per_site }
+import ./thinning { first_per_site }
 import ./transform { Point, distance }
 
 // A match and its alternatives, by their positions among the findings.
@@ -153,7 +154,8 @@ fn Contest.new(
 fn sites_used(finding: Finding, sites: PointSet) -> List<Size> {
   proved require every pair in finding.placement.pairs { pair.observed < sites.points.size }
 
-  one_per_site(finding.placement.pairs, sites.member_of).map(pair => sites.member_of[pair.observed])
+  first_per_site(finding.placement.pairs, sites.member_of)
+    .map(pair => sites.member_of[pair.observed])
 }
 
 // Returns none if the finding can't be a match. `warned` has the better matches' warnings.

@@ -6,7 +6,7 @@ import ./options { Options }
 import ./point_set { PointSet }
 import ./placement { Pair, Placement }
 import ./scales { ScaleRange }
-import ./support { count_distinct }
+import ./thinning
 import ./transform { Point, Transform, fit }
 
 // The limits are the README's, written out so that a slip in the code's own would be caught.
@@ -57,8 +57,18 @@ pub spec fn has_fullest_first(
       and has_fullest_warning_first(found, references[found.reference].points, observed, tolerance)
       and every earlier in matches[..at] {
         earlier.reference < references.size
-          and fullness(earlier.placement, references[earlier.reference].points, observed, tolerance)
-            >= fullness(found.placement, references[found.reference].points, observed, tolerance)
+          and distinct_count(
+            earlier.placement,
+            references[earlier.reference].points,
+            observed,
+            tolerance,
+          )
+            >= distinct_count(
+              found.placement,
+              references[found.reference].points,
+              observed,
+              tolerance,
+            )
       }
   }
 }
@@ -70,17 +80,17 @@ pub spec fn has_fullest_warning_first(
   tolerance: F64,
 ) -> Bool {
   every at, other in found.alternatives {
-    fullness(found.placement, reference, observed, tolerance)
-        >= fullness(other.placement, reference, observed, tolerance)
+    distinct_count(found.placement, reference, observed, tolerance)
+        >= distinct_count(other.placement, reference, observed, tolerance)
       and every earlier in found.alternatives[..at] {
-        fullness(earlier.placement, reference, observed, tolerance)
-          >= fullness(other.placement, reference, observed, tolerance)
+        distinct_count(earlier.placement, reference, observed, tolerance)
+          >= distinct_count(other.placement, reference, observed, tolerance)
       }
   }
 }
 
 // How many pairs a placement has, if those that coincide in either set count as one.
-pub spec fn fullness(
+pub spec fn distinct_count(
   placement: Placement,
   reference: [Point],
   observed: [Point],
@@ -91,7 +101,7 @@ pub spec fn fullness(
   if every pair in placement.pairs {
     pair.reference < reference.size and pair.observed < observed.size
   } {
-    count_distinct(placement, reference, observed, tolerance)
+    thinning.distinct_count(placement, reference, observed, tolerance)
   } else {
     0
   }
@@ -107,7 +117,7 @@ pub spec fn are_sound_findings(
     finding.reference < references.size
       and (finding.is_doubtful or finding.significance >= options.min_significance)
       and is_sound(finding.placement, references[finding.reference].points, observed, options)
-      and finding.distinct_count == fullness(
+      and finding.distinct_count == distinct_count(
         finding.placement,
         references[finding.reference].points,
         observed,

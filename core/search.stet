@@ -1,6 +1,7 @@
 // The search: each observed base holds a vote, and the transforms that do best are refined.
 
 import random
+import ./coincidence { has_repeats, side_slack, stand_ins }
 import ./effort { Effort, apex_noise, effort_for }
 import ./findings { Finding, Findings, few_findings }
 import ./landings { groups_of }
@@ -16,8 +17,8 @@ import ./refine {
 import ./rivals { is_contender, pick_matches }
 import ./rules
 import ./shape_table { Candidate, ShapeTable, Tally }
-import ./support { distinct_pairs }
 import ./sweep { Guess, Sweep, places_to_sweep }
+import ./thinning { first_per_site, has_support }
 import ./triangles { Base, Triangles }
 
 // A placement that's this small is cheap to refine again, and may come out better than before.
@@ -126,12 +127,12 @@ fn Search.hidden_misfit(self, finding: Finding) -> (Size, Placement)? {
   Finding { reference, placement, distinct_count, .. } = finding
   if @options.scales is none
       or distinct_count > max_pairs_to_redo
-      or not support.has_repeats(@scene(reference), placement) {
+      or not has_repeats(@scene(reference), placement) {
     return none
   }
 
   scene = @as_first_listed().scene(reference)
-  pairs = middle_of(scene, support.one_per_site(placement.pairs, @sites.member_of))
+  pairs = middle_of(scene, first_per_site(placement.pairs, @sites.member_of))
   (reference, try whole_of(scene, Placement { ..placement, pairs }))
 }
 
@@ -165,11 +166,11 @@ fn Search.bears_out(self, finding: Finding, findings: Findings) -> Bool {
 
   Finding { reference, placement, .. } = finding
   scene = @scene(reference)
-  sites = support.one_per_site(placement.pairs, @sites.member_of)
-    .map(pair => @sites.member_of[pair.observed])
+  sites =
+    first_per_site(placement.pairs, @sites.member_of).map(pair => @sites.member_of[pair.observed])
   fresh = extend(scene, placement, sites) else return false
   needed = @options.min_significance
-  if not (support.has_support(scene, fresh, @options.min_pairs)
+  if not (has_support(scene, fresh, @options.min_pairs)
       and luck.significance(scene, @sites, fresh, @choices(), needed) >= needed) {
     return false
   }
@@ -247,7 +248,7 @@ fn Search.hold_vote(
 
   settled = findings.settled_references(base)
   length = base.length(@sites.points)
-  slack = support.side_slack(@options.tolerance)
+  slack = side_slack(@options.tolerance)
   lengths = @options.scales.map(scales => scales.inverse().stretch(length, slack))
   shapes = triangles.shapes(base, apex_noise * @options.tolerance)
   Effort { blur, patience } =
@@ -392,15 +393,15 @@ fn Search.keep(
   fuller = if is_strained(scene, placement) { whole_of(scene, placement) } else { none }
   whole = fuller else return @judge(reference, @evened(reference, placement), [], edit findings)
 
-  count = distinct_pairs(scene, whole)
-  pairs = whole.pairs + support.stand_ins(scene, whole.pairs, whole.transform.scale())
+  count = scene.distinct_count(whole)
+  pairs = whole.pairs + stand_ins(scene, whole.pairs, whole.transform.scale())
   var half = half_of(scene, whole, placement)
 
   // The first listings say whether half of it fits, though a match may then pair any of them.
-  if support.has_repeats(scene, whole) {
+  if has_repeats(scene, whole) {
     findings.add_repeated_misfit(reference, is_mirrored, pairs, count)
     first = @as_first_listed().half_from(reference, seed, whole, findings)
-    is_all_in = first is some(fit) and distinct_pairs(scene, fit) >= count
+    is_all_in = first is some(fit) and scene.distinct_count(fit) >= count
     if first is none or half is none or is_all_in { half = first }
   }
 
@@ -422,12 +423,12 @@ fn Search.evened(self, reference: Size, placement: Placement) -> Placement {
   claim is_settled(@scene(reference), result, placement.transform.is_mirrored)
 
   Placement { transform, pairs } = placement
-  firsts = support.one_per_site(pairs, @sites.member_of)
+  firsts = first_per_site(pairs, @sites.member_of)
   if firsts.size == pairs.size { return placement }
 
   scene = @as_first_listed().scene(reference)
   even = start_growth(scene, firsts, transform.is_mirrored)?.best else return placement
-  if distinct_pairs(scene, even) > distinct_pairs(scene, placement) { even } else { placement }
+  if scene.distinct_count(even) > scene.distinct_count(placement) { even } else { placement }
 }
 
 // Pairs a part of the wrong size afresh, and returns the half of it that fits, if there is one.
@@ -470,17 +471,17 @@ fn Search.judge(
   claim @owns(findings)
 
   scene = @scene(reference)
-  if not support.has_support(scene, placement, @options.min_pairs) { return false }
+  if not has_support(scene, placement, @options.min_pairs) { return false }
 
   floor = min_warning_significance(@options)
   significance = luck.significance(scene, @sites, placement, @choices(), floor)
   if not (significance >= floor) { return false }
 
   is_doubtful = not (significance >= @options.min_significance)
-  distinct_count = distinct_pairs(scene, placement)
+  distinct_count = scene.distinct_count(placement)
   if not @is_outdone(reference, placement.pairs, distinct_count, findings) {
-    firsts = support.one_per_site(placement.pairs, @sites.member_of)
-    stand_ins = support.stand_ins(scene, firsts, placement.transform.scale())
+    firsts = first_per_site(placement.pairs, @sites.member_of)
+    others = stand_ins(scene, firsts, placement.transform.scale())
     max_crowding = F64(scene.reference.member_count()) / F64(distinct_count)
     finding = Finding {
       reference,
@@ -491,7 +492,7 @@ fn Search.judge(
       is_doubtful,
     }
 
-    findings.add(finding, stand_ins, fringe)
+    findings.add(finding, others, fringe)
   }
 
   true
@@ -531,7 +532,7 @@ fn Search.grow(
       and not growth.stands_apart(scene)
       and (@is_outdone(reference, grown.pairs, prospect(scene, grown), findings)
         or (findings.version_of(reference, is_mirrored, grown.pairs) is some(id)
-          and findings.all[id].distinct_count >= distinct_pairs(scene, grown)))
+          and findings.all[id].distinct_count >= scene.distinct_count(grown)))
     if is_old_news { return (none, true) }
   }
 

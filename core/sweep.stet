@@ -3,12 +3,11 @@
 // Every two points of the smaller set are a base. It's laid on every two of the larger set that are
 // about as far apart, and the apexes that then land on a point make it a guess.
 
+import ./coincidence { coincidence_radius, max_copies, side_slack }
 import ./placement { Pair }
-import ./places { max_copies }
 import ./point_set { PointSet }
 import ./scales { Lengths, ScaleRange }
 import ./sieve { Sieve }
-import ./support { coincidence_radius, side_slack }
 import ./transform { Point, distance, mirror_if }
 import ./triangles { Base, shape_of }
 

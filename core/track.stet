@@ -1,8 +1,8 @@
 // Finds the rows or the ring that a placement's pairs lie on, if the sets have any.
 
 import math { pi }
+import ./coincidence { coincidence_radius, sites_of }
 import ./point_set { evenly_spaced }
-import ./support { coincidence_radius, sites_of }
 import ./transform { Point, distance }
 
 // Lines and circles are tried through this many of the paired points.

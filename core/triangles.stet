@@ -5,7 +5,7 @@
 // whatever else is missing or added.
 
 import math { pi }
-import ./places { max_copies }
+import ./coincidence { max_copies }
 import ./point_set { PointSet }
 import ./transform { Point, distance }
 

@@ -116,7 +116,12 @@ test "every placement keeps the rules and the range of scales" (
 }
 
 // Counts in order, and skips each pair that coincides in either set with one that's been counted.
-fn distinct_pairs(placement: Placement, reference: [Point], observed: [Point], gap: F64) -> Int {
+fn plain_distinct_count(
+  placement: Placement,
+  reference: [Point],
+  observed: [Point],
+  gap: F64,
+) -> Int {
   var counted = List<(Point, Point)>()
   for pair in placement.pairs {
     (a, b) = (placement.transform.apply(reference[pair.reference]), observed[pair.observed])
@@ -144,7 +149,7 @@ test "matches and alternatives are in order of their distinct pairs" (
   for found in index.find(targets, options) {
     counts = ([found.placement] + found.alternatives.map(other => other.placement)).map(
       placement => {
-        distinct_pairs(placement, index.points(found.reference), targets, 2.0 * tolerance)
+        plain_distinct_count(placement, index.points(found.reference), targets, 2.0 * tolerance)
       }
     )
 

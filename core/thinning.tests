@@ -16,7 +16,3 @@ test "pairs that coincide in either set count once" {
   expect not is_enough(apart, touching, 3) and not is_enough(touching, apart, 3)
   expect is_enough(touching, touching, 2)
 }
-
-test "observed points share a site up to twice the tolerance apart" {
-  expect sites_of([at(0.0, 0.0), at(2.0, 0.0), at(0.0, 2.1)], 1.0).member_of == [0, 0, 2]
-}
