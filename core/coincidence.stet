@@ -7,8 +7,8 @@
 //   Sites are worked out once for a search, and each goes by the id of its first sighting.
 // - A *hole* is a group of reference points that coincide, be it a hole, a star or a mark. Each of
 //   them but the first is a *copy*. holes.stet counts holes exactly, for a match's coverage.
-// - A *place* is a hole as the search sees it. Every guess has its own scale, so places.stet merges
-//   only the points that it needs, and estimates the rest.
+// - A *place* is a hole as the search sees it. Every guess has its own scale, so the search merges
+//   only the points that it needs, and luck/places.stet estimates the rest.
 // - A *repeat* is any listing after the first, in either set: a copy, or another sighting.
 // - A *member* is a point that a PointSet's searches can find. In the set of sites that's each
 //   first sighting, and in the sets as they were given it's every point but an exact repeat.

@@ -1,21 +1,16 @@
 // Estimates how likely it is that unrelated points would fit as well as a placement's do.
 
 import ./coincidence { coincidence_radius, finest_error, sites_of }
+import ./luck/crowd { Crowd }
+import ./luck/places { count_all_places, count_places }
+import ./luck/rounding { rounding_step }
+import ./luck/spread { Spread, scattered, spread_of }
+import ./luck/track { Track, find_rows, find_track, is_on_grid, track_through }
 import ./placement { Placement, Scene }
-import ./places { Place, count_all_places, count_places, nearest_places }
 import ./point_set { PointSet }
-import ./rounding { rounding_step }
 import ./sweep { max_large_side }
 import ./thinning { closest_of_repeats }
-import ./track { Track, find_rows, find_track, is_on_grid, track_through }
-import ./transform { Circle, Point, Transform, centroid, distance }
-
-// How many of the reference's places are used to judge how crowded it is around a site.
-const density_sample = 8
-
-// A sample is taken to reach at most this many times as far as its nearest few would in a row. That
-// was set by searching unrelated sets of small, tight groups.
-const max_thinning = 4.0
+import ./transform { Circle, Point, Transform, distance }
 
 // With up to this many points for each pair, it's quick to look at them all. With more, the sites
 // within these shares of the placement's radius are tried first.
@@ -28,9 +23,6 @@ const row_sample = 64
 // Rows that got no pair aren't seen, though luck could have used them. This allowance for that was
 // set by searching unrelated sets with four rails.
 const unseen_rows_allowance = 4.0
-
-// An evenly filled strip is this many standard deviations wide.
-const width_per_deviation = 3.5
 
 // A narrow range of scales keeps this many percent of the lucky fits for each percent of its width.
 const luck_per_width = 2.0
@@ -47,12 +39,6 @@ const many_clear_pairs = 7
 // Rounding and several rows are ignored where they would explain a fit in under one search of 10 to
 // this power.
 const beyond_doubt = 6.0
-
-// Along a row or a ring, a point only has to be right in one direction, so luck is far likelier.
-// That fades as it widens into a strip or a band. A width that's only noise is 0.
-type Layout { width: F64, ring: Circle? = none }
-
-const scattered = Layout { width: F64.infinity() }
 
 // Estimates how many placements this good a search of unrelated points would find, and returns
 // minus its logarithm to base 10. `choices` is how many reference points the search could start
@@ -118,7 +104,7 @@ fn Fit.group_by_site(self, observed: [Size], paired: [Size], sites: PointSet) ->
     sightings: sightings.size,
     spread: Circle.around(sightings.map(id => sites.points[id])).radius,
     is_paired: paired_sites.has(site),
-    crowd: @crowd_around(sites.points[site]),
+    crowd: Crowd(@scene, @transform, sites.points[site]),
   })
 }
 
@@ -128,7 +114,7 @@ type Fit {
   transform: Transform,
   error: F64,
   radius: F64,
-  layout: Layout,
+  spread: Spread,
   // The reference's points in the placement's extent.
   references: List<Size>,
   // How many places those make, and the whole reference, and all that the search could start from.
@@ -161,7 +147,7 @@ fn Fit.new(
     transform,
     error: placement.max_error(),
     radius: extent.radius,
-    layout: layout_of(paired, scene.tolerance),
+    spread: spread_of(paired, scene.tolerance),
     references,
     places_nearby: count_places(scene, transform, references),
     place_count,
@@ -169,7 +155,7 @@ fn Fit.new(
     site_count: sites.member_count(),
   }
 
-  if fit.is_alone_on_track(paired, sites, extent) { fit.layout = scattered }
+  if fit.is_alone_on_track(paired, sites, extent) { fit.spread = scattered }
   fit
 }
 
@@ -197,11 +183,11 @@ fn Fit.significance_in_any_layout(self, sites: [Site], floor: F64) -> F64 {
 // The significance if these were the only sites in the placement's extent, and all kept to the
 // layout of its pairs.
 fn Fit.significance_among(self, sites: [Site]) -> F64 {
-  log_chance = @log_chance(sites, @layout.free_pairs(), @site_count, site => {
-    @chance_of_partner(site, site.crowd, @layout.width)
+  log_chance = @log_chance(sites, @spread.free_pairs(), @site_count, site => {
+    @chance_of_partner(site, site.crowd, @spread.width)
   })
 
-  -(@log_trials(sites, @layout) + log_chance)
+  -(@log_trials(sites, @spread) + log_chance)
 }
 
 // One lucky pair beside a row widens the layout, though the pairs along the row came as easily as
@@ -211,24 +197,18 @@ fn Fit.significance_along_track(self, sites: [Site]) -> F64? {
   paired = paired_points(sites)
   track = try find_track(paired, @points_nearby(sites), @scene.tolerance)
   along = paired.filter(point => track.has(point))
-  if along.size == paired.size and @layout != scattered { return none }
+  if along.size == paired.size and @spread != scattered { return none }
 
-  layout = layout_of(along, @scene.tolerance)
-  (log_on, log_off) = @log_chances_by(track, sites, layout.free_pairs(), layout.width)
-  -(@log_trials(sites, layout) + log_on + log_off)
+  measured = track.measured_by(along, @scene.tolerance)
+  (log_on, log_off) = @log_chances_by(measured, sites, measured.spread.free_pairs())
+  -(@log_trials(sites, measured.spread) + log_on + log_off)
 }
 
-// Their `log_chance` on the track, where they keep to a strip of this width, and off it.
-fn Fit.log_chances_by(
-  self,
-  track: Track,
-  sites: [Site],
-  free_pairs: Size,
-  width: F64,
-) -> (F64, F64) {
+// Their `log_chance` on the track, and off it.
+fn Fit.log_chances_by(self, track: Track, sites: [Site], free_pairs: Size) -> (F64, F64) {
   on = sites.filter(site => track.has(site.point))
   log_on = @log_chance(on, free_pairs, on.size, site => {
-    @chance_of_partner(site, site.crowd.on_same_side(track, site.point), width)
+    @chance_of_partner(site, site.crowd.on_same_side(track, site.point), track.spread.width)
   })
 
   off = sites.filter(site => not track.has(site.point))
@@ -258,24 +238,22 @@ fn Fit.significance_along_rows(self, sites: [Site], tries: F64) -> F64? {
   rows = @rows_through_pairs(sites)
   if rows.size < 2 { return none }
 
-  on = sites.filter(site => rows.any(row => row.track.has(site.point)))
+  on = sites.filter(site => rows.any(row => row.has(site.point)))
   log_on = @log_chance(on, 1, on.size, site => {
-    rows.filter(row => row.track.has(site.point)).sum(row => {
-      @chance_of_partner(site, site.crowd.on_same_side(row.track, site.point), row.width)
+    rows.filter(row => row.has(site.point)).sum(row => {
+      @chance_of_partner(site, site.crowd.on_same_side(row, site.point), row.spread.width)
     })
   })
 
-  off = sites.filter(site => not rows.any(row => row.track.has(site.point)))
+  off = sites.filter(site => not rows.any(row => row.has(site.point)))
   log_off =
     @log_chance(off, 0, off.size, site => @chance_of_partner(site, site.crowd, F64.infinity()))
   -(log_trials + log_on + log_off)
 }
 
-type Row { track: Track, width: F64 }
-
 // A row has to show between the pairs, or else in both sets, since any rectangle lines up with its
 // copies in a tray of parts.
-fn Fit.rows_through_pairs(self, sites: [Site]) -> List<Row> {
+fn Fit.rows_through_pairs(self, sites: [Site]) -> List<Track> {
   Scene { reference, observed, tolerance, .. } = @scene
   paired = paired_points(sites)
   center = Circle.around(paired).center
@@ -292,7 +270,7 @@ fn Fit.rows_through_pairs(self, sites: [Site]) -> List<Row> {
     on = around.filter(point => track.has(point))
     if not is_shown or on.is_empty() { return none }
 
-    Row { track, width: layout_of(on, tolerance).width }
+    track.measured_by(on, tolerance)
   })
 }
 
@@ -367,7 +345,7 @@ fn Fit.significance_on_grid_rows(self, sites: [Site], ratios: F64) -> F64? {
   along_rows = @significance_along_rows(sites, ratios)
   track =
     find_track(paired_points(sites), @points_around(sites), @scene.tolerance) else return along_rows
-  (log_on, log_off) = @log_chances_by(track, sites, 1, 0.0)
+  (log_on, log_off) = @log_chances_by(track, sites, 1)
   along_track = -((@first_pairs() * ratios).log10() + log_on + log_off)
   min(along_track, along_rows else along_track)
 }
@@ -389,18 +367,12 @@ fn Fit.references_nearby(self) -> List<Point> {
   @references.map(id => @transform.apply(@scene.reference.points[id]))
 }
 
-// Two pairs need no luck, since they fix the transform: any first one, and a second near it. But
-// one ring lies on another in only as many ways as there are first pairs.
-fn Layout.free_pairs(self) -> Size {
-  if @ring is none { 2 } else { 1 }
-}
-
 // The logarithm of how many tries a search gets at a placement among these sites.
-fn Fit.log_trials(self, sites: [Site], layout: Layout) -> F64 {
+fn Fit.log_trials(self, sites: [Site], spread: Spread) -> F64 {
   first_pairs = @first_pairs()
   second_pairs = F64(sites.size) * @places_nearby / 2.0
-  transforms = if layout.ring is none { first_pairs * second_pairs } else { first_pairs }
-  (transforms * @allowance(sites) * @share_in_range(sites, layout)).log10()
+  transforms = if spread.ring is none { first_pairs * second_pairs } else { first_pairs }
+  (transforms * @allowance(sites) * @share_in_range(sites, spread)).log10()
 }
 
 // A search also gets to choose how far its pairs reach, and how the fit spreads their errors. This
@@ -412,7 +384,7 @@ fn Fit.allowance(self, sites: [Site]) -> F64 {
 }
 
 // The share of lucky fits like this one that the range of scales lets through.
-fn Fit.share_in_range(self, sites: [Site], layout: Layout) -> F64 {
+fn Fit.share_in_range(self, sites: [Site], spread: Spread) -> F64 {
   scales = @scene.scales else return 1.0
 
   // A fit from just beyond either end gets in too, with larger errors.
@@ -422,7 +394,7 @@ fn Fit.share_in_range(self, sites: [Site], layout: Layout) -> F64 {
 
   // If the sets have a ring, it may be a standard size, and then all its lucky fits are in range.
   // It's the unpaired points that show a ring, since any rectangle's corners are on a circle.
-  Circle { center, radius } = layout.ring else return share
+  Circle { center, radius } = spread.ring else return share
   on_ring = @points_nearby(sites).filter(point => {
     (distance(point, center) - radius).abs() <= coincidence_radius(@scene.tolerance)
   })
@@ -473,80 +445,4 @@ fn Fit.chance_of_partner(self, site: Site, crowd: Crowd, width: F64) -> F64 {
   })
 
   min(1.0, chance)
-}
-
-// The reference's places that are nearest to a site, in order, and how far from it they reach.
-type Crowd { places: List<Place>, radius: F64 }
-
-// If the nearest few are a tight group, this is the crowd that the group would be part of.
-fn Fit.crowd_around(self, point: Point) -> Crowd {
-  nearest = nearest_places(@scene, @transform, point, density_sample)
-  farthest = nearest.last() else panic("a set that has pairs has members")
-  var radius = distance(farthest.point, point)
-  for at, place in nearest {
-    if at < 2 { continue }
-
-    as_a_row = distance(place.point, point) * F64(nearest.size - 1) / F64(at)
-    radius = min(radius, max_thinning * as_a_row)
-  }
-
-  Crowd { places: nearest, radius }
-}
-
-// Those that are on the track if `point` is, and off it if not. The nearest always stays, so that
-// there's some chance. The farthest goes, since it only marks how far the others reach.
-fn Crowd.on_same_side(self, track: Track, point: Point) -> Crowd {
-  var kept = List<Place>()
-  for at, place in @places {
-    if at == 0 or (at < @places.size - 1 and track.has(place.point) == track.has(point)) {
-      kept.push(place)
-    }
-  }
-
-  Crowd { places: kept, radius: @radius }
-}
-
-// How much of the crowd's strip is within `reach` of one point.
-fn Crowd.share_within(self, reach: F64, width: F64) -> F64 {
-  along = reach / @radius
-  across = min(1.0, reach / min(width, @radius))
-  along * across
-}
-
-// How closely the points follow a line or a circle. Within the tolerance of one, in the root mean
-// square, they're a row or else a ring.
-fn layout_of(points: [Point], tolerance: F64) -> Layout {
-  require not points.is_empty()
-
-  middle = centroid(points)
-  offsets = points.map(point => (point - middle) / tolerance)
-
-  // Squaring an offset as a complex number doubles its angle, so opposite ones add up.
-  var squares = Point.zero()
-  for offset in offsets { squares += offset.rotate(offset) }
-  angle = squares.y.atan2(squares.x) / 2.0
-  level = offsets.map(offset => offset.rotate(Point { x: angle.cos(), y: -angle.sin() }))
-  count = F64(points.size)
-  off_line = level.sum(p => p.y * p.y)
-  if off_line <= count { return Layout { width: 0.0 } }
-
-  // With the best line along x, the least squares center can be found one coordinate at a time.
-  center = Point {
-    x: level.sum(p => p.x * p.length_squared()) / level.sum(p => 2.0 * p.x * p.x),
-    y: level.sum(p => p.y * p.length_squared()) / level.sum(p => 2.0 * p.y * p.y),
-  }
-
-  radius = level.sum(p => distance(p, center)) / count
-  off_circle = level.sum(p => (distance(p, center) - radius).powi(2))
-  if off_circle <= count {
-    offset = center.rotate(Point { x: angle.cos(), y: angle.sin() }) * tolerance
-    return Layout {
-      width: 0.0,
-      ring: Circle { center: middle + offset, radius: radius * tolerance },
-    }
-  }
-
-  // A line can go through any two points, and a circle through any three.
-  variance = min(off_line / (count - 2.0), off_circle / (count - 3.0))
-  Layout { width: width_per_deviation * variance.sqrt() * tolerance }
 }

@@ -21,19 +21,6 @@ test "whatever makes luck likelier lowers significance" {
   expect significance_of(List.filled_by(6, i => at(20.0 * F64(i), 0.0)), [], 0.5, 100) < usual - 2.0
 }
 
-test "rows and rings are told from wider bands" {
-  expect layout_of([at(0.0, 0.1), at(5.0, 5.0), at(20.0, 19.9), at(31.0, 31.0)], 0.1)
-    == Layout { width: 0.0 }
-
-  arc = (ring(12, 50.0)[..5].list() + [at(0.0, -50.1)]).map(point => point + at(7.0, -3.0))
-  thin = layout_of(arc, 0.1)
-  Circle { center, radius } = thin.ring else panic("it isn't a ring")
-  expect thin.width == 0.0 and distance(center, at(7.0, -3.0)) < 0.1 and (radius - 50.0).abs() < 0.1
-
-  band = layout_of(ring(12, 50.0) + [at(0.0, -48.0)], 0.1)
-  expect band.ring is none and 1.5 < band.width < 2.5
-}
-
 test "errors that may be only rounding earn no more credit" {
   kite = [at(0.0, 0.0), at(40.0, 0.0), at(55.0, 20.0), at(10.0, 14.0)]
   expect significance_of(kite, [], 0.0, 100).is_near(significance_of(kite, [], 0.01, 100), 1e-2)

@@ -1,10 +1,10 @@
 // Merges the reference points that coincide at a transform's scale into places. An index can't do
 // that, since it doesn't know the scale.
 
-import ./coincidence { coincidence_radius, finest_error, max_copies }
-import ./placement { Scene }
-import ./point_set { SampleSize, evenly_spaced }
-import ./transform { Point, Transform, distance }
+import ../coincidence { coincidence_radius, finest_error, max_copies }
+import ../placement { Scene }
+import ../point_set { SampleSize, evenly_spaced }
+import ../transform { Point, Transform, distance }
 
 // How many of this many points are looked at for copies. Every guess pays for that, so it's all of
 // a small part's, where each one matters, and only a few of a larger set's.

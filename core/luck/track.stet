@@ -1,9 +1,10 @@
 // Finds the rows or the ring that a placement's pairs lie on, if the sets have any.
 
 import math { pi }
-import ./coincidence { coincidence_radius, sites_of }
-import ./point_set { evenly_spaced }
-import ./transform { Point, distance }
+import ../coincidence { coincidence_radius, sites_of }
+import ../point_set { evenly_spaced }
+import ../transform { Point, distance }
+import ./spread { Spread, spread_of, thin_row }
 
 // Lines and circles are tried through this many of the paired points.
 const anchor_count = 6
@@ -22,8 +23,21 @@ const grid_play = 0.25
 const min_surprise = 2.0
 
 // A strip along a circle that goes through `origin` and bends toward `normal`. A line is a circle
-// with no curvature.
-pub type Track { origin: Point, normal: Point, curvature: F64, half_width: F64 = 0.0 }
+// with no curvature. Its `half_width` says which points are on it, and leaves room to spare.
+pub type Track {
+  origin: Point,
+  normal: Point,
+  curvature: F64,
+  half_width: F64 = 0.0,
+  // How closely those points really keep to it. Until that's measured, it's what helps luck most.
+  pub readonly spread: Spread = thin_row,
+}
+
+pub fn Track.measured_by(self, points: [Point], tolerance: F64) -> Track {
+  require not points.is_empty()
+
+  Track { ..self, spread: spread_of(points, tolerance) }
+}
 
 // Returns a track with at least half of the `paired` points, and too many of the other `nearby`
 // ones for chance. It's those that show a row, since three points of any pattern may happen to line

@@ -1,6 +1,6 @@
 // Tells whether a set's coordinates were rounded, to whole numbers or a few decimal places.
 
-import ./point_set { PointSet }
+import ../point_set { PointSet }
 
 const steps = [1.0, 0.1, 0.01, 1e-3, 1e-4, 1e-5, 1e-6]
 const sample_size = 16
