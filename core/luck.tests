@@ -1,4 +1,5 @@
 import random
+import ./transform { Point }
 import /tests/samples { at, in_order, jitter, ring, scatter }
 
 // The significance of `shared`, seen `error` away, if the reference also has `others`.
