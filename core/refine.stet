@@ -4,20 +4,14 @@
 // that keeps doubling, with a new fit each time.
 
 import random
-import ./landings { find_landings }
 import ./placement { Pair, Placement, Scene, fewest_pairs }
+import ./reach { Reach, few_observed, few_references, footprint, holds_either_set, is_anchored }
 import ./rules
-import ./transform { Circle, Point, Transform, centroid, distance }
+import ./transform { Circle, distance }
 
 // A guess is abandoned once both sets have this many points in the circle for each pair, unless
 // it already rules out luck. The sets may share only a corner.
 const max_points_per_pair = 8
-
-// A point is across a gap if it's this many times as far from a placement's middle as its pairs
-// are, in the root mean square, and either set has at most so many points for each pair up to
-// there.
-const gap_radii = 6.0
-const points_per_pair_before_gap = 2
 
 // About 400 take a circle from the finest tolerance to one that holds any points that are accepted.
 pub const max_doublings = 1000
@@ -31,10 +25,6 @@ const sample_margin = 12
 // point by this many tolerances.
 const min_strain = 0.25
 
-spec fn is_anchored(scene: Scene, placement: Placement) -> Bool {
-  not placement.pairs.is_empty() and scene.has_pairs(placement.pairs)
-}
-
 pub spec fn is_settled(scene: Scene, placement: Placement, is_mirrored: Bool) -> Bool {
   opaque
 
@@ -47,24 +37,13 @@ pub spec fn is_settled(scene: Scene, placement: Placement, is_mirrored: Bool) ->
 }
 
 // A guess on its way outward: its best placement so far, and the circle that's been searched.
-pub type Growth {
-  pub readonly best: Placement,
-  circle: Circle,
-  // The pairs of the other ways across a gap that did about as well.
-  pub readonly forks: List<List<Pair>> = [],
-}
-
-pub spec fn Growth.has_forks_in(self, scene: Scene) -> Bool {
-  every fork in @forks { scene.has_pairs(fork) }
-}
+pub data Growth { best: Placement, circle: Circle }
 
 // Returns none if the guess leads nowhere.
 pub fn start_growth(scene: Scene, seed: [Pair], is_mirrored: Bool) -> Growth? {
   proved require scene.has_pairs(seed)
 
-  claim if result is some(growth) {
-    is_settled(scene, growth.best, is_mirrored) and growth.forks.is_empty()
-  }
+  claim if result is some(growth) { is_settled(scene, growth.best, is_mirrored) }
 
   // The first circle holds every triangle on the base.
   var circle = Circle.around(scene.observed_points(seed))
@@ -79,7 +58,6 @@ pub fn Growth.widen(edit self, scene: Scene) -> Bool {
   proved require is_settled(scene, @best, @best.transform.is_mirrored)
 
   claim is_settled(scene, @best, old @best.transform.is_mirrored)
-  claim identical(@forks, old @forks)
 
   @circle.radius *= 2.0
   probes = probes_in(scene, @best, @circle, Reach(scene, @best))
@@ -89,73 +67,6 @@ pub fn Growth.widen(edit self, scene: Scene) -> Bool {
   }
 
   not holds_either_set(@circle, scene, @best.transform)
-}
-
-// Whether any more pairs would mostly be across a gap, where the transform says little about them.
-pub fn Growth.stands_apart(self, scene: Scene) -> Bool {
-  proved require is_anchored(scene, @best)
-
-  near = Reach(scene, @best).near()
-  if near.radius <= gap_radii * scene.tolerance or holds_either_set(near, scene, @best.transform) {
-    return false
-  }
-
-  most = points_per_pair_before_gap * @best.pairs.size
-  few_observed(scene, near, most) is not none
-    or few_references(scene, @best.transform, near, most) is not none
-}
-
-// Whether the next circle takes in a point across a gap that could have a partner.
-pub fn Growth.faces_gap(self, scene: Scene) -> Bool {
-  proved require is_anchored(scene, @best)
-
-  reach = Reach(scene, @best).at_worst()
-  next = Circle { ..@circle, radius: 2.0 * @circle.radius }
-  if holds(reach.near(), next) or not @stands_apart(scene) { return false }
-
-  not scene
-    .pair_up(far_probes(scene, @best, next), @best.transform, point => reach.at(point))
-    .is_empty()
-}
-
-// Pairs the points across the gap in the way that fits best. The other ways that have `share` of
-// its votes become forks.
-pub fn Growth.leap(edit self, scene: Scene, share: F64) {
-  proved require is_settled(scene, @best, @best.transform.is_mirrored), @has_forks_in(scene)
-
-  claim is_settled(scene, @best, old @best.transform.is_mirrored) and @has_forks_in(scene)
-
-  // The next circle may cut a group in two, so this looks as far as the one after.
-  ahead = Circle { ..@circle, radius: 4.0 * @circle.radius }
-  reach = Reach(scene, @best).at_worst()
-  Placement { transform, pairs } = @best
-  far = far_probes(scene, @best, ahead)
-  landings = find_landings(scene, transform, reach.center, far, share, point => reach.at(point))
-
-  var best = copy @best, others = List<List<Pair>>()
-  for landing in landings {
-    invariant is_settled(scene, best, transform.is_mirrored)
-    invariant every other in others { scene.has_pairs(other) }
-
-    guess = scene.fit_to(landing + copy pairs, transform.is_mirrored) else continue
-    landed = extend(scene, guess, probes_in(scene, guess, ahead, Reach(scene, guess))) else continue
-    if landed.pairs.size >= pairs.size + fewest_pairs { others.push(landed.pairs) }
-    if is_better(scene, landed, best) { best = landed }
-  }
-
-  @forks.extend(others.filter(other => other != best.pairs))
-  @best = best
-}
-
-fn far_probes(scene: Scene, placement: Placement, circle: Circle) -> List<Size> {
-  proved require is_anchored(scene, placement)
-
-  claim scene.observed.has_ids(result)
-
-  reach = Reach(scene, placement).at_worst()
-  Circle { center, radius } = reach.near()
-  probes_in(scene, placement, circle, reach)
-    .filter(id => distance(scene.observed.points[id], center) > radius)
 }
 
 // Whether the range of scales holds a placement back.
@@ -226,7 +137,7 @@ pub fn middle_of(scene: Scene, pairs: [Pair]) -> List<Pair> {
 
 // With no more pairs, a placement can still improve by giving its points closer partners. Trading a
 // whole pair for another doesn't count, since a fit can bend to reach a distant speck.
-fn is_better(scene: Scene, next: Placement, best: Placement) -> Bool {
+pub fn is_better(scene: Scene, next: Placement, best: Placement) -> Bool {
   proved require scene.has_pairs(next.pairs), scene.has_pairs(best.pairs)
 
   // Counting takes time, and can only matter if points are given up.
@@ -279,7 +190,7 @@ pub fn extend(scene: Scene, placement: Placement, probes: [Size]) -> Placement? 
 // The observed points in the circle that are worth pairing. If only they are many, the reference's
 // points pick them, or one far point in a reference would have each guess go through a whole
 // picture.
-fn probes_in(scene: Scene, placement: Placement, circle: Circle, reach: Reach) -> List<Size> {
+pub fn probes_in(scene: Scene, placement: Placement, circle: Circle, reach: Reach) -> List<Size> {
   proved require is_anchored(scene, placement)
 
   claim scene.observed.has_ids(result)
@@ -309,60 +220,8 @@ fn pair_loosely(scene: Scene, placement: Placement, probes: [Size]) -> List<Pair
   scene.pair_up(probes, placement.transform, point => reach.at(point))
 }
 
-// A probe may reach farther than the tolerance, by as much as the placement's transform could be
-// off there, which grows with distance from its pairs.
-type Reach { tolerance: F64, pair_count: Size, center: Point, spread: F64 }
-
-fn Reach.new(scene: Scene, placement: Placement) -> Reach {
-  proved require is_anchored(scene, placement)
-
-  anchors = scene.observed_points(placement.pairs)
-  center = centroid(anchors)
-  spread = anchors.sum(anchor => (anchor - center).length_squared())
-  Reach { tolerance: scene.tolerance, pair_count: anchors.size, center, spread }
-}
-
-fn Reach.at(self, point: Point) -> F64 {
-  leverage = 1.0 / F64(@pair_count) + (point - @center).length_squared() / @spread
-  @tolerance * (1.0 + leverage.sqrt())
-}
-
-// The reach if the pairs' errors don't cancel out, but all pull one way, as if they were one pair.
-fn Reach.at_worst(self) -> Reach {
-  Reach { ..self, pair_count: 1, spread: @spread / F64(@pair_count) }
-}
-
-// The points outside this may be across a gap.
-fn Reach.near(self) -> Circle {
-  Circle { center: @center, radius: gap_radii * (@spread / F64(@pair_count)).sqrt() }
-}
-
-// Where an observed point has to be, to have a partner.
-fn footprint(scene: Scene, transform: Transform) -> Circle {
-  Circle { center, radius } = scene.reference.bounds
-  Circle { center: transform.apply(center), radius: radius * transform.scale() + scene.tolerance }
-}
-
-fn holds_either_set(circle: Circle, scene: Scene, transform: Transform) -> Bool {
-  holds(circle, scene.observed.bounds) or holds(circle, footprint(scene, transform))
-}
-
-fn holds(outer: Circle, inner: Circle) -> Bool {
-  distance(outer.center, inner.center) + inner.radius <= outer.radius
-}
-
 pub fn Growth.is_hopeless(self, scene: Scene) -> Bool {
   most = max_points_per_pair * @best.pairs.size
   few_references(scene, @best.transform, @circle, most) is none
     and few_observed(scene, @circle, most) is none
-}
-
-// These return a set's points in the circle, or none if it has more than `most`.
-fn few_observed(scene: Scene, circle: Circle, most: Int) -> List<Size>? {
-  scene.observed.few_within(circle.center, circle.radius, most)
-}
-
-fn few_references(scene: Scene, transform: Transform, circle: Circle, most: Int) -> List<Size>? {
-  inverse = transform.inverse()
-  scene.reference.few_within(inverse.apply(circle.center), circle.radius * inverse.scale(), most)
 }

@@ -1,5 +1,6 @@
 import random
 import ./point_set { PointSet }
+import ./transform { Transform }
 import /tests/samples { at, grid, in_order, jitter, scatter }
 
 const truth = Transform(3.0, 2.0, at(-50.0, 70.0))

@@ -4,15 +4,15 @@ import random
 import ./coincidence { has_repeats, side_slack, stand_ins }
 import ./effort { Effort, apex_noise, effort_for }
 import ./findings { Finding, Findings, few_findings }
-import ./landings { groups_of }
+import ./gaps { faces_gap, groups_of, leap, stands_apart }
 import ./luck
 import ./matches { min_warning_significance }
 import ./options { Options }
 import ./placement { Pair, Placement, Scene, fewest_pairs }
 import ./point_set { PointSet }
 import ./refine {
-  Growth, extend, half_of, is_settled, is_strained, max_doublings, middle_of, prospect,
-  start_growth, whole_of,
+  extend, half_of, is_settled, is_strained, max_doublings, middle_of, prospect, start_growth,
+  whole_of,
 }
 import ./rivals { is_contender, pick_matches }
 import ./rules
@@ -359,13 +359,17 @@ fn Search.follow(
   claim @owns(findings)
   claim every fork in forks { @scene(reference).has_pairs(fork) }
 
-  (grown, is_old_news) = @grow(reference, seed, is_mirrored, findings)
-  growth = grown else return is_old_news
+  grown = match @grow(reference, seed, is_mirrored, findings) {
+    :grown(found) => found
+    :old_news => return true
+    :dead_end => return false
+  }
+
   revision = findings.revision
-  leads_somewhere = @keep(reference, seed, growth.best, edit findings)
+  leads_somewhere = @keep(reference, seed, grown.placement, edit findings)
   if findings.revision != revision {
-    forks.extend(growth.forks)
-    forks.append(groups_of(@scene(reference), growth.best.pairs))
+    forks.extend(grown.forks)
+    forks.append(groups_of(@scene(reference), grown.placement.pairs))
   }
 
   leads_somewhere
@@ -450,8 +454,8 @@ fn Search.half_from(
   scene = @scene(reference)
   is_mirrored = whole.transform.is_mirrored
   free = try start_growth(Scene { ..scene, scales: none }, whole.pairs, is_mirrored)
-  (grown, _) = @grow(reference, seed, is_mirrored, findings)
-  half_of(scene, free.best, grown?.best)
+  outcome = @grow(reference, seed, is_mirrored, findings)
+  half_of(scene, free.best, if outcome is :grown(grown) { some(grown.placement) } else { none })
 }
 
 // Returns whether the placement has enough support and significance, and keeps it if it could be
@@ -498,45 +502,51 @@ fn Search.judge(
   true
 }
 
-// Refines the seed, and says whether that stopped early because the result is known or outdone.
+// What came of growing a seed. Old news is a placement that's known already, or outdone.
+type Outcome = grown(Grown) | old_news | dead_end
+
+// The `forks` are the pairs of the other ways across a gap that did about as well.
+data Grown { placement: Placement, forks: List<List<Pair>> }
+
 fn Search.grow(
   self,
   reference: Size,
   seed: [Pair],
   is_mirrored: Bool,
   findings: Findings,
-) -> (Growth?, Bool) {
+) -> Outcome {
   proved require @is_consistent(), findings.observed_count() == @observed.points.size
   proved require reference < @references.size, @scene(reference).has_pairs(seed)
 
-  claim if result.0 is some(growth) {
-    is_settled(@scene(reference), growth.best, is_mirrored)
-      and growth.has_forks_in(@scene(reference))
+  claim if result is :grown(grown) {
+    is_settled(@scene(reference), grown.placement, is_mirrored)
+      and every fork in grown.forks { @scene(reference).has_pairs(fork) }
   }
 
   scene = @scene(reference)
-  var growth = start_growth(scene, seed, is_mirrored) else return (none, false)
+  var growth = start_growth(scene, seed, is_mirrored) else return :dead_end
+  var forks = List<List<Pair>>()
   for _ in 0..max_doublings {
-    if growth.faces_gap(scene) and @rules_out_luck(scene, growth.best, significance_to_leap) {
-      growth.leap(scene, @options.alternative_share)
+    if faces_gap(scene, growth) and @rules_out_luck(scene, growth.best, significance_to_leap) {
+      forks.append(leap(scene, edit growth, @options.alternative_share))
     }
 
     if not growth.widen(scene) { break }
 
     grown = growth.best
     if growth.is_hopeless(scene) and not @rules_out_luck(scene, grown, significance_to_persist) {
-      return (none, false)
+      return :dead_end
     }
 
     is_old_news = grown.pairs.size > max_pairs_to_redo
-      and not growth.stands_apart(scene)
+      and not stands_apart(scene, grown)
       and (@is_outdone(reference, grown.pairs, prospect(scene, grown), findings)
         or (findings.version_of(reference, is_mirrored, grown.pairs) is some(id)
           and findings.all[id].distinct_count >= scene.distinct_count(grown)))
-    if is_old_news { return (none, true) }
+    if is_old_news { return :old_news }
   }
 
-  (growth, false)
+  :grown(Grown { placement: growth.best, forks })
 }
 
 fn Search.rules_out_luck(self, scene: Scene, placement: Placement, needed: F64) -> Bool {

@@ -1,15 +1,24 @@
-// Works out where a placement lands on a group of points across a wide gap.
+// Carries a growing placement across a wide gap, to a group of points on the other side.
 //
 // So far from its pairs, a transform may be off by more than the group's spacing, and then the
 // nearest point is the wrong partner. But it's off by the same for the whole group. So every
-// partner that a point could have votes for the turn and stretch that would make the pair fit.
+// partner that a point could have votes for the turn and stretch that would make the pair fit. The
+// votes that agree are a landing.
 
 import random
 import ./coincidence { coincidence_radius, side_slack, sites_of }
-import ./placement { Pair, Scene, fewest_pairs }
+import ./placement { Pair, Placement, Scene, fewest_pairs }
 import ./point_set { PointSet }
+import ./reach { Reach, few_observed, few_references, holds, holds_either_set, is_anchored }
+import ./refine { Growth, extend, is_better, is_settled, probes_in }
 import ./transform { Circle, Point, Transform, distance }
 import ./triangles { shape_of }
+
+// A point is across a gap if it's this many times as far from a placement's middle as its pairs
+// are, in the root mean square, and either set has at most so many points for each pair up to
+// there.
+const gap_radii = 6.0
+const points_per_pair_before_gap = 2
 
 // In large groups, only enough points vote to pass both of these.
 const enough_voters = 16
@@ -23,11 +32,86 @@ const fewest_votes = 2
 const gap_share = 0.25
 const width_per_radius = 6.0
 
+// Whether any more pairs would mostly be across a gap, where the transform says little about them.
+pub fn stands_apart(scene: Scene, placement: Placement) -> Bool {
+  proved require is_anchored(scene, placement)
+
+  near = near_side(Reach(scene, placement))
+  transform = placement.transform
+  if near.radius <= gap_radii * scene.tolerance or holds_either_set(near, scene, transform) {
+    return false
+  }
+
+  most = points_per_pair_before_gap * placement.pairs.size
+  few_observed(scene, near, most) is not none
+    or few_references(scene, transform, near, most) is not none
+}
+
+// Whether the next circle takes in a point across a gap that could have a partner.
+pub fn faces_gap(scene: Scene, growth: Growth) -> Bool {
+  proved require is_anchored(scene, growth.best)
+
+  Growth { best, circle } = growth
+  reach = Reach(scene, best).at_worst()
+  next = Circle { ..circle, radius: 2.0 * circle.radius }
+  if holds(near_side(reach), next) or not stands_apart(scene, best) { return false }
+
+  far = far_probes(scene, best, next)
+  not scene.pair_up(far, best.transform, point => reach.at(point)).is_empty()
+}
+
+// Pairs the points across the gap in the way that fits best. Returns the pairs of the other ways
+// that have `share` of its votes.
+pub fn leap(scene: Scene, edit growth: Growth, share: F64) -> List<List<Pair>> {
+  proved require is_settled(scene, growth.best, growth.best.transform.is_mirrored)
+
+  claim is_settled(scene, growth.best, old growth.best.transform.is_mirrored)
+  claim every other in result { scene.has_pairs(other) }
+
+  // The next circle may cut a group in two, so this looks as far as the one after.
+  ahead = Circle { ..growth.circle, radius: 4.0 * growth.circle.radius }
+  reach = Reach(scene, growth.best).at_worst()
+  Placement { transform, pairs } = growth.best
+  far = far_probes(scene, growth.best, ahead)
+  landings = find_landings(scene, transform, reach.center, far, share, point => reach.at(point))
+
+  var best = copy growth.best, others = List<List<Pair>>()
+  for landing in landings {
+    invariant is_settled(scene, best, transform.is_mirrored)
+    invariant every other in others { scene.has_pairs(other) }
+
+    guess = scene.fit_to(landing + copy pairs, transform.is_mirrored) else continue
+    landed = extend(scene, guess, probes_in(scene, guess, ahead, Reach(scene, guess))) else continue
+    if landed.pairs.size >= pairs.size + fewest_pairs { others.push(landed.pairs) }
+    if is_better(scene, landed, best) { best = landed }
+  }
+
+  others.retain(other => other != best.pairs)
+  growth.best = best
+  others
+}
+
+// The points outside this may be across a gap.
+fn near_side(reach: Reach) -> Circle {
+  Circle { center: reach.center, radius: gap_radii * reach.pair_radius() }
+}
+
+fn far_probes(scene: Scene, placement: Placement, circle: Circle) -> List<Size> {
+  proved require is_anchored(scene, placement)
+
+  claim scene.observed.has_ids(result)
+
+  reach = Reach(scene, placement).at_worst()
+  Circle { center, radius } = near_side(reach)
+  probes_in(scene, placement, circle, reach)
+    .filter(id => distance(scene.observed.points[id], center) > radius)
+}
+
 type Vote { pair: Pair, correction: Point }
 
 // Returns the pairs of the best voted landing, and of each that has `share` of its votes. The
 // transform is right at `center`, and may be off by its `reach` at each of the `probes`.
-pub fn find_landings(
+fn find_landings(
   scene: Scene,
   transform: Transform,
   center: Point,
