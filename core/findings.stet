@@ -1,24 +1,10 @@
 // What a search has found so far, kept so that it needn't find anything twice.
 
 import ./misfits { Misfits }
+import ./most_common { most_common }
 import ./placement { Pair, Placement, fewest_pairs }
 import ./point_set { PointSet }
 import ./thinning { first_per_site }
-import ./triangles { Base }
-
-// Whatever rivals a finding gets votes from the same bases. So once this many have led back to the
-// finding, its rivals have had their chance, and its other bases can be passed over.
-const confirmations_to_settle = 8
-
-// But a rival that has other points between its own shares few of its triangles with the finding.
-// Its votes fall by about this power of the crowding, so the confirmations have to rise by as much.
-// That was set by searching for crowded copies of patterns of up to 5,000 points.
-const crowding_power = 3
-
-// Passing over a finding's points can hide a lesser match there. So it's only done for a finding
-// with more distinct pairs than this, or once there are more findings than this.
-const few_pairs = 32
-pub const few_findings = 4000
 
 pub data Finding {
   reference: Size,
@@ -58,28 +44,19 @@ fn Finding.improves_on(self, other: Finding) -> Bool {
 // A finding's id is its position in `all`. Observed points go by their sites here, or each sighting
 // of the same points would seem to be a new finding.
 pub type Findings {
-  site_of: List<Size>,
+  pub readonly site_of: List<Size>,
   pub readonly all: List<Finding> = [],
   // It changes whenever `all` does.
   pub readonly revision: u64 = 0,
-  confirmations: List<Size> = [],
   by_link: Map<Link, List<Size>> = Map(),
-  // For each site, and each reference, the finding with the most distinct pairs that uses it.
-  leaders: List<Map<Size, Size>>,
-  // Lesser matches that lead their sites all the same.
-  promoted: Set<Size> = Set(),
   misfits: Misfits = Misfits(),
 }
-  claim @leaders.size == @site_of.size and every site in @site_of { site < @site_of.size }
-  claim @confirmations.size == @all.size
+  claim every site in @site_of { site < @site_of.size }
   claim every finding in @all {
     every pair in finding.placement.pairs { pair.observed < @site_of.size }
   }
   claim every _, ids in @by_link {
     every id in ids { id < @all.size }
-  }
-  claim every at_site in @leaders {
-    every _, id in at_site { id < @all.size }
   }
 
 pub spec fn Findings.observed_count(self) -> Int { @site_of.size }
@@ -112,9 +89,9 @@ fn Findings.links_of(self, finding: Finding) -> List<Link> {
 }
 
 pub fn Findings.new(sites: PointSet) -> Findings {
-  claim result.observed_count() == sites.points.size
+  claim result.observed_count() == sites.points.size and result.all.is_empty()
 
-  Findings { site_of: sites.member_of, leaders: List.filled(sites.points.size, Map<Size, Size>()) }
+  Findings { site_of: sites.member_of }
 }
 
 // The finding that already has one of these pairs at over half of their sites, if there is one.
@@ -155,34 +132,16 @@ pub fn Findings.version_of(self, reference: Size, is_mirrored: Bool, pairs: [Pai
   if disputed < fewest_pairs { id } else { none }
 }
 
-// Whether it would take too long to look at every other placement on this finding's points.
-fn Findings.needs_shortcuts(self, id: Size) -> Bool {
-  proved require id < @all.size
-
-  @all[id].distinct_count > few_pairs or @all.size > few_findings
-}
-
-// If one finding leads at least half of these pairs' sites and needs shortcuts, this is the fewest
-// distinct pairs of any that leads one. They may be a warning for that one, if not for the first.
-pub fn Findings.count_to_beat(self, reference: Size, pairs: [Pair]) -> Size? {
-  proved require @has_sites_of(pairs)
-
-  firsts = first_per_site(pairs, @site_of)
-  leaders = firsts.filter_map(pair => @leaders[@site_of[pair.observed]].get(reference))
-  (id, count) = try most_common(leaders)
-  if 2 * count < firsts.size or not @needs_shortcuts(id) { return none }
-
-  leaders.map(leader => @all[leader].distinct_count).min()
-}
-
 // Of two versions of one finding, only the better is kept. The other version may have
 // `stand_ins` in place of this one's pairs. The `fringe` is pairs that lead to it, but don't fit.
-pub fn Findings.add(edit self, finding: Finding, stand_ins: [Pair] = [], fringe: [Pair] = []) {
+// Returns the finding's id, or none if it isn't kept.
+pub fn Findings.add(edit self, finding: Finding, stand_ins: [Pair], fringe: [Pair]) -> Size? {
   proved require @has_sites_of(finding.placement.pairs),
     @has_sites_of(stand_ins),
     @has_sites_of(fringe)
 
-  claim @observed_count() == (old self).observed_count()
+  claim @observed_count() == (old self).observed_count() and @all.size >= old @all.size
+  claim if result is some(id) { id < @all.size } else { @all.size == old @all.size }
   claim every id, kept in @all {
     identical(kept, finding) or (id < old @all.size and identical(kept, (old @all)[id]))
   }
@@ -192,45 +151,18 @@ pub fn Findings.add(edit self, finding: Finding, stand_ins: [Pair] = [], fringe:
   id = @version_of(reference, is_mirrored, placement.pairs + stand_ins) else @all.size
   if id == @all.size {
     @all.push(finding)
-    @confirmations.push(0)
   } else if finding.improves_on(@all[id]) {
     @all[id] = finding
   } else {
-    return
+    return none
   }
 
   @revision = @revision +% 1
   for pair in placement.pairs + fringe {
     @by_link.get_or_insert(@link(reference, is_mirrored, pair), []).push_unique(id)
-    if finding.is_doubtful { continue }
-
-    edit leader = @leaders[@site_of[pair.observed]].get_or_insert(reference, id)
-    if @all[leader].distinct_count < finding.distinct_count and not @promoted.has(leader) {
-      leader = id
-    }
   }
-}
 
-// The shortcuts around a fuller finding may have passed over this match's warnings. If so, this
-// lets it lead its sites, and returns them to be voted on again.
-pub fn Findings.promote(edit self, id: Size) -> List<Size> {
-  proved require id < @all.size
-
-  claim @observed_count() == (old self).observed_count() and identical(@all, old @all)
-
-  Finding { reference, placement, distinct_count, .. } = @all[id]
-  sites = placement.pairs.map(pair => @site_of[pair.observed])
-  is_overshadowed = sites.any(site => {
-    @leaders[site].get(reference) is some(leader)
-      and @all[leader].distinct_count > distinct_count
-      and @needs_shortcuts(leader)
-  })
-
-  if not is_overshadowed or not @promoted.add(id) { return [] }
-
-  @confirmations[id] = 0
-  for site in sites { @leaders[site][reference] = id }
-  sites
+  id
 }
 
 pub fn Findings.add_misfit(
@@ -292,65 +224,4 @@ pub fn Findings.in_repeated_misfits(self, finding: Finding, pairs: [Pair]) -> Li
     link = @link(reference, placement.transform.is_mirrored, pair)
     @misfits.repeated_ones_have(link, distinct_count)
   })
-}
-
-// Notes that another base has led to this finding.
-pub fn Findings.confirm(edit self, id: Size) {
-  proved require id < @all.size
-
-  @confirmations[id] += 1
-}
-
-// The references that this observed base has nothing more to tell about.
-pub fn Findings.settled_references(self, base: Base) -> Set<Size> {
-  proved require base.is_among(@observed_count())
-
-  var settled = Set<Size>()
-  for reference, first in @leaders[base.from] {
-    second = @leaders[base.to].get(reference) else continue
-    if @is_settled(first) and @is_settled(second) { settled.add(reference) }
-  }
-
-  settled
-}
-
-fn Findings.is_settled(self, id: Size) -> Bool {
-  proved require id < @all.size
-
-  // With this many findings, there's no time to wait for a crowded rival.
-  crowding = if @all.size > few_findings { 1.0 } else { @all[id].max_crowding }
-  needed = F64(confirmations_to_settle) * crowding.powi(crowding_power)
-  @needs_shortcuts(id) and F64(@confirmations[id]) >= needed
-}
-
-// Whether a leader of this site leaves room in its reference for a crowded rival.
-pub fn Findings.awaits_rival(self, site: Size) -> Bool {
-  proved require site < @observed_count()
-
-  @leaders[site].any((_, id) => @all[id].leaves_room())
-}
-
-// Whether the reference has such a leader, and it pairs either end of the `partner` base.
-pub fn Findings.is_in_first_place(self, site: Size, reference: Size, partner: Base) -> Bool {
-  proved require site < @observed_count()
-
-  id = @leaders[site].get(reference) else return false
-  @all[id].leaves_room()
-    and @all[id].placement.pairs.any(
-      pair => pair.reference == partner.from or pair.reference == partner.to
-    )
-}
-
-// With under two other points for each of its own, a second place has votes to spare.
-fn Finding.leaves_room(self) -> Bool { @max_crowding >= 4.0 }
-
-// The id that's listed most often, and how often.
-pub fn most_common(ids: [Size]) -> (Size, Int)? {
-  claim if result is some((id, count)) { ids.has(id) and 0 <= count <= ids.size }
-
-  var counts = Map<Size, Int>()
-  for id in ids { counts.increment(id) }
-  entries = counts.entry_list()
-  most = try entries.max_by(entry => entry.value)
-  (most.key, most.value)
 }

@@ -71,14 +71,14 @@ pub fn Holes.coverage(self, set: PointSet, pairs: [Pair], radius: F64) -> F64 {
 fn Holes.holes_among(self, set: PointSet, unsure: [Size], radius: F64) -> Set<Size> {
   proved require @are_for(set), set.has_ids(unsure)
 
-  var holes = Set<Size>(), settled = Set<Size>()
+  var holes = Set<Size>(), placed = Set<Size>()
   for id in unsure {
-    if settled.has(id) { continue }
+    if placed.has(id) { continue }
     hole = @hole_of(set, id, radius, holes)
     if hole == id { holes.add(id) }
 
     // Otherwise each point of a crowd would go through all the rest.
-    settled.extend(set.within(set.points[hole], radius))
+    placed.extend(set.within(set.points[hole], radius))
   }
 
   holes

@@ -2,9 +2,7 @@
 // Every base on one leads to another patch, so they're kept, to be grown only once.
 
 import ./findings { Link }
-
-// A placement that's this small is cheap to grow again, and may hold a real match.
-const few_pairs = 32
+import ./shortcuts { few_pairs }
 
 // Two grids of nearly the same pitch overlap in too many ways to try them all.
 const few_misfits = 100

@@ -1,7 +1,8 @@
 // Decides which findings are matches, and which are warnings about those.
 
 import ./coincidence { coincidence_radius }
-import ./findings { Finding, most_common }
+import ./findings { Finding }
+import ./most_common { most_common }
 import ./options { Options }
 import ./placement { Placement }
 import ./point_set { PointSet }

@@ -3,7 +3,7 @@
 import random
 import ./coincidence { has_repeats, side_slack, stand_ins }
 import ./effort { Effort, apex_noise, effort_for }
-import ./findings { Finding, Findings, few_findings }
+import ./findings { Finding, Findings }
 import ./gaps { faces_gap, groups_of, leap, stands_apart }
 import ./luck
 import ./matches { min_warning_significance }
@@ -14,15 +14,13 @@ import ./refine {
   extend, half_of, is_settled, is_strained, max_doublings, middle_of, prospect, start_growth,
   whole_of,
 }
-import ./rivals { is_contender, pick_matches }
+import ./rivals { pick_matches }
 import ./rules
 import ./shape_table { Candidate, ShapeTable, Tally }
+import ./shortcuts { Shortcuts, few_findings, few_pairs }
 import ./sweep { Guess, Sweep, places_to_sweep }
 import ./thinning { first_per_site, has_support }
 import ./triangles { Base, Triangles }
-
-// A placement that's this small is cheap to refine again, and may come out better than before.
-const max_pairs_to_redo = 32
 
 // A placement that's this significant is grown to the end, however few points it pairs. This isn't
 // `min_significance`, since turning that off would then grow every wrong guess over both whole
@@ -53,6 +51,9 @@ pub data Search {
   skips_copies: Bool = false,
 }
 
+// What a search has learned so far.
+type Progress { findings: Findings, shortcuts: Shortcuts }
+
 spec fn Search.are_sound(self, findings: [Finding]) -> Bool {
   rules.are_sound_findings(findings, @references, @observed.points, @options)
 }
@@ -62,8 +63,10 @@ spec fn Search.is_consistent(self) -> Bool {
   @shapes.describes(@references) and identical(@sites.points, @observed.points)
 }
 
-spec fn Search.owns(self, findings: Findings) -> Bool {
-  findings.observed_count() == @observed.points.size and @are_sound(findings.all)
+spec fn Search.owns(self, progress: Progress) -> Bool {
+  progress.findings.observed_count() == @observed.points.size
+    and progress.shortcuts.are_for(progress.findings)
+    and @are_sound(progress.findings.all)
 }
 
 pub fn Search.run(self) -> List<Finding> {
@@ -78,40 +81,44 @@ pub fn Search.run(self) -> List<Finding> {
   var bases = copy triangles.bases, rng = random.new(0)
   rng.shuffle(edit bases)
 
-  var findings = Findings(@sites), tally = @shapes.new_tally(), early = List<Base>()
-  @sweep(edit findings)
+  findings = Findings(@sites)
+  var progress = Progress { shortcuts: Shortcuts(findings), findings }
+  var tally = @shapes.new_tally(), early = List<Base>()
+  @sweep(edit progress)
   for base in bases {
-    @hold_vote(base, triangles, edit tally, edit findings)
-    if not findings.awaits_rival(base.from) { early.push(base) }
+    @hold_vote(base, triangles, edit tally, edit progress)
+    if not progress.shortcuts.awaits_rival(base.from, progress.findings) { early.push(base) }
   }
 
   // A base that voted before a pattern's first place was known may have spent its patience there.
   for base in early {
-    if findings.awaits_rival(base.from) { @hold_vote(base, triangles, edit tally, edit findings) }
+    if progress.shortcuts.awaits_rival(base.from, progress.findings) {
+      @hold_vote(base, triangles, edit tally, edit progress)
+    }
   }
 
   // Each round looks again for a lesser match's warnings, and may turn up other lesser matches.
   for _ in 0..few_findings {
-    if findings.all.size > few_findings { break }
+    if progress.findings.all.size > few_findings { break }
 
     var reopened = Set<Size>()
-    for pick in pick_matches(findings.all, @references, @sites, @options) {
-      reopened.extend(findings.promote(pick.best))
+    for pick in pick_matches(progress.findings.all, @references, @sites, @options) {
+      reopened.extend(progress.shortcuts.promote(pick.best, progress.findings))
     }
 
     if reopened.is_empty() { break }
     for base in bases {
-      if reopened.has(base.from) { @hold_vote(base, triangles, edit tally, edit findings) }
+      if reopened.has(base.from) { @hold_vote(base, triangles, edit tally, edit progress) }
     }
   }
 
-  for (reference, whole) in findings.all.filter_map(found => @hidden_misfit(found)) {
-    findings.add_repeated_misfit(
+  for (reference, whole) in progress.findings.all.filter_map(found => @hidden_misfit(found)) {
+    progress.findings.add_repeated_misfit(
       reference, whole.transform.is_mirrored, whole.pairs, whole.pairs.size,
     )
   }
 
-  @without_patches(findings)
+  @without_patches(progress)
 }
 
 // A few holes and a distant speck can fit so well that the rest of their part is never looked at.
@@ -126,7 +133,7 @@ fn Search.hidden_misfit(self, finding: Finding) -> (Size, Placement)? {
 
   Finding { reference, placement, distinct_count, .. } = finding
   if @options.scales is none
-      or distinct_count > max_pairs_to_redo
+      or distinct_count > few_pairs
       or not has_repeats(@scene(reference), placement) {
     return none
   }
@@ -138,19 +145,19 @@ fn Search.hidden_misfit(self, finding: Finding) -> (Size, Placement)? {
 
 // A patch with a distant speck among its pairs can pass for a placement of the right size. Repeats
 // offer more such specks, and closer fits by luck, so a match has to stand without them.
-fn Search.without_patches(self, findings: Findings) -> List<Finding> {
-  proved require @is_consistent(), @owns(findings)
+fn Search.without_patches(self, progress: Progress) -> List<Finding> {
+  proved require @is_consistent(), @owns(progress)
 
   claim @are_sound(result)
 
   var kept = List<Finding>()
-  for found in findings.all {
+  for found in progress.findings.all {
     invariant @are_sound(kept)
 
-    if findings.is_in_misfit(found) { continue }
+    if progress.findings.is_in_misfit(found) { continue }
     is_doubtful = found.is_doubtful
-      or (findings.is_on_repeated_misfit(found)
-        and not @as_first_listed().bears_out(found, findings))
+      or (progress.findings.is_on_repeated_misfit(found)
+        and not @as_first_listed().bears_out(found, progress))
     kept.push(Finding { ..found, is_doubtful })
   }
 
@@ -158,8 +165,8 @@ fn Search.without_patches(self, findings: Findings) -> List<Finding> {
 }
 
 // Whether a finding that's paired afresh is still enough, and isn't a patch of a misfit.
-fn Search.bears_out(self, finding: Finding, findings: Findings) -> Bool {
-  proved require @is_consistent(), findings.observed_count() == @observed.points.size
+fn Search.bears_out(self, finding: Finding, progress: Progress) -> Bool {
+  proved require @is_consistent(), @owns(progress)
   proved require finding.reference < @references.size
   proved require @scene(finding.reference).has_pairs(finding.placement.pairs)
   proved require not finding.placement.pairs.is_empty()
@@ -175,17 +182,17 @@ fn Search.bears_out(self, finding: Finding, findings: Findings) -> Bool {
     return false
   }
 
-  shared = findings.in_repeated_misfits(finding, fresh.pairs)
+  shared = progress.findings.in_repeated_misfits(finding, fresh.pairs)
   not (2 * shared.size > fresh.pairs.size
     and scene.fit_to(shared, placement.transform.is_mirrored) is some(patch)
     and is_strained(scene, patch))
 }
 
 // Looks for patterns whose points aren't neighbors, if the scale is known and the sets are small.
-fn Search.sweep(self, edit findings: Findings) {
-  proved require @is_consistent(), @owns(findings)
+fn Search.sweep(self, edit progress: Progress) {
+  proved require @is_consistent(), @owns(progress)
 
-  claim @owns(findings)
+  claim @owns(progress)
 
   scales = @options.scales else return
   places =
@@ -197,7 +204,7 @@ fn Search.sweep(self, edit findings: Findings) {
     min_pairs = max(@options.min_pairs, min(sweep.half(), fewest_pairs + 1))
     for base in sweep.bases() {
       guesses = sweep.guesses(base, min_pairs, @options.allow_mirror)
-      @follow_guesses(reference, guesses, sweep.half(), edit findings)
+      @follow_guesses(reference, guesses, sweep.half(), edit progress)
     }
   }
 }
@@ -208,14 +215,14 @@ fn Search.follow_guesses(
   reference: Size,
   guesses: [Guess],
   half: Size,
-  edit findings: Findings,
+  edit progress: Progress,
 ) {
-  proved require @is_consistent(), @owns(findings), reference < @references.size
+  proved require @is_consistent(), @owns(progress), reference < @references.size
   proved require every guess in guesses {
     @scene(reference).has_pairs(guess.pairs) and (@options.allow_mirror or not guess.is_mirrored)
   }
 
-  claim @owns(findings)
+  claim @owns(progress)
 
   var misses = 0
   for guess in guesses {
@@ -223,9 +230,11 @@ fn Search.follow_guesses(
     if misses >= @options.patience and (pairs.size < half or misses >= sweep_patience) { return }
 
     // If it's part of a fuller placement, a longer base has found that already.
-    if @is_outdone(reference, pairs, pairs.size, findings) { continue }
+    if progress.shortcuts.is_outdone(reference, pairs, pairs.size, progress.findings, @options) {
+      continue
+    }
 
-    if @explore(reference, pairs, is_mirrored, edit findings) {
+    if @explore(reference, pairs, is_mirrored, edit progress) {
       misses = 0
     } else if not @fits_other_scale(reference, pairs, is_mirrored) {
       misses += 1
@@ -238,23 +247,23 @@ fn Search.hold_vote(
   base: Base,
   triangles: Triangles,
   edit tally: Tally,
-  edit findings: Findings,
+  edit progress: Progress,
 ) {
-  proved require @is_consistent(), @owns(findings), tally.is_for(@shapes)
+  proved require @is_consistent(), @owns(progress), tally.is_for(@shapes)
   proved require base.is_among(@observed.points.size),
     triangles.points.size == @observed.points.size
 
-  claim @owns(findings) and tally.is_for(@shapes)
+  claim @owns(progress) and tally.is_for(@shapes)
 
-  settled = findings.settled_references(base)
+  skipped = progress.shortcuts.references_to_skip(base, progress.findings)
   length = base.length(@sites.points)
   slack = side_slack(@options.tolerance)
   lengths = @options.scales.map(scales => scales.inverse().stretch(length, slack))
   shapes = triangles.shapes(base, apex_noise * @options.tolerance)
   Effort { blur, patience } =
     effort_for(length, shapes.size, triangles.area_per_point, @shapes.base_count(), @options)
-  candidates = @shapes.poll(shapes, blur, @options.allow_mirror, settled, edit tally, lengths)
-  @follow_votes(base, candidates, patience, edit findings)
+  candidates = @shapes.poll(shapes, blur, @options.allow_mirror, skipped, edit tally, lengths)
+  @follow_votes(base, candidates, patience, edit progress)
 }
 
 fn has_more_votes(a: Candidate, b: Candidate) -> Bool { a.votes > b.votes }
@@ -265,14 +274,14 @@ fn Search.follow_votes(
   base: Base,
   candidates: [Candidate],
   patience: Size,
-  edit findings: Findings,
+  edit progress: Progress,
 ) {
-  proved require @is_consistent(), @owns(findings), base.is_among(@observed.points.size)
+  proved require @is_consistent(), @owns(progress), base.is_among(@observed.points.size)
   proved require every candidate in candidates {
     @shapes.knows(candidate) and (@options.allow_mirror or not candidate.is_mirrored)
   }
 
-  claim @owns(findings)
+  claim @owns(progress)
 
   var ranking = Heap<Candidate>(), misses = 0
   for candidate in candidates { ranking.push(candidate, has_more_votes) }
@@ -284,10 +293,11 @@ fn Search.follow_votes(
       Pair { reference: partner.to, observed: base.to, error: 0.0 },
     ]
 
-    if @explore(reference, seed, candidate.is_mirrored, edit findings) {
+    if @explore(reference, seed, candidate.is_mirrored, edit progress) {
       misses = 0
-    } else if not findings.is_in_first_place(base.from, reference, partner)
-        and not @fits_other_scale(reference, seed, candidate.is_mirrored) {
+    } else if not progress.shortcuts.is_in_first_place(
+      base.from, reference, partner, progress.findings,
+    ) and not @fits_other_scale(reference, seed, candidate.is_mirrored) {
       // Wrong guesses in a pattern's first place don't count, or they'd take its second one's turn.
       // Nor do its copies at other scales.
       misses += 1
@@ -313,28 +323,28 @@ fn Search.explore(
   reference: Size,
   seed: [Pair],
   is_mirrored: Bool,
-  edit findings: Findings,
+  edit progress: Progress,
 ) -> Bool {
-  proved require @is_consistent(), @owns(findings), @options.allow_mirror or not is_mirrored
+  proved require @is_consistent(), @owns(progress), @options.allow_mirror or not is_mirrored
   proved require reference < @references.size, @scene(reference).has_pairs(seed)
 
-  claim @owns(findings)
+  claim @owns(progress)
 
   // A doubtful finding may come out better from another seed, and so may any from a fuller one.
-  if findings.holder_of(reference, is_mirrored, seed) is some(id)
-      and not findings.all[id].is_doubtful
-      and findings.all[id].distinct_count >= seed.size {
-    findings.confirm(id)
+  if progress.findings.holder_of(reference, is_mirrored, seed) is some(id)
+      and not progress.findings.all[id].is_doubtful
+      and progress.findings.all[id].distinct_count >= seed.size {
+    progress.shortcuts.confirm(id, progress.findings)
     return true
   }
 
-  if findings.misfits_cover(reference, is_mirrored, seed) { return true }
+  if progress.findings.misfits_cover(reference, is_mirrored, seed) { return true }
 
   var forks = List<List<Pair>>()
-  leads_somewhere = @follow(reference, seed, is_mirrored, edit findings, edit forks)
+  leads_somewhere = @follow(reference, seed, is_mirrored, edit progress, edit forks)
   for _ in 0..fork_rounds {
     for fork in replace(edit forks, []) {
-      _ = @follow(reference, fork, is_mirrored, edit findings, edit forks)
+      _ = @follow(reference, fork, is_mirrored, edit progress, edit forks)
     }
   }
 
@@ -349,25 +359,25 @@ fn Search.follow(
   reference: Size,
   seed: [Pair],
   is_mirrored: Bool,
-  edit findings: Findings,
+  edit progress: Progress,
   edit forks: List<List<Pair>>,
 ) -> Bool {
-  proved require @is_consistent(), @owns(findings), @options.allow_mirror or not is_mirrored
+  proved require @is_consistent(), @owns(progress), @options.allow_mirror or not is_mirrored
   proved require reference < @references.size, @scene(reference).has_pairs(seed)
   proved require every fork in forks { @scene(reference).has_pairs(fork) }
 
-  claim @owns(findings)
+  claim @owns(progress)
   claim every fork in forks { @scene(reference).has_pairs(fork) }
 
-  grown = match @grow(reference, seed, is_mirrored, findings) {
+  grown = match @grow(reference, seed, is_mirrored, progress) {
     :grown(found) => found
     :old_news => return true
     :dead_end => return false
   }
 
-  revision = findings.revision
-  leads_somewhere = @keep(reference, seed, grown.placement, edit findings)
-  if findings.revision != revision {
+  revision = progress.findings.revision
+  leads_somewhere = @keep(reference, seed, grown.placement, edit progress)
+  if progress.findings.revision != revision {
     forks.extend(grown.forks)
     forks.append(groups_of(@scene(reference), grown.placement.pairs))
   }
@@ -381,21 +391,21 @@ fn Search.keep(
   reference: Size,
   seed: [Pair],
   placement: Placement,
-  edit findings: Findings,
+  edit progress: Progress,
 ) -> Bool {
-  proved require @is_consistent(), @owns(findings), reference < @references.size
+  proved require @is_consistent(), @owns(progress), reference < @references.size
   proved require @options.allow_mirror or not placement.transform.is_mirrored
   proved require is_settled(@scene(reference), placement, placement.transform.is_mirrored)
   proved require @scene(reference).has_pairs(seed)
 
-  claim @owns(findings)
+  claim @owns(progress)
 
   if placement.pairs.size < @options.min_pairs { return false }
 
   scene = @scene(reference)
   is_mirrored = placement.transform.is_mirrored
   fuller = if is_strained(scene, placement) { whole_of(scene, placement) } else { none }
-  whole = fuller else return @judge(reference, @evened(reference, placement), [], edit findings)
+  whole = fuller else return @judge(reference, @evened(reference, placement), [], edit progress)
 
   count = scene.distinct_count(whole)
   pairs = whole.pairs + stand_ins(scene, whole.pairs, whole.transform.scale())
@@ -403,16 +413,16 @@ fn Search.keep(
 
   // The first listings say whether half of it fits, though a match may then pair any of them.
   if has_repeats(scene, whole) {
-    findings.add_repeated_misfit(reference, is_mirrored, pairs, count)
-    first = @as_first_listed().half_from(reference, seed, whole, findings)
+    progress.findings.add_repeated_misfit(reference, is_mirrored, pairs, count)
+    first = @as_first_listed().half_from(reference, seed, whole, progress)
     is_all_in = first is some(fit) and scene.distinct_count(fit) >= count
     if first is none or half is none or is_all_in { half = first }
   }
 
   if half is some(patch) {
-    _ = @judge(reference, patch, pairs, edit findings)
+    _ = @judge(reference, patch, pairs, edit progress)
   } else {
-    findings.add_misfit(reference, is_mirrored, pairs, count)
+    progress.findings.add_misfit(reference, is_mirrored, pairs, count)
   }
 
   true
@@ -441,9 +451,9 @@ fn Search.half_from(
   reference: Size,
   seed: [Pair],
   whole: Placement,
-  findings: Findings,
+  progress: Progress,
 ) -> Placement? {
-  proved require @is_consistent(), findings.observed_count() == @observed.points.size
+  proved require @is_consistent(), @owns(progress)
   proved require reference < @references.size
   proved require @scene(reference).has_pairs(seed), @scene(reference).has_pairs(whole.pairs)
 
@@ -454,7 +464,7 @@ fn Search.half_from(
   scene = @scene(reference)
   is_mirrored = whole.transform.is_mirrored
   free = try start_growth(Scene { ..scene, scales: none }, whole.pairs, is_mirrored)
-  outcome = @grow(reference, seed, is_mirrored, findings)
+  outcome = @grow(reference, seed, is_mirrored, progress)
   half_of(scene, free.best, if outcome is :grown(grown) { some(grown.placement) } else { none })
 }
 
@@ -465,14 +475,14 @@ fn Search.judge(
   reference: Size,
   placement: Placement,
   fringe: [Pair],
-  edit findings: Findings,
+  edit progress: Progress,
 ) -> Bool {
-  proved require @is_consistent(), @owns(findings), reference < @references.size
+  proved require @is_consistent(), @owns(progress), reference < @references.size
   proved require @options.allow_mirror or not placement.transform.is_mirrored
   proved require is_settled(@scene(reference), placement, placement.transform.is_mirrored)
   proved require @scene(reference).has_pairs(fringe)
 
-  claim @owns(findings)
+  claim @owns(progress)
 
   scene = @scene(reference)
   if not has_support(scene, placement, @options.min_pairs) { return false }
@@ -483,7 +493,9 @@ fn Search.judge(
 
   is_doubtful = not (significance >= @options.min_significance)
   distinct_count = scene.distinct_count(placement)
-  if not @is_outdone(reference, placement.pairs, distinct_count, findings) {
+  if not progress.shortcuts.is_outdone(
+    reference, placement.pairs, distinct_count, progress.findings, @options,
+  ) {
     firsts = first_per_site(placement.pairs, @sites.member_of)
     others = stand_ins(scene, firsts, placement.transform.scale())
     max_crowding = F64(scene.reference.member_count()) / F64(distinct_count)
@@ -496,7 +508,9 @@ fn Search.judge(
       is_doubtful,
     }
 
-    findings.add(finding, others, fringe)
+    if progress.findings.add(finding, others, fringe) is some(id) {
+      progress.shortcuts.note(id, fringe, progress.findings)
+    }
   }
 
   true
@@ -513,9 +527,9 @@ fn Search.grow(
   reference: Size,
   seed: [Pair],
   is_mirrored: Bool,
-  findings: Findings,
+  progress: Progress,
 ) -> Outcome {
-  proved require @is_consistent(), findings.observed_count() == @observed.points.size
+  proved require @is_consistent(), @owns(progress)
   proved require reference < @references.size, @scene(reference).has_pairs(seed)
 
   claim if result is :grown(grown) {
@@ -538,11 +552,17 @@ fn Search.grow(
       return :dead_end
     }
 
-    is_old_news = grown.pairs.size > max_pairs_to_redo
+    is_old_news = grown.pairs.size > few_pairs
       and not stands_apart(scene, grown)
-      and (@is_outdone(reference, grown.pairs, prospect(scene, grown), findings)
-        or (findings.version_of(reference, is_mirrored, grown.pairs) is some(id)
-          and findings.all[id].distinct_count >= scene.distinct_count(grown)))
+      and (progress.shortcuts.is_outdone(
+        reference,
+        grown.pairs,
+        prospect(scene, grown),
+        progress.findings,
+        @options,
+      )
+        or (progress.findings.version_of(reference, is_mirrored, grown.pairs) is some(id)
+          and progress.findings.all[id].distinct_count >= scene.distinct_count(grown)))
     if is_old_news { return :old_news }
   }
 
@@ -578,20 +598,4 @@ fn Search.scene(self, reference: Size) -> Scene {
 // judged by this, or every new measurement would give a hole another try at the tolerance.
 fn Search.as_first_listed(self) -> Search {
   Search { ..self, observed: @sites, skips_copies: true }
-}
-
-// Whether a placement on these points would go unreported, if it had so many distinct pairs. Two
-// grids overlap in a great many such ways, which would take minutes to refine and gigabytes to
-// keep.
-fn Search.is_outdone(
-  self,
-  reference: Size,
-  pairs: [Pair],
-  distinct_count: Size,
-  findings: Findings,
-) -> Bool {
-  proved require findings.has_sites_of(pairs)
-
-  findings.count_to_beat(reference, pairs) is some(best_count)
-    and not is_contender(distinct_count, best_count, @options)
 }

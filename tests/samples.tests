@@ -3,6 +3,7 @@
 import math { tau }
 import pointmatch { Index, Match, Options, Pair, Point, ScaleRange, Transform }
 import random { Rng }
+import /core/findings { Finding }
 import /core/placement { Placement, Scene }
 import /core/transform { distance }
 
@@ -69,4 +70,15 @@ pub fn in_order(scene: Scene, count: Size) -> Placement {
   })
 
   Placement { transform: Transform(1.0, 0.0, at(0.0, 0.0)), pairs }
+}
+
+// Pairs each of these observed points with the reference point that's `offset` further on.
+pub fn pairs_of(observed: [Size], offset: Size = 0) -> List<Pair> {
+  observed.map(id => Pair { reference: id + offset, observed: id, error: 0.0 })
+}
+
+pub fn finding_of(observed: [Size], offset: Size = 0) -> Finding {
+  transform = Transform(1.0, 0.0, at(0.0, 0.0))
+  placement = Placement { transform, pairs: pairs_of(observed, offset) }
+  Finding { reference: 7, placement, distinct_count: observed.size, significance: 5.0 }
 }
