@@ -2,33 +2,23 @@
 
 import random
 import ./coincidence { has_repeats, side_slack, stand_ins }
+import ./comparison { Comparison }
 import ./effort { Effort, apex_noise, effort_for }
 import ./findings { Finding, Findings }
-import ./gaps { faces_gap, groups_of, leap, stands_apart }
-import ./luck
+import ./gaps { groups_of }
 import ./matches { min_warning_significance }
 import ./options { Options }
 import ./placement { Pair, Placement, Scene, fewest_pairs }
 import ./point_set { PointSet }
-import ./refine {
-  extend, half_of, is_settled, is_strained, max_doublings, middle_of, prospect, start_growth,
-  whole_of,
-}
+import ./refine { extend, half_of, is_settled, is_strained, middle_of, start_growth, whole_of }
 import ./rivals { pick_matches }
 import ./rules
+import ./seeds { evened, grow_seed }
 import ./shape_table { Candidate, ShapeTable, Tally }
 import ./shortcuts { Shortcuts, few_findings, few_pairs }
 import ./sweep { Guess, Sweep, places_to_sweep }
 import ./thinning { first_per_site, has_support }
 import ./triangles { Base, Triangles }
-
-// A placement that's this significant is grown to the end, however few points it pairs. This isn't
-// `min_significance`, since turning that off would then grow every wrong guess over both whole
-// sets.
-const significance_to_persist = 3.0
-
-// It takes this much to try every way across a gap, which is too slow for each wrong guess.
-const significance_to_leap = 0.0
 
 // One round of forks mends a group that's paired wrongly, and the next finds the mended one's
 // rivals.
@@ -47,8 +37,6 @@ pub data Search {
   observed: read PointSet,
   sites: read PointSet,
   options: Options,
-  // See `as_first_listed`.
-  skips_copies: Bool = false,
 }
 
 // What a search has learned so far.
@@ -138,7 +126,7 @@ fn Search.hidden_misfit(self, finding: Finding) -> (Size, Placement)? {
     return none
   }
 
-  scene = @as_first_listed().scene(reference)
+  scene = @comparison(reference).as_first_listed().scene
   pairs = middle_of(scene, first_per_site(placement.pairs, @sites.member_of))
   (reference, try whole_of(scene, Placement { ..placement, pairs }))
 }
@@ -156,8 +144,7 @@ fn Search.without_patches(self, progress: Progress) -> List<Finding> {
 
     if progress.findings.is_in_misfit(found) { continue }
     is_doubtful = found.is_doubtful
-      or (progress.findings.is_on_repeated_misfit(found)
-        and not @as_first_listed().bears_out(found, progress))
+      or (progress.findings.is_on_repeated_misfit(found) and not @bears_out(found, progress))
     kept.push(Finding { ..found, is_doubtful })
   }
 
@@ -172,13 +159,14 @@ fn Search.bears_out(self, finding: Finding, progress: Progress) -> Bool {
   proved require not finding.placement.pairs.is_empty()
 
   Finding { reference, placement, .. } = finding
-  scene = @scene(reference)
+  first_listed = @comparison(reference).as_first_listed()
+  scene = first_listed.scene
   sites =
     first_per_site(placement.pairs, @sites.member_of).map(pair => @sites.member_of[pair.observed])
   fresh = extend(scene, placement, sites) else return false
   needed = @options.min_significance
   if not (has_support(scene, fresh, @options.min_pairs)
-      and luck.significance(scene, @sites, fresh, @choices(), needed) >= needed) {
+      and first_listed.significance(fresh, needed) >= needed) {
     return false
   }
 
@@ -369,7 +357,8 @@ fn Search.follow(
   claim @owns(progress)
   claim every fork in forks { @scene(reference).has_pairs(fork) }
 
-  grown = match @grow(reference, seed, is_mirrored, progress) {
+  comparison = @comparison(reference)
+  grown = match grow_seed(comparison, seed, is_mirrored, progress.findings, progress.shortcuts) {
     :grown(found) => found
     :old_news => return true
     :dead_end => return false
@@ -405,7 +394,8 @@ fn Search.keep(
   scene = @scene(reference)
   is_mirrored = placement.transform.is_mirrored
   fuller = if is_strained(scene, placement) { whole_of(scene, placement) } else { none }
-  whole = fuller else return @judge(reference, @evened(reference, placement), [], edit progress)
+  whole = fuller
+    else return @judge(reference, evened(@comparison(reference), placement), [], edit progress)
 
   count = scene.distinct_count(whole)
   pairs = whole.pairs + stand_ins(scene, whole.pairs, whole.transform.scale())
@@ -414,7 +404,7 @@ fn Search.keep(
   // The first listings say whether half of it fits, though a match may then pair any of them.
   if has_repeats(scene, whole) {
     progress.findings.add_repeated_misfit(reference, is_mirrored, pairs, count)
-    first = @as_first_listed().half_from(reference, seed, whole, progress)
+    first = @half_from(reference, seed, whole, progress)
     is_all_in = first is some(fit) and scene.distinct_count(fit) >= count
     if first is none or half is none or is_all_in { half = first }
   }
@@ -426,23 +416,6 @@ fn Search.keep(
   }
 
   true
-}
-
-// A hole that's paired several times pulls the fit toward itself. If that costs other holes their
-// pairs, this pairs each only once.
-fn Search.evened(self, reference: Size, placement: Placement) -> Placement {
-  proved require @is_consistent(), reference < @references.size
-  proved require is_settled(@scene(reference), placement, placement.transform.is_mirrored)
-
-  claim is_settled(@scene(reference), result, placement.transform.is_mirrored)
-
-  Placement { transform, pairs } = placement
-  firsts = first_per_site(pairs, @sites.member_of)
-  if firsts.size == pairs.size { return placement }
-
-  scene = @as_first_listed().scene(reference)
-  even = start_growth(scene, firsts, transform.is_mirrored)?.best else return placement
-  if scene.distinct_count(even) > scene.distinct_count(placement) { even } else { placement }
 }
 
 // Pairs a part of the wrong size afresh, and returns the half of it that fits, if there is one.
@@ -461,10 +434,11 @@ fn Search.half_from(
     is_settled(@scene(reference), half, whole.transform.is_mirrored)
   }
 
-  scene = @scene(reference)
+  first_listed = @comparison(reference).as_first_listed()
+  scene = first_listed.scene
   is_mirrored = whole.transform.is_mirrored
   free = try start_growth(Scene { ..scene, scales: none }, whole.pairs, is_mirrored)
-  outcome = @grow(reference, seed, is_mirrored, progress)
+  outcome = grow_seed(first_listed, seed, is_mirrored, progress.findings, progress.shortcuts)
   half_of(scene, free.best, if outcome is :grown(grown) { some(grown.placement) } else { none })
 }
 
@@ -488,7 +462,7 @@ fn Search.judge(
   if not has_support(scene, placement, @options.min_pairs) { return false }
 
   floor = min_warning_significance(@options)
-  significance = luck.significance(scene, @sites, placement, @choices(), floor)
+  significance = @comparison(reference).significance(placement, floor)
   if not (significance >= floor) { return false }
 
   is_doubtful = not (significance >= @options.min_significance)
@@ -516,86 +490,16 @@ fn Search.judge(
   true
 }
 
-// What came of growing a seed. Old news is a placement that's known already, or outdone.
-type Outcome = grown(Grown) | old_news | dead_end
-
-// The `forks` are the pairs of the other ways across a gap that did about as well.
-data Grown { placement: Placement, forks: List<List<Pair>> }
-
-fn Search.grow(
-  self,
-  reference: Size,
-  seed: [Pair],
-  is_mirrored: Bool,
-  progress: Progress,
-) -> Outcome {
-  proved require @is_consistent(), @owns(progress)
-  proved require reference < @references.size, @scene(reference).has_pairs(seed)
-
-  claim if result is :grown(grown) {
-    is_settled(@scene(reference), grown.placement, is_mirrored)
-      and every fork in grown.forks { @scene(reference).has_pairs(fork) }
-  }
-
-  scene = @scene(reference)
-  var growth = start_growth(scene, seed, is_mirrored) else return :dead_end
-  var forks = List<List<Pair>>()
-  for _ in 0..max_doublings {
-    if faces_gap(scene, growth) and @rules_out_luck(scene, growth.best, significance_to_leap) {
-      forks.append(leap(scene, edit growth, @options.alternative_share))
-    }
-
-    if not growth.widen(scene) { break }
-
-    grown = growth.best
-    if growth.is_hopeless(scene) and not @rules_out_luck(scene, grown, significance_to_persist) {
-      return :dead_end
-    }
-
-    is_old_news = grown.pairs.size > few_pairs
-      and not stands_apart(scene, grown)
-      and (progress.shortcuts.is_outdone(
-        reference,
-        grown.pairs,
-        prospect(scene, grown),
-        progress.findings,
-        @options,
-      )
-        or (progress.findings.version_of(reference, is_mirrored, grown.pairs) is some(id)
-          and progress.findings.all[id].distinct_count >= scene.distinct_count(grown)))
-    if is_old_news { return :old_news }
-  }
-
-  :grown(Grown { placement: growth.best, forks })
-}
-
-fn Search.rules_out_luck(self, scene: Scene, placement: Placement, needed: F64) -> Bool {
-  proved require scene.has_pairs(placement.pairs), @sites.points.size == scene.observed.points.size
-
-  placement.pairs.size > fewest_pairs
-    and luck.significance(scene, @sites, placement, @choices(), needed) >= needed
-}
-
-// How many reference points a search could start from.
-fn Search.choices(self) -> Size {
-  Int(@point_count) * if @options.allow_mirror { 2 } else { 1 }
-}
-
 fn Search.scene(self, reference: Size) -> Scene {
   require reference < @references.size
 
   Options { tolerance, scales, .. } = @options
-  Scene {
-    reference: @references[reference],
-    observed: @observed,
-    tolerance,
-    scales,
-    skips_copies: @skips_copies,
-  }
+  Scene { reference: @references[reference], observed: @observed, tolerance, scales }
 }
 
-// The search as it would be if each hole were listed only once, in both sets. A part's size is
-// judged by this, or every new measurement would give a hole another try at the tolerance.
-fn Search.as_first_listed(self) -> Search {
-  Search { ..self, observed: @sites, skips_copies: true }
+fn Search.comparison(self, reference: Size) -> Comparison {
+  require reference < @references.size
+
+  choices = Int(@point_count) * if @options.allow_mirror { 2 } else { 1 }
+  Comparison { reference, scene: @scene(reference), sites: @sites, choices, options: @options }
 }

@@ -1,0 +1,44 @@
+// One of a search's references against the observed points, with what it takes to judge a
+// placement.
+
+import ./luck
+import ./options { Options }
+import ./placement { Pair, Placement, Scene }
+import ./point_set { PointSet }
+import ./thinning
+
+pub data Comparison {
+  reference: Size,
+  scene: Scene,
+  sites: read PointSet,
+  // How many reference points the whole search could start from.
+  choices: Size,
+  options: read Options,
+}
+
+// The sites are those of the scene's observed points.
+pub spec fn Comparison.is_consistent(self) -> Bool {
+  identical(@sites.points, @scene.observed.points)
+}
+
+// As it would be if each hole were listed only once, in both sets. Points keep their ids, so a
+// placement that's found in this holds in the original too.
+pub fn Comparison.as_first_listed(self) -> Comparison {
+  Comparison { ..self, scene: Scene { ..@scene, observed: @sites, skips_copies: true } }
+}
+
+pub fn Comparison.first_per_site(self, pairs: [Pair]) -> List<Pair> {
+  proved require @is_consistent(), @scene.has_pairs(pairs)
+
+  claim @scene.has_pairs(result) and result.is_empty() == pairs.is_empty()
+
+  thinning.first_per_site(pairs, @sites.member_of)
+}
+
+// An answer that's under `floor` may really be further under it.
+pub fn Comparison.significance(self, placement: Placement, floor: F64) -> F64 {
+  require not placement.pairs.is_empty()
+  proved require @is_consistent(), @scene.has_pairs(placement.pairs)
+
+  luck.significance(@scene, @sites, placement, @choices, floor)
+}
