@@ -1,6 +1,7 @@
 // One of a search's references against the observed points, with what it takes to judge a
 // placement.
 
+import ./links { Link, links_of }
 import ./luck
 import ./options { Options }
 import ./placement { Pair, Placement, Scene }
@@ -33,6 +34,14 @@ pub fn Comparison.first_per_site(self, pairs: [Pair]) -> List<Pair> {
   claim @scene.has_pairs(result) and result.is_empty() == pairs.is_empty()
 
   thinning.first_per_site(pairs, @sites.member_of)
+}
+
+pub fn Comparison.links(self, pairs: [Pair], is_mirrored: Bool) -> List<Link> {
+  proved require @is_consistent(), @scene.has_pairs(pairs)
+
+  claim result.size == pairs.size
+
+  links_of(@reference, is_mirrored, pairs, @sites.member_of)
 }
 
 // An answer that's under `floor` may really be further under it.

@@ -1,6 +1,6 @@
 // What a search has found so far, kept so that it needn't find anything twice.
 
-import ./misfits { Misfits }
+import ./links { Link, links_of }
 import ./most_common { most_common }
 import ./placement { Pair, Placement, fewest_pairs }
 import ./point_set { PointSet }
@@ -14,15 +14,16 @@ pub data Finding {
   significance: F64,
   // How many points the reference has for each distinct pair. No rival is more crowded than that.
   max_crowding: F64 = 1.0,
-  // It could be luck, so it can be a warning, but it's never a match and never hides one.
-  is_doubtful: Bool = false,
+  // It could be luck, or it's a patch of a part of the wrong size that fits only by its repeats. So
+  // it can be a warning, but it's never a match.
+  is_warning_only: Bool = false,
 }
 
 // Lower is better. Symmetric findings differ only by rounding, and then the plainest comes first.
 pub fn Finding.rank(self) -> (Bool, Int, F64, Bool, F64) {
   transform = @placement.transform
   (
-    @is_doubtful,
+    @is_warning_only,
     -@distinct_count,
     -@significance.round_to(1),
     transform.is_mirrored,
@@ -32,7 +33,7 @@ pub fn Finding.rank(self) -> (Bool, Int, F64, Bool, F64) {
 
 // Of two versions of a finding with the same distinct pairs, the better one lists more repeats.
 fn Finding.improves_on(self, other: Finding) -> Bool {
-  if @is_doubtful == other.is_doubtful
+  if @is_warning_only == other.is_warning_only
       and @distinct_count == other.distinct_count
       and @placement.pairs.size != other.placement.pairs.size {
     return @placement.pairs.size > other.placement.pairs.size
@@ -49,7 +50,6 @@ pub type Findings {
   // It changes whenever `all` does.
   pub readonly revision: u64 = 0,
   by_link: Map<Link, List<Size>> = Map(),
-  misfits: Misfits = Misfits(),
 }
   claim every site in @site_of { site < @site_of.size }
   claim every finding in @all {
@@ -63,29 +63,6 @@ pub spec fn Findings.observed_count(self) -> Int { @site_of.size }
 
 pub spec fn Findings.has_sites_of(self, pairs: [Pair]) -> Bool {
   every pair in pairs { pair.observed < @site_of.size }
-}
-
-// Two links fix a transform, so different findings seldom share more than one.
-pub data Link { reference: Size, is_mirrored: Bool, reference_point: Size, site: Size }
-
-fn Findings.link(self, reference: Size, is_mirrored: Bool, pair: Pair) -> Link {
-  proved require pair.observed < @site_of.size
-
-  Link { reference, is_mirrored, reference_point: pair.reference, site: @site_of[pair.observed] }
-}
-
-fn Findings.links(self, reference: Size, is_mirrored: Bool, pairs: [Pair]) -> List<Link> {
-  proved require @has_sites_of(pairs)
-
-  pairs.map(pair => @link(reference, is_mirrored, pair))
-}
-
-// One for each of the finding's sites.
-fn Findings.links_of(self, finding: Finding) -> List<Link> {
-  proved require @has_sites_of(finding.placement.pairs)
-
-  Placement { transform, pairs } = finding.placement
-  @links(finding.reference, transform.is_mirrored, first_per_site(pairs, @site_of))
 }
 
 pub fn Findings.new(sites: PointSet) -> Findings {
@@ -106,7 +83,7 @@ pub fn Findings.holder_of(self, reference: Size, is_mirrored: Bool, pairs: [Pair
       every id in holders { id < @all.size }
     }
 
-    link = @link(reference, is_mirrored, pair)
+    link = Link(reference, is_mirrored, pair, @site_of)
     edit holders = holders_by_site.get_or_insert(link.site, [])
     if @by_link.get(link) is some(ids) {
       for id in ids { holders.push_unique(id) }
@@ -126,8 +103,9 @@ pub fn Findings.version_of(self, reference: Size, is_mirrored: Bool, pairs: [Pai
 
   id = try @holder_of(reference, is_mirrored, pairs)
   sites = Set.of(pairs.map(pair => @site_of[pair.observed]))
-  links = Set.of(@links(reference, is_mirrored, pairs))
-  held = @links(reference, is_mirrored, first_per_site(@all[id].placement.pairs, @site_of))
+  links = Set.of(links_of(reference, is_mirrored, pairs, @site_of))
+  firsts = first_per_site(@all[id].placement.pairs, @site_of)
+  held = links_of(reference, is_mirrored, firsts, @site_of)
   disputed = held.count(link => sites.has(link.site) and not links.has(link))
   if disputed < fewest_pairs { id } else { none }
 }
@@ -159,69 +137,8 @@ pub fn Findings.add(edit self, finding: Finding, stand_ins: [Pair], fringe: [Pai
 
   @revision = @revision +% 1
   for pair in placement.pairs + fringe {
-    @by_link.get_or_insert(@link(reference, is_mirrored, pair), []).push_unique(id)
+    @by_link.get_or_insert(Link(reference, is_mirrored, pair, @site_of), []).push_unique(id)
   }
 
   id
-}
-
-pub fn Findings.add_misfit(
-  edit self,
-  reference: Size,
-  is_mirrored: Bool,
-  pairs: [Pair],
-  count: Size,
-) {
-  proved require @has_sites_of(pairs)
-
-  @misfits.add(@links(reference, is_mirrored, pairs), count)
-}
-
-// Whether the finding is mostly made of a far fuller misfit's pairs.
-pub fn Findings.is_in_misfit(self, finding: Finding) -> Bool {
-  proved require @has_sites_of(finding.placement.pairs)
-
-  @misfits.hold(@links_of(finding), finding.distinct_count)
-}
-
-pub fn Findings.misfits_cover(self, reference: Size, is_mirrored: Bool, seed: [Pair]) -> Bool {
-  proved require @has_sites_of(seed)
-
-  @misfits.cover(@links(reference, is_mirrored, seed))
-}
-
-pub fn Findings.add_repeated_misfit(
-  edit self,
-  reference: Size,
-  is_mirrored: Bool,
-  pairs: [Pair],
-  count: Size,
-) {
-  proved require @has_sites_of(pairs)
-
-  @misfits.add_repeated(@links(reference, is_mirrored, pairs), count)
-}
-
-// Whether the finding is mostly on the sites of a far fuller misfit that has repeats.
-pub fn Findings.is_on_repeated_misfit(self, finding: Finding) -> Bool {
-  proved require @has_sites_of(finding.placement.pairs)
-
-  claim if result { not finding.placement.pairs.is_empty() }
-
-  @misfits.repeated_ones_surround(@links_of(finding), finding.distinct_count)
-}
-
-// Those of these pairs that are in such a misfit, if they're taken as the finding's.
-pub fn Findings.in_repeated_misfits(self, finding: Finding, pairs: [Pair]) -> List<Pair> {
-  proved require @has_sites_of(pairs)
-
-  claim every pair in result {
-    any given in pairs { identical(pair, given) }
-  }
-
-  Finding { reference, placement, distinct_count, .. } = finding
-  pairs.filter(pair => {
-    link = @link(reference, placement.transform.is_mirrored, pair)
-    @misfits.repeated_ones_have(link, distinct_count)
-  })
 }

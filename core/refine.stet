@@ -21,10 +21,6 @@ pub const max_doublings = 1000
 const sample_size = 64
 const sample_margin = 12
 
-// A placement is taken to be at a scale in the range unless a free scale would move its outermost
-// point by this many tolerances.
-const min_strain = 0.25
-
 pub spec fn is_settled(scene: Scene, placement: Placement, is_mirrored: Bool) -> Bool {
   opaque
 
@@ -67,72 +63,6 @@ pub fn Growth.widen(edit self, scene: Scene) -> Bool {
   }
 
   not holds_either_set(@circle, scene, @best.transform)
-}
-
-// Whether the range of scales holds a placement back.
-pub fn is_strained(scene: Scene, placement: Placement) -> Bool {
-  proved require scene.has_pairs(placement.pairs)
-
-  if scene.scales is none { return false }
-  Placement { transform, pairs } = placement
-  free = Scene { ..scene, scales: none }
-  relaxed = free.fit_to(pairs, transform.is_mirrored) else return false
-  strain = (relaxed.transform.scale() / transform.scale() - 1.0).abs()
-  strain * Circle.around(scene.observed_points(pairs)).radius >= min_strain * scene.tolerance
-}
-
-// The fuller placement that this one is a patch of, if it fits only outside the range of scales.
-pub fn whole_of(scene: Scene, patch: Placement) -> Placement? {
-  proved require scene.has_pairs(patch.pairs)
-
-  claim if result is some(whole) {
-    scene.has_pairs(whole.pairs) and whole.transform.is_mirrored == patch.transform.is_mirrored
-  }
-
-  free = Scene { ..scene, scales: none }
-  is_mirrored = patch.transform.is_mirrored
-  var growth = try start_growth(free, patch.pairs, is_mirrored)
-  for _ in 0..max_doublings {
-    if growth.is_hopeless(free) or not growth.widen(free) { break }
-  }
-
-  whole = try scene.fit_to(growth.best.pairs, is_mirrored)
-  if whole.max_error() > scene.tolerance
-      and scene.distinct_count(whole) > scene.distinct_count(patch) {
-    whole
-  } else {
-    none
-  }
-}
-
-// A part of the wrong size fits in many patches. Only one counts, and only if it's half the part.
-// That's the fuller of this `patch` and the one in the middle.
-pub fn half_of(scene: Scene, whole: Placement, patch: Placement?) -> Placement? {
-  proved require scene.has_pairs(whole.pairs)
-  proved require if patch is some(given) { is_settled(scene, given, whole.transform.is_mirrored) }
-
-  claim if result is some(half) { is_settled(scene, half, whole.transform.is_mirrored) }
-
-  var best = patch, most = patch.map(given => scene.distinct_count(given)) else 0
-  if start_growth(scene, whole.pairs, whole.transform.is_mirrored) is some(middle)
-      and scene.distinct_count(middle.best) > most {
-    (best, most) = (middle.best, scene.distinct_count(middle.best))
-  }
-
-  if 2 * most >= scene.distinct_count(whole) { best } else { none }
-}
-
-// The few pairs that are nearest to the center of these.
-pub fn middle_of(scene: Scene, pairs: [Pair]) -> List<Pair> {
-  proved require scene.has_pairs(pairs)
-
-  claim scene.has_pairs(result)
-
-  center = Circle.around(scene.observed_points(pairs)).center
-  pairs
-    .sorted_by(pair => distance(scene.observed.points[pair.observed], center))
-    .first_items(fewest_pairs)
-    .list()
 }
 
 // With no more pairs, a placement can still improve by giving its points closer partners. Trading a

@@ -30,7 +30,7 @@ pub spec fn are_fullest_first(findings: [Finding], ids: [Size]) -> Bool {
 }
 
 pub spec fn Pick.is_fair(self, findings: [Finding]) -> Bool {
-  @best < findings.size and not findings[@best].is_doubtful and every id in @warnings {
+  @best < findings.size and not findings[@best].is_warning_only and every id in @warnings {
     id < findings.size
       and findings[id].reference == findings[@best].reference
       and findings[id].distinct_count <= findings[@best].distinct_count
@@ -42,8 +42,8 @@ pub fn is_contender(count: Size, best_count: Size, options: Options) -> Bool {
   F64(count) / F64(best_count) >= options.alternative_share
 }
 
-// The picks have the best first, and so do their warnings. A finding is a match unless it's
-// doubtful, or half of its sites are in better matches of its reference, or in one fuller warning.
+// The picks have the best first, and so do their warnings. A finding is a match unless it's only
+// a warning, or half of its sites are in better matches of its reference, or in one fuller warning.
 pub fn pick_matches(
   findings: [Finding],
   references: [PointSet],
@@ -165,7 +165,7 @@ fn Contest.warnings_as_a_match(self, id: Size, warned: Set<Size>) -> List<Size>?
 
   claim if result is some(warnings) { Pick { best: id, warnings }.is_fair(@findings) }
 
-  if @findings[id].is_doubtful { return none }
+  if @findings[id].is_warning_only { return none }
 
   rivals = @rivals_of(id)
   fuller = rivals.filter(rival => @findings[rival].distinct_count > @findings[id].distinct_count)
@@ -173,7 +173,9 @@ fn Contest.warnings_as_a_match(self, id: Size, warned: Set<Size>) -> List<Size>?
 
   // No warning is fuller than its match, so one with only such rivals would pass as certain.
   warnings = rivals.filter(rival => @is_warning(rival, id))
-  if warnings.is_empty() and fuller.any(rival => not @findings[rival].is_doubtful) { return none }
+  if warnings.is_empty() and fuller.any(rival => not @findings[rival].is_warning_only) {
+    return none
+  }
 
   warnings
 }

@@ -115,7 +115,7 @@ pub spec fn are_sound_findings(
 ) -> Bool {
   every finding in findings {
     finding.reference < references.size
-      and (finding.is_doubtful or finding.significance >= options.min_significance)
+      and (finding.is_warning_only or finding.significance >= options.min_significance)
       and is_sound(finding.placement, references[finding.reference].points, observed, options)
       and finding.distinct_count == distinct_count(
         finding.placement,

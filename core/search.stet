@@ -1,7 +1,7 @@
 // The search: each observed base holds a vote, and the transforms that do best are refined.
 
 import random
-import ./coincidence { has_repeats, side_slack, stand_ins }
+import ./coincidence { side_slack, stand_ins }
 import ./comparison { Comparison }
 import ./effort { Effort, apex_noise, effort_for }
 import ./findings { Finding, Findings }
@@ -10,15 +10,16 @@ import ./matches { min_warning_significance }
 import ./options { Options }
 import ./placement { Pair, Placement, Scene, fewest_pairs }
 import ./point_set { PointSet }
-import ./refine { extend, half_of, is_settled, is_strained, middle_of, start_growth, whole_of }
+import ./refine { is_settled, start_growth }
 import ./rivals { pick_matches }
 import ./rules
 import ./seeds { evened, grow_seed }
 import ./shape_table { Candidate, ShapeTable, Tally }
-import ./shortcuts { Shortcuts, few_findings, few_pairs }
+import ./shortcuts { Shortcuts, few_findings }
 import ./sweep { Guess, Sweep, places_to_sweep }
 import ./thinning { first_per_site, has_support }
 import ./triangles { Base, Triangles }
+import ./wrong_size { Misfits }
 
 // One round of forks mends a group that's paired wrongly, and the next finds the mended one's
 // rivals.
@@ -40,7 +41,7 @@ pub data Search {
 }
 
 // What a search has learned so far.
-type Progress { findings: Findings, shortcuts: Shortcuts }
+type Progress { findings: Findings, shortcuts: Shortcuts, misfits: Misfits = Misfits() }
 
 spec fn Search.are_sound(self, findings: [Finding]) -> Bool {
   rules.are_sound_findings(findings, @references, @observed.points, @options)
@@ -100,80 +101,29 @@ pub fn Search.run(self) -> List<Finding> {
     }
   }
 
-  for (reference, whole) in progress.findings.all.filter_map(found => @hidden_misfit(found)) {
-    progress.findings.add_repeated_misfit(
-      reference, whole.transform.is_mirrored, whole.pairs, whole.pairs.size,
-    )
-  }
-
-  @without_patches(progress)
+  @without_patches(progress.findings.all, edit progress.misfits)
 }
 
-// A few holes and a distant speck can fit so well that the rest of their part is never looked at.
-// So a small finding that has repeats is grown again from its middle, at any scale.
-fn Search.hidden_misfit(self, finding: Finding) -> (Size, Placement)? {
-  proved require @is_consistent(), finding.reference < @references.size
-  proved require @scene(finding.reference).has_pairs(finding.placement.pairs)
-
-  claim if result is some((_, whole)) {
-    every pair in whole.pairs { pair.observed < @observed.points.size }
-  }
-
-  Finding { reference, placement, distinct_count, .. } = finding
-  if @options.scales is none
-      or distinct_count > few_pairs
-      or not has_repeats(@scene(reference), placement) {
-    return none
-  }
-
-  scene = @comparison(reference).as_first_listed().scene
-  pairs = middle_of(scene, first_per_site(placement.pairs, @sites.member_of))
-  (reference, try whole_of(scene, Placement { ..placement, pairs }))
-}
-
-// A patch with a distant speck among its pairs can pass for a placement of the right size. Repeats
-// offer more such specks, and closer fits by luck, so a match has to stand without them.
-fn Search.without_patches(self, progress: Progress) -> List<Finding> {
-  proved require @is_consistent(), @owns(progress)
+// A patch can be found before the part of the wrong size that it's on, so this comes last.
+fn Search.without_patches(self, findings: [Finding], edit misfits: Misfits) -> List<Finding> {
+  proved require @is_consistent(), @are_sound(findings)
 
   claim @are_sound(result)
 
+  for found in findings { misfits.look_behind(@comparison(found.reference), found) }
+
   var kept = List<Finding>()
-  for found in progress.findings.all {
+  for found in findings {
     invariant @are_sound(kept)
 
-    if progress.findings.is_in_misfit(found) { continue }
-    is_doubtful = found.is_doubtful
-      or (progress.findings.is_on_repeated_misfit(found) and not @bears_out(found, progress))
-    kept.push(Finding { ..found, is_doubtful })
+    match misfits.standing_of(@comparison(found.reference), found) {
+      :stands => kept.push(found)
+      :only_a_warning => kept.push(Finding { ..found, is_warning_only: true })
+      :left_out => {}
+    }
   }
 
   kept
-}
-
-// Whether a finding that's paired afresh is still enough, and isn't a patch of a misfit.
-fn Search.bears_out(self, finding: Finding, progress: Progress) -> Bool {
-  proved require @is_consistent(), @owns(progress)
-  proved require finding.reference < @references.size
-  proved require @scene(finding.reference).has_pairs(finding.placement.pairs)
-  proved require not finding.placement.pairs.is_empty()
-
-  Finding { reference, placement, .. } = finding
-  first_listed = @comparison(reference).as_first_listed()
-  scene = first_listed.scene
-  sites =
-    first_per_site(placement.pairs, @sites.member_of).map(pair => @sites.member_of[pair.observed])
-  fresh = extend(scene, placement, sites) else return false
-  needed = @options.min_significance
-  if not (has_support(scene, fresh, @options.min_pairs)
-      and first_listed.significance(fresh, needed) >= needed) {
-    return false
-  }
-
-  shared = progress.findings.in_repeated_misfits(finding, fresh.pairs)
-  not (2 * shared.size > fresh.pairs.size
-    and scene.fit_to(shared, placement.transform.is_mirrored) is some(patch)
-    and is_strained(scene, patch))
 }
 
 // Looks for patterns whose points aren't neighbors, if the scale is known and the sets are small.
@@ -318,15 +268,15 @@ fn Search.explore(
 
   claim @owns(progress)
 
-  // A doubtful finding may come out better from another seed, and so may any from a fuller one.
+  // A mere warning may come out better from another seed, and so may any finding from a fuller one.
   if progress.findings.holder_of(reference, is_mirrored, seed) is some(id)
-      and not progress.findings.all[id].is_doubtful
+      and not progress.findings.all[id].is_warning_only
       and progress.findings.all[id].distinct_count >= seed.size {
     progress.shortcuts.confirm(id, progress.findings)
     return true
   }
 
-  if progress.findings.misfits_cover(reference, is_mirrored, seed) { return true }
+  if progress.misfits.can_skip(@comparison(reference), seed, is_mirrored) { return true }
 
   var forks = List<List<Pair>>()
   leads_somewhere = @follow(reference, seed, is_mirrored, edit progress, edit forks)
@@ -391,55 +341,16 @@ fn Search.keep(
 
   if placement.pairs.size < @options.min_pairs { return false }
 
-  scene = @scene(reference)
-  is_mirrored = placement.transform.is_mirrored
-  fuller = if is_strained(scene, placement) { whole_of(scene, placement) } else { none }
-  whole = fuller
-    else return @judge(reference, evened(@comparison(reference), placement), [], edit progress)
-
-  count = scene.distinct_count(whole)
-  pairs = whole.pairs + stand_ins(scene, whole.pairs, whole.transform.scale())
-  var half = half_of(scene, whole, placement)
-
-  // The first listings say whether half of it fits, though a match may then pair any of them.
-  if has_repeats(scene, whole) {
-    progress.findings.add_repeated_misfit(reference, is_mirrored, pairs, count)
-    first = @half_from(reference, seed, whole, progress)
-    is_all_in = first is some(fit) and scene.distinct_count(fit) >= count
-    if first is none or half is none or is_all_in { half = first }
-  }
-
-  if half is some(patch) {
-    _ = @judge(reference, patch, pairs, edit progress)
-  } else {
-    progress.findings.add_misfit(reference, is_mirrored, pairs, count)
+  comparison = @comparison(reference)
+  verdict =
+    progress.misfits.check_size(comparison, seed, placement, progress.findings, progress.shortcuts)
+  match verdict {
+    :right_size => return @judge(reference, evened(comparison, placement), [], edit progress)
+    :half_fits(half) => _ = @judge(reference, half.patch, half.fringe, edit progress)
+    :refused => {}
   }
 
   true
-}
-
-// Pairs a part of the wrong size afresh, and returns the half of it that fits, if there is one.
-fn Search.half_from(
-  self,
-  reference: Size,
-  seed: [Pair],
-  whole: Placement,
-  progress: Progress,
-) -> Placement? {
-  proved require @is_consistent(), @owns(progress)
-  proved require reference < @references.size
-  proved require @scene(reference).has_pairs(seed), @scene(reference).has_pairs(whole.pairs)
-
-  claim if result is some(half) {
-    is_settled(@scene(reference), half, whole.transform.is_mirrored)
-  }
-
-  first_listed = @comparison(reference).as_first_listed()
-  scene = first_listed.scene
-  is_mirrored = whole.transform.is_mirrored
-  free = try start_growth(Scene { ..scene, scales: none }, whole.pairs, is_mirrored)
-  outcome = grow_seed(first_listed, seed, is_mirrored, progress.findings, progress.shortcuts)
-  half_of(scene, free.best, if outcome is :grown(grown) { some(grown.placement) } else { none })
 }
 
 // Returns whether the placement has enough support and significance, and keeps it if it could be
@@ -465,7 +376,7 @@ fn Search.judge(
   significance = @comparison(reference).significance(placement, floor)
   if not (significance >= floor) { return false }
 
-  is_doubtful = not (significance >= @options.min_significance)
+  is_warning_only = not (significance >= @options.min_significance)
   distinct_count = scene.distinct_count(placement)
   if not progress.shortcuts.is_outdone(
     reference, placement.pairs, distinct_count, progress.findings, @options,
@@ -479,7 +390,7 @@ fn Search.judge(
       distinct_count,
       significance,
       max_crowding,
-      is_doubtful,
+      is_warning_only,
     }
 
     if progress.findings.add(finding, others, fringe) is some(id) {

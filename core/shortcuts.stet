@@ -70,8 +70,8 @@ pub fn Shortcuts.note(edit self, id: Size, fringe: [Pair], findings: Findings) {
   claim @are_for(findings)
 
   @confirmations.grow_to(findings.all.size, 0)
-  Finding { reference, placement, distinct_count, is_doubtful, .. } = findings.all[id]
-  if is_doubtful { return }
+  Finding { reference, placement, distinct_count, is_warning_only, .. } = findings.all[id]
+  if is_warning_only { return }
 
   for pair in placement.pairs + fringe {
     edit leader = @leaders[findings.site_of[pair.observed]].get_or_insert(reference, id)

@@ -51,8 +51,8 @@ fn are_few_enough(a: Int, b: Int) -> Bool {
   min(a, b) <= max_small_side and max(a, b) <= max_large_side
 }
 
-// Its pairs' errors aren't measured yet. `misfit` is the sum of the apexes' squared distances.
-pub data Guess { pairs: List<Pair>, is_mirrored: Bool, misfit: F64 }
+// Its pairs' errors aren't measured yet. `squared_error` is summed over its apexes.
+pub data Guess { pairs: List<Pair>, is_mirrored: Bool, squared_error: F64 }
 
 // One reference and the observed set, of which `few` is the smaller. The scales take it to `many`,
 // whose units the tolerance is in.
@@ -166,7 +166,7 @@ pub fn Sweep.guesses(self, base: Base, min_pairs: Size, allow_mirror: Bool) -> L
     }
   }
 
-  guesses.sort_by(guess => (-guess.pairs.size, guess.misfit))
+  guesses.sort_by(guess => (-guess.pairs.size, guess.squared_error))
   guesses
 }
 
@@ -205,7 +205,8 @@ fn Sweep.lay(self, base: Base, apexes: [Apex], under: Base, is_mirrored: Bool) -
 
   claim @has_pairs(result.pairs) and result.is_mirrored == is_mirrored
 
-  var pairs: List<Pair> = [@pair(base.from, under.from), @pair(base.to, under.to)], misfit = 0.0
+  var pairs: List<Pair> = [@pair(base.from, under.from), @pair(base.to, under.to)]
+  var squared_error = 0.0
   for apex in apexes {
     place = apex.place(@many.points[under.from], @many.points[under.to])
     if not @sieve.may_have(place) { continue }
@@ -215,10 +216,10 @@ fn Sweep.lay(self, base: Base, apexes: [Apex], under: Base, is_mirrored: Bool) -
     }) else continue
 
     pairs.push(@pair(apex.id, partner.id))
-    misfit += partner.distance_squared
+    squared_error += partner.distance_squared
   }
 
-  Guess { pairs, is_mirrored, misfit }
+  Guess { pairs, is_mirrored, squared_error }
 }
 
 fn Sweep.pair(self, of_few: Size, of_many: Size) -> Pair {
