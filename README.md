@@ -285,10 +285,10 @@ Adding the package also reports two loops that may not end. The claims rule thos
   of its warnings have to be found, and nothing may be made up. On repeating strips with hidden holes,
   every match has all its warnings too, for parts of up to 48 holes. On other large sets the search can
   miss any match or alternative.
-- Unrelated sets seldom match. The scripts in test/ and slow/ with `luck` in their names make a
+- Unrelated sets seldom match. The `luck_` scripts in test/ and slow/ make a
   thousand searches or more of each kind of layout in the tables, and allow up to four times the rate
-  that a significance of 1, 2 or 3 stands for. The `drawn` scripts have points at whole numbers,
-  or along several rows, and allow 5 in 1,000, as `rows_luck` does for a mix of rows. Shallow arcs were
+  that a significance of 1, 2 or 3 stands for. Those that have points at whole numbers,
+  or along several rows, allow 5 in 1,000. Shallow arcs were
   only measured by hand, and so were the tables' figures for each kind of several rows.
 - With a range, the same model is tried at an exact scale, a narrow range and a wide one. Far apart
   patterns are found among 2,000 points, and copies at other scales hide nothing. The rates of luck for

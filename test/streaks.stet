@@ -3,7 +3,7 @@
 import math { tau }
 import pointmatch { Point, ScaleRange }
 import random { Rng }
-import ./clutter { Sky }
+import ./helpers/sky as clutter { Sky }
 
 fn main() {
   var rng = random.new(1)

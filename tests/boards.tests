@@ -1,7 +1,7 @@
-// A board whose two groups of holes are far apart. test/drawn_boards.stet tries it at every turn.
+// A board whose two groups of holes are far apart. test/boards.stet tries it at every turn.
 
 import pointmatch { Match, Options }
-import /test/drawn { photograph, two_groups }
+import /test/helpers/drawn { photograph, two_groups }
 import ./samples { at, between, find, only }
 
 const board = two_groups(1000.0)

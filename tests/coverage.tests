@@ -2,7 +2,7 @@
 
 import pointmatch { Index, Match, Options, Point, Problem, Transform }
 import random { Rng }
-import /test/drawn { draw }
+import /test/helpers/drawn { draw }
 import ./samples { at, between, find, grid, jitter, moved, only, part, ring }
 
 const bracket = [at(0.0, 0.0), at(40.0, 0.0), at(55.0, 20.0), at(30.0, 45.0), at(5.0, 30.0)]

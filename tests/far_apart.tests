@@ -3,7 +3,7 @@
 import pointmatch { Index, Options, Transform }
 import random
 import /core/transform { Circle }
-import /test/drawn { draw, draw_survey }
+import /test/helpers/drawn { draw, draw_survey }
 import ./samples { at, between, find, ids, jitter, moved, only, ring, scatter }
 
 const first_six: List<(Size, Size)> = [(0, 0), (1, 1), (2, 2), (3, 3), (4, 4), (5, 5)]

@@ -2,7 +2,7 @@
 
 import pointmatch { Point }
 import random
-import /test/drawn { draw }
+import /test/helpers/drawn { draw }
 import ./samples { at, between, find, grid, only, ring, scatter }
 
 const exactly_one = between(1.0, 1.0)

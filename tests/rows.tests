@@ -3,7 +3,7 @@
 import math { tau }
 import pointmatch { Options, Point, Transform }
 import random
-import /test/drawn { draw, draw_with_rows }
+import /test/helpers/drawn { draw, draw_with_rows }
 import ./samples { at, find, jitter, moved, only, scatter }
 
 const usual = Options { tolerance: 1.0 }

@@ -2,7 +2,7 @@
 
 import pointmatch { Index, Options, Point, Problem, Transform }
 import random
-import /test/drawn { draw_with_rows, turned }
+import /test/helpers/drawn { draw_with_rows, turned }
 import ./samples { at, between, find, grid, ids, jitter, moved, only, ring, scatter }
 
 const bracket = [at(0.0, 0.0), at(40.0, 0.0), at(55.0, 20.0), at(30.0, 45.0), at(5.0, 30.0)]

@@ -1,7 +1,7 @@
 // The significance of a view of six points, in each kind of layout that luck is judged by.
 
 import pointmatch { Options, Point }
-import /test/drawn { draw, draw_with_rows, photograph, step }
+import /test/helpers/drawn { draw, draw_with_rows, photograph, step }
 import ./samples { at, between, direction, find, only }
 
 const options = [Options { tolerance: 0.1 }, between(1.0, 1.0)]

@@ -2,7 +2,7 @@
 
 import pointmatch { Index, Match, Options, Point, Symmetry, Transform }
 import random
-import /test/drawn { draw }
+import /test/helpers/drawn { draw }
 import ./samples { at, between, find, grid, jitter, moved, only, ring, scatter }
 
 const usual = Options { tolerance: 0.1 }

@@ -1,5 +1,5 @@
 import random
-import /test/drawn { draw, turned }
+import /test/helpers/drawn { draw, turned }
 import /tests/samples { scatter }
 
 fn drawn(unit: F64) -> PointSet { PointSet(turned(draw(1, 50)).map(point => point * unit)) }

@@ -1,7 +1,7 @@
 // Counts false matches between rows at whole numbers, at the scale where their grids agree.
 
 import pointmatch { ScaleRange }
-import ./drawn { check_rows }
+import ./helpers/drawn { check_rows }
 
 fn main() {
   for tolerance in [1.0, 0.1] {

@@ -1,7 +1,7 @@
 // Two boards with far apart groups of holes come back whole, at every turn.
 
 import pointmatch { Index, Options, Point, ScaleRange }
-import ./drawn { photograph, two_groups }
+import ./helpers/drawn { photograph, two_groups }
 
 data WrongTurns { board: Text, turns: List<Int> }
 

@@ -1,7 +1,7 @@
 // Checks the odds of luck where a search is held to a range of scales.
 
 import pointmatch { ScaleRange }
-import ./unrelated { Field, check_luck }
+import ./helpers/unrelated { Field, check_luck }
 
 fn main() {
   even = Field { count: 20, side: 400.0 }

@@ -1,6 +1,6 @@
-// Checks the odds of luck on layouts that lie between those of luck.stet.
+// Checks the odds of luck on layouts that lie between those of luck_scattered.stet.
 
-import ./unrelated { Field, check_luck }
+import ./helpers/unrelated { Field, check_luck }
 
 fn main() {
   // Rows and rings of every width, from about the tolerance up toward an area.

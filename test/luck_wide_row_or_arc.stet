@@ -1,6 +1,6 @@
 // Checks the odds of luck where each set has a wide row, an arc or a ring among other points.
 
-import ./unrelated { Field, check_luck }
+import ./helpers/unrelated { Field, check_luck }
 
 fn main() {
   for blur in [2.0, 4.0, 8.0] {

@@ -1,6 +1,6 @@
 // Checks the odds of luck where each set has a row among other points.
 
-import ./unrelated { Field, check_luck }
+import ./helpers/unrelated { Field, check_luck }
 
 fn main() {
   // Rows with any share of the points.

@@ -1,7 +1,7 @@
 // Checks the odds of luck where a known scale lets a few far apart points match among many.
 
 import pointmatch { ScaleRange }
-import ./unrelated { Field, check_luck }
+import ./helpers/unrelated { Field, check_luck }
 
 const scales = ScaleRange { lowest: 0.996, highest: 1.004 }
 

@@ -1,7 +1,9 @@
 // A plate of the wrong size is refused, however often its holes are measured.
 
 import pointmatch { Options, Point }
-import ./plates { between, check, expect_none, find, plate, refuse_oversize, shifted, times, twice }
+import ./helpers/plates {
+  between, check, expect_none, find, plate, refuse_oversize, shifted, times, twice,
+}
 
 fn main() {
   holes = plate(2)
@@ -27,7 +29,7 @@ fn main() {
 
   check_first_listing(plate(1))
 
-  // slow/drawn_plates.stet goes on from here.
+  // slow/oversize_plates.stet goes on from here.
   for number in 1..=3 { refuse_oversize(number) }
 }
 

@@ -1,6 +1,6 @@
 // Makes thousands of searches of unrelated points, to check the odds that a significance gives.
 
-import ./unrelated { Field, check_luck }
+import ./helpers/unrelated { Field, check_luck }
 
 fn main() {
   even = Field { count: 20, side: 400.0 }

@@ -1,6 +1,6 @@
 // Checks the odds of luck where all the points are in a row or a ring.
 
-import ./unrelated { Field, check_luck }
+import ./helpers/unrelated { Field, check_luck }
 
 fn main() {
   row = Field { layout: :row, count: 20, side: 2000.0 }

@@ -1,7 +1,7 @@
 // At a known scale, six drawn marks of a thousand are found, and unrelated ones aren't.
 
 import pointmatch { Index, Match, Options, Point, ScaleRange }
-import ./drawn { draw, draw_survey, turned }
+import ./helpers/drawn { draw, draw_survey, turned }
 
 data NotFound { seed: Int, scales: ScaleRange }
 data TooManyMatched { matched: Int, scales: ScaleRange }

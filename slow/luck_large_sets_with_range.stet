@@ -1,9 +1,10 @@
 // Checks the odds of luck at a known scale, in the largest sets that are swept.
-// It takes about ten minutes: stet build slow/scale_luck.stet -o tmp/luck && tmp/luck
+// It takes about ten minutes. To run it:
+//     stet build slow/luck_large_sets_with_range.stet -o tmp/luck && tmp/luck
 
 import pointmatch { Index, Options, ScaleRange }
-import /test/drawn { TooManyMatched, check_rows, draw, turned }
-import /test/unrelated { Field, check_luck }
+import /test/helpers/drawn { TooManyMatched, check_rows, draw, turned }
+import /test/helpers/unrelated { Field, check_luck }
 
 const scales = ScaleRange { lowest: 1.0, highest: 1.0 }
 

@@ -2,7 +2,7 @@
 
 import pointmatch { Options }
 import random { Rng }
-import ./rows { Plan, Rows, finds_view, match_unrelated, ranges }
+import ./helpers/rows { Plan, Rows, finds_view, match_unrelated, ranges }
 
 data TooManyMatched { matched: Int }
 data NotFound { rows: Rows, search: Int }

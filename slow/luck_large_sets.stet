@@ -1,7 +1,8 @@
 // Checks the odds of luck where one set is large, which is where the estimate is most hopeful.
-// It takes a few minutes: stet build slow/luck.stet -o tmp/luck && tmp/luck
+// It takes a few minutes. To run it:
+//     stet build slow/luck_large_sets.stet -o tmp/luck && tmp/luck
 
-import /test/unrelated { Field, check_luck }
+import /test/helpers/unrelated { Field, check_luck }
 
 fn main() {
   check_luck(Field { count: 10_000, side: 10_000.0 }, Field { count: 40, side: 600.0 }, 6000)
