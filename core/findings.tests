@@ -1,4 +1,5 @@
-import /tests/samples { finding_of, grid, pairs_of }
+import /test/helpers/points { grid }
+import /tests/fixtures { finding_of, pairs_of }
 
 test "a finding is known by most of its pairs, its reference and its handedness" {
   var findings = Findings(PointSet(grid(3, 3)))

@@ -1,6 +1,6 @@
 import random
 import ./transform { Point }
-import /tests/samples { at, jitter, scatter }
+import /test/helpers/points { at, jitter, scatter }
 
 fn coverage_of(points: [Point], paired: [Size], radius: F64) -> F64 {
   set = PointSet(points)

@@ -1,6 +1,7 @@
 import random
 import ./transform { Point }
-import /tests/samples { at, in_order, jitter, ring, scatter }
+import /test/helpers/points { at, jitter, ring, scatter }
+import /tests/fixtures { in_order }
 
 // The significance of `shared`, seen `error` away, if the reference also has `others`.
 fn significance_of(shared: [Point], others: [Point], error: F64, choices: Size) -> F64 {

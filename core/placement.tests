@@ -1,4 +1,5 @@
-import /tests/samples { at, ids }
+import /test/helpers/points { at }
+import /test/helpers/searches { ids }
 
 const unmoved = Transform { x_axis: at(1.0, 0.0), shift: at(0.0, 0.0), is_mirrored: false }
 

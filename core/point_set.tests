@@ -1,4 +1,4 @@
-import /tests/samples { at }
+import /test/helpers/points { at }
 
 // A small lattice gives many ties and repeats.
 type Coordinate = Int where 0 <= it <= 7

@@ -1,7 +1,8 @@
 import random
 import ./point_set { PointSet }
 import ./transform { Transform }
-import /tests/samples { at, grid, in_order, jitter, scatter }
+import /test/helpers/points { at, grid, jitter, scatter }
+import /tests/fixtures { in_order }
 
 const truth = Transform(3.0, 2.0, at(-50.0, 70.0))
 

@@ -1,5 +1,5 @@
 import ./point_set { PointSet }
-import /tests/samples { at }
+import /test/helpers/points { at }
 
 // Polls a table whose base from point 0 to point 1 has the shapes (0.2, 0.3) and (0.5, -0.1).
 // Each candidate comes back as its base, whether it's mirrored, and its votes.

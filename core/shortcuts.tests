@@ -1,5 +1,6 @@
 import ./point_set { PointSet }
-import /tests/samples { finding_of, grid, pairs_of }
+import /test/helpers/points { grid }
+import /tests/fixtures { finding_of, pairs_of }
 
 // Findings on 49 sites, and shortcuts that are told of each.
 type Tracker { findings: Findings, shortcuts: Shortcuts }

@@ -1,5 +1,5 @@
 import random
-import /tests/samples { at, jitter, scatter }
+import /test/helpers/points { at, jitter, scatter }
 
 test "no place within reach of a point is ruled out" (seed: u16) {
   var rng = random.new(seed)

@@ -1,5 +1,6 @@
 import ./point_set { PointSet }
-import /tests/samples { at, in_order }
+import /test/helpers/points { at }
+import /tests/fixtures { in_order }
 
 // Whether points at these places along a line give the support, with a tolerance of 1.
 fn is_enough(reference_xs: [F64], observed_xs: [F64], min_pairs: Size) -> Bool {

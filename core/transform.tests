@@ -1,6 +1,6 @@
 import math { pi }
 import random
-import /tests/samples { at, jitter, scatter }
+import /test/helpers/points { at, jitter, scatter }
 
 test "a transform mirrors, then rotates and scales, and then shifts" {
   plain = Transform(2.0, pi / 2.0, at(10.0, 20.0))

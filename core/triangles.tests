@@ -1,6 +1,6 @@
 import random
 import ./transform { Transform }
-import /tests/samples { at, jitter, part, scatter }
+import /test/helpers/points { at, jitter, part, scatter }
 
 expect shape_of(at(1.0, 1.0), at(1.0, 5.0), at(-1.0, 2.0)) == at(0.25, 0.5)
 

@@ -4,6 +4,7 @@
 
 import pointmatch { Index, Options, ScaleRange }
 import /test/helpers/drawn { TooManyMatched, check_rows, draw, turned }
+
 import /test/helpers/unrelated { Field, check_luck }
 
 const scales = ScaleRange { lowest: 1.0, highest: 1.0 }

@@ -4,6 +4,8 @@
 import math { tau }
 import pointmatch { Index, Match, Options, Point, ScaleRange, Transform }
 import random { Rng }
+import ./helpers/points { direction, in_disc }
+import ./helpers/searches { placements_of }
 
 data NotWhole { seeds: List<Int> }
 
@@ -23,12 +25,12 @@ fn comes_back_whole(seed: Int) -> Bool {
   holes = draw_part(edit rng)
   repeats = if rng.chance(0.3) { 0.2 } else { 0.0 }
   (drawn, seen) = (listing(edit rng, holes.size, repeats), listing(edit rng, holes.size, repeats))
-  _ = index.add("part", drawn.map(hole => holes[hole] + within(edit rng, 0.001)))
+  _ = index.add("part", drawn.map(hole => holes[hole] + in_disc(edit rng, 0.001)))
 
   // Noise of up to 0.6 tolerances leaves room for the fit's own error.
   camera = Transform(1.0, tau * rng.float(), Point { x: 70.0, y: -30.0 })
-  sightings = holes.map(hole => camera.apply(hole) + within(edit rng, 0.6 * tolerance))
-  observed = seen.map(hole => sightings[hole] + within(edit rng, 0.001))
+  sightings = holes.map(hole => camera.apply(hole) + in_disc(edit rng, 0.6 * tolerance))
+  observed = seen.map(hole => sightings[hole] + in_disc(edit rng, 0.001))
   scales = [none, none, range(1.0, 1.0), range(0.996, 1.004), range(0.5, 2.0)][rng.below(5)]
   [found] = index.find(observed, Options { tolerance, scales }) else return false
   is_whole(found, drawn, seen) and found.coverage == 1.0
@@ -36,7 +38,7 @@ fn comes_back_whole(seed: Int) -> Bool {
 
 // A symmetric part's right pairs may be in a warning.
 fn is_whole(found: Match, drawn: [Size], seen: [Size]) -> Bool {
-  ([found.placement] + found.alternatives.map(other => other.placement)).any(placement => {
+  placements_of(found).any(placement => {
     right = placement.pairs.filter(pair => drawn[pair.reference] == seen[pair.observed])
     Set.of(right.map(pair => seen[pair.observed])).size == Set.of(seen).size
   })
@@ -63,7 +65,7 @@ fn draw_group(edit rng: Rng, count: Size) -> List<Point> {
   var cells = List.filled_by(100, at => cell(at, 10))
   rng.shuffle(edit cells)
   offset = if rng.chance(0.5) { 0.2 } else { 0.0 }
-  cells[..count].map(hole => (hole + within(edit rng, offset)) * pitch)
+  cells[..count].map(hole => (hole + in_disc(edit rng, offset)) * pitch)
 }
 
 fn cell(at: Int, columns: Int) -> Point { Point { x: F64(at % columns), y: F64(at / columns) } }
@@ -80,8 +82,3 @@ fn listing(edit rng: Rng, count: Size, repeats: F64) -> List<Size> {
 }
 
 fn range(lowest: F64, highest: F64) -> ScaleRange? { ScaleRange { lowest, highest } }
-fn direction(angle: F64) -> Point { Point { x: angle.cos(), y: angle.sin() } }
-
-fn within(edit rng: Rng, radius: F64) -> Point {
-  direction(tau * rng.float()) * (radius * rng.float().sqrt())
-}

@@ -1,20 +1,21 @@
 // Checks that a search takes time in proportion to its input, and not to its square.
 
 import pointmatch { Index, Options, Point }
-import random { Rng }
+import random
+import ./helpers/points { star_field }
 
 data TooSlow { search: Text, factor: Int }
 data NotFound { search: Text }
 
 fn main() {
   var rng = random.new(1)
-  markers = scatter(edit rng, 10)
+  markers = star_field(edit rng, 10)
   check_growth("compact markers", markers, [])
   check_growth("one far marker", markers, [Point { x: 9000.0, y: 9000.0 }])
-  check_growth("a tight group", markers, scatter(edit rng, 4).map(point => point / 100.0))
+  check_growth("a tight group", markers, star_field(edit rng, 4).map(point => point / 100.0))
   for gap in [3000.0, 1e9] {
     for count in [1, 10] {
-      others = scatter(edit rng, count).map(point => point + Point { x: gap, y: 0.0 })
+      others = star_field(edit rng, count).map(point => point + Point { x: gap, y: 0.0 })
       check_growth("{count} more at {gap}", markers, others)
     }
   }
@@ -34,7 +35,7 @@ fn check_growth(search: Str, markers: [Point], others: [Point]) {
 
 fn micros_to_find(search: Str, index: Index, markers: [Point], clutter: Size) -> Int {
   var rng = random.new(2)
-  picture = markers + scatter(edit rng, clutter)
+  picture = markers + star_field(edit rng, clutter)
   start = Clock.monotonic()
   matches = index.find(picture, Options { tolerance: 1.0 })
   if not matches.any(found => found.placement.pairs.size >= markers.size) {
@@ -42,10 +43,4 @@ fn micros_to_find(search: Str, index: Index, markers: [Point], clutter: Size) ->
   }
 
   (Clock.monotonic() - start).micros()
-}
-
-// Points about 100 apart.
-fn scatter(edit rng: Rng, count: Size) -> List<Point> {
-  side = 100.0 * F64(count).sqrt()
-  List.filled_by(count, _ => Point { x: rng.float(), y: rng.float() } * side)
 }

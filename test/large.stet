@@ -3,6 +3,7 @@
 import pointmatch { Index, Match, Options, Point, Transform }
 import random { Rng }
 import /core/point_set { PointSet }
+import ./helpers/points { star_field }
 
 data WrongAnswer { search: Text }
 
@@ -20,12 +21,12 @@ fn main() {
 }
 
 fn search_a_catalog(edit rng: Rng) {
-  stars = scatter(edit rng, 1_000_000)
+  stars = star_field(edit rng, 1_000_000)
   index = timed_index("a million stars", [stars])
   corner = Point { x: 40_000.0, y: 70_000.0 }
   visible =
     stars.filter(star => (star - corner - 350.0).max_abs_component() < 350.0 and rng.chance(0.7))
-  clutter = scatter(edit rng, 49)[..12].map(point => corner + point)
+  clutter = star_field(edit rng, 49)[..12].map(point => corner + point)
   check("a view of {visible.size} stars", index, observe(edit rng, visible + clutter), matches => {
     [found] = matches else return false
     merged = PointSet(stars, 2.0 * options.tolerance / found.placement.transform.scale())
@@ -36,13 +37,13 @@ fn search_a_catalog(edit rng: Rng) {
   check(
     "a view of other stars",
     index,
-    observe(edit rng, scatter(edit rng, 50)),
+    observe(edit rng, star_field(edit rng, 50)),
     matches => matches.is_empty(),
   )
 }
 
 fn search_many_parts(edit rng: Rng) {
-  parts = List.filled_by(20_000, _ => scatter(edit rng, 10))
+  parts = List.filled_by(20_000, _ => star_field(edit rng, 10))
   index = timed_index("20,000 parts", parts)
   check("8 holes of one part", index, observe(edit rng, parts[12_345][..8]), matches => {
     matches.map(found => (found.reference, found.coverage)) == [(12_345, 0.8)]
@@ -50,8 +51,8 @@ fn search_many_parts(edit rng: Rng) {
 }
 
 fn search_a_large_picture(edit rng: Rng) {
-  markers = scatter(edit rng, 10).map(point => point + 9000.0)
-  picture = markers + scatter(edit rng, 100_000)
+  markers = star_field(edit rng, 10).map(point => point + 9000.0)
+  picture = markers + star_field(edit rng, 100_000)
   index = timed_index("10 markers, and 100,000 points around them", [markers, picture])
   check("all those points", index, observe(edit rng, picture), matches => {
     matches.map(found => found.placement.pairs.size) == [100_010, 10]
@@ -67,11 +68,6 @@ fn search_a_grid(edit rng: Rng) {
     matches.size == 1
       and matches[0].alternatives.count(other => other.placement.pairs.size == 400) == 3
   })
-}
-
-fn scatter(edit rng: Rng, count: Size) -> List<Point> {
-  side = spacing * F64(count).sqrt()
-  List.filled_by(count, _ => Point { x: rng.float(), y: rng.float() } * side)
 }
 
 fn observe(edit rng: Rng, points: [Point]) -> List<Point> {

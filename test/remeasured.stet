@@ -2,8 +2,10 @@
 // random, and searched for with one listing of each hole and then with repeats.
 
 import math { tau }
-import pointmatch { Index, Match, Options, Point, ScaleRange, Transform }
+import pointmatch { Options, Point, ScaleRange, Transform }
 import random { Rng }
+import ./helpers/points { in_disc, jitter, moved, scatter }
+import ./helpers/searches { find }
 
 data WrongVerdicts { count: Int }
 
@@ -44,12 +46,12 @@ fn main() {
 
 fn keeps_verdict(kind: Kind, seed: Size) -> Bool {
   var rng = random.new(seed)
-  holes = List.filled_by(kind.holes, _ => Point { x: rng.float(), y: rng.float() } * kind.side)
+  holes = scatter(edit rng, kind.holes, kind.side)
   leeway = if rng.chance(0.75) { 0.0 } else { 0.001 }
   excess = kind.excess * (0.25 + 0.75 * rng.float())
   scale = 1.0 + (leeway + excess) * if rng.chance(0.5) { 1.0 } else { -1.0 }
   camera = Transform(scale, tau * rng.float(), Point { x: 7.0, y: -3.0 }, rng.chance(0.25))
-  seen = holes.map(hole => jitter(edit rng, camera.apply(hole), kind.noise))
+  seen = jitter(edit rng, moved(holes, camera), kind.noise)
   options = Options {
     tolerance,
     allow_mirror: camera.is_mirrored,
@@ -91,20 +93,9 @@ fn with_repeats(edit rng: Rng, points: [Point], count: Size, spread: F64) -> Lis
     listed.push(point)
     if not rng.chance(share) { continue }
 
-    repeats = List.filled_by(count, _ => jitter(edit rng, point, spread))
+    repeats = List.filled_by(count, _ => point + in_disc(edit rng, spread))
     if is_at_once { listed.extend(repeats) } else { later.extend(repeats) }
   }
 
   listed + later
-}
-
-fn jitter(edit rng: Rng, point: Point, noise: F64) -> Point {
-  angle = tau * rng.float()
-  point + Point { x: angle.cos(), y: angle.sin() } * (noise * rng.float().sqrt())
-}
-
-fn find(reference: [Point], observed: [Point], options: Options) -> List<Match> {
-  var index = Index()
-  _ = index.add("part", reference)
-  index.find(observed, options)
 }

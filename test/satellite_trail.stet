@@ -1,8 +1,8 @@
 // A satellite's trail, or a clump of specks, doesn't slow a search of 200,000 stars.
 
 import pointmatch { Point, ScaleRange }
-import ./helpers/sky as clutter { Sky }
 import ./helpers/drawn { draw }
+import ./helpers/sky { Sky }
 
 fn main() {
   sky = Sky(200_000, 50_000)

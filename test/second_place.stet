@@ -2,11 +2,15 @@
 // pattern's size and however crowded that place is.
 
 import math { tau }
-import pointmatch { Index, Match, Options, Point, Transform }
-import random { Rng }
+import pointmatch { Options, Point, Transform }
+import random
+import ./helpers/points { in_square, scatter }
+import ./helpers/searches { find }
 
 data NoWarning { size: Size, crowding: Size, seed: Int }
 data NeverFoundAlone { size: Size, crowding: Size }
+
+const options = Options { tolerance: 1.0 }
 
 fn main() {
   for (size, trials) in [(8, 100), (32, 40), (33, 40), (100, 20), (400, 5), (2000, 2)] {
@@ -32,23 +36,15 @@ fn try_pattern(size: Size, crowding: Size, seed: Int) -> Bool {
   pattern = scatter(edit rng, size, side)
   away = Transform(0.5 + rng.float(), tau * rng.float(), Point { x: 5.0 * side, y: 0.0 })
   second = (pattern + scatter(edit rng, crowding * size, side)).map(point => away.apply(point))
-  observed = pattern.map(point => point + Point { x: rng.float(), y: rng.float() } * 0.7)
-  if not find(second, observed).any(found => found.placement.pairs.size == size) { return false }
+  observed = pattern.map(point => point + in_square(edit rng, 0.7))
+  if not find(second, observed, options).any(found => found.placement.pairs.size == size) {
+    return false
+  }
 
-  is_warned = find(pattern + second, observed).any(found => {
+  is_warned = find(pattern + second, observed, options).any(found => {
     found.alternatives.any(other => other.placement.pairs.size == size)
   })
 
   if not is_warned { fail NoWarning { size, crowding, seed } }
   true
-}
-
-fn find(reference: [Point], observed: [Point]) -> List<Match> {
-  var index = Index()
-  _ = index.add("pattern", reference)
-  index.find(observed, Options { tolerance: 1.0 })
-}
-
-fn scatter(edit rng: Rng, count: Size, side: F64) -> List<Point> {
-  List.filled_by(count, _ => Point { x: rng.float(), y: rng.float() } * side)
 }

@@ -3,7 +3,8 @@
 import math { tau }
 import pointmatch { Point, ScaleRange }
 import random { Rng }
-import ./helpers/sky as clutter { Sky }
+import ./helpers/points { direction, in_square }
+import ./helpers/sky { Sky }
 
 fn main() {
   var rng = random.new(1)
@@ -20,8 +21,7 @@ fn main() {
 
 // One that's too long for the view is folded into several.
 fn streak(edit rng: Rng, count: Size, spacing: F64) -> List<Point> {
-  angle = tau * rng.float()
-  heading = Point { x: angle.cos(), y: angle.sin() }
+  heading = direction(tau * rng.float())
   List.filled_by(count, at => {
     along = (F64(at) + 0.3 * rng.float()) * spacing
     offset = Point { x: along % 400.0 - 200.0, y: 60.0 * (along / 400.0).floor() + rng.float() }
@@ -30,7 +30,7 @@ fn streak(edit rng: Rng, count: Size, spacing: F64) -> List<Point> {
 }
 
 fn clump(edit rng: Rng, count: Size, spacing: F64) -> List<Point> {
-  corner = Point { x: rng.float(), y: rng.float() } * 480.0
+  corner = in_square(edit rng, 480.0)
   side = spacing * F64(count).sqrt()
-  List.filled_by(count, _ => corner + Point { x: rng.float(), y: rng.float() } * side)
+  List.filled_by(count, _ => corner + in_square(edit rng, side))
 }

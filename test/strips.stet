@@ -4,6 +4,8 @@
 import math { tau }
 import pointmatch { Index, Match, Options, Placement, Point, ScaleRange, Transform }
 import random
+import ./helpers/points { in_square }
+import ./helpers/searches { placements_of }
 
 data NotFound { seed: Int }
 data NoWarning { seed: Int, steps: Int }
@@ -34,9 +36,7 @@ fn check_strip(seed: Int) {
   }
 
   camera = Transform(1.0, tau * rng.float(), Point.zero())
-  observed = seen.map(number => {
-    camera.apply(hole(number)) + Point { x: rng.float(), y: rng.float() } * 0.05
-  })
+  observed = seen.map(number => { camera.apply(hole(number)) + in_square(edit rng, 0.05) })
 
   scales = if rng.chance(0.5) { some(ScaleRange { lowest: 1.0, highest: 1.0 }) } else { none }
   matches = index.find(observed, Options { tolerance: 0.1, scales })
@@ -57,9 +57,7 @@ fn heeds(found: Match, seen: [Int], offset: Int, hole_count: Int) -> Bool {
   if 10 * count < 9 * size or 2 * shared < size { return true }
   if count > size { return found.is_ambiguous() }
 
-  ([found.placement] + found.alternatives.map(other => other.placement)).any(
-    placement => is_moved_on(placement, seen, offset)
-  )
+  placements_of(found).any(placement => is_moved_on(placement, seen, offset))
 }
 
 fn is_moved_on(placement: Placement, seen: [Int], offset: Int) -> Bool {

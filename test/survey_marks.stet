@@ -1,7 +1,8 @@
 // At a known scale, six drawn marks of a thousand are found, and unrelated ones aren't.
 
-import pointmatch { Index, Match, Options, Point, ScaleRange }
+import pointmatch { Options, ScaleRange }
 import ./helpers/drawn { draw, draw_survey, turned }
+import ./helpers/searches { find }
 
 data NotFound { seed: Int, scales: ScaleRange }
 data TooManyMatched { matched: Int, scales: ScaleRange }
@@ -38,10 +39,4 @@ fn check_unrelated(scales: ScaleRange) {
 
   Console.print("{scales}: {matched} of 1,000 searches matched")
   if matched > 5 { fail TooManyMatched { matched, scales } }
-}
-
-fn find(reference: [Point], observed: [Point], options: Options) -> List<Match> {
-  var index = Index()
-  _ = index.add("marks", reference)
-  index.find(observed, options)
 }

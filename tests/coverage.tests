@@ -3,11 +3,11 @@
 import pointmatch { Index, Match, Options, Point, Problem, Transform }
 import random { Rng }
 import /test/helpers/drawn { draw }
-import ./samples { at, between, find, grid, jitter, moved, only, part, ring }
+import /test/helpers/points { at, bracket, grid, jitter, moved, part, ring }
+import /test/helpers/searches { between, exactly_one, find }
+import ./fixtures { only }
 
-const bracket = [at(0.0, 0.0), at(40.0, 0.0), at(55.0, 20.0), at(30.0, 45.0), at(5.0, 30.0)]
 const usual = Options { tolerance: 0.1 }
-const exactly_one = between(1.0, 1.0)
 
 fn at_least(min_coverage: F64, options: Options = usual) -> Options {
   Options { ..options, min_coverage }
@@ -47,8 +47,8 @@ test "each appearance has its own coverage" {
   expect only(find(bracket, observed, at_least(1.0))) == both[0]
 }
 
-// Lists each point up to three times, within `hair` of its place and in any order.
-fn with_copies(edit rng: Rng, points: [Point], hair: F64) -> List<Point> {
+// Measures each point up to three times, in any order and each time off by up to `hair`.
+fn measured_at_random(edit rng: Rng, points: [Point], hair: F64) -> List<Point> {
   var copies = points.flat_map(point => List.filled(rng.between(1, 3), point))
   rng.shuffle(edit copies)
   jitter(edit rng, copies, hair)
@@ -59,8 +59,8 @@ test "listing holes up to three times, in either set, doesn't change the coverag
   holes = part(edit rng, rng.between(4, 10))
   seen = rng.between(4, holes.size)
   for hair in [0.0, 1e-5] {
-    reference = with_copies(edit rng, holes, hair)
-    observed = with_copies(edit rng, holes[..seen], hair)
+    reference = measured_at_random(edit rng, holes, hair)
+    observed = measured_at_random(edit rng, holes[..seen], hair)
     share = F64(seen) / F64(holes.size)
     expect only(find(reference, observed, at_least(share))).coverage == share
   }

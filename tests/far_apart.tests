@@ -4,7 +4,9 @@ import pointmatch { Index, Options, Transform }
 import random
 import /core/transform { Circle }
 import /test/helpers/drawn { draw, draw_survey }
-import ./samples { at, between, find, ids, jitter, moved, only, ring, scatter }
+import /test/helpers/points { at, jitter, moved, ring, scatter }
+import /test/helpers/searches { between, exactly_one, find, ids }
+import ./fixtures { only }
 
 const first_six: List<(Size, Size)> = [(0, 0), (1, 1), (2, 2), (3, 3), (4, 4), (5, 5)]
 const view = Transform(3.0, 1.0, at(300.0, -40.0))
@@ -26,9 +28,9 @@ test "a second place gets its warning, and a mirror image matches only when that
   _ = index.add("twice", marks + marks.map(mark => mark + at(5000.0, 0.0)))
   is_mirrored = each(false, true)
   seen = observed.map(point => at(if is_mirrored { -point.x } else { point.x }, point.y))
-  if is_mirrored { expect index.find(seen, between(1.0, 1.0)).is_empty() }
+  if is_mirrored { expect index.find(seen, exactly_one).is_empty() }
 
-  found = only(index.find(seen, Options { ..between(1.0, 1.0), allow_mirror: is_mirrored }))
+  found = only(index.find(seen, Options { ..exactly_one, allow_mirror: is_mirrored }))
   expect found.alternatives.map(other => other.symmetry) == [:shifted]
   for placement in [found.placement, found.alternatives[0].placement] {
     expect placement.pairs.size == 6 and placement.transform.is_mirrored == is_mirrored
@@ -57,18 +59,18 @@ test "far apart marks are looked for only while the whole index has at most 2,00
   var index = Index()
   _ = index.add("first", marks[..1000])
   _ = index.add("second", marks[1000..2000])
-  expect only(index.find(marks[..8], between(1.0, 1.0))).placement.pairs.size == 8
+  expect only(index.find(marks[..8], exactly_one)).placement.pairs.size == 8
 
   _ = index.add("third", marks[2000..])
-  expect index.find(marks[..8], between(1.0, 1.0)).is_empty()
+  expect index.find(marks[..8], exactly_one).is_empty()
 }
 
 test "a speck that's listed before a mark, and coincides with it, doesn't hide it" {
   var rng = random.new(each(0..10))
   marks = scatter(edit rng, 200, 1000.0)
   speck = jitter(edit rng, [marks[each(0..4)]], 0.2)
-  expect only(find(speck + marks, marks[..4], between(1.0, 1.0))).placement.pairs.size == 4
-  expect only(find(marks[..4], speck + marks, between(1.0, 1.0))).placement.pairs.size == 4
+  expect only(find(speck + marks, marks[..4], exactly_one)).placement.pairs.size == 4
+  expect only(find(marks[..4], speck + marks, exactly_one)).placement.pairs.size == 4
 }
 
 test "noisy marks along a row or a ring are found among scattered points" {
@@ -89,6 +91,6 @@ test "far apart marks that are slightly oversize are found at the range's end" {
   var rng = random.new(each(0..5))
   marks = scatter(edit rng, 200, 1000.0)
   factor = 1.0 + each(-0.099, 0.099) / Circle.around(marks[..6]).radius
-  placement = only(find(marks, marks[..6].map(mark => mark * factor), between(1.0, 1.0))).placement
+  placement = only(find(marks, marks[..6].map(mark => mark * factor), exactly_one)).placement
   expect ids(placement.pairs) == first_six and placement.max_error().is_near(0.099, 1e-9)
 }

@@ -1,15 +1,17 @@
 // Patterns hidden in fields of random points.
 
 import math { tau }
-import pointmatch { Index, Options, Pair, Point, Transform }
+import pointmatch { Index, Options, Point, Transform }
 import random { Rng }
-import ./samples { at, find, ids, jitter, moved, only, part, scatter }
+import /test/helpers/points { at, jitter, moved, part, scatter }
+import /test/helpers/searches { find, ids }
+import ./fixtures { only }
 
 // What a camera saw. `sources` has the reference point that each one came from, unless it's
 // clutter.
 type Picture { points: List<Point>, sources: List<Size?>, tolerance: F64 }
 
-fn photograph(
+fn Picture.new(
   edit rng: Rng,
   reference: [Point],
   visible: [Size],
@@ -47,7 +49,7 @@ test "a noisy view with a third of its stars missing is placed in a catalog" {
 
   clutter = scatter(edit rng, 12, 600.0).map(point => corner + point)
   is_mirrored = each(false, true)
-  picture = photograph(edit rng, stars, visible, clutter, is_mirrored)
+  picture = Picture(edit rng, stars, visible, clutter, is_mirrored)
 
   found =
     only(find(stars, picture.points, Options { tolerance: picture.tolerance, allow_mirror: true }))
@@ -58,7 +60,7 @@ test "a noisy view with a third of its stars missing is placed in a catalog" {
 test "a small reference is found in a large observed set" {
   var rng = random.new(each(0..6))
   markers = scatter(edit rng, 10, 300.0).map(point => point + 700.0)
-  picture = photograph(edit rng, markers, all_ids(9), scatter(edit rng, 300, 1700.0))
+  picture = Picture(edit rng, markers, all_ids(9), scatter(edit rng, 300, 1700.0))
   found = only(find(markers, picture.points, Options { tolerance: picture.tolerance }))
   expect ids(found.placement.pairs) == picture.true_pairs()
 }
@@ -68,7 +70,7 @@ test "one part is picked out of hundreds" {
   parts = List.filled_by(300, _ => scatter(edit rng, 9, 300.0))
   for number, holes in parts { _ = index.add("part {number}", holes) }
   for number in 0..300 by 30 {
-    picture = photograph(edit rng, parts[number], all_ids(7), scatter(edit rng, 3, 300.0))
+    picture = Picture(edit rng, parts[number], all_ids(7), scatter(edit rng, 3, 300.0))
     found = only(index.find(picture.points, Options { tolerance: picture.tolerance }))
     expect found.reference == number and ids(found.placement.pairs) == picture.true_pairs()
   }
@@ -80,7 +82,7 @@ test "clusters that are far apart join in one match" {
     scatter(edit rng, 8, 200.0).map(point => corner + point)
   })
 
-  picture = photograph(edit rng, holes, all_ids(24), scatter(edit rng, 50, 4000.0))
+  picture = Picture(edit rng, holes, all_ids(24), scatter(edit rng, 50, 4000.0))
   found = only(find(holes, picture.points, Options { tolerance: picture.tolerance }))
   expect ids(found.placement.pairs) == picture.true_pairs()
 }
@@ -94,7 +96,7 @@ test "more neighbors find a pattern that has many other points between its own" 
     at(400.0, 9000.0),
     at(5000.0, 4000.0),
   ]
-  picture = photograph(edit rng, corners, all_ids(5), scatter(edit rng, 70, 9000.0))
+  picture = Picture(edit rng, corners, all_ids(5), scatter(edit rng, 70, 9000.0))
   found =
     only(find(corners, picture.points, Options { tolerance: picture.tolerance, neighbors: 74 }))
   expect ids(found.placement.pairs) == picture.true_pairs()
@@ -122,7 +124,7 @@ fn pairs_lost_from_a_patch(seed: u16) -> Int {
   var rng = random.new(seed)
   patch = part(edit rng, rng.between(9, 12))
   reference = patch + surroundings(edit rng)
-  picture = photograph(edit rng, reference, all_ids(patch.size), surroundings(edit rng))
+  picture = Picture(edit rng, reference, all_ids(patch.size), surroundings(edit rng))
   matches = find(reference, picture.points, Options { tolerance: picture.tolerance })
   expect not matches.is_empty() and matches[0].placement.pairs.size >= patch.size
   picture.true_pairs().count(pair => not ids(matches[0].placement.pairs).has(pair))
@@ -139,7 +141,7 @@ test "a part made only of close holes is found among scattered specks, beside a 
   holes = scatter(edit rng, 30, 28.0)
   _ = index.add("connector", holes)
   _ = index.add("stars", scatter(edit rng, 2000, 4500.0))
-  picture = photograph(edit rng, holes, all_ids(30), scatter(edit rng, 10, 3000.0))
+  picture = Picture(edit rng, holes, all_ids(30), scatter(edit rng, 10, 3000.0))
   found = only(index.find(picture.points, Options { tolerance: picture.tolerance }))
   expect found.reference == 0 and found.coverage == 1.0
 }

@@ -3,7 +3,9 @@
 import math { tau }
 import pointmatch { Options, Point }
 import random { Rng }
-import ./samples { at, direction, find, grid, jitter, only, scatter }
+import /test/helpers/points { at, direction, grid, jitter, scatter }
+import /test/helpers/searches { find }
+import ./fixtures { only }
 
 type Spread = even | clustered | row | ring | strip
 

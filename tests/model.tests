@@ -1,7 +1,8 @@
 // Generated sets on a small lattice, which are full of repeats, rows, ties and symmetry.
 
 import pointmatch { Index, Options, Placement, Point, ScaleRange }
-import ./samples { at, find }
+import /test/helpers/points { at }
+import /test/helpers/searches { find, placements_of }
 
 type Coordinate = Int where 0 <= it <= 4
 type Spot { x: Coordinate, y: Coordinate }
@@ -147,11 +148,9 @@ test "matches and alternatives are in order of their distinct pairs" (
   options = Options { tolerance, min_pairs: 3, min_significance: -F64.infinity() }
   var of_matches = List<Int>()
   for found in index.find(targets, options) {
-    counts = ([found.placement] + found.alternatives.map(other => other.placement)).map(
-      placement => {
-        plain_distinct_count(placement, index.points(found.reference), targets, 2.0 * tolerance)
-      }
-    )
+    counts = placements_of(found).map(placement => {
+      plain_distinct_count(placement, index.points(found.reference), targets, 2.0 * tolerance)
+    })
 
     expect counts.reversed().is_sorted() and counts.all(count => 10 * count >= 9 * counts[0])
     of_matches.push(counts[0])

@@ -5,7 +5,8 @@ import math { tau }
 import pointmatch { Match, Options, Placement, ScaleRange, Symmetry, Transform }
 import random { Rng }
 import ./model { Complex, minus, times }
-import ./samples { at, find, ids, jitter, moved }
+import /test/helpers/points { at, jitter, moved }
+import /test/helpers/searches { find, ids }
 
 fn conjugate(a: Complex) -> Complex { Complex { re: a.re, im: -a.im } }
 fn norm(a: Complex) -> Int { a.re * a.re + a.im * a.im }

@@ -2,7 +2,9 @@
 
 import pointmatch { Index, Options, Point }
 import random
-import ./samples { at, find, jitter, only, ring, scatter }
+import /test/helpers/points { at, jitter, ring, scatter }
+import /test/helpers/searches { find }
+import ./fixtures { only }
 
 const usual = Options { tolerance: 0.5 }
 

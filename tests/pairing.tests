@@ -2,14 +2,15 @@
 
 import pointmatch { Options, Placement }
 import random
-import ./samples { at, find, ids, jitter, moved, only, part }
+import /test/helpers/points { at, bracket, jitter, moved, part }
+import /test/helpers/searches { find, ids }
+import ./fixtures { only }
 
 const usual = Options { tolerance: 0.5 }
 
 test "a speck beside a hole isn't paired in the hole's place" {
-  holes = [at(0.0, 0.0), at(40.0, 0.0), at(55.0, 20.0), at(30.0, 45.0), at(5.0, 30.0)]
-  speck = holes[each(0..5)] + at(0.4, 0.0)
-  placement = only(find(holes, [speck] + holes.list(), usual)).placement
+  speck = bracket[each(0..5)] + at(0.4, 0.0)
+  placement = only(find(bracket, [speck] + bracket.list(), usual)).placement
   expect ids(placement.pairs) == [(0, 1), (1, 2), (2, 3), (3, 4), (4, 5)]
   expect placement.max_error() < 1e-9
 }

@@ -2,18 +2,10 @@
 
 import pointmatch { Point }
 import random
-import /test/helpers/drawn { draw }
-import ./samples { at, between, find, grid, only, ring, scatter }
-
-const exactly_one = between(1.0, 1.0)
-
-fn plate(number: Int, count: Size) -> List<Point> {
-  draw(number, count, 100_000).map(hole => hole / 1000.0)
-}
-
-fn thrice(points: [Point]) -> List<Point> {
-  [at(0.0, 0.0), at(0.03, 0.0), at(0.0, 0.03)].flat_map(shift => points.map(point => point + shift))
-}
+import /test/helpers/drawn { plate }
+import /test/helpers/points { at, bracket, grid, ring, scatter, thrice, twice }
+import /test/helpers/searches { exactly_one, find }
+import ./fixtures { only }
 
 fn expect_still_refused(holes: [Point], factor: F64) {
   seen = holes.map(hole => hole * factor)
@@ -23,27 +15,25 @@ fn expect_still_refused(holes: [Point], factor: F64) {
 }
 
 test "the best of each hole's measurements don't add up to half of an oversize part" {
-  expect_still_refused(plate(each(22, 354), 20), 1.005)
+  expect_still_refused(plate(each(22, 354), 20, side: 100), 1.005)
 }
 
 test "nor do they pass a few close holes off as the right size, with a distant speck or without" {
-  expect_still_refused(plate(each(48, 136, 160, 414), 20), 1.005)
+  expect_still_refused(plate(each(48, 136, 160, 414), 20, side: 100), 1.005)
 }
 
 test "nor do they if no other patch of the part fits" {
-  expect_still_refused(plate(each(102, 293, 430, 452), 100), 1.02)
+  expect_still_refused(plate(each(102, 293, 430, 452), 100, side: 100), 1.02)
 }
 
 test "an oversize plate that half fits still matches once" {
-  holes = plate(each(1..=3), 150)
+  holes = plate(each(1..=3), 150, side: 100)
   seen = holes.map(hole => hole * 1.0022)
   (reference, observed) =
     each((holes, thrice(seen)), (thrice(holes), seen), (thrice(holes), thrice(seen)))
   found = only(find(reference, observed, exactly_one))
   expect 0.5 <= found.coverage < 1.0 and not found.is_ambiguous()
 }
-
-const bracket = [at(0.0, 0.0), at(40.0, 0.0), at(55.0, 20.0), at(30.0, 45.0), at(5.0, 30.0)]
 
 test "a part of the right size is still found, though it fits another scale with many more points" {
   around = ring(12, 400.0)
@@ -82,6 +72,6 @@ test "a hole that's paired three times doesn't pull the fit away from another" {
 test "a corner of an oversize grid keeps its warnings, though those rivals can't be matches" {
   (holes, factor) = each((grid(5, 5), 1.008), (grid(6, 6), 1.006))
   seen = holes.map(hole => hole * factor)
-  matches = find(holes, seen + seen.map(hole => hole + at(0.001, 0.0)), exactly_one)
+  matches = find(holes, twice(seen), exactly_one)
   expect not matches.is_empty() and matches.all(found => found.is_ambiguous())
 }

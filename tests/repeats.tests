@@ -3,15 +3,16 @@
 import math { tau }
 import pointmatch { Index, Match, Options, Point, Transform }
 import random { Rng }
-import ./samples { at, between, find, grid, jitter, moved, only, part, ring, scatter }
+import /test/helpers/points { at, bracket, grid, jitter, moved, part, ring, scatter, twice }
+import /test/helpers/searches { exactly_one, find, placements_of }
+import ./fixtures { only }
 
 const usual = Options { tolerance: 0.5 }
 
 test "a part is found when each hole was seen a hundred times" {
   var rng = random.new(1)
-  holes = [at(0.0, 0.0), at(40.0, 0.0), at(55.0, 20.0), at(30.0, 45.0), at(5.0, 30.0)]
-  sightings = jitter(edit rng, jitter(edit rng, holes, 0.2).repeat(100), 0.01)
-  expect only(find(holes, sightings, usual)).placement.pairs.size == 5
+  sightings = jitter(edit rng, jitter(edit rng, bracket, 0.2).repeat(100), 0.01)
+  expect only(find(bracket, sightings, usual)).placement.pairs.size == 5
 }
 
 test "seeing points again in the same places changes neither a match nor its odds" (seed: u16) {
@@ -34,8 +35,8 @@ test "a square warns of its other turns, though its center was measured five tim
 test "a bolt circle that was measured twice warns once of each turn" {
   var rng = random.new(each(0..10))
   holes = ring(5, 50.0)
-  twice = jitter(edit rng, holes.repeat(2), 0.1)
-  expect only(find(twice, jitter(edit rng, holes, 0.2), usual)).alternatives.size == 4
+  measured = jitter(edit rng, holes.repeat(2), 0.1)
+  expect only(find(measured, jitter(edit rng, holes, 0.2), usual)).alternatives.size == 4
 }
 
 // A ring about a center. The reference may have every hole twice, and either set may have up to 11
@@ -55,7 +56,7 @@ fn match_a_wheel(seed: u16) -> Wheel {
 
 // By how many spokes the match and each of its alternatives are turned.
 fn Wheel.turns(self) -> List<Int> {
-  placements = [@found.placement] + @found.alternatives.map(other => other.placement)
+  placements = placements_of(@found)
   placements.map(placement => {
     turn = (placement.transform.angle() / tau * F64(@spokes)).round()
     (turn.to_int() else panic("an angle is finite")).floor_mod(@spokes)
@@ -67,11 +68,9 @@ test "each turn of a wheel is reported once, despite repeats" (seed: u16) {
   expect wheel.turns().sorted() == List.filled_by(wheel.spokes, turn => turn)
 }
 
-const four_holes = [at(0.0, 0.0), at(40.0, 0.0), at(55.0, 20.0), at(30.0, 45.0)]
-
 fn listed(times: Size) -> List<Point> {
   hairs = [at(0.0, 0.0), at(0.001, 0.0), at(0.0, 0.001)]
-  four_holes.flat_map(hole => hairs[..times].map(hair => hole + hair))
+  bracket[..4].flat_map(hole => hairs[..times].map(hair => hole + hair))
 }
 
 test "a part of four holes is found when its reference lists each two or three times" {
@@ -135,7 +134,7 @@ test "copies in both sets are no more support, and no less" (seed: u16) {
 
 const fine = Options { tolerance: 0.1 }
 
-const plate = [
+const cover = [
   at(0.0, 0.0),
   at(60.0, 0.0),
   at(60.0, 35.0),
@@ -144,9 +143,9 @@ const plate = [
   at(45.0, 8.0),
 ]
 
-test "a plate isn't turned to lay one set's repeats on the other's" {
-  reference = plate.list() + [at(0.001, 0.0), at(0.002, 0.0), at(60.001, 0.0)]
-  observed = plate.list() + [at(60.001, 35.0), at(60.002, 35.0), at(0.001, 35.0)]
+test "a cover isn't turned to lay one set's repeats on the other's" {
+  reference = cover.list() + [at(0.001, 0.0), at(0.002, 0.0), at(60.001, 0.0)]
+  observed = cover.list() + [at(60.001, 35.0), at(60.002, 35.0), at(0.001, 35.0)]
   found = only(find(reference, observed, Options { ..fine, min_coverage: each(0.0, 0.75) }))
   expect found.placement.transform.angle().abs() < 1e-3 and found.placement.pairs.size == 6
   expect found.coverage == 1.0 and found.alternatives.is_empty()
@@ -178,12 +177,11 @@ test "an alternative's share goes by its distinct pairs, though it lists more th
 }
 
 test "six holes come before five that are each paired twice" {
-  five = four_holes.list() + [at(5.0, 30.0)]
-  doubled = five + five.map(hole => hole + at(0.001, 0.0))
+  doubled = twice(bracket)
   var index = Index()
   _ = index.add("doubled", doubled)
-  _ = index.add("plate", plate)
-  matches = index.find(doubled + plate.map(hole => hole + at(200.0, 0.0)), fine)
+  _ = index.add("cover", cover)
+  matches = index.find(doubled + cover.map(hole => hole + at(200.0, 0.0)), fine)
   expect matches.map(found => (found.reference, found.placement.pairs.size)) == [(1, 6), (0, 10)]
 }
 
@@ -199,7 +197,7 @@ test "a keyed part comes back whole and rightly paired, whichever holes are repe
   reference = with_copies(edit rng, holes, 1)
   seen = with_copies(edit rng, holes, 1)
   observed = moved(seen, Transform(1.0, tau * rng.float(), at(7.0, -3.0)))
-  found = only(find(reference, observed, if rng.chance(0.5) { fine } else { between(1.0, 1.0) }))
+  found = only(find(reference, observed, if rng.chance(0.5) { fine } else { exactly_one }))
   expect found.coverage == 1.0
   expect found.placement.pairs.all(pair => {
     (reference[pair.reference] - seen[pair.observed]).length() < 1e-3

@@ -4,7 +4,9 @@ import math { tau }
 import pointmatch { Options, Point, Transform }
 import random
 import /test/helpers/drawn { draw, draw_with_rows }
-import ./samples { at, find, jitter, moved, only, scatter }
+import /test/helpers/points { at, jitter, moved, scatter }
+import /test/helpers/searches { find }
+import ./fixtures { only }
 
 const usual = Options { tolerance: 1.0 }
 

@@ -1,14 +1,11 @@
 // A search that's held to a range of scales.
 
-import pointmatch { Index, Options, Point, Problem, Transform }
+import pointmatch { Index, Options, Problem, Transform }
 import random
 import /test/helpers/drawn { draw_with_rows, turned }
-import ./samples { at, between, find, grid, ids, jitter, moved, only, ring, scatter }
-
-const bracket = [at(0.0, 0.0), at(40.0, 0.0), at(55.0, 20.0), at(30.0, 45.0), at(5.0, 30.0)]
-const exactly_one = between(1.0, 1.0)
-
-fn times(points: [Point], factor: F64) -> List<Point> { points.map(point => point * factor) }
+import /test/helpers/points { at, bracket, grid, jitter, moved, ring, scaled, scatter }
+import /test/helpers/searches { between, exactly_one, find, ids }
+import ./fixtures { only }
 
 test "a slightly oversize part is found at the range's end, and its errors show it" {
   (options, scale, share) = each(
@@ -18,7 +15,7 @@ test "a slightly oversize part is found at the range's end, and its errors show 
     (between(1.003, 2.0), 1.003, -0.5),
   )
 
-  placement = only(find(bracket, times(bracket, 1.002), options)).placement
+  placement = only(find(bracket, scaled(bracket, 1.002), options)).placement
   expect placement.transform.scale().is_near(scale, 1e-12)
   expect placement.transform.angle().abs() < 1e-12
   expect (placement.transform.shift - at(0.052, 0.038) * share).length() < 1e-12
@@ -29,37 +26,37 @@ test "a slightly oversize part is found at the range's end, and its errors show 
 }
 
 test "a part that can't be brought within the tolerance isn't found" {
-  expect find(bracket, times(bracket, each(0.98, 1.02)), exactly_one).is_empty()
+  expect find(bracket, scaled(bracket, each(0.98, 1.02)), exactly_one).is_empty()
 }
 
 test "an oversize plate matches once if half of its holes fit, and otherwise not at all" {
   var rng = random.new(each(0..5))
-  plate = scatter(edit rng, 300, 200.0)
-  expect 150 <= only(find(plate, times(plate, 1.0011), exactly_one)).placement.pairs.size < 300
+  holes = scatter(edit rng, 300, 200.0)
+  expect 150 <= only(find(holes, scaled(holes, 1.0011), exactly_one)).placement.pairs.size < 300
   for factor in [0.997, 1.002, 1.005, 1.02] {
-    expect find(plate, times(plate, factor), exactly_one).is_empty()
+    expect find(holes, scaled(holes, factor), exactly_one).is_empty()
   }
 }
 
 test "the patches of an oversize plate take no points from a match of the right size" {
   var rng = random.new(each(0..5))
-  plate = each(scatter(edit rng, 150, 140.0), grid(12, 12))
-  middle = plate.sorted_by(hole => (hole - at(61.0, 62.0)).length())[..8].list()
-  reference = middle + times(plate, 1.01).map(hole => hole + at(1000.0, 0.0))
-  expect find(reference, plate, exactly_one)
+  holes = each(scatter(edit rng, 150, 140.0), grid(12, 12))
+  middle = holes.sorted_by(hole => (hole - at(61.0, 62.0)).length())[..8].list()
+  reference = middle + scaled(holes, 1.01).map(hole => hole + at(1000.0, 0.0))
+  expect find(reference, holes, exactly_one)
     .any(found => { found.placement.pairs.count(pair => pair.reference < 8) == 8 })
 }
 
 test "a part of the right size is found, though it fits another scale with many more points" {
   around = ring(12, 400.0)
-  found = only(find(bracket.list() + around, bracket.list() + times(around, 1.001), exactly_one))
+  found = only(find(bracket.list() + around, bracket.list() + scaled(around, 1.001), exactly_one))
   expect found.placement.pairs.size == 5
 }
 
 test "a range is kept at any size" {
   (scale, unit) = each((1e-60, 1e-55), (1e-60, 1e-2), (1e60, 1e-55), (1e60, 1e55), (1.0, 1e-55))
   observed = moved(bracket, Transform(unit * each(0.999, 1.0, 1.001), 2.0, at(0.0, 0.0)))
-  found = only(find(times(bracket, unit / scale), observed, between(scale, scale, 0.1 * unit)))
+  found = only(find(scaled(bracket, unit / scale), observed, between(scale, scale, 0.1 * unit)))
   expect found.placement.pairs.size == 5
   expect (found.placement.transform.scale() / scale - 1.0).abs() <= 1e-12
 }
@@ -93,7 +90,7 @@ test "copies at other scales don't use up the patience, though their shape is cl
 
   // The first is so near the range that each of its sides could pass.
   factor = each(0.995, 0.9, 3.0)
-  for _ in 0..20 { _ = index.add("other size", times(corners, factor)) }
+  for _ in 0..20 { _ = index.add("other size", scaled(corners, factor)) }
   _ = index.add("my size", jitter(edit rng, corners, 0.02))
   options = Options { ..between(0.95, 1.0), min_significance: 1.0 }
   expect only(index.find(corners, options)).name == "my size"
@@ -131,7 +128,7 @@ test "the narrower the range, the more the same pairs count for" {
 
   // With a best scale of 1, every range leaves the same errors.
   fitted = only(find(holes, noisy, Options { tolerance: 0.1 })).placement.transform
-  observed = times(noisy, 1.0 / fitted.scale())
+  observed = scaled(noisy, 1.0 / fitted.scale())
   significance = [
     exactly_one,
     between(0.996, 1.004),

@@ -2,9 +2,11 @@
 
 import pointmatch { Options, Point }
 import /test/helpers/drawn { draw, draw_with_rows, photograph, step }
-import ./samples { at, between, direction, find, only }
+import /test/helpers/points { at, direction }
+import /test/helpers/searches { exactly_one, find }
+import ./fixtures { only }
 
-const options = [Options { tolerance: 0.1 }, between(1.0, 1.0)]
+const options = [Options { tolerance: 0.1 }, exactly_one]
 
 // Thirty points, which `place` makes from their numbers and a length under 100.
 fn laid_out(place: fn(Int, F64) -> Point) -> List<Point> {

@@ -3,7 +3,9 @@
 import pointmatch { Index, Match, Options, Point, Symmetry, Transform }
 import random
 import /test/helpers/drawn { draw }
-import ./samples { at, between, find, grid, jitter, moved, only, ring, scatter }
+import /test/helpers/points { at, grid, jitter, moved, ring, scatter }
+import /test/helpers/searches { exactly_one, find, placements_of }
+import ./fixtures { only }
 
 const usual = Options { tolerance: 0.1 }
 
@@ -158,20 +160,17 @@ fn has_whole_shifted_warning(found: Match, holes: Size) -> Bool {
 }
 
 test "a placement between two matches on a strip is a warning for both" {
-  matches = find(strip(3), strip(5), each(usual, between(1.0, 1.0)))
+  matches = find(strip(3), strip(5), each(usual, exactly_one))
   expect matches.all(found => has_whole_shifted_warning(found, 9))
 
-  returned = matches.flat_map(found => {
-    [found.placement] + found.alternatives.map(other => other.placement)
-  })
-
+  returned = matches.flat_map(found => placements_of(found))
   for shift in [0.0, 20.0, 40.0] {
     expect returned.any(placement => (placement.transform.shift - at(shift, 0.0)).length() < 1e-9)
   }
 }
 
 test "the end of a strip is no match of its own, if a fuller warning has its points" {
-  matches = find(strip(4), strip(7), each(usual, between(1.0, 1.0)))
+  matches = find(strip(4), strip(7), each(usual, exactly_one))
   expect not matches.is_empty() and matches.all(found => has_whole_shifted_warning(found, 12))
 }
 
@@ -180,9 +179,7 @@ test "a far connector with its last pins hidden warns that it also fits one pitc
   near = jitter(edit rng, grid(each(3, 10), 4), 3.0).map(hole => hole * 0.1)
   pins = grid(2, 10).map(pin => pin * 0.1 + at(1000.0, 0.0))
   observed = jitter(edit rng, near + pins[..18], 0.05)
-  found = only(find(near + pins, observed, each(usual, between(1.0, 1.0))))
-  whole = ([found.placement] + found.alternatives.map(other => other.placement)).filter(
-    placement => placement.pairs.size == observed.size
-  )
+  found = only(find(near + pins, observed, each(usual, exactly_one)))
+  whole = placements_of(found).filter(placement => placement.pairs.size == observed.size)
   expect whole.map(placement => placement.pairs[near.size].reference - near.size).sorted() == [0, 2]
 }

@@ -1,6 +1,6 @@
 import random
 import /test/helpers/drawn { draw, turned }
-import /tests/samples { scatter }
+import /test/helpers/points { scatter }
 
 fn drawn(unit: F64) -> PointSet { PointSet(turned(draw(1, 50)).map(point => point * unit)) }
 

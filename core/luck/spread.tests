@@ -1,4 +1,4 @@
-import /tests/samples { at, ring }
+import /test/helpers/points { at, ring }
 
 test "rows and rings are told from wider bands" {
   expect spread_of([at(0.0, 0.1), at(5.0, 5.0), at(20.0, 19.9), at(31.0, 31.0)], 0.1)

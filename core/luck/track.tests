@@ -1,7 +1,7 @@
 import math { tau }
 import random
 import ../transform { Transform }
-import /tests/samples { at, direction, grid, jitter, moved, scatter }
+import /test/helpers/points { at, direction, grid, jitter, moved, scatter }
 
 test "a row or a ring is found among other points, wherever it lies" (seed: u16, is_ring: Bool) {
   var rng = random.new(seed)

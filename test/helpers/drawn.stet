@@ -28,6 +28,11 @@ pub fn turned(points: [Point]) -> List<Point> {
   points.map(point => Point { x: 0.6 * point.x - 0.8 * point.y, y: 0.8 * point.x + 0.6 * point.y })
 }
 
+// Holes in a square of this side, to three decimal places.
+pub fn plate(number: Int, count: Size = 1000, side: Int = 300) -> List<Point> {
+  draw(number, count, 1000 * side).map(hole => hole / 1000.0)
+}
+
 // A board with two groups of 20 holes, which are `gap` apart.
 pub fn two_groups(gap: F64) -> List<Point> {
   var groups = List<List<Point>>(), holes = List<Point>()

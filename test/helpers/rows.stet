@@ -3,6 +3,7 @@
 import math { pi, tau }
 import pointmatch { Index, Match, Options, Point, ScaleRange, Transform }
 import random { Rng }
+import ./points { direction, in_square, scatter }
 
 pub type Plan =
   | one
@@ -35,7 +36,7 @@ fn across(y: F64) -> Line { line(0.0, y, 1000.0, y) }
 fn down(x: F64) -> Line { line(x, 0.0, x, 1000.0) }
 
 fn through(middle: Point, angle: F64) -> Line {
-  half = Point { x: angle.cos(), y: angle.sin() } * 500.0
+  half = direction(angle) * 500.0
   Line { from: middle - half, to: middle + half }
 }
 
@@ -50,7 +51,8 @@ fn Plan.lines(self, edit rng: Rng) -> List<Line> {
     :edges => [across(0.0), down(0.0), across(1000.0), down(1000.0)]
     :triangle => [across(0.0), line(0.0, 0.0, 500.0, 866.0), line(1000.0, 0.0, 500.0, 866.0)]
     :star => List.filled_by(4, at => through(Point { x: 500.0, y: 500.0 }, pi * F64(at) / 4.0))
-    :any_four => List.filled_by(4, _ => through(within(edit rng, 300.0) + 350.0, pi * rng.float()))
+    :any_four =>
+      List.filled_by(4, _ => through(in_square(edit rng, 300.0) + 350.0, pi * rng.float()))
   }
 }
 
@@ -59,18 +61,16 @@ pub fn Rows.draw(self, edit rng: Rng, lines_seed: Int) -> List<Point> {
   lines = @plan.lines(edit lines_rng)
   on_rows = List.filled_by(@count, _ => {
     Line { from, to } = lines[rng.below(lines.size)]
-    from + (to - from) * rng.float() + within(edit rng, @width)
+    from + (to - from) * rng.float() + in_square(edit rng, @width)
   })
 
-  points = on_rows + List.filled_by(@others, _ => within(edit rng, 1000.0))
+  points = on_rows + scatter(edit rng, @others, 1000.0)
   if @is_whole {
     points.map(point => Point { x: point.x.round(), y: point.y.round() })
   } else {
     points
   }
 }
-
-fn within(edit rng: Rng, side: F64) -> Point { Point { x: rng.float(), y: rng.float() } * side }
 
 // Searches two unrelated sets that have the same rows.
 pub fn match_unrelated(
@@ -96,7 +96,7 @@ pub fn finds_view(edit rng: Rng, rows: Rows, count: Size, options: Options) -> B
 
 fn seen(edit rng: Rng, points: [Point], noise: F64) -> List<Point> {
   camera = Transform(1.0, tau * rng.float(), Point { x: 70.0, y: -30.0 })
-  points.map(point => camera.apply(point) + within(edit rng, noise))
+  points.map(point => camera.apply(point) + in_square(edit rng, noise))
 }
 
 pub const ranges: List<ScaleRange?> = [

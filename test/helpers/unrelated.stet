@@ -4,6 +4,7 @@ import math { tau }
 import pointmatch { Index, Options, Point, ScaleRange }
 import random { Rng }
 import /core/transform { Circle }
+import ./points { direction, in_square, scatter }
 
 pub type Layout = even | clustered | row | ring | arc
 
@@ -74,7 +75,7 @@ fn Field.draw(self, edit rng: Rng) -> List<Point> {
 fn Field.sight(self, edit rng: Rng) -> List<Point> {
   points = @lay_out(edit rng).repeat(@sightings)
   if @blur == 0.0 { return points }
-  points.map(point => point + Point { x: rng.float(), y: rng.float() } * @blur)
+  points.map(point => point + in_square(edit rng, @blur))
 }
 
 fn Field.lay_out(self, edit rng: Rng) -> List<Point> {
@@ -87,10 +88,4 @@ fn Field.lay_out(self, edit rng: Rng) -> List<Point> {
     :ring => List.filled_by(@count, _ => direction(tau * rng.float()) * @side)
     :arc => List.filled_by(@count, _ => direction(0.2 * rng.float()) * (5.0 * @side))
   }
-}
-
-fn direction(angle: F64) -> Point { Point { x: angle.cos(), y: angle.sin() } }
-
-fn scatter(edit rng: Rng, count: Size, side: F64) -> List<Point> {
-  List.filled_by(count, _ => Point { x: rng.float(), y: rng.float() } * side)
 }
