@@ -2,6 +2,6 @@
 // It takes over a minute. To run it:
 //     stet build slow/luck_long_rounded_row.stet -o tmp/rows && tmp/rows
 
-import /test/helpers/drawn { check_rows }
+import /test/helpers/false_matches { check_rounded_row }
 
-fn main() { check_rows(60, 30) }
+fn main() { check_rounded_row(60, 30) }

@@ -1,12 +1,13 @@
 // Checks the odds of luck on layouts that lie between those of luck_scattered.stet.
 
-import ./helpers/unrelated { Field, check_luck }
+import ./helpers/false_matches { check_luck }
+import ./helpers/fields { Field }
 
 fn main() {
   // Rows and rings of every width, from about the tolerance up toward an area.
   for blur in [4.0, 8.0, 20.0, 60.0] {
-    check(Field { layout: :row, count: 20, side: 2000.0, blur })
-    check(Field { layout: :ring, count: 20, side: 300.0, blur })
+    check(Field { shape: :row, count: 20, side: 2000.0, blur })
+    check(Field { shape: :ring, count: 20, side: 300.0, blur })
   }
 
   // Tight groups of every size.

@@ -1,5 +1,5 @@
 // Counts false matches between markers along two roads that meet.
 
-import ./helpers/roads { check_roads }
+import ./helpers/false_matches { check_plan }
 
-fn main() { check_roads([:across(0.0), :down(0.0)]) }
+fn main() { check_plan(:corner) }

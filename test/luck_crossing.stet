@@ -1,5 +1,5 @@
 // Counts false matches between markers along two crossing roads.
 
-import ./helpers/roads { check_roads }
+import ./helpers/false_matches { check_plan }
 
-fn main() { check_roads([:across(50.0), :down(50.0)]) }
+fn main() { check_plan(:cross) }

@@ -1,29 +1,36 @@
 // Unrelated sets with up to four rows seldom match, and real views of them are found.
 
-import pointmatch { Options }
+import math { tau }
+import pointmatch { Index, Match, Options, Point, ScaleRange, Transform }
 import random { Rng }
-import ./helpers/rows { Plan, Rows, finds_view, match_unrelated, ranges }
+import ./helpers/false_matches { check_seldom_match }
+import ./helpers/points { in_square }
+import ./helpers/rows { Plan, Rows }
+import ./helpers/searches { find }
 
-data TooManyMatched { matched: Int }
 data NotFound { rows: Rows, search: Int }
 
+const ranges: List<ScaleRange?> = [
+  none,
+  ScaleRange { lowest: 1.0, highest: 1.0 },
+  ScaleRange { lowest: 0.996, highest: 1.004 },
+  ScaleRange { lowest: 0.5, highest: 2.0 },
+]
+
 fn main() {
-  var rng = random.new(1), matched = 0
-  for search in 0..2000 {
+  var rng = random.new(1)
+  check_seldom_match("rows of any plan", 2000, search => {
     rows = any_rows(edit rng)
     tolerance = if rows.is_whole and rng.chance(0.5) { 0.1 } else { 1.0 }
     options = Options { tolerance, scales: ranges[rng.below(ranges.size)] }
-    observed = Rows { ..rows, count: rng.between(8, 40) }
-    if not match_unrelated(edit rng, rows, observed, options).is_empty() { matched += 1 }
-
-    if search % 10 == 0
+    matches = match_unrelated(edit rng, rows, Rows { ..rows, count: rng.between(8, 40) }, options)
+    if search % 10 == 1
         and not finds_view(edit rng, rows, 2 * (rows.count + rows.others) / 3, options) {
       fail NotFound { rows, search }
     }
-  }
 
-  Console.print("{matched} of 2,000 searches matched")
-  if matched > 10 { fail TooManyMatched { matched } }
+    matches
+  })
 }
 
 fn any_rows(edit rng: Rng) -> Rows {
@@ -34,4 +41,30 @@ fn any_rows(edit rng: Rng) -> Rows {
     width: if rng.chance(0.3) { 4.0 } else { 0.0 },
     is_whole: rng.chance(0.3),
   }
+}
+
+// Searches two unrelated sets that have the same rows.
+fn match_unrelated(
+  edit rng: Rng,
+  reference: Rows,
+  observed: Rows,
+  options: Options,
+) -> List<Match> {
+  lines_seed = rng.below(1_000_000)
+  points = reference.draw(edit rng, lines_seed)
+  find(points, seen(edit rng, observed.draw(edit rng, lines_seed), 0.0), options)
+}
+
+// Whether a view of `count` of a set's points, with noise of up to half the tolerance, is found.
+fn finds_view(edit rng: Rng, rows: Rows, count: Size, options: Options) -> Bool {
+  var index = Index(), points = rows.draw(edit rng, rng.below(1_000_000))
+  _ = index.add("real", points)
+  rng.shuffle(edit points)
+  matches = index.find(seen(edit rng, points[..count], 0.7 * options.tolerance), options)
+  matches.any(found => 10 * found.placement.pairs.size >= 8 * count)
+}
+
+fn seen(edit rng: Rng, points: [Point], noise: F64) -> List<Point> {
+  camera = Transform(1.0, tau * rng.float(), Point { x: 70.0, y: -30.0 })
+  points.map(point => camera.apply(point) + in_square(edit rng, noise))
 }

@@ -1,5 +1,5 @@
 // Counts false matches between holes along two rails.
 
-import ./helpers/roads { check_roads }
+import ./helpers/false_matches { check_plan }
 
-fn main() { check_roads([:across(0.0), :across(40.0)]) }
+fn main() { check_plan(:rails) }

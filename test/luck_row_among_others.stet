@@ -1,10 +1,11 @@
 // Checks the odds of luck where each set has a row among other points.
 
-import ./helpers/unrelated { Field, check_luck }
+import ./helpers/false_matches { check_luck }
+import ./helpers/fields { Field }
 
 fn main() {
   // Rows with any share of the points.
-  row = Field { layout: :row, count: 16, side: 1000.0, others: 8 }
+  row = Field { shape: :row, count: 16, side: 1000.0, others: 8 }
   for count in [6, 11, 16, 20, 23] { check(Field { ..row, count, others: 24 - count }) }
 
   // A short row lies on a long one in a great many ways.

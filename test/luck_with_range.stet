@@ -1,7 +1,8 @@
 // Checks the odds of luck where a search is held to a range of scales.
 
 import pointmatch { ScaleRange }
-import ./helpers/unrelated { Field, check_luck }
+import ./helpers/false_matches { check_luck }
+import ./helpers/fields { Field }
 
 fn main() {
   even = Field { count: 20, side: 400.0 }
@@ -9,10 +10,10 @@ fn main() {
     scales = ScaleRange { lowest, highest }
     for field in [
       even,
-      Field { ..even, layout: :clustered },
-      Field { layout: :row, count: 20, side: 2000.0 },
-      Field { layout: :row, count: 12, side: 1000.0, others: 8 },
-      Field { layout: :ring, count: 20, side: 300.0 },
+      Field { ..even, shape: :clustered },
+      Field { shape: :row, count: 20, side: 2000.0 },
+      Field { shape: :row, count: 12, side: 1000.0, others: 8 },
+      Field { shape: :ring, count: 20, side: 300.0 },
     ] {
       check_luck(field, field, 1000, may_be_wary: true, scales: scales)
     }

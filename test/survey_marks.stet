@@ -2,10 +2,10 @@
 
 import pointmatch { Options, ScaleRange }
 import ./helpers/drawn { draw, draw_survey, turned }
+import ./helpers/false_matches { check_seldom_match }
 import ./helpers/searches { find }
 
 data NotFound { seed: Int, scales: ScaleRange }
-data TooManyMatched { matched: Int, scales: ScaleRange }
 
 fn main() {
   for scales in [
@@ -30,13 +30,8 @@ fn check_survey(seed: Int, scales: ScaleRange) {
 }
 
 fn check_unrelated(scales: ScaleRange) {
-  var matched = 0
-  for seed in 1..=1000 {
+  check_seldom_match("{scales}", 1000, seed => {
     points = draw(seed, 208)
-    matches = find(points[..200], turned(points[200..]), Options { tolerance: 1.0, scales })
-    if not matches.is_empty() { matched += 1 }
-  }
-
-  Console.print("{scales}: {matched} of 1,000 searches matched")
-  if matched > 5 { fail TooManyMatched { matched, scales } }
+    find(points[..200], turned(points[200..]), Options { tolerance: 1.0, scales })
+  })
 }

@@ -1,30 +1,25 @@
 // Unrelated points shouldn't match, and small patterns that are really there should.
 
-import math { tau }
 import pointmatch { Options, Point }
 import random { Rng }
-import /test/helpers/points { at, direction, grid, jitter, scatter }
+import /test/helpers/fields { Field }
+import /test/helpers/points { at, grid, jitter, scatter }
 import /test/helpers/searches { find }
 import ./fixtures { only }
 
-type Spread = even | clustered | row | ring | strip
-
-fn unrelated(edit rng: Rng, spread: Spread) -> List<Point> {
-  match spread {
-    :even => scatter(edit rng, 20, 400.0)
-    :clustered => scatter(edit rng, 2, 400.0)
-      .flat_map(corner => { scatter(edit rng, 10, 40.0).map(point => corner + point) })
-    :row => List.filled_by(20, _ => at(2000.0 * rng.float(), 0.0))
-    :ring => List.filled_by(20, _ => direction(tau * rng.float()) * 300.0)
-    :strip => List.filled_by(20, _ => at(2000.0 * rng.float(), 8.0 * rng.float()))
-  }
-}
+const unrelated = [
+  Field { count: 20, side: 400.0 },
+  Field { shape: :clustered, count: 20, side: 400.0 },
+  Field { shape: :row, count: 20, side: 2000.0 },
+  Field { shape: :ring, count: 20, side: 300.0 },
+  Field { shape: :strip, count: 20, side: 2000.0 },
+]
 
 test "unrelated sets don't match, though four of their points often fit" {
-  spread = each(Spread.all)
+  field = each(unrelated)
   var rng = random.new(1), lucky = 0
   for _ in 0..10 {
-    (reference, observed) = (unrelated(edit rng, spread), unrelated(edit rng, spread))
+    (reference, observed) = (field.draw(edit rng), field.draw(edit rng))
     matches = find(reference, observed, Options { tolerance: 1.0 })
     expect matches.is_empty()
 

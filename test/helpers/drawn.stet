@@ -1,8 +1,6 @@
 // Points from a generator that's simple enough to repeat in any language, as bug reports do.
 
-import pointmatch { Index, Options, Point, ScaleRange, Transform }
-
-pub data TooManyMatched { in_row: Size, matched: Int }
+import pointmatch { Point, Transform }
 
 // Whole coordinates under `side`.
 pub fn draw(seed: Int, count: Size, side: Int = 1000) -> List<Point> {
@@ -58,18 +56,4 @@ pub fn draw_with_rows(seed: Int, count: Size, in_row: Size) -> (List<Point>, Lis
   }
 
   (points[..count].list(), points[count..].list())
-}
-
-// With the default options, such sets may match in at most 5 searches of 1,000.
-pub fn check_rows(count: Size, in_row: Size, scales: ScaleRange? = none, tolerance: F64 = 1.0) {
-  var matched = 0
-  for seed in 1..=1000 {
-    (reference, observed) = draw_with_rows(seed, count, in_row)
-    var index = Index()
-    _ = index.add("unrelated", reference)
-    if not index.find(observed, Options { tolerance, scales }).is_empty() { matched += 1 }
-  }
-
-  Console.print("{in_row} of {count} points in a row: {matched} of 1,000 searches matched")
-  if matched > 5 { fail TooManyMatched { in_row, matched } }
 }

@@ -1,8 +1,9 @@
 // Sets with up to four rows, which cross, meet or run side by side.
 
-import math { pi, tau }
-import pointmatch { Index, Match, Options, Point, ScaleRange, Transform }
+import math { pi }
+import pointmatch { Point }
 import random { Rng }
+import ./drawn { step }
 import ./points { direction, in_square, scatter }
 
 pub type Plan =
@@ -72,36 +73,13 @@ pub fn Rows.draw(self, edit rng: Rng, lines_seed: Int) -> List<Point> {
   }
 }
 
-// Searches two unrelated sets that have the same rows.
-pub fn match_unrelated(
-  edit rng: Rng,
-  reference: Rows,
-  observed: Rows,
-  options: Options,
-) -> List<Match> {
-  lines_seed = rng.below(1_000_000)
-  var index = Index()
-  _ = index.add("unrelated", reference.draw(edit rng, lines_seed))
-  index.find(seen(edit rng, observed.draw(edit rng, lines_seed), 0.0), options)
+// Deals markers to each of the plan's rows in turn, at a tenth of its size, from the generator in
+// drawn.stet.
+pub fn Plan.deal(self, edit state: Int, count: Size) -> List<Point> {
+  var rng = random.new(0)
+  lines = @lines(edit rng)
+  List.filled_by(count, number => {
+    Line { from, to } = lines[number % lines.size]
+    from / 10.0 + (to - from) / (to - from).length() * (step(edit state, 100_000) / 1000.0)
+  })
 }
-
-// Whether a view of `count` of a set's points, with noise of up to half the tolerance, is found.
-pub fn finds_view(edit rng: Rng, rows: Rows, count: Size, options: Options) -> Bool {
-  var index = Index(), points = rows.draw(edit rng, rng.below(1_000_000))
-  _ = index.add("real", points)
-  rng.shuffle(edit points)
-  matches = index.find(seen(edit rng, points[..count], 0.7 * options.tolerance), options)
-  matches.any(found => 10 * found.placement.pairs.size >= 8 * count)
-}
-
-fn seen(edit rng: Rng, points: [Point], noise: F64) -> List<Point> {
-  camera = Transform(1.0, tau * rng.float(), Point { x: 70.0, y: -30.0 })
-  points.map(point => camera.apply(point) + in_square(edit rng, noise))
-}
-
-pub const ranges: List<ScaleRange?> = [
-  none,
-  ScaleRange { lowest: 1.0, highest: 1.0 },
-  ScaleRange { lowest: 0.996, highest: 1.004 },
-  ScaleRange { lowest: 0.5, highest: 2.0 },
-]
