@@ -12,5 +12,7 @@ cd "$work/user"
 stet add "$package" geometry/pointmatch
 rm -f src/main.tests
 sed -n '/^```stet/,/^```$/p' "$package/README.md" | grep -v '```' > src/main.stet
-stet run src/main.stet | grep 'bracket at scale 2.0'
+sed -n '/^```text/,/^```$/p' "$package/README.md" | grep -v '```' > "$work/expected"
+stet run src/main.stet > "$work/printed"
+diff "$work/expected" "$work/printed"
 stet prove
