@@ -36,6 +36,21 @@ pub fn Comparison.first_per_site(self, pairs: [Pair]) -> List<Pair> {
   thinning.first_per_site(pairs, @sites.member_of)
 }
 
+// Each site that has one of the pairs.
+pub fn Comparison.paired_sites(self, pairs: [Pair]) -> List<Size> {
+  proved require @is_consistent(), @scene.has_pairs(pairs)
+
+  claim @sites.has_ids(result)
+
+  thinning.first_per_site(pairs, @sites.member_of).map(pair => @sites.member_of[pair.observed])
+}
+
+pub fn Comparison.link(self, pair: Pair, is_mirrored: Bool) -> Link {
+  proved require @is_consistent(), pair.observed < @scene.observed.points.size
+
+  Link(@reference, is_mirrored, pair, @sites.member_of)
+}
+
 pub fn Comparison.links(self, pairs: [Pair], is_mirrored: Bool) -> List<Link> {
   proved require @is_consistent(), @scene.has_pairs(pairs)
 

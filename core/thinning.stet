@@ -96,21 +96,26 @@ pub fn has_support(scene: Scene, placement: Placement, min_pairs: Size) -> Bool 
     )
   }
 
-  (reference, observed) = (scene.reference.points, scene.observed.points)
   var kept = List<Pair>()
   for pair in placement.pairs {
-    invariant rules.are_distinct(kept, placement, reference, observed, scene.tolerance)
+    invariant rules.are_distinct(
+      kept, placement, scene.reference.points, scene.observed.points, scene.tolerance,
+    )
 
     if kept.size >= min_pairs { break }
-    ends = Ends(pair, placement, reference, observed)
-    is_distinct = kept.all(other => {
-      ends.are_apart_from(Ends(other, placement, reference, observed), scene.tolerance)
-    })
-
-    if is_distinct { kept.push(pair) }
+    if kept.all(other => are_apart(scene, placement, pair, other)) { kept.push(pair) }
   }
 
   kept.size >= min_pairs
+}
+
+fn are_apart(scene: Scene, placement: Placement, a: Pair, b: Pair) -> Bool {
+  proved require scene.has_pairs([a, b])
+
+  Ends(a, placement, scene.reference.points, scene.observed.points).are_apart_from(
+    Ends(b, placement, scene.reference.points, scene.observed.points),
+    scene.tolerance,
+  )
 }
 
 pub fn first_per_site(pairs: [Pair], site_of: [Size]) -> List<Pair> {

@@ -14,6 +14,7 @@ import ./coincidence { has_repeats, stand_ins }
 import ./comparison { Comparison }
 import ./findings { Finding, Findings }
 import ./links { Link }
+import ./options { Options }
 import ./placement { Pair, Placement, Scene, fewest_pairs }
 import ./refine { extend, is_settled, max_doublings, start_growth }
 import ./seeds { grow_seed }
@@ -210,32 +211,38 @@ pub fn Misfits.standing_of(self, comparison: Comparison, finding: Finding) -> St
   }
 }
 
-// Whether a finding that's paired afresh without repeats is still enough, and isn't a strained
-// patch of a misfit that has them.
+// Whether a finding is still enough once it's paired afresh without repeats, and is then no patch.
 fn Misfits.stands_as_first_listed(self, comparison: Comparison, finding: Finding) -> Bool {
   proved require comparison.is_consistent(), comparison.scene.has_pairs(finding.placement.pairs)
   proved require not finding.placement.pairs.is_empty()
 
   first_listed = comparison.as_first_listed()
-  Comparison { reference, scene, sites, options, .. } = first_listed
-  Finding { placement, distinct_count, .. } = finding
-  probes = comparison.first_per_site(placement.pairs).map(pair => sites.member_of[pair.observed])
-  fresh = extend(scene, placement, probes) else return false
-  needed = options.min_significance
-  if not (has_support(scene, fresh, options.min_pairs)
-      and first_listed.significance(fresh, needed) >= needed) {
-    return false
-  }
+  probes = comparison.paired_sites(finding.placement.pairs)
+  fresh = extend(first_listed.scene, finding.placement, probes) else return false
+  Options { min_pairs, min_significance, .. } = comparison.options
+  has_support(first_listed.scene, fresh, min_pairs)
+    and first_listed.significance(fresh, min_significance) >= min_significance
+    and not @is_repeated_patch(first_listed, fresh, finding.distinct_count)
+}
+
+// Whether over half of the pairs are those of a misfit that has repeats and dwarfs this `count`,
+// and they strain the range once they're fitted alone.
+fn Misfits.is_repeated_patch(
+  self,
+  comparison: Comparison,
+  placement: Placement,
+  count: Size,
+) -> Bool {
+  proved require comparison.is_consistent(), comparison.scene.has_pairs(placement.pairs)
 
   is_mirrored = placement.transform.is_mirrored
-  shared = fresh.pairs.filter(pair => {
-    link = Link(reference, is_mirrored, pair, sites.member_of)
-    dwarfs(@at_link(link).repeated_count, distinct_count)
+  shared = placement.pairs.filter(pair => {
+    dwarfs(@at_link(comparison.link(pair, is_mirrored)).repeated_count, count)
   })
 
-  not (2 * shared.size > fresh.pairs.size
-    and scene.fit_to(shared, is_mirrored) is some(patch)
-    and is_strained(scene, patch))
+  2 * shared.size > placement.pairs.size
+    and comparison.scene.fit_to(shared, is_mirrored) is some(patch)
+    and is_strained(comparison.scene, patch)
 }
 
 // Whether the range of scales holds a placement back.
