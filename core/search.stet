@@ -489,7 +489,7 @@ fn Search.scene(self, reference: Size) -> Scene {
   Scene { reference: @references[reference], observed: @observed, tolerance, scales }
 }
 
-fn Search.comparison(self, reference: Size) -> Comparison {
+inline fn Search.comparison(self, reference: Size) -> Comparison {
   require reference < @references.size
 
   choices = Int(@point_count) * if @options.allow_mirror { 2 } else { 1 }

@@ -77,9 +77,21 @@ fn Misfits.at_site(self, link: Link) -> Marks {
 // paired a pitch off is a misfit too, and mustn't hide the part.
 fn dwarfs(misfit_count: Size, count: Size) -> Bool { misfit_count > 2 * count }
 
-// Whether over half of the links are those of a refused part that dwarfs this `count` of pairs.
-fn Misfits.is_refused_patch(self, links: [Link], count: Size) -> Bool {
-  2 * links.count(link => dwarfs(@at_link(link).refused_count, count)) > links.size
+// Whether over half of the pairs are those of a refused part that dwarfs this `count`.
+fn Misfits.is_refused_patch(
+  self,
+  comparison: Comparison,
+  pairs: [Pair],
+  is_mirrored: Bool,
+  count: Size,
+) -> Bool {
+  proved require comparison.is_consistent(), comparison.scene.has_pairs(pairs)
+
+  shared = pairs.count(pair => {
+    dwarfs(@at_link(comparison.link(pair, is_mirrored)).refused_count, count)
+  })
+
+  2 * shared > pairs.size
 }
 
 // Every base on a refused part leads to another patch of it. Once many parts have been refused,
@@ -87,10 +99,12 @@ fn Misfits.is_refused_patch(self, links: [Link], count: Size) -> Bool {
 pub fn Misfits.can_skip(self, comparison: Comparison, seed: [Pair], is_mirrored: Bool) -> Bool {
   proved require comparison.is_consistent(), comparison.scene.has_pairs(seed)
 
-  links = comparison.links(seed, is_mirrored)
-  if @refusals_until_shortcuts > 0 { return @is_refused_patch(links, links.size) }
+  if @refusals_until_shortcuts > 0 {
+    return @is_refused_patch(comparison, seed, is_mirrored, seed.size)
+  }
 
-  links.all(link => {
+  seed.all(pair => {
+    link = comparison.link(pair, is_mirrored)
     @refused_points.has((link.reference, link.reference_point)) and @at_site(link).is_refused
   })
 }
@@ -199,10 +213,11 @@ pub fn Misfits.standing_of(self, comparison: Comparison, finding: Finding) -> St
 
   Finding { placement, distinct_count, .. } = finding
   firsts = comparison.first_per_site(placement.pairs)
-  links = comparison.links(firsts, placement.transform.is_mirrored)
-  if @is_refused_patch(links, distinct_count) { return :left_out }
+  is_mirrored = placement.transform.is_mirrored
+  if @is_refused_patch(comparison, firsts, is_mirrored, distinct_count) { return :left_out }
   if finding.is_warning_only { return :only_a_warning }
 
+  links = comparison.links(firsts, is_mirrored)
   suspects = links.count(link => dwarfs(@at_site(link).repeated_count, distinct_count))
   if 2 * suspects <= links.size or @stands_as_first_listed(comparison, finding) {
     :stands

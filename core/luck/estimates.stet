@@ -3,7 +3,7 @@
 
 import ./evidence { Evidence, Site, paired_points }
 import ./odds { chance_of_partner, first_pairs, log_chance, log_chances_by, log_trials }
-import ./spread { scattered }
+import ./spread { scattered, spread_of }
 import ./track { find_track, is_on_grid }
 
 // Rows that got no pair aren't seen, though luck could have used them. This allowance for that was
@@ -32,9 +32,9 @@ pub fn along_track(evidence: Evidence, sites: [Site]) -> F64? {
   along = paired.filter(point => track.has(point))
   if along.size == paired.size and evidence.spread != scattered { return none }
 
-  measured = track.measured_by(along, evidence.scene.tolerance)
-  (log_on, log_off) = log_chances_by(evidence, measured, sites, measured.spread.free_pairs())
-  -(log_trials(evidence, sites, measured.spread) + log_on + log_off)
+  spread = spread_of(along, evidence.scene.tolerance)
+  (log_on, log_off) = log_chances_by(evidence, track.filled_by(spread), sites, spread.free_pairs())
+  -(log_trials(evidence, sites, spread) + log_on + log_off)
 }
 
 // Once two of one set's rows lie on the other's, one pair fixes the transform, and the rest only
@@ -56,7 +56,7 @@ pub fn along_rows(evidence: Evidence, sites: [Site], tries: F64) -> F64? {
   on = sites.filter(site => rows.any(row => row.has(site.point)))
   log_on = log_chance(evidence, on, 1, on.size, site => {
     rows.filter(row => row.has(site.point)).sum(row => {
-      chance_of_partner(evidence, site, site.crowd.on_same_side(row, site.point), row.spread.width)
+      chance_of_partner(evidence, site, site.crowd.on_same_side(row, site.point), row.filled_width)
     })
   })
 

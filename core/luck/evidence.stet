@@ -144,7 +144,7 @@ pub fn Evidence.rows_through_pairs(self, sites: [Site]) -> List<Track> {
     on = around.filter(point => track.has(point))
     if not is_shown or on.is_empty() { return none }
 
-    track.measured_by(on, tolerance)
+    track.filled_by(spread_of(on, tolerance))
   })
 }
 

@@ -86,12 +86,8 @@ pub fn log_chances_by(
 ) -> (F64, F64) {
   on = sites.filter(site => track.has(site.point))
   log_on = log_chance(evidence, on, free_pairs, on.size, site => {
-    chance_of_partner(
-      evidence,
-      site,
-      site.crowd.on_same_side(track, site.point),
-      track.spread.width,
-    )
+    crowd = site.crowd.on_same_side(track, site.point)
+    chance_of_partner(evidence, site, crowd, track.filled_width)
   })
 
   off = sites.filter(site => not track.has(site.point))
@@ -113,10 +109,8 @@ pub fn chance_of_partner(evidence: Evidence, site: Site, crowd: Crowd, width: F6
     tries = F64(site.sightings) * F64(place.copies)
     if tries == 1.0 { return single }
 
-    min(
-      tries * single,
-      crowd.share_within(max(evidence.error + site.spread + place.spread, finest), width),
-    )
+    spot = max(evidence.error + site.spread + place.spread, finest)
+    min(tries * single, crowd.share_within(spot, width))
   })
 
   min(1.0, chance)

@@ -9,7 +9,6 @@ const width_per_deviation = 3.5
 // That fades as it widens into a strip or a band. A width that's only noise is 0.
 pub data Spread { width: F64, ring: Circle? = none }
 
-pub const thin_row = Spread { width: 0.0 }
 pub const scattered = Spread { width: F64.infinity() }
 
 // Within the tolerance of a line or a circle, in the root mean square, they're a row or else a
@@ -27,7 +26,7 @@ pub fn spread_of(points: [Point], tolerance: F64) -> Spread {
   level = offsets.map(offset => offset.rotate(Point { x: angle.cos(), y: -angle.sin() }))
   count = F64(points.size)
   off_line = level.sum(p => p.y * p.y)
-  if off_line <= count { return thin_row }
+  if off_line <= count { return Spread { width: 0.0 } }
 
   // With the best line along x, the least squares center can be found one coordinate at a time.
   center = Point {

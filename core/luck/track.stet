@@ -4,7 +4,7 @@ import math { pi }
 import ../coincidence { coincidence_radius, sites_of }
 import ../point_set { evenly_spaced }
 import ../transform { Point, distance }
-import ./spread { Spread, spread_of, thin_row }
+import ./spread { Spread }
 
 // Lines and circles are tried through this many of the paired points.
 const anchor_count = 6
@@ -29,14 +29,12 @@ pub type Track {
   normal: Point,
   curvature: F64,
   half_width: F64 = 0.0,
-  // How closely those points really keep to it. Until that's measured, it's what helps luck most.
-  pub readonly spread: Spread = thin_row,
+  // The width of those points' own Spread. Until that's measured it's 0, which helps luck most.
+  pub readonly filled_width: F64 = 0.0,
 }
 
-pub fn Track.measured_by(self, points: [Point], tolerance: F64) -> Track {
-  require not points.is_empty()
-
-  Track { ..self, spread: spread_of(points, tolerance) }
+pub fn Track.filled_by(self, spread: Spread) -> Track {
+  Track { ..self, filled_width: spread.width }
 }
 
 // Returns a track with at least half of the `paired` points, and too many of the other `nearby`
