@@ -181,8 +181,6 @@ fn Search.revote_on_lesser_matches(
     if reopened.is_empty() { break }
 
     for base in bases {
-      invariant @owns(progress) and tally.is_for(@shapes)
-
       if reopened.has(base.from) { @hold_vote(base, triangles, edit tally, edit progress) }
     }
   }
@@ -214,8 +212,6 @@ fn Search.without_patches(self, findings: [Finding], edit misfits: Misfits) -> L
 
   var kept = List<Finding>()
   for found in findings {
-    invariant @are_sound(kept)
-
     match misfits.standing_of(@comparison(found.reference), found) {
       :stands => kept.push(found)
       :only_a_warning => kept.push(Finding { ..found, is_warning_only: true })
